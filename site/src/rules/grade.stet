@@ -1,0 +1,49 @@
+// The one scale that every school's marks are converted to.
+import json { Json }
+
+// Grade points, in tenths.
+pub type Points = Int where 0 <= it <= 40
+
+// A grade that has no points is never averaged. `whole_points` is for a school that ignores plus
+// and minus.
+pub table Grade | label: Str    | points: Points? | whole_points: Points? | is_passing: Bool {
+  a_plus        | "A+"          | 40              | 40                    | true
+  a             | "A"           | 40              | 40                    | true
+  a_minus       | "A−"          | 37              | 40                    | true
+  b_plus        | "B+"          | 33              | 30                    | true
+  b             | "B"           | 30              | 30                    | true
+  b_minus       | "B−"          | 27              | 30                    | true
+  c_plus        | "C+"          | 23              | 20                    | true
+  c             | "C"           | 20              | 20                    | true
+  c_minus       | "C−"          | 17              | 20                    | true
+  d_plus        | "D+"          | 13              | 10                    | true
+  d             | "D"           | 10              | 10                    | true
+  d_minus       | "D−"          | 7               | 10                    | true
+  f             | "F"           | 0               | 0                     | false
+  pass          | "Pass"        | none            | none                  | true
+  no_pass       | "No pass"     | none            | none                  | false
+  in_progress   | "In progress" | none            | none                  | false
+  withdrawn     | "Withdrawn"   | none            | none                  | false
+}
+
+pub Grade is Json
+
+// `bonus` is what a weighted average adds to a passing grade.
+pub table Level | label: Str          | bonus: Points {
+  regular       | "Regular"           | 0
+  honors        | "Honors"            | 5
+  advanced      | "AP, IB or college" | 10
+  pass_fail     | "Pass or fail"      | 0
+}
+
+pub Level is Json
+
+// Returns what a grade means in a course of this level. Some schools print a plain F, or a number,
+// for a pass-or-fail course, and that mustn't reach the average either.
+pub fn Grade.at_level(self, level: Level) -> Grade {
+  claim if level == :pass_fail { result.points is none } else { result == self }
+  claim result.is_passing == @is_passing
+
+  if level != :pass_fail or @points is none { return self }
+  if @is_passing { :pass } else { :no_pass }
+}
