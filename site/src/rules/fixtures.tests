@@ -1,0 +1,29 @@
+// Schools and lines for the other tests to use.
+import ./calendar { Term, Year }
+import ./grade { Level }
+import ./scale { Preset }
+import ./transcript { Line, School }
+
+// Each of these prints 1 for a full-year course, and gives letters.
+pub fn school(id: Int) -> School {
+  School {
+    id,
+    name: "School {id}",
+    place: "",
+    calendar: if id == 3 { :trimesters } else { :semesters },
+    full_year: 3000,
+    scale: Preset.plus_minus.scale(),
+  }
+}
+
+pub fn line(
+  title: Str,
+  mark: Str,
+  credit: Str = "1",
+  year: Year = 2023,
+  term: Term = :full_year,
+  at: Int = 1,
+  level: Level = :regular,
+) -> Line {
+  Line { id: 0, school_id: at, year, term, title, level, mark, printed_credit: credit }
+}

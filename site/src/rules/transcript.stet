@@ -1,0 +1,86 @@
+// What the original transcripts say, and what each of their lines converts to.
+import json { Json }
+import ./calendar { Calendar, Term, Year, year_text }
+import ./credit { Amount, Credit, FullYear }
+import ./grade { Grade, Level }
+import ./scale { Scale }
+
+pub data School {
+  key id: Int,
+  name: Text,
+  place: Text,
+  calendar: Calendar,
+  full_year: FullYear,
+  scale: Scale,
+}
+
+pub School is Json
+
+// One line of a transcript. The mark and the credit are kept as they were printed.
+pub data Line {
+  key id: Int,
+  school_id: Int,
+  year: Year,
+  term: Term,
+  title: Text,
+  level: Level,
+  mark: Text,
+  printed_credit: Text,
+}
+
+pub Line is Json
+
+pub fn Line.when(self) -> Text { "{@term.label} {year_text(@year)}" }
+
+// A line that was completed later has a larger number.
+pub fn Line.end_time(self) -> Int { @year * Term.summer.to + @term.to }
+
+// A converted line. Only this file can make one, so a converted grade never travels without the
+// line that it came from.
+pub type Converted {
+  pub readonly line: Line,
+  pub readonly grade: Grade,
+  pub readonly band: Text,
+  pub readonly amount: Amount,
+  pub readonly credit: Credit,
+}
+
+pub type Problem = no_title | unknown_term | unknown_mark | unreadable_credit | too_much_credit
+
+pub fn School.convert(self, line: Line) -> Converted fails Problem {
+  claim if succeeds { identical(result.line, line) }
+  claim if succeeds {
+    result.credit * @full_year == result.amount * credit.one_credit
+  }
+
+  claim if succeeds and line.level == :pass_fail { result.grade.points is none }
+
+  if line.title.is_blank() { fail Problem.no_title }
+  if not @calendar.terms().has(line.term) { fail Problem.unknown_term }
+  band = @scale.band_for(line.mark) else fail Problem.unknown_mark
+  printed = credit.read_amount(line.printed_credit) else fail Problem.unreadable_credit
+  amount = if @calendar == :trimesters { credit.restore_thirds(printed) } else { printed }
+
+  Converted {
+    line,
+    grade: band.grade.at_level(line.level),
+    band: band.marks,
+    amount,
+    credit: credit.convert(amount, @full_year) else fail Problem.too_much_credit,
+  }
+}
+
+pub fn School.problem_with(self, line: Line) -> Problem? {
+  _ = @convert(line) catch problem { return problem }
+  none
+}
+
+pub fn Problem.explain(self, line: Line) -> Text {
+  match self {
+    :no_title => "The course needs a title."
+    :unknown_term => "“{line.term.label}” isn't a term in this school's calendar."
+    :unknown_mark => "“{line.mark}” isn't on this school's grading scale."
+    :unreadable_credit => "“{line.printed_credit}” isn't a credit above 0, such as 5, 0.5 or 1/3."
+    :too_much_credit => "“{line.printed_credit}” is more than ten full-year courses at this school."
+  }
+}
