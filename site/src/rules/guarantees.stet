@@ -1,0 +1,150 @@
+// The brief's two rules about the figures, proved for every ledger. Nothing here ever runs.
+import ./ledger { Ledger }
+import ./policy { Attempt, Policy }
+
+pub spec fn has_distinct_ids(attempts: [Attempt]) -> Bool {
+  every later in 0..attempts.size {
+    every earlier in 0..later { attempts[earlier].id != attempts[later].id }
+  }
+}
+
+spec fn passes(attempt: Attempt, course: Int, grain: Int) -> Bool {
+  attempt.grade.is_passing and attempt.covers(course, grain)
+}
+
+// How much of a course, up to `end`, has been passed at least once.
+spec fn amount_passed(attempts: [Attempt], course: Int, end: Int) -> Int {
+  range_list(0, end).count(grain => attempts.any(attempt => passes(attempt, course, grain)))
+}
+
+// A repeated course earns credit once. However its attempts overlap, together they earn exactly as
+// much of the course as was passed, so nothing is counted twice and nothing is lost.
+pub proof fn credit_is_earned_once(ledger: Ledger, course: Int, end: Size) {
+  require has_distinct_ids(ledger.attempts)
+  require every attempt in ledger.attempts { attempt.to() <= end }
+  claim ledger.attempts.sum(one => if one.course == course { ledger.earned(one) } else { 0 })
+    == amount_passed(ledger.attempts, course, end)
+
+  earned_once_up_to(ledger, course, end)
+  prove every one in ledger.attempts {
+    earned_up_to(ledger, one, course, end)
+      == if one.course == course { ledger.earned(one) } else { 0 }
+  } by {
+    earned_within_its_stretch(ledger, one, course, end)
+  }
+}
+
+spec fn earns(ledger: Ledger, attempt: Attempt, course: Int, grain: Int) -> Bool {
+  attempt.course == course and ledger.wins(attempt, :credit, grain)
+}
+
+spec fn earned_up_to(ledger: Ledger, attempt: Attempt, course: Int, end: Int) -> Int {
+  range_list(0, end).count(grain => earns(ledger, attempt, course, grain))
+}
+
+proof fn earned_within_its_stretch(ledger: Ledger, attempt: Attempt, course: Int, end: Size) {
+  require attempt.to() <= end
+  claim earned_up_to(ledger, attempt, course, end)
+    == if attempt.course == course { ledger.earned(attempt) } else { 0 }
+
+  range_list_join(0, attempt.from, attempt.to())
+  range_list_join(0, attempt.to(), end)
+}
+
+proof fn earned_once_up_to(ledger: Ledger, course: Int, end: Size) {
+  require has_distinct_ids(ledger.attempts)
+  claim ledger.attempts.sum(one => earned_up_to(ledger, one, course, end))
+    == amount_passed(ledger.attempts, course, end)
+
+  if end > 0 {
+    earned_once_up_to(ledger, course, end - 1)
+    one_attempt_earns_each_grain(ledger, course, end - 1)
+    add_one_grain(ledger, ledger.attempts, course, end - 1)
+  }
+}
+
+proof fn add_one_grain(ledger: Ledger, attempts: [Attempt], course: Int, grain: Size) {
+  claim attempts.sum(one => earned_up_to(ledger, one, course, grain + 1))
+    == attempts.sum(one => earned_up_to(ledger, one, course, grain))
+      + attempts.count(one => earns(ledger, one, course, grain))
+
+  if attempts.size > 0 { add_one_grain(ledger, attempts[1..], course, grain) }
+}
+
+proof fn one_attempt_earns_each_grain(ledger: Ledger, course: Int, grain: Int) {
+  require has_distinct_ids(ledger.attempts)
+  claim ledger.attempts.count(one => earns(ledger, one, course, grain))
+    == Int(ledger.attempts.any(one => passes(one, course, grain)))
+
+  if best_pass(ledger.policy, ledger.attempts, course, grain) is some(best) {
+    count_differs_at(ledger.attempts, best, one => earns(ledger, one, course, grain), _ => false)
+  }
+}
+
+// The position of the attempt that the policy prefers, of those that passed this grain.
+spec fn best_pass(policy: Policy, attempts: [Attempt], course: Int, grain: Int) -> Int? {
+  claim if result is some(best) {
+    0 <= best < attempts.size and passes(attempts[best], course, grain) and every one in attempts {
+      not (passes(one, course, grain) and policy.prefers(one, attempts[best]))
+    }
+  } else {
+    every one in attempts { not passes(one, course, grain) }
+  }
+
+  if attempts.is_empty() { return none }
+  last = attempts.size - 1
+  so_far = best_pass(policy, attempts[..last], course, grain)
+  if not passes(attempts[last], course, grain) { return so_far }
+  if so_far is some(best) and not policy.prefers(attempts[last], attempts[best]) {
+    best
+  } else {
+    last
+  }
+}
+
+pub spec fn is_lettered(attempt: Attempt) -> Bool { attempt.grade is not :pass | :no_pass }
+
+// Pass-or-fail courses never move the average. Strike them all out, even those that repeat a course
+// with a letter grade, and it's exactly what it was.
+pub proof fn pass_or_fail_never_moves_the_average(whole: Ledger, lettered: Ledger) {
+  require lettered.policy == whole.policy
+  require lettered.attempts == whole.attempts.filter(is_lettered)
+  claim whole.average() == lettered.average()
+
+  prove every one in whole.attempts { whole.weight(one) == lettered.weight(one) } by {
+    weighs_the_same(whole, lettered, one)
+  }
+
+  sums_are_the_same(whole, lettered, whole.attempts)
+}
+
+proof fn weighs_the_same(whole: Ledger, lettered: Ledger, attempt: Attempt) {
+  require lettered.policy == whole.policy
+  require lettered.attempts == whole.attempts.filter(is_lettered)
+  claim whole.weight(attempt) == lettered.weight(attempt)
+
+  count_same(
+    range_list(attempt.from, attempt.to()),
+    grain => whole.wins(attempt, :average, grain),
+    grain => lettered.wins(attempt, :average, grain),
+  )
+}
+
+proof fn sums_are_the_same(whole: Ledger, lettered: Ledger, attempts: [Attempt]) {
+  require lettered.policy == whole.policy
+  require every one in attempts { whole.weight(one) == lettered.weight(one) }
+
+  spec kept = attempts.filter(is_lettered)
+  claim attempts.sum(one => whole.weight(one)) == kept.sum(one => lettered.weight(one))
+  claim attempts.sum(one => whole.grade_points(one)) == kept.sum(one => lettered.grade_points(one))
+  claim attempts.sum(one => whole.bonus_points(one)) == kept.sum(one => lettered.bonus_points(one))
+
+  if attempts.size > 0 {
+    sums_are_the_same(whole, lettered, attempts[..attempts.size - 1])
+  }
+}
+
+// Whatever is repeated, and under any policy, the unweighted average is from 0 to 4.
+pub proof fn the_average_stays_on_the_scale(ledger: Ledger) {
+  claim 0 <= ledger.average().points <= ledger.average().weight * 40
+}
