@@ -1,0 +1,145 @@
+// Compares the titles that different schools give a course. It leans toward finding a likeness,
+// since a needless question costs one click, and a missed repeat is a false record.
+import text_search
+import unicode
+
+// "Honors Alg. II B" has the word "algebra", the number 2 and the part 2.
+pub type Title { words: List<Text> = [], number: Int? = none, part: Int? = none }
+
+// Each of these has its spaces, so that it only matches whole words.
+const phrases = [
+  (" u s ", " us "),
+  (" p e ", " pe "),
+  (" a p ", " ap "),
+  (" united states ", " us "),
+  (" physical education ", " pe "),
+  (" phys ed ", " pe "),
+  (" language arts ", " english "),
+  (" advanced placement ", " ap "),
+  (" credit recovery ", " "),
+  (" pre ap ", " "),
+  (" pre ", " pre"),
+  (" ia ", " 1 a "),
+  (" iia ", " 2 a "),
+  (" iib ", " 2 b "),
+]
+
+// These say how a course was taught, and not what it was about.
+const filler = [
+  "honors", "hon", "h", "ap", "ib", "cp", "adv", "advanced", "intro", "introduction", "general",
+  "fall", "spring", "summer", "online", "repeat", "retake", "and", "of", "the", "to", "in", "with",
+]
+
+const term_words = ["s", "sem", "semester", "t", "tri", "trimester", "q", "quarter", "part"]
+
+// These are usually whole in one term, so two terms of one are as likely a repeat as two halves.
+const one_term_subjects = [
+  "health", "government", "economics", "civics", "psychology", "sociology", "speech", "finance",
+]
+
+fn spell_out(word: Str) -> Str {
+  match word {
+    "alg" => "algebra"
+    "bio" => "biology"
+    "chem" => "chemistry"
+    "econ" => "economics"
+    "eng" | "ela" => "english"
+    "geom" => "geometry"
+    "gov" | "govt" => "government"
+    "hist" => "history"
+    "lit" => "literature"
+    "span" => "spanish"
+    "wld" | "wrld" => "world"
+    "american" | "amer" | "usa" => "us"
+    "gym" => "pe"
+    else => word
+  }
+}
+
+// One school's English I is another's English 9.
+fn read_number(word: Str) -> Int? {
+  match word {
+    "i" | "9" | "freshman" => 1
+    "ii" | "10" | "sophomore" => 2
+    "iii" | "11" | "junior" => 3
+    "iv" | "12" | "senior" => 4
+    "v" => 5
+    else => word.parse_digits(10)
+  }
+}
+
+// Keeps only letters and digits, with one space round each run of either.
+fn spaced(text: Str) -> Text {
+  var kept = " ", was_digit = false
+  for char in text_search.fold(text).chars {
+    if char is '\'' | '’' { continue }
+    is_kept = char.is_digit() or unicode.is_letter(char)
+    if (not is_kept or char.is_digit() != was_digit) and not kept.ends_with(" ") { kept.add(" ") }
+    if is_kept { kept.push_char(char) }
+    was_digit = char.is_digit()
+  }
+
+  "{kept} "
+}
+
+pub fn Title.new(text: Str) -> Title {
+  var plain = spaced(text)
+  for (phrase, replacement) in phrases { plain = plain.replace(phrase, replacement) }
+
+  var title = Title {}, follows_term_word = false
+  for word in plain.trim().split(' ') {
+    if read_number(word) is some(number) {
+      if follows_term_word { title.part = number } else { title.number = title.number else number }
+    } else if ["a", "b", "c"].find(word) is some(letter) {
+      title.part = letter + 1
+    } else if not (filler.has(word) or term_words.has(word)) {
+      title.words.push(spell_out(word))
+    }
+
+    follows_term_word = term_words.has(word)
+  }
+
+  title.words.sort()
+  title
+}
+
+// Two words match if one is short for the other, or if they're long and one slip apart.
+fn words_match(a: [u8], b: [u8]) -> Bool {
+  shorter = min(a.size, b.size)
+  if shorter >= 3 and (a.starts_with(b) or b.starts_with(a)) { return true }
+  a == b or (shorter >= 6 and is_one_slip_apart(a, b))
+}
+
+// A slip is a letter that's wrong, missing or extra, or two that are swapped.
+fn is_one_slip_apart(a: [u8], b: [u8]) -> Bool {
+  var at = 0
+  while at < min(a.size, b.size) - 1 and a[at] == b[at] { at += 1 }
+  (x, y) = (a[at..], b[at..])
+  x[1..] == y[1..]
+    or x[1..] == y
+    or x == y[1..]
+    or (min(x.size, y.size) >= 2 and x[0] == y[1] and x[1] == y[0] and x[2..] == y[2..])
+}
+
+fn Title.is_within(self, other: Title) -> Bool {
+  not @words.is_empty() and @words.all(word => other.words.any(theirs => words_match(word, theirs)))
+}
+
+pub fn Title.is_same_course(self, other: Title) -> Bool {
+  @words == other.words and (@number else 1) == (other.number else 1)
+}
+
+pub fn Title.looks_like(self, other: Title) -> Bool {
+  claim if self == other { result }
+
+  if @is_same_course(other) { return true }
+  if (@number else 1) == (other.number else 1) { return @is_within(other) or other.is_within(self) }
+  (@number is none or other.number is none) and @is_within(other) and other.is_within(self)
+}
+
+// Says whether the titles alone make it plain that this term carries on from an earlier one.
+pub fn Title.carries_on(self, earlier: Title) -> Bool {
+  if not @is_same_course(earlier) { return false }
+  if @part is some(mine) { return mine > (earlier.part else 1) }
+  not @words.any(word => one_term_subjects.has(word))
+}

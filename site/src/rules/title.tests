@@ -1,0 +1,45 @@
+test "one course under two names looks alike" {
+  (a, b) = each(
+    ("Algebra I", "ALG 1"),
+    ("Algebra", "Algebra II"),
+    ("Algebra IA", "Algebra 1 (Credit Recovery)"),
+    ("English I", "Language Arts 9"),
+    ("U.S. History", "American Hist."),
+    ("P.E.", "Physical Education"),
+    ("Chemistry", "AP Chemistry"),
+    ("Chemistry", "Chemsitry"),
+    ("Geometry", "Geomtry"),
+    ("Pre-Calculus", "Precalc Honors"),
+    ("Biology", "Marine Biology"),
+    ("Français 2", "Francais II"),
+    ("数学", "数学"),
+    ("Honors", "Honors"),
+  )
+  expect Title(a).looks_like(Title(b)) and Title(b).looks_like(Title(a))
+}
+
+test "different courses don't" {
+  (a, b) = each(
+    ("Spanish I", "Spanish II"),
+    ("English 9", "English 10"),
+    ("Physics", "Physical Education"),
+    ("Calculus", "Pre-Calculus"),
+    ("World History", "US History"),
+    ("Geometry", "Geography"),
+    ("Honors", "Honors Biology"),
+    ("数学", "物理"),
+  )
+  expect not Title(a).looks_like(Title(b)) and not Title(b).looks_like(Title(a))
+}
+
+test "a term carries on from another unless its title says otherwise" {
+  expect Title("Chem Honors").carries_on(Title("Chemistry I"))
+  expect Title("Algebra 2 S2").carries_on(Title("Algebra II A"))
+  expect not Title("Algebra 1A").carries_on(Title("Algebra I"))
+  expect not Title("Marine Biology").carries_on(Title("Biology"))
+  expect not Title("Health").carries_on(Title("Health"))
+}
+
+test "any two titles can be compared, in either order" (a: Text, b: Text) {
+  expect Title(a).looks_like(Title(b)) == Title(b).looks_like(Title(a))
+}
