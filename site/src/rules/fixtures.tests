@@ -2,7 +2,7 @@
 import ./calendar { Term, Year }
 import ./grade { Level }
 import ./scale { Preset }
-import ./transcript { Line, School }
+import ./transcript { Converted, Line, School }
 
 // Each of these prints 1 for a full-year course, and gives letters.
 pub fn school(id: Int) -> School {
@@ -26,4 +26,14 @@ pub fn line(
   level: Level = :regular,
 ) -> Line {
   Line { id: 0, school_id: at, year, term, title, level, mark, printed_credit: credit }
+}
+
+// Converts the lines, and numbers them from 1.
+pub fn entries(lines: [Line]) -> List<Converted> {
+  List.filled_by(
+    lines.size,
+    at => school(lines[at].school_id).convert(Line { ..lines[at], id: at + 1 }) catch _ {
+      panic("it converts")
+    },
+  )
 }

@@ -1,0 +1,50 @@
+import ./answers { Placement }
+import ./fixtures { entries, line }
+import ./transcript { Line }
+
+fn fall() -> Line { line("Chemistry", "B", "1/2", term: :fall) }
+fn spring() -> Line { line("Chem I", "A", "1/2", term: :spring, at: 2) }
+
+fn gathered(lines: [Line], given: Answers) -> List<List<Int>> {
+  gather(entries(lines), given).map(course => course.line_ids())
+}
+
+test "two halves are joined across a move, whichever was entered first" {
+  [course] = gather(entries([spring(), fall()]), Answers {}) else panic("they're one course")
+  expect course.line_ids() == [2, 1] and course.length() == one_credit
+  expect course.spans_schools() and not course.is_repeated()
+}
+
+test "a semester is joined to a later trimester" {
+  third = Line { ..spring(), school_id: 3, term: :trimester_3, printed_credit: "0.33" }
+  expect gather(entries([fall(), third]), Answers {}).map(course => course.length())
+    == [one_credit * 5 / 6]
+}
+
+test "halves aren't joined if they might be a repeat" {
+  pair = each(
+    [Line { ..fall(), mark: "F" }, spring()],
+    [fall(), Line { ..spring(), year: 2024 }],
+    [fall(), Line { ..spring(), term: :fall }],
+    [fall(), Line { ..spring(), term: :summer }],
+    [fall(), Line { ..spring(), printed_credit: "2/3" }],
+    [fall(), Line { ..spring(), title: "Chemistry A" }],
+  )
+  expect gathered(pair, Answers {}) == [[1], [2]]
+}
+
+test "a join can be taken apart" {
+  var given = Answers {}
+  given.take_apart([1, 2])
+  expect gathered([fall(), spring()], given) == [[1], [2]]
+}
+
+test "an answer makes lines one course, until one of them is forgotten" {
+  lines = [line("Algebra I", "D"), line("Art", "A"), line("Math 1", "B", year: 2024)]
+  var given = Answers {}
+  given.merge([Placement { line_id: 1, from: 0 }, Placement { line_id: 3, from: 0 }])
+  expect gathered(lines, given) == [[1, 3], [2]]
+  expect gather(entries(lines), given)[0].is_repeated()
+  given.forget(3)
+  expect given == Answers {}
+}
