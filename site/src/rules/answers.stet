@@ -35,6 +35,10 @@ pub fn Answers.are_different(self, a: Int, b: Int) -> Bool {
   @differences.any(difference => difference.separates(a, b))
 }
 
+pub fn Answers.allow_joining(self, a: Int, b: Int) -> Bool {
+  not (@unjoined.has(a) or @unjoined.has(b) or @are_different(a, b))
+}
+
 pub fn Answers.merge(edit self, take placements: List<Placement>) {
   ids = placements.map(one => one.line_id)
   @merges.retain(earlier => not earlier.placements.any(one => ids.has(one.line_id)))

@@ -70,16 +70,16 @@ fn read_number(word: Str) -> Int? {
 
 // Keeps only letters and digits, with one space round each run of either.
 fn spaced(text: Str) -> Text {
-  var kept = " ", was_digit = false
+  var kept = "", was_digit = false
   for char in text_search.fold(text).chars {
     if char is '\'' | '’' { continue }
-    is_kept = char.is_digit() or unicode.is_letter(char)
-    if (not is_kept or char.is_digit() != was_digit) and not kept.ends_with(" ") { kept.add(" ") }
-    if is_kept { kept.push_char(char) }
+    if char.is_digit() != was_digit { kept.add(" ") }
+    kept.push_char(if char.is_digit() or unicode.is_letter(char) { char } else { ' ' })
     was_digit = char.is_digit()
   }
 
-  "{kept} "
+  words = kept.split(' ').list().filter(word => not word.is_empty())
+  " {words.join(" ")} "
 }
 
 pub fn Title.new(text: Str) -> Title {

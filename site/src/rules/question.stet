@@ -1,0 +1,104 @@
+// Finds the courses that might be repeats, and the answers that can be given about them.
+import ./answers { Answers, Placement }
+import ./course { Course, Part }
+import ./credit { one_credit }
+
+pub data Question { earlier: Course, later: Course }
+
+// Two lines are in doubt if they look alike, and nobody has said that they're different.
+pub fn are_in_doubt(a: Part, b: Part, answers: Answers) -> Bool {
+  a.title.looks_like(b.title) and not answers.are_different(a.id(), b.id())
+}
+
+pub spec fn has_no_doubts(courses: [Course], answers: Answers) -> Bool {
+  every later in 0..courses.size {
+    every earlier in 0..later {
+      every a in courses[earlier].parts {
+        every b in courses[later].parts { not are_in_doubt(a, b, answers) }
+      }
+    }
+  }
+}
+
+pub fn open_questions(courses: [Course], answers: Answers) -> List<Question> {
+  claim result.is_empty() == has_no_doubts(courses, answers)
+
+  var questions = List<Question>()
+  for at, later in courses {
+    for earlier in courses[..at] {
+      if earlier.parts.any(a => later.parts.any(b => are_in_doubt(a, b, answers))) {
+        questions.push(Question { earlier, later })
+      }
+    }
+  }
+
+  questions
+}
+
+// One way for the two to be the same course. The later begins `shift` grains after the earlier.
+pub data Fit { label: Text, shift: Int }
+
+// If one is shorter, it matters which part of the other it lies over, so each is offered.
+pub fn Question.repeat_fits(self) -> List<Fit> {
+  (first, second) = (@earlier.length(), @later.length())
+  if first == second { return [Fit { label: "It's a repeat", shift: 0 }] }
+  if first > second { return fits_within(@earlier, second) }
+  fits_within(@later, first).map(fit => Fit { ..fit, shift: -fit.shift })
+}
+
+fn fits_within(longer: Course, length: Int) -> List<Fit> {
+  starts_within(longer, length)
+    .map(shift => Fit { label: "Repeat of {stretch_name(longer.length(), shift, length)}", shift })
+}
+
+// Returns 2, 3 or 4 if `length` is a half, a third or a quarter of the whole.
+fn even_pieces(whole: Int, length: Int) -> Int? {
+  if whole % length == 0 and whole / length <= 4 { whole / length } else { none }
+}
+
+fn starts_within(longer: Course, length: Int) -> List<Int> {
+  last = longer.length() - length
+  var starts = longer.parts.map(part => part.from - longer.start()) + [last]
+  for piece in 0..(even_pieces(longer.length(), length) else 0) { starts.push(piece * length) }
+  starts.retain(start => start <= last)
+  starts.sort()
+  starts.dedup()
+  starts
+}
+
+fn stretch_name(whole: Int, start: Int, length: Int) -> Text {
+  if even_pieces(whole, length) is some(pieces) and start % length == 0 {
+    ordinal = ["first", "second", "third", "fourth"][start / length]
+    piece = ["half", "third", "quarter"][pieces - 2]
+    return if ordinal == piece { "the last third" } else { "the {ordinal} {piece}" }
+  }
+
+  if start == 0 { return "the beginning" }
+  if start + length == whole { "the end" } else { "the part after {credit.credit_phrase(start)}" }
+}
+
+// Two part-courses can be one course. If they add up to more than a whole, they must have
+// overlapped.
+pub fn Question.joining_fit(self) -> Fit? {
+  (first, second) = (@earlier.length(), @later.length())
+  if first >= one_credit or second >= one_credit { return none }
+  Fit { label: "Two parts of one course", shift: min(first, one_credit - second) }
+}
+
+pub fn Question.placements(self, fit: Fit) -> List<Placement> {
+  place(@earlier, max(0, -fit.shift)) + place(@later, max(0, fit.shift))
+}
+
+fn place(course: Course, start: Int) -> List<Placement> {
+  course.parts.map(part => Placement {
+    line_id: part.id(),
+    from: start + part.from - course.start(),
+  })
+}
+
+// All the courses that have the title of both of these, such as four years of Band.
+pub fn Question.namesakes(self, courses: [Course]) -> List<Course> {
+  title = @earlier.parts[0].title
+  if not title.is_same_course(@later.parts[0].title) { return [] }
+  courses.filter(course => title.is_same_course(course.parts[0].title))
+}

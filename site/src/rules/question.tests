@@ -1,0 +1,61 @@
+import ./answers { Difference }
+import ./course { gather }
+import ./fixtures { entries, line }
+import ./transcript { Line }
+
+fn asked(lines: [Line], given: Answers) -> List<Question> {
+  open_questions(gather(entries(lines), given), given)
+}
+
+fn only_question(lines: [Line]) -> Question {
+  [question] = asked(lines, Answers {}) else panic("there should be one question")
+  question
+}
+
+fn twelfths(question: Question, fit: Fit) -> List<Int> {
+  question.placements(fit).map(placement => placement.from * 12 / one_credit)
+}
+
+test "a course in two halves is asked about once, and either half can be the repeat" {
+  question = only_question([
+    line("Algebra I", "C", "1/2", term: :fall),
+    line("Algebra I", "F", "1/2", term: :spring),
+    line("Alg 1", "B", "1/2", term: :summer),
+  ])
+  expect question.repeat_fits().map(fit => (fit.label, twelfths(question, fit)))
+    == [("Repeat of the first half", [0, 6, 0]), ("Repeat of the second half", [0, 6, 6])]
+}
+
+test "the shorter one may have come first" {
+  question = only_question([line("Art", "C", "1/3"), line("Art", "A", year: 2024)])
+  expect question.repeat_fits().map(fit => (fit.label, twelfths(question, fit))) == [
+    ("Repeat of the first third", [0, 0]),
+    ("Repeat of the second third", [4, 0]),
+    ("Repeat of the last third", [8, 0]),
+  ]
+  expect question.joining_fit() is none
+}
+
+test "parts that come to more than a whole course overlap" {
+  question = only_question([
+    line("Biology", "B", "1/2", term: :fall),
+    line("Biology", "A", "2/3", term: :trimesters_2_3, at: 3),
+  ])
+  expect question.joining_fit().map(fit => twelfths(question, fit)) == some([0, 4])
+  expect question.repeat_fits().map(fit => fit.label)
+    == ["Repeat of the beginning", "Repeat of the end"]
+}
+
+test "each answer settles only the courses that it's about" {
+  lines = [2023, 2024, 2025].map(year => line("Band", "A", year: year))
+  var given = Answers {}
+  questions = asked(lines, given)
+  expect questions.size == 3
+  expect questions[0].namesakes(gather(entries(lines), given)).size == 3
+
+  given.differences.push(Difference { sides: [[1], [3]] })
+  expect asked(lines, given).map(one => (one.earlier.id(), one.later.id())) == [(1, 2), (2, 3)]
+
+  given.merge(questions[0].placements(questions[0].repeat_fits()[0]))
+  expect asked(lines, given).map(one => (one.earlier.line_ids(), one.later.id())) == [([1, 2], 3)]
+}
