@@ -1,6 +1,7 @@
 // Schools and lines for the other tests to use.
 import ./calendar { Term, Year }
 import ./grade { Level }
+import ./record { Record }
 import ./scale { Preset }
 import ./transcript { Converted, Line, School }
 
@@ -36,4 +37,12 @@ pub fn entries(lines: [Line]) -> List<Converted> {
       panic("it converts")
     },
   )
+}
+
+// A record that's ready to finish, if its lines are. They get the ids from 4 on.
+pub fn record_of(lines: [Line]) -> Record {
+  var made = Record { student: "Ana", counselor: "Mr. Bell", home_id: 1 }
+  for id in 1..=3 { made.put_school(school(id)) }
+  for one in lines { made.put_line(one) }
+  made
 }

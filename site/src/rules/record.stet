@@ -1,0 +1,105 @@
+// All that the counselor has entered about one student. This is what's saved.
+import json { Json }
+import time
+import ./answers { Answers }
+import ./policy { Policy }
+import ./transcript { Line, School }
+
+pub data Record {
+  student: Text = "",
+  student_number: Text = "",
+  counselor: Text = "",
+  contact: Text = "",
+  statement: Text = "",
+  schools: List<School> = [],
+  // The school that sends the report.
+  home_id: Int? = none,
+  lines: List<Line> = [],
+  answers: Answers = Answers {},
+  policy: Policy = Policy {},
+  finished_on: time.Date? = none,
+  last_id: u32 = 0,
+}
+  where every school in schools { 0 < school.id <= last_id }
+    and every line in lines { 0 < line.id <= last_id }
+    and every line in lines {
+      any school in schools { school.id == line.school_id }
+    }
+    and every b in 0..schools.size {
+      every a in 0..b { schools[a].id != schools[b].id }
+    }
+    and every b in 0..lines.size {
+      every a in 0..b { lines[a].id != lines[b].id }
+    }
+
+pub Record is Json
+
+// The id of a school or a line that hasn't been added yet.
+pub const unsaved = 0
+
+pub fn Record.school(self, id: Int) -> read School {
+  @schools.first_where(school => school.id == id) else panic("every line has its school")
+}
+
+pub fn Record.home(self) -> read School? { @schools.first_where(school => @home_id == school.id) }
+
+// A finished report that's changed is a draft again.
+pub fn Record.revise(edit self, change: fn(edit Record)) {
+  claim self == old self or @finished_on is none
+
+  before = copy self
+  change(edit self)
+  if self != before { @finished_on = none }
+}
+
+fn Record.new_id(edit self) -> Int {
+  @last_id += 1
+  @last_id
+}
+
+// Adds a school or replaces it, and returns its id.
+// allow(slow-guard): A record has only a few dozen lines to check.
+pub fn Record.put_school(edit self, school: School) -> ignorable Int {
+  at = @schools.find_where(other => other.id == school.id) else {
+    id = @new_id()
+    @schools.push(School { ..school, id })
+    return id
+  }
+
+  // New units change the length of every course here, so what was said about them no longer fits.
+  if @schools[at].full_year != school.full_year {
+    for id in @line_ids_at(school.id) { @answers.forget(id) }
+  }
+
+  @schools[at] = school
+  school.id
+}
+
+pub fn Record.remove_school(edit self, school_id: Int) {
+  for id in @line_ids_at(school_id) { @remove_line(id) }
+  @schools.retain(school => school.id != school_id)
+  if @home_id == school_id { @home_id = none }
+}
+
+pub fn Record.line_ids_at(self, school_id: Int) -> List<Int> {
+  @lines.filter(line => line.school_id == school_id).map(line => line.id)
+}
+
+// Adds a line or replaces it. Answers outlast a corrected grade, but no change to what was taken.
+// allow(slow-guard): A record has only a few dozen lines to check.
+pub fn Record.put_line(edit self, line: Line) {
+  at = @lines.find_where(other => other.id == line.id) else {
+    id = @new_id()
+    return @lines.push(Line { ..line, id })
+  }
+
+  regraded = Line { ..@lines[at], mark: line.mark, level: line.level }
+  if regraded != line { @answers.forget(line.id) }
+  @lines[at] = line
+}
+
+// allow(slow-guard): A record has only a few dozen lines to check.
+pub fn Record.remove_line(edit self, id: Int) {
+  @answers.forget(id)
+  @lines.retain(line => line.id != id)
+}

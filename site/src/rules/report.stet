@@ -1,0 +1,97 @@
+// Everything that follows from a record. The page shows this, and works nothing out for itself.
+import time
+import ./course { Course }
+import ./ledger { Average, Ledger }
+import ./policy { Attempt }
+import ./question { Question }
+import ./record { Record }
+import ./transcript { Converted, Line, Problem }
+
+// `earned` and `weight` are in grains.
+pub data Row { entry: Converted, attempt: Attempt, earned: Int, weight: Int }
+
+// A line that can't be converted, as when its school's scale has been changed.
+pub data Fault { line: Line, problem: Problem }
+
+// What has to be true before a report can be finished.
+pub type Requirement = student | counselor | home_school | courses | conversions | repeats
+
+pub type Report {
+  pub readonly record: Record,
+  pub readonly ledger: Ledger,
+  pub readonly rows: List<Row>,
+  pub readonly faults: List<Fault>,
+  pub readonly courses: List<Course>,
+  pub readonly questions: List<Question>,
+}
+  claim @questions.is_empty() == question.has_no_doubts(@courses, @record.answers)
+  claim @rows.size + @faults.size == @record.lines.size
+
+pub fn Report.new(record: Record) -> Report {
+  var entries = List<Converted>(), faults = List<Fault>()
+  for line in record.lines {
+    entries.push(record.school(line.school_id).convert(line)) catch problem {
+      faults.push(Fault { line, problem })
+    }
+  }
+
+  ledger = Ledger {
+    policy: record.policy,
+    attempts: entries.map(entry => attempt_at(entry, record)),
+  }
+
+  rows = entries.map(entry => {
+    attempt = attempt_at(entry, record)
+    Row { entry, attempt, earned: ledger.earned(attempt), weight: ledger.weight(attempt) }
+  })
+
+  courses = course.gather(entries, record.answers)
+  questions = question.open_questions(courses, record.answers)
+  Report { record, ledger, rows, faults, courses, questions }
+}
+
+// Lines only overlap if an answer says so, so any other can be settled as a course by itself. Ids
+// are positive, which leaves the negative numbers for the merges.
+fn attempt_at(entry: Converted, record: Record) -> Attempt {
+  line = entry.line
+  (number, from) = match record.answers.place_of(line.id) {
+    some((merge, start)) => (-1 - merge, start)
+    none => (line.id, 0)
+  }
+
+  Attempt {
+    id: line.id,
+    course: number,
+    from,
+    credit: entry.credit,
+    time: line.end_time(),
+    grade: entry.grade,
+    level: line.level,
+    is_transfer: record.home_id != line.school_id,
+  }
+}
+
+pub fn Report.earned(self) -> Int { @rows.sum(row => row.earned) }
+pub fn Report.average(self) -> Average { @ledger.average() }
+
+pub fn Report.meets(self, requirement: Requirement) -> Bool {
+  match requirement {
+    :student => not @record.student.is_blank()
+    :counselor => not @record.counselor.is_blank()
+    :home_school => @record.home() is not none
+    :courses => not @record.lines.is_empty()
+    :conversions => @faults.is_empty()
+    :repeats => @questions.is_empty()
+  }
+}
+
+pub fn Report.can_finish(self) -> Bool { Requirement.all.all(requirement => @meets(requirement)) }
+
+// An unresolved possible repeat blocks finishing, whatever a saved file says.
+pub fn Report.finished_on(self) -> time.Date? {
+  claim if result is not none { question.has_no_doubts(@courses, @record.answers) }
+  claim if result is not none { @rows.size == @record.lines.size }
+  claim if @can_finish() { result == @record.finished_on }
+
+  if @can_finish() { @record.finished_on } else { none }
+}

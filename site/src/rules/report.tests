@@ -1,0 +1,104 @@
+import json
+import ./calendar { Term }
+import ./fixtures { line, record_of }
+import ./policy { Policy }
+import ./transcript { School }
+import ./credit
+import ./scale
+
+fn today() -> time.Date? { time.Date.of(2027, 1, 8) }
+
+fn retaken() -> Record {
+  record_of([line("Algebra I", "D"), line("Alg 1", "B", year: 2024, at: 2)])
+}
+
+// Calls every open question a repeat.
+fn answered(take given: Record) -> Record {
+  while Report(given).questions.first() is some(asked) {
+    given.answers.merge(asked.placements(asked.repeat_fits()[0]))
+  }
+
+  given
+}
+
+test "an open question blocks finishing, even if the record says that it's finished" {
+  signed = Record { ..retaken(), finished_on: today() }
+  expect Report(signed).finished_on() is none
+  expect Report(answered(signed)).finished_on() == today()
+  expect Report(answered(signed)).earned() == credit.one_credit
+}
+
+test "only a real change reopens a finished record" {
+  var signed = Record { ..answered(retaken()), finished_on: today() }
+  signed.revise(it => it.student = "Ana")
+  expect signed.finished_on == today()
+  signed.revise(it => it.student = "Anna")
+  expect signed.finished_on is none
+}
+
+test "an answer outlasts a corrected grade, but not a corrected credit" {
+  var given = answered(retaken())
+  given.put_line(Line { ..given.lines[1], mark: "A" })
+  expect Report(given).questions.is_empty()
+  given.put_line(Line { ..given.lines[1], printed_credit: "1/2" })
+  expect Report(given).questions.size == 1
+}
+
+test "new units at a school reopen its questions" {
+  var given = answered(retaken())
+  given.put_school(School { ..given.schools[1], full_year: 6000 })
+  expect Report(given).questions.size == 1
+}
+
+test "a line that a new scale can't read is a fault, and blocks finishing" {
+  var given = answered(retaken())
+  given.put_school(School { ..given.schools[1], scale: scale.Preset.percent.scale() })
+  expect Report(given).faults.map(fault => fault.line.title) == ["Alg 1"]
+  expect not Report(given).can_finish()
+}
+
+test "a school goes with its lines and their answers" {
+  var given = answered(retaken())
+  given.remove_school(1)
+  expect given.lines.map(one => one.title) == ["Alg 1"]
+  expect given.answers.merges.is_empty() and given.home_id is none
+}
+
+test "a record reads back, unless its ids have been damaged" {
+  text = json.encode(answered(retaken()))
+  expect json.try_decode<Record>(text) == answered(retaken())
+  expect json.try_decode<Record>(text.replace(`"id":5`, `"id":4`)) is none
+  expect json.try_decode<Record>(text.replace(`"school_id":2`, `"school_id":9`)) is none
+}
+
+type Pick = Int where 0 <= it <= 2
+type Picks = (Pick, Pick, Pick, Pick)
+type SeveralPicks = List<Picks> where it.size <= 10
+
+fn drawn_line(picks: Picks, marks: [Str]) -> Line {
+  (title, mark, year, term) = picks
+  line(
+    ["Algebra I", "Alg 1", "Biology"][title],
+    marks[mark],
+    ["1", "1/2", "1/2"][term],
+    year: 2023 + year,
+    term: [Term.full_year, :fall, :spring][term],
+    at: 1 + title % 2,
+  )
+}
+
+test "a pass-or-fail line never moves the average, as it's added, answered or removed" (
+  chosen: Policy,
+  graded: SeveralPicks,
+  extra: Picks,
+) {
+  lines = graded.map(picks => drawn_line(picks, ["A-", "C", "F"]))
+  var given = answered(Record { ..record_of(lines), policy: chosen })
+  before = Report(given).average()
+  given.put_line(Line { ..drawn_line(extra, ["P", "NP", "F"]), level: :pass_fail })
+  expect Report(given).average() == before
+  given = answered(given)
+  expect Report(given).average() == before
+  given.remove_line(given.last_id)
+  expect Report(given).average() == before
+}
