@@ -2,7 +2,7 @@
 import ./answers { Answers }
 import ./credit { one_credit }
 import ./title { Title }
-import ./transcript { Converted }
+import ./transcript { Converted, Line }
 
 // One line of a course, and where it begins on the course's ruler.
 pub data Part { entry: Converted, title: Title, from: Int }
@@ -50,9 +50,25 @@ fn Course.is_continued_by(self, next: Part, answers: Answers) -> Bool {
   follows and went_well and fits and is_allowed and next.title.carries_on(last.title)
 }
 
+// Says whether a line is in one of the courses, under its own title.
+pub spec fn is_among(line: Line, courses: [Course]) -> Bool {
+  has_part(courses, line.id, Title(line.title))
+}
+
+spec fn has_part(courses: [Course], id: Int, title: Title) -> Bool {
+  any course in courses {
+    any part in course.parts { part.id() == id and part.title == title }
+  }
+}
+
 pub fn gather(entries: [Converted], answers: Answers) -> List<Course> {
+  claim every entry in entries { is_among(entry.line, result) }
+
+  in_order = entries.sorted_by(one => (one.line.end_time(), one.line.id))
   var courses = List<Course>()
-  for entry in entries.sorted_by(one => (one.line.end_time(), one.line.id)) {
+  for at, entry in in_order {
+    invariant every done in in_order[..at] { is_among(done.line, courses) }
+
     add_part(edit courses, Part { entry, title: Title(entry.line.title), from: 0 }, answers)
   }
 
@@ -60,6 +76,13 @@ pub fn gather(entries: [Converted], answers: Answers) -> List<Course> {
 }
 
 fn add_part(edit courses: List<Course>, part: Part, answers: Answers) {
+  claim has_part(courses, part.id(), part.title)
+  claim every id: Int {
+    every title: Title {
+      if has_part(old courses, id, title) { has_part(courses, id, title) }
+    }
+  }
+
   if answers.place_of(part.id()) is some((merge, from)) {
     match courses.find_where(course => course.merge == merge) {
       some(at) => courses[at].parts.push(Part { ..part, from })

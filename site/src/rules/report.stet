@@ -1,10 +1,12 @@
 // Everything that follows from a record. The page shows this, and works nothing out for itself.
 import time
 import ./course { Course }
+import ./guarantees
 import ./ledger { Average, Ledger }
 import ./policy { Attempt }
 import ./question { Question }
 import ./record { Record }
+import ./title { Title }
 import ./transcript { Converted, Line, Problem }
 
 // `earned` and `weight` are in grains.
@@ -26,10 +28,29 @@ pub type Report {
 }
   claim @questions.is_empty() == question.has_no_doubts(@courses, @record.answers)
   claim @rows.size + @faults.size == @record.lines.size
+  claim every row in @rows { course.is_among(row.entry.line, @courses) }
+  // With no faults, the rows are the transcripts' lines, each with its original mark.
+  claim if @faults.is_empty() {
+    every i, row in @rows { row.entry.line == @record.lines[i] }
+  }
+  // These let the guarantees about a ledger speak for a report's rows.
+  claim guarantees.has_distinct_ids(@ledger.attempts)
+  claim @ledger.attempts == @rows.map(row => row.attempt)
+  claim every row in @rows {
+    row.attempt.grade == row.entry.grade and row.earned == @ledger.earned(row.attempt)
+  }
 
 pub fn Report.new(record: Record) -> Report {
   var entries = List<Converted>(), faults = List<Fault>()
-  for line in record.lines {
+  for at, line in record.lines {
+    invariant every entry in entries {
+      every later in at..record.lines.size { record.lines[later].id != entry.line.id }
+    }
+
+    invariant every b in 0..entries.size {
+      every a in 0..b { entries[a].line.id != entries[b].line.id }
+    }
+
     entries.push(record.school(line.school_id).convert(line)) catch problem {
       faults.push(Fault { line, problem })
     }
@@ -94,4 +115,19 @@ pub fn Report.finished_on(self) -> time.Date? {
   claim if @can_finish() { result == @record.finished_on }
 
   if @can_finish() { @record.finished_on } else { none }
+}
+
+// The same rule, as a college would put it. Take any two lines of the original transcripts that
+// look alike. In a finished report, they're one course, or the counselor has said that they aren't.
+pub proof fn no_possible_repeat_is_left_open(report: Report, a: Line, b: Line) {
+  require report.finished_on() is not none
+  require report.record.lines.has(a) and report.record.lines.has(b)
+  require Title(a.title).looks_like(Title(b.title))
+
+  spec answers = report.record.answers
+  claim answers.are_different(a.id, b.id)
+    or answers.are_different(b.id, a.id)
+    or any one in report.courses {
+      one.parts.any(part => part.id() == a.id) and one.parts.any(part => part.id() == b.id)
+    }
 }
