@@ -11,6 +11,8 @@ pub data Merge { placements: List<Placement> }
 // Each side is a different course from the others.
 pub data Difference { sides: List<List<Int>> }
 
+pub fn Difference.line_ids(self) -> List<Int> { @sides.flat_map(side => side) }
+
 // `unjoined` has the lines that mustn't be joined to others without asking.
 pub data Answers {
   merges: List<Merge> = [],

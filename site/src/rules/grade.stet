@@ -4,6 +4,8 @@ import json { Json }
 // Grade points, in tenths.
 pub type Points = Int where 0 <= it <= 40
 
+pub fn points_text(points: Points) -> Text { "{points / 10}.{points % 10}" }
+
 // A grade that has no points is never averaged. `whole_points` is for a school that ignores plus
 // and minus.
 pub table Grade | label: Str    | points: Points? | whole_points: Points? | is_passing: Bool {

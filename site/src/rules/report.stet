@@ -12,6 +12,8 @@ import ./transcript { Converted, Line, Problem }
 // `earned` and `weight` are in grains.
 pub data Row { entry: Converted, attempt: Attempt, earned: Int, weight: Int }
 
+pub fn Row.id(self) -> Int { @entry.line.id }
+
 // A line that can't be converted, as when its school's scale has been changed.
 pub data Fault { line: Line, problem: Problem }
 

@@ -1,0 +1,121 @@
+// The report's footnotes, which explain every conversion. Rows that need the same words share a
+// note.
+import ./course { Course }
+import ./credit { amount_text, credit_phrase, credit_text }
+import ./grade { points_text }
+import ./report { Report, Row }
+import ./transcript { Line }
+
+pub table Topic | heading: Str {
+  course        | "Joined and repeated courses"
+  grade         | "Grades"
+  bonus         | "Extra points"
+  credit        | "Credits"
+}
+
+pub data Note { key number: Int, topic: Topic, text: Text, line_ids: List<Int> }
+
+pub fn notes_for(report: Report) -> List<Note> {
+  var notes = List<Note>()
+  for topic in Topic.all {
+    for row in report.rows.sorted_by(one => order_within(topic, one)) {
+      for text in sentences(report, row, topic) {
+        match notes.find_where(note => note.text == text) {
+          some(at) => notes[at].line_ids.push(row.id())
+          none => notes.push(Note { number: notes.size + 1, topic, text, line_ids: [row.id()] })
+        }
+      }
+    }
+  }
+
+  notes
+}
+
+// Each school's notes come together, and its grades run from best to worst, like a key.
+fn order_within(topic: Topic, row: Row) -> (Int, Int) {
+  match topic {
+    :course | :bonus => (row.attempt.time, 0)
+    :grade => (row.entry.line.school_id, Int(row.entry.grade))
+    :credit => (row.entry.line.school_id, -row.entry.credit)
+  }
+}
+
+fn sentences(report: Report, row: Row, topic: Topic) -> List<Text> {
+  match topic {
+    :course => merge_notes(report, row) + difference_notes(report, row)
+    :grade => [grade_note(report, row)]
+    :bonus => bonus_notes(report, row)
+    :credit => [credit_note(report, row)]
+  }
+}
+
+fn grade_note(report: Report, row: Row) -> Text {
+  (line, policy) = (row.entry.line, report.record.policy)
+  setting = if line.level == :pass_fail { "in a pass-or-fail course, " } else { "" }
+  effect = match policy.points(row.entry.grade) {
+    some(points) if policy.averages(row.attempt) => "or {points_text(points)}"
+    some(_) => "which as a transfer grade isn't averaged"
+    none if row.entry.grade.is_passing => "which earns credit and isn't averaged"
+    none => "which earns no credit and isn't averaged"
+  }
+
+  school = report.record.school(line.school_id)
+  "{school.name}: {setting}{row.entry.band} converts to {row.entry.grade.label}, {effect}."
+}
+
+fn bonus_notes(report: Report, row: Row) -> List<Text> {
+  bonus = report.record.policy.bonus(row.attempt)
+  if bonus == 0 or row.weight == 0 { return [] }
+  ["{row.attempt.level.label} level adds {points_text(bonus)}, in the weighted average only."]
+}
+
+fn credit_note(report: Report, row: Row) -> Text {
+  school = report.record.school(row.entry.line.school_id)
+  printed = row.entry.line.printed_credit
+  is_rounded = credit.read_amount(printed) != row.entry.amount
+  reading = if is_rounded { ", a rounded {amount_text(row.entry.amount)}," } else { "" }
+  "{school.name}: a full-year course is {amount_text(school.full_year)}, "
+    + "so {printed}{reading} converts to {credit_phrase(row.entry.credit)}."
+}
+
+fn merge_notes(report: Report, row: Row) -> List<Text> {
+  found = report.courses.first_where(one => one.parts.size > 1 and one.line_ids().has(row.id()))
+  whole = found else return []
+  lines = whole.parts.map(part => part.entry.line)
+  ["{listed(report, lines)} are one course. {outcome(report, whole)}"]
+}
+
+// Says what became of a course that has several lines.
+pub fn outcome(report: Report, whole: Course) -> Text {
+  rows = report.rows.filter(row => whole.line_ids().has(row.id()))
+  earned = credit_phrase(rows.sum(row => row.earned))
+  if not whole.is_repeated() {
+    return "Each part keeps its own grade, and together they earn {earned}."
+  }
+
+  var text = "What was taken again earns credit only once, for {earned} in all."
+  for row in rows {
+    if not report.record.policy.averages(row.attempt) or row.weight == row.entry.credit { continue }
+    share = "averaged for only {credit_text(row.weight)} of its {credit_phrase(row.entry.credit)}"
+    fate = if row.weight == 0 { "left out of the average" } else { share }
+    text.add(" The {row.entry.grade.label} of {row.entry.line.when()} is {fate}.")
+  }
+
+  text
+}
+
+fn difference_notes(report: Report, row: Row) -> List<Text> {
+  mine = report.record.answers.differences.filter(one => one.line_ids().has(row.id()))
+  mine.map(difference => {
+    lines = report.record.lines.filter(line => difference.line_ids().has(line.id))
+    "The counselor compared {listed(report, lines)}, and found {difference.sides.size} different courses."
+  })
+}
+
+// Names two or more lines.
+fn listed(report: Report, lines: [Line]) -> Text {
+  names =
+    lines.map(line => "{line.title} ({report.record.school(line.school_id).name}, {line.when()})")
+  last = names.size - 1
+  "{names[..last].join(", ")} and {names[last]}"
+}

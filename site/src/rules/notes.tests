@@ -1,0 +1,47 @@
+import ./example
+import ./policy { Policy }
+import ./record { Record }
+
+fn notes_on(title: Str, given: Record) -> List<Text> {
+  line = given.lines.first_where(one => one.title == title) else panic("the example has it")
+  notes_for(Report(given)).filter(note => note.line_ids.has(line.id)).map(note => note.text)
+}
+
+test "every line has a note on its grade and one on its credit" {
+  notes = notes_for(Report(example.record()))
+  for line in example.record().lines {
+    expect notes.any(note => note.topic == :grade and note.line_ids.has(line.id))
+    expect notes.count(note => note.topic == :credit and note.line_ids.has(line.id)) == 1
+  }
+}
+
+test "a repeat's notes say what was replaced, and how it was converted" {
+  expect notes_on("Algebra 1B", example.settled()) == [
+    "Algebra I (Pecan Valley High, Fall 2023–24), Algebra I (Pecan Valley High, Spring 2023–24) "
+      + "and Algebra 1B (Harbor Point High, Summer 2024–25) are one course. "
+      + "What was taken again earns credit only once, for 1 credit in all. "
+      + "The F of Spring 2023–24 is left out of the average.",
+    "Harbor Point High: A- converts to A−, or 3.7.",
+    "Harbor Point High: a full-year course is 10, so 5.00 converts to 1/2 credit.",
+  ]
+}
+
+test "a join, a bonus and a rounded third each have a note" {
+  expect notes_on("AP American History", example.settled()) == [
+    "AP US History (Harbor Point High, Fall 2025–26) and AP American History (Alder Creek High, "
+      + "Trimester 3 2025–26) are one course. "
+      + "Each part keeps its own grade, and together they earn 5/6 credit.",
+    "Alder Creek High: 3 converts to B, or 3.0.",
+    "AP, IB or college level adds 1.0, in the weighted average only.",
+    "Alder Creek High: a full-year course is 1, so 0.33, a rounded 1/3, converts to 1/3 credit.",
+  ]
+}
+
+test "the notes explain an overlap, a look-alike, a pass and a transfer grade" {
+  given = Record { ..example.settled(), policy: Policy { transfers: :credit_only } }
+  expect notes_on("Algebra 2", example.settled())[0]
+    .ends_with("The B+ of Fall 2025–26 is averaged for only 1/3 of its 1/2 credit.")
+  expect notes_on("Choir", given)[0].ends_with("and found 2 different courses.")
+  expect notes_on("Health", given)[0].ends_with("Pass, which earns credit and isn't averaged.")
+  expect notes_on("Biology", given)[0].ends_with("B, which as a transfer grade isn't averaged.")
+}
