@@ -61,6 +61,9 @@ pub fn credit_phrase(grains: Int) -> Text {
   "{credit_text(grains)} {noun}"
 }
 
+// Writes grade points, which are counted in tenths of a grain.
+pub fn tenths_text(tenths: Int) -> Text { mixed_number(tenths, 10 * one_credit).text() }
+
 pub fn amount_text(amount: Amount) -> Text { mixed_number(amount, ticks_per_unit).text() }
 
 // Reads "5", "2.5", ".25", "1/3" or "1 1/2". Returns none for a figure that it can't hold exactly.

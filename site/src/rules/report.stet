@@ -97,6 +97,10 @@ fn attempt_at(entry: Converted, record: Record) -> Attempt {
 pub fn Report.earned(self) -> Int { @rows.sum(row => row.earned) }
 pub fn Report.average(self) -> Average { @ledger.average() }
 
+pub fn Report.in_progress(self) -> Int {
+  @rows.sum(row => if row.entry.grade == :in_progress { row.entry.credit } else { 0 })
+}
+
 pub fn Report.meets(self, requirement: Requirement) -> Bool {
   match requirement {
     :student => not @record.student.is_blank()

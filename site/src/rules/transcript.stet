@@ -32,7 +32,8 @@ pub Line is Json
 
 pub fn Line.when(self) -> Text { "{@term.label} {year_text(@year)}" }
 
-// A line that was completed later has a larger number.
+// These put the terms of every year and calendar on one scale of time.
+pub fn Line.start_time(self) -> Int { @year * Term.summer.to + @term.from }
 pub fn Line.end_time(self) -> Int { @year * Term.summer.to + @term.to }
 
 // A converted line. Only this file can make one, so a converted grade never travels without the

@@ -1,0 +1,215 @@
+// The report as a college receives it.
+import locale
+import ../rules/calendar { year_text }
+import ../rules/credit { amount_text, credit_phrase, credit_text }
+import ../rules/grade { points_text }
+import ../rules/ledger { gpa_text }
+import ../rules/notes { Note, Topic, notes_for }
+import ../rules/record { Record }
+import ../rules/report { Report, Row }
+import ../rules/stay { stays_of }
+import ./timeline { Attendance, color_of }
+
+pub view Paper(report: Report) {
+  live notes = notes_for(report)
+
+  <article class="paper light" aria-label="School report">
+    if report.finished_on() is none { <DraftWarning report={report}/> }
+    <Letterhead record={report.record}/>
+    <Figures report={report}/>
+    <SchoolsAttended record={report.record}/>
+    <CourseTable report={report} notes={@notes}/>
+    <Method report={report}/>
+    <Footnotes notes={@notes}/>
+    <Signature report={report}/>
+  </article>
+}
+
+view DraftWarning(report: Report) {
+  <p class="draft">
+    <strong>"Draft, not for colleges."</strong>
+    if not report.questions.is_empty() {
+      " With {report.questions.size.with_noun("possible repeat", "possible repeats")} unresolved, credit may be counted twice."
+    }
+    if not report.faults.is_empty() {
+      " It leaves out {report.faults.size.with_noun("course", "courses")} that can't be converted."
+    }
+  </p>
+}
+
+view Letterhead(record: Record) {
+  <header>
+    <div>
+      <p class="kicker">"Combined school report"</p>
+      <h2>
+        if record.student.is_blank() { "Unnamed student" } else { {record.student} }
+      </h2>
+      if not record.student_number.is_blank() { <p>"Student number {record.student_number}"</p> }
+    </div>
+    if record.home() is some(home) {
+      <address><strong>{home.name}</strong><br/>{home.place}</address>
+    }
+  </header>
+}
+
+view Figures(report: Report) {
+  average = report.average()
+
+  <dl class="figures">
+    <div><dt>"Grade average, of 4.0"</dt><dd>{gpa_text(average.unweighted())}</dd></div>
+    if report.record.policy.weighting != :unweighted {
+      <div><dt>"Weighted average"</dt><dd>{gpa_text(average.weighted())}</dd></div>
+    }
+    <div><dt>"Credits earned"</dt><dd>{credit_text(report.earned())}</dd></div>
+    if report.in_progress() > 0 {
+      <div><dt>"Credits in progress"</dt><dd>{credit_text(report.in_progress())}</dd></div>
+    }
+  </dl>
+}
+
+view SchoolsAttended(record: Record) {
+  <section class="whole">
+    <h3>"Schools attended"</h3>
+    <Attendance record={record}/>
+    <ul class="attended">
+      for school in record.schools {
+        <li class="school-{color_of(record, school.id)}">
+          <strong>{school.name}</strong>
+          <span>{school.place}</span>
+          <span>
+            "{school.calendar.label}, {amount_text(school.full_year)} for a full-year course"
+          </span>
+        </li>
+      }
+    </ul>
+  </section>
+}
+
+view CourseTable(report: Report, notes: [Note]) {
+  <section class="courses">
+    <h3>"Courses"</h3>
+    <table>
+      <thead>
+        // A table's head is printed on each sheet, so no sheet of courses can pass for a final one.
+        <tr class="running">
+          <td colspan="7">
+            {report.record.student} if report.finished_on() is none { " · DRAFT" }
+          </td>
+        </tr>
+        <tr>
+          <th>"Course"</th>
+          <th>"Term"</th>
+          <th>"Original grade"</th>
+          <th>"Converted grade"</th>
+          <th class="figure">"Original credit"</th>
+          <th class="figure">"Credit earned"</th>
+          <th class="figure">"Credit averaged"</th>
+        </tr>
+      </thead>
+      for stay in stays_of(report) key (stay.year, stay.school_id) {
+        <tbody class="school-{color_of(report.record, stay.school_id)}">
+          <tr class="stay">
+            <th colspan="4" scope="rowgroup">
+              "{year_text(stay.year)} · {report.record.school(stay.school_id).name}"
+            </th>
+            <td colspan="3" class="figure">"{credit_phrase(stay.earned())} earned"</td>
+          </tr>
+          for row in stay.rows key row.id() { <CourseRow report={report} row={row} notes={notes}/> }
+        </tbody>
+      }
+      <tbody>
+        <tr class="total">
+          <th colspan="5" scope="row">"Total"</th>
+          <td class="figure">{credit_text(report.earned())}</td>
+          <td class="figure">{credit_text(report.average().weight)}</td>
+        </tr>
+      </tbody>
+    </table>
+  </section>
+}
+
+view CourseRow(report: Report, row: Row, notes: [Note]) {
+  line = row.entry.line
+  own_notes = notes.filter(note => note.line_ids.has(line.id))
+
+  <tr class="line">
+    <td class="title">{line.title} <Markers notes={own_notes} topics={[:course, :bonus]}/></td>
+    <td>{line.term.label}</td>
+    <td class="original">{line.mark}</td>
+    <td>
+      <strong class="converted">{row.entry.grade.label}</strong>
+      if report.record.policy.points(row.entry.grade) is some(points) { " ({points_text(points)})" }
+      <Markers notes={own_notes} topics={[:grade]}/>
+    </td>
+    <td class="figure">{line.printed_credit} <Markers notes={own_notes} topics={[:credit]}/></td>
+    <td class="figure earned">{credit_text(row.earned)}</td>
+    <td class="figure">
+      if row.weight == 0 { "—" } else { {credit_text(row.weight)} }
+    </td>
+  </tr>
+}
+
+// The brackets stop a marker from being read as part of the number before it.
+view Markers(notes: [Note], topics: [Topic]) {
+  numbers = notes.filter(note => topics.has(note.topic)).map(note => "{note.number}")
+
+  if not numbers.is_empty() { <sup>" [{numbers.join(", ")}]"</sup> }
+}
+
+view Method(report: Report) {
+  (policy, average) = (report.record.policy, report.average())
+
+  <section class="whole method">
+    <h3>"How the average was worked out"</h3>
+    <p>
+      "{policy.repeats.sentence} {policy.transfers.sentence} {policy.signs.sentence} "
+      "{policy.weighting.sentence} A repeated course earns credit once, and pass-or-fail courses "
+      "are never averaged. One credit is a full-year course."
+    </p>
+    if average.weight > 0 {
+      <p class="arithmetic">
+        "{credit.tenths_text(average.points)} grade points ÷ {credit_phrase(average.weight)} = "
+        "{gpa_text(average.unweighted())}, to three places."
+        if policy.weighting != :unweighted {
+          " With {credit.tenths_text(average.bonus)} extra points, it's {gpa_text(average.weighted())}."
+        }
+      </p>
+    }
+  </section>
+}
+
+view Footnotes(notes: [Note]) {
+  if notes.is_empty() { return }
+  <section class="notes">
+    <h3>"Notes on every conversion"</h3>
+    for topic in Topic.all if notes.any(note => note.topic == topic) {
+      <h4>{topic.heading}</h4>
+      <ol class.short={topic != :course}>
+        for note in notes if note.topic == topic {
+          <li><b>"{note.number}"</b><span>{note.text}</span></li>
+        }
+      </ol>
+    }
+  </section>
+}
+
+view Signature(report: Report) {
+  record = report.record
+
+  <section class="whole">
+    if not record.statement.is_blank() {
+      <h3>"From the counselor"</h3>
+      <p class="statement">{record.statement}</p>
+    }
+    <div class="signature">
+      <p><strong>{record.counselor}</strong><br/>"Counselor"<br/>{record.contact}</p>
+      <p class="date">
+        if report.finished_on() is some(day) {
+          "Finished on {locale.date(day)}"
+        } else {
+          "Draft, not finished"
+        }
+      </p>
+    </div>
+  </section>
+}

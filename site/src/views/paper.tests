@@ -1,0 +1,77 @@
+import test_tabs { BrowserTab, css }
+import ../rules/example
+import ./pages { open_with }
+
+with test_tabs
+
+fn open_report(record: Record) -> BrowserTab {
+  tab = open_with(record)
+  tab
+}
+
+// The cells of one row of the table of courses, counting from 0.
+fn cells(tab: BrowserTab, row: Int) -> List<Text> {
+  tab.texts(css(".line td"))[row * 7..row * 7 + 7]
+}
+
+test "the report's figures are those that were worked out by hand" {
+  tab = open_report(example.settled())
+  expect tab.texts(css(".figures dd")) == ["3.461", "3.571", "14 1/6", "1 1/3"]
+  expect tab.texts(css(".total td")) == ["14 1/6", "12 5/6"]
+  expect tab.texts(css(".arithmetic")) == [
+    "44 5/12 grade points ÷ 12 5/6 credits = 3.461, to three places. With 1 5/12 extra points, it's 3.571.",
+  ]
+}
+
+test "a split year is listed under each of its schools" {
+  tab = open_report(example.settled())
+  expect tab.texts(css(".stay > *")) == [
+    "2023–24 · Pecan Valley High", "5 1/2 credits earned",
+    "2024–25 · Pecan Valley High", "2 credits earned",
+    "2024–25 · Harbor Point High", "2 credits earned",
+    "2025–26 · Harbor Point High", "1 1/3 credits earned",
+    "2025–26 · Alder Creek High", "2 1/3 credits earned",
+    "2026–27 · Alder Creek High", "1 credit earned",
+  ]
+}
+
+test "every original grade is beside its converted one" {
+  tab = open_report(example.settled())
+  expect tab.texts(css(".original")).join(" ")
+    == "91 88 85 95 P 74 62 90 83 86 97 A- B+ B A- A- B+ B+ P 3.5 4 4 3 3.5 4 4 IP IP"
+  expect tab.texts(css(".original + td .converted")).join(" ")
+    == "A B B A Pass C F A B B A A− B+ B A− A− B+ B+ Pass B+ A A B B+ A A In progress In progress"
+}
+
+// There are 10 notes on courses, then 5, 3 and 5 on grades, 2 on bonuses, and 2, 1 and 2 on
+// credits.
+test "a row's markers lead to its own notes" {
+  tab = open_report(example.settled())
+  expect cells(tab, 6) == ["Algebra I [1]", "Spring", "62", "F (0.0) [14]", "0.5 [27]", "0", "—"]
+  expect cells(tab, 16)
+    == ["Algebra 2 [7]", "Fall", "B+", "B+ (3.3) [17]", "5.00 [28]", "1/3", "1/3"]
+
+  expect tab.texts(css(".notes b")) == List.filled_by(30, at => "{at + 1}")
+  notes = tab.texts(css(".notes span"))
+  expect notes[14 - 1] == "Pecan Valley High: 0-69 converts to F, or 0.0."
+  expect notes[27 - 1]
+    == "Pecan Valley High: a full-year course is 1, so 0.5 converts to 1/2 credit."
+}
+
+test "a report with open questions says that it's a draft" {
+  tab = open_report(example.record())
+  expect tab.texts(css(".draft"))
+    == ["Draft, not for colleges. With 3 possible repeats unresolved, credit may be counted twice."]
+}
+
+test "the timeline shows when the student was at each school" {
+  tab = open_report(example.settled())
+  expect [0, 1, 2].map(color => tab.count(css(".track.school-{color} i"))) == [2, 1, 2]
+
+  // Four years have 56 steps. Harbor Point runs from the second spring to the end of the third
+  // fall.
+  track = tab.bounding_box(css(".track.school-1"))
+  bar = tab.bounding_box(css(".track.school-1 i"))
+  expect ((bar.x - track.x) / track.width * 56.0).round() == 20.0
+  expect (bar.width / track.width * 56.0).round() == 14.0
+}
