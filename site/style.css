@@ -20,11 +20,14 @@ h2 { font-size: 1.7rem; }
 .school-4 { --school: #8c6a0c; }
 .school-5 { --school: #b53f72; }
 
-.masthead { color: #f6f1e4; background: var(--forest); }
 .bar, .workspace { max-width: 76rem; margin-inline: auto; padding-inline: clamp(1rem, 3vw, 2rem); }
-.bar { display: flex; gap: 0.3rem; align-items: center; min-height: 3.4rem; }
-.wordmark { display: flex; gap: 0.55rem; align-items: center; margin-right: auto; font: 1.15rem var(--font-heading); }
 .workspace { padding-block: 2rem 4rem; }
+.step { display: grid; grid-template-columns: minmax(0, 1fr); gap: 2.2rem; align-content: start; }
+.fields { display: grid; grid-template-columns: repeat(auto-fit, minmax(12rem, 1fr)); gap: 1rem; align-items: start; }
+
+@media screen {
+  :not(.step-report) > .preview { display: none; }
+}
 
 @page {
   margin: 16mm;

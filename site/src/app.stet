@@ -1,20 +1,26 @@
-import icons { Icon }
+import widgets/tabs
 import ./desk
-import ./rules/example
-import ./rules/record { Record }
+import ./views/masthead { Masthead }
 import ./views/paper { Paper }
+import ./views/people { People }
+import ./views/welcome { Welcome }
 
 view Page() {
-  <header class="masthead screen-only">
-    <div class="bar">
-      <span class="wordmark"><Icon name={icons.graduation_cap}/>"One Record"</span>
-    </div>
-  </header>
+  <Masthead/>
   <main class="workspace">
-    if desk.record == Record {} {
-      <button on.click={desk.replace(example.record())}>"Try it with an example"</button>
-    } else {
-      <Paper report={desk.report}/>
-    }
+    if desk.is_welcoming { <Welcome/> } else { <Steps/> }
   </main>
+}
+
+view Steps() {
+  <tabs.Panel id="steps" class="step-{desk.step.name}">
+    <div class="step screen-only">
+      match desk.step {
+        :schools => <People/>
+        :report => {}
+      }
+    </div>
+    // It's always drawn, so that the browser's own Print gives the report from any step.
+    <div class="preview"><Paper report={desk.report}/></div>
+  </tabs.Panel>
 }

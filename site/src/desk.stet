@@ -1,11 +1,32 @@
-// The page's state, which is the one record that's open.
+// The page's state, which is the one record that's open and the step that's showing.
 import storage
 import ./rules/record { Record }
 import ./rules/report { Report }
+
+pub table Step | label: Str {
+  schools      | "Schools"
+  report       | "Report"
+}
 
 live saved = storage.slot("record", Record {}, area: :unsent)
 
 pub live record = @saved.value
 pub live report = Report(@record)
+pub live is_unreadable = @saved.is_unreadable
+
+pub var step = Step.schools
+var has_begun = false
+
+pub live is_welcoming = not @has_begun and @record == Record {}
+
+pub fn go_to(next: Step) {
+  @step = next
+  @has_begun = true
+}
+
+pub fn change(make_change: pure fn(edit Record)) {
+  @has_begun = true
+  @saved.change(it => it.revise(make_change))
+}
 
 pub fn replace(take next: Record) { @saved.set(next) }

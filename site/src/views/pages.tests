@@ -1,6 +1,6 @@
 // Helpers for the page's tests.
 import json
-import test_tabs { BrowserTab, open_tab }
+import test_tabs { BrowserTab, css, open_tab }
 import ../rules/record { Record }
 
 pub fn open_with(record: Record) -> BrowserTab {
@@ -9,3 +9,8 @@ pub fn open_with(record: Record) -> BrowserTab {
   tab.reload()
   tab
 }
+
+pub fn go_to(tab: BrowserTab, step: Str) { tab.click(css(".step-name", text: step)) }
+
+// The average and the credits at the top of the page.
+pub fn totals(tab: BrowserTab) -> List<Text> { tab.texts(css(".totals dd")) }

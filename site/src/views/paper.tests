@@ -1,11 +1,12 @@
 import test_tabs { BrowserTab, css }
 import ../rules/example
-import ./pages { open_with }
+import ./pages { go_to, open_with }
 
 with test_tabs
 
 fn open_report(record: Record) -> BrowserTab {
   tab = open_with(record)
+  go_to(tab, "Report")
   tab
 }
 
