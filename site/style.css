@@ -8,9 +8,10 @@
   --forest: #143d33;
 }
 
-body { background: var(--desk); }
-h1, h2 { font-weight: 400; letter-spacing: -0.01em; }
+html, body { background: var(--desk); }
+h1, h2, h3 { font-family: var(--font-heading); font-weight: 400; letter-spacing: -0.01em; }
 h2 { font-size: 1.7rem; }
+h3 { font-size: 1.3rem; }
 
 /* White text can be read on each of these. */
 .school-0 { --school: #b4532a; }
@@ -23,6 +24,11 @@ h2 { font-size: 1.7rem; }
 .bar, .workspace { max-width: 76rem; margin-inline: auto; padding-inline: clamp(1rem, 3vw, 2rem); }
 .workspace { padding-block: 2rem 4rem; }
 .step { display: grid; grid-template-columns: minmax(0, 1fr); gap: 2.2rem; align-content: start; }
+.heading { display: flex; flex-wrap: wrap; gap: 0.6rem; align-items: end; }
+.heading hgroup { flex: 1 1 18rem; }
+.cards { display: grid; grid-template-columns: repeat(auto-fill, minmax(min(20rem, 100%), 1fr)); gap: 1rem; }
+.wide-dialog { width: 46rem; max-width: calc(100vw - 1rem); }
+.wide-dialog form { max-width: none; }
 .fields { display: grid; grid-template-columns: repeat(auto-fit, minmax(12rem, 1fr)); gap: 1rem; align-items: start; }
 
 @media screen {
@@ -35,7 +41,7 @@ h2 { font-size: 1.7rem; }
 }
 
 @media print {
-  body { background: white; }
+  html, body { background: white; }
   .screen-only { display: none !important; }
   .workspace { max-width: none; padding: 0; }
 }

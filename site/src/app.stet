@@ -1,8 +1,10 @@
+import widgets/dialog
 import widgets/tabs
 import ./desk
 import ./views/masthead { Masthead }
 import ./views/paper { Paper }
 import ./views/people { People }
+import ./views/schools { Schools }
 import ./views/welcome { Welcome }
 
 view Page() {
@@ -10,13 +12,17 @@ view Page() {
   <main class="workspace">
     if desk.is_welcoming { <Welcome/> } else { <Steps/> }
   </main>
+  <dialog.ConfirmDialog/>
 }
 
 view Steps() {
   <tabs.Panel id="steps" class="step-{desk.step.name}">
     <div class="step screen-only">
       match desk.step {
-        :schools => <People/>
+        :schools => {
+          <People/>
+          <Schools/>
+        }
         :report => {}
       }
     </div>

@@ -11,6 +11,7 @@ h1 { font-size: clamp(2.3rem, 5vw, 3.9rem); line-height: 1.05; }
 em { color: var(--primary-text); }
 p { max-width: 31rem; font-size: 1.1rem; line-height: 1.55; }
 button { min-height: 2.9rem; padding-inline: 1.3rem; font-size: 1rem; }
+button:not(.primary) { border: 1px solid var(--input); background: var(--card); }
 
 /* The shadows are three transcripts, lying under the one report. */
 .glimpse {
