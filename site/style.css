@@ -21,9 +21,20 @@ h3 { font-size: 1.3rem; }
 .school-4 { --school: #8c6a0c; }
 .school-5 { --school: #b53f72; }
 
+.school-name::before {
+  content: "";
+  display: inline-block;
+  width: 0.65em;
+  height: 0.65em;
+  margin-right: 0.45em;
+  border-radius: 50%;
+  background: var(--school);
+}
+
 .bar, .workspace { max-width: 76rem; margin-inline: auto; padding-inline: clamp(1rem, 3vw, 2rem); }
 .workspace { padding-block: 2rem 4rem; }
 .step { display: grid; grid-template-columns: minmax(0, 1fr); gap: 2.2rem; align-content: start; }
+.next { justify-self: end; min-height: 2.6rem; padding-inline: 1.1rem; border: 1px solid var(--input); background: var(--card); }
 .heading { display: flex; flex-wrap: wrap; gap: 0.6rem; align-items: end; }
 .heading hgroup { flex: 1 1 18rem; }
 .cards { display: grid; grid-template-columns: repeat(auto-fill, minmax(min(20rem, 100%), 1fr)); gap: 1rem; }

@@ -1,6 +1,8 @@
+import icons { Icon }
 import widgets/dialog
 import widgets/tabs
-import ./desk
+import ./desk { Step }
+import ./views/courses { Courses }
 import ./views/masthead { Masthead }
 import ./views/paper { Paper }
 import ./views/people { People }
@@ -23,10 +25,20 @@ view Steps() {
           <People/>
           <Schools/>
         }
+        :courses => <Courses/>
         :report => {}
       }
+      <NextStep/>
     </div>
     // It's always drawn, so that the browser's own Print gives the report from any step.
     <div class="preview"><Paper report={desk.report}/></div>
   </tabs.Panel>
+}
+
+view NextStep() {
+  next = Step.all.get(Int(desk.step) + 1) else return
+
+  <button class="next" on.click={desk.go_to(next)}>
+    "Next: {next.label}" <Icon name={icons.arrow_right}/>
+  </button>
 }

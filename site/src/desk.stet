@@ -5,6 +5,7 @@ import ./rules/report { Report }
 
 pub table Step | label: Str {
   schools      | "Schools"
+  courses      | "Courses"
   report       | "Report"
 }
 
@@ -22,6 +23,7 @@ pub live is_welcoming = not @has_begun and @record == Record {}
 pub fn go_to(next: Step) {
   @step = next
   @has_begun = true
+  Window.scroll_into_view("top")
 }
 
 pub fn change(make_change: pure fn(edit Record)) {

@@ -80,7 +80,9 @@ pub fn Problem.explain(self, line: Line) -> Text {
   match self {
     :no_title => "The course needs a title."
     :unknown_term => "“{line.term.label}” isn't a term in this school's calendar."
+    :unknown_mark if line.mark.is_blank() => "The course needs a grade."
     :unknown_mark => "“{line.mark}” isn't on this school's grading scale."
+    :unreadable_credit if line.printed_credit.is_blank() => "The course needs its credit."
     :unreadable_credit => "“{line.printed_credit}” isn't a credit above 0, such as 5, 0.5 or 1/3."
     :too_much_credit => "“{line.printed_credit}” is more than ten full-year courses at this school."
   }
