@@ -6,6 +6,7 @@ import ./views/courses { Courses }
 import ./views/masthead { Masthead }
 import ./views/paper { Paper }
 import ./views/people { People }
+import ./views/repeats { Repeats }
 import ./views/schools { Schools }
 import ./views/welcome { Welcome }
 
@@ -26,6 +27,7 @@ view Steps() {
           <Schools/>
         }
         :courses => <Courses/>
+        :repeats => <Repeats/>
         :report => {}
       }
       <NextStep/>

@@ -6,6 +6,7 @@ import ./rules/report { Report }
 pub table Step | label: Str {
   schools      | "Schools"
   courses      | "Courses"
+  repeats      | "Repeats"
   report       | "Report"
 }
 

@@ -38,6 +38,9 @@ pub fn open_questions(courses: [Course], answers: Answers) -> List<Question> {
 // One way for the two to be the same course. The later begins `shift` grains after the earlier.
 pub data Fit { label: Text, shift: Int }
 
+// Where the earlier and the later begin, on the ruler that they'll share.
+pub fn Fit.starts(self) -> (Int, Int) { (max(0, -@shift), max(0, @shift)) }
+
 // If one is shorter, it matters which part of the other it lies over, so each is offered.
 pub fn Question.repeat_fits(self) -> List<Fit> {
   (first, second) = (@earlier.length(), @later.length())
@@ -86,7 +89,8 @@ pub fn Question.joining_fit(self) -> Fit? {
 }
 
 pub fn Question.placements(self, fit: Fit) -> List<Placement> {
-  place(@earlier, max(0, -fit.shift)) + place(@later, max(0, fit.shift))
+  (first, second) = fit.starts()
+  place(@earlier, first) + place(@later, second)
 }
 
 fn place(course: Course, start: Int) -> List<Placement> {

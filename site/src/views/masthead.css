@@ -26,3 +26,4 @@ dd { margin: 0; font: 1.9rem / 1.15 var(--font-heading); }
 .steps :global([role="tab"]:hover) { background: #fff1; }
 .steps :global([role="tab"][aria-selected="true"]) { color: var(--foreground); background: var(--desk); }
 .step-number { opacity: 0.7; font: italic 1rem var(--font-heading); }
+.waiting { min-width: 1.25rem; padding-inline: 0.3rem; border-radius: 1rem; color: #2b2000; background: #ecc25e; font-size: 0.75rem; font-weight: 700; line-height: 1.25rem; }

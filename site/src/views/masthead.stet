@@ -44,7 +44,19 @@ view StepTabs() {
       view label(step) {
         <span class="step-number wide-only" aria-hidden="true">"{Int(step) + 1}"</span>
         <span class="step-name">{step.label}</span>
+        if waiting_at(step) > 0 {
+          <span class="waiting">"{waiting_at(step)}"</span> <span class="sr-only">" waiting"</span>
+        }
       }
     </tabs.Tabs>
   </div>
+}
+
+// How many things need the counselor's attention at a step.
+fn waiting_at(step: Step) -> Int {
+  match step {
+    :courses => desk.report.faults.size
+    :repeats => desk.report.questions.size
+    else => 0
+  }
 }

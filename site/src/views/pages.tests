@@ -14,3 +14,8 @@ pub fn go_to(tab: BrowserTab, step: Str) { tab.click(css(".step-name", text: ste
 
 // The average and the credits at the top of the page.
 pub fn totals(tab: BrowserTab) -> List<Text> { tab.texts(css(".totals dd")) }
+
+// Answers the question that's at the top of the list.
+pub fn answer(tab: BrowserTab, choice: Str) {
+  tab.click(css(".question:first-of-type .choice strong", text: choice))
+}

@@ -1,0 +1,1 @@
+.settled { --gap: 0.6rem; align-content: start; }

@@ -1,0 +1,95 @@
+import test_tabs { BrowserTab, css }
+import ../rules/example
+import ../rules/fixtures { line, record_of }
+import ../rules/record { Record }
+import ./pages { answer, go_to, open_with, totals }
+
+with test_tabs
+
+fn open_repeats(record: Record) -> BrowserTab {
+  tab = open_with(record)
+  go_to(tab, "Repeats")
+  tab
+}
+
+fn questions(tab: BrowserTab) -> List<Text> { tab.texts(css(".question h3")) }
+
+test "answering the example's questions gives the figures that were worked out by hand" {
+  tab = open_repeats(example.record())
+  expect tab.texts(css(".waiting")) == ["3"]
+  expect questions(tab) == [
+    "Does Algebra 1B repeat Algebra I?",
+    "Does Algebra II repeat Algebra 2?",
+    "Does Choir repeat Concert Choir?",
+  ]
+  answer(tab, "Repeat of the second half")
+  expect tab.is_visible("The 1/6 credit that they share is earned once.")
+  answer(tab, "Two parts of one course")
+  answer(tab, "Different courses")
+  expect tab.is_visible("No possible repeat is waiting for an answer.")
+  expect totals(tab) == ["3.461", "14 1/6"]
+  expect tab.texts(css(".totals dt")) == ["Average", "Credits"]
+}
+
+test "the ruler puts a repeat under the half that it repeats" {
+  tab = open_repeats(example.settled())
+  expect tab.texts(css(".settled:first-child .earns")) == ["earns 1/2", "earns 0", "earns 1/2"]
+  [fall, spring, summer] = [2, 3, 4].map(
+    at => tab.bounding_box(css(".settled:first-child .part:nth-child({at}) i"))
+  ) else panic("there are three")
+  expect (fall.x + fall.width - spring.x).abs() < 1.0
+  expect (summer.x, summer.width) == (spring.x, spring.width)
+}
+
+test "an answer can be reopened" {
+  tab = open_repeats(example.settled())
+  tab.click("Reopen Concert Choir and Choir")
+  tab.click("Reopen Algebra 2")
+  expect questions(tab) == ["Does Algebra II repeat Algebra 2?", "Does Choir repeat Concert Choir?"]
+}
+
+test "halves that were joined by mistake can be called a repeat" {
+  tab = open_repeats(example.settled())
+  expect tab.count(css(".badge", text: "Joined across a move")) == 5
+  tab.click("Reopen Geometry")
+  answer(tab, "It's a repeat")
+  expect totals(tab)[1] == "13 2/3"
+}
+
+test "one answer settles four years of band" {
+  tab = open_repeats(record_of([2023, 2024, 2025, 2026].map(year => line("Band", "A", year: year))))
+  expect questions(tab).size == 6
+  answer(tab, "All 4 with this title are different")
+  expect questions(tab).is_empty() and totals(tab) == ["4.000", "4"]
+}
+
+test "a course that was taken three times earns credit once" {
+  tab = open_repeats(record_of([
+    line("Art", "D"),
+    line("Art", "A", year: 2024),
+    line("Art", "C", year: 2025),
+  ]))
+  answer(tab, "It's a repeat")
+  answer(tab, "It's a repeat")
+  expect questions(tab).is_empty() and totals(tab) == ["4.000", "1"]
+}
+
+test "a double click answers only one question" {
+  tab = open_repeats(record_of(["Art", "Art", "Band", "Band"].map(title => line(title, "A"))))
+  tab.resize(1280, 900)
+  choice = css(".question:first-of-type .choice:first-child")
+  expect tab.bounding_box(choice).y < 900.0
+  tab.double_click(choice)
+  expect questions(tab) == ["Does Band repeat Band?"]
+}
+
+test "courses with unlike titles can be compared by hand" {
+  tab = open_repeats(record_of([line("Algebra I", "D"), line("Integrated Math", "B", year: 2024)]))
+  expect questions(tab).is_empty() and totals(tab) == ["2.000", "2"]
+  tab.type("One course", "Integrated Math, Full year 2024–25")
+  tab.type("The other course", "Integrated Math, Full year 2024–25")
+  expect questions(tab).is_empty()
+  tab.type("The other course", "Algebra I, Full year 2023–24")
+  answer(tab, "It's a repeat")
+  expect questions(tab).is_empty() and totals(tab) == ["3.000", "1"]
+}
