@@ -13,11 +13,12 @@ pub data Difference { sides: List<List<Int>> }
 
 pub fn Difference.line_ids(self) -> List<Int> { @sides.flat_map(side => side) }
 
-// `unjoined` has the lines that mustn't be joined to others without asking.
+// Each list in `reopened` has lines that were once one course. Those are always asked about,
+// whatever their titles, and are never joined without asking.
 pub data Answers {
   merges: List<Merge> = [],
   differences: List<Difference> = [],
-  unjoined: List<Int> = [],
+  reopened: List<List<Int>> = [],
 }
 
 pub Answers is Json
@@ -38,7 +39,11 @@ pub fn Answers.are_different(self, a: Int, b: Int) -> Bool {
 }
 
 pub fn Answers.allow_joining(self, a: Int, b: Int) -> Bool {
-  not (@unjoined.has(a) or @unjoined.has(b) or @are_different(a, b))
+  not (@reopened.any(ids => ids.has(a) or ids.has(b)) or @are_different(a, b))
+}
+
+pub fn Answers.were_one_course(self, a: Int, b: Int) -> Bool {
+  @reopened.any(ids => ids.has(a) and ids.has(b))
 }
 
 pub fn Answers.merge(edit self, take placements: List<Placement>) {
@@ -52,12 +57,27 @@ pub fn Answers.merge(edit self, take placements: List<Placement>) {
 
 // Takes a course apart, so that its lines are asked about again.
 pub fn Answers.take_apart(edit self, line_ids: [Int]) {
-  for id in line_ids { @forget(id) }
-  @unjoined.extend(line_ids)
+  for id in line_ids { @withdraw(id) }
+  @reopened.push(line_ids)
 }
 
-// Drops all that was said about a line, since it has changed or gone.
+// Asks again about a line that has changed. The rest of its course stays as it was.
+pub fn Answers.reconsider(edit self, line_id: Int) {
+  if @place_of(line_id) is some((at, _)) {
+    @reopened.push(@merges[at].placements.map(one => one.line_id))
+  }
+
+  @withdraw(line_id)
+}
+
+// Drops every trace of a line that has gone.
 pub fn Answers.forget(edit self, line_id: Int) {
+  @withdraw(line_id)
+  for edit ids in @reopened { ids.retain(id => id != line_id) }
+  @reopened.retain(ids => ids.size > 1)
+}
+
+fn Answers.withdraw(edit self, line_id: Int) {
   for edit merge in @merges { merge.placements.retain(one => one.line_id != line_id) }
   @merges.retain(merge => merge.placements.size > 1)
 
@@ -67,5 +87,4 @@ pub fn Answers.forget(edit self, line_id: Int) {
   }
 
   @differences.retain(difference => difference.sides.size > 1)
-  @unjoined.retain(id => id != line_id)
 }

@@ -5,9 +5,10 @@ import ./credit { one_credit }
 
 pub data Question { earlier: Course, later: Course }
 
-// Two lines are in doubt if they look alike, and nobody has said that they're different.
+// Two lines are in doubt if they may be one course, and nobody has said that they're different.
 pub fn are_in_doubt(a: Part, b: Part, answers: Answers) -> Bool {
-  a.title.looks_like(b.title) and not answers.are_different(a.id(), b.id())
+  may_be_one = a.title.looks_like(b.title) or answers.were_one_course(a.id(), b.id())
+  may_be_one and not answers.are_different(a.id(), b.id())
 }
 
 pub spec fn has_no_doubts(courses: [Course], answers: Answers) -> Bool {

@@ -68,7 +68,7 @@ pub fn Record.put_school(edit self, school: School) -> ignorable Int {
 
   // New units change the length of every course here, so what was said about them no longer fits.
   if @schools[at].full_year != school.full_year {
-    for id in @line_ids_at(school.id) { @answers.forget(id) }
+    for id in @line_ids_at(school.id) { @answers.reconsider(id) }
   }
 
   @schools[at] = school
@@ -94,7 +94,7 @@ pub fn Record.put_line(edit self, line: Line) {
   }
 
   regraded = Line { ..@lines[at], mark: line.mark, level: line.level }
-  if regraded != line { @answers.forget(line.id) }
+  if regraded != line { @answers.reconsider(line.id) }
   @lines[at] = line
 }
 

@@ -44,6 +44,13 @@ test "an answer outlasts a corrected grade, but not a corrected credit" {
   expect Report(given).questions.size == 1
 }
 
+test "a repeat with an unlike title is asked about again when it's corrected" {
+  var given = answered(retaken())
+  given.put_line(Line { ..given.lines[1], title: "Integrated Math" })
+  expect Report(given).questions.size == 1
+  expect Report(answered(given)).earned() == credit.one_credit
+}
+
 test "new units at a school reopen its questions" {
   var given = answered(retaken())
   given.put_school(School { ..given.schools[1], full_year: 6000 })
