@@ -6,6 +6,7 @@ import ./views/courses { Courses }
 import ./views/masthead { Masthead }
 import ./views/paper { Paper }
 import ./views/people { People }
+import ./views/policy_choices { PolicyChoices }
 import ./views/repeats { Repeats }
 import ./views/schools { Schools }
 import ./views/welcome { Welcome }
@@ -28,6 +29,7 @@ view Steps() {
         }
         :courses => <Courses/>
         :repeats => <Repeats/>
+        :policy => <PolicyChoices/>
         :report => {}
       }
       <NextStep/>

@@ -7,6 +7,7 @@ pub table Step | label: Str {
   schools      | "Schools"
   courses      | "Courses"
   repeats      | "Repeats"
+  policy       | "Policy"
   report       | "Report"
 }
 
