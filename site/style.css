@@ -44,6 +44,12 @@ h3 { font-size: 1.3rem; }
 
 @media screen {
   :not(.step-report) > .preview { display: none; }
+  .step-report { display: grid; grid-template-columns: minmax(0, 1fr); gap: 1.5rem; align-items: start; }
+}
+
+@media screen and (width >= 72rem) {
+  .step-report { grid-template-columns: 19rem minmax(0, 1fr); }
+  .step-report > .step { position: sticky; top: 1rem; }
 }
 
 @page {

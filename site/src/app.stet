@@ -1,8 +1,10 @@
 import icons { Icon }
 import widgets/dialog
 import widgets/tabs
+import widgets/toasts
 import ./desk { Step }
 import ./views/courses { Courses }
+import ./views/finishing { Finishing }
 import ./views/masthead { Masthead }
 import ./views/paper { Paper }
 import ./views/people { People }
@@ -17,6 +19,7 @@ view Page() {
     if desk.is_welcoming { <Welcome/> } else { <Steps/> }
   </main>
   <dialog.ConfirmDialog/>
+  <toasts.ToastList/>
 }
 
 view Steps() {
@@ -30,7 +33,7 @@ view Steps() {
         :courses => <Courses/>
         :repeats => <Repeats/>
         :policy => <PolicyChoices/>
-        :report => {}
+        :report => <Finishing/>
       }
       <NextStep/>
     </div>

@@ -1,5 +1,7 @@
 // The page's state, which is the one record that's open and the step that's showing.
+import locale
 import storage
+import widgets/toasts
 import ./rules/record { Record }
 import ./rules/report { Report }
 
@@ -30,7 +32,16 @@ pub fn go_to(next: Step) {
 
 pub fn change(make_change: pure fn(edit Record)) {
   @has_begun = true
+  was_finished = @record.finished_on is not none
   @saved.change(it => it.revise(make_change))
+  if was_finished and @record.finished_on is none {
+    toasts.show("The report has changed, so it's a draft again.")
+  }
+}
+
+pub fn finish() {
+  today = locale.local_date(Clock.now())
+  @saved.change(it => if Report(it).can_finish() { it.finished_on = today })
 }
 
 pub fn replace(take next: Record) { @saved.set(next) }
