@@ -2,6 +2,7 @@ import icons { Icon }
 import widgets/dialog
 import widgets/tabs
 import widgets/toasts
+import widgets/tooltips
 import ./desk { Step }
 import ./views/courses { Courses }
 import ./views/finishing { Finishing }
@@ -20,6 +21,7 @@ view Page() {
   </main>
   <dialog.ConfirmDialog/>
   <toasts.ToastList/>
+  <tooltips.Tooltips/>
 }
 
 view Steps() {

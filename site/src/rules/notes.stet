@@ -79,8 +79,8 @@ fn credit_note(report: Report, row: Row) -> Text {
 }
 
 fn merge_notes(report: Report, row: Row) -> List<Text> {
-  found = report.courses.first_where(one => one.parts.size > 1 and one.line_ids().has(row.id()))
-  whole = found else return []
+  whole = report.courses.first_where(one => one.parts.size > 1 and one.line_ids().has(row.id()))
+    else return []
   lines = whole.parts.map(part => part.entry.line)
   ["{listed(report, lines)} are one course. {outcome(report, whole)}"]
 }

@@ -33,7 +33,7 @@ pub view Finishing() {
       <textarea
         rows="4"
         value={desk.record.statement}
-        on.input={desk.change(it => it.statement = copy value)}
+        on.input={desk.type_in("statement", it => it.statement = copy value)}
       ></textarea>
     </label>
     <div class="row">

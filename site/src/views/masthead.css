@@ -1,9 +1,9 @@
 .masthead { color: #f6f1e4; background: var(--forest); }
 .masthead :global(:focus-visible) { outline-color: #d9a93c; }
-.bar { display: flex; gap: 0.3rem; align-items: center; min-height: 3.4rem; }
-.wordmark { display: flex; gap: 0.55rem; align-items: center; margin-right: auto; font: 1.15rem var(--font-heading); }
+.bar { display: flex; flex-wrap: wrap; gap: 0 0.3rem; align-items: center; min-height: 3.4rem; }
+.wordmark { display: flex; gap: 0.55rem; align-items: center; min-height: 2.8rem; margin-right: auto; font: 1.15rem var(--font-heading); }
 
-.summary { flex-wrap: wrap; gap: 0.5rem 2rem; justify-content: space-between; padding-block: 0.4rem 0.6rem; }
+.summary { gap: 0.5rem 2rem; justify-content: space-between; padding-block: 0.4rem 0.6rem; }
 h1 { margin: 0; font-size: clamp(1.8rem, 4vw, 2.6rem); overflow-wrap: anywhere; }
 .totals { display: flex; gap: 2.2rem; margin: 0; }
 dt { color: #b9cfc4; font-size: 0.78rem; font-weight: 400; }

@@ -4,11 +4,13 @@ import widgets/tabs
 import ../desk { Step }
 import ../rules/credit { credit_text }
 import ../rules/ledger { gpa_text }
+import ./toolbar { Toolbar }
 
 pub view Masthead() {
   <header id="top" class="masthead screen-only">
     <div class="bar">
       <span class="wordmark"><Icon name={icons.graduation_cap}/>"One Record"</span>
+      <Toolbar/>
     </div>
     if not desk.is_welcoming {
       <Summary/>

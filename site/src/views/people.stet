@@ -9,22 +9,22 @@ pub view People() {
       <Field
         label="Student's name"
         text={desk.record.student}
-        on.input={desk.change(it => it.student = copy value)}
+        on.input={desk.type_in("student", it => it.student = copy value)}
       />
       <Field
         label="Student number (optional)"
         text={desk.record.student_number}
-        on.input={desk.change(it => it.student_number = copy value)}
+        on.input={desk.type_in("student_number", it => it.student_number = copy value)}
       />
       <Field
         label="Counselor's name"
         text={desk.record.counselor}
-        on.input={desk.change(it => it.counselor = copy value)}
+        on.input={desk.type_in("counselor", it => it.counselor = copy value)}
       />
       <Field
         label="Email or phone (optional)"
         text={desk.record.contact}
-        on.input={desk.change(it => it.contact = copy value)}
+        on.input={desk.type_in("contact", it => it.contact = copy value)}
       />
     </div>
   </section>

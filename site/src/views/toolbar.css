@@ -1,0 +1,1 @@
+.toolbar { display: flex; color: inherit; background: none; }
