@@ -4,6 +4,7 @@ import ../desk
 import ../rules/record { unsaved }
 import ../rules/transcript { Line, School }
 import ./line_form { LineForm }
+import ./paste_form { PasteForm }
 import ./timeline { color_of }
 import ./transcript_table { TranscriptTable }
 
@@ -72,6 +73,8 @@ view SchoolTabs(selected: Int) {
 }
 
 view Transcript(school: School) {
+  var is_pasting = false
+
   <div class="transcript">
     <div class="card entry">
       <LineForm
@@ -82,8 +85,17 @@ view Transcript(school: School) {
         on.saved={begin_next_line()}
       >
         <button class="primary">"Add course"</button>
+        <button type="button" on.click={@is_pasting = true}>"Paste several"</button>
       </LineForm>
     </div>
     <TranscriptTable key={school.id} school={school}/>
+    if @is_pasting {
+      <PasteForm
+        key={school.id}
+        school={school}
+        heading={edit @draft}
+        on.close={@is_pasting = false}
+      />
+    }
   </div>
 }

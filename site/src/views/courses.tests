@@ -55,6 +55,24 @@ test "a credit isn't carried over to another term or school" {
   expect tab.value("Credit attempted") == "" and tab.value("Term") == "full_year"
 }
 
+test "a pasted term is added whole, once every row can be converted" {
+  tab = open_transcript("Harbor Point High")
+  tab.type("School year", "2025–26")
+  tab.type("Term", "Summer")
+  tab.click("Paste several")
+  tab.type(css("dialog textarea"), "Ceramics Honors\tB+\t5\nDrama 91 2.5")
+  expect tab.texts(css(".pasted span"))
+    == ["Honors · B+ → B+ · 1/2 credit", "“91” isn't on this school's grading scale."]
+  expect tab.is_disabled("Add them all")
+
+  tab.type(css("dialog textarea"), "Ceramics Honors\tB+\t5\nDrama A 2.5")
+  tab.click("Add them all")
+  expect tab.texts(css(".taken"))[7..] == ["Summer 2025–26", "Summer 2025–26"]
+  expect totals(tab)[1] == "15 1/12"
+  tab.click("Undo")
+  expect totals(tab)[1] == "14 1/3"
+}
+
 test "a line can be corrected, and removed" {
   tab = open_transcript("Pecan Valley High")
   tab.click("Edit Biology, Full year 2023–24")

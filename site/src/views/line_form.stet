@@ -61,7 +61,7 @@ pub view LineForm(
   </form>
 }
 
-view TermFields(school: School, edit draft: Line) {
+pub view TermFields(school: School, edit draft: Line) {
   terms = school.calendar.terms()
 
   <div class="when">
