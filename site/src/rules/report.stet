@@ -97,8 +97,16 @@ fn attempt_at(entry: Converted, record: Record) -> Attempt {
 pub fn Report.earned(self) -> Int { @rows.sum(row => row.earned) }
 pub fn Report.average(self) -> Average { @ledger.average() }
 
+// What would be gained by passing every course that's in progress. That's nothing for a repeat of
+// one that has been passed already.
 pub fn Report.in_progress(self) -> Int {
-  @rows.sum(row => if row.entry.grade == :in_progress { row.entry.credit } else { 0 })
+  attempts = @ledger.attempts.map(one => if one.grade == :in_progress {
+    Attempt { ..one, grade: :pass }
+  } else {
+    one
+  })
+
+  Ledger { policy: @ledger.policy, attempts }.total_earned() - @earned()
 }
 
 pub fn Report.meets(self, requirement: Requirement) -> Bool {

@@ -28,6 +28,12 @@ test "an open question blocks finishing, even if the record says that it's finis
   expect Report(answered(signed)).earned() == credit.one_credit
 }
 
+test "a repeat that's in progress promises no second credit" {
+  (first_mark, promised) = each(("D", 0), ("F", credit.one_credit))
+  given = answered(record_of([line("Art", first_mark), line("Art", "IP", year: 2024)]))
+  expect Report(given).in_progress() == promised
+}
+
 test "only a real change reopens a finished record" {
   var signed = Record { ..answered(retaken()), finished_on: today() }
   signed.revise(it => it.student = "Ana")
