@@ -18,7 +18,7 @@ test "every line has a note on its grade and one on its credit" {
 test "a repeat's notes say what was replaced, and how it was converted" {
   expect notes_on("Algebra 1B", example.settled()) == [
     "Algebra I (Pecan Valley High, Fall 2023–24), Algebra I (Pecan Valley High, Spring 2023–24) "
-      + "and Algebra 1B (Harbor Point High, Summer 2024–25) are one course. "
+      + "and Algebra 1B (Harbor Point High, Summer 2025) are one course. "
       + "What was taken again earns credit only once, for 1 credit in all. "
       + "The F of Spring 2023–24 is left out of the average.",
     "Harbor Point High: A- converts to A−, or 3.7.",

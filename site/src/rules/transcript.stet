@@ -30,7 +30,9 @@ pub data Line {
 
 pub Line is Json
 
-pub fn Line.when(self) -> Text { "{@term.label} {year_text(@year)}" }
+pub fn Line.when(self) -> Text {
+  if @term == :summer { "Summer {@year + 1}" } else { "{@term.label} {year_text(@year)}" }
+}
 
 // These put the terms of every year and calendar on one scale of time.
 pub fn Line.start_time(self) -> Int { @year * Term.summer.to + @term.from }

@@ -22,7 +22,7 @@ test "a transcript shows only its own lines, each beside its conversion" {
   expect tab.texts(css(".course-title")).join(", ")
     == "English 10, Geometry, Chem Honors, Algebra 1B, English 11, Algebra 2, AP US History"
   expect tab.texts(css(".conversion"))[..4] == ["A- → A−", "5.00 → 1/2", "B+ → B+", "5.00 → 1/2"]
-  expect tab.texts(css(".taken"))[2..5] == ["Spring 2024–25", "Summer 2024–25", "Fall 2025–26"]
+  expect tab.texts(css(".taken"))[2..5] == ["Spring 2024–25", "Summer 2025", "Fall 2025–26"]
 }
 
 test "a line is converted as it's typed, and added once if Enter is pressed twice" {
@@ -67,7 +67,7 @@ test "a pasted term is added whole, once every row can be converted" {
 
   tab.type(css("dialog textarea"), "Ceramics Honors\tB+\t5\nDrama A 2.5")
   tab.click("Add them all")
-  expect tab.texts(css(".taken"))[7..] == ["Summer 2025–26", "Summer 2025–26"]
+  expect tab.texts(css(".taken"))[7..] == ["Summer 2026", "Summer 2026"]
   expect totals(tab)[1] == "15 1/12"
   tab.click("Undo")
   expect totals(tab)[1] == "14 1/3"
