@@ -36,3 +36,22 @@ test "printing from any step gives the report and nothing else" {
   tab.set_printing(true)
   expect tab.is_visible(css(".paper")) and not tab.is_visible("Student's name")
 }
+
+test "every step fits a phone" {
+  tab = open_tab("/")
+  tab.resize(360, 800)
+  expect not tab.overflows_horizontally(css("html"))
+  tab.click("Try it with an example")
+  for step in Step.all {
+    go_to(tab, step.label)
+    expect not tab.overflows_horizontally(css("html"))
+  }
+}
+
+test "random clicks and typing never break the page" {
+  set_time_limit(120s)
+  tab = open_tab("/")
+  tab.click("Try it with an example")
+  go_to(tab, Step.all[each(0..Step.all.size)].label)
+  tab.run_random_steps(40)
+}

@@ -1,3 +1,4 @@
+.school-tabs { flex-wrap: wrap; row-gap: 0; }
 .transcript { display: grid; grid-template-columns: minmax(0, 1fr); gap: 1rem; align-items: start; }
 
 @media (width >= 68rem) {

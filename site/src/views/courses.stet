@@ -57,6 +57,7 @@ view SchoolTabs(selected: Int) {
 
   <tabs.Tabs
     id="transcripts"
+    class="school-tabs"
     aria-label="Transcripts"
     items={ids}
     selected={selected}

@@ -26,7 +26,12 @@ pub view PasteForm(school: School, edit heading: Line, on.close) {
       <TermFields school={school} draft={edit @heading}/>
       <label>
         "Title, grade and credit, with one course on each line"
-        <textarea rows="5" autofocus value={edit @text}></textarea>
+        <textarea
+          rows="5"
+          placeholder="World History  B+  0.5"
+          autofocus
+          value={edit @text}
+        ></textarea>
       </label>
       <ul class="list pasted">
         for at, line in @lines key at { <Preview school={school} line={line}/> }

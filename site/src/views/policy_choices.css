@@ -14,6 +14,7 @@
 }
 
 .option:has(:checked) { border-color: var(--primary); box-shadow: 0 0 0 1px var(--primary); }
+.option strong { grid-column: 2; }
 .option small { grid-column: 2 / -1; }
 .would-be { color: var(--muted-foreground); font: 1.25rem var(--font-heading); }
 .option:has(:checked) .would-be { color: var(--primary-text); font-weight: 700; }

@@ -13,6 +13,11 @@ pub view PolicyChoices() {
         "Choose what your handbook says. Each choice shows the average that it would give, and the report states all four."
       </p>
     </hgroup>
+    if not desk.report.meets(:repeats) {
+      <p class="alert warning">
+        "These averages are provisional until the possible repeats are settled."
+      </p>
+    }
     <Group label="Repeated courses">
       for repeats in RepeatRule.all {
         <Option
