@@ -1,7 +1,55 @@
-import test_tabs { css, open_tab }
-import ./views/pages { go_to, totals }
+import test_tabs { BrowserTab, css, open_tab }
+import ./views/pages { answer, go_to, totals }
 
 with test_tabs
+
+fn add_school(tab: BrowserTab, name: Str, units: Str, scale: Str, is_ours: Bool = false) {
+  tab.click("Add a school")
+  tab.type("School's name", name)
+  tab.type("Credit for a full-year course", units)
+  tab.click("Common scales")
+  tab.click(scale)
+  if is_ours { tab.click("This is our school, which sends the report") }
+  tab.click("Save school")
+}
+
+fn add_course(tab: BrowserTab, term: Str, title: Str, mark: Str, credit: Str) {
+  tab.type("Term", term)
+  tab.type("Course title", title)
+  tab.type("Grade as printed", mark)
+  tab.type("Credit attempted", credit)
+  tab.click("Add course")
+}
+
+test "a counselor goes from a blank page to a finished report" {
+  set_time_limit(120s)
+  tab = open_tab("/")
+  tab.click("Start a report")
+  tab.type("Student's name", "Ana Ruiz")
+  tab.type("Counselor's name", "Sam Bell")
+  add_school(tab, "North", "10", "100 points, 60 passes")
+  add_school(tab, "South", "1", "Letters A to F", is_ours: true)
+
+  tab.click("Next: Courses")
+  add_course(tab, "Fall", "Biology", "88", "5")
+  add_course(tab, "Fall", "Economics", "65", "5")
+  tab.click(css(".school-name", text: "South"))
+  tab.type("Level", "Pass or fail")
+  add_course(tab, "Spring", "Swimming", "F", "0.25")
+  add_course(tab, "Spring", "Bio", "C", "0.5")
+  add_course(tab, "Spring", "Econ", "A", "0.5")
+
+  tab.click("Next: Repeats")
+  expect tab.is_visible("Joined across a move")
+  answer(tab, "It's a repeat")
+  go_to(tab, "Report")
+  tab.click("Finish report")
+
+  // The average is of 3.3, 2.0 and 4.0. The D was replaced, and the F was pass-or-fail.
+  expect tab.texts(css(".figures dd")) == ["3.100", "1 1/2"]
+  expect tab.texts(css(".line .earned")) == ["1/2", "0", "0", "1/2", "1/2"]
+  expect tab.texts(css(".paper address")) == ["South"] and not tab.is_visible(css(".draft"))
+}
 
 test "a new report is empty, and keeps a name after a reload" {
   tab = open_tab("/")
