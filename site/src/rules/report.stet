@@ -39,7 +39,10 @@ pub type Report {
   claim guarantees.has_distinct_ids(@ledger.attempts)
   claim @ledger.attempts == @rows.map(row => row.attempt)
   claim every row in @rows {
-    row.attempt.grade == row.entry.grade and row.earned == @ledger.earned(row.attempt)
+    row.attempt.grade == row.entry.grade and row.attempt.credit == row.entry.credit
+  }
+  claim every row in @rows {
+    row.earned == @ledger.earned(row.attempt) and row.weight == @ledger.weight(row.attempt)
   }
 
 pub fn Report.new(record: Record) -> Report {
