@@ -122,12 +122,6 @@ proof fn weighs_the_same(whole: Ledger, lettered: Ledger, attempt: Attempt) {
   require lettered.policy == whole.policy
   require lettered.attempts == whole.attempts.filter(is_lettered)
   claim whole.weight(attempt) == lettered.weight(attempt)
-
-  count_same(
-    range_list(attempt.from, attempt.to()),
-    grain => whole.wins(attempt, :average, grain),
-    grain => lettered.wins(attempt, :average, grain),
-  )
 }
 
 proof fn sums_are_the_same(whole: Ledger, lettered: Ledger, attempts: [Attempt]) {
