@@ -56,9 +56,12 @@ test "a new report is empty, and keeps a name after a reload" {
   tab.click("Start a report")
   expect totals(tab) == ["—", "0"]
   tab.type("Student's name", "Ana Ruiz")
+  tab.type("Student number (optional)", "42")
+  tab.type("Email or phone (optional)", "555-0100")
   tab.reload()
   go_to(tab, "Report")
   expect tab.texts(css(".paper h2")) == ["Ana Ruiz"]
+  expect tab.is_visible("Student number 42") and tab.has_text(css(".signature"), "555-0100")
 }
 
 test "the example's totals are provisional" {

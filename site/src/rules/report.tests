@@ -34,6 +34,12 @@ test "a repeat that's in progress promises no second credit" {
   expect Report(given).in_progress() == promised
 }
 
+test "the latest grade is the one taken last, and not the one entered last" {
+  lines = [line("Art", "C", term: :summer), line("Art", "A"), line("Art", "B", year: 2022)]
+  given = answered(Record { ..record_of(lines), policy: Policy { repeats: :latest } })
+  expect ledger.gpa_text(Report(given).average().unweighted()) == "2.000"
+}
+
 test "only a real change reopens a finished record" {
   var signed = Record { ..answered(retaken()), finished_on: today() }
   signed.revise(it => it.student = "Ana")

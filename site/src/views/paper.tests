@@ -59,6 +59,21 @@ test "a row's markers lead to its own notes" {
     == "Pecan Valley High: a full-year course is 1, so 0.5 converts to 1/2 credit."
 }
 
+test "a pass earns credit that isn't averaged, and an F is averaged but earns none" {
+  tab = open_report(example.record())
+  expect cells(tab, 4)[5..] == ["1", "—"] and cells(tab, 6)[5..] == ["0", "1/2"]
+}
+
+test "the report describes each school, and names its counselor" {
+  tab = open_report(example.settled())
+  expect tab.texts(css(".attended span:last-child")) == [
+    "Semesters, 1 for a full-year course",
+    "Semesters, 10 for a full-year course",
+    "Trimesters, 1 for a full-year course",
+  ]
+  expect tab.texts(css(".signature strong")) == ["Daniel Okafor"]
+}
+
 test "a report with open questions says that it's a draft" {
   tab = open_report(example.record())
   expect tab.texts(css(".draft"))
@@ -67,6 +82,7 @@ test "a report with open questions says that it's a draft" {
 
 test "the timeline shows when the student was at each school" {
   tab = open_report(example.settled())
+  expect tab.texts(css(".years span")) == ["2023–24", "2024–25", "2025–26", "2026–27"]
   expect [0, 1, 2].map(color => tab.count(css(".track.school-{color} i"))) == [2, 1, 2]
 
   // Four years have 56 steps. Harbor Point runs from the second spring to the end of the third

@@ -41,6 +41,14 @@ test "the ruler puts a repeat under the half that it repeats" {
   expect (summer.x, summer.width) == (spring.x, spring.width)
 }
 
+test "an answer's sketch shows the half that it names" {
+  tab = open_repeats(example.record())
+  bars = ".question:first-of-type .choice:nth-child(2) i"
+  whole = tab.bounding_box(css("{bars}:first-child"))
+  half = tab.bounding_box(css("{bars}:last-child"))
+  expect (half.x - whole.x, half.width) == (whole.width / 2.0, whole.width / 2.0)
+}
+
 test "an answer can be reopened" {
   tab = open_repeats(example.settled())
   tab.click("Reopen Concert Choir and Choir")
