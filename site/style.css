@@ -4,7 +4,7 @@
 
 :root {
   --font-heading: "Iowan Old Style", "Palatino Linotype", Charter, Georgia, "Liberation Serif", serif;
-  --desk: light-dark(#f5f2ea, #171816);
+  --desk: light-dark(#f5f2ea, #0d100e);
   --forest: #143d33;
 }
 
