@@ -12,6 +12,14 @@ pub fn open_with(record: Record) -> BrowserTab {
 
 pub fn go_to(tab: BrowserTab, step: Str) { tab.click(css(".step-name", text: step)) }
 
+pub fn open_repeats(record: Record) -> BrowserTab {
+  tab = open_with(record)
+  go_to(tab, "Repeats")
+  tab
+}
+
+pub fn questions(tab: BrowserTab) -> List<Text> { tab.texts(css(".question h3")) }
+
 // The average and the credits at the top of the page.
 pub fn totals(tab: BrowserTab) -> List<Text> { tab.texts(css(".totals dd")) }
 

@@ -1,18 +1,9 @@
-import test_tabs { BrowserTab, css }
+import test_tabs { css }
 import ../rules/example
 import ../rules/fixtures { line, record_of }
-import ../rules/record { Record }
-import ./pages { answer, go_to, open_with, totals }
+import ./pages { answer, open_repeats, questions, totals }
 
 with test_tabs
-
-fn open_repeats(record: Record) -> BrowserTab {
-  tab = open_with(record)
-  go_to(tab, "Repeats")
-  tab
-}
-
-fn questions(tab: BrowserTab) -> List<Text> { tab.texts(css(".question h3")) }
 
 test "answering the example's questions gives the figures that were worked out by hand" {
   tab = open_repeats(example.record())
