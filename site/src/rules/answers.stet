@@ -30,6 +30,13 @@ pub fn Answers.place_of(self, line_id: Int) -> (Size, Size)? {
   (at, placement.from)
 }
 
+// Says whether the counselor has answered that these two lines are one course.
+pub spec fn Answers.are_merged(self, a: Int, b: Int) -> Bool {
+  any merge in @merges {
+    merge.placements.any(one => one.line_id == a) and merge.placements.any(one => one.line_id == b)
+  }
+}
+
 fn Difference.separates(self, a: Int, b: Int) -> Bool {
   @sides.any(side => side.has(a) and not side.has(b)) and @sides.any(side => side.has(b))
 }

@@ -61,8 +61,18 @@ spec fn has_part(courses: [Course], id: Int, title: Title) -> Bool {
   }
 }
 
+// A line that calls itself a repeat is one course with another only by the counselor's answer.
+pub spec fn Course.has_no_unasked_repeat(self, answers: Answers) -> Bool {
+  every part in @parts {
+    if Title(part.entry.line.title).says_repeat {
+      every other in @parts { other.id() == part.id() or answers.are_merged(part.id(), other.id()) }
+    }
+  }
+}
+
 pub fn gather(entries: [Converted], answers: Answers) -> List<Course> {
   claim every entry in entries { is_among(entry.line, result) }
+  claim every course in result { course.has_no_unasked_repeat(answers) }
 
   in_order = entries.sorted_by(one => (one.line.end_time(), one.line.id))
   var courses = List<Course>()

@@ -1,4 +1,5 @@
 import ./answers { Difference }
+import ./calendar { Term }
 import ./course { gather }
 import ./fixtures { entries, line }
 import ./transcript { Line }
@@ -58,4 +59,36 @@ test "each answer settles only the courses that it's about" {
 
   given.merge(questions[0].placements(questions[0].repeat_fits()[0]))
   expect asked(lines, given).map(one => (one.earlier.line_ids(), one.later.id())) == [([1, 2], 3)]
+}
+
+type Pick = Int where 0 <= it <= 3
+type SeveralPicks = List<Pick> where it.size <= 5
+
+fn third(title: Str, term: Pick) -> Line {
+  line(
+    title,
+    "B",
+    "1/3",
+    term: [Term.trimester_1, :trimester_2, :trimester_3, :summer][term],
+    at: 3,
+  )
+}
+
+test "a line that calls itself a repeat is asked about, and leaves the others joined as they were" (
+  terms: SeveralPicks,
+  wording: Pick,
+  term: Pick,
+) {
+  plain = terms.map(one => third("Geometry", one))
+  title =
+    ["Geometry (Repeat)", "RETAKE: GEOM", "Geometry Credit Recovery", "Geometry C/retake"][wording]
+
+  for entered_at in 0..=plain.size {
+    lines = plain[..entered_at] + [third(title, term)] + plain[entered_at..]
+    (all, id) = (entries(lines), entered_at + 1)
+    others = gather(all.filter(entry => entry.line.id != id), Answers {})
+    expect gather(all, Answers {}).filter(course => course.line_ids() != [id]) == others
+    expect asked(lines, Answers {}).count(one => one.earlier.id() == id or one.later.id() == id)
+      == others.size
+  }
 }

@@ -31,6 +31,7 @@ pub type Report {
   claim @questions.is_empty() == question.has_no_doubts(@courses, @record.answers)
   claim @rows.size + @faults.size == @record.lines.size
   claim every row in @rows { course.is_among(row.entry.line, @courses) }
+  claim every one in @courses { one.has_no_unasked_repeat(@record.answers) }
   // With no faults, the rows are the transcripts' lines, each with its original mark.
   claim if @faults.is_empty() {
     every i, row in @rows { row.entry.line == @record.lines[i] }

@@ -4,7 +4,12 @@ import text_search
 import unicode
 
 // "Honors Alg. II B" has the word "algebra", the number 2 and the part 2.
-pub type Title { words: List<Text> = [], number: Int? = none, part: Int? = none }
+pub type Title {
+  words: List<Text> = [],
+  number: Int? = none,
+  part: Int? = none,
+  pub readonly says_repeat: Bool,
+}
 
 // Each of these has its spaces, so that it only matches whole words.
 const phrases = [
@@ -29,6 +34,8 @@ const filler = [
   "honors", "hon", "h", "ap", "ib", "cp", "adv", "advanced", "intro", "introduction", "general",
   "fall", "spring", "summer", "online", "repeat", "retake", "and", "of", "the", "to", "in", "with",
 ]
+
+const repeat_words = ["repeat", "retake", "credit recovery"]
 
 const term_words = ["s", "sem", "semester", "t", "tri", "trimester", "q", "quarter", "part"]
 
@@ -84,9 +91,10 @@ fn spaced(text: Str) -> Text {
 
 pub fn Title.new(text: Str) -> Title {
   var plain = spaced(text)
+  says_repeat = repeat_words.any(word => plain.contains(" {word} "))
   for (phrase, replacement) in phrases { plain = plain.replace(phrase, replacement) }
 
-  var title = Title {}, follows_term_word = false
+  var title = Title { says_repeat }, follows_term_word = false
   for word in plain.trim().split(' ') {
     if read_number(word) is some(number) {
       if follows_term_word { title.part = number } else { title.number = title.number else number }

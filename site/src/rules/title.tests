@@ -40,6 +40,22 @@ test "a term carries on from another unless its title says otherwise" {
   expect not Title("Health").carries_on(Title("Health"))
 }
 
+test "a title says that it's a repeat only in whole words" {
+  for title in [
+    "Art (Repeat)",
+    "ART RETAKE",
+    "retake: Art",
+    "Art Credit  Recovery",
+    "Art Credit-Recovery",
+  ] {
+    expect Title(title).says_repeat
+  }
+
+  for title in ["Art", "Repeating Patterns", "Consumer Credit", "Disaster Recovery"] {
+    expect not Title(title).says_repeat
+  }
+}
+
 test "any two titles can be compared, in either order" (a: Text, b: Text) {
   expect Title(a).looks_like(Title(b)) == Title(b).looks_like(Title(a))
 }
