@@ -28,8 +28,13 @@ The browser keeps one report at a time. Use **Save file** and **Open file** for 
 | Credits are added as exact fractions | Dividing by a school's units loses nothing, and nor does reducing a total to a mixed number. Credits share one denominator, so they're added as whole numbers. | Reading the typed figure, and writing out the fraction. |
 | The original grade appears beside the converted one | Each converted grade carries its original line. A finished report has one row for every line that was entered. | That the page draws them side by side. |
 | An unresolved possible repeat blocks finishing | In a finished report, any two lines that look alike are one course, or are on record as different. That holds for an edited file too. | Which titles look alike, which halves are joined without asking, recording an answer, and the draft marks. |
+| A line that calls itself a repeat is one course with another only by an answer | In every report, if a line's title is read as a repeat, an answer on record has both it and each other line of its course. | Finding the words in a title. That such a line is asked about, and that the plain halves still join. |
 
 It's also proved that the exact unweighted average is from 0 to 4. Its value under each policy is tested, against figures worked out by hand, and the rules for repeats against a plain model too. Its rounding, the notes, saving, Undo and all that's drawn are only tested. The proofs don't rule out a panic.
+
+## Reading titles
+
+- **A title that says it's a repeat.** A line whose title has the word "repeat" or "retake", or the words "credit recovery", in capitals or not, is never joined to an earlier or a later line without asking. It's asked about like any other look-alike, and the plain halves of its course still join each other. Once you've answered that it's one course with a half, a half that you enter afterward is asked about too.
 
 ## Where the brief is silent
 

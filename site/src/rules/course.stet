@@ -65,8 +65,19 @@ spec fn has_part(courses: [Course], id: Int, title: Title) -> Bool {
 pub spec fn Course.has_no_unasked_repeat(self, answers: Answers) -> Bool {
   every part in @parts {
     if Title(part.entry.line.title).says_repeat {
-      every other in @parts { other.id() == part.id() or answers.are_merged(part.id(), other.id()) }
+      every other in @parts {
+        other.id() == part.id() or answers.are_merged(part.id(), other.id())
+      }
     }
+  }
+}
+
+// Each part has its own line's title, and is in the merge that the answers put it in, if any.
+spec fn Course.is_sound(self, answers: Answers) -> Bool {
+  every part in @parts {
+    part.title == Title(part.entry.line.title)
+      and answers.place_of(part.id()).map(place => place.0) == @merge
+      and (@merge is not none or @parts.size == 1 or not part.title.says_repeat)
   }
 }
 
@@ -78,6 +89,7 @@ pub fn gather(entries: [Converted], answers: Answers) -> List<Course> {
   var courses = List<Course>()
   for at, entry in in_order {
     invariant every done in in_order[..at] { is_among(done.line, courses) }
+    invariant every course in courses { course.is_sound(answers) }
 
     add_part(edit courses, Part { entry, title: Title(entry.line.title), from: 0 }, answers)
   }
@@ -86,6 +98,9 @@ pub fn gather(entries: [Converted], answers: Answers) -> List<Course> {
 }
 
 fn add_part(edit courses: List<Course>, part: Part, answers: Answers) {
+  proved require part.title == Title(part.entry.line.title)
+  proved require every course in courses { course.is_sound(answers) }
+  claim every course in courses { course.is_sound(answers) }
   claim has_part(courses, part.id(), part.title)
   claim every id: Int {
     every title: Title {

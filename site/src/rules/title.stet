@@ -147,7 +147,7 @@ pub fn Title.looks_like(self, other: Title) -> Bool {
 
 // Says whether the titles alone make it plain that this term carries on from an earlier one.
 pub fn Title.carries_on(self, earlier: Title) -> Bool {
-  if not @is_same_course(earlier) { return false }
+  if @says_repeat or earlier.says_repeat or not @is_same_course(earlier) { return false }
   if @part is some(mine) { return mine > (earlier.part else 1) }
   not @words.any(word => one_term_subjects.has(word))
 }
