@@ -7,7 +7,7 @@ import ./rules/fixtures { line, school }
 import ./rules/record { Record }
 import ./rules/scale { Preset }
 import ./rules/transcript { Line, School }
-import ./views/pages { answer, go_to, open_repeats, questions, totals }
+import ./views/pages { answer, go_to, open_repeats, open_with, questions, totals }
 
 with test_tabs
 
@@ -86,4 +86,53 @@ test "a report that was saved as finished keeps its answers, but a new question 
   go_to(tab, "Report")
   tab.click("Finish report")
   expect not tab.is_visible(css(".draft")) and totals(tab) == ["3.800", "2 1/2"]
+}
+
+test "a repeat is asked about under two schools' catalog codes, which are still printed" {
+  tab = open_repeats(transfer([
+    north("1200310 Algebra 1", "D", "1", 2023, :full_year),
+    south("MA201 Algebra 1", "85", "10", :full_year),
+  ]))
+  expect questions(tab) == ["Does MA201 Algebra 1 repeat 1200310 Algebra 1?"]
+  answer(tab, "It's a repeat")
+  go_to(tab, "Report")
+  expect tab.texts(css(".figures dd")) == ["3.000", "1"]
+  expect tab.texts(css(".line .title")) == ["1200310 Algebra 1 [1]", "MA201 Algebra 1 [1]"]
+}
+
+test "halves with catalog codes are joined across a move" {
+  tab = open_repeats(transfer([
+    north("2000310 Biology", "B", "0.5", 2024, :fall),
+    south("SC110 Biology", "95", "5", :spring),
+  ]))
+  expect questions(tab).is_empty() and tab.is_visible("Joined across a move")
+  go_to(tab, "Report")
+  expect tab.texts(css(".figures dd")) == ["3.500", "1"]
+  expect tab.has_text(
+    css(".paper"),
+    "2000310 Biology (North, Fall 2024–25) and SC110 Biology (South, Spring 2024–25) are one course. Each part keeps its own grade, and together they earn 1 credit.",
+  )
+}
+
+test "a number later in a title still tells courses apart" {
+  tab = open_repeats(transfer([
+    north("1200310 Algebra 1", "B", "1", 2023, :full_year),
+    south("MA301 Algebra 2", "85", "10", :full_year),
+    south("English 101", "85", "5", :fall),
+    south("English 102", "85", "5", :spring),
+  ]))
+  expect questions(tab).is_empty() and tab.count(css(".settled")) == 0
+  expect totals(tab) == ["3.000", "3"]
+}
+
+test "a pasted row's level is read from after its catalog code" {
+  tab = open_with(transfer([]))
+  go_to(tab, "Courses")
+  tab.click(css(".school-name", text: "South"))
+  tab.click("Paste several")
+  tab.type(css("dialog textarea"), "SC340 AP Biology 95 5")
+  expect tab.texts(css(".pasted span")) == ["AP, IB or college · 95 → A · 1/2 credit"]
+  tab.click("Add them all")
+  expect tab.texts(css(".course-title")) == ["SC340 AP Biology"]
+  expect totals(tab) == ["4.000", "1/2"]
 }

@@ -56,6 +56,15 @@ test "an answer outlasts a corrected grade, but not a corrected credit" {
   expect Report(given).questions.size == 1
 }
 
+test "an answer outlasts a catalog code that's added, corrected or removed" {
+  var given = answered(retaken())
+  for title in ["MA210 Alg 1", "MA201 Alg 1", "Alg 1"] {
+    given.put_line(Line { ..given.lines[1], title })
+    expect given.lines[1].title == title
+    expect Report(given).questions.is_empty() and Report(given).earned() == credit.one_credit
+  }
+}
+
 test "a repeat with an unlike title is asked about again when it's corrected" {
   var given = answered(retaken())
   given.put_line(Line { ..given.lines[1], title: "Integrated Math" })
