@@ -1,4 +1,5 @@
 // Schools and lines for the other tests to use.
+import unicode
 import ./calendar { Term, Year }
 import ./grade { Level }
 import ./record { Record }
@@ -45,4 +46,12 @@ pub fn record_of(lines: [Line]) -> Record {
   for id in 1..=3 { made.put_school(school(id)) }
   for one in lines { made.put_line(one) }
   made
+}
+
+// Any word that has three digits in a row.
+pub data CatalogCode { before: Text, number: u16, after: Text }
+
+pub fn CatalogCode.put_before(self, title: Str) -> Text {
+  word = unicode.words("{@before}{Int(@number).zero_pad(3)}{@after}").join("")
+  "{word} {title}"
 }

@@ -1,4 +1,4 @@
-import ./fixtures { line }
+import ./fixtures { CatalogCode, line }
 
 fn pasted(text: Str) -> List<Text> {
   read_lines(text, line("", ""))
@@ -16,4 +16,15 @@ test "rows are read from a spreadsheet or from plain text" {
 
 test "a row that's too short is kept, to be refused where it can be seen" {
   expect pasted("Art A") == ["Art A|||regular"]
+}
+
+test "a catalog code is kept in a row's title, and changes nothing else" (code: CatalogCode) {
+  for title in ["AP Biology", "IB History", "Algebra IB", "Honors Art", "Art"] {
+    for gap in [" ", "\t"] {
+      row = "{title}{gap}95{gap}5"
+      plain = read_line(row, line("", ""))
+      expect read_line(code.put_before(row), line("", ""))
+        == Line { ..plain, title: code.put_before(title) }
+    }
+  }
 }

@@ -1,6 +1,6 @@
 import json
 import ./calendar { Term }
-import ./fixtures { line, record_of }
+import ./fixtures { CatalogCode, line, record_of }
 import ./policy { Policy }
 import ./transcript { School }
 import ./credit
@@ -129,4 +129,36 @@ test "a pass-or-fail line never moves the average, as it's added, answered or re
   expect Report(given).average() == before
   given.remove_line(given.last_id)
   expect Report(given).average() == before
+}
+
+fn expect_same_but_for_titles(a: Report, b: Report) {
+  expect a.questions.map(one => (one.earlier.id(), one.later.id()))
+    == b.questions.map(one => (one.earlier.id(), one.later.id()))
+  expect a.courses.map(one => one.line_ids()) == b.courses.map(one => one.line_ids())
+  expect a.ledger == b.ledger and a.earned() == b.earned() and a.average() == b.average()
+}
+
+type CodedPicks = List<(Picks, CatalogCode?)> where it.size <= 8
+
+test "catalog codes change no question, join or figure, whenever they're put in" (
+  chosen: Policy,
+  drawn: CodedPicks,
+) {
+  var lines = List<Line>(), coded_lines = List<Line>()
+  for (picks, code) in drawn {
+    one = drawn_line(picks, ["A-", "C", "F"])
+    lines.push(one)
+    coded_lines.push(Line { ..one, title: code?.put_before(one.title) else one.title })
+  }
+
+  plain = Record { ..record_of(lines), policy: chosen }
+  coded = Record { ..record_of(coded_lines), policy: chosen }
+  expect_same_but_for_titles(Report(coded), Report(plain))
+
+  settled = Report(answered(plain))
+  expect_same_but_for_titles(Report(answered(coded)), settled)
+
+  var corrected = copy settled.record
+  for one in coded.lines { corrected.put_line(one) }
+  expect_same_but_for_titles(Report(corrected), settled)
 }

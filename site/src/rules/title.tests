@@ -1,3 +1,5 @@
+import ./fixtures { CatalogCode }
+
 test "one course under two names looks alike" {
   (a, b) = each(
     ("Algebra I", "ALG 1"),
@@ -58,4 +60,13 @@ test "a title says that it's a repeat only in whole words" {
 
 test "any two titles can be compared, in either order" (a: Text, b: Text) {
   expect Title(a).looks_like(Title(b)) == Title(b).looks_like(Title(a))
+}
+
+test "any title reads the same after any catalog codes" (title: Text, codes: List<CatalogCode>) {
+  if title.is_blank() { return }
+  var coded = copy title
+  for code in codes {
+    coded = code.put_before(coded)
+    expect Title(coded) == Title(title)
+  }
 }
