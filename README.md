@@ -29,12 +29,14 @@ The browser keeps one report at a time. Use **Save file** and **Open file** for 
 | The original grade appears beside the converted one | Each converted grade carries its original line. A finished report has one row for every line that was entered. | That the page draws them side by side. |
 | An unresolved possible repeat blocks finishing | In a finished report, any two lines that look alike are one course, or are on record as different. That holds for an edited file too. | Which titles look alike, which halves are joined without asking, recording an answer, and the draft marks. |
 | A line that calls itself a repeat is one course with another only by an answer | In every report, if a line's title is read as a repeat, an answer on record has both it and each other line of its course. | Finding the words in a title. That such a line is asked about, and that the plain halves still join. |
+| A catalog code changes no question, join or figure | Nothing. | All of it, with drawn codes, titles and records. |
 
 It's also proved that the exact unweighted average is from 0 to 4. Its value under each policy is tested, against figures worked out by hand, and the rules for repeats against a plain model too. Its rounding, the notes, saving, Undo and all that's drawn are only tested. The proofs don't rule out a panic.
 
 ## Reading titles
 
 - **A title that says it's a repeat.** A line whose title has the word "repeat" or "retake", or the words "credit recovery", in capitals or not, is never joined to an earlier or a later line without asking. It's asked about like any other look-alike, and the plain halves of its course still join each other. Once you've answered that it's one course with a half, a half that you enter afterward is asked about too.
+- **A catalog code.** A title's first word, up to the first space, is a catalog code if it has three or more digits in a row and more words follow it. For asking, for joining and for a pasted row's level, the title is treated as if the code weren't there, and the same goes for a second code right after it. The title is still shown and printed whole. A later number, as in "English 101", still tells courses apart.
 
 ## Where the brief is silent
 
@@ -51,7 +53,7 @@ And the rest:
 - At a school with trimesters, 0.33, 0.34, 0.667 and their like are read as thirds, and a note says so.
 - A mark that's between two bands, such as 89.5, is refused until the scale has a place for it. So is a credit that can't be held exactly. Three decimals, thirds, eighths and twelfths can be, and a full-year course can be any whole number up to 16, or a round figure such as 1.5, 20 or 120. A line can be worth up to ten credits.
 - Titles are compared with English abbreviations and numerals. A repeat under an unrelated title has to be compared by hand.
-- Correcting a line's title, year, term or credit, or its school's units, reopens what was answered about it. Any change makes a finished report a draft again.
+- Correcting a line's title, year, term or credit, or its school's units, reopens what was answered about it. Adding, correcting or removing only a catalog code doesn't. Any change makes a finished report a draft again.
 - Finishing also needs the two names, the sending school, at least one course, and every course to convert.
 
 ## The code

@@ -1,6 +1,7 @@
 // Reads the lines of a transcript that have been copied from a spreadsheet or a document.
 import unicode
 import ./grade { Level }
+import ./title { without_code }
 import ./transcript { Line }
 
 // Each row has a title, a grade and a credit. `heading` gives the school, the year and the term.
@@ -32,7 +33,7 @@ fn read_line(row: Str, heading: Line) -> Line {
 
 // IB only counts at the start, since "Algebra IB" is the second half of Algebra I.
 fn level_of(title: Str) -> Level {
-  words = " {title.lower_ascii().replace("(", " ").replace(")", " ")} "
+  words = " {without_code(title).lower_ascii().replace("(", " ").replace(")", " ")} "
   if words.starts_with(" ap ") or words.starts_with(" ib ") { return :advanced }
   if words.contains(" honors ") { :honors } else { :regular }
 }

@@ -3,6 +3,7 @@ import json { Json }
 import time
 import ./answers { Answers }
 import ./policy { Policy }
+import ./title { without_code }
 import ./transcript { Line, School }
 
 pub data Record {
@@ -85,7 +86,8 @@ pub fn Record.line_ids_at(self, school_id: Int) -> List<Int> {
   @lines.filter(line => line.school_id == school_id).map(line => line.id)
 }
 
-// Adds a line or replaces it. Answers outlast a corrected grade, but no change to what was taken.
+// Adds a line or replaces it. Answers outlast a corrected grade or catalog code, but no change to
+// what was taken.
 // allow(slow-guard): A record has only a few dozen lines to check.
 pub fn Record.put_line(edit self, line: Line) {
   at = @lines.find_where(other => other.id == line.id) else {
@@ -93,8 +95,9 @@ pub fn Record.put_line(edit self, line: Line) {
     return @lines.push(Line { ..line, id })
   }
 
-  regraded = Line { ..@lines[at], mark: line.mark, level: line.level }
-  if regraded != line { @answers.reconsider(line.id) }
+  is_renamed = without_code(@lines[at].title) != without_code(line.title)
+  corrected = Line { ..@lines[at], title: line.title, mark: line.mark, level: line.level }
+  if is_renamed or corrected != line { @answers.reconsider(line.id) }
   @lines[at] = line
 }
 

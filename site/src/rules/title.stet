@@ -89,8 +89,29 @@ fn spaced(text: Str) -> Text {
   " {words.join(" ")} "
 }
 
+// A first word is a catalog code if it has three digits in a row, and more words follow it. What's
+// left is read like any other title, so it loses a code of its own too.
+pub fn without_code(title: Str) -> Str {
+  var rest = unicode.trim(title)
+  loop {
+    (first, others) = unicode.split_prefix_where(rest, char => not char.is_space())
+    if others.is_empty() or not has_three_digits_in_a_row(first) { return rest }
+    rest = unicode.trim(others)
+  }
+}
+
+fn has_three_digits_in_a_row(word: [u8]) -> Bool {
+  var run = 0
+  for byte in word {
+    run = if byte.is_digit() { run + 1 } else { 0 }
+    if run == 3 { return true }
+  }
+
+  false
+}
+
 pub fn Title.new(text: Str) -> Title {
-  var plain = spaced(text)
+  var plain = spaced(without_code(text))
   says_repeat = repeat_words.any(word => plain.contains(" {word} "))
   for (phrase, replacement) in phrases { plain = plain.replace(phrase, replacement) }
 

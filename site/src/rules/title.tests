@@ -62,6 +62,20 @@ test "any two titles can be compared, in either order" (a: Text, b: Text) {
   expect Title(a).looks_like(Title(b)) == Title(b).looks_like(Title(a))
 }
 
+test without_code {
+  "1200310 Algebra 1"       => "Algebra 1"
+  " MA-201/H  Algebra 1"    => "Algebra 1"
+  "SC340\u{a0}AP Biology"   => "AP Biology"
+  "MA201 1200310 Algebra 1" => "Algebra 1"
+  "EN100 English 101"       => "English 101"
+  "English 101 Honors"      => "English 101 Honors"
+  "ENG101 "                 => "ENG101"
+  "EN100 ENG101"            => "ENG101"
+  "20th Century History"    => "20th Century History"
+  "27.09 Algebra"           => "27.09 Algebra"
+  ""                        => ""
+}
+
 test "any title reads the same after any catalog codes" (title: Text, codes: List<CatalogCode>) {
   if title.is_blank() { return }
   var coded = copy title
