@@ -136,3 +136,14 @@ test "a pasted row's level is read from after its catalog code" {
   expect tab.texts(css(".course-title")) == ["SC340 AP Biology"]
   expect totals(tab) == ["4.000", "1/2"]
 }
+
+test "a repeat is asked about when World or American is cut short" {
+  (full, short) = each(("World History", "W HIST"), ("US History", "Am History"))
+  tab = open_repeats(transfer([
+    north(full, "D", "1", 2023, :full_year),
+    south(short, "85", "10", :full_year),
+  ]))
+  expect questions(tab) == ["Does {short} repeat {full}?"]
+  answer(tab, "It's a repeat")
+  expect totals(tab) == ["3.000", "1"]
+}
