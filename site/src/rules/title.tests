@@ -42,6 +42,24 @@ test "a term carries on from another unless its title says otherwise" {
   expect not Title("Health").carries_on(Title("Health"))
 }
 
+const everyday_abbreviations = [
+  ("Alg", "Algebra"), ("Am", "American"), ("Amer", "American"), ("Bio", "Biology"),
+  ("Chem", "Chemistry"), ("Econ", "Economics"), ("Eng", "English"), ("Geom", "Geometry"),
+  ("Gov", "Government"), ("Govt", "Government"), ("Hist", "History"), ("Lit", "Literature"),
+  ("PE", "Physical Education"), ("Span", "Spanish"), ("US", "American"), ("W", "World"),
+  ("Wld", "World"), ("Wrld", "World"),
+]
+
+test "an everyday abbreviation reads just as its word does, whatever follows it" (rest: Text) {
+  for (short, full) in everyday_abbreviations {
+    for start in ["", "Modern ", "SS200 AP "] {
+      for printed in ["{short}", "{short}.", short.upper_ascii()] {
+        expect Title("{start}{printed} {rest}") == Title("{start}{full} {rest}")
+      }
+    }
+  }
+}
+
 test "a title says that it's a repeat only in whole words" {
   for title in [
     "Art (Repeat)",
