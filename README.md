@@ -37,6 +37,7 @@ It's also proved that the exact unweighted average is from 0 to 4. Its value und
 
 - **A title that says it's a repeat.** A line whose title has the word "repeat" or "retake", or the words "credit recovery", in capitals or not, is never joined to an earlier or a later line without asking. It's asked about like any other look-alike, and the plain halves of its course still join each other. Once you've answered that it's one course with a half, a half that you enter afterward is asked about too.
 - **A catalog code.** A title's first word, up to the first space, is a catalog code if it has three or more digits in a row and more words follow it. For asking, for joining and for a pasted row's level, the title is treated as if the code weren't there, and the same goes for a second code right after it. The title is still shown and printed whole. A later number, as in "English 101", still tells courses apart.
+- **Abbreviations.** Titles are compared with common English abbreviations and numerals. Among those, the words "W" and "Am" count as "World" and "American".
 
 ## Where the brief is silent
 

@@ -56,8 +56,8 @@ fn spell_out(word: Str) -> Str {
     "hist" => "history"
     "lit" => "literature"
     "span" => "spanish"
-    "wld" | "wrld" => "world"
-    "american" | "amer" | "usa" => "us"
+    "w" | "wld" | "wrld" => "world"
+    "american" | "amer" | "am" | "usa" => "us"
     "gym" => "pe"
     else => word
   }

@@ -27,6 +27,7 @@ test "different courses don't" {
     ("Physics", "Physical Education"),
     ("Calculus", "Pre-Calculus"),
     ("World History", "US History"),
+    ("W Hist", "Am Hist"),
     ("Geometry", "Geography"),
     ("Honors", "Honors Biology"),
     ("数学", "物理"),
