@@ -113,7 +113,10 @@ fn has_three_digits_in_a_row(word: [u8]) -> Bool {
 pub fn Title.new(text: Str) -> Title {
   var plain = spaced(without_code(text))
   says_repeat = repeat_words.any(word => plain.contains(" {word} "))
-  for (phrase, replacement) in phrases { plain = plain.replace(phrase, replacement) }
+  for (phrase, replacement) in phrases {
+    // Two in a row share a space, so one pass would miss the second.
+    while plain.contains(phrase) { plain = plain.replace(phrase, replacement) }
+  }
 
   var title = Title { says_repeat }, follows_term_word = false
   for word in plain.trim().split(' ') {

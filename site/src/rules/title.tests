@@ -61,6 +61,10 @@ test "an everyday abbreviation reads just as its word does, whatever follows it"
   }
 }
 
+test "a phrase is read both times when it comes twice in a row" {
+  expect Title("Physical Education: Physical Education 1") == Title("PE: PE 1")
+}
+
 test "a title says that it's a repeat only in whole words" {
   for title in [
     "Art (Repeat)",
