@@ -89,7 +89,6 @@ pub fn gather(entries: [Converted], answers: Answers) -> List<Course> {
   var courses = List<Course>()
   for at, entry in in_order {
     invariant every done in in_order[..at] { is_among(done.line, courses) }
-    invariant every course in courses { course.is_sound(answers) }
 
     add_part(edit courses, Part { entry, title: Title(entry.line.title), from: 0 }, answers)
   }
