@@ -39,12 +39,21 @@ It's also proved that the exact unweighted average is from 0 to 4. Its value und
 - **A catalog code.** A title's first word, up to the first space, is a catalog code if it has three or more digits in a row and more words follow it. For asking, for joining and for a pasted row's level, the title is treated as if the code weren't there, and the same goes for a second code right after it. The title is still shown and printed whole. A later number, as in "English 101", still tells courses apart.
 - **Abbreviations.** Titles are compared with common English abbreviations and numerals. Among those, the words "W" and "Am" count as "World" and "American".
 
+No reading of titles catches every repeat, so look over the courses, and compare any two by hand. The rules stop here:
+
+- An unrelated title isn't asked about, and nor is an unknown abbreviation, such as "WH" or "APUSH". "W" is always "World", even in "W Civ" or "w/ Lab".
+- A repeat is asked about only if the rest of its title looks like another line's. A bare "Credit Recovery" names no course. Other marks, such as "CR" or "Repeated", are ordinary words.
+- "MA 201", "M21" and a code at the end of a title aren't catalog codes, and can still hide a repeat.
+- Nothing in a code is read. So halves of "ENG101 Composition" and "ENG102 Composition" are joined, and so are "ENG101 A" and "MTH101 B", while "ENG101 (Repeat)" doesn't look like "ENG101". Where a transcript names a course only by its code, type the subject after it.
+- An answer covers every line of the two courses that it's about, and a saved report keeps its answers. If one of those courses had been joined wrongly, reopen it.
+
 ## Where the brief is silent
 
-These two are the ones for the owner to check.
+The owner has settled these three.
 
-- **When are halves joined without asking?** When they have the same course's title, are in terms of one school year that don't overlap, and come to at most one credit. The page asks instead after a failed first half, for summer school, and for subjects that usually last one term, such as Health. So a passed half that's taken again in the same year is joined, until the counselor reopens it.
-- **Does a Pass replace an F?** It earns the credit, but the F stays in the average, since a pass-or-fail course never moves that.
+- **Two plainly titled halves in one school year are joined without asking.** They have to have the same course's title, be in terms that don't overlap, and come to at most one credit. The page asks instead after a failed first half, for summer school, and for subjects that usually last one term, such as Health. So an unmarked retake of a passed half in the same year is joined, and has to be reopened by hand.
+- **A Pass that repeats an F earns the credit, and the F stays in the average,** since a pass-or-fail course never moves that.
+- **The common scales are starting points,** to be checked against each transcript's key.
 
 And the rest:
 
@@ -53,8 +62,8 @@ And the rest:
 - Two parts that are joined and come to more than one credit are taken to overlap, and earn at most one.
 - At a school with trimesters, 0.33, 0.34, 0.667 and their like are read as thirds, and a note says so.
 - A mark that's between two bands, such as 89.5, is refused until the scale has a place for it. So is a credit that can't be held exactly. Three decimals, thirds, eighths and twelfths can be, and a full-year course can be any whole number up to 16, or a round figure such as 1.5, 20 or 120. A line can be worth up to ten credits.
-- Titles are compared with English abbreviations and numerals. A repeat under an unrelated title has to be compared by hand.
 - Correcting a line's title, year, term or credit, or its school's units, reopens what was answered about it. Adding, correcting or removing only a catalog code doesn't. Any change makes a finished report a draft again.
+- A saved report that opens with an open question is a draft, even if it was saved as finished. Answer the question, and finish it again.
 - Finishing also needs the two names, the sending school, at least one course, and every course to convert.
 
 ## The code
