@@ -8,6 +8,12 @@ pub data Placement { line_id: Int, from: Size }
 // These lines are all one course, as its parts or as repeats.
 pub data Merge { placements: List<Placement> }
 
+fn Merge.line_ids(self) -> List<Int> { @placements.map(one => one.line_id) }
+
+fn Merge.has_any(self, line_ids: [Int]) -> Bool {
+  @placements.any(one => line_ids.has(one.line_id))
+}
+
 // Each side is a different course from the others.
 pub data Difference { sides: List<List<Int>> }
 
@@ -55,7 +61,8 @@ pub fn Answers.were_one_course(self, a: Int, b: Int) -> Bool {
 
 pub fn Answers.merge(edit self, take placements: List<Placement>) {
   ids = placements.map(one => one.line_id)
-  @merges.retain(earlier => not earlier.placements.any(one => ids.has(one.line_id)))
+  @reopen_what_is_split(ids)
+  @merges.retain(earlier => not earlier.has_any(ids))
 
   // The newer answer wins over any that it contradicts.
   @differences.retain(difference => not ids.any(a => ids.any(b => difference.separates(a, b))))
@@ -64,17 +71,25 @@ pub fn Answers.merge(edit self, take placements: List<Placement>) {
 
 // Takes a course apart, so that its lines are asked about again.
 pub fn Answers.take_apart(edit self, line_ids: [Int]) {
+  @reopen_what_is_split(line_ids)
   for id in line_ids { @withdraw(id) }
   @reopened.push(line_ids)
 }
 
 // Asks again about a line that has changed. The rest of its course stays as it was.
 pub fn Answers.reconsider(edit self, line_id: Int) {
-  if @place_of(line_id) is some((at, _)) {
-    @reopened.push(@merges[at].placements.map(one => one.line_id))
-  }
-
+  @reopen_what_is_split([line_id])
   @withdraw(line_id)
+}
+
+// These lines are about to leave their merges, so any that they leave behind have to be asked about
+// again. That can happen to a whole course too, which lacks a line while it can't be converted.
+fn Answers.reopen_what_is_split(edit self, line_ids: [Int]) {
+  for merge in @merges {
+    if merge.has_any(line_ids) and merge.placements.any(one => not line_ids.has(one.line_id)) {
+      @reopened.push(merge.line_ids())
+    }
+  }
 }
 
 // Drops every trace of a line that has gone.

@@ -162,3 +162,31 @@ test "catalog codes change no question, join or figure, whenever they're put in"
   for one in coded.lines { corrected.put_line(one) }
   expect_same_but_for_titles(Report(corrected), settled)
 }
+
+fn say_repeat(edit given: Record, earlier: Int, later: Int) {
+  courses = Report(given).courses
+  asked = Question { earlier: courses[earlier], later: courses[later] }
+  given.answers.merge(asked.placements(asked.repeat_fits()[0]))
+}
+
+test "an answer isn't lost while one of its lines can't be converted" {
+  var given = record_of([
+    line("Algebra I", "D"),
+    line("Algebra I", "C", year: 2024),
+    line("Integrated Math", "B", year: 2025, at: 2),
+  ])
+  given = answered(given)
+  say_repeat(edit given, 0, 1)
+  given.put_school(School { ..given.schools[1], scale: scale.Preset.percent.scale() })
+
+  if each(true, false) {
+    given.answers.take_apart(Report(given).courses[0].line_ids())
+  } else {
+    given.put_line(line("Algebra I", "A", year: 2026))
+  }
+
+  given = answered(given)
+  given.put_school(fixtures.school(2))
+  expect Report(given).questions.map(asked => asked.later.name()) == ["Integrated Math"]
+  expect Report(answered(given)).earned() == credit.one_credit
+}
