@@ -62,7 +62,7 @@ And the rest:
 - Two parts that are joined and come to more than one credit are taken to overlap, and earn at most one.
 - At a school with trimesters, 0.33, 0.34, 0.667 and their like are read as thirds, and a note says so.
 - A mark that's between two bands, such as 89.5, is refused until the scale has a place for it. So is a credit that can't be held exactly. Three decimals, thirds, eighths and twelfths can be, and a full-year course can be any whole number up to 16, or a round figure such as 1.5, 20 or 120. A line can be worth up to ten credits.
-- Correcting a line's title, year, term or credit, or its school's units, reopens what was answered about it. Adding, correcting or removing only a catalog code doesn't. Any change makes a finished report a draft again.
+- Correcting a line's title, year, term or credit, or its school's units, reopens what was answered about it. So does a new calendar that changes what the line is worth, as when 0.33 becomes a third. Adding, correcting or removing only a catalog code doesn't. Any change makes a finished report a draft again.
 - A saved report that opens with an open question is a draft, even if it was saved as finished. Answer the question, and finish it again.
 - Finishing also needs the two names, the sending school, at least one course, and every course to convert.
 

@@ -46,7 +46,7 @@ fn Course.is_continued_by(self, next: Part, answers: Answers) -> Bool {
     before.year == after.year and before.term.to <= after.term.from and after.term != :summer
   went_well = last.entry.grade.is_passing or last.entry.grade == :in_progress
   fits = last.to() + next.entry.credit <= one_credit
-  is_allowed = @merge is none and answers.allow_joining(before.id, after.id)
+  is_allowed = @merge is none and @parts.all(part => answers.allow_joining(part.id(), after.id))
   follows and went_well and fits and is_allowed and next.title.carries_on(last.title)
 }
 

@@ -1,4 +1,5 @@
-import ./answers { Placement }
+import ./answers { Difference, Placement }
+import ./calendar { Term }
 import ./fixtures { entries, line }
 import ./transcript { Line }
 
@@ -31,6 +32,15 @@ test "halves aren't joined if they might be a repeat" {
     [fall(), Line { ..spring(), title: "Chemistry A" }],
   )
   expect gathered(pair, Answers {}) == [[1], [2]]
+}
+
+test "a term between two that were called different doesn't join them" {
+  lines = [Term.trimester_1, :trimester_2, :trimester_3].map(
+    term => line("Art", "B", "1/3", term: term, at: 3)
+  )
+  expect gathered(lines, Answers {}) == [[1, 2, 3]]
+  expect gathered(lines, Answers { differences: [Difference { sides: [[1], [3]] }] })
+    == [[1, 2], [3]]
 }
 
 test "a join can be taken apart" {

@@ -67,9 +67,14 @@ pub fn Record.put_school(edit self, school: School) -> ignorable Int {
     return id
   }
 
-  // New units change the length of every course here, so what was said about them no longer fits.
-  if @schools[at].full_year != school.full_year {
-    for id in @line_ids_at(school.id) { @answers.reconsider(id) }
+  // New units change the length of every course here, and a new calendar can turn 0.33 into a third.
+  // What was said about such a course no longer fits.
+  before = @schools[at]
+  for line in @lines {
+    if line.school_id != school.id { continue }
+    if before.full_year != school.full_year or before.amount_of(line) != school.amount_of(line) {
+      @answers.reconsider(line.id)
+    }
   }
 
   @schools[at] = school

@@ -78,6 +78,16 @@ test "new units at a school reopen its questions" {
   expect Report(given).questions.size == 1
 }
 
+test "a new calendar reopens an answer only if it changes what a line is worth" {
+  (printed, reopened) = each(("0.33", 1), ("0.5", 0))
+  var given = record_of([line("Art", "D"), line("Art", "A", printed, term: :summer, at: 2)])
+  asked = Report(given).questions[0]
+  given.answers.merge(asked.placements(asked.repeat_fits()[1]))
+  given.put_school(School { ..given.schools[1], calendar: :trimesters })
+  expect Report(given).questions.size == reopened
+  expect Report(answered(given)).earned() == credit.one_credit
+}
+
 test "a line that a new scale can't read is a fault, and blocks finishing" {
   var given = answered(retaken())
   given.put_school(School { ..given.schools[1], scale: scale.Preset.percent.scale() })

@@ -50,6 +50,12 @@ pub type Converted {
 
 pub type Problem = no_title | unknown_term | unknown_mark | unreadable_credit | too_much_credit
 
+// A line's credit in this school's own units.
+pub fn School.amount_of(self, line: Line) -> Amount? {
+  printed = try credit.read_amount(line.printed_credit)
+  if @calendar == :trimesters { credit.restore_thirds(printed) } else { printed }
+}
+
 pub fn School.convert(self, line: Line) -> Converted fails Problem {
   claim if succeeds { identical(result.line, line) }
   claim if succeeds {
@@ -61,8 +67,7 @@ pub fn School.convert(self, line: Line) -> Converted fails Problem {
   if line.title.is_blank() { fail Problem.no_title }
   if not @calendar.terms().has(line.term) { fail Problem.unknown_term }
   band = @scale.band_for(line.mark) else fail Problem.unknown_mark
-  printed = credit.read_amount(line.printed_credit) else fail Problem.unreadable_credit
-  amount = if @calendar == :trimesters { credit.restore_thirds(printed) } else { printed }
+  amount = @amount_of(line) else fail Problem.unreadable_credit
 
   Converted {
     line,
