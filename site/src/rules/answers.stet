@@ -51,6 +51,10 @@ pub fn Answers.are_different(self, a: Int, b: Int) -> Bool {
   @differences.any(difference => difference.separates(a, b))
 }
 
+pub spec fn Answers.has_reopened(self, line_id: Int) -> Bool {
+  any ids in @reopened { ids.has(line_id) }
+}
+
 pub fn Answers.allow_joining(self, a: Int, b: Int) -> Bool {
   not (@reopened.any(ids => ids.has(a) or ids.has(b)) or @are_different(a, b))
 }

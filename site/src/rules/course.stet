@@ -5,7 +5,7 @@ import ./title { Title }
 import ./transcript { Converted, Line }
 
 // One line of a course, and where it begins on the course's ruler.
-pub data Part { entry: Converted, title: Title, from: Int }
+pub data Part { entry: Converted, title: Title, from: Size }
 
 pub fn Part.id(self) -> Int { @entry.line.id }
 pub fn Part.to(self) -> Int { @from + @entry.credit }
@@ -50,14 +50,51 @@ fn Course.is_continued_by(self, next: Part, answers: Answers) -> Bool {
   follows and went_well and fits and is_allowed and next.title.carries_on(last.title)
 }
 
-// Says whether a line is in one of the courses, under its own title.
-pub spec fn is_among(line: Line, courses: [Course]) -> Bool {
-  has_part(courses, line.id, Title(line.title))
+// Says whether a line is in one of the courses.
+pub spec fn is_among(entry: Converted, courses: [Course]) -> Bool {
+  any course in courses {
+    any part in course.parts { part.entry == entry }
+  }
 }
 
-spec fn has_part(courses: [Course], id: Int, title: Title) -> Bool {
-  any course in courses {
-    any part in course.parts { part.id() == id and part.title == title }
+// When two lines may be joined without asking, as README.md gives it.
+pub spec fn are_plain_halves(first: Part, second: Part, answers: Answers) -> Bool {
+  (a, b) = (first.entry.line, second.entry.line)
+  a.year == b.year
+    and a.term.to <= b.term.from
+    and a.term != :summer
+    and b.term != :summer
+    and first.entry.grade is not :f | :no_pass | :withdrawn
+    and first.entry.credit + second.entry.credit <= one_credit
+    and title.are_plain_halves(first.title, second.title)
+    and not answers.are_different(a.id, b.id)
+    and not answers.has_reopened(a.id)
+    and not answers.has_reopened(b.id)
+}
+
+// Every two parts are plain halves, and they lie end to end within one credit.
+pub spec fn Course.is_plainly_joined(self, answers: Answers) -> Bool {
+  @parts[0].from == 0
+    and (every at in 1..@parts.size { @parts[at].from == @parts[at - 1].to() <= one_credit })
+    and every later in 0..@parts.size {
+      every earlier in 0..later {
+        @parts[earlier].to() <= @parts[later].from
+          and are_plain_halves(@parts[earlier], @parts[later], answers)
+      }
+    }
+}
+
+pub spec fn Course.has_own_titles(self) -> Bool {
+  every part in @parts { part.title == Title(part.entry.line.title) }
+}
+
+// A course is just as an answer laid it out, or else it's plainly joined from lines that have none.
+pub spec fn Course.follows(self, answers: Answers) -> Bool {
+  (@merge is not none or @is_plainly_joined(answers)) and every part in @parts {
+    match answers.place_of(part.id()) {
+      some((merge, from)) => @merge == merge and part.from == from
+      none => @merge is none
+    }
   }
 }
 
@@ -72,23 +109,19 @@ pub spec fn Course.has_no_unasked_repeat(self, answers: Answers) -> Bool {
   }
 }
 
-// Each part has its own line's title, and is in the merge that the answers put it in, if any.
-spec fn Course.is_sound(self, answers: Answers) -> Bool {
-  every part in @parts {
-    part.title == Title(part.entry.line.title)
-      and answers.place_of(part.id()).map(place => place.0) == @merge
-      and (@merge is not none or @parts.size == 1 or not part.title.says_repeat)
-  }
-}
-
 pub fn gather(entries: [Converted], answers: Answers) -> List<Course> {
-  claim every entry in entries { is_among(entry.line, result) }
+  claim every entry in entries { is_among(entry, result) }
+  claim every course in result {
+    every part in course.parts { entries.has(part.entry) }
+  }
+
+  claim every course in result { course.follows(answers) and course.has_own_titles() }
   claim every course in result { course.has_no_unasked_repeat(answers) }
 
   in_order = entries.sorted_by(one => (one.line.end_time(), one.line.id))
   var courses = List<Course>()
   for at, entry in in_order {
-    invariant every done in in_order[..at] { is_among(done.line, courses) }
+    invariant every done in in_order[..at] { is_among(done, courses) }
 
     add_part(edit courses, Part { entry, title: Title(entry.line.title), from: 0 }, answers)
   }
@@ -97,14 +130,11 @@ pub fn gather(entries: [Converted], answers: Answers) -> List<Course> {
 }
 
 fn add_part(edit courses: List<Course>, part: Part, answers: Answers) {
-  proved require part.title == Title(part.entry.line.title)
-  proved require every course in courses { course.is_sound(answers) }
-  claim every course in courses { course.is_sound(answers) }
-  claim has_part(courses, part.id(), part.title)
-  claim every id: Int {
-    every title: Title {
-      if has_part(old courses, id, title) { has_part(courses, id, title) }
-    }
+  proved require part.title == Title(part.entry.line.title) and part.from == 0
+  proved require every course in courses { course.follows(answers) and course.has_own_titles() }
+  claim every course in courses { course.follows(answers) and course.has_own_titles() }
+  claim every entry: Converted {
+    is_among(entry, courses) == (entry == part.entry or is_among(entry, old courses))
   }
 
   if answers.place_of(part.id()) is some((merge, from)) {
@@ -114,8 +144,23 @@ fn add_part(edit courses: List<Course>, part: Part, answers: Answers) {
     }
   } else if courses.find_last_where(course => course.is_continued_by(part, answers)) is some(at) {
     from = courses[at].end()
+    proof may_join(courses[at], part, answers)
     courses[at].parts.push(Part { ..part, from })
   } else {
     courses.push(Course { parts: [part], merge: none })
   }
+}
+
+// Most of the tests for joining look only at a course's last part. This shows that that's enough.
+proof fn may_join(course: Course, next: Part, answers: Answers) {
+  require course.follows(answers) and course.is_continued_by(next, answers)
+
+  spec last = course.parts[course.parts.size - 1]
+  claim course.end() == last.to()
+  claim every part in course.parts {
+    part.to() <= last.to() and are_plain_halves(part, next, answers)
+  }
+
+  prove every part in course.parts { 0 <= part.from and part.to() <= last.to() }
+  prove are_plain_halves(last, next, answers)
 }

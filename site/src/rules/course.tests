@@ -1,7 +1,7 @@
 import ./answers { Difference, Placement }
 import ./calendar { Term }
 import ./fixtures { entries, line }
-import ./transcript { Line }
+import ./transcript { Line, School }
 
 fn fall() -> Line { line("Chemistry", "B", "1/2", term: :fall) }
 fn spring() -> Line { line("Chem I", "A", "1/2", term: :spring, at: 2) }
@@ -32,6 +32,46 @@ test "halves aren't joined if they might be a repeat" {
     [fall(), Line { ..spring(), title: "Chemistry A" }],
   )
   expect gathered(pair, Answers {}) == [[1], [2]]
+}
+
+// The twelfths of the school year that each term takes up. The claims use the calendar's own table,
+// so this says it again.
+table twelfths(term: Term) -> Str {
+  :full_year      => "############"
+  :fall           => "######......"
+  :spring         => "......######"
+  :trimester_1    => "####........"
+  :trimester_2    => "....####...."
+  :trimester_3    => "........####"
+  :trimesters_1_2 => "########...."
+  :trimesters_2_3 => "....########"
+  :quarter_1      => "###........."
+  :quarter_2      => "...###......"
+  :quarter_3      => "......###..."
+  :quarter_4      => ".........###"
+  :summer         => "............"
+}
+
+fn half_in(term: Term, mark: Str, id: Int) -> Converted {
+  calendar = calendar.Calendar.all.first_where(one => one.terms().has(term))
+    else panic("some calendar has it")
+  School { ..fixtures.school(1), calendar }.convert(Line { ..fall(), id, term, mark }) catch _ {
+    panic("it converts")
+  }
+}
+
+test "halves are joined for just the terms and grades that README.md gives" {
+  for first in Term.all {
+    for second in Term.all {
+      (a, b) = (twelfths(first), twelfths(second))
+      is_before = a.find_last('#') is some(end) and b.find('#') is some(start) and end < start
+      is_after = b.find_last('#') is some(end) and a.find('#') is some(start) and end < start
+      for mark in ["D-", "P", "IP", "F", "NP", "W"] {
+        courses = gather([half_in(first, mark, 1), half_in(second, "B", 2)], Answers {})
+        expect (courses.size == 1) == (is_after or (is_before and mark is "D-" | "P" | "IP"))
+      }
+    }
+  }
 }
 
 test "a term between two that were called different doesn't join them" {

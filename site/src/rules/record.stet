@@ -67,8 +67,8 @@ pub fn Record.put_school(edit self, school: School) -> ignorable Int {
     return id
   }
 
-  // New units change the length of every course here, and a new calendar can turn 0.33 into a third.
-  // What was said about such a course no longer fits.
+  // New units change the length of every course here, and a new calendar can turn 0.33 into a
+  // third. What was said about such a course no longer fits.
   before = @schools[at]
   for line in @lines {
     if line.school_id != school.id { continue }

@@ -1,6 +1,6 @@
 // Everything that follows from a record. The page shows this, and works nothing out for itself.
 import time
-import ./course { Course }
+import ./course { Course, Part }
 import ./guarantees
 import ./ledger { Average, Ledger }
 import ./policy { Attempt }
@@ -30,7 +30,13 @@ pub type Report {
 }
   claim @questions.is_empty() == question.has_no_doubts(@courses, @record.answers)
   claim @rows.size + @faults.size == @record.lines.size
-  claim every row in @rows { course.is_among(row.entry.line, @courses) }
+  claim every row in @rows { course.is_among(row.entry, @courses) }
+  claim every one in @courses {
+    every part in one.parts {
+      any row in @rows { row.entry == part.entry }
+    }
+  }
+  claim every one in @courses { one.follows(@record.answers) and one.has_own_titles() }
   claim every one in @courses { one.has_no_unasked_repeat(@record.answers) }
   // With no faults, the rows are the transcripts' lines, each with its original mark.
   claim if @faults.is_empty() {
@@ -148,4 +154,26 @@ pub proof fn no_possible_repeat_is_left_open(report: Report, a: Line, b: Line) {
     or any one in report.courses {
       one.parts.any(part => part.id() == a.id) and one.parts.any(part => part.id() == b.id)
     }
+}
+
+// And "one course" hides no question. Two lines that look alike, or that were once one course, have
+// been answered about in a finished report, unless they're plain halves.
+pub proof fn only_plain_halves_go_unasked(report: Report, a: Row, b: Row) {
+  require report.finished_on() is not none
+  require report.rows.has(a) and report.rows.has(b) and a.id() != b.id()
+
+  spec answers = report.record.answers
+
+  require Title(a.entry.line.title).looks_like(Title(b.entry.line.title))
+    or answers.were_one_course(a.id(), b.id())
+
+  claim answers.are_different(a.id(), b.id())
+    or answers.are_different(b.id(), a.id())
+    or answers.are_merged(a.id(), b.id())
+    or course.are_plain_halves(a.as_part(), b.as_part(), answers)
+    or course.are_plain_halves(b.as_part(), a.as_part(), answers)
+}
+
+spec fn Row.as_part(self) -> Part {
+  Part { entry: @entry, title: Title(@entry.line.title), from: 0 }
 }

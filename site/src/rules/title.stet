@@ -175,3 +175,13 @@ pub fn Title.carries_on(self, earlier: Title) -> Bool {
   if @part is some(mine) { return mine > (earlier.part else 1) }
   not @words.any(word => one_term_subjects.has(word))
 }
+
+// What two lines' titles have to be, if they're joined without asking. A subject that usually lasts
+// one term is only joined if the later title names its part, as "Health B" does.
+pub spec fn are_plain_halves(earlier: Title, later: Title) -> Bool {
+  earlier.words == later.words
+    and (earlier.number else 1) == (later.number else 1)
+    and not earlier.says_repeat
+    and not later.says_repeat
+    and (later.part is not none or every word in later.words { not one_term_subjects.has(word) })
+}
