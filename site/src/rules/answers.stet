@@ -31,6 +31,12 @@ pub Answers is Json
 
 // Returns the position of the merge that has this line, and where the line begins.
 pub fn Answers.place_of(self, line_id: Int) -> (Size, Size)? {
+  claim if result is some((at, from)) {
+    at < @merges.size and @merges[at].placements.has(Placement { line_id, from })
+  }
+
+  claim (result is none) == not @are_merged(line_id, line_id)
+
   at = try @merges.find_where(merge => merge.placements.any(one => one.line_id == line_id))
   placement = try @merges[at].placements.first_where(one => one.line_id == line_id)
   (at, placement.from)

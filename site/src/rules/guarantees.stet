@@ -1,5 +1,5 @@
 // The brief's two rules about the figures, proved for every ledger. Nothing here ever runs.
-import ./ledger { Ledger }
+import ./ledger { Ledger, Prize, competes }
 import ./policy { Attempt, Policy }
 
 pub spec fn has_distinct_ids(attempts: [Attempt]) -> Bool {
@@ -8,7 +8,7 @@ pub spec fn has_distinct_ids(attempts: [Attempt]) -> Bool {
   }
 }
 
-spec fn passes(attempt: Attempt, course: Int, grain: Int) -> Bool {
+pub spec fn passes(attempt: Attempt, course: Int, grain: Int) -> Bool {
   attempt.grade.is_passing and attempt.covers(course, grain)
 }
 
@@ -21,7 +21,7 @@ spec fn amount_passed(attempts: [Attempt], course: Int, end: Int) -> Int {
 // much of the course as was passed, so nothing is counted twice and nothing is lost.
 pub proof fn credit_is_earned_once(ledger: Ledger, course: Int, end: Size) {
   require has_distinct_ids(ledger.attempts)
-  require every attempt in ledger.attempts { attempt.to() <= end }
+  require every attempt in ledger.attempts { attempt.course != course or attempt.to() <= end }
   claim ledger.attempts.sum(one => if one.course == course { ledger.earned(one) } else { 0 })
     == amount_passed(ledger.attempts, course, end)
 
@@ -43,12 +43,14 @@ spec fn earned_up_to(ledger: Ledger, attempt: Attempt, course: Int, end: Int) ->
 }
 
 proof fn earned_within_its_stretch(ledger: Ledger, attempt: Attempt, course: Int, end: Size) {
-  require attempt.to() <= end
+  require attempt.course != course or attempt.to() <= end
   claim earned_up_to(ledger, attempt, course, end)
     == if attempt.course == course { ledger.earned(attempt) } else { 0 }
 
-  range_list_join(0, attempt.from, attempt.to())
-  range_list_join(0, attempt.to(), end)
+  if attempt.course == course {
+    range_list_join(0, attempt.from, attempt.to())
+    range_list_join(0, attempt.to(), end)
+  }
 }
 
 proof fn earned_once_up_to(ledger: Ledger, course: Int, end: Size) {
@@ -99,6 +101,17 @@ spec fn best_pass(policy: Policy, attempts: [Attempt], course: Int, grain: Int) 
     best
   } else {
     last
+  }
+}
+
+// An attempt that's the only one at its course has no rival.
+pub proof fn wins_all_alone(ledger: Ledger, attempt: Attempt, prize: Prize) {
+  require every other in ledger.attempts { other.course != attempt.course or other == attempt }
+  claim ledger.share(attempt, prize)
+    == if competes(ledger.policy, attempt, prize) { attempt.credit } else { 0 }
+
+  prove every grain in attempt.from..attempt.to() {
+    ledger.wins(attempt, prize, grain) == competes(ledger.policy, attempt, prize)
   }
 }
 

@@ -6,6 +6,7 @@ import ./ledger { Average, Ledger }
 import ./policy { Attempt }
 import ./question { Question }
 import ./record { Record }
+import ./report_guarantees
 import ./title { Title }
 import ./transcript { Converted, Line, Problem }
 
@@ -13,6 +14,21 @@ import ./transcript { Converted, Line, Problem }
 pub data Row { entry: Converted, attempt: Attempt, earned: Int, weight: Int }
 
 pub fn Row.id(self) -> Int { @entry.line.id }
+
+// The ledger sees a row's own line, in the course and at the place that the answers give it.
+spec fn Row.is_true_to(self, record: Record) -> Bool {
+  line = @entry.line
+  @attempt.id == line.id
+    and @attempt.grade == @entry.grade
+    and @attempt.credit == @entry.credit
+    and @attempt.level == line.level
+    and @attempt.time == line.end_time()
+    and @attempt.is_transfer == (record.home_id != line.school_id)
+    and match record.answers.place_of(line.id) {
+      some((merge, from)) => @attempt.course == -1 - merge and @attempt.from == from
+      none => @attempt.course == line.id and line.id > 0
+    }
+}
 
 // A line that can't be converted, as when its school's scale has been changed.
 pub data Fault { line: Line, problem: Problem }
@@ -44,15 +60,42 @@ pub type Report {
   }
   // These let the guarantees about a ledger speak for a report's rows.
   claim guarantees.has_distinct_ids(@ledger.attempts)
-  claim @ledger.attempts == @rows.map(row => row.attempt)
+  claim @ledger.policy == @record.policy and @ledger.attempts == @rows.map(row => row.attempt)
   claim every row in @rows {
-    row.attempt.grade == row.entry.grade and row.attempt.credit == row.entry.credit
+    @record.lines.has(row.entry.line) and row.is_true_to(@record)
   }
   claim every row in @rows {
     row.earned == @ledger.earned(row.attempt) and row.weight == @ledger.weight(row.attempt)
   }
 
 pub fn Report.new(record: Record) -> Report {
+  (entries, faults) = convert_lines(record)
+  ledger = Ledger {
+    policy: record.policy,
+    attempts: entries.map(entry => attempt_at(entry, record)),
+  }
+
+  rows = entries.map(entry => {
+    attempt = attempt_at(entry, record)
+    Row { entry, attempt, earned: ledger.earned(attempt), weight: ledger.weight(attempt) }
+  })
+
+  courses = course.gather(entries, record.answers)
+  questions = question.open_questions(courses, record.answers)
+  Report { record, ledger, rows, faults, courses, questions }
+}
+
+fn convert_lines(record: Record) -> (List<Converted>, List<Fault>) {
+  claim result.0.size + result.1.size == record.lines.size
+  claim every entry in result.0 { record.lines.has(entry.line) }
+  claim if result.1.is_empty() {
+    every i, entry in result.0 { entry.line == record.lines[i] }
+  }
+
+  claim every b in 0..result.0.size {
+    every a in 0..b { result.0[a].line.id != result.0[b].line.id }
+  }
+
   var entries = List<Converted>(), faults = List<Fault>()
   for at, line in record.lines {
     invariant every entry in entries {
@@ -68,19 +111,7 @@ pub fn Report.new(record: Record) -> Report {
     }
   }
 
-  ledger = Ledger {
-    policy: record.policy,
-    attempts: entries.map(entry => attempt_at(entry, record)),
-  }
-
-  rows = entries.map(entry => {
-    attempt = attempt_at(entry, record)
-    Row { entry, attempt, earned: ledger.earned(attempt), weight: ledger.weight(attempt) }
-  })
-
-  courses = course.gather(entries, record.answers)
-  questions = question.open_questions(courses, record.answers)
-  Report { record, ledger, rows, faults, courses, questions }
+  (entries, faults)
 }
 
 // Lines only overlap if an answer says so, so any other can be settled as a course by itself. Ids
