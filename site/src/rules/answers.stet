@@ -49,6 +49,57 @@ pub spec fn Answers.are_merged(self, a: Int, b: Int) -> Bool {
   }
 }
 
+// Where two lines begin, if they're laid along the ruler of one course.
+pub spec fn Answers.starts_of(self, a: Int, b: Int) -> (Size, Size)? {
+  (first, second) = (try @place_of(a), try @place_of(b))
+  if first.0 == second.0 { (first.1, second.1) } else { none }
+}
+
+// Two lines that have been one course still are, or else they have to be asked about.
+pub spec fn Answers.links(self, a: Int, b: Int) -> Bool {
+  @starts_of(a, b) is not none or @were_one_course(a, b)
+}
+
+// No answer is lost unnoticed. Every two lines that were linked still are.
+pub spec fn Answers.remembers(self, before: Answers) -> Bool {
+  every a: Int {
+    every b: Int { a == b or not before.links(a, b) or @links(a, b) }
+  }
+}
+
+// Apart from these lines, every two that were one course still are, and neither has moved.
+pub spec fn Answers.keeps_places(self, before: Answers, except: [Int]) -> Bool {
+  every a: Int {
+    every b: Int {
+      if a != b
+          and not except.has(a)
+          and not except.has(b)
+          and before.starts_of(a, b) is some(starts) {
+        @starts_of(a, b) == starts
+      }
+    }
+  }
+}
+
+pub spec fn Answers.says_nothing_of(self, line_id: Int) -> Bool {
+  @place_of(line_id) is none and every other: Int {
+    not @are_different(line_id, other) and not @are_different(other, line_id)
+  }
+}
+
+spec fn Answers.adds_no_difference(self, before: Answers) -> Bool {
+  every a: Int {
+    every b: Int { not @are_different(a, b) or before.are_different(a, b) }
+  }
+}
+
+// No answer is made up for the counselor.
+pub spec fn Answers.adds_nothing(self, before: Answers) -> Bool {
+  @adds_no_difference(before) and every a: Int {
+    every b: Int { not @are_merged(a, b) or before.are_merged(a, b) }
+  }
+}
+
 fn Difference.separates(self, a: Int, b: Int) -> Bool {
   @sides.any(side => side.has(a) and not side.has(b)) and @sides.any(side => side.has(b))
 }
@@ -70,6 +121,23 @@ pub fn Answers.were_one_course(self, a: Int, b: Int) -> Bool {
 }
 
 pub fn Answers.merge(edit self, take placements: List<Placement>) {
+  claim @merges.last() == Merge { placements: old placements }
+  claim every one in old placements {
+    @place_of(one.line_id) is some((at, _)) and at == @merges.size - 1
+  }
+
+  claim @remembers(old self) and @adds_no_difference(old self)
+  claim every a in old placements {
+    every b in old placements { not @are_different(a.line_id, b.line_id) }
+  }
+
+  // No answer about other lines is changed, and none is made up.
+  claim every earlier in old @merges {
+    @merges.has(earlier) or any one in old placements { earlier.line_ids().has(one.line_id) }
+  }
+
+  claim every earlier in @merges[..@merges.size - 1] { (old @merges).has(earlier) }
+
   ids = placements.map(one => one.line_id)
   @reopen_what_is_split(ids)
   @merges.retain(earlier => not earlier.has_any(ids))
@@ -79,15 +147,39 @@ pub fn Answers.merge(edit self, take placements: List<Placement>) {
   @merges.push(Merge { placements })
 }
 
+pub fn Answers.tell_apart(edit self, difference: Difference) {
+  claim self == Answers { ..old self, differences: @differences }
+  claim every a: Int {
+    every b: Int {
+      @are_different(a, b) == ((old self).are_different(a, b) or difference.separates(a, b))
+    }
+  }
+
+  if not @differences.has(difference) { @differences.push(difference) }
+}
+
 // Takes a course apart, so that its lines are asked about again.
 pub fn Answers.take_apart(edit self, line_ids: [Int]) {
+  claim every id in line_ids { @place_of(id) is none and @has_reopened(id) }
+  claim @remembers(old self) and @keeps_places(old self, line_ids)
+
   @reopen_what_is_split(line_ids)
-  for id in line_ids { @withdraw(id) }
+  spec split = self
+  for at, id in line_ids {
+    invariant @reopened == split.reopened and @keeps_places(split, line_ids)
+    invariant every done in line_ids[..at] { @place_of(done) is none }
+
+    @withdraw(id)
+  }
+
   @reopened.push(line_ids)
 }
 
 // Asks again about a line that has changed. The rest of its course stays as it was.
 pub fn Answers.reconsider(edit self, line_id: Int) {
+  claim @says_nothing_of(line_id)
+  claim @remembers(old self) and @keeps_places(old self, [line_id]) and @adds_nothing(old self)
+
   @reopen_what_is_split([line_id])
   @withdraw(line_id)
 }
@@ -95,6 +187,14 @@ pub fn Answers.reconsider(edit self, line_id: Int) {
 // These lines are about to leave their merges, so any that they leave behind have to be asked about
 // again. That can happen to a whole course too, which lacks a line while it can't be converted.
 fn Answers.reopen_what_is_split(edit self, line_ids: [Int]) {
+  claim @merges == old @merges and @differences == old @differences
+  claim every ids in old @reopened { @reopened.has(ids) }
+  claim every merge in @merges {
+    if merge.has_any(line_ids) and merge.placements.any(one => not line_ids.has(one.line_id)) {
+      @reopened.has(merge.line_ids())
+    }
+  }
+
   for merge in @merges {
     if merge.has_any(line_ids) and merge.placements.any(one => not line_ids.has(one.line_id)) {
       @reopened.push(merge.line_ids())
@@ -104,19 +204,65 @@ fn Answers.reopen_what_is_split(edit self, line_ids: [Int]) {
 
 // Drops every trace of a line that has gone.
 pub fn Answers.forget(edit self, line_id: Int) {
+  claim @says_nothing_of(line_id) and not @has_reopened(line_id)
+  claim @keeps_places(old self, [line_id]) and @adds_nothing(old self)
+  claim every a: Int {
+    every b: Int {
+      if a != b and a != line_id and b != line_id and (old self).links(a, b) { @links(a, b) }
+    }
+  }
+
   @withdraw(line_id)
   for edit ids in @reopened { ids.retain(id => id != line_id) }
   @reopened.retain(ids => ids.size > 1)
 }
 
 fn Answers.withdraw(edit self, line_id: Int) {
-  for edit merge in @merges { merge.placements.retain(one => one.line_id != line_id) }
-  @merges.retain(merge => merge.placements.size > 1)
+  claim @reopened == old @reopened and @says_nothing_of(line_id)
+  claim @keeps_places(old self, [line_id]) and @adds_nothing(old self)
 
-  for edit difference in @differences {
-    for edit side in difference.sides { side.retain(id => id != line_id) }
-    difference.sides.retain(side => not side.is_empty())
+  @unplace(line_id)
+  @drop_lone_lines()
+  @differences = @differences.map(difference => difference.without(line_id))
+  @differences.retain(difference => difference.sides.size > 1)
+}
+
+fn Answers.unplace(edit self, line_id: Int) {
+  claim self == Answers { ..old self, merges: @merges }
+  claim every a: Int {
+    @place_of(a) == if a == line_id { none } else { (old self).place_of(a) }
   }
 
-  @differences.retain(difference => difference.sides.size > 1)
+  claim @adds_nothing(old self)
+
+  @merges = @merges.map(merge => merge.without(line_id))
+}
+
+fn Answers.drop_lone_lines(edit self) {
+  claim self == Answers { ..old self, merges: @merges }
+  claim every merge in @merges { (old @merges).has(merge) }
+
+  claim @keeps_places(old self, [])
+
+  @merges.retain(merge => merge.placements.size > 1)
+}
+
+fn Merge.without(self, line_id: Int) -> Merge {
+  claim every a: Int {
+    result.placements.first_where(one => one.line_id == a)
+      == if a == line_id { none } else { @placements.first_where(one => one.line_id == a) }
+  }
+
+  Merge { placements: @placements.filter(one => one.line_id != line_id) }
+}
+
+fn Difference.without(self, line_id: Int) -> Difference {
+  claim every a: Int {
+    every b: Int {
+      result.separates(a, b) == (a != line_id and b != line_id and @separates(a, b))
+    }
+  }
+
+  sides = @sides.map(side => side.filter(id => id != line_id))
+  Difference { sides: sides.filter(side => not side.is_empty()) }
 }

@@ -16,10 +16,7 @@ pub view QuestionCard(question: Question, on.answered) {
 
   fn say_different(courses: [Course]) {
     difference = Difference { sides: courses.map(course => course.line_ids()) }
-    desk.change(it => if not it.answers.differences.has(difference) {
-      it.answers.differences.push(copy difference)
-    })
-
+    desk.change(it => it.answers.tell_apart(difference))
     on.answered()
   }
 
