@@ -61,6 +61,20 @@ fn Record.new_id(edit self) -> Int {
 // Adds a school or replaces it, and returns its id.
 // allow(slow-guard): A record has only a few dozen lines to check.
 pub fn Record.put_school(edit self, school: School) -> ignorable Int {
+  claim @lines == old @lines
+  claim @answers.remembers(old @answers) and @answers.adds_nothing(old @answers)
+
+  // No answer outlasts a change to what its line is worth.
+  claim every was in old @schools {
+    every line in @lines {
+      if was.id == school.id
+          and line.school_id == school.id
+          and not is_worth_the_same(line, was, school) {
+        @answers.says_nothing_of(line.id)
+      }
+    }
+  }
+
   at = @schools.find_where(other => other.id == school.id) else {
     id = @new_id()
     @schools.push(School { ..school, id })
@@ -81,6 +95,10 @@ pub fn Record.put_school(edit self, school: School) -> ignorable Int {
   school.id
 }
 
+spec fn is_worth_the_same(line: Line, was: School, now: School) -> Bool {
+  was.full_year == now.full_year and was.amount_of(line) == now.amount_of(line)
+}
+
 pub fn Record.remove_school(edit self, school_id: Int) {
   for id in @line_ids_at(school_id) { @remove_line(id) }
   @schools.retain(school => school.id != school_id)
@@ -95,6 +113,20 @@ pub fn Record.line_ids_at(self, school_id: Int) -> List<Int> {
 // what was taken.
 // allow(slow-guard): A record has only a few dozen lines to check.
 pub fn Record.put_line(edit self, line: Line) {
+  claim @answers.remembers(old @answers) and @answers.adds_nothing(old @answers)
+  claim @answers.keeps_places(old @answers, [line.id])
+  claim every other in old @lines { other.id == line.id or @lines.has(other) }
+  claim every was in old @lines {
+    if was.id == line.id {
+      @lines.has(line)
+        and if is_same_taking(was, line) {
+          @answers == old @answers
+        } else {
+          @answers.says_nothing_of(line.id)
+        }
+    }
+  }
+
   at = @lines.find_where(other => other.id == line.id) else {
     id = @new_id()
     return @lines.push(Line { ..line, id })
@@ -106,8 +138,17 @@ pub fn Record.put_line(edit self, line: Line) {
   @lines[at] = line
 }
 
+spec fn is_same_taking(a: Line, b: Line) -> Bool {
+  (a.school_id, a.year, a.term) == (b.school_id, b.year, b.term)
+    and a.printed_credit == b.printed_credit
+    and without_code(a.title) == without_code(b.title)
+}
+
 // allow(slow-guard): A record has only a few dozen lines to check.
 pub fn Record.remove_line(edit self, id: Int) {
+  claim @lines == (old @lines).filter(line => line.id != id)
+  claim @answers.says_nothing_of(id) and @answers.keeps_places(old @answers, [id])
+
   @answers.forget(id)
   @lines.retain(line => line.id != id)
 }
