@@ -22,10 +22,16 @@ pub fn Course.line_ids(self) -> List<Int> { @parts.map(part => part.id()) }
 pub fn Course.name(self) -> Text { @parts[0].entry.line.title }
 
 pub fn Course.start(self) -> Int {
+  claim every part in @parts { result <= part.from }
+  claim any part in @parts { result == part.from }
+
   @parts.map(part => part.from).min() else panic("it has a part")
 }
 
 pub fn Course.end(self) -> Int {
+  claim every part in @parts { part.to() <= result }
+  claim any part in @parts { result == part.to() }
+
   @parts.map(part => part.to()).max() else panic("it has a part")
 }
 

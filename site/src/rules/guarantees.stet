@@ -2,6 +2,9 @@
 import ./ledger { Ledger, Prize, competes }
 import ./policy { Attempt, Policy }
 
+// Where a stretch of a course's ruler ends.
+pub type End = Int where 0 <= it
+
 pub spec fn has_distinct_ids(attempts: [Attempt]) -> Bool {
   every later in 0..attempts.size {
     every earlier in 0..later { attempts[earlier].id != attempts[later].id }
@@ -19,7 +22,7 @@ spec fn amount_passed(attempts: [Attempt], course: Int, end: Int) -> Int {
 
 // A repeated course earns credit once. However its attempts overlap, together they earn exactly as
 // much of the course as was passed, so nothing is counted twice and nothing is lost.
-pub proof fn credit_is_earned_once(ledger: Ledger, course: Int, end: Size) {
+pub proof fn credit_is_earned_once(ledger: Ledger, course: Int, end: End) {
   require has_distinct_ids(ledger.attempts)
   require every attempt in ledger.attempts { attempt.course != course or attempt.to() <= end }
   claim ledger.attempts.sum(one => if one.course == course { ledger.earned(one) } else { 0 })
@@ -42,7 +45,7 @@ spec fn earned_up_to(ledger: Ledger, attempt: Attempt, course: Int, end: Int) ->
   range_list(0, end).count(grain => earns(ledger, attempt, course, grain))
 }
 
-proof fn earned_within_its_stretch(ledger: Ledger, attempt: Attempt, course: Int, end: Size) {
+proof fn earned_within_its_stretch(ledger: Ledger, attempt: Attempt, course: Int, end: End) {
   require attempt.course != course or attempt.to() <= end
   claim earned_up_to(ledger, attempt, course, end)
     == if attempt.course == course { ledger.earned(attempt) } else { 0 }
@@ -53,7 +56,7 @@ proof fn earned_within_its_stretch(ledger: Ledger, attempt: Attempt, course: Int
   }
 }
 
-proof fn earned_once_up_to(ledger: Ledger, course: Int, end: Size) {
+proof fn earned_once_up_to(ledger: Ledger, course: Int, end: End) {
   require has_distinct_ids(ledger.attempts)
   claim ledger.attempts.sum(one => earned_up_to(ledger, one, course, end))
     == amount_passed(ledger.attempts, course, end)
@@ -65,7 +68,8 @@ proof fn earned_once_up_to(ledger: Ledger, course: Int, end: Size) {
   }
 }
 
-proof fn add_one_grain(ledger: Ledger, attempts: [Attempt], course: Int, grain: Size) {
+proof fn add_one_grain(ledger: Ledger, attempts: [Attempt], course: Int, grain: End) {
+  require grain < Int.max_value()
   claim attempts.sum(one => earned_up_to(ledger, one, course, grain + 1))
     == attempts.sum(one => earned_up_to(ledger, one, course, grain))
       + attempts.count(one => earns(ledger, one, course, grain))

@@ -42,8 +42,18 @@ pub data Fit { label: Text, shift: Int }
 // Where the earlier and the later begin, on the ruler that they'll share.
 pub fn Fit.starts(self) -> (Int, Int) { (max(0, -@shift), max(0, @shift)) }
 
+// How long the course is that the two make.
+pub spec fn Question.length_with(self, fit: Fit) -> Int {
+  max(@earlier.length(), fit.shift + @later.length()) - min(0, fit.shift)
+}
+
 // If one is shorter, it matters which part of the other it lies over, so each is offered.
 pub fn Question.repeat_fits(self) -> List<Fit> {
+  claim not result.is_empty()
+
+  // The shorter lies wholly over the longer.
+  claim every fit in result { @length_with(fit) == max(@earlier.length(), @later.length()) }
+
   (first, second) = (@earlier.length(), @later.length())
   if first == second { return [Fit { label: "It's a repeat", shift: 0 }] }
   if first > second { return fits_within(@earlier, second) }
@@ -61,6 +71,10 @@ fn even_pieces(whole: Int, length: Int) -> Int? {
 }
 
 fn starts_within(longer: Course, length: Int) -> List<Int> {
+  require 0 < length <= longer.length()
+  claim not result.is_empty()
+  claim every start in result { 0 <= start and start + length <= longer.length() }
+
   last = longer.length() - length
   var starts = longer.parts.map(part => part.from - longer.start()) + [last]
   for piece in 0..(even_pieces(longer.length(), length) else 0) { starts.push(piece * length) }
@@ -84,12 +98,29 @@ fn stretch_name(whole: Int, start: Int, length: Int) -> Text {
 // Two part-courses can be one course. If they add up to more than a whole, they must have
 // overlapped.
 pub fn Question.joining_fit(self) -> Fit? {
+  claim (result is none) == (max(@earlier.length(), @later.length()) >= one_credit)
+  claim if result is some(fit) {
+    fit.shift > 0 and @length_with(fit) == min(@earlier.length() + @later.length(), one_credit)
+  }
+
   (first, second) = (@earlier.length(), @later.length())
   if first >= one_credit or second >= one_credit { return none }
   Fit { label: "Two parts of one course", shift: min(first, one_credit - second) }
 }
 
+// Each of the two keeps its shape, and the later begins where the fit says.
 pub fn Question.placements(self, fit: Fit) -> List<Placement> {
+  spec origin = max(0, -fit.shift)
+  claim result.size == @earlier.parts.size + @later.parts.size
+  claim every at, part in @earlier.parts {
+    result[at].line_id == part.id() and result[at].from == origin + part.from - @earlier.start()
+  }
+
+  claim every at, part in @later.parts {
+    placed = result[@earlier.parts.size + at]
+    placed.line_id == part.id() and placed.from == origin + fit.shift + part.from - @later.start()
+  }
+
   (first, second) = fit.starts()
   place(@earlier, first) + place(@later, second)
 }

@@ -58,6 +58,9 @@ pub type Report {
   claim if @faults.is_empty() {
     every i, row in @rows { row.entry.line == @record.lines[i] }
   }
+  claim every row in @rows {
+    row.entry.is_read_at(@record.school(row.entry.line.school_id))
+  }
   // These let the guarantees about a ledger speak for a report's rows.
   claim guarantees.has_distinct_ids(@ledger.attempts)
   claim @ledger.policy == @record.policy and @ledger.attempts == @rows.map(row => row.attempt)
@@ -87,7 +90,10 @@ pub fn Report.new(record: Record) -> Report {
 
 fn convert_lines(record: Record) -> (List<Converted>, List<Fault>) {
   claim result.0.size + result.1.size == record.lines.size
-  claim every entry in result.0 { record.lines.has(entry.line) }
+  claim every entry in result.0 {
+    record.lines.has(entry.line) and entry.is_read_at(record.school(entry.line.school_id))
+  }
+
   claim if result.1.is_empty() {
     every i, entry in result.0 { entry.line == record.lines[i] }
   }

@@ -1,7 +1,11 @@
 // The rules about the figures again, for a whole report and in terms of what the counselor entered
 // and answered. Nothing here ever runs.
-import ./guarantees
+import ./credit { one_credit }
+import ./guarantees { End }
+import ./question { Fit, Question }
+import ./record { Record }
 import ./report { Report, Row }
+import ./transcript { Converted }
 
 // Where a row begins on the ruler of the course that this merge makes, if it's one of its lines.
 spec fn start_in(report: Report, merge: Int, row: Row) -> Int? {
@@ -23,7 +27,7 @@ spec fn has_passed(report: Report, merge: Int, grain: Int) -> Bool {
 
 // A repeated course earns credit once. The lines that an answer makes one course earn just as much
 // of it as they passed, where that answer placed them.
-pub proof fn an_answered_course_earns_credit_once(report: Report, merge: Size, end: Size) {
+pub proof fn an_answered_course_earns_credit_once(report: Report, merge: Size, end: End) {
   require every row in report.rows {
     if start_in(report, merge, row) is some(from) { from + row.entry.credit <= end }
   }
@@ -63,4 +67,73 @@ pub proof fn an_unanswered_line_counts_in_full(report: Report, row: Row) {
 
   guarantees.wins_all_alone(report.ledger, row.attempt, :credit)
   guarantees.wins_all_alone(report.ledger, row.attempt, :average)
+}
+
+// The record as it is once the counselor has said that two courses are one.
+fn answered(take record: Record, question: Question, fit: Fit) -> Record {
+  record.answers.merge(question.placements(fit))
+  record
+}
+
+spec fn is_about(question: Question, row: Row) -> Bool {
+  (question.earlier.parts + question.later.parts).any(part => part.id() == row.id())
+}
+
+// From the click to the figures. Take any two of a report's courses, and any choice that the page
+// offers for them. As a repeat, they then earn no more than the longer is worth. As two parts, they
+// earn at most one credit.
+pub proof fn an_answer_limits_the_credit(
+  before: Report,
+  question: Question,
+  fit: Fit,
+  after: Report,
+) {
+  require before.courses.has(question.earlier) and before.courses.has(question.later)
+  require question.repeat_fits().has(fit) or question.joining_fit() == fit
+  require after.record == answered(before.record, question, fit)
+
+  spec earned = after.rows.sum(row => if is_about(question, row) { row.earned } else { 0 })
+  claim if question.repeat_fits().has(fit) {
+    earned <= max(question.earlier.length(), question.later.length())
+  }
+
+  claim if question.joining_fit() == fit { earned <= one_credit }
+
+  spec merge = after.record.answers.merges.size - 1
+  spec end = question.length_with(fit)
+  prove after.record.answers.merges[merge].placements == question.placements(fit)
+  prove every row in after.rows {
+    is_about(question, row) == (start_in(after, merge, row) is not none)
+  }
+
+  spec parts = question.earlier.parts + question.later.parts
+  prove every part in parts {
+    every row in after.rows {
+      row.id() != part.id() or row.entry.credit == part.entry.credit
+    }
+  } by {
+    is_worth_the_same(before, after, part.entry)
+  }
+
+  prove every placed in question.placements(fit) {
+    any part in parts {
+      part.id() == placed.line_id and placed.from + part.entry.credit <= end
+    }
+  }
+
+  prove every row in after.rows {
+    if start_in(after, merge, row) is some(from) { from + row.entry.credit <= end }
+  }
+
+  an_answered_course_earns_credit_once(after, merge, end)
+  prove earned == earned_in(after, merge)
+}
+
+proof fn is_worth_the_same(before: Report, after: Report, entry: Converted) {
+  require before.record.lines == after.record.lines
+    and before.record.schools == after.record.schools
+  require any row in before.rows { row.entry == entry }
+  claim every row in after.rows {
+    row.id() != entry.line.id or row.entry.credit == entry.credit
+  }
 }

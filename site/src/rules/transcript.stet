@@ -48,6 +48,11 @@ pub type Converted {
   pub readonly credit: Credit,
 }
 
+// The credit is the line's own amount, divided by this school's units.
+pub spec fn Converted.is_read_at(self, school: School) -> Bool {
+  school.amount_of(@line) == @amount and @credit * school.full_year == @amount * credit.one_credit
+}
+
 pub type Problem = no_title | unknown_term | unknown_mark | unreadable_credit | too_much_credit
 
 // A line's credit in this school's own units.
@@ -57,7 +62,7 @@ pub fn School.amount_of(self, line: Line) -> Amount? {
 }
 
 pub fn School.convert(self, line: Line) -> Converted fails Problem {
-  claim if succeeds { identical(result.line, line) }
+  claim if succeeds { identical(result.line, line) and result.is_read_at(self) }
   claim if succeeds {
     result.credit * @full_year == result.amount * credit.one_credit
   }
