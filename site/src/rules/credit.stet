@@ -1,5 +1,6 @@
 // Credits, as exact fractions. They all have one denominator, so adding them is adding whole
 // numbers, and nothing is ever rounded.
+import ./figure
 
 // A transcript's figure is counted in 3000ths, which hold three decimals as well as thirds.
 pub const ticks_per_unit = 3000
@@ -68,8 +69,15 @@ pub fn amount_text(amount: Amount) -> Text { mixed_number(amount, ticks_per_unit
 
 // Reads "5", "2.5", ".25", "1/3" or "1 1/2". Returns none for a figure that it can't hold exactly.
 pub fn read_amount(text: Str) -> Amount? {
+  claim if result is some(ticks) { figure.spells(text, ticks) }
+
+  // Only a very long figure can be refused although it's an amount.
+  claim every ticks: Amount {
+    if text.size <= 9 and figure.spells(text, ticks) { result == ticks }
+  }
+
   ticks = match text.words().list() {
-    [figure] => if figure.has('/') { try read_fraction(figure) } else { try read_decimal(figure) }
+    [word] => if word.has('/') { try read_fraction(word) } else { try read_decimal(word) }
     [whole, fraction] => (try read_digits(whole)) * ticks_per_unit + (try read_fraction(fraction))
     else => return none
   }
@@ -78,22 +86,39 @@ pub fn read_amount(text: Str) -> Amount? {
 }
 
 fn read_fraction(text: [u8]) -> Int? {
+  claim if result is some(ticks) { figure.is_fraction(text, ticks) }
+  claim every ticks: Int {
+    if text.size <= 9 and figure.is_fraction(text, ticks) { result == ticks }
+  }
+
   (numerator, denominator) = text.cut('/')
   exact_ticks(try read_digits(numerator), try read_digits(try denominator))
 }
 
 fn read_decimal(text: [u8]) -> Int? {
+  claim if result is some(ticks) { figure.is_decimal(text, ticks) }
+  claim every ticks: Int {
+    if text.size <= 9 and figure.is_decimal(text, ticks) { result == ticks }
+  }
+
   (whole, some(decimals)) = text.cut('.') else return exact_ticks(try read_digits(text), 1)
+  proof figure.digits_join(whole, decimals)
   digits = try read_digits(concat([whole, decimals]))
   exact_ticks(digits, 10.pow(decimals.size))
 }
 
 fn read_digits(text: [u8]) -> Int? {
+  claim (result is not none) == (0 < text.size <= 9 and figure.are_digits(text))
+  claim if result is some(number) { number == value_of_digits(text, 10) }
+
   if text.size > 9 { none } else { text.parse_digits(10) }
 }
 
 fn exact_ticks(numerator: Int, denominator: Int) -> Int? {
   claim if result is some(ticks) { ticks * denominator == numerator * ticks_per_unit }
+  claim every ticks: Int {
+    if denominator > 0 and ticks * denominator == numerator * ticks_per_unit { result == ticks }
+  }
 
   scaled = numerator * ticks_per_unit
   if denominator > 0 and scaled % denominator == 0 { scaled / denominator } else { none }
@@ -103,6 +128,7 @@ fn exact_ticks(numerator: Int, denominator: Int) -> Int? {
 // a figure stands for, and any other figure as it is.
 pub fn restore_thirds(amount: Amount) -> Amount {
   claim (result - amount).abs() * 100 < ticks_per_unit
+  claim result == amount or figure.is_rounded_third(amount, result)
 
   rest = amount % ticks_per_unit
   thousandths = rest * 1000 / ticks_per_unit

@@ -36,6 +36,18 @@ test "only a rounded third is restored" {
     == ["1/3", "1/3", "2/3", "3 1/3", "3/10", "7/20", "1/2"]
 }
 
+test "of all the figures with three decimals, just eight are thirds" {
+  whole = each(0, 3)
+  restored = List.filled_by(999, at => at + 1).filter_map(thousandths => {
+    typed = amount("{whole}.{thousandths.zero_pad(3)}")
+    thirds = (restore_thirds(typed) - whole * ticks_per_unit) / 1000
+    if restore_thirds(typed) == typed { none } else { some((thousandths, thirds)) }
+  })
+
+  expect restored
+    == [(330, 1), (333, 1), (334, 1), (340, 1), (660, 2), (666, 2), (667, 2), (670, 2)]
+}
+
 test "an amount reads back as it's written" (ticks: Amount) {
   expect read_amount(amount_text(ticks)) == ticks
 }

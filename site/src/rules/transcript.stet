@@ -2,6 +2,7 @@
 import json { Json }
 import ./calendar { Calendar, Term, Year, year_text }
 import ./credit { Amount, Credit, FullYear }
+import ./figure
 import ./grade { Grade, Level }
 import ./scale { Scale }
 
@@ -50,13 +51,27 @@ pub type Converted {
 
 // The credit is the line's own amount, divided by this school's units.
 pub spec fn Converted.is_read_at(self, school: School) -> Bool {
-  school.amount_of(@line) == @amount and @credit * school.full_year == @amount * credit.one_credit
+  school.amount_of(@line) == @amount
+    and school.prints(@line, @amount)
+    and @credit * school.full_year == @amount * credit.one_credit
 }
 
 pub type Problem = no_title | unknown_term | unknown_mark | unreadable_credit | too_much_credit
 
+// The amount is the figure that was typed, or at a school with trimesters, the third that it
+// rounds.
+spec fn School.prints(self, line: Line, amount: Amount) -> Bool {
+  any typed: Amount {
+    figure.spells(line.printed_credit, typed)
+      and (amount == typed or (@calendar == :trimesters and figure.is_rounded_third(typed, amount)))
+  }
+}
+
 // A line's credit in this school's own units.
 pub fn School.amount_of(self, line: Line) -> Amount? {
+  claim if result is some(amount) { @prints(line, amount) }
+  claim (result is none) == (credit.read_amount(line.printed_credit) is none)
+
   printed = try credit.read_amount(line.printed_credit)
   if @calendar == :trimesters { credit.restore_thirds(printed) } else { printed }
 }
