@@ -45,6 +45,7 @@ pub Level is Json
 pub fn Grade.at_level(self, level: Level) -> Grade {
   claim if level == :pass_fail { result.points is none } else { result == self }
   claim result.is_passing == @is_passing
+  claim if @points is none { result == self }
 
   if level != :pass_fail or @points is none { return self }
   if @is_passing { :pass } else { :no_pass }

@@ -39,6 +39,8 @@ pub Record is Json
 pub const unsaved = 0
 
 pub fn Record.school(self, id: Int) -> read School {
+  claim result.id == id and @schools.has(result)
+
   @schools.first_where(school => school.id == id) else panic("every line has its school")
 }
 

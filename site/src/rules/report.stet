@@ -58,8 +58,11 @@ pub type Report {
   claim if @faults.is_empty() {
     every i, row in @rows { row.entry.line == @record.lines[i] }
   }
+  // Each row is converted by its own school.
   claim every row in @rows {
-    row.entry.is_read_at(@record.school(row.entry.line.school_id))
+    any school in @record.schools {
+      school.id == row.entry.line.school_id and row.entry.is_read_at(school)
+    }
   }
   // These let the guarantees about a ledger speak for a report's rows.
   claim guarantees.has_distinct_ids(@ledger.attempts)
@@ -91,7 +94,9 @@ pub fn Report.new(record: Record) -> Report {
 fn convert_lines(record: Record) -> (List<Converted>, List<Fault>) {
   claim result.0.size + result.1.size == record.lines.size
   claim every entry in result.0 {
-    record.lines.has(entry.line) and entry.is_read_at(record.school(entry.line.school_id))
+    record.lines.has(entry.line) and any school in record.schools {
+      school.id == entry.line.school_id and entry.is_read_at(school)
+    }
   }
 
   claim if result.1.is_empty() {

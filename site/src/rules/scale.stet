@@ -14,6 +14,8 @@ type Score = Decimal(3)
 type Mark = word(Text) | range(low: Score, high: Score)
 
 fn read_mark(text: Str) -> Mark {
+  claim if result is :range(low, high) { low <= high }
+
   plain = unicode.lower(unicode.trim(text)).replace("–", "-").replace("−", "-")
   (first, second) = plain.cut('-')
   if read_score(first) is some(from) and read_score(second else first) is some(to) {
@@ -30,6 +32,10 @@ fn read_score(text: Str) -> Score? {
 }
 
 fn Band.items(self) -> List<Mark> {
+  claim every item in result {
+    if item is :range(low, high) { low <= high }
+  }
+
   @marks.split(',').list().filter(item => not item.is_blank()).map(read_mark)
 }
 
@@ -45,18 +51,66 @@ fn Mark.overlaps(self, other: Mark) -> Bool {
 
 fn Band.includes(self, mark: Mark) -> Bool { @items().any(item => item.includes(mark)) }
 
+// Says whether one of the band's items is the printed word, or has the printed number within its
+// ends. If a range was printed, it has to have both ends of that.
+pub spec fn Band.holds(self, printed: Str) -> Bool {
+  mark = read_mark(printed)
+  any item in @items() {
+    match (item, mark) {
+      (:word(listed), :word(word)) => listed == word
+      (:range(low, high), :range(from, to)) => low <= from <= high and low <= to <= high
+      else => false
+    }
+  }
+}
+
+// This band holds the mark, and no other does.
+pub spec fn Scale.puts(self, printed: Str, band: Band) -> Bool {
+  @bands.has(band) and band.holds(printed) and @count_holding(printed) == 1
+}
+
+pub spec fn Scale.count_holding(self, printed: Str) -> Int {
+  @bands.count(band => band.holds(printed))
+}
+
 // Returns the one band that has this mark. It never guesses, so a mark that's in two bands, or
 // between them, has none.
 pub fn Scale.band_for(self, printed: Str) -> Band? {
+  claim if result is some(band) { @puts(printed, band) }
+  claim (result is none) == (@count_holding(printed) != 1)
+
   mark = read_mark(printed)
+  prove every band in @bands { band.includes(mark) == band.holds(printed) }
   [band] = @bands.filter(other => other.includes(mark)) else return none
   band
 }
 
+spec fn share_a_mark(a: Band, b: Band) -> Bool {
+  any x in a.items() {
+    any y in b.items() {
+      match (x, y) {
+        (:word(one), :word(other)) => one == other
+        (:range(low, high), :range(from, to)) => max(low, from) <= min(high, to)
+        else => false
+      }
+    }
+  }
+}
+
 // Returns two grades that share a mark, if there are any.
 pub fn Scale.clash(self) -> (Grade, Grade)? {
+  claim (result is none) == every b in 0..@bands.size {
+    every a in 0..b { not share_a_mark(@bands[a], @bands[b]) }
+  }
+
   for at, band in @bands {
-    for earlier in @bands[..at] {
+    invariant every b in 0..at {
+      every a in 0..b { not share_a_mark(@bands[a], @bands[b]) }
+    }
+
+    for done, earlier in @bands[..at] {
+      invariant every a in 0..done { not share_a_mark(@bands[a], band) }
+
       if band.items().any(a => earlier.items().any(b => a.overlaps(b))) {
         return (earlier.grade, band.grade)
       }

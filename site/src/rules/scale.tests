@@ -28,3 +28,68 @@ test "every preset is sound" (preset: Preset) {
   expect ["P", "NP", "IP", "W"].map(mark => grade_of(preset, mark))
     == [:pass, :no_pass, :in_progress, :withdrawn]
 }
+
+type Tenths = Int where 0 <= it <= 1100
+type Few = Int where 0 <= it <= 12
+type Style = Int where 0 <= it <= 3
+
+fn printed(tenths: Int, point: Str) -> Text {
+  if tenths % 10 == 0 { "{tenths / 10}" } else { "{tenths / 10}{point}{tenths % 10}" }
+}
+
+// The claims begin once the text has been read, so this writes numbers out and has them read back.
+test "a band holds just the numbers from one of its ends to the other" (
+  low: Tenths,
+  width: Few,
+  band_style: Style,
+  mark_style: Style,
+) {
+  (from, to) = (printed(low, "."), printed(low + width, "."))
+  marks = ["{from}-{to}", "{to}–{from}", "A, {from} - {to} ,", "{from}%−{to}%"][band_style]
+  scale = Scale { bands: [Band { grade: :a, marks: "" }, Band { grade: :b, marks }] }
+  for tenths in max(0, low - 2)..=low + width + 2 {
+    plain = printed(tenths, ".")
+    mark = [plain, printed(tenths, ","), " {plain} % ", "0{plain}"][mark_style]
+    expect scale.band_for(mark)?.grade == if low <= tenths <= low + width { some(:b) } else { none }
+  }
+}
+
+test "a sign is part of a mark, and makes it no number" {
+  scale = Scale {
+    bands: [
+      Band { grade: :a, marks: "+1, 1+" },
+      Band { grade: :b, marks: "1" },
+      Band { grade: :c, marks: "1-, -1" },
+    ],
+  }
+
+  expect scale.clash() is none
+  expect ["+1", "1+", "1.0", "1-", "−1"].map(mark => scale.band_for(mark)?.grade)
+    == [:a, :a, :b, :c, :c]
+}
+
+// Lists each grade with the lowest whole mark that gets it.
+fn lowest_marks(preset: Preset) -> Text {
+  Grade.all
+    .filter_map(grade => {
+      lowest = try List.filled_by(102, n => n).first_where(n => grade_of(preset, "{n}") == grade)
+      "{grade.label} {lowest}"
+    })
+    .join(", ")
+}
+
+test lowest_marks {
+  :percent      => "A+ 97, A 93, A− 90, B+ 87, B 83, B− 80, C+ 77, C 73, C− 70, D+ 67, D 63, D− 60, F 0"
+  :seventy      => "A 90, B 80, C 70, F 0"
+  :four_levels  => "A 4, B 3, C 2, F 0"
+  :seven_levels => "A+ 7, A 6, B 5, C 4, D 3, F 1"
+  :twenty       => "A+ 16, A 14, B+ 13, B 12, B− 11, C 10, D 8, F 0"
+}
+
+test "on a scale of letters, each letter is itself" {
+  for grade in Grade.all.filter(one => one.points is not none) {
+    expect grade_of(:plus_minus, grade.label) == grade
+    expect grade_of(:whole_letters, grade.label)
+      == if grade.label.size == 1 { some(grade) } else { none }
+  }
+}

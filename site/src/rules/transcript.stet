@@ -49,11 +49,16 @@ pub type Converted {
   pub readonly credit: Credit,
 }
 
-// The credit is the line's own amount, divided by this school's units.
+// The grade and the credit are the line's own, by this school's scale and units.
 pub spec fn Converted.is_read_at(self, school: School) -> Bool {
   school.amount_of(@line) == @amount
     and school.prints(@line, @amount)
     and @credit * school.full_year == @amount * credit.one_credit
+    and any band in school.scale.bands {
+      school.scale.puts(@line.mark, band)
+        and @band == band.marks
+        and @grade == band.grade.at_level(@line.level)
+    }
 }
 
 pub type Problem = no_title | unknown_term | unknown_mark | unreadable_credit | too_much_credit
@@ -83,6 +88,15 @@ pub fn School.convert(self, line: Line) -> Converted fails Problem {
   }
 
   claim if succeeds and line.level == :pass_fail { result.grade.points is none }
+
+  // A line is refused only for one of these reasons.
+  claim if fails {
+    line.title.is_blank()
+      or not @calendar.terms().has(line.term)
+      or @scale.count_holding(line.mark) != 1
+      or @amount_of(line) is none
+      or (@amount_of(line) is some(amount) and amount > credit.max_credits_per_line * @full_year)
+  }
 
   if line.title.is_blank() { fail Problem.no_title }
   if not @calendar.terms().has(line.term) { fail Problem.unknown_term }
