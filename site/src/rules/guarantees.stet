@@ -155,7 +155,12 @@ proof fn sums_are_the_same(whole: Ledger, lettered: Ledger, attempts: [Attempt])
   }
 }
 
-// Whatever is repeated, and under any policy, the unweighted average is from 0 to 4.
+// Whatever is repeated, and under any policy, the unweighted average is from 0 to 4, and weighting
+// adds at most 1.
 pub proof fn the_average_stays_on_the_scale(ledger: Ledger) {
   claim 0 <= ledger.average().points <= ledger.average().weight * 40
+  claim 0 <= ledger.average().bonus <= ledger.average().weight * 10
+
+  // Without this, the second claim takes a long search.
+  prove every one in ledger.attempts { 0 <= ledger.bonus_points(one) <= ledger.weight(one) * 10 }
 }

@@ -90,8 +90,26 @@ pub fn Ledger.bonus_points(self, attempt: Attempt) -> Int {
 pub type Gpa = Decimal(3)
 
 // These are none while there's no grade to average.
-pub fn Average.unweighted(self) -> Gpa? { Gpa.from_ratio(@points, @weight * 10, :half_up) }
-pub fn Average.weighted(self) -> Gpa? { Gpa.from_ratio(@points + @bonus, @weight * 10, :half_up) }
+pub fn Average.unweighted(self) -> Gpa? {
+  claim is_rounded(result, @points, @weight)
+
+  Gpa.from_ratio(@points, @weight * 10, :half_up)
+}
+
+pub fn Average.weighted(self) -> Gpa? {
+  claim is_rounded(result, @points + @bonus, @weight)
+
+  Gpa.from_ratio(@points + @bonus, @weight * 10, :half_up)
+}
+
+// The figure is the nearest thousandth to the exact average, and the higher of two that are as
+// near. No grade has more than 5 points, even with its bonus.
+spec fn is_rounded(gpa: Gpa?, tenths: Int, weight: Int) -> Bool {
+  if weight == 0 { return gpa is none }
+  if not 0 <= tenths <= weight * 50 { return true }
+  gpa is some(figure)
+    and (2 * figure.units - 1) * weight <= 200 * tenths < (2 * figure.units + 1) * weight
+}
 
 pub fn gpa_text(gpa: Gpa?) -> Text {
   if gpa is some(figure) { "{figure}" } else { "—" }

@@ -79,6 +79,19 @@ test "the policy decides about transfers, signs and bonuses" {
     == ["2.333", "2.000", "2.667", "2.833"]
 }
 
+test "each letter has its usual points, with plus and minus or without" {
+  letters = Grade.all.filter(given => given.points is not none)
+  expect letters.size == 13
+  for given in letters {
+    whole = 10 * ("FDCBA".find(given.label[0]) else panic("it's a letter"))
+    sign = if given.label.ends_with("+") { 3 } else if given.label.ends_with("−") { -3 } else { 0 }
+    expect Policy {}.points(given) == min(whole + sign, 40)
+    expect Policy { signs: :ignored }.points(given) == whole
+  }
+
+  expect Grade.all.filter(given => not given.is_passing) == [:f, :no_pass, :in_progress, :withdrawn]
+}
+
 test "agrees with settling each sixth by itself" (
   repeats: policy.RepeatRule,
   drawn: List<(Grade, Sixths, Sixths)>,

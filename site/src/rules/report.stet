@@ -15,8 +15,15 @@ pub data Row { entry: Converted, attempt: Attempt, earned: Int, weight: Int }
 
 pub fn Row.id(self) -> Int { @entry.line.id }
 
+// This is one of the record's lines, as its own school converts it.
+pub spec fn is_converted_from(record: Record, entry: Converted) -> Bool {
+  record.lines.has(entry.line) and any school in record.schools {
+    school.id == entry.line.school_id and entry.is_read_at(school)
+  }
+}
+
 // The ledger sees a row's own line, in the course and at the place that the answers give it.
-spec fn Row.is_true_to(self, record: Record) -> Bool {
+pub spec fn Row.is_true_to(self, record: Record) -> Bool {
   line = @entry.line
   @attempt.id == line.id
     and @attempt.grade == @entry.grade
@@ -26,7 +33,7 @@ spec fn Row.is_true_to(self, record: Record) -> Bool {
     and @attempt.is_transfer == (record.home_id != line.school_id)
     and match record.answers.place_of(line.id) {
       some((merge, from)) => @attempt.course == -1 - merge and @attempt.from == from
-      none => @attempt.course == line.id and line.id > 0
+      none => @attempt.course == line.id and line.id > 0 and @attempt.from == 0
     }
 }
 
@@ -58,12 +65,7 @@ pub type Report {
   claim if @faults.is_empty() {
     every i, row in @rows { row.entry.line == @record.lines[i] }
   }
-  // Each row is converted by its own school.
-  claim every row in @rows {
-    any school in @record.schools {
-      school.id == row.entry.line.school_id and row.entry.is_read_at(school)
-    }
-  }
+  claim every row in @rows { is_converted_from(@record, row.entry) }
   // These let the guarantees about a ledger speak for a report's rows.
   claim guarantees.has_distinct_ids(@ledger.attempts)
   claim @ledger.policy == @record.policy and @ledger.attempts == @rows.map(row => row.attempt)
@@ -93,12 +95,7 @@ pub fn Report.new(record: Record) -> Report {
 
 fn convert_lines(record: Record) -> (List<Converted>, List<Fault>) {
   claim result.0.size + result.1.size == record.lines.size
-  claim every entry in result.0 {
-    record.lines.has(entry.line) and any school in record.schools {
-      school.id == entry.line.school_id and entry.is_read_at(school)
-    }
-  }
-
+  claim every entry in result.0 { is_converted_from(record, entry) }
   claim if result.1.is_empty() {
     every i, entry in result.0 { entry.line == record.lines[i] }
   }
@@ -147,7 +144,16 @@ fn attempt_at(entry: Converted, record: Record) -> Attempt {
 }
 
 pub fn Report.earned(self) -> Int { @rows.sum(row => row.earned) }
-pub fn Report.average(self) -> Average { @ledger.average() }
+
+// The average is of the rows' own grades, each with the weight that's printed beside it.
+pub fn Report.average(self) -> Average {
+  spec policy = @record.policy
+  claim result.weight == @rows.sum(row => row.weight)
+  claim result.points == @rows.sum(row => row.weight * (policy.points(row.entry.grade) else 0))
+  claim result.bonus == @rows.sum(row => row.weight * policy.bonus(row.attempt))
+
+  @ledger.average()
+}
 
 // What would be gained by passing every course that's in progress. That's nothing for a repeat of
 // one that has been passed already.

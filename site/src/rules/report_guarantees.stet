@@ -4,7 +4,7 @@ import ./credit { one_credit }
 import ./guarantees { End }
 import ./question { Fit, Question }
 import ./record { Record }
-import ./report { Report, Row }
+import ./report { Report, Row, is_converted_from }
 import ./transcript { Converted }
 
 // Where a row begins on the ruler of the course that this merge makes, if it's one of its lines.
@@ -67,6 +67,35 @@ pub proof fn an_unanswered_line_counts_in_full(report: Report, row: Row) {
 
   guarantees.wins_all_alone(report.ledger, row.attempt, :credit)
   guarantees.wins_all_alone(report.ledger, row.attempt, :average)
+}
+
+spec fn has_a_letter(entry: Converted) -> Bool { entry.grade is not :pass | :no_pass }
+
+// Pass-or-fail courses never move the average. Take two reports with the same policy and answers,
+// of which one lacks every Pass and No pass. Their averages are the same.
+pub proof fn pass_or_fail_rows_never_move_the_average(whole: Report, lettered: Report) {
+  require lettered.record == Record { ..whole.record, lines: lettered.record.lines }
+  require lettered.rows.map(row => row.entry)
+    == whole.rows.map(row => row.entry).filter(has_a_letter)
+  claim whole.average() == lettered.average()
+
+  same_attempts(whole.record, whole.rows, lettered.rows)
+  guarantees.pass_or_fail_never_moves_the_average(whole.ledger, lettered.ledger)
+}
+
+proof fn same_attempts(record: Record, all: [Row], kept: [Row]) {
+  require every row in all { row.is_true_to(record) }
+  require every row in kept { row.is_true_to(record) }
+  require kept.map(row => row.entry) == all.map(row => row.entry).filter(has_a_letter)
+  claim kept.map(row => row.attempt) == all.map(row => row.attempt).filter(guarantees.is_lettered)
+
+  if all.last() is some(last) {
+    same_attempts(
+      record,
+      all[..all.size - 1],
+      if has_a_letter(last.entry) { kept[..kept.size - 1] } else { kept },
+    )
+  }
 }
 
 // The record as it is once the counselor has said that two courses are one.
@@ -136,4 +165,18 @@ proof fn is_worth_the_same(before: Report, after: Report, entry: Converted) {
   claim every row in after.rows {
     row.id() != entry.line.id or row.entry.credit == entry.credit
   }
+
+  prove every row in after.rows {
+    if row.id() == entry.line.id { row.entry.credit == entry.credit }
+  } by {
+    converts_one_way(after.record, row.entry, entry)
+  }
+}
+
+proof fn converts_one_way(record: Record, a: Converted, b: Converted) {
+  require is_converted_from(record, a) and is_converted_from(record, b) and a.line.id == b.line.id
+  claim a.credit == b.credit
+
+  prove a.line == b.line
+  prove a.amount == b.amount
 }
