@@ -16,19 +16,63 @@ pub table Topic | heading: Str {
 pub data Note { key number: Int, topic: Topic, text: Text, line_ids: List<Int> }
 
 pub fn notes_for(report: Report) -> List<Note> {
+  // Every row has a note for each thing that there is to say of it.
+  claim every topic in Topic.all { covers(result, report, topic) }
+
   var notes = List<Note>()
-  for topic in Topic.all {
-    for row in report.rows.sorted_by(one => order_within(topic, one)) {
-      for text in sentences(report, row, topic) {
-        match notes.find_where(note => note.text == text) {
-          some(at) => notes[at].line_ids.push(row.id())
-          none => notes.push(Note { number: notes.size + 1, topic, text, line_ids: [row.id()] })
-        }
-      }
-    }
+  for at, topic in Topic.all {
+    invariant every done in Topic.all[..at] { covers(notes, report, done) }
+
+    add_topic(edit notes, report, topic)
   }
 
   notes
+}
+
+fn add_topic(edit notes: List<Note>, report: Report, topic: Topic) {
+  claim keeps_all(notes, old notes)
+  claim covers(notes, report, topic)
+
+  in_order = report.rows.sorted_by(one => order_within(topic, one))
+  for at, row in in_order {
+    invariant keeps_all(notes, old notes)
+    invariant every done in in_order[..at] {
+      every text in sentences(report, done, topic) { has_note(notes, done.id(), text) }
+    }
+
+    add_sentences(edit notes, topic, row.id(), sentences(report, row, topic))
+  }
+}
+
+fn add_sentences(edit notes: List<Note>, topic: Topic, line_id: Int, texts: [Text]) {
+  claim keeps_all(notes, old notes)
+  claim every text in texts { has_note(notes, line_id, text) }
+
+  for done, text in texts {
+    invariant keeps_all(notes, old notes)
+    invariant every added in texts[..done] { has_note(notes, line_id, added) }
+
+    match notes.find_where(note => note.text == text) {
+      some(at) => notes[at].line_ids.push(line_id)
+      none => notes.push(Note { number: notes.size + 1, topic, text, line_ids: [line_id] })
+    }
+  }
+}
+
+spec fn covers(notes: [Note], report: Report, topic: Topic) -> Bool {
+  every row in report.rows {
+    every text in sentences(report, row, topic) { has_note(notes, row.id(), text) }
+  }
+}
+
+spec fn keeps_all(notes: [Note], before: [Note]) -> Bool {
+  every note in before {
+    every line_id in note.line_ids { has_note(notes, line_id, note.text) }
+  }
+}
+
+spec fn has_note(notes: [Note], line_id: Int, text: Str) -> Bool {
+  any note in notes { note.text == text and note.line_ids.has(line_id) }
 }
 
 // Each school's notes come together, and its grades run from best to worst, like a key.
@@ -41,6 +85,8 @@ fn order_within(topic: Topic, row: Row) -> (Int, Int) {
 }
 
 fn sentences(report: Report, row: Row, topic: Topic) -> List<Text> {
+  claim if topic is :grade | :credit { result.size == 1 }
+
   match topic {
     :course => merge_notes(report, row) + difference_notes(report, row)
     :grade => [grade_note(report, row)]

@@ -178,13 +178,24 @@ pub fn Report.meets(self, requirement: Requirement) -> Bool {
   }
 }
 
-pub fn Report.can_finish(self) -> Bool { Requirement.all.all(requirement => @meets(requirement)) }
+pub fn Report.can_finish(self) -> Bool {
+  claim result
+    == (not @record.student.is_blank()
+      and not @record.counselor.is_blank()
+      and (any school in @record.schools { @record.home_id == school.id })
+      and @rows.size == @record.lines.size
+      and @rows.size > 0
+      and question.has_no_doubts(@courses, @record.answers))
+
+  Requirement.all.all(requirement => @meets(requirement))
+}
 
 // An unresolved possible repeat blocks finishing, whatever a saved file says.
 pub fn Report.finished_on(self) -> time.Date? {
   claim if result is not none { question.has_no_doubts(@courses, @record.answers) }
   claim if result is not none { @rows.size == @record.lines.size }
   claim if @can_finish() { result == @record.finished_on }
+  claim result is none or result == @record.finished_on
 
   if @can_finish() { @record.finished_on } else { none }
 }

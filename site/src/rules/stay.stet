@@ -9,8 +9,24 @@ pub data Stay { year: Year, school_id: Int, rows: List<Row> }
 pub fn Stay.earned(self) -> Int { @rows.sum(row => row.earned) }
 
 pub fn stays_of(report: Report) -> List<Stay> {
+  // The printed table has each row once, under its own year and school.
+  claim every row: Row {
+    result.sum(stay => stay.rows.count_of(row)) == report.rows.count_of(row)
+  }
+
+  claim every stay in result {
+    every row in stay.rows {
+      row.entry.line.year == stay.year and row.entry.line.school_id == stay.school_id
+    }
+  }
+
   var stays = List<Stay>()
-  for row in report.rows.sorted_by(one => one.entry.line.start_time()) {
+  in_order = report.rows.sorted_by(one => one.entry.line.start_time())
+  for done, row in in_order {
+    invariant every one: Row {
+      stays.sum(stay => stay.rows.count_of(one)) == in_order[..done].count_of(one)
+    }
+
     (year, school_id) = (row.entry.line.year, row.entry.line.school_id)
     match stays.find_where(stay => stay.year == year and stay.school_id == school_id) {
       some(at) => stays[at].rows.push(row)
