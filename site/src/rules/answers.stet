@@ -137,6 +137,11 @@ pub fn Answers.merge(edit self, take placements: List<Placement>) {
   }
 
   claim every earlier in @merges[..@merges.size - 1] { (old @merges).has(earlier) }
+  claim every earlier in old @differences {
+    @differences.has(earlier) or any a in old placements {
+      any b in old placements { earlier.separates(a.line_id, b.line_id) }
+    }
+  }
 
   ids = placements.map(one => one.line_id)
   @reopen_what_is_split(ids)
@@ -220,6 +225,11 @@ pub fn Answers.forget(edit self, line_id: Int) {
 fn Answers.withdraw(edit self, line_id: Int) {
   claim @reopened == old @reopened and @says_nothing_of(line_id)
   claim @keeps_places(old self, [line_id]) and @adds_nothing(old self)
+  claim every a: Int {
+    every b: Int {
+      if a != line_id and b != line_id and (old self).are_different(a, b) { @are_different(a, b) }
+    }
+  }
 
   @unplace(line_id)
   @drop_lone_lines()

@@ -90,5 +90,13 @@ pub fn Policy.prefers(self, a: Attempt, b: Attempt) -> Bool {
     x == y or result == (x > y)
   }
 
+  claim if @repeats != :latest and @points(a.grade) is some(x) {
+    if @points(b.grade) is none {
+      result
+    } else if @points(b.grade) == x {
+      result == ((@bonus(a), a.time, a.id) > (@bonus(b), b.time, b.id))
+    }
+  }
+
   (@merit(a), a.time, a.id) > (@merit(b), b.time, b.id)
 }

@@ -134,6 +134,13 @@ fn place(course: Course, start: Int) -> List<Placement> {
 
 // All the courses that have the title of both of these, such as four years of Band.
 pub fn Question.namesakes(self, courses: [Course]) -> List<Course> {
+  // One click calls them all different, so a title that only looks like theirs mustn't be swept in.
+  spec first = @earlier.parts[0].title
+  spec second = @later.parts[0].title
+  claim result == courses.filter(
+    one => first.is_same_course(one.parts[0].title) and second.is_same_course(one.parts[0].title)
+  )
+
   title = @earlier.parts[0].title
   if not title.is_same_course(@later.parts[0].title) { return [] }
   courses.filter(course => title.is_same_course(course.parts[0].title))

@@ -102,6 +102,8 @@ spec fn is_worth_the_same(line: Line, was: School, now: School) -> Bool {
 }
 
 pub fn Record.remove_school(edit self, school_id: Int) {
+  claim @home_id == if old @home_id == school_id { none } else { old @home_id }
+
   for id in @line_ids_at(school_id) { @remove_line(id) }
   @schools.retain(school => school.id != school_id)
   if @home_id == school_id { @home_id = none }
@@ -148,7 +150,8 @@ spec fn is_same_taking(a: Line, b: Line) -> Bool {
 
 // allow(slow-guard): A record has only a few dozen lines to check.
 pub fn Record.remove_line(edit self, id: Int) {
-  claim @lines == (old @lines).filter(line => line.id != id)
+  claim self
+    == Record { ..old self, lines: (old @lines).filter(line => line.id != id), answers: @answers }
   claim @answers.says_nothing_of(id) and @answers.keeps_places(old @answers, [id])
 
   @answers.forget(id)

@@ -1,5 +1,6 @@
 // Everything that follows from a record. The page shows this, and works nothing out for itself.
 import time
+import ./answers { Answers }
 import ./course { Course, Part }
 import ./guarantees
 import ./ledger { Average, Ledger }
@@ -17,6 +18,8 @@ pub fn Row.id(self) -> Int { @entry.line.id }
 
 // This is one of the record's lines, as its own school converts it.
 pub spec fn is_converted_from(record: Record, entry: Converted) -> Bool {
+  opaque
+
   record.lines.has(entry.line) and any school in record.schools {
     school.id == entry.line.school_id and entry.is_read_at(school)
   }
@@ -213,6 +216,13 @@ pub proof fn no_possible_repeat_is_left_open(report: Report, a: Line, b: Line) {
     or any one in report.courses {
       one.parts.any(part => part.id() == a.id) and one.parts.any(part => part.id() == b.id)
     }
+
+  // Each line is a part of some course. Saying so saves a long search.
+  prove every line in report.record.lines {
+    any one in report.courses {
+      any part in one.parts { part.id() == line.id and part.title == Title(line.title) }
+    }
+  }
 }
 
 // And "one course" hides no question. Two lines that look alike, or that were once one course, have
@@ -231,8 +241,28 @@ pub proof fn only_plain_halves_go_unasked(report: Report, a: Row, b: Row) {
     or answers.are_merged(a.id(), b.id())
     or course.are_plain_halves(a.as_part(), b.as_part(), answers)
     or course.are_plain_halves(b.as_part(), a.as_part(), answers)
+
+  if not (answers.are_different(a.id(), b.id()) or answers.are_different(b.id(), a.id())) {
+    are_answered_or_plain(report.courses, answers, a.as_part(), b.as_part())
+  }
 }
 
 spec fn Row.as_part(self) -> Part {
   Part { entry: @entry, title: Title(@entry.line.title), from: 0 }
+}
+
+proof fn are_answered_or_plain(courses: [Course], answers: Answers, a: Part, b: Part) {
+  require question.has_no_doubts(courses, answers) and a.id() != b.id()
+  require every one in courses { one.follows(answers) }
+  require has_line_of(courses, a) and has_line_of(courses, b)
+  require question.are_in_doubt(a, b, answers) and question.are_in_doubt(b, a, answers)
+  claim answers.are_merged(a.id(), b.id())
+    or course.are_plain_halves(a, b, answers)
+    or course.are_plain_halves(b, a, answers)
+}
+
+spec fn has_line_of(courses: [Course], wanted: Part) -> Bool {
+  any one in courses {
+    any part in one.parts { part.entry == wanted.entry and part.title == wanted.title }
+  }
 }

@@ -39,6 +39,11 @@ pub fn Line.when(self) -> Text {
 pub fn Line.start_time(self) -> Int { @year * Term.summer.to + @term.from }
 pub fn Line.end_time(self) -> Int { @year * Term.summer.to + @term.to }
 
+// The policy goes by `end_time` to find the latest grade. A summer comes before the next year.
+pub proof fn a_later_term_ends_later(a: Line, b: Line) {
+  claim (a.end_time() < b.end_time()) == ((a.year, a.term.to) < (b.year, b.term.to))
+}
+
 // A converted line. Only this file can make one, so a converted grade never travels without the
 // line that it came from.
 pub type Converted {
