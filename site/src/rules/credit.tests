@@ -48,6 +48,16 @@ test "of all the figures with three decimals, just eight are thirds" {
     == [(330, 1), (333, 1), (334, 1), (340, 1), (660, 2), (666, 2), (667, 2), (670, 2)]
 }
 
+test "grade points are written in lowest terms" {
+  expect [0, 5, 37, 120].map(tenths => tenths_text(tenths * one_credit))
+    == ["0", "1/2", "3 7/10", "12"]
+}
+
+test "a full-year course can be any whole number up to 16" {
+  unit = "{each(1..17)}"
+  expect credit_text(converted("1", unit)) == if unit == "1" { "1" } else { "1/{unit}" }
+}
+
 test "an amount reads back as it's written" (ticks: Amount) {
   expect read_amount(amount_text(ticks)) == ticks
 }

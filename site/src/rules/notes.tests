@@ -1,4 +1,5 @@
 import ./example
+import ./fixtures { record_of }
 import ./policy { Policy }
 import ./record { Record }
 
@@ -44,4 +45,25 @@ test "the notes explain an overlap, a look-alike, a pass and a transfer grade" {
   expect notes_on("Choir", given)[0].ends_with("and found 2 different courses.")
   expect notes_on("Health", given)[0].ends_with("Pass, which earns credit and isn't averaged.")
   expect notes_on("Biology", given)[0].ends_with("B, which as a transfer grade isn't averaged.")
+}
+
+test "notes are numbered from 1, and no two say the same" {
+  notes = notes_for(Report(example.settled()))
+  expect notes.map(note => note.number) == List.filled_by(notes.size, at => at + 1)
+  expect Set.of(notes.map(note => note.text)).size == notes.size
+}
+
+test "a letter in a pass-or-fail course says why it isn't averaged" {
+  expect notes_on("Swimming", record_of([fixtures.line("Swimming", "A", level: :pass_fail)]))[0]
+    == "School 1: in a pass-or-fail course, A converts to Pass, which earns credit and isn't averaged."
+}
+
+test "a bonus has no note if its grade isn't averaged" {
+  (transfers, count) = each((policy.TransferRule.averaged, 1), (:credit_only, 0))
+  given = Record {
+    ..record_of([fixtures.line("Latin", "A", at: 2, level: :honors)]),
+    policy: Policy { transfers, weighting: :everywhere },
+  }
+
+  expect notes_for(Report(given)).count(note => note.topic == :bonus) == count
 }

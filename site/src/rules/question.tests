@@ -47,6 +47,19 @@ test "parts that come to more than a whole course overlap" {
     == ["Repeat of the beginning", "Repeat of the end"]
 }
 
+test "a repeat can begin where one of the course's parts does" {
+  question = only_question([
+    line("Art", "C", "1/4", term: :trimester_1, at: 3),
+    line("Art", "C", "3/4", term: :trimesters_2_3, at: 3),
+    line("Art", "A", "1/2", year: 2024),
+  ])
+  expect question.repeat_fits().map(fit => (fit.label, twelfths(question, fit))) == [
+    ("Repeat of the first half", [0, 3, 0]),
+    ("Repeat of the part after 1/4 credit", [0, 3, 3]),
+    ("Repeat of the second half", [0, 3, 6]),
+  ]
+}
+
 test "each answer settles only the courses that it's about" {
   lines = [2023, 2024, 2025].map(year => line("Band", "A", year: year))
   var given = Answers {}

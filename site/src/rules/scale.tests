@@ -12,6 +12,10 @@ test "a letter is found whatever its case or its dash" {
     == [:b_minus, :b_minus, :b, :pass, :in_progress]
 }
 
+test "a mark that's pasted with no-break spaces is still found" {
+  expect ["\u{a0}B+\u{a0}", "\u{a0}P"].map(mark => grade_of(:plus_minus, mark)) == [:b_plus, :pass]
+}
+
 test "a mark that isn't on the scale isn't guessed at" {
   expect grade_of(:seventy, each("89.5", "101", "-5", "B", "", "85-95")) is none
 }

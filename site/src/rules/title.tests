@@ -43,6 +43,55 @@ test "a term carries on from another unless its title says otherwise" {
   expect not Title("Health").carries_on(Title("Health"))
 }
 
+test "two terms of a one-term subject are joined only if the later names its part" {
+  subject = each(
+    "Health",
+    "US Govt",
+    "Economics",
+    "Civics",
+    "AP Psychology",
+    "Sociology",
+    "Speech",
+    "Personal Finance",
+  )
+  expect not Title(subject).carries_on(Title(subject))
+  expect not Title(subject).carries_on(Title("{subject} A"))
+  expect Title("{subject} B").carries_on(Title("{subject} A"))
+}
+
+test "a year of a subject reads the same however it's numbered" {
+  years = ["1 I 9 Freshman", "2 II 10 Sophomore", "3 III 11 Junior", "4 IV 12 Senior", "5 V"]
+  for at, names in years {
+    for name in names.words() {
+      expect Title("English {name}")
+        == Title { words: ["english"], number: at + 1, says_repeat: false }
+    }
+  }
+}
+
+test "how or when a course was taught doesn't make it another course" {
+  wording = each(
+    "Honors",
+    "Hon.",
+    "H",
+    "AP",
+    "Pre-AP",
+    "IB",
+    "CP",
+    "Adv",
+    "Advanced",
+    "Advanced Placement",
+    "General",
+    "Intro to",
+    "Introduction to",
+    "Fall",
+    "Spring",
+    "Summer",
+    "Online",
+  )
+  expect Title("{wording} Biology") == Title("Biology")
+}
+
 const everyday_abbreviations = [
   ("Alg", "Algebra"), ("Am", "American"), ("Amer", "American"), ("Bio", "Biology"),
   ("Chem", "Chemistry"), ("Econ", "Economics"), ("Eng", "English"), ("Geom", "Geometry"),
