@@ -67,6 +67,14 @@ pub spec fn Answers.remembers(self, before: Answers) -> Bool {
   }
 }
 
+pub spec fn Answers.remembers_all_but(self, before: Answers, gone: [Int]) -> Bool {
+  every a: Int {
+    every b: Int {
+      if a != b and not gone.has(a) and not gone.has(b) and before.links(a, b) { @links(a, b) }
+    }
+  }
+}
+
 // Apart from these lines, every two that were one course still are, and neither has moved.
 pub spec fn Answers.keeps_places(self, before: Answers, except: [Int]) -> Bool {
   every a: Int {
@@ -211,11 +219,7 @@ fn Answers.reopen_what_is_split(edit self, line_ids: [Int]) {
 pub fn Answers.forget(edit self, line_id: Int) {
   claim @says_nothing_of(line_id) and not @has_reopened(line_id)
   claim @keeps_places(old self, [line_id]) and @adds_nothing(old self)
-  claim every a: Int {
-    every b: Int {
-      if a != b and a != line_id and b != line_id and (old self).links(a, b) { @links(a, b) }
-    }
-  }
+  claim @remembers_all_but(old self, [line_id])
 
   @withdraw(line_id)
   for edit ids in @reopened { ids.retain(id => id != line_id) }

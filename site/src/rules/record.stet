@@ -103,6 +103,8 @@ spec fn is_worth_the_same(line: Line, was: School, now: School) -> Bool {
 
 pub fn Record.remove_school(edit self, school_id: Int) {
   claim @home_id == if old @home_id == school_id { none } else { old @home_id }
+  claim @answers.remembers_all_but(old @answers, (old self).line_ids_at(school_id))
+  claim @answers.adds_nothing(old @answers)
 
   for id in @line_ids_at(school_id) { @remove_line(id) }
   @schools.retain(school => school.id != school_id)
@@ -153,6 +155,7 @@ pub fn Record.remove_line(edit self, id: Int) {
   claim self
     == Record { ..old self, lines: (old @lines).filter(line => line.id != id), answers: @answers }
   claim @answers.says_nothing_of(id) and @answers.keeps_places(old @answers, [id])
+  claim @answers.remembers_all_but(old @answers, [id]) and @answers.adds_nothing(old @answers)
 
   @answers.forget(id)
   @lines.retain(line => line.id != id)
