@@ -49,6 +49,178 @@ pub spec fn Answers.are_merged(self, a: Int, b: Int) -> Bool {
   }
 }
 
+fn Difference.separates(self, a: Int, b: Int) -> Bool {
+  @sides.any(side => side.has(a) and not side.has(b)) and @sides.any(side => side.has(b))
+}
+
+pub fn Answers.are_different(self, a: Int, b: Int) -> Bool {
+  @differences.any(difference => difference.separates(a, b))
+}
+
+pub fn Answers.allow_joining(self, a: Int, b: Int) -> Bool {
+  not (@reopened.any(ids => ids.has(a) or ids.has(b)) or @are_different(a, b))
+}
+
+pub fn Answers.were_one_course(self, a: Int, b: Int) -> Bool {
+  @reopened.any(ids => ids.has(a) and ids.has(b))
+}
+
+pub fn Answers.merge(edit self, take placements: List<Placement>) {
+  claim @merges.last() == Merge { placements: old placements }
+  claim every one in old placements {
+    @place_of(one.line_id) is some((at, _)) and at == @merges.size - 1
+  }
+
+  claim @remembers(old self, []) and @adds_no_difference(old self)
+  claim every a in old placements {
+    every b in old placements { not @are_different(a.line_id, b.line_id) }
+  }
+
+  // No answer about other lines is changed, and none is made up.
+  claim every earlier in old @merges {
+    @merges.has(earlier) or any one in old placements { earlier.line_ids().has(one.line_id) }
+  }
+
+  claim every earlier in @merges[..@merges.size - 1] { (old @merges).has(earlier) }
+  claim every earlier in old @differences {
+    @differences.has(earlier) or any a in old placements {
+      any b in old placements { earlier.separates(a.line_id, b.line_id) }
+    }
+  }
+
+  ids = placements.map(one => one.line_id)
+  @reopen_what_is_split(ids)
+  @merges.retain(earlier => not earlier.has_any(ids))
+
+  // The newer answer wins over any that it contradicts.
+  @differences.retain(difference => not ids.any(a => ids.any(b => difference.separates(a, b))))
+  @merges.push(Merge { placements })
+}
+
+pub fn Answers.tell_apart(edit self, difference: Difference) {
+  claim self == Answers { ..old self, differences: @differences }
+  claim every a: Int {
+    every b: Int {
+      @are_different(a, b) == ((old self).are_different(a, b) or difference.separates(a, b))
+    }
+  }
+
+  if not @differences.has(difference) { @differences.push(difference) }
+}
+
+// Takes a course apart, so that its lines are asked about again.
+pub fn Answers.take_apart(edit self, line_ids: [Int]) {
+  claim every id in line_ids { @place_of(id) is none and @has_reopened(id) }
+  claim @remembers(old self, []) and @keeps_places(old self, line_ids) and @adds_nothing(old self)
+
+  @reopen_what_is_split(line_ids)
+  spec split = self
+  for at, id in line_ids {
+    invariant @reopened == split.reopened
+      and @keeps_places(split, line_ids)
+      and @adds_nothing(split)
+    invariant every done in line_ids[..at] { @place_of(done) is none }
+
+    @withdraw(id)
+  }
+
+  @reopened.push(line_ids)
+}
+
+// Asks again about a line that has changed. The rest of its course stays as it was.
+pub fn Answers.reconsider(edit self, line_id: Int) {
+  claim @says_nothing_of(line_id)
+  claim @remembers(old self, []) and @keeps_places(old self, [line_id]) and @adds_nothing(old self)
+
+  @reopen_what_is_split([line_id])
+  @withdraw(line_id)
+}
+
+// These lines are about to leave their merges, so any that they leave behind have to be asked about
+// again. That can happen to a whole course too, which lacks a line while it can't be converted.
+fn Answers.reopen_what_is_split(edit self, line_ids: [Int]) {
+  claim @merges == old @merges and @differences == old @differences
+  claim every ids in old @reopened { @reopened.has(ids) }
+  claim every merge in @merges {
+    if merge.has_any(line_ids) and merge.placements.any(one => not line_ids.has(one.line_id)) {
+      @reopened.has(merge.line_ids())
+    }
+  }
+
+  for merge in @merges {
+    if merge.has_any(line_ids) and merge.placements.any(one => not line_ids.has(one.line_id)) {
+      @reopened.push(merge.line_ids())
+    }
+  }
+}
+
+// Drops every trace of a line that has gone.
+pub fn Answers.forget(edit self, line_id: Int) {
+  claim @says_nothing_of(line_id) and not @has_reopened(line_id)
+  claim @keeps_places(old self, [line_id]) and @adds_nothing(old self)
+  claim @remembers(old self, [line_id])
+
+  @withdraw(line_id)
+  for edit ids in @reopened { ids.retain(id => id != line_id) }
+  @reopened.retain(ids => ids.size > 1)
+}
+
+fn Answers.withdraw(edit self, line_id: Int) {
+  claim @reopened == old @reopened and @says_nothing_of(line_id)
+  claim @keeps_places(old self, [line_id]) and @adds_nothing(old self)
+  claim every a: Int {
+    every b: Int {
+      if a != line_id and b != line_id and (old self).are_different(a, b) { @are_different(a, b) }
+    }
+  }
+
+  @unplace(line_id)
+  @drop_lone_lines()
+  @differences = @differences.map(difference => difference.without(line_id))
+  @differences.retain(difference => difference.sides.size > 1)
+}
+
+fn Answers.unplace(edit self, line_id: Int) {
+  claim self == Answers { ..old self, merges: @merges }
+  claim every a: Int {
+    @place_of(a) == if a == line_id { none } else { (old self).place_of(a) }
+  }
+
+  claim @adds_nothing(old self)
+
+  @merges = @merges.map(merge => merge.without(line_id))
+}
+
+fn Answers.drop_lone_lines(edit self) {
+  claim self == Answers { ..old self, merges: @merges }
+  claim every merge in @merges { (old @merges).has(merge) }
+  claim @keeps_places(old self, [])
+
+  @merges.retain(merge => merge.placements.size > 1)
+}
+
+fn Merge.without(self, line_id: Int) -> Merge {
+  claim every a: Int {
+    result.placements.first_where(one => one.line_id == a)
+      == if a == line_id { none } else { @placements.first_where(one => one.line_id == a) }
+  }
+
+  Merge { placements: @placements.filter(one => one.line_id != line_id) }
+}
+
+fn Difference.without(self, line_id: Int) -> Difference {
+  claim every a: Int {
+    every b: Int {
+      result.separates(a, b) == (a != line_id and b != line_id and @separates(a, b))
+    }
+  }
+
+  sides = @sides.map(side => side.filter(id => id != line_id))
+  Difference { sides: sides.filter(side => not side.is_empty()) }
+}
+
+// The rest are the words that the claims above are written in, and never run.
+
 // Where two lines begin, if they're laid along the ruler of one course.
 pub spec fn Answers.starts_of(self, a: Int, b: Int) -> (Size, Size)? {
   (first, second) = (try @place_of(a), try @place_of(b))
@@ -60,14 +232,8 @@ pub spec fn Answers.links(self, a: Int, b: Int) -> Bool {
   @starts_of(a, b) is not none or @were_one_course(a, b)
 }
 
-// No answer is lost unnoticed. Every two lines that were linked still are.
-pub spec fn Answers.remembers(self, before: Answers) -> Bool {
-  every a: Int {
-    every b: Int { a == b or not before.links(a, b) or @links(a, b) }
-  }
-}
-
-pub spec fn Answers.remembers_all_but(self, before: Answers, gone: [Int]) -> Bool {
+// No answer is lost unnoticed. Every two lines that were linked still are, unless one has gone.
+pub spec fn Answers.remembers(self, before: Answers, gone: [Int]) -> Bool {
   every a: Int {
     every b: Int {
       if a != b and not gone.has(a) and not gone.has(b) and before.links(a, b) { @links(a, b) }
@@ -108,175 +274,6 @@ pub spec fn Answers.adds_nothing(self, before: Answers) -> Bool {
   }
 }
 
-fn Difference.separates(self, a: Int, b: Int) -> Bool {
-  @sides.any(side => side.has(a) and not side.has(b)) and @sides.any(side => side.has(b))
-}
-
-pub fn Answers.are_different(self, a: Int, b: Int) -> Bool {
-  @differences.any(difference => difference.separates(a, b))
-}
-
 pub spec fn Answers.has_reopened(self, line_id: Int) -> Bool {
   any ids in @reopened { ids.has(line_id) }
-}
-
-pub fn Answers.allow_joining(self, a: Int, b: Int) -> Bool {
-  not (@reopened.any(ids => ids.has(a) or ids.has(b)) or @are_different(a, b))
-}
-
-pub fn Answers.were_one_course(self, a: Int, b: Int) -> Bool {
-  @reopened.any(ids => ids.has(a) and ids.has(b))
-}
-
-pub fn Answers.merge(edit self, take placements: List<Placement>) {
-  claim @merges.last() == Merge { placements: old placements }
-  claim every one in old placements {
-    @place_of(one.line_id) is some((at, _)) and at == @merges.size - 1
-  }
-
-  claim @remembers(old self) and @adds_no_difference(old self)
-  claim every a in old placements {
-    every b in old placements { not @are_different(a.line_id, b.line_id) }
-  }
-
-  // No answer about other lines is changed, and none is made up.
-  claim every earlier in old @merges {
-    @merges.has(earlier) or any one in old placements { earlier.line_ids().has(one.line_id) }
-  }
-
-  claim every earlier in @merges[..@merges.size - 1] { (old @merges).has(earlier) }
-  claim every earlier in old @differences {
-    @differences.has(earlier) or any a in old placements {
-      any b in old placements { earlier.separates(a.line_id, b.line_id) }
-    }
-  }
-
-  ids = placements.map(one => one.line_id)
-  @reopen_what_is_split(ids)
-  @merges.retain(earlier => not earlier.has_any(ids))
-
-  // The newer answer wins over any that it contradicts.
-  @differences.retain(difference => not ids.any(a => ids.any(b => difference.separates(a, b))))
-  @merges.push(Merge { placements })
-}
-
-pub fn Answers.tell_apart(edit self, difference: Difference) {
-  claim self == Answers { ..old self, differences: @differences }
-  claim every a: Int {
-    every b: Int {
-      @are_different(a, b) == ((old self).are_different(a, b) or difference.separates(a, b))
-    }
-  }
-
-  if not @differences.has(difference) { @differences.push(difference) }
-}
-
-// Takes a course apart, so that its lines are asked about again.
-pub fn Answers.take_apart(edit self, line_ids: [Int]) {
-  claim every id in line_ids { @place_of(id) is none and @has_reopened(id) }
-  claim @remembers(old self) and @keeps_places(old self, line_ids)
-
-  @reopen_what_is_split(line_ids)
-  spec split = self
-  for at, id in line_ids {
-    invariant @reopened == split.reopened and @keeps_places(split, line_ids)
-    invariant every done in line_ids[..at] { @place_of(done) is none }
-
-    @withdraw(id)
-  }
-
-  @reopened.push(line_ids)
-}
-
-// Asks again about a line that has changed. The rest of its course stays as it was.
-pub fn Answers.reconsider(edit self, line_id: Int) {
-  claim @says_nothing_of(line_id)
-  claim @remembers(old self) and @keeps_places(old self, [line_id]) and @adds_nothing(old self)
-
-  @reopen_what_is_split([line_id])
-  @withdraw(line_id)
-}
-
-// These lines are about to leave their merges, so any that they leave behind have to be asked about
-// again. That can happen to a whole course too, which lacks a line while it can't be converted.
-fn Answers.reopen_what_is_split(edit self, line_ids: [Int]) {
-  claim @merges == old @merges and @differences == old @differences
-  claim every ids in old @reopened { @reopened.has(ids) }
-  claim every merge in @merges {
-    if merge.has_any(line_ids) and merge.placements.any(one => not line_ids.has(one.line_id)) {
-      @reopened.has(merge.line_ids())
-    }
-  }
-
-  for merge in @merges {
-    if merge.has_any(line_ids) and merge.placements.any(one => not line_ids.has(one.line_id)) {
-      @reopened.push(merge.line_ids())
-    }
-  }
-}
-
-// Drops every trace of a line that has gone.
-pub fn Answers.forget(edit self, line_id: Int) {
-  claim @says_nothing_of(line_id) and not @has_reopened(line_id)
-  claim @keeps_places(old self, [line_id]) and @adds_nothing(old self)
-  claim @remembers_all_but(old self, [line_id])
-
-  @withdraw(line_id)
-  for edit ids in @reopened { ids.retain(id => id != line_id) }
-  @reopened.retain(ids => ids.size > 1)
-}
-
-fn Answers.withdraw(edit self, line_id: Int) {
-  claim @reopened == old @reopened and @says_nothing_of(line_id)
-  claim @keeps_places(old self, [line_id]) and @adds_nothing(old self)
-  claim every a: Int {
-    every b: Int {
-      if a != line_id and b != line_id and (old self).are_different(a, b) { @are_different(a, b) }
-    }
-  }
-
-  @unplace(line_id)
-  @drop_lone_lines()
-  @differences = @differences.map(difference => difference.without(line_id))
-  @differences.retain(difference => difference.sides.size > 1)
-}
-
-fn Answers.unplace(edit self, line_id: Int) {
-  claim self == Answers { ..old self, merges: @merges }
-  claim every a: Int {
-    @place_of(a) == if a == line_id { none } else { (old self).place_of(a) }
-  }
-
-  claim @adds_nothing(old self)
-
-  @merges = @merges.map(merge => merge.without(line_id))
-}
-
-fn Answers.drop_lone_lines(edit self) {
-  claim self == Answers { ..old self, merges: @merges }
-  claim every merge in @merges { (old @merges).has(merge) }
-
-  claim @keeps_places(old self, [])
-
-  @merges.retain(merge => merge.placements.size > 1)
-}
-
-fn Merge.without(self, line_id: Int) -> Merge {
-  claim every a: Int {
-    result.placements.first_where(one => one.line_id == a)
-      == if a == line_id { none } else { @placements.first_where(one => one.line_id == a) }
-  }
-
-  Merge { placements: @placements.filter(one => one.line_id != line_id) }
-}
-
-fn Difference.without(self, line_id: Int) -> Difference {
-  claim every a: Int {
-    every b: Int {
-      result.separates(a, b) == (a != line_id and b != line_id and @separates(a, b))
-    }
-  }
-
-  sides = @sides.map(side => side.filter(id => id != line_id))
-  Difference { sides: sides.filter(side => not side.is_empty()) }
 }

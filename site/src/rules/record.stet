@@ -64,7 +64,7 @@ fn Record.new_id(edit self) -> Int {
 // allow(slow-guard): A record has only a few dozen lines to check.
 pub fn Record.put_school(edit self, school: School) -> ignorable Int {
   claim @lines == old @lines
-  claim @answers.remembers(old @answers) and @answers.adds_nothing(old @answers)
+  claim @answers.remembers(old @answers, []) and @answers.adds_nothing(old @answers)
 
   // No answer outlasts a change to what its line is worth.
   claim every was in old @schools {
@@ -103,7 +103,7 @@ spec fn is_worth_the_same(line: Line, was: School, now: School) -> Bool {
 
 pub fn Record.remove_school(edit self, school_id: Int) {
   claim @home_id == if old @home_id == school_id { none } else { old @home_id }
-  claim @answers.remembers_all_but(old @answers, (old self).line_ids_at(school_id))
+  claim @answers.remembers(old @answers, (old self).line_ids_at(school_id))
   claim @answers.adds_nothing(old @answers)
 
   for id in @line_ids_at(school_id) { @remove_line(id) }
@@ -119,7 +119,7 @@ pub fn Record.line_ids_at(self, school_id: Int) -> List<Int> {
 // what was taken.
 // allow(slow-guard): A record has only a few dozen lines to check.
 pub fn Record.put_line(edit self, line: Line) {
-  claim @answers.remembers(old @answers) and @answers.adds_nothing(old @answers)
+  claim @answers.remembers(old @answers, []) and @answers.adds_nothing(old @answers)
   claim @answers.keeps_places(old @answers, [line.id])
   claim every other in old @lines { other.id == line.id or @lines.has(other) }
   claim every was in old @lines {
@@ -155,7 +155,7 @@ pub fn Record.remove_line(edit self, id: Int) {
   claim self
     == Record { ..old self, lines: (old @lines).filter(line => line.id != id), answers: @answers }
   claim @answers.says_nothing_of(id) and @answers.keeps_places(old @answers, [id])
-  claim @answers.remembers_all_but(old @answers, [id]) and @answers.adds_nothing(old @answers)
+  claim @answers.remembers(old @answers, [id]) and @answers.adds_nothing(old @answers)
 
   @answers.forget(id)
   @lines.retain(line => line.id != id)
