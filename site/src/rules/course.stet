@@ -167,6 +167,5 @@ proof fn may_join(course: Course, next: Part, answers: Answers) {
     part.to() <= last.to() and are_plain_halves(part, next, answers)
   }
 
-  prove every part in course.parts { 0 <= part.from and part.to() <= last.to() }
   prove are_plain_halves(last, next, answers)
 }

@@ -113,10 +113,6 @@ pub proof fn wins_all_alone(ledger: Ledger, attempt: Attempt, prize: Prize) {
   require every other in ledger.attempts { other.course != attempt.course or other == attempt }
   claim ledger.share(attempt, prize)
     == if competes(ledger.policy, attempt, prize) { attempt.credit } else { 0 }
-
-  prove every grain in attempt.from..attempt.to() {
-    ledger.wins(attempt, prize, grain) == competes(ledger.policy, attempt, prize)
-  }
 }
 
 pub spec fn is_lettered(attempt: Attempt) -> Bool { attempt.grade is not :pass | :no_pass }

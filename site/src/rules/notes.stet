@@ -20,11 +20,7 @@ pub fn notes_for(report: Report) -> List<Note> {
   claim every topic in Topic.all { covers(result, report, topic) }
 
   var notes = List<Note>()
-  for at, topic in Topic.all {
-    invariant every done in Topic.all[..at] { covers(notes, report, done) }
-
-    add_topic(edit notes, report, topic)
-  }
+  for topic in Topic.all { add_topic(edit notes, report, topic) }
 
   notes
 }
@@ -35,7 +31,6 @@ fn add_topic(edit notes: List<Note>, report: Report, topic: Topic) {
 
   in_order = report.rows.sorted_by(one => order_within(topic, one))
   for at, row in in_order {
-    invariant keeps_all(notes, old notes)
     invariant every done in in_order[..at] {
       every text in sentences(report, done, topic) { has_note(notes, done.id(), text) }
     }
@@ -48,10 +43,7 @@ fn add_sentences(edit notes: List<Note>, topic: Topic, line_id: Int, texts: [Tex
   claim keeps_all(notes, old notes)
   claim every text in texts { has_note(notes, line_id, text) }
 
-  for done, text in texts {
-    invariant keeps_all(notes, old notes)
-    invariant every added in texts[..done] { has_note(notes, line_id, added) }
-
+  for text in texts {
     match notes.find_where(note => note.text == text) {
       some(at) => notes[at].line_ids.push(line_id)
       none => notes.push(Note { number: notes.size + 1, topic, text, line_ids: [line_id] })

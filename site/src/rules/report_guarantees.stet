@@ -155,7 +155,6 @@ pub proof fn an_answer_limits_the_credit(
   }
 
   an_answered_course_earns_credit_once(after, merge, end)
-  prove earned == earned_in(after, merge)
 }
 
 proof fn is_worth_the_same(before: Report, after: Report, entry: Converted) {
@@ -176,7 +175,4 @@ proof fn is_worth_the_same(before: Report, after: Report, entry: Converted) {
 proof fn converts_one_way(record: Record, a: Converted, b: Converted) {
   require is_converted_from(record, a) and is_converted_from(record, b) and a.line.id == b.line.id
   claim a.credit == b.credit
-
-  prove a.line == b.line
-  prove a.amount == b.amount
 }

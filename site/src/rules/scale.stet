@@ -104,13 +104,7 @@ pub fn Scale.clash(self) -> (Grade, Grade)? {
   }
 
   for at, band in @bands {
-    invariant every b in 0..at {
-      every a in 0..b { not share_a_mark(@bands[a], @bands[b]) }
-    }
-
-    for done, earlier in @bands[..at] {
-      invariant every a in 0..done { not share_a_mark(@bands[a], band) }
-
+    for earlier in @bands[..at] {
       if band.items().any(a => earlier.items().any(b => a.overlaps(b))) {
         return (earlier.grade, band.grade)
       }
