@@ -43,6 +43,10 @@ pub spec fn Row.is_true_to(self, record: Record) -> Bool {
 // A line that can't be converted, as when its school's scale has been changed.
 pub data Fault { line: Line, problem: Problem }
 
+spec fn Fault.is_real(self, record: Record) -> Bool {
+  record.school(@line.school_id).problem_with(@line) == @problem
+}
+
 // What has to be true before a report can be finished.
 pub type Requirement = student | counselor | home_school | courses | conversions | repeats
 
@@ -56,6 +60,7 @@ pub type Report {
 }
   claim @questions.is_empty() == question.has_no_doubts(@courses, @record.answers)
   claim @rows.size + @faults.size == @record.lines.size
+  claim every fault in @faults { fault.is_real(@record) }
   claim every row in @rows { course.is_among(row.entry, @courses) }
   claim every one in @courses {
     every part in one.parts {
@@ -98,6 +103,7 @@ pub fn Report.new(record: Record) -> Report {
 
 fn convert_lines(record: Record) -> (List<Converted>, List<Fault>) {
   claim result.0.size + result.1.size == record.lines.size
+  claim every fault in result.1 { fault.is_real(record) }
   claim every entry in result.0 { is_converted_from(record, entry) }
   claim if result.1.is_empty() {
     every i, entry in result.0 { entry.line == record.lines[i] }
