@@ -23,15 +23,21 @@ The browser keeps one report at a time. Use **Save file** and **Open file** for 
 
 | Rule | Proved | Only tested |
 |-|-|-|
-| A repeated course earns credit once | However a course's attempts overlap, together they earn exactly as much of it as was passed, under every policy. | Turning the counselor's answers into which attempts overlap, and where. |
-| Pass-or-fail courses never move the average | Striking out every Pass and No pass leaves the plain and weighted averages' sums as they were. A course that's marked pass-or-fail never converts to a grade with points. | Reading a mark from a scale. That adding, answering about or removing such a line leaves the other lines in place. |
-| Credits are added as exact fractions | Dividing by a school's units loses nothing, and nor does reducing a total to a mixed number. Credits share one denominator, so they're added as whole numbers. | Reading the typed figure, and writing out the fraction. |
-| The original grade appears beside the converted one | Each converted grade carries its original line. A finished report has one row for every line that was entered. | That the page draws them side by side. |
-| An unresolved possible repeat blocks finishing | In a finished report, any two lines that look alike are one course, or are on record as different. That holds for an edited file too. | Which titles look alike, which halves are joined without asking, recording an answer, and the draft marks. |
+| A repeated course earns credit once | In every report and under every policy, the lines that an answer makes one course earn exactly as much of it as they passed, where that answer placed them. A line that no such answer is about counts in full. Two courses that are called a repeat, by any choice that's offered, earn no more than the longer is worth, and two parts earn at most one credit. | Which stretches are offered, and that each choice's label and sketch name the right one. That a button gives the answer that it names. |
+| No answer is lost or made up | After any answer, reopening, correction or removal, two lines that were one course still are, or are marked to be asked about again. A reopening, correction or removal never adds an answer. Correcting or removing a line leaves the rest of its answer in place. A line keeps its answers if only its grade, level or catalog code changes, and has none after any other change to it or to what it's worth. | That the page changes answers only in these ways. Finding the code in a title. |
+| Pass-or-fail courses never move the average | Striking every Pass and No pass out of a report, with the same answers, leaves the plain and weighted averages as they were. A course that's marked pass-or-fail never converts to a grade with points. | That adding, answering about or removing such a line on the page leaves the average alone. |
+| Credits are added as exact fractions | A row's amount is just the decimal, fraction or mixed number that was typed. At a school with trimesters, it may instead be a third that's less than 0.01 from that. Any figure above 0 and up to 1,000 is read, if it can be held exactly and has at most nine characters. Dividing by its own school's units loses nothing, and nor does reducing a total to a mixed number. Credits share one denominator, so they're added as whole numbers. | Just which figures are read as thirds, and writing out the fraction. |
+| A grade is converted by its own school's scale | A row has the grade of the band that holds its mark, or in a pass-or-fail course, a Pass or No pass to match. No other band at that school holds the mark. A mark that's in just one band is never refused. | Reading the words and numbers from the text of a mark or a band, with drawn numbers. The common scales, and each letter's points. |
+| The original grade appears beside the converted one | Each converted grade carries its original line. A finished report has one row for every line that was entered. Grouping the rows for printing keeps each just once, under its own year and school. | That the page draws them side by side. |
+| There's a note for every conversion | Each row is listed under a note on its grade, and under one on its credit. | What the notes say, their numbers, and that they're drawn. |
+| An unresolved possible repeat blocks finishing | In a finished report, any two lines that look alike, or that are marked to be asked about again, are on record as one course or as different, or else are plain halves. That holds for an edited file too. A report can be finished just when nothing is left to ask and it has all else that's listed below. | Which titles look alike, and the draft marks. |
+| Only plain halves are joined without asking | Every two lines that are joined unasked are in one school year, in terms that don't overlap, and not in summer school. The earlier wasn't failed or withdrawn from. Their titles are read as one course, and if that usually lasts one term, the later names its part. Neither was reopened, and they aren't on record as different. The whole course is at most one credit. | That such halves do get joined, for every two terms. When each term is, reading the titles, and which subjects last one term. |
 | A line that calls itself a repeat is one course with another only by an answer | In every report, if a line's title is read as a repeat, an answer on record has both it and each other line of its course. | Finding the words in a title. That such a line is asked about, and that the plain halves still join. |
 | A catalog code changes no question, join or figure | Nothing. | All of it, with drawn codes, titles and records. |
 
-It's also proved that the exact unweighted average is from 0 to 4. Its value under each policy is tested, against figures worked out by hand, and the rules for repeats against a plain model too. Its rounding, the notes, saving, Undo and all that's drawn are only tested. The proofs don't rule out a panic.
+It's also proved that the average is worked out from the rows' own grades and weights, that it's from 0 to 4 before weighting, and that it's rounded half up to the nearest thousandth. Its value under each policy is tested, against figures worked out by hand, and the rules for repeats against a plain model too. Drawn sessions of answers and corrections are tested against a plain tally. Saving, Undo and all that's drawn are only tested.
+
+A record's ids are checked whenever it's read or changed: that no two schools or lines share one, and that each line has its school. The proofs rely on that. They're about calls that return, so they don't rule out a panic, or a reading of a title or a mark that never ends.
 
 ## Reading titles
 
@@ -63,12 +69,14 @@ And the rest:
 - At a school with trimesters, 0.33, 0.34, 0.667 and their like are read as thirds, and a note says so.
 - A mark that's between two bands, such as 89.5, is refused until the scale has a place for it. So is a credit that can't be held exactly. Three decimals, thirds, eighths and twelfths can be, and a full-year course can be any whole number up to 16, or a round figure such as 1.5, 20 or 120. A line can be worth up to ten credits.
 - Correcting a line's title, year, term or credit, or its school's units, reopens what was answered about it. So does a new calendar that changes what the line is worth, as when 0.33 becomes a third. Adding, correcting or removing only a catalog code doesn't. Any change makes a finished report a draft again.
+- A line that can't be converted for now, as after a change of scale, keeps its answers. If the rest of its course is reopened or answered about meanwhile, it's asked about again once it converts.
+- A subject that usually lasts one term is still joined if the later title names its part, as "Health B" does.
 - A saved report that opens with an open question is a draft, even if it was saved as finished. Answer the question, and finish it again.
 - Finishing also needs the two names, the sending school, at least one course, and every course to convert.
 
 ## The code
 
-site/src/rules has the rules, with no vars or views. Start at report.stet, which works everything out from a record. ledger.stet settles credit and the average, and guarantees.stet has the proofs about those. site/src/desk.stet has the page's state, and site/src/views has what's drawn.
+site/src/rules has the rules, with no vars or views. Start at report.stet, which works everything out from a record. ledger.stet settles credit and the average, and guarantees.stet has the proofs about those. report_guarantees.stet carries them over to a whole report and its answers, and figure.stet says what a typed credit means. site/src/desk.stet has the page's state, and site/src/views has what's drawn.
 
 The page uses Stet's look, data_table, undo, uploads, icons, dialog, menus, tabs, toasts and tooltips. It leaves these:
 
