@@ -55,6 +55,16 @@ test "a credit isn't carried over to another term or school" {
   expect tab.value("Credit attempted") == "" and tab.value("Term") == "full_year"
 }
 
+test "a credit isn't carried over from a school that has been removed" {
+  tab = open_transcript("Harbor Point High")
+  tab.type("Credit attempted", "10")
+  go_to(tab, "Schools")
+  tab.click("Remove Harbor Point High")
+  tab.click("Remove")
+  go_to(tab, "Courses")
+  expect tab.value("Credit attempted") == ""
+}
+
 test "a pasted term is added whole, once every row can be converted" {
   tab = open_transcript("Harbor Point High")
   tab.type("School year", "2025–26")

@@ -1,0 +1,42 @@
+// What becomes of a form that's half done when another student's report takes the place of its own.
+import json
+import test_tabs { BrowserTab, css, open_tab }
+import ./rules/fixtures { line, record_of }
+import ./rules/record { Record }
+import ./views/pages { go_to, open_with }
+
+with test_tabs
+
+// The two have the same ids for their schools and their lines, as any two reports are likely to.
+fn ana() -> Record { record_of([line("Latin", "A")]) }
+
+fn ben() -> Record {
+  Record { ..record_of([line("Physics", "C")]), student: "Ben" }
+}
+
+fn open_file(tab: BrowserTab, record: Record) {
+  tab.add_file("report.json", "application/json", json.encode(record).bytes)
+  tab.type(css("input[type=file]"), "report.json")
+  tab.click("Replace")
+}
+
+test "a correction isn't saved over the course of a student whom another tab has opened" {
+  set_time_limit(120s)
+  (one, other) = (open_with(ana()), open_tab("/"))
+  go_to(one, "Courses")
+  one.click("Edit Latin, Full year 2023–24")
+  open_file(other, ben())
+  if one.is_visible("Save course") { one.click("Save course") }
+  expect one.texts(css(".summary h1")) == ["Ben"] and one.texts(css(".course-title")) == ["Physics"]
+}
+
+test "a half-typed line isn't carried into the next student's report" {
+  set_time_limit(120s)
+  tab = open_with(ana())
+  go_to(tab, "Courses")
+  tab.type("Course title", "Greek")
+  tab.type("Credit attempted", "10")
+  open_file(tab, ben())
+  go_to(tab, "Courses")
+  expect tab.value("Course title") == "" and tab.value("Credit attempted") == ""
+}
