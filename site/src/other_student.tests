@@ -40,3 +40,36 @@ test "a half-typed line isn't carried into the next student's report" {
   go_to(tab, "Courses")
   expect tab.value("Course title") == "" and tab.value("Credit attempted") == ""
 }
+
+// Each of these changes the report later, when its dialog is answered.
+const dialogs = [
+  ("Schools", "Add a school"),
+  ("Schools", "Edit School 1"),
+  ("Schools", "Remove School 1"),
+  ("Courses", "Paste several"),
+  ("Courses", "Edit Latin, Full year 2023–24"),
+  ("Courses", "Remove Latin, Full year 2023–24"),
+]
+
+test "a dialog stays open while the report is its own student's, and no longer" {
+  set_time_limit(120s)
+  tab = open_with(ana())
+  var outlasting = List<Text>()
+  for (step, button) in dialogs {
+    tab.store(:unsent, "record", json.encode(ana()))
+    go_to(tab, step)
+    tab.click(button)
+    tab.store(:unsent, "record", json.encode(Record { ..ana(), counselor: "Ms. Ito" }))
+    expect tab.count(css("dialog")) == 1
+
+    tab.store(:unsent, "record", json.encode(ben()))
+    if tab.count(css("dialog")) > 0 {
+      outlasting.push(button)
+      tab.click("Cancel")
+    }
+
+    expect tab.stored(:unsent, "record") == json.encode(ben())
+  }
+
+  expect outlasting == []
+}
