@@ -17,7 +17,7 @@ Choose **Try it with an example**, or start a report and go through its five ste
 4. **Policy.** Choose how repeats, transfer grades, plus and minus, and honors count.
 5. **Report.** Finish it and print it. It has a note for every conversion, and until it's finished it prints as a draft.
 
-The browser keeps one report at a time. Use **Save file** and **Open file** for several students. Neither copy is encrypted.
+The browser keeps one report at a time, which every tab shows. Use **Save file** and **Open file** for several students. When the student's name changes, as it does when any tab opens another student, a half-typed line is cleared and open forms close. Neither copy is encrypted.
 
 ## The rules that it keeps
 

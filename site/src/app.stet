@@ -27,21 +27,24 @@ view Page() {
 view Steps() {
   <tabs.Panel id="steps" class="step-{desk.step.name}">
     <div class="step screen-only">
-      match desk.step {
-        :schools => {
-          <People/>
-          <Schools/>
-        }
-        :courses => <Courses/>
-        :repeats => <Repeats/>
-        :policy => <PolicyChoices/>
-        :report => <Finishing/>
-      }
+      // The name is typed here, so this mustn't start over when it changes.
+      if desk.step == :schools { <People/> }
+      <StepBody key={desk.student}/>
       <NextStep/>
     </div>
     // It's always drawn, so that the browser's own Print gives the report from any step.
     <div class="preview"><Paper report={desk.report}/></div>
   </tabs.Panel>
+}
+
+view StepBody() {
+  match desk.step {
+    :schools => <Schools/>
+    :courses => <Courses/>
+    :repeats => <Repeats/>
+    :policy => <PolicyChoices/>
+    :report => <Finishing/>
+  }
 }
 
 view NextStep() {

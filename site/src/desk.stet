@@ -20,6 +20,10 @@ pub live record = @saved.value
 pub live report = Report(@record)
 pub live is_unreadable = @saved.is_unreadable
 
+// Whose report is open. Another tab can change that at any time, and every report uses the same
+// ids. So whatever holds a change that isn't saved yet has to start over when this does.
+pub live student = @record.student
+
 pub var step = Step.schools
 var has_begun = false
 

@@ -8,24 +8,36 @@ import ./paste_form { PasteForm }
 import ./timeline { color_of }
 import ./transcript_table { TranscriptTable }
 
-// This is outside the view, so that a half-typed line outlasts a visit to another step.
-var draft = Line {
-  id: unsaved,
-  school_id: unsaved,
-  year: line_form.this_year - 3,
-  term: :full_year,
-  title: "",
-  level: :regular,
-  mark: "",
-  printed_credit: "",
+fn blank_line() -> Line {
+  Line {
+    id: unsaved,
+    school_id: unsaved,
+    year: line_form.this_year - 3,
+    term: :full_year,
+    title: "",
+    level: :regular,
+    mark: "",
+    printed_credit: "",
+  }
 }
+
+// This is outside the view, so that a half-typed line outlasts a visit to another step.
+var draft = blank_line()
 
 live chosen = desk.record.schools.first_where(school => school.id == @draft.school_id)
   else desk.record.schools.first()
 
-fn choose(school_id: Int) {
-  if @chosen?.id == school_id { return }
-  @draft = Line { ..@draft, school_id, term: :full_year, mark: "", printed_credit: "" }
+task start_over_for_another_student {
+  restart on desk.student
+
+  @draft = blank_line()
+}
+
+// A term, a mark and a credit mean something else at another school.
+task start_over_for_another_school {
+  restart on @chosen?.id
+
+  @draft = Line { ..@draft, term: :full_year, mark: "", printed_credit: "" }
 }
 
 // The next line of a transcript usually has the same year, term and credit.
@@ -61,7 +73,7 @@ view SchoolTabs(selected: Int) {
     aria-label="Transcripts"
     items={ids}
     selected={selected}
-    on.select={choose(value)}
+    on.select={@draft.school_id = value}
   >
     view label(id) {
       faults = desk.report.faults.count(fault => fault.line.school_id == id)

@@ -77,3 +77,9 @@ action ask_to_remove(school: School) {
     desk.change(it => it.remove_school(school.id))
   }
 }
+
+task stop_asking_for_another_student {
+  restart on desk.student
+
+  ask_to_remove.stop()
+}

@@ -102,6 +102,12 @@ action ask_to_remove(listing: Listing) {
   }
 }
 
+task stop_asking_for_another_student {
+  restart on desk.student
+
+  ask_to_remove.stop()
+}
+
 view Correction(school: School, line: Line, on.close) {
   var draft = line
 
