@@ -40,6 +40,19 @@ test "the latest grade is the one taken last, and not the one entered last" {
   expect ledger.gpa_text(Report(given).average().unweighted()) == "2.000"
 }
 
+test "a spring retake is later than the full year that it repeats, whichever was entered first" {
+  year = line("Geometry", "F")
+  retake = line("Geometry Credit Recovery", "B", "0.5", term: :spring, at: 2)
+  given = Record {
+    ..record_of(each([year, retake], [retake, year])),
+    policy: Policy { repeats: :latest },
+  }
+
+  // The B replaces half of the F.
+  expect ledger.gpa_text(Report(answered(given)).average().unweighted()) == "1.500"
+  expect Report(given).questions[0].later.name() == "Geometry Credit Recovery"
+}
+
 test "only a real change reopens a finished record" {
   var signed = Record { ..answered(retaken()), finished_on: today() }
   signed.revise(it => it.student = "Ana")
