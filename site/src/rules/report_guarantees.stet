@@ -69,6 +69,18 @@ pub proof fn an_unanswered_line_counts_in_full(report: Report, row: Row) {
   guarantees.wins_all_alone(report.ledger, row.attempt, :average)
 }
 
+// Under "Latest grade", the order of entry only decides between two lines of the very same term. Of
+// any others, the later is the one that ends later, or if they end together, that begins later.
+pub proof fn the_latest_grade_is_the_one_taken_last(report: Report, a: Row, b: Row) {
+  require report.rows.has(a) and report.rows.has(b) and report.record.policy.repeats == :latest
+
+  spec x = a.entry.line
+  spec y = b.entry.line
+  claim (x.year == y.year and x.term == y.term)
+    or report.ledger.policy.prefers(a.attempt, b.attempt)
+      == ((x.year, x.term.to, x.term.from) > (y.year, y.term.to, y.term.from))
+}
+
 spec fn has_a_letter(entry: Converted) -> Bool { entry.grade is not :pass | :no_pass }
 
 // Pass-or-fail courses never move the average. Take two reports with the same policy and answers,
