@@ -64,6 +64,7 @@ The owner has settled these three.
 And the rest:
 
 - One credit is a full-year course. The average is weighted by credit, and rounded half up to three places. An A+ is 4.0, and a D− passes.
+- The latest grade is the one whose term ends last, or of two that end together, the one that began last. In the very same term, it's the one that was entered last.
 - A repeat of part of a course replaces only that part. Failing a repeat never takes credit away.
 - Two parts that are joined and come to more than one credit are taken to overlap, and earn at most one.
 - At a school with trimesters, 0.33, 0.34, 0.667 and their like are read as thirds, and a note says so.

@@ -124,7 +124,7 @@ pub fn gather(entries: [Converted], answers: Answers) -> List<Course> {
   claim every course in result { course.follows(answers) and course.has_own_titles() }
   claim every course in result { course.has_no_unasked_repeat(answers) }
 
-  in_order = entries.sorted_by(one => (one.line.end_time(), one.line.id))
+  in_order = entries.sorted_by(one => (one.line.time_rank(), one.line.id))
   var courses = List<Course>()
   for at, entry in in_order {
     invariant every done in in_order[..at] { is_among(done, courses) }

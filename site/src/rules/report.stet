@@ -32,7 +32,7 @@ pub spec fn Row.is_true_to(self, record: Record) -> Bool {
     and @attempt.grade == @entry.grade
     and @attempt.credit == @entry.credit
     and @attempt.level == line.level
-    and @attempt.time == line.end_time()
+    and @attempt.time == line.time_rank()
     and @attempt.is_transfer == (record.home_id != line.school_id)
     and match record.answers.place_of(line.id) {
       some((merge, from)) => @attempt.course == -1 - merge and @attempt.from == from
@@ -145,7 +145,7 @@ fn attempt_at(entry: Converted, record: Record) -> Attempt {
     course: number,
     from,
     credit: entry.credit,
-    time: line.end_time(),
+    time: line.time_rank(),
     grade: entry.grade,
     level: line.level,
     is_transfer: record.home_id != line.school_id,

@@ -39,9 +39,14 @@ pub fn Line.when(self) -> Text {
 pub fn Line.start_time(self) -> Int { @year * Term.summer.to + @term.from }
 pub fn Line.end_time(self) -> Int { @year * Term.summer.to + @term.to }
 
-// The policy goes by `end_time` to find the latest grade. A summer comes before the next year.
-pub proof fn a_later_term_ends_later(a: Line, b: Line) {
-  claim (a.end_time() < b.end_time()) == ((a.year, a.term.to) < (b.year, b.term.to))
+// A line that was taken later has a higher rank. Of two terms that end together, such as a full
+// year and its spring, the later is the one that began later.
+pub fn Line.time_rank(self) -> Int { @end_time() * Term.summer.to + @term.from }
+
+// A summer comes before the next year.
+pub proof fn a_later_term_ranks_higher(a: Line, b: Line) {
+  claim (a.time_rank() < b.time_rank())
+    == ((a.year, a.term.to, a.term.from) < (b.year, b.term.to, b.term.from))
 }
 
 // A converted line. Only this file can make one, so a converted grade never travels without the
