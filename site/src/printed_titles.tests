@@ -147,3 +147,27 @@ test "a repeat is asked about when World or American is cut short" {
   answer(tab, "It's a repeat")
   expect totals(tab) == ["3.000", "1"]
 }
+
+test "a repeat is asked about when its number or its half is written another way" {
+  (first, again) = each(
+    ("English III", "English IIIB"),
+    ("English 9", "ENGLISH 09"),
+    ("Geometry", "Geometry 2nd Semester"),
+  )
+  tab = open_repeats(transfer([
+    north(first, "D", "1", 2023, :full_year),
+    south(again, "85", "5", :fall),
+  ]))
+  expect questions(tab) == ["Does {again} repeat {first}?"]
+  answer(tab, "Repeat of the second half")
+  expect totals(tab) == ["2.000", "1"]
+}
+
+test "a half that's taken twice in one year is asked about, in Roman numerals too" {
+  title = each("Algebra IB", "English IIIA")
+  tab = open_repeats(transfer([
+    north(title, "D", "0.5", 2024, :fall),
+    south(title, "85", "5", :spring),
+  ]))
+  expect questions(tab) == ["Does {title} repeat {title}?"]
+}
