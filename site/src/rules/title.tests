@@ -69,6 +69,64 @@ test "a year of a subject reads the same however it's numbered" {
   }
 }
 
+// The ways to write each of a subject's four years, and each of a year's three parts.
+const year_spellings = ["1 I 01 9 09 One", "2 II 02 10 Two", "3 III 03 11 Three", "4 IV 04 12 Four"]
+
+const part_spellings = [
+  "A|S1|Sem 01|Semester I|Semester One|1st Sem|(First Semester)|1ST TRI",
+  "B|S2|Sem 02|Semester II|Semester Two|2nd Sem|(Second Semester)|2ND TRI",
+  "C|T3|Tri 03|Trimester III|Trimester Three|3rd Tri|(Third Trimester)",
+]
+
+// Every title that names this year and this part of English.
+fn spellings_of(year: Int, part: Int) -> List<Text> {
+  var titles = List<Text>()
+  for number in year_spellings[year].words() {
+    for name in part_spellings[part].split('|') {
+      titles.push("English {number} {name}")
+      titles.push("English {number}-{name}")
+      titles.push("{name} English {number}")
+    }
+  }
+
+  for number in year_spellings[year].words().list()[..2] {
+    titles.push("English {number}{["A", "B", "C"][part]}")
+  }
+
+  titles
+}
+
+test "however a year and a part are written, they're compared as the plain figures are" {
+  var misread = List<Text>()
+  for year in 0..4 {
+    for part in 0..3 {
+      for text in spellings_of(year, part) {
+        title = Title(text)
+        is_right = title.is_same_course(Title("English {year + 1}")) and title.part == part + 1
+        if not is_right { misread.push(text) }
+      }
+    }
+
+    for number in year_spellings[year].words().list()[..2] {
+      honors = "English {number}H"
+      if Title(honors) != Title("English {year + 1}") { misread.push(honors) }
+    }
+  }
+
+  expect misread == []
+}
+
+test "IB is a half only where it can be the end of a year's name" {
+  for text in ["IB Biology", "Biology 2 IB", "Economics IB"] { expect Title(text).part is none }
+  expect Title("Biology S1 IB").part == 1
+  expect Title("Spanish IB 3").looks_like(Title("Spanish III"))
+}
+
+test "an ordinal that names no term is part of the subject" {
+  expect not Title("English as a Second Language 1")
+    .is_same_course(Title("English as a Second Language 2"))
+}
+
 test "how or when a course was taught doesn't make it another course" {
   wording = each(
     "Honors",
