@@ -24,10 +24,33 @@ const phrases = [
   (" credit recovery ", " "),
   (" pre ap ", " "),
   (" pre ", " pre"),
-  (" ia ", " 1 a "),
-  (" iia ", " 2 a "),
-  (" iib ", " 2 b "),
 ]
+
+const number_words = ["one", "two", "three", "four"]
+const ordinals = [("1 st", "first"), ("2 nd", "second"), ("3 rd", "third"), ("4 th", "fourth")]
+
+// These part a numeral from its letter, as in "IIIA", and read "2nd Semester" as "Semester 2".
+const numeral_phrases = list_numeral_phrases()
+
+fn list_numeral_phrases() -> List<(Text, Text)> {
+  var found = List<(Text, Text)>()
+  for numeral in ["i", "ii", "iii", "iv"] {
+    for letter in ["a", "b", "c", "h"] {
+      // "IB" is also a level, so `Title.new` decides what it means.
+      if numeral + letter != "ib" { found.push((" {numeral}{letter} ", " {numeral} {letter} ")) }
+    }
+  }
+
+  for at, (figure, word) in ordinals {
+    for term in term_words {
+      for phrase in [" {figure} {term} ", " {word} {term} ", " {term} {number_words[at]} "] {
+        found.push((phrase, " {term} {at + 1} "))
+      }
+    }
+  }
+
+  found
+}
 
 // These say how a course was taught, and not what it was about.
 const filler = [
@@ -66,12 +89,12 @@ fn spell_out(word: Str) -> Str {
 // One school's English I is another's English 9.
 fn read_number(word: Str) -> Int? {
   match word {
-    "i" | "9" | "freshman" => 1
-    "ii" | "10" | "sophomore" => 2
-    "iii" | "11" | "junior" => 3
-    "iv" | "12" | "senior" => 4
+    "i" | "freshman" => 1
+    "ii" | "sophomore" => 2
+    "iii" | "junior" => 3
+    "iv" | "senior" => 4
     "v" => 5
-    else => word.parse_digits(10)
+    else => word.parse_digits(10).map(number => if 9 <= number <= 12 { number - 8 } else { number })
   }
 }
 
@@ -113,10 +136,8 @@ fn has_three_digits_in_a_row(word: [u8]) -> Bool {
 pub fn Title.new(text: Str) -> Title {
   var plain = spaced(without_code(text))
   says_repeat = repeat_words.any(word => plain.contains(" {word} "))
-  for (phrase, replacement) in phrases {
-    // Two in a row share a space, so one pass would miss the second.
-    while plain.contains(phrase) { plain = plain.replace(phrase, replacement) }
-  }
+  for (phrase, replacement) in phrases { replace_all(edit plain, phrase, replacement) }
+  for (phrase, replacement) in numeral_phrases { replace_all(edit plain, phrase, replacement) }
 
   var title = Title { says_repeat }, follows_term_word = false
   for word in plain.trim().split(' ') {
@@ -131,9 +152,26 @@ pub fn Title.new(text: Str) -> Title {
     follows_term_word = term_words.has(word)
   }
 
+  // A spelled number only counts at the end of a subject, and not in "Four-Week Geometry".
+  if title.words is [_, .., last] and title.number is none and number_words.find(last) is some(at) {
+    title.number = at + 1
+    _ = title.words.pop()
+  }
+
+  // "Algebra IB" may be the second half of Algebra I. Reading it so can only add a question.
+  may_be_half = plain.contains(" ib ") and not plain.starts_with(" ib ") and title.number is none
+  if may_be_half and not title.lasts_one_term() { title.part = title.part else 2 }
+
   title.words.sort()
   title
 }
+
+// Two phrases in a row share a space, so one pass would miss the second.
+fn replace_all(edit text: Text, phrase: Str, replacement: Str) {
+  while text.contains(phrase) { text = text.replace(phrase, replacement) }
+}
+
+fn Title.lasts_one_term(self) -> Bool { @words.any(word => one_term_subjects.has(word)) }
 
 // Two words match if one is short for the other, or if they're long and one slip apart.
 fn words_match(a: [u8], b: [u8]) -> Bool {
@@ -173,7 +211,7 @@ pub fn Title.looks_like(self, other: Title) -> Bool {
 pub fn Title.carries_on(self, earlier: Title) -> Bool {
   if @says_repeat or earlier.says_repeat or not @is_same_course(earlier) { return false }
   if @part is some(mine) { return mine > (earlier.part else 1) }
-  not @words.any(word => one_term_subjects.has(word))
+  not @lasts_one_term()
 }
 
 // What two lines' titles have to be, if they're joined without asking. A subject that usually lasts

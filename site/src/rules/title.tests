@@ -13,6 +13,7 @@ test "one course under two names looks alike" {
     ("Geometry", "Geomtry"),
     ("Pre-Calculus", "Precalc Honors"),
     ("Biology", "Marine Biology"),
+    ("Geometry", "Geometry Four-Week Intensive"),
     ("Français 2", "Francais II"),
     ("数学", "数学"),
     ("Honors", "Honors"),
