@@ -83,6 +83,19 @@ test "a term between two that were called different doesn't join them" {
     == [[1, 2], [3]]
 }
 
+test "a term that names no part doesn't join two that name the same one" {
+  lines = [("Art B", Term.trimester_1), ("Art", :trimester_2), ("Art B", :trimester_3)].map(
+    ((title, term)) => line(title, "B", "1/3", term: term, at: 3)
+  )
+  expect gathered(lines, Answers {}) == [[1, 2], [3]]
+}
+
+test "titles that name no subject aren't joined" {
+  (first, second) = each(("ENG101 A", "MTH101 B"), ("ENG101 Honors", "MTH101 Honors"), ("?", "-"))
+  expect gathered([Line { ..fall(), title: first }, Line { ..spring(), title: second }], Answers {})
+    == [[1], [2]]
+}
+
 test "a join can be taken apart" {
   var given = Answers {}
   given.take_apart([1, 2])
