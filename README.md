@@ -31,7 +31,7 @@ The browser keeps one report at a time, which every tab shows. Use **Save file**
 | The original grade appears beside the converted one | Each converted grade carries its original line. A finished report has one row for every line that was entered. Grouping the rows for printing keeps each just once, under its own year and school. | That the page draws them side by side. |
 | There's a note for every conversion | Each row is listed under a note on its grade, and under one on its credit. | What the notes say, their numbers, and that they're drawn. |
 | An unresolved possible repeat blocks finishing | In a finished report, any two lines that look alike, or that are marked to be asked about again, are on record as one course or as different, or else are plain halves. That holds for an edited file too. A report can be finished just when nothing is left to ask and it has all else that's listed below. | Which titles look alike, and the draft marks. |
-| Only plain halves are joined without asking | Every two lines that are joined unasked are in one school year, in terms that don't overlap, and not in summer school. The earlier wasn't failed or withdrawn from. Their titles are read as one course, and if that usually lasts one term, the later names its part. Neither was reopened, and they aren't on record as different. The whole course is at most one credit. | That such halves do get joined, for every two terms. When each term is, reading the titles, and which subjects last one term. |
+| Only plain halves are joined without asking | Every two lines that are joined unasked are in one school year, in terms that don't overlap, and not in summer school. The earlier wasn't failed or withdrawn from. Their titles are read as one subject and name no part twice, and if it usually lasts one term, the later names its part. Neither was reopened, and they aren't on record as different. The whole course is at most one credit. | That such halves do get joined, for every two terms. When each term is, reading the titles, and which subjects last one term. |
 | A line that calls itself a repeat is one course with another only by an answer | In every report, if a line's title is read as a repeat, an answer on record has both it and each other line of its course. | Finding the words in a title. That such a line is asked about, and that the plain halves still join. |
 | A catalog code changes no question, join or figure | Nothing. | All of it, with drawn codes, titles and records. |
 
@@ -51,7 +51,7 @@ No reading of titles catches every repeat, so look over the courses, and compare
 - An unrelated title isn't asked about, and nor is an unknown abbreviation, such as "WH" or "APUSH". "W" is always "World", even in "W Civ" or "w/ Lab".
 - A repeat is asked about only if the rest of its title looks like another line's. A bare "Credit Recovery" names no course. Other marks, such as "CR" or "Repeated", are ordinary words.
 - "MA 201", "M21" and a code at the end of a title aren't catalog codes, and can still hide a repeat.
-- Nothing in a code is read. So halves of "ENG101 Composition" and "ENG102 Composition" are joined, and so are "ENG101 A" and "MTH101 B", while "ENG101 (Repeat)" doesn't look like "ENG101". Where a transcript names a course only by its code, type the subject after it.
+- Nothing in a code is read. So halves of "ENG101 Composition" and "ENG102 Composition" are joined, and "ENG101 (Repeat)" doesn't look like "ENG101". Titles that name no subject, such as "ENG101 A" and "MTH101 B", are asked about and never joined. Where a transcript names a course only by its code, type the subject after it.
 - An answer covers every line of the two courses that it's about, and a saved report keeps its answers. If one of those courses had been joined wrongly, reopen it.
 
 ## Where the brief is silent

@@ -53,7 +53,8 @@ fn Course.is_continued_by(self, next: Part, answers: Answers) -> Bool {
   went_well = last.entry.grade.is_passing or last.entry.grade == :in_progress
   fits = last.to() + next.entry.credit <= one_credit
   is_allowed = @merge is none and @parts.all(part => answers.allow_joining(part.id(), after.id))
-  follows and went_well and fits and is_allowed and next.title.carries_on(last.title)
+  carries_on = @parts.all(part => next.title.carries_on(part.title))
+  follows and went_well and fits and is_allowed and carries_on
 }
 
 // Says whether a line is in one of the courses.
@@ -157,7 +158,7 @@ fn add_part(edit courses: List<Course>, part: Part, answers: Answers) {
   }
 }
 
-// Most of the tests for joining look only at a course's last part. This shows that that's enough.
+// Some of the tests for joining look only at a course's last part. This shows that that's enough.
 proof fn may_join(course: Course, next: Part, answers: Answers) {
   require course.follows(answers) and course.is_continued_by(next, answers)
 

@@ -140,7 +140,7 @@ pub fn Title.new(text: Str) -> Title {
   for (phrase, replacement) in numeral_phrases { replace_all(edit plain, phrase, replacement) }
 
   var title = Title { says_repeat }, follows_term_word = false
-  for word in plain.trim().split(' ') {
+  for word in plain.words() {
     if read_number(word) is some(number) {
       if follows_term_word { title.part = number } else { title.number = title.number else number }
     } else if ["a", "b", "c"].find(word) is some(letter) {
@@ -209,7 +209,8 @@ pub fn Title.looks_like(self, other: Title) -> Bool {
 
 // Says whether the titles alone make it plain that this term carries on from an earlier one.
 pub fn Title.carries_on(self, earlier: Title) -> Bool {
-  if @says_repeat or earlier.says_repeat or not @is_same_course(earlier) { return false }
+  if @says_repeat or earlier.says_repeat { return false }
+  if @words.is_empty() or not @is_same_course(earlier) { return false }
   if @part is some(mine) { return mine > (earlier.part else 1) }
   not @lasts_one_term()
 }
