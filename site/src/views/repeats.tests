@@ -62,6 +62,14 @@ test "one answer settles four years of band" {
   expect questions(tab).is_empty() and totals(tab) == ["4.000", "4"]
 }
 
+test "an answer about years of band doesn't settle a line that calls itself a repeat" {
+  years = [2023, 2024, 2025].map(year => line("Band", "D", year: year))
+  tab = open_repeats(record_of(years + [line("Band (Repeat)", "A", year: 2026)]))
+  expect questions(tab)[0] == "Does Band repeat Band?"
+  tab.click(css(".question:first-of-type .choice:last-child"))
+  expect questions(tab) == List.filled(3, Text("Does Band (Repeat) repeat Band?"))
+}
+
 test "a course that was taken three times earns credit once" {
   tab = open_repeats(record_of([
     line("Art", "D"),
