@@ -141,6 +141,11 @@ pub fn Question.namesakes(self, courses: [Course]) -> List<Course> {
     one => first.is_same_course(one.parts[0].title) and second.is_same_course(one.parts[0].title)
   )
 
+  // Nor may a course that calls itself a repeat be settled without being seen.
+  claim every one in result {
+    one == @earlier or one == @later or not one.parts[0].title.says_repeat
+  }
+
   title = @earlier.parts[0].title
   if not title.is_same_course(@later.parts[0].title) { return [] }
   courses.filter(course => title.is_same_course(course.parts[0].title))
