@@ -41,7 +41,7 @@ A record's ids are checked whenever it's read or changed: that no two schools or
 
 ## Reading titles
 
-- **A title that says it's a repeat.** A line whose title has the word "repeat" or "retake", or the words "credit recovery", in capitals or not, is never joined to an earlier or a later line without asking. It's asked about like any other look-alike, and the plain halves of its course still join each other. Once you've answered that it's one course with a half, a half that you enter afterward is asked about too.
+- **A title that says it's a repeat.** A line whose title has the word "repeat" or "retake", or the words "credit recovery", in capitals or not, is never joined to an earlier or a later line without asking. It's asked about like any other look-alike, and the plain halves of its course still join each other. "All with this title are different" leaves it out, unless it's one of the two that are shown. Once you've answered that it's one course with a half, a half that you enter afterward is asked about too.
 - **A catalog code.** A title's first word, up to the first space, is a catalog code if it has three or more digits in a row and more words follow it. For asking, for joining and for a pasted row's level, the title is treated as if the code weren't there, and the same goes for a second code right after it. The title is still shown and printed whole. A later number, as in "English 101", still tells courses apart.
 - **Abbreviations.** Titles are compared with common English abbreviations. Among those, the words "W" and "Am" count as "World" and "American".
 - **Numbers and parts.** "English 3", "III", "03", "Three", "11" and "Junior English" are one course. "B", "S2", "2nd Semester" and the end of "IIIB" name its second part. "IB" after a subject with no number may do so too, so two terms of "Biology IB" are asked about.

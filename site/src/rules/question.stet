@@ -132,21 +132,33 @@ fn place(course: Course, start: Int) -> List<Placement> {
   })
 }
 
-// All the courses that have the title of both of these, such as four years of Band.
+// All the courses that have the title of both of these, such as four years of Band. One click calls
+// them all different, though the counselor is shown only these two.
 pub fn Question.namesakes(self, courses: [Course]) -> List<Course> {
-  // One click calls them all different, so a title that only looks like theirs mustn't be swept in.
-  spec first = @earlier.parts[0].title
-  spec second = @later.parts[0].title
-  claim result == courses.filter(
-    one => first.is_same_course(one.parts[0].title) and second.is_same_course(one.parts[0].title)
-  )
-
-  // Nor may a course that calls itself a repeat be settled without being seen.
+  // So a title that only looks like theirs mustn't be swept in, and nor may one that calls itself a
+  // repeat.
   claim every one in result {
-    one == @earlier or one == @later or not one.parts[0].title.says_repeat
+    title = one.parts[0].title
+    courses.has(one)
+      and title.is_same_course(@earlier.parts[0].title)
+      and title.is_same_course(@later.parts[0].title)
+      and (one == @earlier or one == @later or not title.says_repeat)
   }
 
-  title = @earlier.parts[0].title
-  if not title.is_same_course(@later.parts[0].title) { return [] }
-  courses.filter(course => title.is_same_course(course.parts[0].title))
+  // No other is left out.
+  claim every one in courses {
+    title = one.parts[0].title
+    result.count_of(one) == courses.count_of(one)
+      or not title.is_same_course(@earlier.parts[0].title)
+      or not title.is_same_course(@later.parts[0].title)
+      or (one != @earlier and one != @later and title.says_repeat)
+  }
+
+  shared = @earlier.parts[0].title
+  if not shared.is_same_course(@later.parts[0].title) { return [] }
+  courses.filter(course => {
+    title = course.parts[0].title
+    is_shown = course == @earlier or course == @later
+    shared.is_same_course(title) and (is_shown or not title.says_repeat)
+  })
 }
