@@ -81,6 +81,21 @@ test "a course that was taken three times earns credit once" {
   expect questions(tab).is_empty() and totals(tab) == ["4.000", "1"]
 }
 
+test "a repeat of the last trimester replaces it, though the middle one was joined after it" {
+  tab = open_repeats(record_of([
+    line("Algebra", "B", "1/3", term: :trimester_1, at: 3),
+    line("Algebra Lab", "C", "1/3", term: :trimester_2, at: 3),
+    line("Algebra", "F", "1/3", term: :trimester_3, at: 3),
+    line("Algebra", "A", "1/3", term: :summer, at: 3),
+  ]))
+  answer(tab, "Two parts of one course")
+  choice = tab.texts(css(".choice strong"))
+      .first_where(label => label.contains("the last third") or label.contains("Trimester 3"))
+    else panic("it's offered")
+  answer(tab, choice)
+  expect totals(tab) == ["3.000", "1"]
+}
+
 test "a double click answers only one question" {
   tab = open_repeats(record_of(["Art", "Art", "Band", "Band"].map(title => line(title, "A"))))
   tab.resize(1280, 900)
