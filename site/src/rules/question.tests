@@ -105,3 +105,47 @@ test "a line that calls itself a repeat is asked about, and leaves the others jo
       == others.size
   }
 }
+
+// Joins the lines as parts of one course, two courses at a time.
+fn joined_in_order(lines: [Line], picks: [(Pick, Pick)]) -> Course {
+  var given = Answers {}
+  for (a, b) in picks {
+    courses = gather(entries(lines), given)
+    first = a % courses.size
+    second = (first + 1 + b % (courses.size - 1)) % courses.size
+    pair = Question { earlier: courses[min(first, second)], later: courses[max(first, second)] }
+    given.merge(pair.placements(pair.joining_fit() else panic("they're parts")))
+  }
+
+  [whole] = gather(entries(lines), given) else panic("they're all joined")
+  whole
+}
+
+test "a repeat's label names the term that it replaces, in whatever order the terms were joined" (
+  picks: [(Pick, Pick); 3],
+  is_repeat_earlier: Bool,
+) {
+  titles = ["Drawing", "Painting", "Clay", "Prints"]
+  lines = List.filled_by(4, at => line(titles[at], "C", "1/4", year: 2020 + at))
+  whole = joined_in_order(lines, picks)
+  again = gather(entries(lines + [line("Art", "A", "1/4", year: 2024)]), Answers {})[4]
+  question = if is_repeat_earlier {
+    Question { earlier: again, later: whole }
+  } else {
+    Question { earlier: whole, later: again }
+  }
+
+  var replaced = List<Int>()
+  for fit in question.repeat_fits() {
+    places = question.placements(fit)
+    from = places.first_where(one => one.line_id == 5)?.from
+    [under] =
+      places.filter(one => one.line_id != 5 and from == one.from) else panic("it's over one")
+    at = under.line_id - 1
+    by_order = "Repeat of the {["first", "second", "third", "fourth"][at]} quarter"
+    expect fit.label == by_order or fit.label == "Repeat of {titles[at]} ({lines[at].when()})"
+    replaced.push(at)
+  }
+
+  expect replaced.sorted() == [0, 1, 2, 3]
+}
