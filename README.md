@@ -66,7 +66,7 @@ And the rest:
 
 - One credit is a full-year course. The average is weighted by credit, and rounded half up to three places. An A+ is 4.0, and a D− passes.
 - The latest grade is the one whose term ends last, or of two that end together, the one that began last. In the very same term, it's the one that was entered last.
-- A repeat of part of a course replaces only that part. Failing a repeat never takes credit away.
+- A repeat of part of a course replaces only that part. The choices name a half, a third or a quarter, or the lines themselves if those don't lie in the order that they were taken. Failing a repeat never takes credit away.
 - Two parts that are joined and come to more than one credit are taken to overlap, and earn at most one.
 - At a school with trimesters, 0.33, 0.34, 0.667 and their like are read as thirds, and a note says so.
 - A mark that's between two bands, such as 89.5, is refused until the scale has a place for it. So is a credit that can't be held exactly. Three decimals, thirds, eighths and twelfths can be, and a full-year course can be any whole number up to 16, or a round figure such as 1.5, 20 or 120. A line can be worth up to ten credits.

@@ -62,7 +62,20 @@ pub fn Question.repeat_fits(self) -> List<Fit> {
 
 fn fits_within(longer: Course, length: Int) -> List<Fit> {
   starts_within(longer, length)
-    .map(shift => Fit { label: "Repeat of {stretch_name(longer.length(), shift, length)}", shift })
+    .map(shift => Fit { label: "Repeat of {name_within(longer, shift, length)}", shift })
+}
+
+// Parts lie in the order that they were joined. If that isn't the order that they were taken in,
+// "the last third" would name the wrong one, so the lines themselves are named.
+fn name_within(longer: Course, start: Int, length: Int) -> Text {
+  from = longer.start() + start
+  under = longer.parts.filter(part => part.from < from + length and from < part.to())
+  starts = longer.parts.map(part => part.from)
+  if starts == starts.sorted() or under.is_empty() {
+    return stretch_name(longer.length(), start, length)
+  }
+
+  under.map(part => "{part.entry.line.title} ({part.entry.line.when()})").join(" and ")
 }
 
 // Returns 2, 3 or 4 if `length` is a half, a third or a quarter of the whole.
