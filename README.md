@@ -23,19 +23,19 @@ The browser keeps one report at a time, which every tab shows. Use **Save file**
 
 | Rule | Proved | Only tested |
 |-|-|-|
-| A repeated course earns credit once | In every report and under every policy, the lines that an answer makes one course earn exactly as much of it as they passed, where that answer placed them. A line that no such answer is about counts in full. Two courses that are called a repeat, by any choice that's offered, earn no more than the longer is worth, and two parts earn at most one credit. | Which stretches are offered, and that each choice's label and sketch name the right one. That a button gives the answer that it names. |
-| No answer is lost or made up | After any answer, reopening, correction or removal, two lines that were one course still are, or are marked to be asked about again. A reopening, correction or removal never adds an answer. Correcting or removing a line leaves the rest of its answer in place. A line keeps its answers if only its grade, level or catalog code changes, and has none after any other change to it or to what it's worth. | That the page changes answers only in these ways. Finding the code in a title. |
-| Pass-or-fail courses never move the average | Striking every Pass and No pass out of a report, with the same answers, leaves the plain and weighted averages as they were. A course that's marked pass-or-fail never converts to a grade with points. | That adding, answering about or removing such a line on the page leaves the average alone. |
+| A repeated course earns credit once | In every report and under every policy, the lines that an answer makes one course earn exactly as much of it as they passed, where that answer placed them. A line that no such answer is about counts in full. Two courses that are called a repeat, by any choice that's offered, earn no more than the longer spans, counting any gap between its parts, and two parts earn at most one credit. | Which stretches are offered, and that each choice's label and sketch name the right one. That a button gives the answer that it names. |
+| No answer is lost or made up | After any answer, reopening, correction or removal, two lines that an answer made one course still are, or are marked to be asked about again. A reopening, correction or removal never adds an answer. Correcting or removing a line leaves the rest of its answer in place. A line keeps its answers if only its grade, level or catalog code changes, and has none after any other change to it or to what it's worth. | That the page changes answers only in these ways. Finding the code in a title. |
+| Pass-or-fail courses never move the average | Striking every Pass and No pass out of a report, with the same answers, leaves the plain and weighted averages as they were. A course that's marked pass-or-fail never converts to a grade with points. | That adding such a line, calling it a repeat or removing it leaves the average alone. Joining it as a part can move the average, which is the first open question below. |
 | Credits are added as exact fractions | A row's amount is just the decimal, fraction or mixed number that was typed. At a school with trimesters, it may instead be a third that's less than 0.01 from that. Any figure above 0 and up to 1,000 is read, if it can be held exactly and has at most nine characters. Dividing by its own school's units loses nothing, and nor does reducing a total to a mixed number. Credits share one denominator, so they're added as whole numbers. | Just which figures are read as thirds, and writing out the fraction. |
 | A grade is converted by its own school's scale | A row has the grade of the band that holds its mark, or in a pass-or-fail course, a Pass or No pass to match. No other band at that school holds the mark. A mark that's in just one band is never refused. | Reading the words and numbers from the text of a mark or a band, with drawn numbers. The common scales, and each letter's points. |
 | The original grade appears beside the converted one | Each converted grade carries its original line. A finished report has one row for every line that was entered. Grouping the rows for printing keeps each just once, under its own year and school. | That the page draws them side by side. |
 | There's a note for every conversion | Each row is listed under a note on its grade, and under one on its credit. | What the notes say, their numbers, and that they're drawn. |
 | An unresolved possible repeat blocks finishing | In a finished report, any two lines that look alike, or that are marked to be asked about again, are on record as one course or as different, or else are plain halves. That holds for an edited file too. A report can be finished just when nothing is left to ask and it has all else that's listed below. | Which titles look alike, and the draft marks. |
 | Only plain halves are joined without asking | Every two lines that are joined unasked are in one school year, in terms that don't overlap, and not in summer school. The earlier wasn't failed or withdrawn from. Their titles are read as one subject and name no part twice, and if it usually lasts one term, the later names its part. Neither was reopened, and they aren't on record as different. The whole course is at most one credit. | That such halves do get joined, for every two terms. When each term is, reading the titles, and which subjects last one term. |
-| A line that calls itself a repeat is one course with another only by an answer | In every report, if a line's title is read as a repeat, an answer on record has both it and each other line of its course. | Finding the words in a title. That such a line is asked about, and that the plain halves still join. |
+| A line that calls itself a repeat is one course with another only by an answer | In every report, if a line's title is read as a repeat, an answer on record has both it and each other line of its course. "All with this title are different" doesn't take in a course that begins with such a line, unless it's shown. | Finding the words in a title. That such a line is asked about, and that the plain halves still join. |
 | A catalog code changes no question, join or figure | Nothing. | All of it, with drawn codes, titles and records. |
 
-It's also proved that the average is worked out from the rows' own grades and weights, that it's from 0 to 4 before weighting, and that it's rounded half up to the nearest thousandth. Its value under each policy is tested, against figures worked out by hand, and the rules for repeats against a plain model too. Drawn sessions of answers and corrections are tested against a plain tally. Saving, Undo and all that's drawn are only tested.
+It's also proved that the average is worked out from the rows' own grades and weights, that it's from 0 to 4 before weighting, and that it's rounded half up to the nearest thousandth. Under "Latest grade", the order of entry is proved to decide only between lines of the very same term. Its value under each policy is tested, against figures worked out by hand, and the rules for repeats against a plain model too. Drawn sessions of answers and corrections are tested against a plain tally. Saving, Undo and all that's drawn are only tested.
 
 A record's ids are checked whenever it's read or changed: that no two schools or lines share one, and that each line has its school. The proofs rely on that. They're about calls that return, so they don't rule out a panic, or a reading of a title or a mark that never ends.
 
@@ -50,9 +50,21 @@ No reading of titles catches every repeat, so look over the courses, and compare
 
 - An unrelated title isn't asked about, and nor is an unknown abbreviation, such as "WH" or "APUSH". "W" is always "World", even in "W Civ" or "w/ Lab".
 - A repeat is asked about only if the rest of its title looks like another line's. A bare "Credit Recovery" names no course. Other marks, such as "CR" or "Repeated", are ordinary words.
+- A grade level is taken for the course's own number, so "Biology 10" doesn't look like "Biology I", nor "10th Grade Biology" like "Biology".
 - "MA 201", "M21" and a code at the end of a title aren't catalog codes, and can still hide a repeat.
 - Nothing in a code is read. So halves of "ENG101 Composition" and "ENG102 Composition" are joined, and "ENG101 (Repeat)" doesn't look like "ENG101". Titles that name no subject, such as "ENG101 A" and "MTH101 B", are asked about and never joined. Where a transcript names a course only by its code, type the subject after it.
 - An answer covers every line of the two courses that it's about, and a saved report keeps its answers. If one of those courses had been joined wrongly, reopen it.
+
+## Open questions for the owner
+
+Each of these can put a wrong figure on a finished report.
+
+1. **Should a Pass take up room in a course that's too long?** A D and an A of half a credit each, joined as two parts, average 2.500. If a Pass of a third was joined before them, the three come to more than one credit. The A is then taken to overlap the D, and the average is 3.250. The Pass could give way instead, so that both grades count in full.
+2. **Should a repeat that looks like no other line block finishing?** "Credit Recovery" and "ENG101 (Repeat)" earn their credit with nothing asked. The page could ask which course each repeats.
+3. **Should a one-term subject always be asked about?** "Health A" and "Health B" are joined unasked, and so are "Health S1" and "Health S2", which may be one course taken twice. So are two terms of "Psych", an abbreviation that isn't known, and "Algebra 1B" followed by a plain "Algebra 1".
+4. **Should a pasted row that can be read two ways be refused?** Its last two words or cells are taken as the grade and the credit. On a 100-point scale, "Biology 88 1.0 1.0", "Biology 88 1 1/2" and "English 10 0.5" all come in as an F, and only the preview shows it. Refusing them would also refuse some good rows.
+5. **Should more pasted titles set a level?** Only a leading "AP" or "IB", or the word "Honors", does. "Biology AP", "Advanced Placement Biology" and "Biology Hon" come in as Regular, as the preview shows, which lowers a weighted average.
+6. **Should a report have an identity of its own?** Only the student's name tells two apart. If another tab opens a report with the same name, or both have none, an open form stays open and is saved into it. An id would change the saved format.
 
 ## Where the brief is silent
 
@@ -71,6 +83,7 @@ And the rest:
 - At a school with trimesters, 0.33, 0.34, 0.667 and their like are read as thirds, and a note says so.
 - A mark that's between two bands, such as 89.5, is refused until the scale has a place for it. So is a credit that can't be held exactly. Three decimals, thirds, eighths and twelfths can be, and a full-year course can be any whole number up to 16, or a round figure such as 1.5, 20 or 120. A line can be worth up to ten credits.
 - Correcting a line's title, year, term or credit, or its school's units, reopens what was answered about it. So does a new calendar that changes what the line is worth, as when 0.33 becomes a third. Adding, correcting or removing only a catalog code doesn't. Any change makes a finished report a draft again.
+- If the corrected line was in the middle of its course, the choice that puts it back is worded as a repeat, such as "Repeat of the second third". It overlaps nothing, and counts in full.
 - A line that can't be converted for now, as after a change of scale, keeps its answers. If the rest of its course is reopened or answered about meanwhile, it's asked about again once it converts.
 - A subject that usually lasts one term is still joined if the later title names its part, as "Health B" does.
 - A saved report that opens with an open question is a draft, even if it was saved as finished. Answer the question, and finish it again.
