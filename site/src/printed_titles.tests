@@ -1,38 +1,11 @@
 // What the page asks and reports when titles are copied just as the transcripts print them.
-import test_tabs { BrowserTab, css }
+import test_tabs { css }
 import time
 import ./rules/answers { Difference }
-import ./rules/calendar { Term, Year }
-import ./rules/fixtures { line, school }
-import ./rules/record { Record }
-import ./rules/scale { Preset }
-import ./rules/transcript { Line, School }
-import ./views/pages { answer, go_to, open_repeats, open_with, questions, totals }
+import ./rules/fixtures { north, south, transfer }
+import ./views/pages { answer, go_to, open_repeats, paste, questions, totals }
 
 with test_tabs
-
-fn north(title: Str, mark: Str, credit: Str, year: Year, term: Term) -> Line {
-  line(title, mark, credit, year: year, term: term, at: 1)
-}
-
-fn south(title: Str, mark: Str, credit: Str, term: Term) -> Line {
-  line(title, mark, credit, year: 2024, term: term, at: 2)
-}
-
-// The lines get the ids from 3 on.
-fn transfer(lines: [Line]) -> Record {
-  var made = Record { student: "Ana", counselor: "Mr. Bell", home_id: 2 }
-  made.put_school(School { ..school(1), name: "North" })
-  made.put_school(School {
-    ..school(2),
-    name: "South",
-    full_year: 30000,
-    scale: Preset.percent.scale(),
-  })
-
-  for one in lines { made.put_line(one) }
-  made
-}
 
 test "a half that calls itself a repeat is asked about, and blocks finishing" {
   (title, choice, credits, average) = each(
@@ -74,7 +47,7 @@ test "a report that was saved as finished keeps its answers, but a new question 
     north("Geometry", "D", "0.5", 2024, :fall),
     south("Geometry (Repeat)", "85", "5", :spring),
   ])
-  saved.answers.differences.push(Difference { sides: [[3], [4]] })
+  saved.answers.differences.push(Difference { sides: [[4], [5]] })
   saved.finished_on = time.Date.of(2027, 1, 7)
   tab = open_repeats(saved)
   expect questions(tab) == ["Does Geometry (Repeat) repeat Geometry?"]
@@ -126,11 +99,7 @@ test "a number later in a title still tells courses apart" {
 }
 
 test "a pasted row's level is read from after its catalog code" {
-  tab = open_with(transfer([]))
-  go_to(tab, "Courses")
-  tab.click(css(".school-name", text: "South"))
-  tab.click("Paste several")
-  tab.type(css("dialog textarea"), "SC340 AP Biology 95 5")
+  tab = paste("South", "SC340 AP Biology 95 5")
   expect tab.texts(css(".pasted span")) == ["AP, IB or college · 95 → A · 1/2 credit"]
   tab.click("Add them all")
   expect tab.texts(css(".course-title")) == ["SC340 AP Biology"]

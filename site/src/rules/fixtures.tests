@@ -48,6 +48,30 @@ pub fn record_of(lines: [Line]) -> Record {
   made
 }
 
+pub fn north(title: Str, mark: Str, credit: Str, year: Year, term: Term) -> Line {
+  line(title, mark, credit, year: year, term: term, at: 1)
+}
+
+pub fn south(title: Str, mark: Str, credit: Str, term: Term) -> Line {
+  line(title, mark, credit, year: 2024, term: term, at: 2)
+}
+
+// The same at North, South and Third. South has 100 points, and prints 10 for a full-year course.
+pub fn transfer(lines: [Line]) -> Record {
+  var made = Record { student: "Ana", counselor: "Mr. Bell", home_id: 2 }
+  made.put_school(School { ..school(1), name: "North" })
+  made.put_school(School {
+    ..school(2),
+    name: "South",
+    full_year: 30000,
+    scale: Preset.percent.scale(),
+  })
+
+  made.put_school(School { ..school(3), name: "Third" })
+  for one in lines { made.put_line(one) }
+  made
+}
+
 // Any word that has three digits in a row.
 pub data CatalogCode { before: Text, number: u16, after: Text }
 

@@ -1,6 +1,7 @@
 // Helpers for the page's tests.
 import json
 import test_tabs { BrowserTab, css, open_tab }
+import ../rules/fixtures { transfer }
 import ../rules/record { Record }
 
 pub fn open_with(record: Record) -> BrowserTab {
@@ -15,6 +16,16 @@ pub fn go_to(tab: BrowserTab, step: Str) { tab.click(css(".step-name", text: ste
 pub fn open_repeats(record: Record) -> BrowserTab {
   tab = open_with(record)
   go_to(tab, "Repeats")
+  tab
+}
+
+// Pastes rows at North or South, and leaves the preview open.
+pub fn paste(school: Str, rows: Str) -> BrowserTab {
+  tab = open_with(transfer([]))
+  go_to(tab, "Courses")
+  tab.click(css(".school-name", text: school))
+  tab.click("Paste several")
+  tab.type(css("dialog textarea"), rows)
   tab
 }
 

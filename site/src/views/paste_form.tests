@@ -1,0 +1,33 @@
+import test_tabs { css }
+import ./pages { go_to, paste, totals }
+
+with test_tabs
+
+test "a row that may have been misread as an F can't be added at once, and the preview says why" {
+  row = each("Biology 88 10 10", "English 10 5", "Biology\t88\t10\t10", "English\t10\t5")
+  tab = paste("South", row)
+  expect tab.is_disabled("Add them all")
+  expect tab.has_text(css(".pasted"), "“10” is read as a failing grade")
+}
+
+test "a failing number is added once it's ticked" {
+  tab = paste("South", "English 10 55 5")
+  tab.click("English 10 was really failed")
+  tab.click("Add them all")
+  expect tab.texts(css(".conversion")) == ["55 → F", "5 → 1/2"] and totals(tab) == ["0.000", "0"]
+}
+
+test "changing a row clears its tick, and changing it back doesn't restore it" {
+  tab = paste("South", "English 10 55 5")
+  tab.click("English 10 was really failed")
+  for row in ["English 10 45 5", "English 10 55 5"] {
+    tab.type(css("dialog textarea"), row)
+    expect not tab.is_checked("English 10 was really failed") and tab.is_disabled("Add them all")
+  }
+}
+
+test "a passing number and a failing letter need no tick" {
+  (school, row) = each(("South", "English 10 88 5"), ("North", "Biology F 1"))
+  tab = paste(school, row)
+  expect tab.count(css(".pasted input")) == 0 and not tab.is_disabled("Add them all")
+}
