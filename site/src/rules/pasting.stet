@@ -2,11 +2,21 @@
 import unicode
 import ./grade { Level }
 import ./title { without_code }
-import ./transcript { Line }
+import ./transcript { Line, School }
 
-// Each row has a title, a grade and a credit. `heading` gives the school, the year and the term.
-pub fn read_lines(text: Str, heading: Line) -> List<Line> {
-  text.lines().filter(row => not row.is_blank()).map(row => read_line(row, heading))
+// Each row has a title, a grade and a credit.
+pub type Paste { pub readonly text: Text }
+
+pub fn Paste.new(text: Str) -> Paste { Paste { text } }
+
+// `heading` gives the school, the year and the term.
+pub fn Paste.lines(self, heading: Line) -> List<Line> {
+  @text.lines().filter(row => not row.is_blank()).map(row => read_line(row, heading))
+}
+
+pub fn Paste.can_be_added(self, school: School, heading: Line) -> Bool {
+  lines = @lines(heading)
+  not lines.is_empty() and lines.all(line => school.problem_with(line) is none)
 }
 
 // A title can have any number of words, so a row is read from its end.

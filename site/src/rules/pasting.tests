@@ -1,7 +1,9 @@
 import ./fixtures { CatalogCode, line }
+import ./scale { Preset }
 
 fn pasted(text: Str) -> List<Text> {
-  read_lines(text, line("", ""))
+  Paste(text)
+    .lines(line("", ""))
     .map(one => "{one.title}|{one.mark}|{one.printed_credit}|{one.level.name}")
 }
 
@@ -25,6 +27,33 @@ test "a catalog code is kept in a row's title, and changes nothing else" (code: 
       plain = read_line(row, line("", ""))
       expect read_line(code.put_before(row), line("", ""))
         == Line { ..plain, title: code.put_before(title) }
+    }
+  }
+}
+
+type Small = Int where 1 <= it <= 12
+
+// Any of these may stand in a row of a transcript, though none is a grade.
+fn figures(number: Small) -> List<Text> {
+  ["{number}", "{number}.0", "0.{number}", "{number} 1/2", "0,{number}", "{number}%"]
+}
+
+test "whatever cells it lacks or has to spare, a paste fails nobody who failed nothing" (
+  preset: Preset,
+  level: Small,
+  credit: Small,
+) {
+  school = School { ..fixtures.school(1), full_year: 30000, scale: preset.scale() }
+  (top, _) = school.scale.used_bands()[0].marks.cut('-')
+  var rows: List<Text> = ["English {level} {credit}"]
+  for spare in figures(level) {
+    rows.extend(["Biology {top} {spare} {credit}", "Biology {top} {credit} {spare}"])
+  }
+
+  for row in rows + rows.map(one => one.replace(" ", "\t")) {
+    paste = Paste(row)
+    if paste.can_be_added(school, line("", "")) {
+      expect school.convert(paste.lines(line("", ""))[0]).grade != :f
     }
   }
 }

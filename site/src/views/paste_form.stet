@@ -3,14 +3,15 @@ import widgets/dialog
 import widgets/toasts
 import ../desk
 import ../rules/credit { credit_phrase }
-import ../rules/pasting
+import ../rules/pasting { Paste }
 import ../rules/transcript { Line, School }
 import ./line_form { TermFields }
 
 pub view PasteForm(school: School, edit heading: Line, on.close) {
   var text = ""
-  live lines = pasting.read_lines(@text, Line { ..@heading, school_id: school.id })
-  live is_sound = not @lines.is_empty() and @lines.all(line => school.problem_with(line) is none)
+  live term = Line { ..@heading, school_id: school.id }
+  live lines = Paste(@text).lines(@term)
+  live is_sound = Paste(@text).can_be_added(school, @term)
 
   fn add_all() {
     if not @is_sound { return }

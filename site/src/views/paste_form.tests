@@ -1,5 +1,5 @@
 import test_tabs { css }
-import ./pages { go_to, paste, totals }
+import ./pages { paste, totals }
 
 with test_tabs
 
