@@ -33,11 +33,18 @@ The browser keeps one report at a time, which every tab shows. Use **Save file**
 | An unresolved possible repeat blocks finishing | In a finished report, any two lines that look alike, or that are marked to be asked about again, are on record as one course or as different, or else are plain halves. That holds for an edited file too. A report can be finished just when nothing is left to ask and it has all else that's listed below. | Which titles look alike, and the draft marks. |
 | Only plain halves are joined without asking | Every two lines that are joined unasked are in one school year, in terms that don't overlap, and not in summer school. The earlier wasn't failed or withdrawn from. Their titles are read as one subject and name no part twice, and if it usually lasts one term, the later names its part. Neither was reopened, and they aren't on record as different. The whole course is at most one credit. | That such halves do get joined, for every two terms. When each term is, reading the titles, and which subjects last one term. |
 | A line that calls itself a repeat is one course with another only by an answer | In every report, if a line's title is read as a repeat, an answer on record has both it and each other line of its course. "All with this title are different" doesn't take in a course that begins with such a line, unless it's shown. | Finding the words in a title. That such a line is asked about, and that the plain halves still join. |
+| A pasted number is a failure only if it's ticked | A paste can't be added while a row's mark is a number in a failing band, unless that row is ticked. Retyping leaves a tick only on a row that has the text of one that was ticked. | Reading a row and its number. That the other rows keep their ticks, that a sound paste can be added, and the dialog. |
 | A catalog code changes no question, join or figure | Nothing. | All of it, with drawn codes, titles and records. |
 
 It's also proved that the average is worked out from the rows' own grades and weights, that it's from 0 to 4 before weighting, and that it's rounded half up to the nearest thousandth. Under "Latest grade", the order of entry is proved to decide only between lines of the very same term. Its value under each policy is tested, against figures worked out by hand, and the rules for repeats against a plain model too. Drawn sessions of answers and corrections are tested against a plain tally. Saving, Undo and all that's drawn are only tested.
 
 A record's ids are checked whenever it's read or changed: that no two schools or lines share one, and that each line has its school. The proofs rely on that. They're about calls that return, so they don't rule out a panic, or a reading of a title or a mark that never ends.
+
+## Pasting
+
+A row's last two words or cells are taken as its grade and its credit, and a row can't show that a cell is missing or to spare. On a 100-point scale, "Biology 88 10 10" and "English 10 5" are both read as a mark of 10. So a row whose mark is a number that fails has to be ticked in the preview as really failed, before the term can be added. Changing the row clears its tick, and so does changing rows above and below it at one stroke.
+
+That's the limit: a misread number that passes needs no tick. On a scale of 1 to 4, "Spanish 3 0.5" comes in as a B, and only the preview shows it.
 
 ## Reading titles
 
@@ -62,9 +69,8 @@ Each of these can put a wrong figure on a finished report.
 1. **Should a Pass take up room in a course that's too long?** A D and an A of half a credit each, joined as two parts, average 2.500. If a Pass of a third was joined before them, the three come to more than one credit. The A is then taken to overlap the D, and the average is 3.250. The Pass could give way instead, so that both grades count in full.
 2. **Should a repeat that looks like no other line block finishing?** "Credit Recovery" and "ENG101 (Repeat)" earn their credit with nothing asked. The page could ask which course each repeats.
 3. **Should a one-term subject always be asked about?** "Health A" and "Health B" are joined unasked, and so are "Health S1" and "Health S2", which may be one course taken twice. So are two terms of "Psych", an abbreviation that isn't known, and "Algebra 1B" followed by a plain "Algebra 1".
-4. **Should a pasted row that can be read two ways be refused?** Its last two words or cells are taken as the grade and the credit. On a 100-point scale, "Biology 88 1.0 1.0", "Biology 88 1 1/2" and "English 10 0.5" all come in as an F, and only the preview shows it. Refusing them would also refuse some good rows.
-5. **Should more pasted titles set a level?** Only a leading "AP" or "IB", or the word "Honors", does. "Biology AP", "Advanced Placement Biology" and "Biology Hon" come in as Regular, as the preview shows, which lowers a weighted average.
-6. **Should a report have an identity of its own?** Only the student's name tells two apart. If another tab opens a report with the same name, or both have none, an open form stays open and is saved into it. An id would change the saved format.
+4. **Should more pasted titles set a level?** Only a leading "AP" or "IB", or the word "Honors", does. "Biology AP", "Advanced Placement Biology" and "Biology Hon" come in as Regular, as the preview shows, which lowers a weighted average.
+5. **Should a report have an identity of its own?** Only the student's name tells two apart. If another tab opens a report with the same name, or both have none, an open form stays open and is saved into it. An id would change the saved format.
 
 ## Where the brief is silent
 

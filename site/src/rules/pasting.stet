@@ -1,22 +1,66 @@
 // Reads the lines of a transcript that have been copied from a spreadsheet or a document.
 import unicode
 import ./grade { Level }
+import ./scale
 import ./title { without_code }
 import ./transcript { Line, School }
 
-// Each row has a title, a grade and a credit.
-pub type Paste { pub readonly text: Text }
+// Each row has a title, a grade and a credit. A tick says that the course was really failed.
+pub data Row { text: Text, is_ticked: Bool }
 
-pub fn Paste.new(text: Str) -> Paste { Paste { text } }
+pub type Paste { pub readonly text: Text, pub readonly rows: List<Row> }
+
+pub fn Paste.new(text: Str) -> Paste {
+  claim every row in result.rows { not row.is_ticked }
+
+  rows = text.lines().filter(row => not row.is_blank())
+  Paste { text, rows: rows.map(row => Row { text: row, is_ticked: false }) }
+}
+
+// Only the rows above and below what has changed keep their ticks.
+pub fn Paste.retype(edit self, text: Str) {
+  claim every row in @rows { not row.is_ticked or (old @rows).has(row) }
+
+  (was, now) = (@rows, Paste(text).rows)
+  most = min(was.size, now.size)
+  var above = 0, below = 0
+  while above < most and was[above].text == now[above].text { above += 1 }
+  while above + below < most and was[was.size - 1 - below].text == now[now.size - 1 - below].text {
+    below += 1
+  }
+
+  self = Paste { text, rows: was[..above] + now[above..now.size - below] + was[was.size - below..] }
+}
+
+pub fn Paste.tick(edit self, at: Int, is_ticked: Bool) { @rows[at].is_ticked = is_ticked }
 
 // `heading` gives the school, the year and the term.
 pub fn Paste.lines(self, heading: Line) -> List<Line> {
-  @text.lines().filter(row => not row.is_blank()).map(row => read_line(row, heading))
+  @rows.map(row => read_line(row.text, heading))
+}
+
+// A credit, or the number in "English 10", can be taken for the mark, and a row can't show that it
+// was. Such a number is low, so it's usually a failing one.
+pub fn needs_tick(school: School, line: Line) -> Bool {
+  scale.is_number(line.mark) and school.scale.band_for(line.mark)?.grade is some(:f | :no_pass)
 }
 
 pub fn Paste.can_be_added(self, school: School, heading: Line) -> Bool {
-  lines = @lines(heading)
-  not lines.is_empty() and lines.all(line => school.problem_with(line) is none)
+  // No number is added as a failure on the page's own word.
+  claim if result {
+    every at, line in @lines(heading) {
+      every band in school.scale.bands {
+        if scale.is_number(line.mark) and band.holds(line.mark) and band.grade is :f | :no_pass {
+          @rows[at].is_ticked
+        }
+      }
+    }
+  }
+
+  not @rows.is_empty() and @rows.all(row => {
+    line = read_line(row.text, heading)
+    school.problem_with(line) is none and (row.is_ticked or not needs_tick(school, line))
+  })
 }
 
 // A title can have any number of words, so a row is read from its end.

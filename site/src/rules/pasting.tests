@@ -57,3 +57,29 @@ test "whatever cells it lacks or has to spare, a paste fails nobody who failed n
     }
   }
 }
+
+test "a tick stays with its own row, and only while that's unchanged" {
+  (text, ticks) = each(
+    ("Art 50 5\nArt 50 5\nBand 40 5", [false, true, false]),
+    ("Art 90 5\nArt 50 5\nBand 40 5", [false, true, false]),
+    ("Art 50 5\nArt 50 10\nBand 40 5", [false, false, false]),
+    ("Gym 30 5\n\nArt 50 5\nArt 50 5", [false, false, false]),
+    ("Art 50 5\nArt 50 5\nArt 50 5", [false, true, false]),
+  )
+  var paste = Paste("Art 50 5\nArt 50 5\nBand 40 5")
+  paste.tick(1, true)
+  paste.retype(text)
+  expect paste.rows.map(row => row.is_ticked) == ticks
+}
+
+test "each failing number needs a tick of its own, wherever other rows are put in" {
+  school = School { ..fixtures.school(1), scale: Preset.percent.scale() }
+  var paste = Paste("Art 50 1")
+  paste.tick(0, true)
+  paste.retype("Band 90 1\nArt 50 1")
+  expect paste.can_be_added(school, line("", ""))
+  paste.retype("Band 90 1\nArt 50 1\nArt 50 1")
+  expect not paste.can_be_added(school, line("", ""))
+  paste.tick(2, true)
+  expect paste.can_be_added(school, line("", ""))
+}

@@ -25,6 +25,8 @@ fn read_mark(text: Str) -> Mark {
   :word(plain)
 }
 
+pub fn is_number(printed: Str) -> Bool { read_mark(printed) is :range(_, _) }
+
 // A sign would make "+1" a number, and on some scales that's a mark of its own.
 fn read_score(text: Str) -> Score? {
   if text.has('+') or text.has('-') { return none }

@@ -8,10 +8,10 @@ import ../rules/transcript { Line, School }
 import ./line_form { TermFields }
 
 pub view PasteForm(school: School, edit heading: Line, on.close) {
-  var text = ""
+  var paste = Paste("")
   live term = Line { ..@heading, school_id: school.id }
-  live lines = Paste(@text).lines(@term)
-  live is_sound = Paste(@text).can_be_added(school, @term)
+  live lines = @paste.lines(@term)
+  live is_sound = @paste.can_be_added(school, @term)
 
   fn add_all() {
     if not @is_sound { return }
@@ -31,11 +31,19 @@ pub view PasteForm(school: School, edit heading: Line, on.close) {
           rows="5"
           placeholder="World History  B+  0.5"
           autofocus
-          value={edit @text}
+          value={@paste.text}
+          on.input={@paste.retype(value)}
         ></textarea>
       </label>
       <ul class="list pasted">
-        for at, line in @lines key at { <Preview school={school} line={line}/> }
+        for at, line in @lines key at {
+          <Preview
+            school={school}
+            line={line}
+            is_ticked={@paste.rows[at].is_ticked}
+            on.tick={@paste.tick(at, value)}
+          />
+        }
       </ul>
       <footer>
         <button class="primary" disabled={not @is_sound}>"Add them all"</button>
@@ -45,10 +53,22 @@ pub view PasteForm(school: School, edit heading: Line, on.close) {
   </dialog.AlertDialog>
 }
 
-view Preview(school: School, line: Line) {
+view Preview(school: School, line: Line, is_ticked: Bool, on.tick: Bool) {
   <li>
     <div>{line.title}</div>
     <span class.danger={school.problem_with(line) is not none}>{outcome(school, line)}</span>
+    if school.problem_with(line) is none and pasting.needs_tick(school, line) {
+      <div class="doubt">
+        <p class={if is_ticked { "muted" } else { "warning" }}>
+          "“{line.mark}” is read as a failing grade, but it may be a credit or part of the title. "
+          "Correct the row, or tick it."
+        </p>
+        <label>
+          <input type="checkbox" checked={is_ticked} on.change={on.tick(checked)}/>
+          "{line.title} was really failed"
+        </label>
+      </div>
+    }
   </li>
 }
 

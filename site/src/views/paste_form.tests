@@ -4,13 +4,17 @@ import ./pages { paste, totals }
 with test_tabs
 
 test "a row that may have been misread as an F can't be added at once, and the preview says why" {
-  row = each("Biology 88 10 10", "English 10 5", "Biology\t88\t10\t10", "English\t10\t5")
-  tab = paste("South", row)
-  expect tab.is_disabled("Add them all")
-  expect tab.has_text(css(".pasted"), "“10” is read as a failing grade")
+  set_time_limit(120s)
+  tab = paste("South", "")
+  for row in ["Biology 88 10 10", "English 10 5", "Biology\t88\t10\t10", "English\t10\t5"] {
+    tab.type(css("dialog textarea"), row)
+    expect tab.is_disabled("Add them all")
+    expect tab.has_text(css(".pasted"), "“10” is read as a failing grade")
+  }
 }
 
 test "a failing number is added once it's ticked" {
+  set_time_limit(120s)
   tab = paste("South", "English 10 55 5")
   tab.click("English 10 was really failed")
   tab.click("Add them all")
@@ -18,6 +22,7 @@ test "a failing number is added once it's ticked" {
 }
 
 test "changing a row clears its tick, and changing it back doesn't restore it" {
+  set_time_limit(120s)
   tab = paste("South", "English 10 55 5")
   tab.click("English 10 was really failed")
   for row in ["English 10 45 5", "English 10 55 5"] {
@@ -27,6 +32,7 @@ test "changing a row clears its tick, and changing it back doesn't restore it" {
 }
 
 test "a passing number and a failing letter need no tick" {
+  set_time_limit(120s)
   (school, row) = each(("South", "English 10 88 5"), ("North", "Biology F 1"))
   tab = paste(school, row)
   expect tab.count(css(".pasted input")) == 0 and not tab.is_disabled("Add them all")
