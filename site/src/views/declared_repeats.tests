@@ -1,0 +1,76 @@
+// Lines that call themselves repeats, whether or not another line looks like them.
+import test_tabs { BrowserTab, css, open_tab }
+import ../rules/fixtures { north, south, transfer }
+import ../rules/record { Record }
+import ./pages { answer, go_to, open_repeats, totals }
+
+with test_tabs
+
+fn retaken(first: Str, again: Str) -> Record {
+  transfer([north(first, "D", "1", 2023, :full_year), south(again, "85", "10", :full_year)])
+}
+
+fn can_finish(tab: BrowserTab) -> Bool {
+  go_to(tab, "Report")
+  is_ready = not tab.is_disabled("Finish report")
+  go_to(tab, "Repeats")
+  is_ready
+}
+
+test "a credit recovery blocks finishing until he picks the course that it repeats" {
+  tab = open_repeats(retaken("Algebra I", "Credit Recovery"))
+  expect not can_finish(tab)
+  expect tab.texts(css(".waiting")) == ["1"]
+  expect not tab.is_visible("No possible repeat is waiting for an answer.")
+  go_to(tab, "Report")
+  expect tab.has_text(css(".draft"), "With 1 possible repeat unresolved")
+  tab.click("Settle the possible repeats")
+  tab.type("The course that it repeats", "Algebra I, Full year 2023–24")
+  answer(tab, "It's a repeat")
+  expect can_finish(tab) and totals(tab) == ["3.000", "1"]
+}
+
+test "a line that repeats nothing counts in full, with a note, until that's undone or reopened" {
+  set_time_limit(120s)
+  tab = open_repeats(retaken("Algebra I", "Credit Recovery"))
+  tab.click("It repeats nothing on this record")
+  tab.click("Undo")
+  expect not can_finish(tab)
+  tab.click("Redo")
+  tab.click("Save file")
+  [file] = tab.downloads() else panic("one file is saved")
+
+  other = open_tab("/", browser: "home")
+  other.add_file(file.name, "application/json", file.body)
+  other.type(css("input[type=file]"), file.name)
+  go_to(other, "Report")
+  other.click("Finish report")
+  expect other.texts(css(".figures dd")) == ["2.000", "2"] and not other.is_visible(css(".draft"))
+  expect other.has_text(
+    css(".notes"),
+    "The counselor answered that Credit Recovery (South, Full year 2024–25) repeats nothing on this record.",
+  )
+
+  go_to(other, "Repeats")
+  other.click("Reopen Credit Recovery")
+  expect not can_finish(other)
+}
+
+test "a look-alike that's called different, or a part, has still to be explained" {
+  (choice, at_north, at_south, credits) =
+    each(("Different courses", "1", "10", "2"), ("Two parts of one course", "0.5", "5", "1"))
+  tab = open_repeats(transfer([
+    north("Band", "D", at_north, 2023, :full_year),
+    south("Band (Repeat)", "85", at_south, :full_year),
+  ]))
+  answer(tab, choice)
+  expect not can_finish(tab)
+  tab.click("It repeats nothing on this record")
+  expect can_finish(tab) and totals(tab) == ["2.000", credits]
+}
+
+test "a look-alike that's called a repeat is settled in one click" {
+  tab = open_repeats(retaken("Band", "Band (Repeat)"))
+  answer(tab, "It's a repeat")
+  expect can_finish(tab) and totals(tab) == ["3.000", "1"]
+}
