@@ -20,11 +20,13 @@ pub data Difference { sides: List<List<Int>> }
 pub fn Difference.line_ids(self) -> List<Int> { @sides.flat_map(side => side) }
 
 // Each list in `reopened` has lines that were once one course. Those are always asked about,
-// whatever their titles, and are never joined without asking.
+// whatever their titles, and are never joined without asking. The lines in `repeat_nothing` call
+// themselves repeats, but the counselor has said that they repeat nothing on this record.
 pub data Answers {
   merges: List<Merge> = [],
   differences: List<Difference> = [],
   reopened: List<List<Int>> = [],
+  repeat_nothing: List<Int> = [],
 }
 
 pub Answers is Json

@@ -5,6 +5,7 @@ import ./guarantees { End }
 import ./question { Fit, Question }
 import ./record { Record }
 import ./report { Report, Row, is_converted_from }
+import ./title { Title }
 import ./transcript { Converted }
 
 // Where a row begins on the ruler of the course that this merge makes, if it's one of its lines.
@@ -67,6 +68,20 @@ pub proof fn an_unanswered_line_counts_in_full(report: Report, row: Row) {
 
   guarantees.wins_all_alone(report.ledger, row.attempt, :credit)
   guarantees.wins_all_alone(report.ledger, row.attempt, :average)
+}
+
+// No report is finished while a line that calls itself a repeat is unexplained. An answer has laid
+// it over another line, or the counselor has said that it repeats nothing.
+pub proof fn no_declared_repeat_is_left_unexplained(report: Report, row: Row) {
+  require report.finished_on() is not none and report.rows.has(row)
+  require Title(row.entry.line.title).says_repeat
+
+  spec answers = report.record.answers
+  claim answers.repeat_nothing.has(row.id()) or any other in report.rows {
+    other.id() != row.id()
+      and answers.starts_of(row.id(), other.id()) is some((mine, theirs))
+      and max(mine, theirs) < min(mine + row.entry.credit, theirs + other.entry.credit)
+  }
 }
 
 // Under "Latest grade", the order of entry only decides between two lines of the very same term. Of
