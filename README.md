@@ -13,7 +13,7 @@ Choose **Try it with an example**, or start a report and go through its five ste
 
 1. **Schools.** Give each one's calendar, its credit for a full-year course and its grading scale. The common scales are only starting points, so check them against the transcript's key.
 2. **Courses.** Type each line as it's printed, or paste a whole term.
-3. **Repeats.** Say whether look-alike courses are repeats, parts of one course or different. You can reopen anything that was joined, and compare any two courses yourself.
+3. **Repeats.** Say whether look-alike courses are repeats, parts of one course or different. For a line that calls itself a repeat, pick the course that it repeats, or say that it repeats nothing on this record. You can reopen anything that was joined, and compare any two courses yourself.
 4. **Policy.** Choose how repeats, transfer grades, plus and minus, and honors count.
 5. **Report.** Finish it and print it. It has a note for every conversion, and until it's finished it prints as a draft.
 
@@ -33,6 +33,7 @@ The browser keeps one report at a time, which every tab shows. Use **Save file**
 | An unresolved possible repeat blocks finishing | In a finished report, any two lines that look alike, or that are marked to be asked about again, are on record as one course or as different, or else are plain halves. That holds for an edited file too. A report can be finished just when nothing is left to ask and it has all else that's listed below. | Which titles look alike, and the draft marks. |
 | Only plain halves are joined without asking | Every two lines that are joined unasked are in one school year, in terms that don't overlap, and not in summer school. The earlier wasn't failed or withdrawn from. Their titles are read as one subject and name no part twice, and if it usually lasts one term, the later names its part. Neither was reopened, and they aren't on record as different. The whole course is at most one credit. | That such halves do get joined, for every two terms. When each term is, reading the titles, and which subjects last one term. |
 | A line that calls itself a repeat is one course with another only by an answer | In every report, if a line's title is read as a repeat, an answer on record has both it and each other line of its course. "All with this title are different" doesn't take in a course that begins with such a line, unless it's shown. | Finding the words in a title. That such a line is asked about, and that the plain halves still join. |
+| No report is finished while a line that calls itself a repeat is unexplained | In a finished report, each line whose title is read as a repeat overlaps another line by an answer, or is on record as repeating nothing. That holds for an edited file too. The second answer is kept and dropped by the same corrections as any other. | Finding the words in a title. The card and the note. That a line which repeats nothing counts in full, and loses that answer if it's later laid over another. |
 | A pasted number is a failure only if it's ticked | A paste can't be added while a row's mark is a number in a failing band, unless that row is ticked. Retyping leaves a tick only on a row that has the text of one that was ticked. | Reading a row and its number. That the other rows keep their ticks, that a sound paste can be added, and the dialog. |
 | A catalog code changes no question, join or figure | Nothing. | All of it, with drawn codes, titles and records. |
 
@@ -49,6 +50,7 @@ That's the limit: a misread number that passes needs no tick. On a scale of 1 to
 ## Reading titles
 
 - **A title that says it's a repeat.** A line whose title has the word "repeat" or "retake", or the words "credit recovery", in capitals or not, is never joined to an earlier or a later line without asking. It's asked about like any other look-alike, and the plain halves of its course still join each other. "All with this title are different" leaves it out, unless it's one of the two that are shown. Once you've answered that it's one course with a half, a half that you enter afterward is asked about too.
+- **What it repeats.** Such a line is an unresolved possible repeat until an answer lays it over another line, or you say that it repeats nothing on this record. "Different courses" doesn't settle it, and nor do two parts that lie end to end. If it repeats nothing, it counts in full, and a note gives your answer. A later answer that lays it over another line takes the place of that one.
 - **A catalog code.** A title's first word, up to the first space, is a catalog code if it has three or more digits in a row and more words follow it. For asking, for joining and for a pasted row's level, the title is treated as if the code weren't there, and the same goes for a second code right after it. The title is still shown and printed whole. A later number, as in "English 101", still tells courses apart.
 - **Abbreviations.** Titles are compared with common English abbreviations. Among those, the words "W" and "Am" count as "World" and "American".
 - **Numbers and parts.** "English 3", "III", "03", "Three", "11" and "Junior English" are one course. "B", "S2", "2nd Semester" and the end of "IIIB" name its second part. "IB" after a subject with no number may do so too, so two terms of "Biology IB" are asked about.
@@ -56,7 +58,8 @@ That's the limit: a misread number that passes needs no tick. On a scale of 1 to
 No reading of titles catches every repeat, so look over the courses, and compare any two by hand. The rules stop here:
 
 - An unrelated title isn't asked about, and nor is an unknown abbreviation, such as "WH" or "APUSH". "W" is always "World", even in "W Civ" or "w/ Lab".
-- A repeat is asked about only if the rest of its title looks like another line's. A bare "Credit Recovery" names no course. Other marks, such as "CR" or "Repeated", are ordinary words.
+- Other marks of a repeat, such as "CR" or "Repeated", are ordinary words.
+- An overlap settles both of its lines. So if one "Credit Recovery" repeats another, compare them by hand with the course that the first repeated.
 - A grade level is taken for the course's own number, so "Biology 10" doesn't look like "Biology I", nor "10th Grade Biology" like "Biology".
 - "MA 201", "M21" and a code at the end of a title aren't catalog codes, and can still hide a repeat.
 - Nothing in a code is read. So halves of "ENG101 Composition" and "ENG102 Composition" are joined, and "ENG101 (Repeat)" doesn't look like "ENG101". Titles that name no subject, such as "ENG101 A" and "MTH101 B", are asked about and never joined. Where a transcript names a course only by its code, type the subject after it.
@@ -67,10 +70,9 @@ No reading of titles catches every repeat, so look over the courses, and compare
 Each of these can put a wrong figure on a finished report.
 
 1. **Should a Pass take up room in a course that's too long?** A D and an A of half a credit each, joined as two parts, average 2.500. If a Pass of a third was joined before them, the three come to more than one credit. The A is then taken to overlap the D, and the average is 3.250. The Pass could give way instead, so that both grades count in full.
-2. **Should a repeat that looks like no other line block finishing?** "Credit Recovery" and "ENG101 (Repeat)" earn their credit with nothing asked. The page could ask which course each repeats.
-3. **Should a one-term subject always be asked about?** "Health A" and "Health B" are joined unasked, and so are "Health S1" and "Health S2", which may be one course taken twice. So are two terms of "Psych", an abbreviation that isn't known, and "Algebra 1B" followed by a plain "Algebra 1".
-4. **Should more pasted titles set a level?** Only a leading "AP" or "IB", or the word "Honors", does. "Biology AP", "Advanced Placement Biology" and "Biology Hon" come in as Regular, as the preview shows, which lowers a weighted average.
-5. **Should a report have an identity of its own?** Only the student's name tells two apart. If another tab opens a report with the same name, or both have none, an open form stays open and is saved into it. An id would change the saved format.
+2. **Should a one-term subject always be asked about?** "Health A" and "Health B" are joined unasked, and so are "Health S1" and "Health S2", which may be one course taken twice. So are two terms of "Psych", an abbreviation that isn't known, and "Algebra 1B" followed by a plain "Algebra 1".
+3. **Should more pasted titles set a level?** Only a leading "AP" or "IB", or the word "Honors", does. "Biology AP", "Advanced Placement Biology" and "Biology Hon" come in as Regular, as the preview shows, which lowers a weighted average.
+4. **Should a report have an identity of its own?** Only the student's name tells two apart. If another tab opens a report with the same name, or both have none, an open form stays open and is saved into it. An id would change the saved format.
 
 ## Where the brief is silent
 

@@ -23,6 +23,7 @@ test "a half that calls itself a repeat is asked about, and blocks finishing" {
   expect tab.is_disabled("Finish report")
   tab.click("Settle the possible repeats")
   answer(tab, choice)
+  if choice == "Two parts of one course" { tab.click("It repeats nothing on this record") }
   go_to(tab, "Report")
   tab.click("Finish report")
   expect tab.texts(css(".figures dd")) == [average, credits]

@@ -110,6 +110,10 @@ pub fn Answers.tell_apart(edit self, difference: Difference) {
   if not @differences.has(difference) { @differences.push(difference) }
 }
 
+pub fn Answers.say_repeats_nothing(edit self, line_id: Int) {
+  if not @repeat_nothing.has(line_id) { @repeat_nothing.push(line_id) }
+}
+
 // Takes a course apart, so that its lines are asked about again.
 pub fn Answers.take_apart(edit self, line_ids: [Int]) {
   claim every id in line_ids { @place_of(id) is none and @has_reopened(id) }
@@ -141,7 +145,7 @@ pub fn Answers.reconsider(edit self, line_id: Int) {
 // These lines are about to leave their merges, so any that they leave behind have to be asked about
 // again. That can happen to a whole course too, which lacks a line while it can't be converted.
 fn Answers.reopen_what_is_split(edit self, line_ids: [Int]) {
-  claim @merges == old @merges and @differences == old @differences
+  claim self == Answers { ..old self, reopened: @reopened }
   claim every ids in old @reopened { @reopened.has(ids) }
   claim every merge in @merges {
     if merge.has_any(line_ids) and merge.placements.any(one => not line_ids.has(one.line_id)) {
@@ -180,6 +184,7 @@ fn Answers.withdraw(edit self, line_id: Int) {
   @drop_lone_lines()
   @differences = @differences.map(difference => difference.without(line_id))
   @differences.retain(difference => difference.sides.size > 1)
+  @repeat_nothing.retain(id => id != line_id)
 }
 
 fn Answers.unplace(edit self, line_id: Int) {
@@ -243,22 +248,24 @@ pub spec fn Answers.remembers(self, before: Answers, gone: [Int]) -> Bool {
   }
 }
 
-// Apart from these lines, every two that were one course still are, and neither has moved.
+// Apart from these lines, every two that were one course still are, and neither has moved. Any that
+// repeated nothing still does.
 pub spec fn Answers.keeps_places(self, before: Answers, except: [Int]) -> Bool {
-  every a: Int {
-    every b: Int {
-      if a != b
-          and not except.has(a)
-          and not except.has(b)
-          and before.starts_of(a, b) is some(starts) {
-        @starts_of(a, b) == starts
+  (every id in before.repeat_nothing { except.has(id) or @repeat_nothing.has(id) })
+    and every a: Int {
+      every b: Int {
+        if a != b
+            and not except.has(a)
+            and not except.has(b)
+            and before.starts_of(a, b) is some(starts) {
+          @starts_of(a, b) == starts
+        }
       }
     }
-  }
 }
 
 pub spec fn Answers.says_nothing_of(self, line_id: Int) -> Bool {
-  @place_of(line_id) is none and every other: Int {
+  @place_of(line_id) is none and not @repeat_nothing.has(line_id) and every other: Int {
     not @are_different(line_id, other) and not @are_different(other, line_id)
   }
 }
@@ -271,9 +278,11 @@ spec fn Answers.adds_no_difference(self, before: Answers) -> Bool {
 
 // No answer is made up for the counselor.
 pub spec fn Answers.adds_nothing(self, before: Answers) -> Bool {
-  @adds_no_difference(before) and every a: Int {
-    every b: Int { not @are_merged(a, b) or before.are_merged(a, b) }
-  }
+  @adds_no_difference(before)
+    and (every id in @repeat_nothing { before.repeat_nothing.has(id) })
+    and every a: Int {
+      every b: Int { not @are_merged(a, b) or before.are_merged(a, b) }
+    }
 }
 
 pub spec fn Answers.has_reopened(self, line_id: Int) -> Bool {

@@ -39,6 +39,15 @@ pub fn Course.length(self) -> Int { @end() - @start() }
 
 pub fn Course.is_repeated(self) -> Bool { @parts.any(a => @parts.any(b => a.overlaps(b))) }
 
+// The parts that call themselves repeats, and that no answer has explained.
+pub fn Course.unexplained(self, answers: Answers) -> List<Part> {
+  @parts.filter(
+    part => part.title.says_repeat
+      and not @parts.any(other => part.overlaps(other))
+      and not answers.repeat_nothing.has(part.id())
+  )
+}
+
 pub fn Course.spans_schools(self) -> Bool {
   @parts.any(part => part.entry.line.school_id != @parts[0].entry.line.school_id)
 }

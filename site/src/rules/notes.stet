@@ -80,7 +80,8 @@ fn sentences(report: Report, row: Row, topic: Topic) -> List<Text> {
   claim if topic is :grade | :credit { result.size == 1 }
 
   match topic {
-    :course => merge_notes(report, row) + difference_notes(report, row)
+    :course =>
+      merge_notes(report, row) + difference_notes(report, row) + no_repeat_notes(report, row)
     :grade => [grade_note(report, row)]
     :bonus => bonus_notes(report, row)
     :credit => [credit_note(report, row)]
@@ -150,10 +151,18 @@ fn difference_notes(report: Report, row: Row) -> List<Text> {
   })
 }
 
+fn no_repeat_notes(report: Report, row: Row) -> List<Text> {
+  if not report.record.answers.repeat_nothing.has(row.id()) { return [] }
+  ["The counselor answered that {named(report, row.entry.line)} repeats nothing on this record."]
+}
+
+fn named(report: Report, line: Line) -> Text {
+  "{line.title} ({report.record.school(line.school_id).name}, {line.when()})"
+}
+
 // Names two or more lines.
 fn listed(report: Report, lines: [Line]) -> Text {
-  names =
-    lines.map(line => "{line.title} ({report.record.school(line.school_id).name}, {line.when()})")
+  names = lines.map(line => named(report, line))
   last = names.size - 1
   "{names[..last].join(", ")} and {names[last]}"
 }

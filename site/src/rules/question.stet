@@ -138,6 +138,18 @@ pub fn Question.placements(self, fit: Fit) -> List<Placement> {
   place(@earlier, first) + place(@later, second)
 }
 
+// Records that the two are one course. The newer answer wins, so a line that it lays over another
+// no longer repeats nothing.
+pub fn Question.say_same(self, fit: Fit, edit answers: Answers) {
+  placements = @placements(fit)
+  parts = @earlier.parts + @later.parts
+  laid = List.filled_by(parts.size, at => Part { ..parts[at], from: placements[at].from })
+  answers.repeat_nothing.retain(
+    id => not laid.any(a => a.id() == id and laid.any(b => a.overlaps(b)))
+  )
+  answers.merge(placements)
+}
+
 fn place(course: Course, start: Int) -> List<Placement> {
   course.parts.map(part => Placement {
     line_id: part.id(),

@@ -176,6 +176,18 @@ pub fn Report.in_progress(self) -> Int {
   Ledger { policy: @ledger.policy, attempts }.total_earned() - @earned()
 }
 
+// The lines that call themselves repeats, and still need an answer. One may lie over a line that
+// can't be converted for now, so a course that lacks such a line has to wait for it.
+pub fn Report.unexplained(self) -> List<Part> {
+  answers = @record.answers
+  lacking = @faults.filter_map(fault => answers.place_of(fault.line.id)?.0)
+  @courses
+    .filter(one => not lacking.any(merge => one.merge == merge))
+    .flat_map(one => one.unexplained(answers))
+}
+
+pub fn Report.count_possible_repeats(self) -> Int { @questions.size + @unexplained().size }
+
 pub fn Report.meets(self, requirement: Requirement) -> Bool {
   match requirement {
     :student => not @record.student.is_blank()
@@ -183,7 +195,7 @@ pub fn Report.meets(self, requirement: Requirement) -> Bool {
     :home_school => @record.home() is not none
     :courses => not @record.lines.is_empty()
     :conversions => @faults.is_empty()
-    :repeats => @questions.is_empty()
+    :repeats => @count_possible_repeats() == 0
   }
 }
 
@@ -194,7 +206,8 @@ pub fn Report.can_finish(self) -> Bool {
       and (any school in @record.schools { @record.home_id == school.id })
       and @rows.size == @record.lines.size
       and @rows.size > 0
-      and question.has_no_doubts(@courses, @record.answers))
+      and question.has_no_doubts(@courses, @record.answers)
+      and every one in @courses { one.unexplained(@record.answers).is_empty() })
 
   Requirement.all.all(requirement => @meets(requirement))
 }

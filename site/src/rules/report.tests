@@ -213,3 +213,56 @@ test "an answer isn't lost while one of its lines can't be converted" {
   expect Report(given).questions.map(asked => asked.later.name()) == ["Integrated Math"]
   expect Report(answered(given)).earned() == credit.one_credit
 }
+
+fn recovered() -> Record {
+  var given = record_of([line("Algebra I", "D"), line("Credit Recovery", "B", "1/2", year: 2024)])
+  given.answers.say_repeats_nothing(5)
+  given
+}
+
+test "that a line repeats nothing is reopened by the same corrections as any other answer" {
+  was = recovered().lines[1]
+  (corrected, is_kept) = each(
+    (Line { ..was, mark: "P", level: :honors }, true),
+    (Line { ..was, title: "Art Credit Recovery" }, false),
+    (Line { ..was, year: 2025 }, false),
+    (Line { ..was, term: :fall }, false),
+    (Line { ..was, printed_credit: "1" }, false),
+  )
+  var given = recovered()
+  given.put_line(corrected)
+  expect Report(given).can_finish() == is_kept
+
+  given = recovered()
+  given.put_school(School { ..given.schools[0], full_year: 6000 })
+  expect not Report(given).can_finish()
+}
+
+test "a line that's laid over another no longer repeats nothing, but one that's joined to it does" {
+  var given = recovered()
+  given.put_line(line("Math Lab", "C", "1/2", year: 2025))
+  courses = Report(given).courses
+  parts = Question { earlier: courses[1], later: courses[2] }
+  parts.say_same(parts.joining_fit() else panic("they're parts"), edit given.answers)
+  expect given.answers.repeat_nothing == [5]
+
+  again = Question { earlier: courses[0], later: Report(given).courses[1] }
+  again.say_same(again.repeat_fits()[0], edit given.answers)
+  expect given.answers.repeat_nothing == [] and Report(given).can_finish()
+  given.remove_line(4)
+  expect Report(given).unexplained().map(part => part.id()) == [5]
+}
+
+test "a repeat isn't asked about again while the line under it can't be converted" {
+  var given = record_of([line("Algebra I", "D", at: 2), line("Credit Recovery", "B", year: 2024)])
+  say_repeat(edit given, 0, 1)
+  given.put_school(School { ..given.schools[1], scale: scale.Preset.percent.scale() })
+  expect Report(given).unexplained().is_empty() and not Report(given).can_finish()
+}
+
+test "a report that was saved with an unexplained repeat opens as a draft" {
+  signed = Record { ..recovered(), finished_on: today() }
+  expect Report(signed).finished_on() == today()
+  older = json.decode<Record>(json.encode(signed).replace(`,"repeat_nothing":[5]`, ""))
+  expect older.lines == signed.lines and Report(older).finished_on() is none
+}

@@ -1,5 +1,7 @@
 // The rules about the figures again, for a whole report and in terms of what the counselor entered
 // and answered. Nothing here ever runs.
+import ./answers { Answers }
+import ./course { Course, Part }
 import ./credit { one_credit }
 import ./guarantees { End }
 import ./question { Fit, Question }
@@ -77,11 +79,31 @@ pub proof fn no_declared_repeat_is_left_unexplained(report: Report, row: Row) {
   require Title(row.entry.line.title).says_repeat
 
   spec answers = report.record.answers
-  claim answers.repeat_nothing.has(row.id()) or any other in report.rows {
-    other.id() != row.id()
-      and answers.starts_of(row.id(), other.id()) is some((mine, theirs))
-      and max(mine, theirs) < min(mine + row.entry.credit, theirs + other.entry.credit)
+  claim answers.repeat_nothing.has(row.id())
+    or any other in report.rows { are_laid_over(row.entry, other.entry, answers) }
+
+  prove every one in report.courses {
+    every part in one.parts {
+      part.entry != row.entry
+        or answers.repeat_nothing.has(row.id())
+        or any other in one.parts { are_laid_over(row.entry, other.entry, answers) }
+    }
+  } by {
+    is_explained(one, part, answers)
   }
+}
+
+spec fn are_laid_over(a: Converted, b: Converted, answers: Answers) -> Bool {
+  a.line.id != b.line.id
+    and answers.starts_of(a.line.id, b.line.id) is some((first, second))
+    and max(first, second) < min(first + a.credit, second + b.credit)
+}
+
+proof fn is_explained(whole: Course, part: Part, answers: Answers) {
+  require whole.follows(answers) and whole.unexplained(answers).is_empty() and whole.parts.has(part)
+  claim not part.title.says_repeat
+    or answers.repeat_nothing.has(part.id())
+    or any other in whole.parts { are_laid_over(part.entry, other.entry, answers) }
 }
 
 // Under "Latest grade", the order of entry only decides between two lines of the very same term. Of
@@ -127,7 +149,7 @@ proof fn same_attempts(record: Record, all: [Row], kept: [Row]) {
 
 // The record as it is once the counselor has said that two courses are one.
 fn answered(take record: Record, question: Question, fit: Fit) -> Record {
-  record.answers.merge(question.placements(fit))
+  question.say_same(fit, edit record.answers)
   record
 }
 

@@ -35,6 +35,7 @@ type Deed =
   | remove(Pick)
   | say_same(Pick, Pick, Pick)
   | say_different(Pick, Pick)
+  | say_repeats_nothing(Pick)
   | reopen(Pick)
   | swap_scale(Pick)
   | swap_calendar
@@ -55,7 +56,7 @@ fn Session.say_same(edit self, asked: Question, choice: Int) {
   var fits = asked.repeat_fits()
   if asked.joining_fit() is some(joining) { fits.push(joining) }
   fit = fits[choice % fits.size]
-  @record.answers.merge(asked.placements(fit))
+  asked.say_same(fit, edit @record.answers)
 
   @answer_count += 1
   for (whole, shift) in [(asked.earlier, 0), (asked.later, fit.shift)] {
@@ -94,6 +95,12 @@ fn Session.do(edit self, deed: Deed) {
     }
     :say_same(a, b, choice) => @say_same(pair(courses, a, b) else return, choice)
     :say_different(a, b) => @say_different(pair(courses, a, b) else return)
+    :say_repeats_nothing(at) => {
+      asked = Report(@record).unexplained()
+      if asked.size > 0 {
+        @record.answers.say_repeats_nothing(asked[at % asked.size].id())
+      }
+    }
     :reopen(at) => {
       joined = courses.filter(one => one.parts.size > 1)
       if joined.size > 0 {
@@ -139,6 +146,10 @@ fn Session.check(self) {
       expect rows.all(row => @places[row.id()].answer == @places[whole.id()].answer)
       places = passed.map(row => @places[row.id()])
       expect earned == covered(places.map(place => (place.from, place.from + place.credit)))
+    }
+
+    for row in passed.filter(one => @record.answers.repeat_nothing.has(one.id())) {
+      expect row.earned == row.entry.credit
     }
 
     expect rows.all(a => rows.all(b => not @record.answers.are_different(a.id(), b.id())))

@@ -58,7 +58,7 @@ view StepTabs() {
 fn waiting_at(step: Step) -> Int {
   match step {
     :courses => desk.report.faults.size
-    :repeats => desk.report.questions.size
+    :repeats => desk.report.count_possible_repeats()
     else => 0
   }
 }

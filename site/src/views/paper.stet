@@ -28,8 +28,8 @@ pub view Paper(report: Report) {
 view DraftWarning(report: Report) {
   <p class="draft">
     <strong>"Draft, not for colleges."</strong>
-    if not report.questions.is_empty() {
-      " With {report.questions.size.with_noun("possible repeat", "possible repeats")} unresolved, credit may be counted twice."
+    if not report.meets(:repeats) {
+      " With {report.count_possible_repeats().with_noun("possible repeat", "possible repeats")} unresolved, credit may be counted twice."
     }
     if not report.faults.is_empty() {
       " It leaves out {report.faults.size.with_noun("course", "courses")} that can't be converted."

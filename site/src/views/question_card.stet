@@ -9,8 +9,8 @@ import ./timeline { color_of }
 
 pub view QuestionCard(question: Question, on.answered) {
   fn say_same(fit: Fit) {
-    placements = question.placements(fit)
-    desk.change(it => it.answers.merge(copy placements))
+    asked = copy question
+    desk.change(it => asked.say_same(fit, edit it.answers))
     on.answered()
   }
 
