@@ -8,7 +8,7 @@ pub data Placement { line_id: Int, from: Size }
 // These lines are all one course, as its parts or as repeats.
 pub data Merge { placements: List<Placement> }
 
-fn Merge.line_ids(self) -> List<Int> { @placements.map(one => one.line_id) }
+pub fn Merge.line_ids(self) -> List<Int> { @placements.map(one => one.line_id) }
 
 fn Merge.has_any(self, line_ids: [Int]) -> Bool {
   @placements.any(one => line_ids.has(one.line_id))
@@ -21,12 +21,14 @@ pub fn Difference.line_ids(self) -> List<Int> { @sides.flat_map(side => side) }
 
 // Each list in `reopened` has lines that were once one course. Those are always asked about,
 // whatever their titles, and are never joined without asking. The lines in `repeat_nothing` call
-// themselves repeats, but the counselor has said that they repeat nothing on this record.
+// themselves repeats, but the counselor has said that they repeat nothing on this record. Those in
+// `crowded` were joined as parts that came to more than one credit.
 pub data Answers {
   merges: List<Merge> = [],
   differences: List<Difference> = [],
   reopened: List<List<Int>> = [],
   repeat_nothing: List<Int> = [],
+  crowded: List<Int> = [],
 }
 
 pub Answers is Json
@@ -133,6 +135,12 @@ pub fn Answers.take_apart(edit self, line_ids: [Int]) {
   @reopened.push(line_ids)
 }
 
+pub fn Answers.take_all_apart(edit self, merges: [Merge]) {
+  claim @remembers(old self, []) and @adds_nothing(old self)
+
+  for merge in merges { @take_apart(merge.line_ids()) }
+}
+
 // Asks again about a line that has changed. The rest of its course stays as it was.
 pub fn Answers.reconsider(edit self, line_id: Int) {
   claim @says_nothing_of(line_id)
@@ -185,6 +193,7 @@ fn Answers.withdraw(edit self, line_id: Int) {
   @differences = @differences.map(difference => difference.without(line_id))
   @differences.retain(difference => difference.sides.size > 1)
   @repeat_nothing.retain(id => id != line_id)
+  @crowded.retain(id => id != line_id)
 }
 
 fn Answers.unplace(edit self, line_id: Int) {

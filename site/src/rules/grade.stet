@@ -30,6 +30,8 @@ pub table Grade | label: Str    | points: Points? | whole_points: Points? | is_p
 
 pub Grade is Json
 
+pub fn Grade.is_pass_or_fail(self) -> Bool { self is :pass | :no_pass }
+
 // `bonus` is what a weighted average adds to a passing grade.
 pub table Level | label: Str          | bonus: Points {
   regular       | "Regular"           | 0

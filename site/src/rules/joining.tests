@@ -1,5 +1,5 @@
 // Joins parts in any order, beside a record that never had their Passes.
-import ./course { Course }
+import ./course { Course, Part }
 import ./credit { one_credit }
 import ./fixtures { line, record_of }
 import ./policy { Policy }
@@ -13,16 +13,12 @@ type Pick = Int where 0 <= it <= 5
 
 // No two look alike, and they're taken in this order.
 const titles = ["Drawing", "Painting", "Clay", "Prints", "Weaving"]
+const credits = ["1/6", "1/4", "1/4", "1/3", "1/2", "2/3"]
 
 fn parts_of(drawn: [(Pick, Pick)], marks: [Str]) -> List<Line> {
   List.filled_by(drawn.size, at => {
     (mark, credit) = drawn[at]
-    line(
-      titles[at],
-      marks[mark],
-      ["1/6", "1/4", "1/4", "1/3", "1/2", "2/3"][credit],
-      year: 2020 + at,
-    )
+    line(titles[at], marks[mark], credits[credit], year: 2020 + at)
   })
 }
 
@@ -79,6 +75,82 @@ test "in any order of joining, the graded parts count as they would without the 
       expect rows.sum(row => row.earned) == min(rows.sum(row => row.entry.credit), one_credit)
     }
   }
+}
+
+fn overlap(a: Part, b: Part) -> Int { max(0, min(a.to(), b.to()) - max(a.from, b.from)) }
+
+test "a Pass that's joined to a course with repeats or gaps moves no average, and no repeat" (
+  chosen: Policy,
+  drawn: [(Pick, Pick); 4],
+  answers: [(Pick, Pick, Pick); 3],
+  removed: Pick,
+  pass: (Pick, Pick),
+) {
+  var given = Record {
+    ..record_of(parts_of(drawn, ["A", "B", "C", "F", "P", "NP"])),
+    policy: chosen,
+  }
+
+  for (a, b, choice) in answers {
+    asked = pair(Report(given).courses, a, b)
+    if choice < 2 or not join(edit given, asked) {
+      fits = asked.repeat_fits()
+      asked.say_same(fits[choice % fits.size], edit given.answers)
+    }
+  }
+
+  if given.lines.get(removed) is some(gone) { given.remove_line(gone.id) }
+  given.put_line(line("Studio", "P", credits[pass.1], year: 2019 + pass.0))
+  before = Report(given)
+  expect join(edit given, pair(before.courses, 0, 0))
+
+  after = Report(given)
+  expect after.average() == before.average() and before.courses.size == 2
+  now = Map.of(after.courses[0].parts, part => (part.id(), part))
+  for side in before.courses {
+    expect side.parts.all(
+      a => side.parts.all(b => overlap(now[a.id()], now[b.id()]) >= overlap(a, b))
+    )
+  }
+}
+
+test "a repeat that's corrected to a Pass keeps its answer" {
+  var given = record_of([
+    line("Art", "C", "1/2", term: :fall),
+    line("Art", "F", "1/2", term: :spring),
+    line("Art", "B", "1/2", term: :summer),
+  ])
+  asked = Report(given).questions[0]
+  asked.say_same(asked.repeat_fits()[1], edit given.answers)
+  answered = copy given.answers
+  given.put_line(Line { ..given.lines[2], mark: "P" })
+  expect given.answers == answered
+}
+
+test "parts that a grade put out of order are asked about again when it becomes a Pass" {
+  var given = record_of(parts_of([(0, 0), (0, 0), (0, 0)], ["B"]))
+  for (a, b) in [(0, 1), (0, 0)] { expect join(edit given, pair(Report(given).courses, a, b)) }
+  given.put_line(Line { ..given.lines[0], mark: "P" })
+  expect Report(given).questions.size == 3
+}
+
+test "a part that's corrected to a Pass leaves the other its credit, though it's the latest" {
+  lines = [line("Art", "D", "1/2"), line("Art", "A", "2/3", year: 2024)]
+  var given = Record { ..record_of(lines), policy: Policy { repeats: :latest } }
+  expect join(edit given, Report(given).questions[0])
+  given.put_line(Line { ..given.lines[1], mark: "P" })
+  expect Report(given).rows.map(row => row.earned) == [one_credit / 2, one_credit / 2]
+}
+
+test "two parts are offered for no full course, unless the other has only Passes" {
+  halves = [line("Art", "C", "1/2", term: :fall), line("Art", "B", "1/2", term: :spring)]
+  for (mark, is_offered) in [("P", true), ("A", false)] {
+    asked = Report(record_of(halves + [line("Art", mark, "1/3", year: 2024)])).questions[0]
+    expect (asked.joining_fit() is not none) == is_offered
+  }
+
+  asked = Report(record_of([line("Art", "P"), line("Art", "A", "1/3", year: 2024)])).questions[0]
+  expect asked.joining_fit() is none
 }
 
 type Correction = mark | level | scale | mark_and_credit | title_then_mark | no_scale_then_scale

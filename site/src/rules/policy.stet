@@ -36,7 +36,8 @@ pub Policy is Json
 
 // A transcript's line, as the policy sees it. Think of a course's material as laid along a ruler
 // that's marked in grains of credit. An attempt covers the stretch that begins at `from`. So two
-// halves lie end to end, and a repeat lies over what it repeats.
+// halves lie end to end, and a repeat lies over what it repeats. A Pass or No pass `gives_way` if
+// it's a part of a course that came to more than one credit.
 pub data Attempt {
   id: Int,
   course: Int,
@@ -46,6 +47,7 @@ pub data Attempt {
   grade: Grade,
   level: Level,
   is_transfer: Bool,
+  gives_way: Bool = false,
 }
 
 pub fn Attempt.to(self) -> Int { @from + @credit }
@@ -77,7 +79,10 @@ pub fn Policy.averages(self, attempt: Attempt) -> Bool {
 }
 
 fn Policy.merit(self, attempt: Attempt) -> Int {
-  if @repeats == :latest { return 0 }
+  if @repeats == :latest {
+    return if attempt.gives_way { -1 } else { 0 }
+  }
+
   points = @points(attempt.grade) else return -1
   points * 100 + @bonus(attempt)
 }
@@ -85,7 +90,11 @@ fn Policy.merit(self, attempt: Attempt) -> Int {
 // Says which of two attempts counts where they overlap. Between equal grades, it's the one with the
 // larger bonus, then the later one, and then the one that was entered last.
 pub fn Policy.prefers(self, a: Attempt, b: Attempt) -> Bool {
-  claim if @repeats == :latest and a.time != b.time { result == (a.time > b.time) }
+  claim if @repeats == :latest and a.gives_way != b.gives_way { result == b.gives_way }
+  claim if @repeats == :latest and a.gives_way == b.gives_way and a.time != b.time {
+    result == (a.time > b.time)
+  }
+
   claim if @repeats != :latest and @points(a.grade) is some(x) and @points(b.grade) is some(y) {
     x == y or result == (x > y)
   }

@@ -2,6 +2,7 @@
 import ./answers { Answers, Placement }
 import ./course { Course, Part }
 import ./credit { one_credit }
+import ./joining
 
 pub data Question { earlier: Course, later: Course }
 
@@ -37,7 +38,7 @@ pub fn open_questions(courses: [Course], answers: Answers) -> List<Question> {
 }
 
 // One way for the two to be the same course. The later begins `shift` grains after the earlier.
-pub data Fit { label: Text, shift: Int }
+pub data Fit { label: Text, shift: Int, is_join: Bool = false }
 
 // Where the earlier and the later begin, on the ruler that they'll share.
 pub fn Fit.starts(self) -> (Int, Int) { (max(0, -@shift), max(0, @shift)) }
@@ -52,7 +53,9 @@ pub fn Question.repeat_fits(self) -> List<Fit> {
   claim not result.is_empty()
 
   // The shorter lies wholly over the longer.
-  claim every fit in result { @length_with(fit) == max(@earlier.length(), @later.length()) }
+  claim every fit in result {
+    not fit.is_join and @length_with(fit) == max(@earlier.length(), @later.length())
+  }
 
   (first, second) = (@earlier.length(), @later.length())
   if first == second { return [Fit { label: "It's a repeat", shift: 0 }] }
@@ -111,50 +114,95 @@ fn stretch_name(whole: Int, start: Int, length: Int) -> Text {
 // Two part-courses can be one course. If they add up to more than a whole, they must have
 // overlapped.
 pub fn Question.joining_fit(self) -> Fit? {
-  claim (result is none) == (max(@earlier.length(), @later.length()) >= one_credit)
+  spec longer = max(@earlier.length(), @later.length())
+  claim (longer >= one_credit or result is not none) and (longer <= one_credit or result is none)
   claim if result is some(fit) {
-    fit.shift > 0 and @length_with(fit) == min(@earlier.length() + @later.length(), one_credit)
+    fit.is_join and @length_with(fit) == min(@earlier.length() + @later.length(), one_credit)
   }
 
+  if not joining.can_join(@earlier, @later) { return none }
   (first, second) = (@earlier.length(), @later.length())
-  if first >= one_credit or second >= one_credit { return none }
-  Fit { label: "Two parts of one course", shift: min(first, one_credit - second) }
+  shift = if joining.is_graded_first(@later, @earlier) {
+    -min(second, one_credit - first)
+  } else {
+    min(first, one_credit - second)
+  }
+
+  Fit { label: "Two parts of one course", shift, is_join: true }
 }
 
-// Each of the two keeps its shape, and the later begins where the fit says.
+fn Question.is_crowded(self, fit: Fit) -> Bool {
+  fit.is_join and @earlier.length() + @later.length() > one_credit
+}
+
+// Says whether a Pass or a gap has to give way.
+pub fn Question.is_squeezed(self, fit: Fit) -> Bool {
+  @is_crowded(fit) and [@earlier, @later].any(one => joining.graded_length(one) < one.length())
+}
+
+// Unless they're squeezed, each of the two keeps its shape, and the later begins where the fit
+// says.
 pub fn Question.placements(self, fit: Fit) -> List<Placement> {
   spec origin = max(0, -fit.shift)
   claim result.size == @earlier.parts.size + @later.parts.size
-  claim every at, part in @earlier.parts {
-    result[at].line_id == part.id() and result[at].from == origin + part.from - @earlier.start()
+  claim every at, part in @earlier.parts + @later.parts {
+    result[at].line_id == part.id()
+      and if @is_squeezed(fit) {
+        result[at].from + part.entry.credit <= one_credit
+      } else if at < @earlier.parts.size {
+        result[at].from == origin + part.from - @earlier.start()
+      } else {
+        result[at].from == origin + fit.shift + part.from - @later.start()
+      }
   }
 
-  claim every at, part in @later.parts {
-    placed = result[@earlier.parts.size + at]
-    placed.line_id == part.id() and placed.from == origin + fit.shift + part.from - @later.start()
+  @laid_out(fit).map(part => Placement { line_id: part.id(), from: part.from })
+}
+
+fn Question.laid_out(self, fit: Fit) -> List<Part> {
+  spec size = @earlier.parts.size
+
+  // However much room the Passes take, no answer changes how the grades within either course lie.
+  claim joining.has_same_overlaps(result[..size], @earlier.parts)
+    and joining.has_same_overlaps(result[size..], @later.parts)
+
+  // And graded parts that fit in one credit don't overlap when they're joined.
+  claim if @joining_fit() == fit
+      and joining.graded_credit(@earlier.parts) + joining.graded_credit(@later.parts)
+        <= one_credit {
+    joining.are_graded_apart(result[..size], result[size..])
   }
 
-  (first, second) = fit.starts()
-  place(@earlier, first) + place(@later, second)
+  if not @is_squeezed(fit) {
+    (first, second) = fit.starts()
+    return moved(@earlier, first) + moved(@later, second)
+  }
+
+  if joining.is_graded_first(@later, @earlier) {
+    (later, earlier) = joining.squeeze(@later, @earlier)
+    earlier + later
+  } else {
+    (earlier, later) = joining.squeeze(@earlier, @later)
+    earlier + later
+  }
+}
+
+fn moved(course: Course, start: Int) -> List<Part> {
+  course.parts.map(part => Part { ..part, from: start + part.from - course.start() })
 }
 
 // Records that the two are one course. The newer answer wins, so a line that it lays over another
 // no longer repeats nothing.
 pub fn Question.say_same(self, fit: Fit, edit answers: Answers) {
-  placements = @placements(fit)
-  parts = @earlier.parts + @later.parts
-  laid = List.filled_by(parts.size, at => Part { ..parts[at], from: placements[at].from })
+  laid = @laid_out(fit)
   answers.repeat_nothing.retain(
     id => not laid.any(a => a.id() == id and laid.any(b => a.overlaps(b)))
   )
-  answers.merge(placements)
-}
+  if @is_crowded(fit) {
+    answers.crowded.extend(laid.map(part => part.id()).filter(id => not answers.crowded.has(id)))
+  }
 
-fn place(course: Course, start: Int) -> List<Placement> {
-  course.parts.map(part => Placement {
-    line_id: part.id(),
-    from: start + part.from - course.start(),
-  })
+  answers.merge(@placements(fit))
 }
 
 // All the courses that have the title of both of these, such as four years of Band. One click calls

@@ -1,7 +1,8 @@
 // All that the counselor has entered about one student. This is what's saved.
 import json { Json }
 import time
-import ./answers { Answers }
+import ./answers { Answers, Merge, Placement }
+import ./credit { one_credit }
 import ./policy { Policy }
 import ./title { without_code }
 import ./transcript { Line, School }
@@ -94,6 +95,12 @@ pub fn Record.put_school(edit self, school: School) -> ignorable Int {
   }
 
   @schools[at] = school
+  for line in @lines.filter(one => one.school_id == school.id) {
+    if not before.reads_as_pass_or_fail(line) and school.reads_as_pass_or_fail(line) {
+      @answers.take_all_apart(@displaced_by(line.id))
+    }
+  }
+
   school.id
 }
 
@@ -116,17 +123,18 @@ pub fn Record.line_ids_at(self, school_id: Int) -> List<Int> {
 }
 
 // Adds a line or replaces it. Answers outlast a corrected grade or catalog code, but no change to
-// what was taken.
+// what was taken. A grade that becomes a Pass can reopen its course.
 // allow(slow-guard): A record has only a few dozen lines to check.
 pub fn Record.put_line(edit self, line: Line) {
   claim @answers.remembers(old @answers, []) and @answers.adds_nothing(old @answers)
-  claim @answers.keeps_places(old @answers, [line.id])
+  spec is_new_pass = (old self).becomes_pass_or_fail(line)
+  claim is_new_pass or @answers.keeps_places(old @answers, [line.id])
   claim every other in old @lines { other.id == line.id or @lines.has(other) }
   claim every was in old @lines {
     if was.id == line.id {
       @lines.has(line)
         and if is_same_taking(was, line) {
-          @answers == old @answers
+          is_new_pass or @answers == old @answers
         } else {
           @answers.says_nothing_of(line.id)
         }
@@ -138,10 +146,39 @@ pub fn Record.put_line(edit self, line: Line) {
     return @lines.push(Line { ..line, id })
   }
 
+  is_now_pass = @becomes_pass_or_fail(line)
   is_renamed = without_code(@lines[at].title) != without_code(line.title)
   corrected = Line { ..@lines[at], title: line.title, mark: line.mark, level: line.level }
   if is_renamed or corrected != line { @answers.reconsider(line.id) }
   @lines[at] = line
+  if is_now_pass { @answers.take_all_apart(@displaced_by(line.id)) }
+}
+
+fn Record.becomes_pass_or_fail(self, line: Line) -> Bool {
+  was = @lines.first_where(other => other.id == line.id) else return false
+  not @school(was.school_id).reads_as_pass_or_fail(was)
+    and @school(line.school_id).reads_as_pass_or_fail(line)
+}
+
+// The courses that this line is or was a part of, whose graded parts overlap or lie out of order.
+// They may only do so because it had a grade, so they're asked about again when it becomes a Pass.
+fn Record.displaced_by(self, line_id: Int) -> List<Merge> {
+  @answers.merges.filter(merge => {
+    parts = merge.placements.filter_map(one => @graded_part(one))
+    merge.line_ids().any(id => id == line_id or @answers.were_one_course(id, line_id))
+      and parts.any(a => parts.any(b => a.rank < b.rank and b.from < a.to))
+  })
+}
+
+data GradedPart { rank: (Int, Int), from: Int, to: Int }
+
+// This is none for a Pass or No pass, and for a line that's too long to be a part.
+fn Record.graded_part(self, placed: Placement) -> GradedPart? {
+  line = try @lines.first_where(one => one.id == placed.line_id)
+  school = @school(line.school_id)
+  length = try credit.convert(try school.amount_of(line), school.full_year)
+  if length >= one_credit or school.reads_as_pass_or_fail(line) { return none }
+  GradedPart { rank: (line.time_rank(), line.id), from: placed.from, to: placed.from + length }
 }
 
 spec fn is_same_taking(a: Line, b: Line) -> Bool {

@@ -108,12 +108,14 @@ proof fn is_explained(whole: Course, part: Part, answers: Answers) {
 
 // Under "Latest grade", the order of entry only decides between two lines of the very same term. Of
 // any others, the later is the one that ends later, or if they end together, that begins later.
+// A Pass or No pass that gives way is never preferred to a grade, whenever it was taken.
 pub proof fn the_latest_grade_is_the_one_taken_last(report: Report, a: Row, b: Row) {
   require report.rows.has(a) and report.rows.has(b) and report.record.policy.repeats == :latest
 
   spec x = a.entry.line
   spec y = b.entry.line
   claim (x.year == y.year and x.term == y.term)
+    or a.attempt.gives_way != b.attempt.gives_way
     or report.ledger.policy.prefers(a.attempt, b.attempt)
       == ((x.year, x.term.to, x.term.from) > (y.year, y.term.to, y.term.from))
 }

@@ -66,6 +66,11 @@ fn Session.say_same(edit self, asked: Question, choice: Int) {
     }
   }
 
+  // The sketch doesn't show where a Pass gives way, so joining.tests checks those places.
+  if asked.is_squeezed(fit) {
+    for placed in asked.placements(fit) { @places[placed.line_id].from = placed.from }
+  }
+
   ids = asked.earlier.line_ids() + asked.later.line_ids()
   for a in ids { @same.extend(ids.filter(b => a < b).map(b => (a, b))) }
 }

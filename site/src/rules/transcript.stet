@@ -91,6 +91,11 @@ pub fn School.amount_of(self, line: Line) -> Amount? {
   if @calendar == :trimesters { credit.restore_thirds(printed) } else { printed }
 }
 
+// This goes by the mark alone, so it has an answer for a line that can't be converted for now.
+pub fn School.reads_as_pass_or_fail(self, line: Line) -> Bool {
+  @scale.band_for(line.mark) is some(band) and band.grade.at_level(line.level).is_pass_or_fail()
+}
+
 pub fn School.convert(self, line: Line) -> Converted fails Problem {
   claim if succeeds { identical(result.line, line) and result.is_read_at(self) }
   claim if succeeds {

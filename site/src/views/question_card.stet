@@ -62,7 +62,9 @@ view FitChoice(question: Question, fit: Fit, on.choose) {
   (first_start, second_start) = fit.starts()
   whole = max(first_start + first, second_start + second)
   overlap = first + second - whole
-  effect = if overlap > 0 {
+  effect = if question.is_squeezed(fit) {
+    "They earn at most 1 credit, and any Pass or No pass gives way."
+  } else if overlap > 0 {
     "The {credit_phrase(overlap)} that they share is earned once."
   } else {
     "They make {credit_phrase(whole)}."
