@@ -1,6 +1,6 @@
 import test_tabs { css }
 import ../rules/example
-import ../rules/fixtures { line, record_of }
+import ../rules/fixtures { line, north, record_of, south, transfer }
 import ./pages { answer, open_repeats, questions, totals }
 
 with test_tabs
@@ -114,4 +114,23 @@ test "courses with unlike titles can be compared by hand" {
   tab.type("The other course", "Algebra I, Full year 2023–24")
   answer(tab, "It's a repeat")
   expect questions(tab).is_empty() and totals(tab) == ["3.000", "1"]
+}
+
+test "each choice for a course that's already repeated reads differently, and names its stretch" {
+  (stretch, average, credits) = each(
+    ("the first third", "2.167", "5/6"),
+    ("the second third", "1.833", "2/3"),
+    ("the last third", "1.500", "1/2"),
+  )
+  tab = open_repeats(transfer([
+    north("Geometry", "B", "0.5", 2023, :spring),
+    south("Geometry", "55", "10", :full_year),
+    line("Geometry", "C", "0.33", year: 2025, term: :trimester_1, at: 3),
+  ]))
+  answer(tab, "Repeat of the second half")
+  labels = tab.texts(css(".choice strong"))
+  expect Set.of(labels).size == labels.size
+  [choice] = labels.filter(label => label.contains(stretch)) else panic("one choice names it")
+  answer(tab, choice)
+  expect totals(tab) == [average, credits]
 }
