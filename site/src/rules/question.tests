@@ -149,3 +149,55 @@ test "a repeat's label names the term that it replaces, in whatever order the te
 
   expect replaced.sorted() == [0, 1, 2, 3]
 }
+
+// The words that may name a stretch of a course. All three lengths are in twelfths of a credit.
+fn names_of_stretch(whole: Int, start: Int, length: Int) -> List<Text> {
+  var names: List<Text> = ["the part after {credit.credit_phrase(start * one_credit / 12)}"]
+  if start == 0 { names.push("the beginning") }
+  if start + length == whole { names.push("the end") }
+  for (pieces, piece) in [(2, "half"), (3, "third"), (4, "quarter")] {
+    for at, ordinal in ["first", "second", "third", "fourth"] {
+      if whole != pieces * length or start != at * length { continue }
+      names.push("the {ordinal} {piece}")
+      if at == pieces - 1 { names.push("the last {piece}") }
+    }
+  }
+
+  names
+}
+
+test "however a course was put together, each choice has its own words and says what it replaces" (
+  drawn: [(Pick, Pick); 4],
+  answers: [(Pick, Pick); 2],
+) {
+  credits = ["1/4", "1/3", "1/2", "1"]
+  lines = drawn.map(((credit, year)) => line("Art", "C", credits[credit], year: 2020 + year))
+  var given = Answers {}
+  for (at, choice) in answers {
+    questions = asked(lines, given)
+    question = questions[at % questions.size]
+    var fits = question.repeat_fits()
+    if question.joining_fit() is some(fit) { fits.insert(0, fit) }
+    question.say_same(fits[choice % fits.size], edit given)
+  }
+
+  [question] = asked(lines, given) else panic("two courses are left")
+  labels = question.repeat_fits().map(fit => fit.label)
+  expect Set.of(labels).size == labels.size
+
+  (first, second) = (question.earlier.length(), question.later.length())
+  if first == second { return }
+  longer = if first > second { question.earlier } else { question.later }
+  (whole, length) = (max(first, second), min(first, second))
+  for fit in question.repeat_fits() {
+    start = fit.shift.abs()
+    names =
+      names_of_stretch(whole * 12 / one_credit, start * 12 / one_credit, length * 12 / one_credit)
+    filling = longer.parts.filter(
+      part => part.from - longer.start() == start and part.entry.credit == length
+    )
+    expect names.any(name => fit.label.starts_with("Repeat of {name}"))
+      or fit.label
+        == "Repeat of {filling.map(part => "Art ({part.entry.line.when()})").join(" and ")}"
+  }
+}
