@@ -69,17 +69,22 @@ fn fits_within(longer: Course, length: Int) -> List<Fit> {
 }
 
 // Parts lie in the order that they were joined. If that isn't the order that they were taken in,
-// "the last third" would name the wrong one, so the lines themselves are named.
+// "the last third" would suggest the wrong one, so the lines themselves are named. Their names are
+// enough only if each fills just this stretch, and no line elsewhere has one of them.
 fn name_within(longer: Course, start: Int, length: Int) -> Text {
+  stretch = stretch_name(longer.length(), start, length)
   from = longer.start() + start
   under = longer.parts.filter(part => part.from < from + length and from < part.to())
   starts = longer.parts.map(part => part.from)
-  if starts == starts.sorted() or under.is_empty() {
-    return stretch_name(longer.length(), start, length)
-  }
+  if starts == starts.sorted() or under.is_empty() { return stretch }
 
-  under.map(part => "{part.entry.line.title} ({part.entry.line.when()})").join(" and ")
+  names = under.map(line_name)
+  named = longer.parts.filter(part => names.has(line_name(part)))
+  is_exact = named.all(part => part.from == from and part.entry.credit == length)
+  if is_exact { names.join(" and ") } else { "{stretch}, over {names.join(" and ")}" }
 }
+
+fn line_name(part: Part) -> Text { "{part.entry.line.title} ({part.entry.line.when()})" }
 
 // Returns 2, 3 or 4 if `length` is a half, a third or a quarter of the whole.
 fn even_pieces(whole: Int, length: Int) -> Int? {
