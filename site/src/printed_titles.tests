@@ -1,5 +1,5 @@
 // What the page asks and reports when titles are copied just as the transcripts print them.
-import test_tabs { css }
+import test_tabs { BrowserTab, css }
 import time
 import ./rules/answers { Difference }
 import ./rules/fixtures { north, south, transfer }
@@ -140,4 +140,27 @@ test "a half that's taken twice in one year is asked about, in Roman numerals to
     south(title, "85", "5", :spring),
   ]))
   expect questions(tab) == ["Does {title} repeat {title}?"]
+}
+
+test "a course that's named by its code is asked about when it's taken again" {
+  again = each("ENG101 Honors", "ENG101 (Repeat)")
+  tab = open_repeats(transfer([
+    north("ENG101", "D", "1", 2023, :full_year),
+    south(again, "85", "10", :full_year),
+  ]))
+  expect questions(tab) == ["Does {again} repeat ENG101?"]
+  answer(tab, "It's a repeat")
+  expect totals(tab) == ["3.000", "1"]
+}
+
+fn open_halves(fall: Str, spring: Str) -> BrowserTab {
+  open_repeats(transfer([north(fall, "D", "0.5", 2024, :fall), south(spring, "85", "5", :spring)]))
+}
+
+test "halves that are named by their codes are joined only if it's one code" {
+  (fall, spring, joined) =
+    each(("ENG101 A", "ENG101 B", 1), ("1200310 A", "1200310 B", 1), ("ENG101 A", "MTH101 B", 0))
+  tab = open_halves(fall, spring)
+  expect questions(tab).is_empty() and tab.count(css(".settled")) == joined
+  expect totals(tab) == ["2.000", "1"]
 }
