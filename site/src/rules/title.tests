@@ -215,3 +215,23 @@ test "any title reads the same after any catalog codes" (title: Text, codes: Lis
     expect Title(coded) == Title(title)
   }
 }
+
+type CodeNumber = Int where 100 <= it <= 9_999_999
+
+// None of these names a subject.
+const wordings = [
+  "Honors", "(H)", "AP", "Pre-AP", "IB", "Online", "A", "B", "S2", "2nd Semester", "II", "Two", "2",
+  "(Repeat)", "Credit Recovery", "Honors B Retake", "-",
+]
+
+test "a course that's named by its code keeps that name, whatever else is said of it" (
+  number: CodeNumber,
+) {
+  for letters in ["ENG", "MTH-", "H", "S", "A", ""] {
+    code = "{letters}{number}"
+    for wording in wordings { expect Title("{code} {wording}").looks_like(Title(code)) }
+    expect Title("{code} B").carries_on(Title("{code} A"))
+    expect not Title("{code} B").carries_on(Title("{letters}{number + 1} A"))
+    expect not Title("{code} B").looks_like(Title("PHYS{number} A"))
+  }
+}
