@@ -24,7 +24,7 @@ The browser keeps one report at a time, which every tab shows. Use **Save file**
 | Rule | Proved | Only tested |
 |-|-|-|
 | A repeated course earns credit once | In every report and under every policy, the lines that an answer makes one course earn exactly as much of it as they passed, where that answer placed them. A line that no such answer is about counts in full. Two courses that are called a repeat, by any choice that's offered, earn no more than the longer spans, counting any gap between its parts, and two parts earn at most one credit. | Which stretches are offered, that each choice's label and sketch name the right one, and that no two labels are the same. That a button gives the answer that it names. |
-| No answer is lost or made up | After any answer, reopening, correction or removal, two lines that an answer made one course still are, or are marked to be asked about again. A reopening, correction or removal never adds an answer. A line has no answers after a change to what it's worth, or to anything but its grade, level or catalog code. Unless its grade becomes a Pass or No pass, it keeps them otherwise, and correcting or removing it leaves the rest of its answer in place. | That the page changes answers only in these ways. Which answers a new Pass leaves alone. Finding the code in a title. |
+| No answer is lost or made up | After any answer, reopening, correction or removal, two lines that an answer made one course still are, or are marked to be asked about again. A reopening, correction or removal never adds an answer. A line has no answers after a change to what it's worth, or to anything but its grade, its level or a code that's set aside. Unless its grade becomes a Pass or No pass, it keeps them otherwise, and correcting or removing it leaves the rest of its answer in place. | That the page changes answers only in these ways. Which answers a new Pass leaves alone. Finding the code in a title. |
 | Pass-or-fail courses never move the average | Striking every Pass and No pass out of a report, with the same answers, leaves the plain and weighted averages as they were. A course that's marked pass-or-fail never converts to a grade with points. Joining two courses as parts leaves the graded lines within each overlapping just as they did, and if all their graded lines come to at most one credit, it lays none over a graded line of the other. | That adding such a line, calling it a repeat, joining it as a part or removing it leaves the average itself alone. That in any order of joining, the graded parts count as in a record that never had it. That a course is asked about again when a grade in it becomes a Pass. |
 | Credits are added as exact fractions | A row's amount is just the decimal, fraction or mixed number that was typed. At a school with trimesters, it may instead be a third that's less than 0.01 from that. Any figure above 0 and up to 1,000 is read, if it can be held exactly and has at most nine characters. Dividing by its own school's units loses nothing, and nor does reducing a total to a mixed number. Credits share one denominator, so they're added as whole numbers. | Just which figures are read as thirds, and writing out the fraction. |
 | A grade is converted by its own school's scale | A row has the grade of the band that holds its mark, or in a pass-or-fail course, a Pass or No pass to match. No other band at that school holds the mark. A mark that's in just one band is never refused. | Reading the words and numbers from the text of a mark or a band, with drawn numbers. The common scales, and each letter's points. |
@@ -35,7 +35,7 @@ The browser keeps one report at a time, which every tab shows. Use **Save file**
 | A line that calls itself a repeat is one course with another only by an answer | In every report, if a line's title is read as a repeat, an answer on record has both it and each other line of its course. "All with this title are different" doesn't take in a course that begins with such a line, unless it's shown. | Finding the words in a title. That such a line is asked about, and that the plain halves still join. |
 | No report is finished while a line that calls itself a repeat is unexplained | In a finished report, each line whose title is read as a repeat overlaps another line by an answer, or is on record as repeating nothing. That holds for an edited file too. The second answer is kept and dropped by the same corrections as any other. | Finding the words in a title. The card and the note. That a line which repeats nothing counts in full, and loses that answer if it's later laid over another. |
 | A pasted number is a failure only if it's ticked | A paste can't be added while a row's mark is a number in a failing band, unless that row is ticked. Retyping leaves a tick only on a row that has the text of one that was ticked. | Reading a row and its number. That the other rows keep their ticks, that a sound paste can be added, and the dialog. |
-| A catalog code changes no question, join or figure | Nothing. | All of it, with drawn codes, titles and records. |
+| A catalog code that's set aside changes no question, join or figure | Nothing. | All of it, with drawn codes, titles and records. |
 
 It's also proved that the average is worked out from the rows' own grades and weights, that it's from 0 to 4 before weighting, and that it's rounded half up to the nearest thousandth. Under "Latest grade", the order of entry is proved to decide only between lines of the very same term, apart from a Pass that gives way. Its value under each policy is tested, against figures worked out by hand, and the rules for repeats against a plain model too. Drawn sessions of answers and corrections are tested against a plain tally. Saving, Undo and all that's drawn are only tested.
 
@@ -51,7 +51,7 @@ That's the limit: a misread number that passes needs no tick. On a scale of 1 to
 
 - **A title that says it's a repeat.** A line whose title has the word "repeat" or "retake", or the words "credit recovery", in capitals or not, is never joined to an earlier or a later line without asking. It's asked about like any other look-alike, and the plain halves of its course still join each other. "All with this title are different" leaves it out, unless it's one of the two that are shown. Once you've answered that it's one course with a half, a half that you enter afterward is asked about too.
 - **What it repeats.** Such a line is an unresolved possible repeat until an answer lays it over another line, or you say that it repeats nothing on this record. "Different courses" doesn't settle it, and nor do two parts that lie end to end. If it repeats nothing, it counts in full, and a note gives your answer. A later answer that lays it over another line takes the place of that one.
-- **A catalog code.** A title's first word, up to the first space, is a catalog code if it has three or more digits in a row and more words follow it. For asking, for joining and for a pasted row's level, the title is treated as if the code weren't there, and the same goes for a second code right after it. The title is still shown and printed whole. A later number, as in "English 101", still tells courses apart.
+- **A catalog code.** A title's first word, up to the first space, is a catalog code if it has three or more digits in a row. If a word that names a subject follows, the code is set aside: for asking, for joining and for a pasted row's level, the title is treated as if it weren't there, and the same goes for a second code right after it. Otherwise the code is the course's name, so "ENG101 Honors" looks like "ENG101", and "ENG101 A" and "MTH101 B" are two courses. The title is still shown and printed whole. A later number, as in "English 101", still tells courses apart.
 - **Abbreviations.** Titles are compared with common English abbreviations. Among those, the words "W" and "Am" count as "World" and "American".
 - **Numbers and parts.** "English 3", "III", "03", "Three", "11" and "Junior English" are one course. "B", "S2", "2nd Semester" and the end of "IIIB" name its second part. "IB" after a subject with no number may do so too, so two terms of "Biology IB" are asked about.
 
@@ -62,7 +62,7 @@ No reading of titles catches every repeat, so look over the courses, and compare
 - An overlap settles both of its lines. So if one "Credit Recovery" repeats another, compare them by hand with the course that the first repeated.
 - A grade level is taken for the course's own number, so "Biology 10" doesn't look like "Biology I", nor "10th Grade Biology" like "Biology".
 - "MA 201", "M21" and a code at the end of a title aren't catalog codes, and can still hide a repeat.
-- Nothing in a code is read. So halves of "ENG101 Composition" and "ENG102 Composition" are joined, and "ENG101 (Repeat)" doesn't look like "ENG101". Titles that name no subject, such as "ENG101 A" and "MTH101 B", are asked about and never joined. Where a transcript names a course only by its code, type the subject after it.
+- Nothing is read in a code that's set aside. So halves of "ENG101 Composition" and "ENG102 Composition" are joined, and "ENG101" doesn't look like "ENG101 Composition". Any word that isn't known counts as a subject, as in "ENG101 Lab". Where only one transcript names a course by its code, type the subject after it.
 - An answer covers every line of the two courses that it's about, and a saved report keeps its answers. If one of those courses had been joined wrongly, reopen it.
 
 ## Open questions for the owner
@@ -91,7 +91,7 @@ And the rest:
 - When a grade becomes a Pass or No pass, by its mark, its level or its school's scale, its course is asked about again if two other graded parts of it overlap or lie out of order. Removing a line moves no other, so reopen a course whose parts still overlap after that.
 - At a school with trimesters, 0.33, 0.34, 0.667 and their like are read as thirds, and a note says so.
 - A mark that's between two bands, such as 89.5, is refused until the scale has a place for it. So is a credit that can't be held exactly. Three decimals, thirds, eighths and twelfths can be, and a full-year course can be any whole number up to 16, or a round figure such as 1.5, 20 or 120. A line can be worth up to ten credits.
-- Correcting a line's title, year, term or credit, or its school's units, reopens what was answered about it. So does a new calendar that changes what the line is worth, as when 0.33 becomes a third. Adding, correcting or removing only a catalog code doesn't. Any change makes a finished report a draft again.
+- Correcting a line's title, year, term or credit, or its school's units, reopens what was answered about it. So does a new calendar that changes what the line is worth, as when 0.33 becomes a third. Adding, correcting or removing only a catalog code that's set aside doesn't. Any change makes a finished report a draft again.
 - If the corrected line was in the middle of its course, the choice that puts it back is worded as a repeat, such as "Repeat of the second third". It overlaps nothing, and counts in full.
 - A line that can't be converted for now, as after a change of scale, keeps its answers. If the rest of its course is reopened or answered about meanwhile, it's asked about again once it converts.
 - A subject that usually lasts one term is still joined if the later title names its part, as "Health B" does.

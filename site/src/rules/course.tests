@@ -90,7 +90,7 @@ test "a term that names no part doesn't join two that name the same one" {
   expect gathered(lines, Answers {}) == [[1, 2], [3]]
 }
 
-test "titles that name no subject aren't joined" {
+test "titles that name no subject aren't joined, unless one code names them both" {
   (first, second) = each(("ENG101 A", "MTH101 B"), ("ENG101 Honors", "MTH101 Honors"), ("?", "-"))
   expect gathered([Line { ..fall(), title: first }, Line { ..spring(), title: second }], Answers {})
     == [[1], [2]]

@@ -78,6 +78,12 @@ test "an answer outlasts a catalog code that's added, corrected or removed" {
   }
 }
 
+test "an answer doesn't outlast a change to a code that's the course's name" {
+  var given = answered(record_of([line("ENG101", "D"), line("ENG101 Honors", "B", year: 2024)]))
+  given.put_line(Line { ..given.lines[1], title: "MTH101 Honors" })
+  expect Report(given).questions.size == 1
+}
+
 test "a repeat with an unlike title is asked about again when it's corrected" {
   var given = answered(retaken())
   given.put_line(Line { ..given.lines[1], title: "Integrated Math" })

@@ -112,16 +112,27 @@ fn spaced(text: Str) -> Text {
   " {words.join(" ")} "
 }
 
-// A first word is a catalog code if it has three digits in a row, and more words follow it. What's
-// left is read like any other title, so it loses a code of its own too.
-pub fn without_code(title: Str) -> Str {
-  var rest = unicode.trim(title)
-  loop {
-    (first, others) = unicode.split_prefix_where(rest, char => not char.is_space())
-    if others.is_empty() or not has_three_digits_in_a_row(first) { return rest }
-    rest = unicode.trim(others)
-  }
+// A first word is a catalog code if it has three digits in a row. Returns it, and what follows it.
+fn split_code(title: Str) -> (Str, Str)? {
+  (first, others) = unicode.split_prefix_where(title, char => not char.is_space())
+  if has_three_digits_in_a_row(first) { (first, unicode.trim(others)) } else { none }
 }
+
+// Sets aside as many of a title's first codes as it can, so long as a word that names a subject is
+// left. Returns what's left, and how that reads.
+fn set_codes_aside(text: Str) -> (Str, Title) {
+  whole = unicode.trim(text)
+  var tails = List<Str>()
+  while split_code(tails.last() else whole) is some((_, others)) { tails.push(others) }
+  for tail in reverse tails {
+    title = read_words(tail)
+    if title.names_subject() { return (tail, title) }
+  }
+
+  (whole, read_words(whole))
+}
+
+pub fn without_code(title: Str) -> Str { set_codes_aside(title).0 }
 
 fn has_three_digits_in_a_row(word: [u8]) -> Bool {
   var run = 0
@@ -134,7 +145,20 @@ fn has_three_digits_in_a_row(word: [u8]) -> Bool {
 }
 
 pub fn Title.new(text: Str) -> Title {
-  var plain = spaced(without_code(text))
+  (name, reading) = set_codes_aside(text)
+  var title = reading
+
+  // A code that isn't set aside is the course's name, even one such as "1200310" that has no word.
+  if not title.names_subject() and split_code(name) is some((code, _)) {
+    title.words.push(spaced(code).trim())
+  }
+
+  title.words.sort()
+  title
+}
+
+fn read_words(text: Str) -> Title {
+  var plain = spaced(text)
   says_repeat = repeat_words.any(word => plain.contains(" {word} "))
   for (phrase, replacement) in phrases { replace_all(edit plain, phrase, replacement) }
   for (phrase, replacement) in numeral_phrases { replace_all(edit plain, phrase, replacement) }
@@ -161,8 +185,6 @@ pub fn Title.new(text: Str) -> Title {
   // "Algebra IB" may be the second half of Algebra I. Reading it so can only add a question.
   may_be_half = plain.contains(" ib ") and not plain.starts_with(" ib ") and title.number is none
   if may_be_half and not title.lasts_one_term() { title.part = title.part else 2 }
-
-  title.words.sort()
   title
 }
 
@@ -170,6 +192,8 @@ pub fn Title.new(text: Str) -> Title {
 fn replace_all(edit text: Text, phrase: Str, replacement: Str) {
   while text.contains(phrase) { text = text.replace(phrase, replacement) }
 }
+
+fn Title.names_subject(self) -> Bool { @words.any(word => not number_words.has(word)) }
 
 fn Title.lasts_one_term(self) -> Bool { @words.any(word => one_term_subjects.has(word)) }
 

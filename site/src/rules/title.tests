@@ -201,18 +201,23 @@ test without_code {
   "EN100 English 101"       => "English 101"
   "English 101 Honors"      => "English 101 Honors"
   "ENG101 "                 => "ENG101"
+  "ENG101 Honors"           => "ENG101 Honors"
+  "EN100 ENG101 B"          => "ENG101 B"
   "EN100 ENG101"            => "ENG101"
   "20th Century History"    => "20th Century History"
   "27.09 Algebra"           => "27.09 Algebra"
   ""                        => ""
 }
 
-test "any title reads the same after any catalog codes" (title: Text, codes: List<CatalogCode>) {
-  if title.is_blank() { return }
-  var coded = copy title
+test "any title that names a subject reads the same after any catalog codes" (
+  title: Text,
+  codes: List<CatalogCode>,
+) {
+  named = if read_words(title).names_subject() { copy title } else { "{title} Art" }
+  var coded = copy named
   for code in codes {
     coded = code.put_before(coded)
-    expect Title(coded) == Title(title)
+    expect Title(coded) == Title(named)
   }
 }
 
