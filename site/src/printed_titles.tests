@@ -164,3 +164,20 @@ test "halves that are named by their codes are joined only if it's one code" {
   expect questions(tab).is_empty() and tab.count(css(".settled")) == joined
   expect totals(tab) == ["2.000", "1"]
 }
+
+test "a likely repeat is asked about, though its titles name parts" {
+  (fall, spring) =
+    each(("Health S1", "Health S2"), ("Health A", "Health B"), ("Algebra 1B", "Algebra 1"))
+  tab = open_halves(fall, spring)
+  expect questions(tab) == ["Does {spring} repeat {fall}?"]
+  answer(tab, "It's a repeat")
+  expect totals(tab) == ["3.000", "1/2"]
+}
+
+test "plain halves are still joined unasked" {
+  (fall, spring) =
+    each(("Algebra 1A", "Algebra 1B"), ("Algebra 1A", "Algebra 1"), ("Geometry", "Geometry"))
+  tab = open_halves(fall, spring)
+  expect questions(tab).is_empty() and tab.is_visible("Joined across a move")
+  expect totals(tab) == ["2.000", "1"]
+}
