@@ -239,19 +239,15 @@ pub fn Title.carries_on(self, earlier: Title) -> Bool {
   not @lasts_one_term()
 }
 
-// What two lines' titles have to be, if they're joined without asking. They name one subject, and
-// no part twice. A subject that usually lasts one term is only joined if the later title names its
-// part, as "Health B" does.
+// What two lines' titles have to be, if they're joined without asking. They name one subject, which
+// doesn't usually last one term. If the earlier names a part, the later names a higher one, or else
+// names none and follows the first.
 pub spec fn are_plain_halves(earlier: Title, later: Title) -> Bool {
   earlier.words == later.words
     and not later.words.is_empty()
-    and (if earlier.part is some(first) and later.part is some(second) {
-      first < second
-    } else {
-      true
-    })
+    and (if earlier.part is some(first) { first < (later.part else 2) } else { true })
     and (earlier.number else 1) == (later.number else 1)
     and not earlier.says_repeat
     and not later.says_repeat
-    and (later.part is not none or every word in later.words { not one_term_subjects.has(word) })
+    and every word in later.words { not one_term_subjects.has(word) }
 }
