@@ -31,7 +31,7 @@ The browser keeps one report at a time, which every tab shows. Use **Save file**
 | The original grade appears beside the converted one | Each converted grade carries its original line. A finished report has one row for every line that was entered. Grouping the rows for printing keeps each just once, under its own year and school. | That the page draws them side by side. |
 | There's a note for every conversion | Each row is listed under a note on its grade, and under one on its credit. | What the notes say, their numbers, and that they're drawn. |
 | An unresolved possible repeat blocks finishing | In a finished report, any two lines that look alike, or that are marked to be asked about again, are on record as one course or as different, or else are plain halves. That holds for an edited file too. A report can be finished just when nothing is left to ask and it has all else that's listed below. | Which titles look alike, and the draft marks. |
-| Only plain halves are joined without asking | Every two lines that are joined unasked are in one school year, in terms that don't overlap, and not in summer school. The earlier wasn't failed or withdrawn from. Their titles are read as one subject and name no part twice, and if it usually lasts one term, the later names its part. Neither was reopened, and they aren't on record as different. The whole course is at most one credit. | That such halves do get joined, for every two terms. When each term is, reading the titles, and which subjects last one term. |
+| Only plain halves are joined without asking | Every two lines that are joined unasked are in one school year, in terms that don't overlap, and not in summer school. The earlier wasn't failed or withdrawn from. Their titles are read as one subject, which doesn't usually last one term. They name no part twice, and if the earlier names a second or later part, the later names a higher one. Neither was reopened, and they aren't on record as different. The whole course is at most one credit. | That such halves do get joined, for every two terms. When each term is, reading the titles, and which subjects last one term. |
 | A line that calls itself a repeat is one course with another only by an answer | In every report, if a line's title is read as a repeat, an answer on record has both it and each other line of its course. "All with this title are different" doesn't take in a course that begins with such a line, unless it's shown. | Finding the words in a title. That such a line is asked about, and that the plain halves still join. |
 | No report is finished while a line that calls itself a repeat is unexplained | In a finished report, each line whose title is read as a repeat overlaps another line by an answer, or is on record as repeating nothing. That holds for an edited file too. The second answer is kept and dropped by the same corrections as any other. | Finding the words in a title. The card and the note. That a line which repeats nothing counts in full, and loses that answer if it's later laid over another. |
 | A pasted number is a failure only if it's ticked | A paste can't be added while a row's mark is a number in a failing band, unless that row is ticked. Retyping leaves a tick only on a row that has the text of one that was ticked. | Reading a row and its number. That the other rows keep their ticks, that a sound paste can be added, and the dialog. |
@@ -69,15 +69,14 @@ No reading of titles catches every repeat, so look over the courses, and compare
 
 Each of these can put a wrong figure on a finished report.
 
-1. **Should a one-term subject always be asked about?** "Health A" and "Health B" are joined unasked, and so are "Health S1" and "Health S2", which may be one course taken twice. So are two terms of "Psych", an abbreviation that isn't known, and "Algebra 1B" followed by a plain "Algebra 1".
-2. **Should more pasted titles set a level?** Only a leading "AP" or "IB", or the word "Honors", does. "Biology AP", "Advanced Placement Biology" and "Biology Hon" come in as Regular, as the preview shows, which lowers a weighted average.
-3. **Should a report have an identity of its own?** Only the student's name tells two apart. If another tab opens a report with the same name, or both have none, an open form stays open and is saved into it. An id would change the saved format.
+1. **Should more pasted titles set a level?** Only a leading "AP" or "IB", or the word "Honors", does. "Biology AP", "Advanced Placement Biology" and "Biology Hon" come in as Regular, as the preview shows, which lowers a weighted average.
+2. **Should a report have an identity of its own?** Only the student's name tells two apart. If another tab opens a report with the same name, or both have none, an open form stays open and is saved into it. An id would change the saved format.
 
 ## Where the brief is silent
 
 The owner has settled these three.
 
-- **Two plainly titled halves in one school year are joined without asking.** They have to have the same course's title, be in terms that don't overlap, and come to at most one credit. The page asks instead after a failed first half, for summer school, and for subjects that usually last one term, such as Health. So an unmarked retake of a passed half in the same year is joined, and has to be reopened by hand.
+- **Two plainly titled halves in one school year are joined without asking.** They have to have the same course's title, be in terms that don't overlap, and come to at most one credit. The page asks instead after a failed first half, for summer school, and for subjects that usually last one term, even as "Health A" and "Health B". It also asks when a second or later part, such as "Algebra 1B", is followed by a title that names none. Otherwise an unmarked retake of a passed half in the same year is joined, and has to be reopened by hand.
 - **A Pass that repeats an F earns the credit, and the F stays in the average,** since a pass-or-fail course never moves that.
 - **The common scales are starting points,** to be checked against each transcript's key.
 
@@ -94,7 +93,6 @@ And the rest:
 - Correcting a line's title, year, term or credit, or its school's units, reopens what was answered about it. So does a new calendar that changes what the line is worth, as when 0.33 becomes a third. Adding, correcting or removing only a catalog code that's set aside doesn't. Any change makes a finished report a draft again.
 - If the corrected line was in the middle of its course, the choice that puts it back is worded as a repeat, such as "Repeat of the second third". It overlaps nothing, and counts in full.
 - A line that can't be converted for now, as after a change of scale, keeps its answers. If the rest of its course is reopened or answered about meanwhile, it's asked about again once it converts.
-- A subject that usually lasts one term is still joined if the later title names its part, as "Health B" does.
 - A saved report that opens with an open question is a draft, even if it was saved as finished. Answer the question, and finish it again.
 - Finishing also needs the two names, the sending school, at least one course, and every course to convert.
 

@@ -87,7 +87,7 @@ test "a term that names no part doesn't join two that name the same one" {
   lines = [("Art B", Term.trimester_1), ("Art", :trimester_2), ("Art B", :trimester_3)].map(
     ((title, term)) => line(title, "B", "1/3", term: term, at: 3)
   )
-  expect gathered(lines, Answers {}) == [[1, 2], [3]]
+  expect gathered(lines, Answers {}) == [[1], [2, 3]]
 }
 
 test "titles that name no subject aren't joined, unless one code names them both" {

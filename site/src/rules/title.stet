@@ -235,8 +235,9 @@ pub fn Title.looks_like(self, other: Title) -> Bool {
 pub fn Title.carries_on(self, earlier: Title) -> Bool {
   if @says_repeat or earlier.says_repeat { return false }
   if @words.is_empty() or not @is_same_course(earlier) { return false }
-  if @part is some(mine) { return mine > (earlier.part else 1) }
-  not @lasts_one_term()
+
+  // A title that names no part can follow a first part, but after a later one it's likely a repeat.
+  not @lasts_one_term() and (@part else 2) > (earlier.part else 1)
 }
 
 // What two lines' titles have to be, if they're joined without asking. They name one subject, which

@@ -40,11 +40,12 @@ test "a term carries on from another unless its title says otherwise" {
   expect Title("Chem Honors").carries_on(Title("Chemistry I"))
   expect Title("Algebra 2 S2").carries_on(Title("Algebra II A"))
   expect not Title("Algebra 1A").carries_on(Title("Algebra I"))
+  expect not Title("Algebra I").carries_on(Title(each("Algebra 1B", "Algebra I T3")))
   expect not Title("Marine Biology").carries_on(Title("Biology"))
   expect not Title("Health").carries_on(Title("Health"))
 }
 
-test "two terms of a one-term subject are joined only if the later names its part" {
+test "two terms of a one-term subject are never joined, even if they name their parts" {
   subject = each(
     "Health",
     "US Govt",
@@ -57,7 +58,7 @@ test "two terms of a one-term subject are joined only if the later names its par
   )
   expect not Title(subject).carries_on(Title(subject))
   expect not Title(subject).carries_on(Title("{subject} A"))
-  expect Title("{subject} B").carries_on(Title("{subject} A"))
+  expect not Title("{subject} B").carries_on(Title("{subject} A"))
 }
 
 test "a year of a subject reads the same however it's numbered" {
