@@ -37,3 +37,17 @@ test "a passing number and a failing letter need no tick" {
   tab = paste(school, row)
   expect tab.count(css(".pasted input")) == 0 and not tab.is_disabled("Add them all")
 }
+
+test "a pasted course's level is read from anywhere in its title" {
+  set_time_limit(120s)
+  tab = paste("North", "")
+  for (level, titles) in [
+    ("AP, IB or college", "Biology AP|A.P. Biology|Advanced Placement Biology|AP Biology Honors"),
+    ("Honors", "Biology Hon|Biology (H)|Biology-Honors"),
+    ("Regular", "Pre-AP Biology|Algebra IB|Applied Math"),
+  ] {
+    rows = titles.split('|').list().map(title => "{title} A 1")
+    tab.type(css("dialog textarea"), rows.join("\n"))
+    expect tab.texts(css(".pasted span")) == rows.map(_ => "{level} · A → A · 1 credit")
+  }
+}
