@@ -83,3 +83,42 @@ test "each failing number needs a tick of its own, wherever other rows are put i
   paste.tick(2, true)
   expect paste.can_be_added(school, line("", ""))
 }
+
+// Each is how a title may be marked, and the level that this gives.
+const markings: List<(Text, Level)> = [
+  ("AP", :advanced), ("A.P.", :advanced), ("A. P.", :advanced), ("A/P", :advanced),
+  ("Advanced Placement", :advanced), ("Advanced-Placement", :advanced), ("Honors/AP", :advanced),
+  ("Pre-AP AP", :advanced), ("Honors", :honors), ("Hon.", :honors), ("H", :honors),
+  ("Pre-AP Honors", :honors), ("Pre-AP", :regular), ("Pre A.P.", :regular),
+  ("Pre-Advanced Placement", :regular), ("Advanced", :regular), ("Applied", :regular),
+  ("Honduran", :regular), ("A&P", :regular), ("A (P)", :regular), ("H.S.", :regular),
+]
+
+test "a level is read wherever it stands, whatever the case or the punctuation round it" {
+  var misread = List<Text>()
+  for (marking, level) in markings {
+    for place in [
+      "* Biology", "Biology *", "Biology (*)", "Biology-*", "[*]Art 2", "Art,*: 2", "Pre-Calc *",
+    ] {
+      title = place.replace("*", marking)
+      for printed in [title, title.lower_ascii(), title.upper_ascii()] {
+        if read_line("{printed} A 1", line("", "")).level != level { misread.push(printed) }
+      }
+    }
+  }
+
+  expect misread == []
+}
+
+test level_of {
+  "IB Biology"        => :advanced
+  "IB: Honors Art"    => :advanced
+  "Biology IB"        => :regular
+  "Pre-IB Biology"    => :regular
+  "Biology IB Honors" => :honors
+  "ENG101 AP"         => :advanced
+  "ENG101-H"          => :honors
+  "AP101"             => :regular
+  "MA-201/H Algebra"  => :regular
+  "?"                 => :regular
+}
