@@ -47,6 +47,8 @@ A row's last two words or cells are taken as its grade and its credit, and a row
 
 That's the limit: a misread number that passes needs no tick. On a scale of 1 to 4, "Spanish 3 0.5" comes in as a B, and only the preview shows it.
 
+A pasted title sets its level, whatever its case or punctuation. The word "AP" or the words "Advanced Placement" set the advanced level anywhere, except right after "Pre", and so does "IB" at the start. Failing that, the word "Honors", "Hon" or "H" sets honors. "A.P." is "AP", but "A&P", "H.S." and "English 10H" set nothing, and "4-H" and "H/PE" set honors. The preview shows each row's level.
+
 ## Reading titles
 
 - **A title that says it's a repeat.** A line whose title has the word "repeat" or "retake", or the words "credit recovery", in capitals or not, is never joined to an earlier or a later line without asking. It's asked about like any other look-alike, and the plain halves of its course still join each other. "All with this title are different" leaves it out, unless it's one of the two that are shown. Once you've answered that it's one course with a half, a half that you enter afterward is asked about too.
@@ -65,12 +67,14 @@ No reading of titles catches every repeat, so look over the courses, and compare
 - Nothing is read in a code that's set aside. So halves of "ENG101 Composition" and "ENG102 Composition" are joined, and "ENG101" doesn't look like "ENG101 Composition". Any word that isn't known counts as a subject, as in "ENG101 Lab". Where only one transcript names a course by its code, type the subject after it.
 - An answer covers every line of the two courses that it's about, and a saved report keeps its answers. If one of those courses had been joined wrongly, reopen it.
 
-## Open questions for the owner
+## Settled limits
 
-Each of these can put a wrong figure on a finished report.
+The owner has settled that these stay as they are.
 
-1. **Should more pasted titles set a level?** Only a leading "AP" or "IB", or the word "Honors", does. "Biology AP", "Advanced Placement Biology" and "Biology Hon" come in as Regular, as the preview shows, which lowers a weighted average.
-2. **Should a report have an identity of its own?** Only the student's name tells two apart. If another tab opens a report with the same name, or both have none, an open form stays open and is saved into it. An id would change the saved format.
+- **Only the student's name tells two reports apart.** If another tab opens a report with the same name, or both have none, an open form stays open and is saved into it.
+- **Unknown abbreviations aren't read.** "Psych" isn't known as a one-term subject, so two terms of it in one year are joined unasked.
+- **Changing only a code that's set aside keeps a line's answers.**
+- **Saved reports still open, with their answers as given,** and become drafts if there's a new question. An old wrong answer has to be reopened by hand. That includes a course whose grades were pushed together by a Pass.
 
 ## Where the brief is silent
 
