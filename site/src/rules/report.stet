@@ -239,12 +239,33 @@ pub proof fn no_possible_repeat_is_left_open(report: Report, a: Line, b: Line) {
       one.parts.any(part => part.id() == a.id) and one.parts.any(part => part.id() == b.id)
     }
 
-  // Each line is a part of some course. Saying so saves a long search.
-  prove every line in report.record.lines {
-    any one in report.courses {
-      any part in one.parts { part.id() == line.id and part.title == Title(line.title) }
-    }
+  // These steps save a long search.
+  is_a_part(report, a)
+  is_a_part(report, b)
+  are_one_or_different(report.courses, answers, a, b)
+}
+
+spec fn has_part(courses: [Course], line: Line) -> Bool {
+  any one in courses {
+    any part in one.parts { part.id() == line.id and part.title == Title(line.title) }
   }
+}
+
+proof fn is_a_part(report: Report, line: Line) {
+  require report.faults.is_empty() and report.record.lines.has(line)
+  claim has_part(report.courses, line)
+
+  prove any row in report.rows { row.entry.line == line }
+}
+
+proof fn are_one_or_different(courses: [Course], answers: Answers, a: Line, b: Line) {
+  require question.has_no_doubts(courses, answers) and has_part(courses, a) and has_part(courses, b)
+  require Title(a.title).looks_like(Title(b.title))
+  claim answers.are_different(a.id, b.id)
+    or answers.are_different(b.id, a.id)
+    or any one in courses {
+      one.parts.any(part => part.id() == a.id) and one.parts.any(part => part.id() == b.id)
+    }
 }
 
 // And "one course" hides no question. Two lines that look alike, or that were once one course, have
