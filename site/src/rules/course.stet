@@ -136,9 +136,7 @@ pub fn gather(entries: [Converted], answers: Answers) -> List<Course> {
 
   in_order = entries.sorted_by(one => (one.line.time_rank(), one.line.id))
   var courses = List<Course>()
-  for at, entry in in_order {
-    invariant every done in in_order[..at] { is_among(done, courses) }
-
+  for entry in in_order {
     add_part(edit courses, Part { entry, title: Title(entry.line.title), from: 0 }, answers)
   }
 
@@ -176,6 +174,4 @@ proof fn may_join(course: Course, next: Part, answers: Answers) {
   claim every part in course.parts {
     part.to() <= last.to() and are_plain_halves(part, next, answers)
   }
-
-  prove are_plain_halves(last, next, answers)
 }

@@ -92,7 +92,6 @@ fn without_gaps(whole: Course) -> Course {
 
   prove every a in whole.parts { whole.start() <= bare_up_to(whole.parts, a.from) <= a.from } by {
     bare_between(whole.parts, 0, whole.start())
-    bare_between(whole.parts, whole.start(), a.from)
   }
 
   Course {
@@ -127,7 +126,6 @@ fn shortened(whole: Course, cut: Int, start: Int) -> List<Part> {
   prove every a in room {
     a.to() - min(cut, bare_up_to(room, a.from)) <= whole.end() - cut
   } by {
-    bare_between(room, a.from, a.to())
     bare_between(room, a.to(), whole.end())
   }
 
@@ -177,8 +175,6 @@ proof fn bare_between(parts: [Part], from: Int, to: Int) {
   claim 0 <= added <= to - from
   claim if (any part in parts { part.from <= from and to <= part.to() }) { added == 0 }
   claim if (every part in parts { to <= part.from }) { added == to - from }
-
-  range_list_join(0, from, to)
 }
 
 spec fn lie_alike(parts: [Part], a: Part, b: Part) -> Bool {
@@ -190,10 +186,7 @@ proof fn close_up_alike(parts: [Part], a: Part, b: Part) {
   require parts.has(a)
   claim lie_alike(parts, a, b)
 
-  if a.from <= b.from {
-    bare_between(parts, a.from, min(a.to(), b.from))
-    bare_between(parts, min(a.to(), b.from), b.from)
-  }
+  if a.from <= b.from { bare_between(parts, min(a.to(), b.from), b.from) }
 }
 
 proof fn covers_no_more(parts: [Part], end: Int) {

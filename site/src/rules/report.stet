@@ -254,8 +254,6 @@ spec fn has_part(courses: [Course], line: Line) -> Bool {
 proof fn is_a_part(report: Report, line: Line) {
   require report.faults.is_empty() and report.record.lines.has(line)
   claim has_part(report.courses, line)
-
-  prove any row in report.rows { row.entry.line == line }
 }
 
 proof fn are_one_or_different(courses: [Course], answers: Answers, a: Line, b: Line) {

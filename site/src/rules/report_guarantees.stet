@@ -64,10 +64,6 @@ pub proof fn an_unanswered_line_counts_in_full(report: Report, row: Row) {
   claim row.weight
     == if row.entry.grade.points is none or is_left_out { 0 } else { row.entry.credit }
 
-  prove every other in report.rows {
-    other.attempt.course != row.attempt.course or other.attempt == row.attempt
-  }
-
   guarantees.wins_all_alone(report.ledger, row.attempt, :credit)
   guarantees.wins_all_alone(report.ledger, row.attempt, :average)
 }
