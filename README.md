@@ -24,8 +24,8 @@ The browser keeps one report at a time, which every tab shows. Use **Save file**
 | Rule | Proved | Only tested |
 |-|-|-|
 | A repeated course earns credit once | In every report and under every policy, the lines that an answer makes one course earn exactly as much of it as they passed, where that answer placed them. A line that no such answer is about counts in full. Two courses that are called a repeat, by any choice that's offered, earn no more than the longer spans, counting any gap between its parts, and two parts earn at most one credit. | Which stretches are offered, that each choice's label and sketch name the right one, and that no two labels are the same. That a button gives the answer that it names. |
-| No answer is lost or made up | After any answer, reopening, correction or removal, two lines that an answer made one course still are, or are marked to be asked about again. A reopening, correction or removal never adds an answer. A line has no answers after a change to what it's worth, or to anything but its grade, its level or a code that's set aside. Unless its grade becomes a Pass or No pass, it keeps them otherwise, and correcting or removing it leaves the rest of its answer in place. | That the page changes answers only in these ways. Which answers a new Pass leaves alone. Finding the code in a title. |
-| Pass-or-fail courses never move the average | Striking every Pass and No pass out of a report, with the same answers, leaves the plain and weighted averages as they were. A course that's marked pass-or-fail never converts to a grade with points. Joining two courses as parts leaves the graded lines within each overlapping just as they did, and if all their graded lines come to at most one credit, it lays none over a graded line of the other. | That adding such a line, calling it a repeat, joining it as a part or removing it leaves the average itself alone. That in any order of joining, the graded parts count as in a record that never had it. That a course is asked about again when a grade in it becomes a Pass. |
+| No answer is lost or made up | After any answer, reopening, correction or removal, two lines that an answer made one course still are, or are marked to be asked about again. A reopening, correction or removal never adds an answer. A line keeps its answers if only its grade, its level or a code that's set aside changes, and has none after any other change to it or to what it's worth. Correcting or removing a line leaves the rest of its answer in place. The one exception is a grade that becomes a Pass or No pass, which may reopen its course. | That the page changes answers only in these ways. Which answers a new Pass leaves alone. Finding the code in a title. |
+| Pass-or-fail courses never move the average | Striking every Pass and No pass out of a report, with the same answers, leaves the plain and weighted averages as they were. A course that's marked pass-or-fail never converts to a grade with points. When two courses are laid out as parts of one, the graded lines within each overlap just as they did. If all their graded lines come to at most one credit, none lies over a graded line of the other course. | That adding such a line, calling it a repeat, joining it as a part or removing it leaves the average itself alone. That the answer saves that layout, and that in any order of joining, the graded parts count as in a record that never had it. That a course is asked about again when a grade in it becomes a Pass. |
 | Credits are added as exact fractions | A row's amount is just the decimal, fraction or mixed number that was typed. At a school with trimesters, it may instead be a third that's less than 0.01 from that. Any figure above 0 and up to 1,000 is read, if it can be held exactly and has at most nine characters. Dividing by its own school's units loses nothing, and nor does reducing a total to a mixed number. Credits share one denominator, so they're added as whole numbers. | Just which figures are read as thirds, and writing out the fraction. |
 | A grade is converted by its own school's scale | A row has the grade of the band that holds its mark, or in a pass-or-fail course, a Pass or No pass to match. No other band at that school holds the mark. A mark that's in just one band is never refused. | Reading the words and numbers from the text of a mark or a band, with drawn numbers. The common scales, and each letter's points. |
 | The original grade appears beside the converted one | Each converted grade carries its original line. A finished report has one row for every line that was entered. Grouping the rows for printing keeps each just once, under its own year and school. | That the page draws them side by side. |
@@ -89,9 +89,9 @@ And the rest:
 - One credit is a full-year course. The average is weighted by credit, and rounded half up to three places. An A+ is 4.0, and a D− passes.
 - The latest grade is the one whose term ends last, or of two that end together, the one that began last. In the very same term, it's the one that was entered last.
 - A repeat of part of a course replaces only that part. Each choice has its own words, and names its stretch, such as a half, a third or a quarter. If the lines don't lie in the order that they were taken, it also names those that it lies over, or just those if they fill the stretch and no other line shares a name with them. Failing a repeat never takes credit away.
-- Two parts that are joined and come to more than one credit are taken to overlap, and earn at most one. A Pass or No pass gives way first, and so does a gap that a corrected or removed line left. It then lies under the part beside it, and earns only what that part didn't, under "Latest grade" too.
+- Two parts that are joined and come to more than one credit are taken to overlap, and earn at most one. A Pass or No pass gives way first, and so does a gap that a corrected or removed line left. The Pass then lies under the part beside it, and earns only what that part didn't, under "Latest grade" too.
 - So "Two parts of one course" is offered whenever it would be without the Passes among the parts, and for a Pass beside parts that make a full course. It's never offered for a line of one credit or more.
-- When a grade becomes a Pass or No pass, by its mark, its level or its school's scale, its course is asked about again if two other graded parts of it overlap or lie out of order. Removing a line moves no other, so reopen a course whose parts still overlap after that.
+- When a grade becomes a Pass or No pass, by its mark, its level or its school's scale, its course is asked about again if two other graded parts of it overlap or lie out of order, even by an answer that called them a repeat. A Pass that becomes a grade stays where it lies. Removing a line moves no other, so reopen a course whose parts still overlap after that.
 - At a school with trimesters, 0.33, 0.34, 0.667 and their like are read as thirds, and a note says so.
 - A mark that's between two bands, such as 89.5, is refused until the scale has a place for it. So is a credit that can't be held exactly. Three decimals, thirds, eighths and twelfths can be, and a full-year course can be any whole number up to 16, or a round figure such as 1.5, 20 or 120. A line can be worth up to ten credits.
 - Correcting a line's title, year, term or credit, or its school's units, reopens what was answered about it. So does a new calendar that changes what the line is worth, as when 0.33 becomes a third. Adding, correcting or removing only a catalog code that's set aside doesn't. Any change makes a finished report a draft again.

@@ -1,7 +1,9 @@
 // Joins parts in any order, beside a record that never had their Passes.
+import ./answers { Placement }
 import ./course { Course, Part }
 import ./credit { one_credit }
 import ./fixtures { line, record_of }
+import ./ledger { gpa_text }
 import ./policy { Policy }
 import ./question { Question }
 import ./record { Record }
@@ -151,6 +153,18 @@ test "two parts are offered for no full course, unless the other has only Passes
 
   asked = Report(record_of([line("Art", "P"), line("Art", "A", "1/3", year: 2024)])).questions[0]
   expect asked.joining_fit() is none
+}
+
+test "a saved answer stays as it was given, though a Pass pushed its grades together" {
+  var given = record_of(parts_of([(0, 3), (1, 4), (2, 4)], ["P", "D", "A"]))
+  starts = [0, one_credit / 3, one_credit / 2]
+  given.answers.merge(List.filled_by(3, at => Placement { line_id: 4 + at, from: starts[at] }))
+  expect Report(given).can_finish()
+  expect gpa_text(Report(given).average().unweighted()) == "3.250"
+
+  given.answers.take_apart([4, 5, 6])
+  while Report(given).questions.first() is some(asked) { expect join(edit given, asked) }
+  expect gpa_text(Report(given).average().unweighted()) == "2.500"
 }
 
 type Correction = mark | level | scale | mark_and_credit | title_then_mark | no_scale_then_scale

@@ -269,6 +269,6 @@ test "a repeat isn't asked about again while the line under it can't be converte
 test "a report that was saved with an unexplained repeat opens as a draft" {
   signed = Record { ..recovered(), finished_on: today() }
   expect Report(signed).finished_on() == today()
-  older = json.decode<Record>(json.encode(signed).replace(`,"repeat_nothing":[5]`, ""))
+  older = json.decode<Record>(json.encode(signed).replace(`,"repeat_nothing":[5],"crowded":[]`, ""))
   expect older.lines == signed.lines and Report(older).finished_on() is none
 }
