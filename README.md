@@ -9,13 +9,14 @@ A web page on which a counselor joins a transfer student's high school transcrip
 
 ## Using it
 
-Choose **Try it with an example**, or start a report and go through its five steps.
+Choose **Try it with an example**, or start a report and go through its six steps.
 
 1. **Schools.** Give each one's calendar, its credit for a full-year course and its grading scale. The common scales are only starting points, so check them against the transcript's key.
 2. **Courses.** Type each line as it's printed, or paste a whole term.
 3. **Repeats.** Say whether look-alike courses are repeats, parts of one course or different. For a line that calls itself a repeat, pick the course that it repeats, or say that it repeats nothing on this record. You can reopen anything that was joined, and compare any two courses yourself.
 4. **Policy.** Choose how repeats, transfer grades, plus and minus, and honors count.
-5. **Report.** Finish it and print it. It has a note for every conversion, and until it's finished it prints as a draft.
+5. **Subjects.** Put each course in an area, and give the credit that graduation requires in each. This step can be left alone.
+6. **Report.** Finish it and print it. It has a note for every conversion, and until it's finished it prints as a draft.
 
 The browser keeps one report at a time, which every tab shows. Use **Save file** and **Open file** for several students. When the student's name changes, as it does when any tab opens another student, a half-typed line is cleared and open forms close. Neither copy is encrypted.
 
@@ -41,6 +42,18 @@ It's also proved that the average is worked out from the rows' own grades and we
 
 A record's ids are checked whenever it's read or changed: that no two schools or lines share one, and that each line has its school. The proofs rely on that. They're about calls that return, so they don't rule out a panic, or a reading of a title or a mark that never ends.
 
+## Subjects
+
+The academic areas are English, Math, Science, Social studies and World language. The others are Arts, PE and health, and Elective.
+
+- **Tags.** Choosing a course's area tags every line that's then in it, and clearing it clears them all. A course is in the area that its tagged lines agree on. If none is tagged, or they disagree, it's "Not placed". Joining and reopening leave tags alone. Changing a title, beyond a code that's set aside, clears that line's tag, and other corrections keep it. A line that can't be converted for now is in no course, and keeps its tag.
+- **Suggestions.** A course with no tags gets one if the words of all its titles point to just one area. It counts only once it's accepted, and one click accepts them all.
+- **The limit of suggestions.** They come from a short list of common English words, in site/src/rules/area.stet, matched whole once abbreviations are spelled out. A title with no listed word gets none, such as "Advisory" or "APUSH", and nor does one with words of two areas, such as "Art History". A listed word can mislead, as in "Food Science" or "Intro to Eng Design", so read them before you accept.
+- **Requirements.** Each is a decimal, a fraction or a mixed number, where 1 is a full-year course. Blank or 0 requires nothing. It's read as a line's credit is, up to 1,000, but 0.33 is never taken for a third. It's saved on Enter or on leaving the field. A figure that can't be read exactly, such as 1/7, is refused, and the requirement stays as it was.
+- **Standing.** A requirement is "Met" if earned credit covers it, and "On track" if passing everything in progress would. Otherwise it's "Short by" what would then still be lacking. Credit beyond another area's requirement counts toward Elective's, but stays listed in its own area. Credit that isn't placed counts toward nothing. Being short never blocks finishing.
+- **Averages.** Each area's average, and the academic one over the five academic areas, take their lines' points and credit averaged just as the overall one does. Each is "—" if nothing is averaged.
+- **The report.** While no line is tagged and nothing is required, it prints none of this. Otherwise it has the table of areas, each line's area and the academic averages, and every course has to be placed before it can be finished.
+
 ## Pasting
 
 A row's last two words or cells are taken as its grade and its credit, and a row can't show that a cell is missing or to spare. On a 100-point scale, "Biology 88 10 10" and "English 10 5" are both read as a mark of 10. So a row whose mark is a number that fails has to be ticked in the preview as really failed, before the term can be added. Changing the row clears its tick, and so does changing rows above and below it at one stroke.
@@ -52,7 +65,7 @@ A pasted title sets its level, whatever its case or punctuation. The word "AP" o
 ## Reading titles
 
 - **A title that says it's a repeat.** A line whose title has the word "repeat" or "retake", or the words "credit recovery", in capitals or not, is never joined to an earlier or a later line without asking. It's asked about like any other look-alike, and the plain halves of its course still join each other. "All with this title are different" leaves it out, unless it's one of the two that are shown. Once you've answered that it's one course with a half, a half that you enter afterward is asked about too.
-- **What it repeats.** Such a line is an unresolved possible repeat until an answer lays it over another line, or you say that it repeats nothing on this record. "Different courses" doesn't settle it, and nor do two parts that lie end to end. If it repeats nothing, it counts in full, and a note gives your answer. A later answer that lays it over another line takes the place of that one.
+- **What it repeats.** Such a line is an unresolved possible repeat until an answer lays it over another line, or you say that it repeats nothing on this record. "Different courses" doesn't settle it, and nor do two parts that lie end to end. Nor does a later line that calls itself a repeat too, so if one "Credit Recovery" repeats another, you're still asked what the first repeats. Of two in the very same term, the first is the one that was entered first. If a line repeats nothing, it counts in full, unless such a later line repeats it, and a note gives your answer. A later answer that explains it by another line takes the place of that one.
 - **A catalog code.** A title's first word, up to the first space, is a catalog code if it has three or more digits in a row. If a word that names a subject follows, the code is set aside: for asking, for joining and for a pasted row's level, the title is treated as if it weren't there, and the same goes for a second code right after it. Otherwise the code is the course's name, so "ENG101 Honors" looks like "ENG101", and "ENG101 A" and "MTH101 B" are two courses. The title is still shown and printed whole. A later number, as in "English 101", still tells courses apart.
 - **Abbreviations.** Titles are compared with common English abbreviations. Among those, the words "W" and "Am" count as "World" and "American".
 - **Numbers and parts.** "English 3", "III", "03", "Three", "11" and "Junior English" are one course. "B", "S2", "2nd Semester" and the end of "IIIB" name its second part. "IB" after a subject with no number may do so too, so two terms of "Biology IB" are asked about.
@@ -61,7 +74,6 @@ No reading of titles catches every repeat, so look over the courses, and compare
 
 - An unrelated title isn't asked about, and nor is an unknown abbreviation, such as "WH" or "APUSH". "W" is always "World", even in "W Civ" or "w/ Lab".
 - Other marks of a repeat, such as "CR" or "Repeated", are ordinary words.
-- An overlap settles both of its lines. So if one "Credit Recovery" repeats another, compare them by hand with the course that the first repeated.
 - A grade level is taken for the course's own number, so "Biology 10" doesn't look like "Biology I", nor "10th Grade Biology" like "Biology".
 - "MA 201", "M21" and a code at the end of a title aren't catalog codes, and can still hide a repeat.
 - Nothing is read in a code that's set aside. So halves of "ENG101 Composition" and "ENG102 Composition" are joined, and "ENG101" doesn't look like "ENG101 Composition". Any word that isn't known counts as a subject, as in "ENG101 Lab". Where only one transcript names a course by its code, type the subject after it.
@@ -91,7 +103,8 @@ And the rest:
 - A repeat of part of a course replaces only that part. Each choice has its own words, and names its stretch, such as a half, a third or a quarter. If the lines don't lie in the order that they were taken, it also names those that it lies over, or just those if they fill the stretch and no other line shares a name with them. Failing a repeat never takes credit away.
 - Two parts that are joined and come to more than one credit are taken to overlap, and earn at most one. A Pass or No pass gives way first, and so does a gap that a corrected or removed line left. The Pass then lies under the part beside it, and earns only what that part didn't, under "Latest grade" too.
 - So "Two parts of one course" is offered whenever it would be without the Passes among the parts, and for a Pass beside parts that make a full course. It's never offered for a line of one credit or more.
-- When a grade becomes a Pass or No pass, by its mark, its level or its school's scale, its course is asked about again if two other graded parts of it overlap or lie out of order, even by an answer that called them a repeat. A Pass that becomes a grade stays where it lies. Removing a line moves no other, so reopen a course whose parts still overlap after that.
+- When a grade becomes a Pass or No pass, by its mark, its level or its school's scale, its course is asked about again if two other graded parts of it overlap or lie out of order, even by an answer that called them a repeat. Its course includes one that it has left and is still to be asked about, but not one that you've since called different. A Pass that becomes a grade stays where it lies. Removing a line moves no other, so reopen a course whose parts still overlap after that.
+- All courses whose lines are at one school, in one school year, and don't overlap share one short note. Any other joined course has its own.
 - At a school with trimesters, 0.33, 0.34, 0.667 and their like are read as thirds, and a note says so.
 - A mark that's between two bands, such as 89.5, is refused until the scale has a place for it. So is a credit that can't be held exactly. Three decimals, thirds, eighths and twelfths can be, and a full-year course can be any whole number up to 16, or a round figure such as 1.5, 20 or 120. A line can be worth up to ten credits.
 - Correcting a line's title, year, term or credit, or its school's units, reopens what was answered about it. So does a new calendar that changes what the line is worth, as when 0.33 becomes a third. Adding, correcting or removing only a catalog code that's set aside doesn't. Any change makes a finished report a draft again.
