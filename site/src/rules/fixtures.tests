@@ -72,6 +72,21 @@ pub fn transfer(lines: [Line]) -> Record {
   made
 }
 
+// Three courses that were each taken in terms at one school, and one that a move cut in half.
+pub fn in_terms() -> Record {
+  transfer([
+    north("English 9", "A", "0.5", 2023, :fall),
+    north("English 9", "B", "0.5", 2023, :spring),
+    north("Algebra I", "B", "0.5", 2023, :fall),
+    north("Algebra I", "C", "0.5", 2023, :spring),
+    line("Chemistry", "B", "0.33", year: 2026, term: :trimester_1, at: 3),
+    line("Chemistry", "B", "0.33", year: 2026, term: :trimester_2, at: 3),
+    line("Chemistry", "B", "0.33", year: 2026, term: :trimester_3, at: 3),
+    north("Geometry", "B", "0.5", 2024, :fall),
+    south("Geometry", "85", "5", :spring),
+  ])
+}
+
 // Any word that has three digits in a row.
 pub data CatalogCode { before: Text, number: u16, after: Text }
 

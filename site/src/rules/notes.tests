@@ -1,6 +1,7 @@
 import ./example
-import ./fixtures { record_of }
+import ./fixtures { north, record_of, south, transfer }
 import ./policy { Policy }
+import ./question { Question }
 import ./record { Record }
 
 fn notes_on(title: Str, given: Record) -> List<Text> {
@@ -66,4 +67,35 @@ test "a bonus has no note if its grade isn't averaged" {
   }
 
   expect notes_for(Report(given)).count(note => note.topic == :bonus) == count
+}
+
+fn course_notes(given: Record) -> List<(Text, List<Int>)> {
+  notes = notes_for(Report(given)).filter(note => note.topic == :course)
+  notes.map(note => (note.text, note.line_ids.sorted()))
+}
+
+test "courses that lie end to end at one school in one year share a note" {
+  expect course_notes(fixtures.in_terms()) == [
+    (
+      "This course's terms are one course, taken at one school in one year, with no overlap.",
+      [4, 5, 6, 7, 8, 9, 10],
+    ),
+    (
+      "Geometry (North, Fall 2024–25) and Geometry (South, Spring 2024–25) are one course. "
+        + "Each part keeps its own grade, and together they earn 1 credit.",
+      [11, 12],
+    ),
+  ]
+}
+
+test "a course that was joined by hand shares it too, unless it overlaps or runs over two years" {
+  (year, credit, is_shared) = each((2023, "0.5", true), (2023, "0.75", false), (2024, "0.5", false))
+  var given =
+    transfer([north("Clay", "A", "0.5", 2023, :fall), north("Prints", "B", credit, year, :spring)])
+  [earlier, later] = Report(given).courses else panic("they're two courses")
+  asked = Question { earlier, later }
+  asked.say_same(asked.joining_fit() else panic("they're parts"), edit given.answers)
+
+  [(text, _)] = course_notes(given) else panic("there's one note")
+  expect (text == plain_course_note) == is_shared and text.starts_with("Clay") != is_shared
 }

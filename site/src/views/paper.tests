@@ -44,18 +44,18 @@ test "every original grade is beside its converted one" {
     == "A B B A Pass C F A B B A A− B+ B A− A− B+ B+ Pass B+ A A B B+ A A In progress In progress"
 }
 
-// There are 10 notes on courses, then 5, 3 and 5 on grades, 2 on bonuses, and 2, 1 and 2 on
+// There are 9 notes on courses, then 5, 3 and 5 on grades, 2 on bonuses, and 2, 1 and 2 on
 // credits.
 test "a row's markers lead to its own notes" {
   tab = open_report(example.settled())
-  expect cells(tab, 6) == ["Algebra I [1]", "Spring", "62", "F (0.0) [14]", "0.5 [27]", "0", "—"]
+  expect cells(tab, 6) == ["Algebra I [1]", "Spring", "62", "F (0.0) [13]", "0.5 [26]", "0", "—"]
   expect cells(tab, 16)
-    == ["Algebra 2 [7]", "Fall", "B+", "B+ (3.3) [17]", "5.00 [28]", "1/3", "1/3"]
+    == ["Algebra 2 [7]", "Fall", "B+", "B+ (3.3) [16]", "5.00 [27]", "1/3", "1/3"]
 
-  expect tab.texts(css(".notes b")) == List.filled_by(30, at => "{at + 1}")
+  expect tab.texts(css(".notes b")) == List.filled_by(29, at => "{at + 1}")
   notes = tab.texts(css(".notes span"))
-  expect notes[14 - 1] == "Pecan Valley High: 0-69 converts to F, or 0.0."
-  expect notes[27 - 1]
+  expect notes[13 - 1] == "Pecan Valley High: 0-69 converts to F, or 0.0."
+  expect notes[26 - 1]
     == "Pecan Valley High: a full-year course is 1, so 0.5 converts to 1/2 credit."
 }
 
