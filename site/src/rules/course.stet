@@ -14,6 +14,13 @@ pub fn Part.overlaps(self, other: Part) -> Bool {
   @id() != other.id() and @from < other.to() and other.from < @to()
 }
 
+// A line that calls itself a repeat is explained by one that it overlaps. But a later one that says
+// so too can't tell what the first repeated.
+pub fn Part.is_explained_by(self, other: Part) -> Bool {
+  is_later = (other.entry.line.time_rank(), other.id()) > (@entry.line.time_rank(), @id())
+  @overlaps(other) and not (other.title.says_repeat and is_later)
+}
+
 // The parts are in the order they were taken. `merge` is none unless an answer put them together.
 pub data Course { parts: List<Part>, merge: Size? } where parts.size > 0
 
@@ -43,7 +50,7 @@ pub fn Course.is_repeated(self) -> Bool { @parts.any(a => @parts.any(b => a.over
 pub fn Course.unexplained(self, answers: Answers) -> List<Part> {
   @parts.filter(
     part => part.title.says_repeat
-      and not @parts.any(other => part.overlaps(other))
+      and not @parts.any(other => part.is_explained_by(other))
       and not answers.repeat_nothing.has(part.id())
   )
 }

@@ -196,12 +196,12 @@ fn moved(course: Course, start: Int) -> List<Part> {
   course.parts.map(part => Part { ..part, from: start + part.from - course.start() })
 }
 
-// Records that the two are one course. The newer answer wins, so a line that it lays over another
-// no longer repeats nothing.
+// Records that the two are one course. The newer answer wins, so a line that it explains no
+// longer repeats nothing.
 pub fn Question.say_same(self, fit: Fit, edit answers: Answers) {
   laid = @laid_out(fit)
   answers.repeat_nothing.retain(
-    id => not laid.any(a => a.id() == id and laid.any(b => a.overlaps(b)))
+    id => not laid.any(a => a.id() == id and laid.any(b => a.is_explained_by(b)))
   )
   if @is_crowded(fit) {
     answers.crowded.extend(laid.map(part => part.id()).filter(id => not answers.crowded.has(id)))

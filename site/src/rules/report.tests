@@ -272,3 +272,13 @@ test "a report that was saved with an unexplained repeat opens as a draft" {
   older = json.decode<Record>(json.encode(signed).replace(`,"repeat_nothing":[5],"crowded":[]`, ""))
   expect older.lines == signed.lines and Report(older).finished_on() is none
 }
+
+test "of two declared repeats in the very same term, the one that was entered first is asked about" {
+  given = answered(record_of([line("Art Retake", "F"), line("Art Retake", "B")]))
+  expect Report(given).unexplained().map(part => part.id()) == [4]
+}
+
+test "a declared repeat is explained by a later line that doesn't call itself one" {
+  given = answered(record_of([line("Art Retake", "F"), line("Art", "B", year: 2024)]))
+  expect Report(given).can_finish()
+}

@@ -68,38 +68,42 @@ pub proof fn an_unanswered_line_counts_in_full(report: Report, row: Row) {
   guarantees.wins_all_alone(report.ledger, row.attempt, :average)
 }
 
-// No report is finished while a line that calls itself a repeat is unexplained. An answer has laid
-// it over another line, or the counselor has said that it repeats nothing.
+// No report is finished while a line that calls itself a repeat is unexplained. The counselor has
+// said that it repeats nothing, or an answer has laid it over a line that was taken before it or
+// doesn't call itself a repeat.
 pub proof fn no_declared_repeat_is_left_unexplained(report: Report, row: Row) {
   require report.finished_on() is not none and report.rows.has(row)
   require Title(row.entry.line.title).says_repeat
 
   spec answers = report.record.answers
   claim answers.repeat_nothing.has(row.id())
-    or any other in report.rows { are_laid_over(row.entry, other.entry, answers) }
+    or any other in report.rows { is_repeat_of(row.entry, other.entry, answers) }
 
   prove every one in report.courses {
     every part in one.parts {
       part.entry != row.entry
         or answers.repeat_nothing.has(row.id())
-        or any other in one.parts { are_laid_over(row.entry, other.entry, answers) }
+        or any other in one.parts { is_repeat_of(row.entry, other.entry, answers) }
     }
   } by {
     is_explained(one, part, answers)
   }
 }
 
-spec fn are_laid_over(a: Converted, b: Converted, answers: Answers) -> Bool {
+spec fn is_repeat_of(a: Converted, b: Converted, answers: Answers) -> Bool {
   a.line.id != b.line.id
     and answers.starts_of(a.line.id, b.line.id) is some((first, second))
     and max(first, second) < min(first + a.credit, second + b.credit)
+    and (not Title(b.line.title).says_repeat
+      or (b.line.time_rank(), b.line.id) < (a.line.time_rank(), a.line.id))
 }
 
 proof fn is_explained(whole: Course, part: Part, answers: Answers) {
   require whole.follows(answers) and whole.unexplained(answers).is_empty() and whole.parts.has(part)
+  require whole.has_own_titles()
   claim not part.title.says_repeat
     or answers.repeat_nothing.has(part.id())
-    or any other in whole.parts { are_laid_over(part.entry, other.entry, answers) }
+    or any other in whole.parts { is_repeat_of(part.entry, other.entry, answers) }
 }
 
 // Under "Latest grade", the order of entry only decides between two lines of the very same term. Of

@@ -153,8 +153,15 @@ fn Session.check(self) {
       expect earned == covered(places.map(place => (place.from, place.from + place.credit)))
     }
 
-    for row in passed.filter(one => @record.answers.repeat_nothing.has(one.id())) {
-      expect row.earned == row.entry.credit
+    // A line that repeats nothing counts in full, unless a later one says that it's a repeat of it.
+    for at, part in whole.parts {
+      if not @record.answers.repeat_nothing.has(part.id()) { continue }
+      is_taken_again = whole.parts[at + 1..].any(
+        later => later.entry.line.title == "Art (Repeat)" and later.overlaps(part)
+      )
+
+      row = passed.first_where(one => one.id() == part.id()) else continue
+      expect is_taken_again or row.earned == row.entry.credit
     }
 
     expect rows.all(a => rows.all(b => not @record.answers.are_different(a.id(), b.id())))

@@ -1,6 +1,6 @@
 // Lines that call themselves repeats, whether or not another line looks like them.
 import test_tabs { BrowserTab, css, open_tab }
-import ../rules/fixtures { north, south, transfer }
+import ../rules/fixtures { line, north, south, transfer }
 import ../rules/record { Record }
 import ./pages { answer, go_to, open_repeats, totals }
 
@@ -73,4 +73,40 @@ test "a look-alike that's called a repeat is settled in one click" {
   tab = open_repeats(retaken("Band", "Band (Repeat)"))
   answer(tab, "It's a repeat")
   expect can_finish(tab) and totals(tab) == ["3.000", "1"]
+}
+
+fn recovered_twice() -> Record {
+  transfer([
+    north("Algebra I", "D", "1", 2023, :full_year),
+    line("Credit Recovery", "85", "10", year: 2025, at: 2),
+    line("Credit Recovery", "55", "10", year: 2024, at: 2),
+  ])
+}
+
+test "a credit recovery that's repeated by another has still to be explained" {
+  tab = open_repeats(recovered_twice())
+  answer(tab, "It's a repeat")
+  expect not can_finish(tab)
+  expect tab.texts(css(".unexplained .label small")) == ["South · Full year 2024–25 · 1 credit"]
+
+  if each(true, false) {
+    tab.type("The course that it repeats", "Algebra I, Full year 2023–24")
+    answer(tab, "It's a repeat")
+    expect totals(tab) == ["3.000", "1"]
+  } else {
+    tab.click("It repeats nothing on this record")
+    expect totals(tab) == ["2.000", "2"]
+  }
+
+  expect can_finish(tab)
+}
+
+test "the first still repeats nothing once the second is called a repeat of it" {
+  var given = recovered_twice()
+  for id in [5, 6] { given.answers.say_repeats_nothing(id) }
+  tab = open_repeats(given)
+  answer(tab, "It's a repeat")
+  expect can_finish(tab) and totals(tab) == ["2.000", "2"]
+  expect tab.texts(css(".settled .badge"))
+    == ["Credit counted once", "Repeats nothing on this record"]
 }
