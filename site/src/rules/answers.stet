@@ -69,6 +69,23 @@ pub fn Answers.were_one_course(self, a: Int, b: Int) -> Bool {
   @reopened.any(ids => ids.has(a) and ids.has(b))
 }
 
+// The lines whose answers are about this line's course. They're those that an answer made one course
+// with it, and those of a course that it has left and is still to be asked about.
+pub fn Answers.course_of(self, line_id: Int) -> List<Int> {
+  claim result.has(line_id)
+  claim every id in result {
+    id == line_id or @are_merged(id, line_id) or any other: Int {
+      @are_merged(id, other) and @were_one_course(other, line_id) and not @are_different(other, line_id)
+    }
+  }
+
+  own = @merges.filter(merge => merge.line_ids().any(
+    id => id == line_id or (@were_one_course(id, line_id) and not @are_different(id, line_id))
+  ))
+
+  [line_id] + own.flat_map(merge => merge.line_ids())
+}
+
 pub fn Answers.merge(edit self, take placements: List<Placement>) {
   claim @merges.last() == Merge { placements: old placements }
   claim every one in old placements {
@@ -120,12 +137,14 @@ pub fn Answers.say_repeats_nothing(edit self, line_id: Int) {
 pub fn Answers.take_apart(edit self, line_ids: [Int]) {
   claim every id in line_ids { @place_of(id) is none and @has_reopened(id) }
   claim @remembers(old self, []) and @keeps_places(old self, line_ids) and @adds_nothing(old self)
+  claim @keeps_the_rest(old self, line_ids)
 
   @reopen_what_is_split(line_ids)
   spec split = self
   for at, id in line_ids {
     invariant @reopened == split.reopened
       and @keeps_places(split, line_ids)
+      and @keeps_the_rest(split, line_ids)
       and @adds_nothing(split)
     invariant every done in line_ids[..at] { @place_of(done) is none }
 
@@ -137,6 +156,8 @@ pub fn Answers.take_apart(edit self, line_ids: [Int]) {
 
 pub fn Answers.take_all_apart(edit self, merges: [Merge]) {
   claim @remembers(old self, []) and @adds_nothing(old self)
+  spec ids = merges.flat_map(merge => merge.line_ids())
+  claim @keeps_places(old self, ids) and @keeps_the_rest(old self, ids)
 
   for merge in merges { @take_apart(merge.line_ids()) }
 }
@@ -145,6 +166,7 @@ pub fn Answers.take_all_apart(edit self, merges: [Merge]) {
 pub fn Answers.reconsider(edit self, line_id: Int) {
   claim @says_nothing_of(line_id)
   claim @remembers(old self, []) and @keeps_places(old self, [line_id]) and @adds_nothing(old self)
+  claim @keeps_the_rest(old self, [line_id])
 
   @reopen_what_is_split([line_id])
   @withdraw(line_id)
@@ -182,11 +204,7 @@ pub fn Answers.forget(edit self, line_id: Int) {
 fn Answers.withdraw(edit self, line_id: Int) {
   claim @reopened == old @reopened and @says_nothing_of(line_id)
   claim @keeps_places(old self, [line_id]) and @adds_nothing(old self)
-  claim every a: Int {
-    every b: Int {
-      if a != line_id and b != line_id and (old self).are_different(a, b) { @are_different(a, b) }
-    }
-  }
+  claim @keeps_the_rest(old self, [line_id])
 
   @unplace(line_id)
   @drop_lone_lines()
@@ -268,6 +286,18 @@ pub spec fn Answers.keeps_places(self, before: Answers, except: [Int]) -> Bool {
             and not except.has(b)
             and before.starts_of(a, b) is some(starts) {
           @starts_of(a, b) == starts
+        }
+      }
+    }
+}
+
+// Apart from these lines, every two that were different still are, and any Pass still gives way.
+pub spec fn Answers.keeps_the_rest(self, before: Answers, except: [Int]) -> Bool {
+  (every id in before.crowded { except.has(id) or @crowded.has(id) })
+    and every a: Int {
+      every b: Int {
+        if not except.has(a) and not except.has(b) and before.are_different(a, b) {
+          @are_different(a, b)
         }
       }
     }

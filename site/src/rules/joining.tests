@@ -1,5 +1,5 @@
 // Joins parts in any order, beside a record that never had their Passes.
-import ./answers { Placement }
+import ./answers { Difference, Placement }
 import ./course { Course, Part }
 import ./credit { one_credit }
 import ./fixtures { line, record_of }
@@ -211,4 +211,23 @@ test "however a part becomes a Pass, graded parts that fit in one credit count i
     expect row.weight == row.entry.credit
     expect row.earned == row.entry.credit or row.entry.grade == :f
   }
+}
+
+test "a new Pass leaves another course's answer alone, even if they were once one course" {
+  var given = record_of([
+    line("Drawing", "B", "1/2"),
+    line("Clay", "D", "1/2", year: 2024, at: 2),
+    line("Clay", "A", "1/2", year: 2025, at: 2),
+  ])
+  if each(true, false) {
+    expect join(edit given, pair(Report(given).courses, 0, 0))
+    given.answers.take_apart([4, 5])
+  }
+
+  given.answers.tell_apart(Difference { sides: [[4], [5]] })
+  asked = Report(given).questions[0]
+  asked.say_same(asked.repeat_fits()[0], edit given.answers)
+  answered = copy given.answers
+  correct(edit given, copy given.lines[0], each(Correction.mark, :level, :scale))
+  expect given.answers == answered and Report(given).can_finish()
 }

@@ -97,7 +97,7 @@ pub fn Record.put_school(edit self, school: School) -> ignorable Int {
   @schools[at] = school
   for line in @lines.filter(one => one.school_id == school.id) {
     if not before.reads_as_pass_or_fail(line) and school.reads_as_pass_or_fail(line) {
-      @answers.take_all_apart(@displaced_by(line.id))
+      @answers.take_all_apart(@displaced_among(@answers.course_of(line.id)))
     }
   }
 
@@ -129,6 +129,10 @@ pub fn Record.put_line(edit self, line: Line) {
   claim @answers.remembers(old @answers, []) and @answers.adds_nothing(old @answers)
   spec is_new_pass = (old self).becomes_pass_or_fail(line)
   claim is_new_pass or @answers.keeps_places(old @answers, [line.id])
+
+  // Even a new Pass leaves the answers about every other course alone.
+  spec own = (old @answers).course_of(line.id)
+  claim @answers.keeps_places(old @answers, own) and @answers.keeps_the_rest(old @answers, own)
   claim every other in old @lines { other.id == line.id or @lines.has(other) }
   claim every was in old @lines {
     if was.id == line.id {
@@ -147,11 +151,12 @@ pub fn Record.put_line(edit self, line: Line) {
   }
 
   is_now_pass = @becomes_pass_or_fail(line)
+  course = @answers.course_of(line.id)
   is_renamed = without_code(@lines[at].title) != without_code(line.title)
   corrected = Line { ..@lines[at], title: line.title, mark: line.mark, level: line.level }
   if is_renamed or corrected != line { @answers.reconsider(line.id) }
   @lines[at] = line
-  if is_now_pass { @answers.take_all_apart(@displaced_by(line.id)) }
+  if is_now_pass { @answers.take_all_apart(@displaced_among(course)) }
 }
 
 fn Record.becomes_pass_or_fail(self, line: Line) -> Bool {
@@ -160,12 +165,12 @@ fn Record.becomes_pass_or_fail(self, line: Line) -> Bool {
     and @school(line.school_id).reads_as_pass_or_fail(line)
 }
 
-// The courses that this line is or was a part of, whose graded parts overlap or lie out of order.
-// They may only do so because it had a grade, so they're asked about again when it becomes a Pass.
-fn Record.displaced_by(self, line_id: Int) -> List<Merge> {
+// The answers about a line's course whose graded parts overlap or lie out of order. They may only do
+// so because it had a grade, so they're asked about again when it becomes a Pass.
+fn Record.displaced_among(self, course: [Int]) -> List<Merge> {
   @answers.merges.filter(merge => {
     parts = merge.placements.filter_map(one => @graded_part(one))
-    merge.line_ids().any(id => id == line_id or @answers.were_one_course(id, line_id))
+    merge.line_ids().all(id => course.has(id))
       and parts.any(a => parts.any(b => a.rank < b.rank and b.from < a.to))
   })
 }
