@@ -4,6 +4,7 @@ import time
 import ./answers { Answers, Merge, Placement }
 import ./credit { one_credit }
 import ./policy { Policy }
+import ./subjects { Subjects }
 import ./title { without_code }
 import ./transcript { Line, School }
 
@@ -19,6 +20,7 @@ pub data Record {
   lines: List<Line> = [],
   answers: Answers = Answers {},
   policy: Policy = Policy {},
+  subjects: Subjects = Subjects {},
   finished_on: time.Date? = none,
   last_id: u32 = 0,
 }
@@ -64,7 +66,7 @@ fn Record.new_id(edit self) -> Int {
 // Adds a school or replaces it, and returns its id.
 // allow(slow-guard): A record has only a few dozen lines to check.
 pub fn Record.put_school(edit self, school: School) -> ignorable Int {
-  claim @lines == old @lines
+  claim @lines == old @lines and @subjects == old @subjects
   claim @answers.remembers(old @answers, []) and @answers.adds_nothing(old @answers)
 
   // No answer outlasts a change to what its line is worth.
@@ -145,6 +147,15 @@ pub fn Record.put_line(edit self, line: Line) {
     }
   }
 
+  // Only a new title clears a tag, and only this line's.
+  spec is_retitled = any was in old @lines {
+    was.id == line.id and without_code(was.title) != without_code(line.title)
+  }
+
+  claim every id: Int {
+    @subjects.tags.get(id) == if id == line.id and is_retitled { none } else { (old @subjects).tags.get(id) }
+  }
+
   at = @lines.find_where(other => other.id == line.id) else {
     id = @new_id()
     return @lines.push(Line { ..line, id })
@@ -155,6 +166,7 @@ pub fn Record.put_line(edit self, line: Line) {
   is_renamed = without_code(@lines[at].title) != without_code(line.title)
   corrected = Line { ..@lines[at], title: line.title, mark: line.mark, level: line.level }
   if is_renamed or corrected != line { @answers.reconsider(line.id) }
+  if is_renamed { @subjects.tag([line.id], none) }
   @lines[at] = line
   if is_now_pass { @answers.take_all_apart(@displaced_among(course)) }
 }
@@ -195,10 +207,16 @@ spec fn is_same_taking(a: Line, b: Line) -> Bool {
 // allow(slow-guard): A record has only a few dozen lines to check.
 pub fn Record.remove_line(edit self, id: Int) {
   claim self
-    == Record { ..old self, lines: (old @lines).filter(line => line.id != id), answers: @answers }
+    == Record { ..old self, lines: (old @lines).filter(line => line.id != id), answers: @answers, subjects: @subjects }
+  claim @subjects == Subjects { ..old @subjects, tags: @subjects.tags }
+  claim every other: Int {
+    @subjects.tags.get(other) == if other == id { none } else { (old @subjects).tags.get(other) }
+  }
+
   claim @answers.says_nothing_of(id) and @answers.keeps_places(old @answers, [id])
   claim @answers.remembers(old @answers, [id]) and @answers.adds_nothing(old @answers)
 
   @answers.forget(id)
+  @subjects.tag([id], none)
   @lines.retain(line => line.id != id)
 }

@@ -1,0 +1,38 @@
+// What the counselor has said about subject areas.
+import json { Json }
+import ./area { Area }
+import ./course { Course }
+
+// A tag belongs to a line, named by its id, so joining and reopening courses can't disturb it.
+pub data Subjects { tags: Map<Int, Area> = Map() }
+
+pub Subjects is Json
+
+// Tags these lines, or with none, clears their tags.
+pub fn Subjects.tag(edit self, line_ids: [Int], area: Area?) {
+  claim self == Subjects { ..old self, tags: @tags }
+  claim every id: Int {
+    @tags.get(id) == if line_ids.has(id) { area } else { (old @tags).get(id) }
+  }
+
+  for id in line_ids {
+    if area is some(chosen) { @tags[id] = chosen } else { @tags.swap_remove(id) }
+  }
+}
+
+// The areas that a course's lines are tagged with, each once.
+pub fn Subjects.tags_on(self, course: Course) -> List<Area> {
+  Area.all.filter(area => course.parts.any(part => @tags.get(part.id()) == area))
+}
+
+// A course is in the area that its tagged lines agree on. This is none if it's not placed.
+pub fn Subjects.area_of(self, course: Course) -> Area? {
+  claim every area: Area {
+    (result == area)
+      == ((any part in course.parts { @tags.get(part.id()) == area })
+        and every part in course.parts { (@tags.get(part.id()) else area) == area })
+  }
+
+  [area] = @tags_on(course) else return none
+  area
+}

@@ -1,0 +1,71 @@
+import json
+import ./area { area_text }
+import ./fixtures { north, south, transfer }
+import ./question { Question }
+import ./record { Record }
+import ./report { Report }
+import ./transcript { Line, School }
+
+fn areas(given: Record) -> List<Text> {
+  Report(given).courses.map(one => area_text(given.subjects.area_of(one)))
+}
+
+// Only the fall half was there to be tagged.
+fn geometry() -> Record {
+  var given = transfer([north("Geometry", "B", "0.5", 2024, :fall)])
+  given.subjects.tag([4], :math)
+  given.put_line(south("Geometry", "85", "5", :spring))
+  given
+}
+
+test "a half that joins a tagged one is in its area, and is left untagged when they're reopened" {
+  var given = geometry()
+  expect areas(given) == ["Math"]
+  given.answers.take_apart([4, 5])
+  expect areas(given) == ["Math", "Not placed"]
+}
+
+test "only a new title clears a tag" {
+  was = geometry().lines[0]
+  (corrected, is_kept) = each(
+    (Line { ..was, title: "Geometry A" }, false),
+    (Line { ..was, title: "MA201 Geometry" }, true),
+    (Line { ..was, mark: "A" }, true),
+    (Line { ..was, mark: "P", level: :honors }, true),
+    (Line { ..was, year: 2023, term: :full_year, printed_credit: "1" }, true),
+  )
+  var given = geometry()
+  given.put_line(corrected)
+  given.put_school(School { ..given.schools[0], full_year: 6000 })
+  expect areas(given)[0] == if is_kept { "Math" } else { "Not placed" }
+}
+
+test "a tag goes with its line, or its school" {
+  var given = geometry()
+  if each(true, false) { given.remove_line(4) } else { given.remove_school(1) }
+  expect given.subjects == Subjects {}
+}
+
+test "a course whose tags disagree isn't placed, until it's reopened or an area is chosen" {
+  var given = transfer([
+    north("Statistics", "C", "1", 2023, :full_year),
+    south("Data Science", "85", "10", :full_year),
+  ])
+  given.subjects.tag([4], :math)
+  given.subjects.tag([5], :science)
+  [earlier, later] = Report(given).courses else panic("they're two courses")
+  asked = Question { earlier, later }
+  asked.say_same(asked.repeat_fits()[0], edit given.answers)
+  expect areas(given) == ["Not placed"]
+
+  var reopened = copy given
+  reopened.answers.take_apart([4, 5])
+  expect areas(reopened) == ["Math", "Science"]
+
+  given.subjects.tag(Report(given).courses[0].line_ids(), :math)
+  expect areas(given) == ["Math"]
+}
+
+test "tags read back" {
+  expect json.try_decode<Record>(json.encode(geometry())) == geometry()
+}
