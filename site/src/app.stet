@@ -12,6 +12,7 @@ import ./views/people { People }
 import ./views/policy_choices { PolicyChoices }
 import ./views/repeats { Repeats }
 import ./views/schools { Schools }
+import ./views/subject_areas { SubjectAreas }
 import ./views/welcome { Welcome }
 
 view Page() {
@@ -43,6 +44,7 @@ view StepBody() {
     :courses => <Courses/>
     :repeats => <Repeats/>
     :policy => <PolicyChoices/>
+    :subjects => <SubjectAreas/>
     :report => <Finishing/>
   }
 }

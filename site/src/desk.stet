@@ -11,6 +11,7 @@ pub table Step | label: Str {
   courses      | "Courses"
   repeats      | "Repeats"
   policy       | "Policy"
+  subjects     | "Subjects"
   report       | "Report"
 }
 

@@ -50,7 +50,7 @@ spec fn Fault.is_real(self, record: Record) -> Bool {
 }
 
 // What has to be true before a report can be finished.
-pub type Requirement = student | counselor | home_school | courses | conversions | repeats
+pub type Requirement = student | counselor | home_school | courses | conversions | repeats | areas
 
 pub type Report {
   pub readonly record: Record,
@@ -191,6 +191,12 @@ pub fn Report.unexplained(self) -> List<Part> {
 
 pub fn Report.count_possible_repeats(self) -> Int { @questions.size + @unexplained().size }
 
+// How many courses have to be put in an area before the report can be finished.
+pub fn Report.count_to_place(self) -> Int {
+  if not @record.uses_subjects() { return 0 }
+  @courses.count(one => @record.subjects.area_of(one) is none)
+}
+
 pub fn Report.meets(self, requirement: Requirement) -> Bool {
   match requirement {
     :student => not @record.student.is_blank()
@@ -199,6 +205,7 @@ pub fn Report.meets(self, requirement: Requirement) -> Bool {
     :courses => not @record.lines.is_empty()
     :conversions => @faults.is_empty()
     :repeats => @count_possible_repeats() == 0
+    :areas => @count_to_place() == 0
   }
 }
 
@@ -210,7 +217,8 @@ pub fn Report.can_finish(self) -> Bool {
       and @rows.size == @record.lines.size
       and @rows.size > 0
       and question.has_no_doubts(@courses, @record.answers)
-      and every one in @courses { one.unexplained(@record.answers).is_empty() })
+      and (every one in @courses { one.unexplained(@record.answers).is_empty() })
+      and (not @record.uses_subjects() or every one in @courses { @record.subjects.area_of(one) is not none }))
 
   Requirement.all.all(requirement => @meets(requirement))
 }

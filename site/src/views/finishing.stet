@@ -10,6 +10,7 @@ table wording(requirement: Requirement) -> (Str, Str, Step) {
   :courses     => ("Courses entered", "Enter the courses", :courses)
   :conversions => ("Every course converted", "Mend the courses that don't convert", :courses)
   :repeats     => ("No possible repeat is open", "Settle the possible repeats", :repeats)
+  :areas       => ("Every course is in an area", "Put every course in an area", :subjects)
 }
 
 pub view Finishing() {
@@ -26,7 +27,11 @@ pub view Finishing() {
       }
     </h2>
     <ul class="checklist">
-      for requirement in Requirement.all { <Check requirement={requirement}/> }
+      for requirement in Requirement.all {
+        if requirement != :areas or desk.record.uses_subjects() {
+          <Check requirement={requirement}/>
+        }
+      }
     </ul>
     <label>
       "A word to the college (optional)"

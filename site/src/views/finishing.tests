@@ -33,7 +33,7 @@ test "a change makes a finished report a draft again, and the page says so" {
 test "an empty report lists what's missing" {
   tab = open_tab("/")
   tab.click("Start a report")
-  for step in ["Courses", "Repeats", "Policy", "Report"] { tab.click("Next: {step}") }
+  for step in ["Courses", "Repeats", "Policy", "Subjects", "Report"] { tab.click("Next: {step}") }
   expect tab.texts(css(".checklist button"))
     == ["Name the student", "Name the counselor", "Say which school is yours", "Enter the courses"]
   expect tab.is_disabled("Finish report")

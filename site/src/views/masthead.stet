@@ -59,6 +59,7 @@ fn waiting_at(step: Step) -> Int {
   match step {
     :courses => desk.report.faults.size
     :repeats => desk.report.count_possible_repeats()
+    :subjects => desk.report.count_to_place()
     else => 0
   }
 }

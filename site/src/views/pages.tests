@@ -38,3 +38,9 @@ pub fn totals(tab: BrowserTab) -> List<Text> { tab.texts(css(".totals dd")) }
 pub fn answer(tab: BrowserTab, choice: Str) {
   tab.click(css(".question:first-of-type .choice strong", text: choice))
 }
+
+pub fn open_subjects(record: Record) -> BrowserTab {
+  tab = open_with(record)
+  go_to(tab, "Subjects")
+  tab
+}

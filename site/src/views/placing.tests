@@ -1,0 +1,83 @@
+import json
+import test_tabs { BrowserTab, css }
+import time
+import ../rules/fixtures { in_terms, north, south, transfer }
+import ../rules/question { Question }
+import ../rules/record { Record }
+import ../rules/report { Report }
+import ./pages { go_to, open_subjects }
+
+with test_tabs
+
+test "an older report opens finished, and once a course is tagged they all have to be" {
+  set_time_limit(120s)
+  signed = json.encode(Record { ..in_terms(), finished_on: time.Date.of(2027, 1, 4) })
+  older = signed.cut_text(`,"subjects":`).0 + signed[signed.find_bytes(`,"finished_on"`) else 0..]
+  tab = open_subjects(in_terms())
+  tab.store(:unsent, "record", older)
+  expect tab.texts(css(".course-title")) == ["English 9", "Algebra I", "Geometry", "Chemistry"]
+  go_to(tab, "Report")
+  expect tab.is_visible("Print report") and tab.count(css(".checklist li")) == 6
+
+  go_to(tab, "Subjects")
+  tab.type("Area of English 9, Fall 2023–24", "English")
+  expect tab.texts(css(".waiting")) == ["3"]
+  for (course, area) in [
+    ("Algebra I, Fall 2023–24", "Math"),
+    ("Geometry, Fall 2024–25", "Math"),
+    ("Chemistry, Trimester 1 2026–27", "Science"),
+  ] {
+    go_to(tab, "Report")
+    expect tab.is_disabled("Finish report") and tab.is_visible(css(".draft"))
+    tab.click("Put every course in an area")
+    tab.type("Area of {course}", area)
+  }
+
+  go_to(tab, "Report")
+  tab.click("Finish report")
+  expect tab.is_visible("Print report") and tab.is_visible("Every course is in an area")
+}
+
+test "an area can be changed, cleared and undone" {
+  set_time_limit(120s)
+  tab = open_subjects(in_terms())
+  field = "Area of Geometry, Fall 2024–25"
+  for area in ["Arts", "Math", "Not placed"] { tab.type(field, area) }
+  expect tab.stored(:unsent, "record") == json.encode(in_terms())
+  tab.click("Undo")
+  expect tab.value(field) == "math"
+  tab.click("Undo")
+  expect tab.value(field) == "arts"
+}
+
+fn disputed() -> Record {
+  var given = transfer([
+    north("Statistics", "C", "1", 2023, :full_year),
+    south("Data Science", "85", "10", :full_year),
+  ])
+  given.subjects.tag([4], :math)
+  given.subjects.tag([5], :science)
+  [earlier, later] = Report(given).courses else panic("they're two courses")
+  asked = Question { earlier, later }
+  asked.say_same(asked.repeat_fits()[0], edit given.answers)
+  given
+}
+
+test "tags that disagree block finishing, until he chooses an area or clears them" {
+  set_time_limit(120s)
+  tab = open_subjects(disputed())
+  expect tab.texts(css(".course-title")) == ["Statistics / Data Science"]
+  expect tab.texts(css(".area-choice small")) == ["Tagged Math and Science"]
+  go_to(tab, "Report")
+  expect tab.is_disabled("Finish report")
+
+  go_to(tab, "Subjects")
+  if each(true, false) {
+    tab.type("Area of Statistics, Full year 2023–24", "Math")
+  } else {
+    tab.click("Clear the tags of Statistics, Full year 2023–24")
+  }
+
+  go_to(tab, "Report")
+  expect not tab.is_disabled("Finish report")
+}
