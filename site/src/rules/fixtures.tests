@@ -2,6 +2,7 @@
 import unicode
 import ./calendar { Term, Year }
 import ./grade { Level }
+import ./policy { Policy }
 import ./record { Record }
 import ./scale { Preset }
 import ./transcript { Converted, Line, School }
@@ -85,6 +86,16 @@ pub fn in_terms() -> Record {
     north("Geometry", "B", "0.5", 2024, :fall),
     south("Geometry", "85", "5", :spring),
   ])
+}
+
+// Three courses that each have a suggestion. Two get extra points, and one of those is academic.
+pub fn with_honors() -> Record {
+  lines = [
+    line("AP Biology", "95", "10", year: 2024, at: 2, level: :advanced),
+    line("English 9", "B"),
+    line("Honors Band", "A", level: :honors),
+  ]
+  Record { ..transfer(lines), policy: Policy { weighting: :everywhere } }
 }
 
 // Any word that has three digits in a row.

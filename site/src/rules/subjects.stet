@@ -1,6 +1,6 @@
 // What the counselor has said about subject areas.
 import json { Json }
-import ./area { Area }
+import ./area { Area, suggested_by }
 import ./course { Course }
 
 // A tag belongs to a line, named by its id, so joining and reopening courses can't disturb it.
@@ -35,4 +35,20 @@ pub fn Subjects.area_of(self, course: Course) -> Area? {
 
   [area] = @tags_on(course) else return none
   area
+}
+
+pub fn Subjects.suggestion_for(self, course: Course) -> Area? {
+  if not @tags_on(course).is_empty() { return none }
+  suggested_by(course.parts.map(part => part.title))
+}
+
+pub fn Subjects.accept_suggestions(edit self, courses: [Course]) {
+  // No choice of the counselor's is changed.
+  claim every id: Int {
+    if (old @tags).get(id) is some(area) { @tags.get(id) == area }
+  }
+
+  for course in courses {
+    if @suggestion_for(course) is some(area) { @tag(course.line_ids(), area) }
+  }
 }

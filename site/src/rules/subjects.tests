@@ -1,6 +1,7 @@
 import json
+import ./answers { Placement }
 import ./area { area_text }
-import ./fixtures { north, south, transfer }
+import ./fixtures { line, north, south, transfer }
 import ./question { Question }
 import ./record { Record }
 import ./report { Report }
@@ -68,4 +69,47 @@ test "a course whose tags disagree isn't placed, until it's reopened or an area 
 
 test "tags read back" {
   expect json.try_decode<Record>(json.encode(geometry())) == geometry()
+}
+
+fn suggestions(given: Record) -> List<Area?> {
+  Report(given).courses.map(one => given.subjects.suggestion_for(one))
+}
+
+test "a title's words suggest an area if they point to just one" {
+  (title, area) = each(
+    ("Algebra II", some(Area.math)),
+    ("AP Biology", :science),
+    ("W HIST", :social_studies),
+    ("Spanish 3", :world_language),
+    ("ENG 2", :english),
+    ("Concert Band", :arts),
+    ("PE", :pe_and_health),
+    ("Art History", none),
+    ("Advisory", none),
+    ("Language Arts", :english),
+    ("Physical Education", :pe_and_health),
+    ("Physical Science", :science),
+    ("Pre-Calculus", :math),
+    ("ART101 Chemistry", :science),
+    ("Computer Science", none),
+  )
+  expect suggestions(transfer([line(title, "A")])) == [area]
+}
+
+test "every title of a course has a say in its suggestion" {
+  (title, area) = each(("Credit Recovery", some(Area.math)), ("Data Science", none))
+  var given = transfer([line(title, "C"), line("Statistics", "B", year: 2024)])
+  given.answers.merge([4, 5].map(line_id => Placement { line_id, from: 0 }))
+  expect suggestions(given) == [area]
+}
+
+test "a course gets a suggestion only while it has no tag, and that places nothing" {
+  var given = geometry()
+  expect suggestions(given) == [none]
+  given.subjects.tag([5], :arts)
+  expect suggestions(given) == [none]
+
+  given = geometry()
+  given.put_line(Line { ..given.lines[0], title: "Geometry A" })
+  expect suggestions(given) == [:math] and areas(given) == ["Not placed"]
 }

@@ -5,7 +5,7 @@ import unicode
 
 // "Honors Alg. II B" has the word "algebra", the number 2 and the part 2.
 pub type Title {
-  words: List<Text> = [],
+  pub readonly words: List<Text> = [],
   number: Int? = none,
   part: Int? = none,
   pub readonly says_repeat: Bool,

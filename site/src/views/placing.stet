@@ -4,6 +4,7 @@ import extra/data_table
 import ../desk
 import ../rules/area { Area, area_text }
 import ../rules/course { Course }
+import ../rules/report { Report }
 
 // `position` is the course's place among the report's, which are in the order they were taken.
 data Listing { id: Int, position: Int, title: Text, area: Text }
@@ -33,7 +34,16 @@ fn choose(course: Course, area: Area?) {
   desk.change(it => it.subjects.tag(ids, area))
 }
 
+fn accept_all() {
+  desk.change(it => {
+    courses = Report(it).courses
+    it.subjects.accept_suggestions(courses)
+  })
+}
+
 pub view Placing() {
+  live suggested =
+    desk.report.courses.count(one => desk.record.subjects.suggestion_for(one) is not none)
   live listings =
     List.filled_by(desk.report.courses.size, at => listing_of(at, desk.report.courses[at]))
   live columns = [
@@ -50,12 +60,17 @@ pub view Placing() {
   )
 
   <section class="stack">
-    <hgroup>
-      <h2>"Subject areas"</h2>
-      <p>
-        "You can leave this step alone. Once you use it, the report shows credits by subject, and every course needs an area."
-      </p>
-    </hgroup>
+    <div class="heading">
+      <hgroup>
+        <h2>"Subject areas"</h2>
+        <p>
+          "You can leave this step alone. Once you use it, the report shows credits by subject, and every course needs an area."
+        </p>
+      </hgroup>
+      <button class="primary" disabled={@suggested == 0} on.click={accept_all()}>
+        "Accept all suggestions"
+      </button>
+    </div>
     <div class="card">
       <data_table.Table table={@table} label="Courses and their areas" empty="No courses yet.">
         view cell(listing, field) {
@@ -86,6 +101,16 @@ view AreaChoice(course: Course) {
       <option value="">{area_text(none)}</option>
       for area in Area.all { <option value={area.name}>{area.label}</option> }
     </select>
+    if desk.record.subjects.suggestion_for(course) is some(area) {
+      <small class="suggestion">"Suggested: {area.label}"</small>
+      <button
+        class="small"
+        aria-label="Accept {area.label} for {name}"
+        on.click={choose(course, area)}
+      >
+        "Accept"
+      </button>
+    }
     // The select already says "Not placed", so choosing that can't clear these.
     if tags.size > 1 {
       <small class="warning">"Tagged {tags.map(area => area.label).join(" and ")}"</small>

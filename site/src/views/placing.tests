@@ -1,7 +1,7 @@
 import json
 import test_tabs { BrowserTab, css }
 import time
-import ../rules/fixtures { in_terms, north, south, transfer }
+import ../rules/fixtures { in_terms, north, south, transfer, with_honors }
 import ../rules/question { Question }
 import ../rules/record { Record }
 import ../rules/report { Report }
@@ -80,4 +80,34 @@ test "tags that disagree block finishing, until he chooses an area or clears the
 
   go_to(tab, "Report")
   expect not tab.is_disabled("Finish report")
+}
+
+fn chosen(tab: BrowserTab) -> List<Text> {
+  courses = [
+    "English 9, Full year 2023–24",
+    "Honors Band, Full year 2023–24",
+    "AP Biology, Full year 2024–25",
+  ]
+  courses.map(course => tab.value("Area of {course}"))
+}
+
+test "one click accepts every suggestion, and one Undo takes them all back" {
+  set_time_limit(120s)
+  tab = open_subjects(with_honors())
+  expect tab.texts(css(".suggestion"))
+    == ["Suggested: English", "Suggested: Arts", "Suggested: Science"]
+  tab.click("Accept all suggestions")
+  expect chosen(tab) == ["english", "arts", "science"] and tab.is_disabled("Accept all suggestions")
+  tab.click("Undo")
+  expect chosen(tab) == ["", "", ""]
+  tab.click("Accept Arts for Honors Band, Full year 2023–24")
+  expect chosen(tab) == ["", "arts", ""]
+}
+
+test "accepting all leaves what he chose" {
+  set_time_limit(120s)
+  tab = open_subjects(with_honors())
+  tab.type("Area of English 9, Full year 2023–24", "Elective")
+  tab.click("Accept all suggestions")
+  expect chosen(tab) == ["elective", "arts", "science"]
 }
