@@ -1,5 +1,7 @@
 // Schools and lines for the other tests to use.
 import unicode
+import ./answers { Placement }
+import ./area { Area }
 import ./calendar { Term, Year }
 import ./grade { Level }
 import ./policy { Policy }
@@ -96,6 +98,41 @@ pub fn with_honors() -> Record {
     line("Honors Band", "A", level: :honors),
   ]
   Record { ..transfer(lines), policy: Policy { weighting: :everywhere } }
+}
+
+// The same as `transfer`, with each line tagged, and sent by Third.
+pub fn tagged(lines: [(Line, Area)]) -> Record {
+  var made = Record { ..transfer(lines.map(one => one.0)), home_id: 3 }
+  for at, (_, area) in lines { made.subjects.tag([4 + at], area) }
+  made
+}
+
+pub fn call_a_repeat(edit made: Record, line_ids: [Int]) {
+  made.answers.merge(line_ids.map(line_id => Placement { line_id, from: 0 }))
+}
+
+// Five courses in five areas, among them a repeat, a Pass and a half.
+pub fn five_courses() -> Record {
+  var made = tagged([
+    (line("English 9", "A"), :english),
+    (line("Algebra I", "D"), :math),
+    (line("Band", "A"), :arts),
+    (south("Algebra I", "85", "10", :full_year), :math),
+    (south("Biology", "P", "10", :full_year), :science),
+    (south("PE", "95", "5", :fall), :pe_and_health),
+  ])
+  call_a_repeat(edit made, [5, 7])
+  made
+}
+
+// A repeat whose two lines are tagged with different areas.
+pub fn disputed() -> Record {
+  var made = tagged([
+    (line("Statistics", "C"), :math),
+    (south("Data Science", "85", "10", :full_year), :science),
+  ])
+  call_a_repeat(edit made, [4, 5])
+  made
 }
 
 // Any word that has three digits in a row.

@@ -1,6 +1,7 @@
 // Everything that follows from a record. The page shows this, and works nothing out for itself.
 import time
 import ./answers { Answers }
+import ./area { Area }
 import ./course { Course, Part }
 import ./guarantees
 import ./ledger { Average, Ledger }
@@ -169,14 +170,18 @@ pub fn Report.average(self) -> Average {
 
 // What would be gained by passing every course that's in progress. That's nothing for a repeat of
 // one that has been passed already.
-pub fn Report.in_progress(self) -> Int {
+pub fn Report.in_progress(self) -> Int { @all_passed().total_earned() - @earned() }
+
+// The ledger as it would be once every course that's in progress had been passed. It has an attempt
+// for each row, in their order.
+pub fn Report.all_passed(self) -> Ledger {
   attempts = @ledger.attempts.map(one => if one.grade == :in_progress {
     Attempt { ..one, grade: :pass }
   } else {
     one
   })
 
-  Ledger { policy: @ledger.policy, attempts }.total_earned() - @earned()
+  Ledger { policy: @ledger.policy, attempts }
 }
 
 // The lines that call themselves repeats, and still need an answer. One may lie over a line that
@@ -190,6 +195,13 @@ pub fn Report.unexplained(self) -> List<Part> {
 }
 
 pub fn Report.count_possible_repeats(self) -> Int { @questions.size + @unexplained().size }
+
+// A row is in its course's area, whether or not it has a tag of its own.
+pub fn Report.area_of(self, row: Row) -> Area? {
+  whole = @courses.first_where(one => one.parts.any(part => part.id() == row.id()))
+    else panic("every row is in a course")
+  @record.subjects.area_of(whole)
+}
 
 // How many courses have to be put in an area before the report can be finished.
 pub fn Report.count_to_place(self) -> Int {
@@ -218,7 +230,8 @@ pub fn Report.can_finish(self) -> Bool {
       and @rows.size > 0
       and question.has_no_doubts(@courses, @record.answers)
       and (every one in @courses { one.unexplained(@record.answers).is_empty() })
-      and (not @record.uses_subjects() or every one in @courses { @record.subjects.area_of(one) is not none }))
+      and (not @record.uses_subjects()
+        or every one in @courses { @record.subjects.area_of(one) is not none }))
 
   Requirement.all.all(requirement => @meets(requirement))
 }

@@ -1,10 +1,8 @@
 import json
 import test_tabs { BrowserTab, css }
 import time
-import ../rules/fixtures { in_terms, north, south, transfer, with_honors }
-import ../rules/question { Question }
+import ../rules/fixtures { disputed, in_terms, with_honors }
 import ../rules/record { Record }
-import ../rules/report { Report }
 import ./pages { go_to, open_subjects }
 
 with test_tabs
@@ -48,19 +46,6 @@ test "an area can be changed, cleared and undone" {
   expect tab.value(field) == "math"
   tab.click("Undo")
   expect tab.value(field) == "arts"
-}
-
-fn disputed() -> Record {
-  var given = transfer([
-    north("Statistics", "C", "1", 2023, :full_year),
-    south("Data Science", "85", "10", :full_year),
-  ])
-  given.subjects.tag([4], :math)
-  given.subjects.tag([5], :science)
-  [earlier, later] = Report(given).courses else panic("they're two courses")
-  asked = Question { earlier, later }
-  asked.say_same(asked.repeat_fits()[0], edit given.answers)
-  given
 }
 
 test "tags that disagree block finishing, until he chooses an area or clears them" {
