@@ -76,13 +76,38 @@ pub fn read_amount(text: Str) -> Amount? {
     if text.size <= 9 and figure.spells(text, ticks) { result == ticks }
   }
 
-  ticks = match text.words().list() {
-    [word] => if word.has('/') { try read_fraction(word) } else { try read_decimal(word) }
-    [whole, fraction] => (try read_digits(whole)) * ticks_per_unit + (try read_fraction(fraction))
-    else => return none
+  Amount.of(try read_ticks(text))
+}
+
+// The credit that graduation requires in an area, in ticks of a full-year course.
+pub type Required = Int where 0 <= it <= max_units * ticks_per_unit
+
+// Reads a figure as `read_amount` does, except that it may be 0 or blank.
+pub fn read_required(text: Str) -> Required? {
+  claim if text.is_blank() {
+    result == 0
+  } else if result is some(ticks) {
+    figure.spells(text, ticks)
   }
 
-  Amount.of(ticks)
+  claim every ticks: Required {
+    if not text.is_blank() and text.size <= 9 and figure.spells(text, ticks) { result == ticks }
+  }
+
+  if text.is_blank() { 0 } else { Required.of(try read_ticks(text)) }
+}
+
+fn read_ticks(text: Str) -> Int? {
+  claim if result is some(ticks) { figure.spells(text, ticks) }
+  claim every ticks: Int {
+    if text.size <= 9 and figure.spells(text, ticks) { result == ticks }
+  }
+
+  match text.words().list() {
+    [word] => if word.has('/') { try read_fraction(word) } else { try read_decimal(word) }
+    [whole, fraction] => (try read_digits(whole)) * ticks_per_unit + (try read_fraction(fraction))
+    else => none
+  }
 }
 
 fn read_fraction(text: [u8]) -> Int? {

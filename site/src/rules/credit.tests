@@ -61,3 +61,16 @@ test "a full-year course can be any whole number up to 16" {
 test "an amount reads back as it's written" (ticks: Amount) {
   expect read_amount(amount_text(ticks)) == ticks
 }
+
+test "a requirement is read exactly, may be blank or 0, and is otherwise refused" {
+  for (text, ticks) in [
+    ("", 0), (" ", 0), ("0", 0), ("0.0", 0), (" 3.5 ", 10500), ("3 1/2", 10500), ("1/3", 1000),
+    ("0.33", 990),
+  ] {
+    expect read_required(text) == ticks
+  }
+
+  for text in ["-1", "two", "1/0", "0/0", "1/7", "0.3333", "1,5", "1e2", "+1", ".", "1001"] {
+    expect read_required(text) is none
+  }
+}

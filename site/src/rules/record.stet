@@ -50,7 +50,9 @@ pub fn Record.school(self, id: Int) -> read School {
 pub fn Record.home(self) -> read School? { @schools.first_where(school => @home_id == school.id) }
 
 // Until this is true, the report says nothing about subjects, and can be finished without them.
-pub fn Record.uses_subjects(self) -> Bool { @lines.any(line => @subjects.tags.has(line.id)) }
+pub fn Record.uses_subjects(self) -> Bool {
+  @lines.any(line => @subjects.tags.has(line.id)) or not @subjects.required.is_empty()
+}
 
 // A finished report that's changed is a draft again.
 pub fn Record.revise(edit self, change: fn(edit Record)) {

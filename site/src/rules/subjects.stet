@@ -1,10 +1,12 @@
-// What the counselor has said about subject areas.
+// What the counselor has said about subject areas, and what graduation requires in them.
 import json { Json }
 import ./area { Area, suggested_by }
 import ./course { Course }
+import ./credit { Amount, Required, one_credit, ticks_per_unit }
 
-// A tag belongs to a line, named by its id, so joining and reopening courses can't disturb it.
-pub data Subjects { tags: Map<Int, Area> = Map() }
+// A tag belongs to a line, named by its id, so joining and reopening courses can't disturb it. An
+// area that requires nothing isn't in `required`.
+pub data Subjects { tags: Map<Int, Area> = Map(), required: Map<Area, Amount> = Map() }
 
 pub Subjects is Json
 
@@ -51,4 +53,20 @@ pub fn Subjects.accept_suggestions(edit self, courses: [Course]) {
   for course in courses {
     if @suggestion_for(course) is some(area) { @tag(course.line_ids(), area) }
   }
+}
+
+pub fn Subjects.set_required(edit self, area: Area, ticks: Required) {
+  claim @tags == old @tags
+  claim every one: Area {
+    (@required.get(one) else 0) == if one == area { ticks } else { (old @required).get(one) else 0 }
+  }
+
+  if Amount.of(ticks) is some(amount) { @required[area] = amount } else { @required.swap_remove(area) }
+}
+
+// This is in grains.
+pub fn Subjects.required_in(self, area: Area) -> Int {
+  claim result * ticks_per_unit == (@required.get(area) else 0) * one_credit
+
+  (@required.get(area) else 0) * (one_credit / ticks_per_unit)
 }

@@ -1,6 +1,7 @@
 import ./area { area_text }
-import ./credit { credit_text }
-import ./fixtures { disputed, five_courses, north, south, tagged, with_honors }
+import ./calendar { Term }
+import ./credit { credit_text, one_credit }
+import ./fixtures { call_a_repeat, disputed, five_courses, line, north, south, tagged, with_honors }
 import ./ledger { gpa_text }
 import ./policy { Policy }
 import ./record { Record }
@@ -63,4 +64,75 @@ test "the weighted academic average has only academic courses' extra points" {
   given.subjects.accept_suggestions(Report(given).courses)
   expect averages(given) == ["3.667", "3.500"]
   expect gpa_text(academic_average(Report(given)).weighted()) == "4.000"
+}
+
+fn requiring(take given: Record, figures: [(Area, Str)]) -> Record {
+  for (area, figure) in figures {
+    given.subjects.set_required(area, credit.read_required(figure) else panic("it's a figure"))
+  }
+
+  given
+}
+
+// The credit earned and in progress, and the standing, of each area that requires any.
+fn standings(given: Record) -> List<(Text, Text, Text)> {
+  all = tallies_of(Report(given))
+  all
+    .filter(one => one.required > 0)
+    .map(one => (credit_text(one.earned), credit_text(one.in_progress), one.standing(all).text()))
+}
+
+test "credit beyond a requirement counts toward Elective's, and stays in its own area" {
+  var given =
+    requiring(five_courses(), [(:english, "1"), (:math, "2"), (:arts, "0.5"), (:elective, "2")])
+  expect standings(given)
+    == [("1", "0", "Met"), ("1", "0", "Short by 1"), ("1", "0", "Met"), ("0", "0", "Met")]
+  expect given_to_elective(tallies_of(Report(given))).0 == 2 * one_credit
+
+  given = requiring(given, [(:science, "1")])
+  expect standings(given).map(one => one.2) == ["Met", "Short by 1", "Met", "Met", "Short by 1"]
+  expect given_to_elective(tallies_of(Report(given))).0 == one_credit and Report(given).can_finish()
+}
+
+fn chemistry(marks: [Str]) -> Record {
+  terms = [Term.trimester_1, :trimester_2, :trimester_3]
+  tagged(
+    List.filled_by(
+      3,
+      at => (
+        line("Chemistry", marks[at], "0.33", year: 2026, term: terms[at], at: 3),
+        Area.science,
+      ),
+    )
+  )
+}
+
+test "a requirement is on track if passing what's in progress would meet it" {
+  (marks, expected) = each(
+    (["B", "IP", "IP"], ("1/3", "2/3", "On track")),
+    (["B", "B", "B"], ("1", "0", "Met")),
+    (["B", "IP", "W"], ("1/3", "1/3", "Short by 1/3")),
+  )
+  expect standings(requiring(chemistry(marks), [(:science, "1")]))
+    == [(Text(expected.0), Text(expected.1), Text(expected.2))]
+}
+
+test "a repeat that's in progress brings a requirement no nearer" (chosen: Policy) {
+  var given =
+    tagged([(line("Geometry", "D"), :math), (line("Geometry", "IP", year: 2026, at: 3), :math)])
+  call_a_repeat(edit given, [4, 5])
+  given.policy = chosen
+  expect standings(requiring(given, [(:math, "2")])) == [("1", "0", "Short by 1")]
+}
+
+test "Elective is on track by what another area will have to spare" {
+  given = requiring(chemistry(["B", "IP", "IP"]), [(:science, "2/3"), (:elective, "1/3")])
+  expect standings(given).map(one => one.2) == ["On track", "On track"]
+  expect standings(requiring(given, [(:elective, "1/2")]))[1].2 == "Short by 1/6"
+}
+
+test "a requirement alone makes every course need an area, and gets nothing from one without" {
+  given = requiring(fixtures.transfer([line("Band", "A")]), [(:elective, "1")])
+  expect standings(given) == [("0", "0", "Short by 1")] and not Report(given).can_finish()
+  expect Report(requiring(given, [(:elective, each("0", ""))])).can_finish()
 }
