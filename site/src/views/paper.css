@@ -26,6 +26,7 @@ address { font-style: normal; text-align: right; }
 
 .figures { display: flex; flex-wrap: wrap; gap: 0.8rem; margin-top: 1rem; padding-top: 0.9rem; border-top: 3px double; }
 .figures div { flex: 1 0 8rem; }
+.figures:has(> :nth-child(5)) div { flex: 0 0 9.8rem; }
 .figures dt { font: 0.75rem var(--font-sans); color: #555; }
 .figures dd { font-size: 1.7rem; }
 
@@ -36,13 +37,16 @@ table { width: 100%; border-collapse: collapse; font-size: 0.85rem; }
 th, td { height: auto; padding: 0.22rem 0.4rem; border: 0; color: inherit; font-size: inherit; }
 thead th { font: 0.7rem var(--font-sans); color: #555; vertical-align: bottom; white-space: normal; }
 .running { display: none; font: 700 0.7rem var(--font-sans); }
-.line td { border-bottom: 1px solid #e6e4de; white-space: nowrap; }
+.line td, .area td { border-bottom: 1px solid #e6e4de; white-space: nowrap; }
 .line .title { min-width: 11rem; white-space: normal; overflow-wrap: anywhere; }
+.line .line-area { white-space: normal; }
+.line .title:has(+ .line-area) { min-width: 7rem; }
 .figure, .running td { text-align: right; }
 .stay > * { background: color-mix(in srgb, var(--school) 13%, white); font: 700 0.76rem / 1.6 var(--font-sans); }
 .total > * { border-top: 1px solid; font-weight: 700; }
 sup { font: 0.6rem / 0 var(--font-sans); color: #666; }
 
+.given { margin-top: 0.5rem; }
 .arithmetic { margin-top: 0.5rem; font-weight: 700; }
 .notes li { display: grid; grid-template-columns: 1.5rem minmax(0, 1fr); padding-bottom: 0.2rem; font-size: 0.8rem; }
 .short { columns: 16rem 2; column-gap: 1.5rem; }
@@ -51,7 +55,7 @@ sup { font: 0.6rem / 0 var(--font-sans); color: #666; }
 .signature p { flex: 1; min-width: 0; padding-top: 0.3rem; border-top: 1px solid; }
 
 @media screen {
-  .courses { overflow-x: auto; }
+  .courses, .areas { overflow-x: auto; }
 }
 
 @media screen and (width < 48rem) {

@@ -1,13 +1,17 @@
 // The report as a college receives it.
 import locale
+import ../rules/area { area_text }
 import ../rules/calendar { year_text }
 import ../rules/credit { amount_text, credit_phrase, credit_text }
 import ../rules/grade { points_text }
-import ../rules/ledger { gpa_text }
+import ../rules/ledger { Average, gpa_text }
 import ../rules/notes { Note, Topic, notes_for }
+import ../rules/policy { Policy }
 import ../rules/record { Record }
 import ../rules/report { Report, Row }
 import ../rules/stay { stays_of }
+import ../rules/tally { academic_average, tallies_of }
+import ./area_figures { figures_of, given_text }
 import ./timeline { Attendance, color_of }
 
 pub view Paper(report: Report) {
@@ -18,8 +22,10 @@ pub view Paper(report: Report) {
     <Letterhead record={report.record}/>
     <Figures report={report}/>
     <SchoolsAttended record={report.record}/>
+    if report.record.uses_subjects() { <AreaTable report={report}/> }
     <CourseTable report={report} notes={@notes}/>
     <Method report={report}/>
+    if report.record.uses_subjects() { <AreaMethod report={report}/> }
     <Footnotes notes={@notes}/>
     <Signature report={report}/>
   </article>
@@ -33,6 +39,9 @@ view DraftWarning(report: Report) {
     }
     if not report.faults.is_empty() {
       " It leaves out {report.faults.size.with_noun("course", "courses")} that can't be converted."
+    }
+    if not report.meets(:areas) {
+      " It has {report.count_to_place().with_noun("course", "courses")} not placed in a subject area."
     }
   </p>
 }
@@ -60,6 +69,13 @@ view Figures(report: Report) {
     if report.record.policy.weighting != :unweighted {
       <div><dt>"Weighted average"</dt><dd>{gpa_text(average.weighted())}</dd></div>
     }
+    if report.record.uses_subjects() {
+      academic = academic_average(report)
+      <div><dt>"Academic average"</dt><dd>{gpa_text(academic.unweighted())}</dd></div>
+      if report.record.policy.weighting != :unweighted {
+        <div><dt>"Weighted academic average"</dt><dd>{gpa_text(academic.weighted())}</dd></div>
+      }
+    }
     <div><dt>"Credits earned"</dt><dd>{credit_text(report.earned())}</dd></div>
     if report.in_progress() > 0 {
       <div><dt>"Credits in progress"</dt><dd>{credit_text(report.in_progress())}</dd></div>
@@ -85,19 +101,55 @@ view SchoolsAttended(record: Record) {
   </section>
 }
 
+view AreaTable(report: Report) {
+  live tallies = tallies_of(report)
+
+  <section class="whole areas">
+    <h3>"Credits by subject"</h3>
+    <table>
+      <thead>
+        <tr>
+          <th>"Area"</th>
+          <th class="figure">"Required"</th>
+          <th class="figure">"Earned"</th>
+          <th class="figure">"In progress"</th>
+          <th class="figure">"Unweighted average"</th>
+          <th class="figure">"Standing"</th>
+        </tr>
+      </thead>
+      <tbody>
+        for one in figures_of(@tallies) {
+          <tr class="area">
+            <td>{one.area}</td>
+            <td class="figure">{one.required}</td>
+            <td class="figure">{one.earned}</td>
+            <td class="figure">{one.in_progress}</td>
+            <td class="figure">{one.average}</td>
+            <td class="figure">{one.standing}</td>
+          </tr>
+        }
+      </tbody>
+    </table>
+    <p class="given">{given_text(@tallies)}</p>
+  </section>
+}
+
 view CourseTable(report: Report, notes: [Note]) {
+  area_columns = Int(report.record.uses_subjects())
+
   <section class="courses">
     <h3>"Courses"</h3>
     <table>
       <thead>
         // A table's head is printed on each sheet, so no sheet of courses can pass for a final one.
         <tr class="running">
-          <td colspan="7">
+          <td colspan={7 + area_columns}>
             {report.record.student} if report.finished_on() is none { " · DRAFT" }
           </td>
         </tr>
         <tr>
           <th>"Course"</th>
+          if report.record.uses_subjects() { <th>"Area"</th> }
           <th>"Term"</th>
           <th>"Original grade"</th>
           <th>"Converted grade"</th>
@@ -109,7 +161,7 @@ view CourseTable(report: Report, notes: [Note]) {
       for stay in stays_of(report) key (stay.year, stay.school_id) {
         <tbody class="school-{color_of(report.record, stay.school_id)}">
           <tr class="stay">
-            <th colspan="4" scope="rowgroup">
+            <th colspan={4 + area_columns} scope="rowgroup">
               "{year_text(stay.year)} · {report.record.school(stay.school_id).name}"
             </th>
             <td colspan="3" class="figure">"{credit_phrase(stay.earned())} earned"</td>
@@ -119,7 +171,7 @@ view CourseTable(report: Report, notes: [Note]) {
       }
       <tbody>
         <tr class="total">
-          <th colspan="5" scope="row">"Total"</th>
+          <th colspan={5 + area_columns} scope="row">"Total"</th>
           <td class="figure">{credit_text(report.earned())}</td>
           <td class="figure">{credit_text(report.average().weight)}</td>
         </tr>
@@ -134,6 +186,9 @@ view CourseRow(report: Report, row: Row, notes: [Note]) {
 
   <tr class="line">
     <td class="title">{line.title} <Markers notes={own_notes} topics={[:course, :bonus]}/></td>
+    if report.record.uses_subjects() {
+      <td class="line-area">{area_text(report.area_of(row))}</td>
+    }
     <td>{line.term.label}</td>
     <td class="original">{line.mark}</td>
     <td>
@@ -157,7 +212,7 @@ view Markers(notes: [Note], topics: [Topic]) {
 }
 
 view Method(report: Report) {
-  (policy, average) = (report.record.policy, report.average())
+  policy = report.record.policy
 
   <section class="whole method">
     <h3>"How the average was worked out"</h3>
@@ -166,16 +221,34 @@ view Method(report: Report) {
       "{policy.weighting.sentence} A repeated course earns credit once, and pass-or-fail courses "
       "are never averaged. One credit is a full-year course."
     </p>
-    if average.weight > 0 {
-      <p class="arithmetic">
-        "{credit.tenths_text(average.points)} grade points ÷ {credit_phrase(average.weight)} = "
-        "{gpa_text(average.unweighted())}, to three places."
-        if policy.weighting != :unweighted {
-          " With {credit.tenths_text(average.bonus)} extra points, it's {gpa_text(average.weighted())}."
-        }
-      </p>
-    }
+    <Arithmetic average={report.average()} policy={policy}/>
   </section>
+}
+
+view AreaMethod(report: Report) {
+  <section class="whole area-method">
+    <h3>"How the subject figures were worked out"</h3>
+    <p>
+      "The counselor put each course in one area. Credit beyond another area's requirement counts "
+      "toward Elective's, but stays listed in its own area. A requirement is Met if earned credit "
+      "covers it, and On track if passing everything in progress would. Otherwise it's Short by "
+      "what would then still be lacking. Each area's average takes its lines' points and credit "
+      "averaged just as the grade average does. So does the academic average, over English, Math, "
+      "Science, Social studies and World language."
+    </p>
+    <Arithmetic average={academic_average(report)} policy={report.record.policy}/>
+  </section>
+}
+
+view Arithmetic(average: Average, policy: Policy) {
+  if average.weight == 0 { return }
+  <p class="arithmetic">
+    "{credit.tenths_text(average.points)} grade points ÷ {credit_phrase(average.weight)} = "
+    "{gpa_text(average.unweighted())}, to three places."
+    if policy.weighting != :unweighted {
+      " With {credit.tenths_text(average.bonus)} extra points, it's {gpa_text(average.weighted())}."
+    }
+  </p>
 }
 
 view Footnotes(notes: [Note]) {

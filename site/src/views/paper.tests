@@ -1,5 +1,7 @@
 import test_tabs { BrowserTab, css }
+import ../rules/area { Area }
 import ../rules/example
+import ../rules/fixtures { disputed, five_courses, in_terms, with_honors }
 import ./pages { go_to, open_with }
 
 with test_tabs
@@ -91,4 +93,70 @@ test "the timeline shows when the student was at each school" {
   bar = tab.bounding_box(css(".track.school-1 i"))
   expect ((bar.x - track.x) / track.width * 56.0).round() == 20.0
   expect (bar.width / track.width * 56.0).round() == 14.0
+}
+
+fn area_rows(tab: BrowserTab) -> List<Text> {
+  tab.texts(css(".area td")).chunks(6).map(row => row.join(" | "))
+}
+
+test "the report has the table of areas, each line's area and the academic average" {
+  var given = five_courses()
+  given.put_line(fixtures.line("Geometry", "IP", "2/3", year: 2026, term: :trimesters_2_3, at: 3))
+  given.subjects.tag([10], :math)
+  for (area, ticks) in [(Area.english, 3000), (:math, 4500), (:elective, 9000)] {
+    given.subjects.set_required(area, ticks)
+  }
+
+  tab = open_report(given)
+  expect tab.texts(css(".figures dt"))[..2] == ["Grade average, of 4.0", "Academic average"]
+  expect tab.texts(css(".figures dd")) == ["3.714", "3.500", "4 1/2", "2/3"]
+  expect area_rows(tab) == [
+    "English | 1 | 1 | 0 | 4.000 | Met",
+    "Math | 1 1/2 | 1 | 2/3 | 3.000 | On track",
+    "Science | — | 1 | 0 | — | —",
+    "Social studies | — | 0 | 0 | — | —",
+    "World language | — | 0 | 0 | — | —",
+    "Arts | — | 1 | 0 | 4.000 | —",
+    "PE and health | — | 1/2 | 0 | 4.000 | —",
+    "Elective | 3 | 0 | 0 | — | Short by 1/3",
+  ]
+  expect tab.texts(css(".given")) == [
+    "Other areas give Elective 2 1/2 credits, and 1/6 credit more if everything in progress is passed.",
+  ]
+  expect tab.texts(css(".line-area"))
+    == ["English", "Math", "Arts", "Math", "Science", "PE and health", "Math"]
+  expect tab.texts(css(".area-method .arithmetic"))
+    == ["7 grade points ÷ 2 credits = 3.500, to three places."]
+}
+
+test "a policy that weights gives a weighted academic average too" {
+  var given = with_honors()
+  courses = Report(given).courses
+  given.subjects.accept_suggestions(courses)
+  expect open_report(given).texts(css(".figures dd")) == ["3.667", "4.167", "3.500", "4.000", "3"]
+}
+
+test "a draft shows the courses that aren't placed, whatever their lines' tags" {
+  tab = open_report(disputed())
+  expect tab.texts(css(".draft"))
+    == ["Draft, not for colleges. It has 1 course not placed in a subject area."]
+  expect tab.texts(css(".line-area")) == ["Not placed", "Not placed"]
+  expect area_rows(tab)[8..] == ["Not placed | — | 1 | 0 | 3.000 | —"]
+  expect tab.texts(css(".figures dd")) == ["3.000", "—", "1"]
+}
+
+test "with no tag and no requirement, the report says nothing about subjects" {
+  tab = open_report(in_terms())
+  expect tab.count(css(".areas, .line-area, .area-method")) == 0
+  expect tab.texts(css(".figures dt")) == ["Grade average, of 4.0", "Credits earned"]
+}
+
+test "the courses still fit a sheet of A4 with their areas" {
+  var given = example.settled()
+  courses = Report(given).courses
+  given.subjects.accept_suggestions(courses)
+  tab = open_report(given)
+  tab.resize(673, 900)
+  tab.set_printing(true)
+  expect tab.count(css(".line-area")) == 28 and not tab.overflows_horizontally(css("html"))
 }
