@@ -97,6 +97,8 @@ test "every step fits a phone" {
     go_to(tab, step.label)
     expect not tab.overflows_horizontally(css("html"))
   }
+
+  expect not tab.overflows_horizontally(css(".steps [role=tablist]"))
 }
 
 test "random clicks and typing never break the page" {

@@ -10,7 +10,7 @@ dt { color: #b9cfc4; font-size: 0.78rem; font-weight: 400; }
 dd { margin: 0; font: 1.9rem / 1.15 var(--font-heading); }
 
 .steps { align-items: end; }
-.steps :global([role="tablist"]) { flex: 1; gap: 0; border: 0; box-shadow: none; }
+.steps :global([role="tablist"]) { flex: 1; flex-wrap: wrap; gap: 0; border: 0; box-shadow: none; }
 
 .steps :global([role="tab"]) {
   gap: 0.45rem;

@@ -49,7 +49,7 @@ pub view Placing() {
   live columns = [
     data_table.column("title", "Course", cell_class: "wrap"),
     data_table.column("position", "Taken", cell_class: "wrap"),
-    data_table.column("area", "Area"),
+    data_table.column("area", "Area", width: 440),
   ]
   live table = data_table.table(
     @listings,

@@ -98,9 +98,7 @@ view Standings() {
   <section class="stack standings">
     <hgroup>
       <h2>"Credits by subject"</h2>
-      <p>
-        "The academic average is {gpa_text(academic_average(desk.report).unweighted())}. Being short doesn't stop you from finishing."
-      </p>
+      <p>"Being short doesn't stop you from finishing."</p>
     </hgroup>
     if not desk.report.meets(:repeats) or not desk.report.meets(:conversions) {
       <p class="alert warning">
@@ -110,6 +108,9 @@ view Standings() {
     <div class="card stack">
       <data_table.Table table={@table} label="Credits by subject"/>
       <p class="given">{given_text(@tallies)}</p>
+      <p class="academic">
+        "Academic average: {gpa_text(academic_average(desk.report).unweighted())}"
+      </p>
     </div>
   </section>
 }

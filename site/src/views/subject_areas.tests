@@ -33,6 +33,7 @@ test "the step shows how each area stands against what he requires" {
     "Elective | 2 | 0 | 0 | — | Met",
   ]
   expect tab.texts(css(".standings .given")) == ["Other areas give Elective 2 credits."]
+  expect tab.texts(css(".academic")) == ["Academic average: 3.500"]
 
   enter(tab, "Science", "1")
   expect table_rows(tab)[7] == "Elective | 2 | 0 | 0 | — | Short by 1"
