@@ -73,3 +73,14 @@ test "a dialog stays open while the report is its own student's, and no longer" 
 
   expect outlasting == []
 }
+
+test "a half-typed requirement isn't carried into the next student's report" {
+  set_time_limit(120s)
+  tab = open_with(ana())
+  go_to(tab, "Subjects")
+  tab.type("Required in Math", "3")
+  tab.store(:unsent, "record", json.encode(ben()))
+  expect tab.value("Required in Math") == ""
+  go_to(tab, "Report")
+  expect tab.stored(:unsent, "record") == json.encode(ben())
+}

@@ -69,19 +69,23 @@ pub fn Answers.were_one_course(self, a: Int, b: Int) -> Bool {
   @reopened.any(ids => ids.has(a) and ids.has(b))
 }
 
-// The lines whose answers are about this line's course. They're those that an answer made one course
-// with it, and those of a course that it has left and is still to be asked about.
+// The lines whose answers are about this line's course. They're those that an answer made one
+// course with it, and those of a course that it has left and is still to be asked about.
 pub fn Answers.course_of(self, line_id: Int) -> List<Int> {
   claim result.has(line_id)
   claim every id in result {
     id == line_id or @are_merged(id, line_id) or any other: Int {
-      @are_merged(id, other) and @were_one_course(other, line_id) and not @are_different(other, line_id)
+      @are_merged(id, other)
+        and @were_one_course(other, line_id)
+        and not @are_different(other, line_id)
     }
   }
 
-  own = @merges.filter(merge => merge.line_ids().any(
-    id => id == line_id or (@were_one_course(id, line_id) and not @are_different(id, line_id))
-  ))
+  own = @merges.filter(
+    merge => merge.line_ids().any(
+      id => id == line_id or (@were_one_course(id, line_id) and not @are_different(id, line_id))
+    )
+  )
 
   [line_id] + own.flat_map(merge => merge.line_ids())
 }
@@ -293,14 +297,13 @@ pub spec fn Answers.keeps_places(self, before: Answers, except: [Int]) -> Bool {
 
 // Apart from these lines, every two that were different still are, and any Pass still gives way.
 pub spec fn Answers.keeps_the_rest(self, before: Answers, except: [Int]) -> Bool {
-  (every id in before.crowded { except.has(id) or @crowded.has(id) })
-    and every a: Int {
-      every b: Int {
-        if not except.has(a) and not except.has(b) and before.are_different(a, b) {
-          @are_different(a, b)
-        }
+  (every id in before.crowded { except.has(id) or @crowded.has(id) }) and every a: Int {
+    every b: Int {
+      if not except.has(a) and not except.has(b) and before.are_different(a, b) {
+        @are_different(a, b)
       }
     }
+  }
 }
 
 pub spec fn Answers.says_nothing_of(self, line_id: Int) -> Bool {

@@ -22,8 +22,8 @@ fn Area.words(self) -> List<Str> {
   match self {
     :english => ["english", "literature", "composition", "writing", "reading", "lang"]
     :math => [
-      "math", "mathematics", "algebra", "prealgebra", "geometry", "trigonometry", "trig", "calculus",
-      "calc", "precalculus", "precalc", "statistics", "stats",
+      "math", "mathematics", "algebra", "prealgebra", "geometry", "trigonometry", "trig",
+      "calculus", "calc", "precalculus", "precalc", "statistics", "stats",
     ]
     :science => [
       "science", "sci", "biology", "chemistry", "physics", "anatomy", "physiology", "astronomy",
@@ -34,8 +34,8 @@ fn Area.words(self) -> List<Str> {
       "social", "political",
     ]
     :world_language => [
-      "spanish", "french", "german", "latin", "italian", "chinese", "mandarin", "japanese", "korean",
-      "arabic", "russian", "portuguese", "asl",
+      "spanish", "french", "german", "latin", "italian", "chinese", "mandarin", "japanese",
+      "korean", "arabic", "russian", "portuguese", "asl",
     ]
     :arts => [
       "art", "arts", "band", "choir", "chorus", "orchestra", "music", "drama", "theater", "theatre",

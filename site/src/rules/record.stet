@@ -158,7 +158,8 @@ pub fn Record.put_line(edit self, line: Line) {
   }
 
   claim every id: Int {
-    @subjects.tags.get(id) == if id == line.id and is_retitled { none } else { (old @subjects).tags.get(id) }
+    @subjects.tags.get(id)
+      == if id == line.id and is_retitled { none } else { (old @subjects).tags.get(id) }
   }
 
   at = @lines.find_where(other => other.id == line.id) else {
@@ -182,8 +183,8 @@ fn Record.becomes_pass_or_fail(self, line: Line) -> Bool {
     and @school(line.school_id).reads_as_pass_or_fail(line)
 }
 
-// The answers about a line's course whose graded parts overlap or lie out of order. They may only do
-// so because it had a grade, so they're asked about again when it becomes a Pass.
+// The answers about a line's course whose graded parts overlap or lie out of order. They may only
+// do so because it had a grade, so they're asked about again when it becomes a Pass.
 fn Record.displaced_among(self, course: [Int]) -> List<Merge> {
   @answers.merges.filter(merge => {
     parts = merge.placements.filter_map(one => @graded_part(one))
@@ -211,8 +212,13 @@ spec fn is_same_taking(a: Line, b: Line) -> Bool {
 
 // allow(slow-guard): A record has only a few dozen lines to check.
 pub fn Record.remove_line(edit self, id: Int) {
-  claim self
-    == Record { ..old self, lines: (old @lines).filter(line => line.id != id), answers: @answers, subjects: @subjects }
+  claim self == Record {
+    ..old self,
+    lines: (old @lines).filter(line => line.id != id),
+    answers: @answers,
+    subjects: @subjects,
+  }
+
   claim @subjects == Subjects { ..old @subjects, tags: @subjects.tags }
   claim every other: Int {
     @subjects.tags.get(other) == if other == id { none } else { (old @subjects).tags.get(other) }

@@ -61,7 +61,11 @@ pub fn Subjects.set_required(edit self, area: Area, ticks: Required) {
     (@required.get(one) else 0) == if one == area { ticks } else { (old @required).get(one) else 0 }
   }
 
-  if Amount.of(ticks) is some(amount) { @required[area] = amount } else { @required.swap_remove(area) }
+  if Amount.of(ticks) is some(amount) {
+    @required[area] = amount
+  } else {
+    @required.swap_remove(area)
+  }
 }
 
 // This is in grains.

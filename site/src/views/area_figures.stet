@@ -29,6 +29,11 @@ pub fn figures_of(tallies: [Tally]) -> List<AreaFigures> {
 
 pub fn given_text(tallies: [Tally]) -> Text {
   (now, later) = given_to_elective(tallies)
-  more = if later == now { "" } else { ", and {credit_phrase(later - now)} more if everything in progress is passed" }
+  more = if later == now {
+    ""
+  } else {
+    ", and {credit_phrase(later - now)} more if everything in progress is passed"
+  }
+
   "Other areas give Elective {credit_phrase(now)}{more}."
 }

@@ -96,3 +96,17 @@ test "accepting all leaves what he chose" {
   tab.click("Accept all suggestions")
   expect chosen(tab) == ["elective", "arts", "science"]
 }
+
+test "a record of 128 courses can be placed at once, and the last of them changed" {
+  set_time_limit(120s)
+  tab = open_subjects(
+    fixtures.transfer(List.filled_by(128, at => fixtures.line("Spanish {at + 20}", "B")))
+  )
+  tab.click("Accept all suggestions")
+
+  // Only the rows in view are drawn.
+  tab.scroll_by(css("html"), 0.0, 5600.0)
+  tab.type("Area of Spanish 147, Full year 2023–24", "Elective")
+  go_to(tab, "Report")
+  expect tab.texts(css(".area td:nth-child(3)")) == ["0", "0", "0", "0", "127", "0", "0", "1"]
+}
