@@ -330,3 +330,18 @@ pub spec fn Answers.adds_nothing(self, before: Answers) -> Bool {
 pub spec fn Answers.has_reopened(self, line_id: Int) -> Bool {
   any ids in @reopened { ids.has(line_id) }
 }
+
+// Two changes that each keep to some of these lines keep to them together.
+pub proof fn keeps_to(
+  first: Answers,
+  second: Answers,
+  third: Answers,
+  a: [Int],
+  b: [Int],
+  all: [Int],
+) {
+  require second.keeps_places(first, a) and second.keeps_the_rest(first, a)
+  require third.keeps_places(second, b) and third.keeps_the_rest(second, b)
+  require (every id in a { all.has(id) }) and every id in b { all.has(id) }
+  claim third.keeps_places(first, all) and third.keeps_the_rest(first, all)
+}

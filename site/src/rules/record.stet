@@ -1,7 +1,7 @@
 // All that the counselor has entered about one student. This is what's saved.
 import json { Json }
 import time
-import ./answers { Answers, Merge, Placement }
+import ./answers { Answers, Merge, Placement, keeps_to }
 import ./credit { one_credit }
 import ./policy { Policy }
 import ./subjects { Subjects }
@@ -174,7 +174,21 @@ pub fn Record.put_line(edit self, line: Line) {
   if is_renamed or corrected != line { @answers.reconsider(line.id) }
   if is_renamed { @subjects.tag([line.id], none) }
   @lines[at] = line
-  if is_now_pass { @answers.take_all_apart(@displaced_among(course)) }
+  spec between = @answers
+  if is_now_pass {
+    displaced = @displaced_among(course)
+    @answers.take_all_apart(displaced)
+    proof keeps_to(
+      old @answers,
+      between,
+      @answers,
+      [line.id],
+      displaced.flat_map(merge => merge.line_ids()),
+      course,
+    )
+  } else {
+    proof keeps_to(old @answers, between, between, [line.id], [], course)
+  }
 }
 
 fn Record.becomes_pass_or_fail(self, line: Line) -> Bool {
@@ -186,6 +200,8 @@ fn Record.becomes_pass_or_fail(self, line: Line) -> Bool {
 // The answers about a line's course whose graded parts overlap or lie out of order. They may only
 // do so because it had a grade, so they're asked about again when it becomes a Pass.
 fn Record.displaced_among(self, course: [Int]) -> List<Merge> {
+  claim every id in result.flat_map(merge => merge.line_ids()) { course.has(id) }
+
   @answers.merges.filter(merge => {
     parts = merge.placements.filter_map(one => @graded_part(one))
     merge.line_ids().all(id => course.has(id))
