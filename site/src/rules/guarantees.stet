@@ -131,7 +131,7 @@ pub proof fn pass_or_fail_never_moves_the_average(whole: Ledger, lettered: Ledge
   sums_are_the_same(whole, lettered, whole.attempts)
 }
 
-proof fn weighs_the_same(whole: Ledger, lettered: Ledger, attempt: Attempt) {
+pub proof fn weighs_the_same(whole: Ledger, lettered: Ledger, attempt: Attempt) {
   require lettered.policy == whole.policy
   require lettered.attempts == whole.attempts.filter(is_lettered)
   claim whole.weight(attempt) == lettered.weight(attempt)

@@ -196,10 +196,10 @@ pub fn Report.unexplained(self) -> List<Part> {
 
 pub fn Report.count_possible_repeats(self) -> Int { @questions.size + @unexplained().size }
 
-// A row is in its course's area, whether or not it has a tag of its own.
-pub fn Report.area_of(self, row: Row) -> Area? {
-  whole = @courses.first_where(one => one.parts.any(part => part.id() == row.id()))
-    else panic("every row is in a course")
+// A line is in its course's area, whether or not it has a tag of its own. One that can't be
+// converted is in no course.
+pub fn Report.area_of(self, line_id: Int) -> Area? {
+  whole = try @courses.first_where(one => one.parts.any(part => part.id() == line_id))
   @record.subjects.area_of(whole)
 }
 

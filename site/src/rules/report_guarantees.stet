@@ -77,33 +77,39 @@ pub proof fn no_declared_repeat_is_left_unexplained(report: Report, row: Row) {
 
   spec answers = report.record.answers
   claim answers.repeat_nothing.has(row.id())
-    or any other in report.rows { is_repeat_of(row.entry, other.entry, answers) }
+    or any other in report.rows { are_laid_over(row.entry, other.entry, answers) }
+  claim answers.repeat_nothing.has(row.id()) or any one in report.courses {
+    any other in one.parts { is_repeat_of(row.entry, other, answers) }
+  }
 
   prove every one in report.courses {
     every part in one.parts {
       part.entry != row.entry
         or answers.repeat_nothing.has(row.id())
-        or any other in one.parts { is_repeat_of(row.entry, other.entry, answers) }
+        or any other in one.parts { is_repeat_of(row.entry, other, answers) }
     }
   } by {
     is_explained(one, part, answers)
   }
 }
 
-spec fn is_repeat_of(a: Converted, b: Converted, answers: Answers) -> Bool {
+spec fn are_laid_over(a: Converted, b: Converted, answers: Answers) -> Bool {
   a.line.id != b.line.id
     and answers.starts_of(a.line.id, b.line.id) is some((first, second))
     and max(first, second) < min(first + a.credit, second + b.credit)
-    and (not Title(b.line.title).says_repeat
-      or (b.line.time_rank(), b.line.id) < (a.line.time_rank(), a.line.id))
+}
+
+spec fn is_repeat_of(entry: Converted, other: Part, answers: Answers) -> Bool {
+  (a, b) = (entry.line, other.entry.line)
+  are_laid_over(entry, other.entry, answers)
+    and (not other.title.says_repeat or (b.time_rank(), b.id) < (a.time_rank(), a.id))
 }
 
 proof fn is_explained(whole: Course, part: Part, answers: Answers) {
   require whole.follows(answers) and whole.unexplained(answers).is_empty() and whole.parts.has(part)
-  require whole.has_own_titles()
   claim not part.title.says_repeat
     or answers.repeat_nothing.has(part.id())
-    or any other in whole.parts { is_repeat_of(part.entry, other.entry, answers) }
+    or any other in whole.parts { is_repeat_of(part.entry, other, answers) }
 }
 
 // Under "Latest grade", the order of entry only decides between two lines of the very same term. Of
@@ -120,7 +126,7 @@ pub proof fn the_latest_grade_is_the_one_taken_last(report: Report, a: Row, b: R
       == ((x.year, x.term.to, x.term.from) > (y.year, y.term.to, y.term.from))
 }
 
-spec fn has_a_letter(entry: Converted) -> Bool { entry.grade is not :pass | :no_pass }
+pub spec fn has_a_letter(entry: Converted) -> Bool { entry.grade is not :pass | :no_pass }
 
 // Pass-or-fail courses never move the average. Take two reports with the same policy and answers,
 // of which one lacks every Pass and No pass. Their averages are the same.
@@ -134,7 +140,7 @@ pub proof fn pass_or_fail_rows_never_move_the_average(whole: Report, lettered: R
   guarantees.pass_or_fail_never_moves_the_average(whole.ledger, lettered.ledger)
 }
 
-proof fn same_attempts(record: Record, all: [Row], kept: [Row]) {
+pub proof fn same_attempts(record: Record, all: [Row], kept: [Row]) {
   require every row in all { row.is_true_to(record) }
   require every row in kept { row.is_true_to(record) }
   require kept.map(row => row.entry) == all.map(row => row.entry).filter(has_a_letter)

@@ -2,17 +2,22 @@
 import ./area { Area }
 import ./credit { credit_text }
 import ./ledger { Average }
-import ./report { Report, Row }
+import ./report { Report }
+import ./subject_guarantees { earned_in }
 
 // The credits are in grains. `area` is none for the courses that aren't placed.
 pub data Tally { area: Area?, required: Int, earned: Int, in_progress: Int, average: Average }
 
 pub fn tally_of(report: Report, area: Area?) -> Tally {
   claim result.area == area
-  claim result.earned
-    == report.rows.sum(row => if report.area_of(row) == area { row.earned } else { 0 })
+  claim result.required
+    == if area is some(one) { report.record.subjects.required_in(one) } else { 0 }
+  claim result.earned == earned_in(report, report.rows, area)
+  claim result.earned >= 0
+  claim result.average == average_in(report, [area])
 
-  rows = report.rows.filter(row => report.area_of(row) == area)
+  rows = report.rows.filter(row => report.area_of(row.id()) == area)
+  prove every row in rows { row.earned >= 0 }
   earned = rows.sum(row => row.earned)
   passed = report.all_passed()
   attempts = passed.attempts.filter(one => rows.any(row => row.id() == one.id))
@@ -21,27 +26,48 @@ pub fn tally_of(report: Report, area: Area?) -> Tally {
     required: if area is some(one) { report.record.subjects.required_in(one) } else { 0 },
     earned,
     in_progress: attempts.sum(one => passed.earned(one)) - earned,
-    average: average_of(report, rows),
+    average: average_in(report, [area]),
   }
 }
 
 // There's one for each area, and then one for the courses that aren't placed, if there are any.
 pub fn tallies_of(report: Report) -> List<Tally> {
+  claim every tally in result { tally == tally_of(report, tally.area) }
+  claim every area: Area { result.count(tally => tally.area == area) == 1 }
+
   // Each credit counts once.
   claim result.sum(tally => tally.earned) == report.earned()
 
-  var tallies = Area.all.map(area => tally_of(report, area))
-  if report.rows.any(row => report.area_of(row) is none) { tallies.push(tally_of(report, none)) }
+  areas = areas_to_show(report.rows.any(row => report.area_of(row.id()) is none))
+  proof subject_guarantees.areas_share_out_the_credit(report, report.rows, areas)
+  tallies = areas.map(area => tally_of(report, area))
+  proof subject_guarantees.one_tally_for_each(report, tallies, areas)
   tallies
 }
 
-pub fn academic_average(report: Report) -> Average {
-  average_of(report, report.rows.filter(row => report.area_of(row)?.is_academic == true))
+fn areas_to_show(has_unplaced: Bool) -> List<Area?> {
+  claim every area: Area? {
+    result.count_of(area) == Int(area is not none or has_unplaced)
+  }
+
+  areas = Area.all.map(area => some(area))
+  if has_unplaced { areas + [none] } else { areas }
 }
 
-// Each row has the weight and the points that it has in the overall average.
-fn average_of(report: Report, rows: [Row]) -> Average {
+pub fn academic_average(report: Report) -> Average {
+  claim result
+    == average_in(report, [Area.english, :math, :science, :social_studies, :world_language])
+
+  average_in(report, Area.all.filter(area => area.is_academic).map(area => some(area)))
+}
+
+// Each row of these areas has the weight and the points that it has in the overall average.
+pub fn average_in(report: Report, areas: [Area?]) -> Average {
+  claim (result.weight, result.points, result.bonus)
+    == subject_guarantees.sums_in(report, report.rows, areas)
+
   policy = report.record.policy
+  rows = report.rows.filter(row => areas.has(report.area_of(row.id())))
   Average {
     weight: rows.sum(row => row.weight),
     points: rows.sum(row => row.weight * (policy.points(row.entry.grade) else 0)),
@@ -62,6 +88,19 @@ pub fn given_to_elective(tallies: [Tally]) -> (Int, Int) {
 pub type Standing = not_required | met | on_track | short_by(Int)
 
 pub fn Tally.standing(self, tallies: [Tally]) -> Standing {
+  spec others =
+    tallies.filter(one => @area == :elective and one.area is not none and one.area != @area)
+  spec now = @earned + others.sum(one => max(one.earned, one.required) - one.required)
+  spec later = @earned
+    + @in_progress
+    + others.sum(one => max(one.earned + one.in_progress, one.required) - one.required)
+  claim match result {
+    :not_required => @required == 0
+    :met => @required != 0 and @required <= now
+    :on_track => now < @required <= later
+    :short_by(lacking) => now < @required and lacking > 0 and later + lacking == @required
+  }
+
   if @required == 0 { return :not_required }
   (given, will_be_given) = if @area == :elective { given_to_elective(tallies) } else { (0, 0) }
   if @earned + given >= @required { return :met }

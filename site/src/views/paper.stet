@@ -187,7 +187,7 @@ view CourseRow(report: Report, row: Row, notes: [Note]) {
   <tr class="line">
     <td class="title">{line.title} <Markers notes={own_notes} topics={[:course, :bonus]}/></td>
     if report.record.uses_subjects() {
-      <td class="line-area">{area_text(report.area_of(row))}</td>
+      <td class="line-area">{area_text(report.area_of(row.id()))}</td>
     }
     <td>{line.term.label}</td>
     <td class="original">{line.mark}</td>

@@ -1,0 +1,193 @@
+// What has to hold of the figures by subject, proved for every report. Nothing here ever runs.
+import ./area { Area }
+import ./guarantees
+import ./record { Record }
+import ./report { Report, Row }
+import ./report_guarantees
+import ./subjects { Subjects }
+import ./tally { Tally, academic_average, tallies_of, tally_of }
+
+pub spec fn earned_in(report: Report, rows: [Row], area: Area?) -> Int {
+  rows.sum(row => if report.area_of(row.id()) == area { row.earned } else { 0 })
+}
+
+pub proof fn areas_share_out_the_credit(report: Report, rows: [Row], areas: [Area?]) {
+  require every row in rows { areas.count_of(report.area_of(row.id())) == 1 }
+  claim areas.sum(area => earned_in(report, rows, area)) == rows.sum(row => row.earned)
+
+  if rows.size > 0 {
+    areas_share_out_the_credit(report, rows[..rows.size - 1], areas)
+    add_last_row(report, rows, areas)
+  }
+}
+
+proof fn add_last_row(report: Report, rows: [Row], areas: [Area?]) {
+  require rows.size > 0
+
+  spec last = rows[rows.size - 1]
+  claim areas.sum(area => earned_in(report, rows, area))
+    == areas.sum(area => earned_in(report, rows[..rows.size - 1], area))
+      + areas.count_of(report.area_of(last.id())) * last.earned
+
+  if areas.size > 0 { add_last_row(report, rows, areas[..areas.size - 1]) }
+}
+
+pub proof fn one_tally_for_each(report: Report, tallies: [Tally], areas: [Area?]) {
+  require tallies.size == areas.size
+  require every at, one in tallies {
+    one.area == areas[at] and one.earned == earned_in(report, report.rows, one.area)
+  }
+
+  claim tallies.sum(one => one.earned) == areas.sum(area => earned_in(report, report.rows, area))
+  claim every area: Area {
+    tallies.count(one => one.area == area) == areas.count_of(area)
+  }
+
+  if tallies.size > 0 {
+    one_tally_for_each(report, tallies[..tallies.size - 1], areas[..areas.size - 1])
+  }
+}
+
+// No credit meets two requirements. All those that are met come to no more than she has earned in
+// the courses that are placed.
+pub proof fn no_credit_meets_two_requirements(report: Report) {
+  spec tallies = tallies_of(report)
+  claim required_and_met(tallies, tallies) <= earned_and_placed(tallies)
+
+  prove every one in tallies {
+    one.earned >= 0 and one.required >= 0 and (one.area is not none or one.required == 0)
+  }
+
+  is_met_or_spare(tallies, tallies)
+}
+
+spec fn required_and_met(part: [Tally], all: [Tally]) -> Int {
+  part.sum(one => if one.standing(all) == :met { one.required } else { 0 })
+}
+
+spec fn earned_and_placed(tallies: [Tally]) -> Int {
+  tallies.sum(one => if one.area is none { 0 } else { one.earned })
+}
+
+spec fn spare(tallies: [Tally]) -> Int {
+  tallies.sum(one => if one.area is none or one.area == :elective {
+    0
+  } else {
+    max(0, one.earned - one.required)
+  })
+}
+
+// What an area earns meets its own requirement or is spare, and only Elective gets what's spare.
+proof fn is_met_or_spare(part: [Tally], all: [Tally]) {
+  require every one in part {
+    one.earned >= 0 and one.required >= 0 and (one.area is not none or one.required == 0)
+  }
+
+  spec electives = part.count(one => one.area == :elective)
+  claim electives > 1
+    or required_and_met(part, all) + spare(part)
+      <= earned_and_placed(part) + if electives == 1 { spare(all) } else { 0 }
+
+  if part.last() is some(last) {
+    is_met_or_spare(part[..part.size - 1], all)
+    prove spare(all) >= 0
+    prove last.standing(all) != :met
+      or last.required <= last.earned + if last.area == :elective { spare(all) } else { 0 }
+  }
+}
+
+// Areas and requirements never change a line's credit, the overall averages or a question about
+// repeats.
+pub proof fn subjects_change_nothing_else(record: Record, subjects: Subjects) {
+  spec before = Report(record)
+  spec after = Report(Record { ..record, subjects })
+  claim after.rows == before.rows and after.average() == before.average()
+  claim after.courses == before.courses and after.questions == before.questions
+  claim after.unexplained() == before.unexplained()
+}
+
+// The credit averaged, the points and the extra points of the rows that are in these areas.
+pub spec fn sums_in(report: Report, rows: [Row], areas: [Area?]) -> (Int, Int, Int) {
+  policy = report.record.policy
+  (
+    rows.sum(row => weight_in(report, row, areas)),
+    rows.sum(row => weight_in(report, row, areas) * (policy.points(row.entry.grade) else 0)),
+    rows.sum(row => weight_in(report, row, areas) * policy.bonus(row.attempt)),
+  )
+}
+
+spec fn weight_in(report: Report, row: Row, areas: [Area?]) -> Int {
+  if areas.has(report.area_of(row.id())) { row.weight } else { 0 }
+}
+
+// Pass-or-fail courses move none of the new averages. Take two reports with the same policy and
+// answers, of which one lacks every Pass and No pass, and has its other lines in the same areas.
+pub proof fn pass_or_fail_moves_no_subject_average(whole: Report, lettered: Report, area: Area?) {
+  require lettered.record
+    == Record { ..whole.record, lines: lettered.record.lines, subjects: lettered.record.subjects }
+  require lettered.rows.map(row => row.entry)
+    == whole.rows.map(row => row.entry).filter(report_guarantees.has_a_letter)
+  require every row in lettered.rows { lettered.area_of(row.id()) == whole.area_of(row.id()) }
+  claim tally_of(whole, area).average == tally_of(lettered, area).average
+  claim academic_average(whole) == academic_average(lettered)
+
+  report_guarantees.same_attempts(whole.record, whole.rows, lettered.rows)
+  prove every one in whole.ledger.attempts {
+    whole.ledger.weight(one) == lettered.ledger.weight(one)
+  } by {
+    guarantees.weighs_the_same(whole.ledger, lettered.ledger, one)
+  }
+
+  same_sums(whole, lettered, whole.rows, lettered.rows, [area])
+  same_sums(whole, lettered, whole.rows, lettered.rows, [
+    Area.english,
+    :math,
+    :science,
+    :social_studies,
+    :world_language,
+  ])
+}
+
+proof fn same_sums(whole: Report, lettered: Report, all: [Row], kept: [Row], areas: [Area?]) {
+  require whole.record.policy == lettered.record.policy
+  require kept.map(row => row.entry)
+    == all.map(row => row.entry).filter(report_guarantees.has_a_letter)
+  require every row in all { report_guarantees.has_a_letter(row.entry) or row.weight == 0 }
+  require every a in all {
+    every b in kept {
+      a.entry != b.entry
+        or (a.attempt == b.attempt and weight_in(whole, a, areas) == weight_in(lettered, b, areas))
+    }
+  }
+
+  claim sums_in(whole, all, areas) == sums_in(lettered, kept, areas)
+
+  if all.last() is some(last) {
+    before = all[..all.size - 1]
+    sums_of_last(whole, all, areas)
+    if report_guarantees.has_a_letter(last.entry) {
+      prove kept.size > 0 and kept[kept.size - 1].entry == last.entry
+      same_sums(whole, lettered, before, kept[..kept.size - 1], areas)
+      sums_of_last(lettered, kept, areas)
+      prove kept[kept.size - 1].attempt == last.attempt
+        and weight_in(whole, last, areas) == weight_in(lettered, kept[kept.size - 1], areas)
+    } else {
+      same_sums(whole, lettered, before, kept, areas)
+    }
+  }
+}
+
+proof fn sums_of_last(report: Report, rows: [Row], areas: [Area?]) {
+  require rows.size > 0
+
+  spec last = rows[rows.size - 1]
+  spec before = sums_in(report, rows[..rows.size - 1], areas)
+  spec weight = weight_in(report, last, areas)
+  spec policy = report.record.policy
+  claim sums_in(report, rows, areas)
+    == (
+      before.0 + weight,
+      before.1 + weight * (policy.points(last.entry.grade) else 0),
+      before.2 + weight * policy.bonus(last.attempt),
+    )
+}
