@@ -90,7 +90,6 @@ proof fn is_met_or_spare(part: [Tally], all: [Tally]) {
 
   if part.last() is some(last) {
     is_met_or_spare(part[..part.size - 1], all)
-    prove spare(all) >= 0
     prove last.standing(all) != :met
       or last.required <= last.earned + if last.area == :elective { spare(all) } else { 0 }
   }
@@ -168,9 +167,6 @@ proof fn same_sums(whole: Report, lettered: Report, all: [Row], kept: [Row], are
     if report_guarantees.has_a_letter(last.entry) {
       prove kept.size > 0 and kept[kept.size - 1].entry == last.entry
       same_sums(whole, lettered, before, kept[..kept.size - 1], areas)
-      sums_of_last(lettered, kept, areas)
-      prove kept[kept.size - 1].attempt == last.attempt
-        and weight_in(whole, last, areas) == weight_in(lettered, kept[kept.size - 1], areas)
     } else {
       same_sums(whole, lettered, before, kept, areas)
     }
