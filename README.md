@@ -25,7 +25,7 @@ The browser keeps one report at a time, which every tab shows. Use **Save file**
 | Rule | Proved | Only tested |
 |-|-|-|
 | A repeated course earns credit once | In every report and under every policy, the lines that an answer makes one course earn exactly as much of it as they passed, where that answer placed them. A line that no such answer is about counts in full. Two courses that are called a repeat, by any choice that's offered, earn no more than the longer spans, counting any gap between its parts, and two parts earn at most one credit. | Which stretches are offered, that each choice's label and sketch name the right one, and that no two labels are the same. That a button gives the answer that it names. |
-| No answer is lost or made up | After any answer, reopening, correction or removal, two lines that an answer made one course still are, or are marked to be asked about again. A reopening, correction or removal never adds an answer. A line keeps its answers if only its grade, its level or a code that's set aside changes, and has none after any other change to it or to what it's worth. Correcting or removing a line leaves the rest of its answer in place. The one exception is a grade that becomes a Pass or No pass, which may reopen its course. | That the page changes answers only in these ways. Which answers a new Pass leaves alone. Finding the code in a title. |
+| No answer is lost or made up | After any answer, reopening, correction or removal, two lines that an answer made one course still are, or are marked to be asked about again. A reopening, correction or removal never adds an answer. A line keeps its answers if only its grade, its level or a code that's set aside changes, and has none after any other change to it or to what it's worth. Correcting or removing a line leaves the rest of its answer in place. The one exception is a grade that becomes a Pass or No pass, which may reopen its own course, or one that it has left and that you haven't since called different. Even then, the answers among all other lines stay as they were. | That the page changes answers only in these ways. When a new Pass does reopen its course, and that one which comes from a new scale leaves the others alone. Finding the code in a title. |
 | Pass-or-fail courses never move the average | Striking every Pass and No pass out of a report, with the same answers, leaves the plain and weighted averages as they were. A course that's marked pass-or-fail never converts to a grade with points. When two courses are laid out as parts of one, the graded lines within each overlap just as they did. If all their graded lines come to at most one credit, none lies over a graded line of the other course. | That adding such a line, calling it a repeat, joining it as a part or removing it leaves the average itself alone. That the answer saves that layout, and that in any order of joining, the graded parts count as in a record that never had it. That a course is asked about again when a grade in it becomes a Pass. |
 | Credits are added as exact fractions | A row's amount is just the decimal, fraction or mixed number that was typed. At a school with trimesters, it may instead be a third that's less than 0.01 from that. Any figure above 0 and up to 1,000 is read, if it can be held exactly and has at most nine characters. Dividing by its own school's units loses nothing, and nor does reducing a total to a mixed number. Credits share one denominator, so they're added as whole numbers. | Just which figures are read as thirds, and writing out the fraction. |
 | A grade is converted by its own school's scale | A row has the grade of the band that holds its mark, or in a pass-or-fail course, a Pass or No pass to match. No other band at that school holds the mark. A mark that's in just one band is never refused. | Reading the words and numbers from the text of a mark or a band, with drawn numbers. The common scales, and each letter's points. |
@@ -34,9 +34,15 @@ The browser keeps one report at a time, which every tab shows. Use **Save file**
 | An unresolved possible repeat blocks finishing | In a finished report, any two lines that look alike, or that are marked to be asked about again, are on record as one course or as different, or else are plain halves. That holds for an edited file too. A report can be finished just when nothing is left to ask and it has all else that's listed below. | Which titles look alike, and the draft marks. |
 | Only plain halves are joined without asking | Every two lines that are joined unasked are in one school year, in terms that don't overlap, and not in summer school. The earlier wasn't failed or withdrawn from. Their titles are read as one subject, which doesn't usually last one term. They name no part twice, and if the earlier names a second or later part, the later names a higher one. Neither was reopened, and they aren't on record as different. The whole course is at most one credit. | That such halves do get joined, for every two terms. When each term is, reading the titles, and which subjects last one term. |
 | A line that calls itself a repeat is one course with another only by an answer | In every report, if a line's title is read as a repeat, an answer on record has both it and each other line of its course. "All with this title are different" doesn't take in a course that begins with such a line, unless it's shown. | Finding the words in a title. That such a line is asked about, and that the plain halves still join. |
-| No report is finished while a line that calls itself a repeat is unexplained | In a finished report, each line whose title is read as a repeat overlaps another line by an answer, or is on record as repeating nothing. That holds for an edited file too. The second answer is kept and dropped by the same corrections as any other. | Finding the words in a title. The card and the note. That a line which repeats nothing counts in full, and loses that answer if it's later laid over another. |
+| No report is finished while a line that calls itself a repeat is unexplained | In a finished report, each line whose title is read as a repeat is on record as repeating nothing, or by an answer overlaps a line that's earlier or isn't read as a repeat. That holds for an edited file too. The second answer is kept and dropped by the same corrections as any other. | Finding the words in a title. The card and the note. That a line which repeats nothing counts in full unless a later repeat lies over it, and loses that answer once another line explains it. |
 | A pasted number is a failure only if it's ticked | A paste can't be added while a row's mark is a number in a failing band, unless that row is ticked. Retyping leaves a tick only on a row that has the text of one that was ticked. | Reading a row and its number. That the other rows keep their ticks, that a sound paste can be added, and the dialog. |
 | A catalog code that's set aside changes no question, join or figure | Nothing. | All of it, with drawn codes, titles and records. |
+| Each credit counts once by subject | The areas' earned credits, with those not placed, add up exactly to the total. Each area has the credit of the lines that were found to be in it. The requirements that are Met come to no more than the credit that's placed. Each standing follows from the areas' credits, by the rule under "Subjects". | Finding each line's course, and each area's credit in progress. Drawn records are checked against a plain model. |
+| Areas and requirements change nothing else | Whatever is tagged or required, a record has the same rows, credits, overall averages, courses and questions about repeats. | That the Subjects step changes only tags and requirements. |
+| Pass-or-fail courses move none of the new averages | Striking every Pass and No pass out of a report, with the same answers and the other lines in the same areas, leaves each area's average and the academic ones as they were. Each of those is of its own lines' weights and points. | That adding such a line, alone or as a repeat, leaves them alone. |
+| A course is in the area that its tags agree on | It's placed just when a line is tagged and no tag disagrees. Choosing changes only the given lines' tags. Correcting a line clears its tag just when its title changes beyond a code, and touches no other. Accepting suggestions changes no tag that was there. | That the page tags every line of the course, and that answers leave tags alone. Which area is suggested. |
+| No report that uses subjects is finished with a course not placed | If a line is tagged or anything is required, every row of a finished report has an area. That holds for an edited file too. No standing is among the conditions for finishing. | That the report prints the subjects just then, and all that it prints. |
+| A requirement is read exactly | It's just the figure that was typed, or 0 if that's blank. Any from 0 to 1,000 is read, if it can be held exactly and has at most nine characters. | That the field refuses the rest. |
 
 It's also proved that the average is worked out from the rows' own grades and weights, that it's from 0 to 4 before weighting, and that it's rounded half up to the nearest thousandth. Under "Latest grade", the order of entry is proved to decide only between lines of the very same term, apart from a Pass that gives way. Its value under each policy is tested, against figures worked out by hand, and the rules for repeats against a plain model too. Drawn sessions of answers and corrections are tested against a plain tally. Saving, Undo and all that's drawn are only tested.
 
@@ -53,6 +59,8 @@ The academic areas are English, Math, Science, Social studies and World language
 - **Standing.** A requirement is "Met" if earned credit covers it, and "On track" if passing everything in progress would. Otherwise it's "Short by" what would then still be lacking. Credit beyond another area's requirement counts toward Elective's, but stays listed in its own area. Credit that isn't placed counts toward nothing. Being short never blocks finishing.
 - **Averages.** Each area's average, and the academic one over the five academic areas, take their lines' points and credit averaged just as the overall one does. Each is "—" if nothing is averaged.
 - **The report.** While no line is tagged and nothing is required, it prints none of this. Otherwise it has the table of areas, each line's area and the academic averages, and every course has to be placed before it can be finished.
+
+**An open question.** A pass-or-fail line's tag counts like any other, since a course goes by all its tagged lines. So it can place an untagged graded half that joins it, or disagree with one and leave the course not placed. The new averages then change with that course's area, though never by the Pass's own grade or credit.
 
 ## Pasting
 
@@ -111,15 +119,15 @@ And the rest:
 - If the corrected line was in the middle of its course, the choice that puts it back is worded as a repeat, such as "Repeat of the second third". It overlaps nothing, and counts in full.
 - A line that can't be converted for now, as after a change of scale, keeps its answers. If the rest of its course is reopened or answered about meanwhile, it's asked about again once it converts.
 - A saved report that opens with an open question is a draft, even if it was saved as finished. Answer the question, and finish it again.
-- Finishing also needs the two names, the sending school, at least one course, and every course to convert.
+- Finishing also needs the two names, the sending school, at least one course, and every course to convert. Once a line is tagged or anything is required, it needs every course placed.
 
 ## The code
 
-site/src/rules has the rules, with no vars or views. Start at report.stet, which works everything out from a record. ledger.stet settles credit and the average, and guarantees.stet has the proofs about those. report_guarantees.stet carries them over to a whole report and its answers, joining.stet lays out parts that come to more than one credit, and figure.stet says what a typed credit means. site/src/desk.stet has the page's state, and site/src/views has what's drawn.
+site/src/rules has the rules, with no vars or views. Start at report.stet, which works everything out from a record. ledger.stet settles credit and the average, and guarantees.stet has the proofs about those. report_guarantees.stet carries them over to a whole report and its answers, joining.stet lays out parts that come to more than one credit, and figure.stet says what a typed credit means. subjects.stet has the tags and requirements, tally.stet adds a report up by area, and subject_guarantees.stet has the proofs about that. site/src/desk.stet has the page's state, and site/src/views has what's drawn.
 
 The page uses Stet's look, data_table, undo, uploads, icons, dialog, menus, tabs, toasts and tooltips. It leaves these:
 
-- **data_table, for the printed report's table,** which is a fixed document with a running head and a total, and mustn't be sorted or folded. Its **grid** isn't used for entry, since a line is checked as a whole against its school.
-- **combobox,** since a plain select is enough for a few dozen courses.
+- **data_table, for the printed report's tables,** which are a fixed document with a running head and a total, and mustn't be sorted or folded. Its **grid** isn't used for entry, since a line is checked as a whole against its school.
+- **combobox,** since a plain select is enough for a few dozen courses or eight areas.
 - **sortable,** since courses go in the order that they were taken.
 - **shortcuts,** since most of the time is spent in fields, which keep their own Undo.
