@@ -16,7 +16,7 @@ Choose **Try it with an example**, or start a report and go through its six step
 3. **Repeats.** Say whether look-alike courses are repeats, parts of one course or different. For a line that calls itself a repeat, pick the course that it repeats, or say that it repeats nothing on this record. You can reopen anything that was joined, and compare any two courses yourself.
 4. **Policy.** Choose how repeats, transfer grades, plus and minus, and honors count.
 5. **Subjects.** Put each course in an area, and give the credit that graduation requires in each. This step can be left alone.
-6. **Report.** Finish it and print it. It has a note for every conversion, and until it's finished it prints as a draft.
+6. **Report.** Finish it and print it. It has a note for every conversion, and until it's finished it prints as a draft. Tick **Shorter table** to print a course's terms on one row where the grade is the same.
 
 The browser keeps one report at a time, which every tab shows. Use **Save file** and **Open file** for several students. When the student's name changes, as it does when any tab opens another student, a half-typed line is cleared and open forms close. Neither copy is encrypted.
 
@@ -56,11 +56,17 @@ The academic areas are English, Math, Science, Social studies and World language
 - **Suggestions.** A course with no tags gets one if the words of all its titles point to just one area. It counts only once it's accepted, and one click accepts them all.
 - **The limit of suggestions.** They come from a short list of common English words, in site/src/rules/area.stet, matched whole once abbreviations are spelled out. A title with no listed word gets none, such as "Advisory" or "APUSH", and nor does one with words of two areas, such as "Art History". A listed word can mislead, as in "Food Science" or "Intro to Eng Design", so read them before you accept.
 - **Requirements.** Each is a decimal, a fraction or a mixed number, where 1 is a full-year course. Blank or 0 requires nothing. It's read as a line's credit is, up to 1,000, but 0.33 is never taken for a third. It's saved on Enter or on leaving the field. A figure that can't be read exactly, such as 1/7, is refused, and the requirement stays as it was.
-- **Standing.** A requirement is "Met" if earned credit covers it, and "On track" if passing everything in progress would. Otherwise it's "Short by" what would then still be lacking. Credit beyond another area's requirement counts toward Elective's, but stays listed in its own area. Credit that isn't placed counts toward nothing. Being short never blocks finishing.
+- **Standing.** A requirement is "Met" if earned credit covers it, and "On track" if passing everything in progress would. Otherwise it's "Short by" what would then still be lacking. Credit beyond another area's requirement counts toward Elective's, but stays listed in its own area. Credit that isn't placed counts toward nothing. Being short never blocks finishing. The step and the report say what other areas give Elective only if Elective requires something.
 - **Averages.** Each area's average, and the academic one over the five academic areas, take their lines' points and credit averaged just as the overall one does. Each is "—" if nothing is averaged.
 - **The report.** While no line is tagged and nothing is required, it prints none of this. Otherwise it has the table of areas, each line's area and the academic averages, and every course has to be placed before it can be finished.
 
-**An open question.** A pass-or-fail line's tag counts like any other, since a course goes by all its tagged lines. So it can place an untagged graded half that joins it, or disagree with one and leave the course not placed. The new averages then change with that course's area, though never by the Pass's own grade or credit.
+## The shorter table
+
+The tick is off in new and older reports, and is saved and undone like any other change. It changes only the printed table of courses, so the Courses step still lists every line.
+
+- **Which lines share a row.** Those that are in one course, at one school, in one school year and at one level, and have the same converted grade. B and B+ are different grades, even where plus and minus are ignored. A course in which any lines overlap, as a repeat does, keeps a row for each line.
+- **What the row says.** It stands where its first line stood, and gives the converted grade once. It names each of its terms and titles once, in the order that its lines stood in. "Original credit" lists each line's figure, and credit earned and credit averaged are its lines' added up. It has the marker of each of its lines' notes, once.
+- **Original grades that differ.** An 85 and an 86 may both be a B, and then they share a row. The original grade always has to appear beside the converted one, so that row lists each line's, as in "85, 86". It's given once only if all its lines have the very same one.
 
 ## Pasting
 
@@ -94,6 +100,7 @@ The owner has settled that these stay as they are.
 - **Only the student's name tells two reports apart.** If another tab opens a report with the same name, or both have none, an open form stays open and is saved into it.
 - **Unknown abbreviations aren't read.** "Psych" isn't known as a one-term subject, so two terms of it in one year are joined unasked.
 - **Changing only a code that's set aside keeps a line's answers.**
+- **A pass-or-fail line's tag counts like any other.** So it can place an untagged graded half that joins it, or disagree with one and leave the course not placed. The averages by subject then change with that course's area, though never by the Pass's own grade or credit.
 - **Saved reports still open, with their answers as given,** and become drafts if there's a new question. An old wrong answer has to be reopened by hand. That includes a course whose grades were pushed together by a Pass.
 
 ## Where the brief is silent
