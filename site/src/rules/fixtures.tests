@@ -90,6 +90,17 @@ pub fn in_terms() -> Record {
   ])
 }
 
+// Two courses in halves, sent by Third. Only English 9 has the same grade in both.
+pub fn two_in_halves() -> Record {
+  lines = [
+    north("English 9", "A", "0.5", 2023, :fall),
+    north("Algebra I", "B", "0.5", 2023, :fall),
+    north("English 9", "A", "0.5", 2023, :spring),
+    north("Algebra I", "B+", "0.5", 2023, :spring),
+  ]
+  Record { ..transfer(lines), home_id: 3 }
+}
+
 // Three courses that each have a suggestion. Two get extra points, and one of those is academic.
 pub fn with_honors() -> Record {
   lines = [

@@ -27,7 +27,9 @@ pub fn figures_of(tallies: [Tally]) -> List<AreaFigures> {
   })
 }
 
-pub fn given_text(tallies: [Tally]) -> Text {
+// This is none if Elective requires nothing, since what it's given then makes no difference.
+pub fn given_text(tallies: [Tally]) -> Text? {
+  if not tallies.any(one => one.area == :elective and one.required > 0) { return none }
   (now, later) = given_to_elective(tallies)
   more = if later == now {
     ""

@@ -130,7 +130,7 @@ view AreaTable(report: Report) {
         }
       </tbody>
     </table>
-    <p class="given">{given_text(@tallies)}</p>
+    if given_text(@tallies) is some(given) { <p class="given">{given}</p> }
   </section>
 }
 

@@ -107,7 +107,7 @@ view Standings() {
     }
     <div class="card stack">
       <data_table.Table table={@table} label="Credits by subject"/>
-      <p class="given">{given_text(@tallies)}</p>
+      if given_text(@tallies) is some(given) { <p class="given">{given}</p> }
       <p class="academic">
         "Academic average: {gpa_text(academic_average(desk.report).unweighted())}"
       </p>

@@ -1,6 +1,6 @@
 import json
 import test_tabs { BrowserTab, css, open_tab }
-import ../rules/fixtures { disputed, five_courses }
+import ../rules/fixtures { disputed, five_courses, two_in_halves }
 import ./pages { go_to, open_subjects }
 
 with test_tabs
@@ -40,6 +40,27 @@ test "the step shows how each area stands against what he requires" {
   expect tab.texts(css(".standings .given")) == ["Other areas give Elective 1 credit."]
   go_to(tab, "Report")
   expect not tab.is_disabled("Finish report")
+}
+
+test "the step and the report say what other areas give Elective only if it requires something" {
+  set_time_limit(120s)
+  var given = two_in_halves()
+  given.subjects.tag([4, 6], :english)
+  given.subjects.tag([5, 7], :math)
+  tab = open_subjects(given)
+  expect tab.count(css(".standings, .areas")) == 2 and tab.count(css(".given")) == 0
+  enter(tab, "Math", "1")
+  expect tab.count(css(".given")) == 0
+
+  enter(tab, "Elective", "2")
+  expect tab.texts(css(".standings .given")) == ["Other areas give Elective 1 credit."]
+  expect table_rows(tab)[7] == "Elective | 2 | 0 | 0 | — | Short by 1"
+  go_to(tab, "Report")
+  expect tab.texts(css(".areas .given")) == ["Other areas give Elective 1 credit."]
+  expect tab.texts(css(".area:last-child td:last-child")) == ["Short by 1"]
+
+  tab.click("Undo")
+  expect tab.is_visible(css(".areas")) and not tab.screen().contains("give Elective")
 }
 
 test "a figure that can't be read is refused, and the requirement stays until it's undone" {
