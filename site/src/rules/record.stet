@@ -21,6 +21,7 @@ pub data Record {
   answers: Answers = Answers {},
   policy: Policy = Policy {},
   subjects: Subjects = Subjects {},
+  has_shorter_table: Bool = false,
   finished_on: time.Date? = none,
   last_id: u32 = 0,
 }
