@@ -1,6 +1,7 @@
 // The rows of the printed table of courses. In the shorter table, one can stand for several lines.
 import ./calendar { Year }
 import ./grade { Grade, Level }
+import ./notes { Note }
 import ./report { Report, Row }
 
 pub data PrintedRow { lines: List<Row> } where lines.size > 0
@@ -45,6 +46,10 @@ pub fn PrintedRow.marks(self) -> List<Text> {
 }
 
 pub fn PrintedRow.credits(self) -> List<Text> { @lines.map(row => row.entry.line.printed_credit) }
+
+pub fn PrintedRow.notes_among(self, notes: [Note]) -> List<Note> {
+  notes.filter(note => @lines.any(row => note.line_ids.has(row.id())))
+}
 
 fn each_once(texts: [Text]) -> List<Text> {
   var kept = List<Text>()

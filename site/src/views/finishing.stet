@@ -33,6 +33,20 @@ pub view Finishing() {
         }
       }
     </ul>
+    <div>
+      <label>
+        <input
+          type="checkbox"
+          aria-describedby="shorter-hint"
+          checked={desk.record.has_shorter_table}
+          on.change={desk.change(it => it.has_shorter_table = checked)}
+        />
+        "Shorter table"
+      </label>
+      <small id="shorter-hint" class="muted">
+        "Prints a course's terms on one row when the grade is the same."
+      </small>
+    </div>
     <label>
       "A word to the college (optional)"
       <textarea

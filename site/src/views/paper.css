@@ -39,8 +39,9 @@ thead th { font: 0.7rem var(--font-sans); color: #555; vertical-align: bottom; w
 .running { display: none; font: 700 0.7rem var(--font-sans); }
 .line td, .area td { border-bottom: 1px solid #e6e4de; white-space: nowrap; }
 .line .title { min-width: 11rem; white-space: normal; overflow-wrap: anywhere; }
-.line .line-area { white-space: normal; }
+.line .line-area, .break { white-space: normal; }
 .line .title:has(+ .line-area) { min-width: 7rem; }
+.line .figure:has(.break) { min-width: 6rem; }
 .figure, .running td { text-align: right; }
 .stay > * { background: color-mix(in srgb, var(--school) 13%, white); font: 700 0.76rem / 1.6 var(--font-sans); }
 .total > * { border-top: 1px solid; font-weight: 700; }

@@ -7,8 +7,9 @@ import ../rules/grade { points_text }
 import ../rules/ledger { Average, gpa_text }
 import ../rules/notes { Note, Topic, notes_for }
 import ../rules/policy { Policy }
+import ../rules/printed { PrintedRow, printed_rows }
 import ../rules/record { Record }
-import ../rules/report { Report, Row }
+import ../rules/report { Report }
 import ../rules/stay { stays_of }
 import ../rules/tally { academic_average, tallies_of }
 import ./area_figures { figures_of, given_text }
@@ -166,7 +167,9 @@ view CourseTable(report: Report, notes: [Note]) {
             </th>
             <td colspan="3" class="figure">"{credit_phrase(stay.earned())} earned"</td>
           </tr>
-          for row in stay.rows key row.id() { <CourseRow report={report} row={row} notes={notes}/> }
+          for row in printed_rows(report, stay.rows) key row.id() {
+            <CourseRow report={report} row={row} notes={notes}/>
+          }
         </tbody>
       }
       <tbody>
@@ -180,28 +183,39 @@ view CourseTable(report: Report, notes: [Note]) {
   </section>
 }
 
-view CourseRow(report: Report, row: Row, notes: [Note]) {
-  line = row.entry.line
-  own_notes = notes.filter(note => note.line_ids.has(line.id))
+view CourseRow(report: Report, row: PrintedRow, notes: [Note]) {
+  own_notes = row.notes_among(notes)
 
   <tr class="line">
-    <td class="title">{line.title} <Markers notes={own_notes} topics={[:course, :bonus]}/></td>
+    <td class="title">
+      {row.titles().join(" / ")} <Markers notes={own_notes} topics={[:course, :bonus]}/>
+    </td>
     if report.record.uses_subjects() {
       <td class="line-area">{area_text(report.area_of(row.id()))}</td>
     }
-    <td>{line.term.label}</td>
-    <td class="original">{line.mark}</td>
+    <td><Items texts={row.terms()} separator=","/></td>
+    <td class="original"><Items texts={row.marks()} separator=","/></td>
     <td>
-      <strong class="converted">{row.entry.grade.label}</strong>
-      if report.record.policy.points(row.entry.grade) is some(points) { " ({points_text(points)})" }
+      <strong class="converted">{row.grade().label}</strong>
+      if report.record.policy.points(row.grade()) is some(points) { " ({points_text(points)})" }
       <Markers notes={own_notes} topics={[:grade]}/>
     </td>
-    <td class="figure">{line.printed_credit} <Markers notes={own_notes} topics={[:credit]}/></td>
-    <td class="figure earned">{credit_text(row.earned)}</td>
     <td class="figure">
-      if row.weight == 0 { "—" } else { {credit_text(row.weight)} }
+      <Items texts={row.credits()} separator=" +"/> <Markers notes={own_notes} topics={[:credit]}/>
+    </td>
+    <td class="figure earned">{credit_text(row.earned())}</td>
+    <td class="figure">
+      if row.weight() == 0 { "—" } else { {credit_text(row.weight())} }
     </td>
   </tr>
+}
+
+// A list that wraps only between its items, so that "Trimester 2" or "1 1/2" is never split.
+view Items(texts: [Text], separator: Str) {
+  for at, text in texts key at {
+    if at > 0 { {separator} <span class="break">" "</span> }
+    {text}
+  }
 }
 
 // The brackets stop a marker from being read as part of the number before it.
