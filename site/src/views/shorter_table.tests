@@ -155,3 +155,17 @@ test "wide rows fit a sheet of A4 with their areas, and two halves still take on
   heights = [2, 3].map(at => tab.bounding_box(css(".school-0 .line:nth-child({at})")).height)
   expect (heights[0] - heights[1]).abs() < 1.0
 }
+
+test "a record of 128 courses in halves is ticked down to 128 rows" {
+  set_time_limit(120s)
+  lines = List.filled_by(
+    256,
+    at => north("Spanish {at / 2 + 20}", "B", "0.5", 2023, [Term.fall, :spring][at % 2]),
+  )
+  tab = open_with(transfer(lines))
+  go_to(tab, "Report")
+  expect tab.count(css(".line")) == 256
+  tab.click("Shorter table")
+  expect tab.texts(css(".line .earned")) == List.filled(128, Text("1"))
+  expect tab.texts(css(".total td")) == ["128", "128"]
+}
