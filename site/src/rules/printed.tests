@@ -3,7 +3,6 @@ import ./credit { credit_text }
 import ./fixtures { line, north, south, transfer, two_in_halves }
 import ./ledger { gpa_text }
 import ./policy { Policy }
-import ./question { Question }
 import ./record { Record }
 import ./stay { stays_of }
 import ./transcript { Line }
@@ -15,7 +14,7 @@ fn ticked(lines: [Line]) -> Record {
 
 fn table_of(given: Record) -> List<Text> {
   made = Report(given)
-  stays_of(made).flat_map(stay => printed_rows(made, stay.rows)).map(row => {
+  stays_of(made).flat_map(stay => stay.rows).map(row => {
     cells: List<Text> = [
       row.titles().join(" / "),
       row.terms().join(", "),

@@ -1,36 +1,41 @@
 // Where the student was, and when.
 import ./calendar { Term, Year }
+import ./printed { PrintedRow, printed_rows }
 import ./report { Report, Row }
 import ./transcript { Line }
 
 // One school's part of one school year. A year with a move in it has two.
-pub data Stay { year: Year, school_id: Int, rows: List<Row> }
+pub data Stay { year: Year, school_id: Int, rows: List<PrintedRow> }
 
-pub fn Stay.earned(self) -> Int { @rows.sum(row => row.earned) }
+pub fn Stay.earned(self) -> Int { @rows.sum(row => row.earned()) }
 
 pub fn stays_of(report: Report) -> List<Stay> {
-  // The printed table has each row once, under its own year and school.
+  // The printed table has each of the report's rows once, under its own year and school.
   claim every row: Row {
-    result.sum(stay => stay.rows.count_of(row)) == report.rows.count_of(row)
+    result.sum(stay => stay.rows.sum(one => one.lines.count_of(row))) == report.rows.count_of(row)
   }
 
   claim every stay in result {
-    every row in stay.rows {
-      row.entry.line.year == stay.year and row.entry.line.school_id == stay.school_id
+    every one in stay.rows {
+      one.follows_the_rule(report, report.rows) and every row in one.lines {
+        row.entry.line.year == stay.year and row.entry.line.school_id == stay.school_id
+      }
     }
   }
 
   var stays = List<Stay>()
-  in_order = report.rows.sorted_by(one => one.entry.line.start_time())
-  for done, row in in_order {
-    invariant every one: Row {
-      stays.sum(stay => stay.rows.count_of(one)) == in_order[..done].count_of(one)
+  in_order = printed_rows(report, report.rows.sorted_by(one => one.entry.line.start_time()))
+  for done, printed in in_order {
+    invariant every row: Row {
+      stays.sum(stay => stay.rows.sum(one => one.lines.count_of(row)))
+        == in_order[..done].sum(one => one.lines.count_of(row))
     }
 
-    (year, school_id) = (row.entry.line.year, row.entry.line.school_id)
+    first = printed.lines[0].entry.line
+    (year, school_id) = (first.year, first.school_id)
     match stays.find_where(stay => stay.year == year and stay.school_id == school_id) {
-      some(at) => stays[at].rows.push(row)
-      none => stays.push(Stay { year, school_id, rows: [row] })
+      some(at) => stays[at].rows.push(printed)
+      none => stays.push(Stay { year, school_id, rows: [printed] })
     }
   }
 

@@ -7,7 +7,7 @@ import ../rules/grade { points_text }
 import ../rules/ledger { Average, gpa_text }
 import ../rules/notes { Note, Topic, notes_for }
 import ../rules/policy { Policy }
-import ../rules/printed { PrintedRow, printed_rows }
+import ../rules/printed { PrintedRow }
 import ../rules/record { Record }
 import ../rules/report { Report }
 import ../rules/stay { stays_of }
@@ -167,7 +167,7 @@ view CourseTable(report: Report, notes: [Note]) {
             </th>
             <td colspan="3" class="figure">"{credit_phrase(stay.earned())} earned"</td>
           </tr>
-          for row in printed_rows(report, stay.rows) key row.id() {
+          for row in stay.rows key row.id() {
             <CourseRow report={report} row={row} notes={notes}/>
           }
         </tbody>
