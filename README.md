@@ -29,8 +29,8 @@ The browser keeps one report at a time, which every tab shows. Use **Save file**
 | Pass-or-fail courses never move the average | Striking every Pass and No pass out of a report, with the same answers, leaves the plain and weighted averages as they were. A course that's marked pass-or-fail never converts to a grade with points. When two courses are laid out as parts of one, the graded lines within each overlap just as they did. If all their graded lines come to at most one credit, none lies over a graded line of the other course. | That adding such a line, calling it a repeat, joining it as a part or removing it leaves the average itself alone. That the answer saves that layout, and that in any order of joining, the graded parts count as in a record that never had it. That a course is asked about again when a grade in it becomes a Pass. |
 | Credits are added as exact fractions | A row's amount is just the decimal, fraction or mixed number that was typed. At a school with trimesters, it may instead be a third that's less than 0.01 from that. Any figure above 0 and up to 1,000 is read, if it can be held exactly and has at most nine characters. Dividing by its own school's units loses nothing, and nor does reducing a total to a mixed number. Credits share one denominator, so they're added as whole numbers. | Just which figures are read as thirds, and writing out the fraction. |
 | A grade is converted by its own school's scale | A row has the grade of the band that holds its mark, or in a pass-or-fail course, a Pass or No pass to match. No other band at that school holds the mark. A mark that's in just one band is never refused. | Reading the words and numbers from the text of a mark or a band, with drawn numbers. The common scales, and each letter's points. |
-| The original grade appears beside the converted one | Each converted grade carries its original line. A finished report has one row for every line that was entered. Grouping the rows for printing keeps each just once, under its own year and school. | That the page draws them side by side. |
-| There's a note for every conversion | Each row is listed under a note on its grade, and under one on its credit. | What the notes say, their numbers, and that they're drawn. |
+| The original grade appears beside the converted one | Each converted grade carries its original line. A finished report has one row for every line that was entered. Grouping the rows for printing keeps each just once, under its own year and school. A printed row has each of its lines' original grades, and they all have the converted grade that it gives. | That the page draws them side by side. |
+| There's a note for every conversion | Each row is listed under a note on its grade, and under one on its credit. A printed row has just its own lines' notes, and repeats none. | What the notes say, their numbers, and that they're drawn. |
 | An unresolved possible repeat blocks finishing | In a finished report, any two lines that look alike, or that are marked to be asked about again, are on record as one course or as different, or else are plain halves. That holds for an edited file too. A report can be finished just when nothing is left to ask and it has all else that's listed below. | Which titles look alike, and the draft marks. |
 | Only plain halves are joined without asking | Every two lines that are joined unasked are in one school year, in terms that don't overlap, and not in summer school. The earlier wasn't failed or withdrawn from. Their titles are read as one subject, which doesn't usually last one term. They name no part twice, and if the earlier names a second or later part, the later names a higher one. Neither was reopened, and they aren't on record as different. The whole course is at most one credit. | That such halves do get joined, for every two terms. When each term is, reading the titles, and which subjects last one term. |
 | A line that calls itself a repeat is one course with another only by an answer | In every report, if a line's title is read as a repeat, an answer on record has both it and each other line of its course. "All with this title are different" doesn't take in a course that begins with such a line, unless it's shown. | Finding the words in a title. That such a line is asked about, and that the plain halves still join. |
@@ -43,6 +43,8 @@ The browser keeps one report at a time, which every tab shows. Use **Save file**
 | A course is in the area that its tags agree on | It's placed just when a line is tagged and no tag disagrees. Choosing changes only the given lines' tags. Correcting a line clears its tag just when its title changes beyond a code, and touches no other. Accepting suggestions changes no tag that was there. | That the page tags every line of the course, and that answers leave tags alone. Which area is suggested. |
 | No report that uses subjects is finished with a course not placed | If a line is tagged or anything is required, every row of a finished report has an area. That holds for an edited file too. No standing is among the conditions for finishing. | That the report prints the subjects just then, and all that it prints. |
 | A requirement is read exactly | It's just the figure that was typed, or 0 if that's blank. Any from 0 to 1,000 is read, if it can be held exactly and has at most nine characters. | That the field refuses the rest. |
+| Each line is in exactly one printed row | With the tick on or off, each line that converts is in just one row of the table. The credits earned and averaged of the rows' lines add up exactly to the totals. Two lines share a row only if the tick is on, they have the same school, year, level and converted grade, and they're in a course in which no lines overlap. Any two such lines do share one, given that neither is in a second course. | That no line is in two courses, and where each row stands. Drawn records are checked against a plain model. Each row's titles, terms and original credits. |
+| The shorter table changes nothing else | With the tick on or off, a record has the same credits, overall and academic averages, courses, questions about repeats and figures by area, from which the standings follow. It can be finished in both cases or in neither. | That the tick is all that the box changes, apart from making a finished report a draft. That the notes stay the same. |
 
 It's also proved that the average is worked out from the rows' own grades and weights, that it's from 0 to 4 before weighting, and that it's rounded half up to the nearest thousandth. Under "Latest grade", the order of entry is proved to decide only between lines of the very same term, apart from a Pass that gives way. Its value under each policy is tested, against figures worked out by hand, and the rules for repeats against a plain model too. Drawn sessions of answers and corrections are tested against a plain tally. Saving, Undo and all that's drawn are only tested.
 
@@ -130,7 +132,7 @@ And the rest:
 
 ## The code
 
-site/src/rules has the rules, with no vars or views. Start at report.stet, which works everything out from a record. ledger.stet settles credit and the average, and guarantees.stet has the proofs about those. report_guarantees.stet carries them over to a whole report and its answers, joining.stet lays out parts that come to more than one credit, and figure.stet says what a typed credit means. subjects.stet has the tags and requirements, tally.stet adds a report up by area, and subject_guarantees.stet has the proofs about that. site/src/desk.stet has the page's state, and site/src/views has what's drawn.
+site/src/rules has the rules, with no vars or views. Start at report.stet, which works everything out from a record. ledger.stet settles credit and the average, and guarantees.stet has the proofs about those. report_guarantees.stet carries them over to a whole report and its answers, joining.stet lays out parts that come to more than one credit, and figure.stet says what a typed credit means. subjects.stet has the tags and requirements, tally.stet adds a report up by area, and subject_guarantees.stet has the proofs about that. printed.stet decides which lines share a printed row, stay.stet groups those by year and school, and printed_guarantees.stet has the proofs about the table. site/src/desk.stet has the page's state, and site/src/views has what's drawn.
 
 The page uses Stet's look, data_table, undo, uploads, icons, dialog, menus, tabs, toasts and tooltips. It leaves these:
 
