@@ -22,33 +22,83 @@ The browser keeps one report at a time, which every tab shows. Use **Save file**
 
 ## The rules that it keeps
 
-| Rule | Proved | Only tested |
-|-|-|-|
-| A repeated course earns credit once | In every report and under every policy, the lines that an answer makes one course earn exactly as much of it as they passed, where that answer placed them. A line that no such answer is about counts in full. Two courses that are called a repeat, by any choice that's offered, earn no more than the longer spans, counting any gap between its parts, and two parts earn at most one credit. | Which stretches are offered, that each choice's label and sketch name the right one, and that no two labels are the same. That a button gives the answer that it names. |
-| No answer is lost or made up | After any answer, reopening, correction or removal, two lines that an answer made one course still are, or are marked to be asked about again. A reopening, correction or removal never adds an answer. A line keeps its answers if only its grade, its level or a code that's set aside changes, and has none after any other change to it or to what it's worth. Correcting or removing a line leaves the rest of its answer in place. The one exception is a grade that becomes a Pass or No pass, which may reopen its own course, or one that it has left and that you haven't since called different. Even then, the answers among all other lines stay as they were. | That the page changes answers only in these ways. When a new Pass does reopen its course, and that one which comes from a new scale leaves the others alone. Finding the code in a title. |
-| Pass-or-fail courses never move the average | Striking every Pass and No pass out of a report, with the same answers, leaves the plain and weighted averages as they were. A course that's marked pass-or-fail never converts to a grade with points. When two courses are laid out as parts of one, the graded lines within each overlap just as they did. If all their graded lines come to at most one credit, none lies over a graded line of the other course. | That adding such a line, calling it a repeat, joining it as a part or removing it leaves the average itself alone. That the answer saves that layout, and that in any order of joining, the graded parts count as in a record that never had it. That a course is asked about again when a grade in it becomes a Pass. |
-| Credits are added as exact fractions | A row's amount is just the decimal, fraction or mixed number that was typed. At a school with trimesters, it may instead be a third that's less than 0.01 from that. Any figure above 0 and up to 1,000 is read, if it can be held exactly and has at most nine characters. Dividing by its own school's units loses nothing, and nor does reducing a total to a mixed number. Credits share one denominator, so they're added as whole numbers. | Just which figures are read as thirds, and writing out the fraction. |
-| A grade is converted by its own school's scale | A row has the grade of the band that holds its mark, or in a pass-or-fail course, a Pass or No pass to match. No other band at that school holds the mark. A mark that's in just one band is never refused. | Reading the words and numbers from the text of a mark or a band, with drawn numbers. The common scales, and each letter's points. |
-| The original grade appears beside the converted one | Each converted grade carries its original line. A finished report has one row for every line that was entered. Grouping the rows for printing keeps each just once, under its own year and school. A printed row has each of its lines' original grades, and they all have the converted grade that it gives. | That the page draws them side by side. |
-| There's a note for every conversion | Each row is listed under a note on its grade, and under one on its credit. A printed row has just its own lines' notes, and repeats none. | What the notes say, their numbers, and that they're drawn. |
-| An unresolved possible repeat blocks finishing | In a finished report, any two lines that look alike, or that are marked to be asked about again, are on record as one course or as different, or else are plain halves. That holds for an edited file too. A report can be finished just when nothing is left to ask and it has all else that's listed below. | Which titles look alike, and the draft marks. |
-| Only plain halves are joined without asking | Every two lines that are joined unasked are in one school year, in terms that don't overlap, and not in summer school. The earlier wasn't failed or withdrawn from. Their titles are read as one subject, which doesn't usually last one term. They name no part twice, and if the earlier names a second or later part, the later names a higher one. Neither was reopened, and they aren't on record as different. The whole course is at most one credit. | That such halves do get joined, for every two terms. When each term is, reading the titles, and which subjects last one term. |
-| A line that calls itself a repeat is one course with another only by an answer | In every report, if a line's title is read as a repeat, an answer on record has both it and each other line of its course. "All with this title are different" doesn't take in a course that begins with such a line, unless it's shown. | Finding the words in a title. That such a line is asked about, and that the plain halves still join. |
-| No report is finished while a line that calls itself a repeat is unexplained | In a finished report, each line whose title is read as a repeat is on record as repeating nothing, or by an answer overlaps a line that's earlier or isn't read as a repeat. That holds for an edited file too. The second answer is kept and dropped by the same corrections as any other. | Finding the words in a title. The card and the note. That a line which repeats nothing counts in full unless a later repeat lies over it, and loses that answer once another line explains it. |
-| A pasted number is a failure only if it's ticked | A paste can't be added while a row's mark is a number in a failing band, unless that row is ticked. Retyping leaves a tick only on a row that has the text of one that was ticked. | Reading a row and its number. That the other rows keep their ticks, that a sound paste can be added, and the dialog. |
-| A catalog code that's set aside changes no question, join or figure | Nothing. | All of it, with drawn codes, titles and records. |
-| Each credit counts once by subject | The areas' earned credits, with those not placed, add up exactly to the total. Each area has the credit of the lines that were found to be in it. The requirements that are Met come to no more than the credit that's placed. Each standing follows from the areas' credits, by the rule under "Subjects". | Finding each line's course, and each area's credit in progress. Drawn records are checked against a plain model. |
-| Areas and requirements change nothing else | Whatever is tagged or required, a record has the same rows, credits, overall averages, courses and questions about repeats. | That the Subjects step changes only tags and requirements. |
-| Pass-or-fail courses move none of the new averages | Striking every Pass and No pass out of a report, with the same answers and the other lines in the same areas, leaves each area's average and the academic ones as they were. Each of those is of its own lines' weights and points. | That adding such a line, alone or as a repeat, leaves them alone. |
-| A course is in the area that its tags agree on | It's placed just when a line is tagged and no tag disagrees. Choosing changes only the given lines' tags. Correcting a line clears its tag just when its title changes beyond a code, and touches no other. Accepting suggestions changes no tag that was there. | That the page tags every line of the course, and that answers leave tags alone. Which area is suggested. |
-| No report that uses subjects is finished with a course not placed | If a line is tagged or anything is required, every row of a finished report has an area. That holds for an edited file too. No standing is among the conditions for finishing. | That the report prints the subjects just then, and all that it prints. |
-| A requirement is read exactly | It's just the figure that was typed, or 0 if that's blank. Any from 0 to 1,000 is read, if it can be held exactly and has at most nine characters. | That the field refuses the rest. |
-| Each line is in exactly one printed row | With the tick on or off, each line that converts is in just one row of the table. The credits earned and averaged of the rows' lines add up exactly to the totals. Two lines share a row only if the tick is on, they have the same school, year, level and converted grade, and they're in a course in which no lines overlap. Any two such lines do share one, given that neither is in a second course. | That no line is in two courses, and where each row stands. Drawn records are checked against a plain model. Each row's titles, terms and original credits. |
-| The shorter table changes nothing else | With the tick on or off, a record has the same credits, overall and academic averages, courses, questions about repeats and figures by area, from which the standings follow. It can be finished in both cases or in neither. | That the tick is all that the box changes, apart from making a finished report a draft. That the notes stay the same. |
+A *line* is one entry on a transcript, and a *course* has one or more lines. An *answer* is what you say on the Repeats step. Under each rule is what's proved for every record, and what's only tested. Three limits apply to them all:
 
-It's also proved that the average is worked out from the rows' own grades and weights, that it's from 0 to 4 before weighting, and that it's rounded half up to the nearest thousandth. Under "Latest grade", the order of entry is proved to decide only between lines of the very same term, apart from a Pass that gives way. Its value under each policy is tested, against figures worked out by hand, and the rules for repeats against a plain model too. Drawn sessions of answers and corrections are tested against a plain tally. Saving, Undo and all that's drawn are only tested.
+- **Reading titles is only tested.** That's how the page finds look-alikes, parts, catalog codes, one-term subjects and lines that call themselves repeats. A repeat that it misses earns credit twice, and doesn't block finishing. "Reading titles" below and REVIEWS.md list the known misses.
+- **The page itself is only tested.** That covers all that's drawn or printed, whether each button and field does what it says, saving and Undo.
+- **The proofs don't rule out a crash or a hang.** They also rely on each line having its school, and on no two schools or lines sharing an id, which is checked whenever a record is read or changed.
 
-A record's ids are checked whenever it's read or changed: that no two schools or lines share one, and that each line has its school. The proofs rely on that. They're about calls that return, so they don't rule out a panic, or a reading of a title or a mark that never ends.
+### Grades and credits
+
+- **A grade is converted by its own school's scale.**
+  - Proved: a line gets the grade of the one band that holds its mark, except that in a pass-or-fail course it only passes or fails. A mark that's in just one band is never refused.
+  - Only tested: reading the text of a mark or a band, the common scales, and each letter's points.
+- **Credits are added as exact fractions.**
+  - Proved: a line's credit is just the decimal, fraction or mixed number that was typed. At a school with trimesters, it may instead be a third that's less than 0.01 away. Converting and adding credits loses nothing. Any figure above 0 and up to 1,000 is read, if it can be held exactly and has at most nine characters.
+  - Only tested: which figures are taken for thirds, and writing out a fraction.
+- **The average follows the school's policy.**
+  - Proved: it comes from each line's own grade and credit averaged, is from 0 to 4 before weighting, and is rounded half up to three places. Under "Latest grade", the order of entry decides only between lines of the very same term, apart from a Pass that gives way.
+  - Only tested: its value under each policy, including how much of a repeated line is averaged.
+- **Pass-or-fail courses never move the average.** Set such a course's level to "Pass or fail" yourself, even after a paste, or a mark such as F is averaged.
+  - Proved: a line at that level never gets grade points. Striking out every Pass and No pass, and keeping the answers, changes neither the plain nor the weighted average. When two courses are laid out as parts of one, a Pass never takes a grade's room: the graded lines within each overlap only as they did, and if they all come to at most one credit, none lies over a graded line of the other.
+  - Only tested: that your answer saves that layout, and that the average stays the same as you add a Pass, call it a repeat, join it in any order or remove it.
+- **A pasted number is a failure only if it's ticked.**
+  - Proved: a paste can't be added while a row that's read as a failing number is unticked. After retyping, a row is ticked only if one with the same text was.
+  - Only tested: reading a row, that unchanged rows keep their ticks, and that a sound paste can be added.
+
+### Repeats
+
+- **A repeated course earns credit once.**
+  - Proved: under every policy, the lines that you made one course earn just as much of it as they passed, with any overlap counted once. Every other line counts in full. Two courses that you call a repeat earn no more than the longer one spans, counting any gap between its parts. Two that you call parts earn at most one credit.
+  - Only tested: which part a repeat replaces, and the words of each choice. "The first half" is the one that was taken first, even if it's titled "Semester 2" (see REVIEWS.md).
+- **An unresolved possible repeat blocks finishing.**
+  - Proved: in a finished report, even from an edited file, any two lines that look alike, or that were once one course, have your answer or are plain halves. The report can be finished just when nothing is left to ask and it has all else that's listed under "Where the brief is silent".
+- **Only plain halves are joined without asking.**
+  - Proved: they're in one school year, in terms that don't overlap, and not in summer school. The earlier wasn't failed or withdrawn from, and the course comes to at most one credit. Neither was reopened, and you haven't called them different. Their titles are read as one subject that doesn't usually last one term. If the earlier is read as naming a part, the later names a higher one, or names none and follows the first. "Term 1", "First Half" and "Fall" aren't read as parts, so the same half can be joined to its own retake (see REVIEWS.md).
+  - Only tested: that such halves do get joined, and when each term falls.
+- **A line that calls itself a repeat has to be explained.**
+  - Proved: it's one course with another line only by your answer. In a finished report, even from an edited file, you've said that it repeats nothing, or laid it over a line that's earlier or doesn't call itself a repeat. "All with this title are different" leaves out a course that begins with such a line, unless it's one of the two that are shown.
+  - Only tested: that it's asked about while the plain halves of its course still join, and what "It repeats nothing" does to its credit.
+- **Lines that you made one course never come apart unnoticed, and no answer is made up.**
+  - Proved: after any answer, reopening, correction or removal, two such lines are still one course, or are marked to be asked about again. Reopening, correcting or removing never adds an answer.
+  - This doesn't cover "Different courses". That answer is dropped whole if you later make two of its courses one, and its look-alikes are asked about again.
+- **A correction reopens only its own course.**
+  - Proved: correcting just a line's mark, its level or a code that's set aside keeps its answers. Any other change to the line, or to what it's worth, drops them. The rest of its course stays as you laid it out, as it does when the line is removed. The exception is a line that's corrected to a Pass or No pass, which may reopen its own course, or one that it has left and is still to be asked about. No correction touches the answers about any other course.
+  - Only tested: just when a new Pass reopens its course, and that one which comes from a new scale leaves other courses alone.
+- **A catalog code that's set aside changes no question, join or figure.** This is only tested.
+
+### The printed report
+
+- **The original grade appears beside the converted one.**
+  - Proved: a finished report has every line that was entered, under its own year and school. Each printed row has all its lines' original grades, and gives the converted grade that they all have.
+- **There's a note for every conversion.**
+  - Proved: each line has a note on its grade and one on its credit. A printed row has all its own lines' notes, and no others.
+  - Only tested: what the notes say, their numbers, and that none is given twice.
+- **Each line is in exactly one printed row.**
+  - Proved: that holds for every line that converts, with "Shorter table" on or off, and the rows' credits earned and averaged add up exactly to the totals. Lines share a row only as "The shorter table" below says. Those that may share one do, given that no line is in two courses.
+  - Only tested: that no line is in two courses, the order of the rows, and their titles, terms and original credits.
+- **The shorter table changes nothing else.**
+  - Proved: the tick changes no credit, average, standing, course or question about repeats, nor whether the report can be finished.
+  - Only tested: that the notes stay the same.
+
+### Credits by subject
+
+- **A course is in the area that its tags agree on.**
+  - Proved: it's placed just when a line is tagged and no tag disagrees. Tagging some lines changes no other line's tag, and accepting suggestions changes no tag that was there. A correction clears only that line's tag, and only if its title changes beyond a code.
+  - Only tested: which area is suggested, and that answers leave tags alone.
+- **Each credit counts once by subject.**
+  - Proved: the areas' earned credits, with those not placed, add up exactly to the total. Each area has the credit of the lines that were found to be in it, and its standing follows the rule under "Subjects". The requirements that are Met never come to more than the credit that's placed.
+  - Only tested: finding each line's course, and each area's credit in progress.
+- **A requirement is read exactly.**
+  - Proved: it's just the figure that was typed, or 0 if that's blank. Any from 0 to 1,000 is read, if it can be held exactly and has at most nine characters.
+- **Areas and requirements change nothing else.**
+  - Proved: they change no line's grade or credit, no overall average, and no course or question about repeats.
+- **Pass-or-fail courses move no average by subject.**
+  - Proved: each of those averages comes from its own lines' grades and credit averaged. Striking out every Pass and No pass changes none of them, if the answers are kept and the other lines stay in their areas.
+  - Only tested: that adding a Pass, alone or as a repeat, leaves them alone.
+- **No report that uses subjects is finished with a course not placed.**
+  - Proved: once a line is tagged or anything is required, you can't finish until every course has an area. Being short of a requirement never blocks finishing.
+  - Only tried by hand: that a file which was edited to say it's finished opens as a draft, if a course isn't placed.
 
 ## Subjects
 
