@@ -75,6 +75,8 @@ pub fn transfer(lines: [Line]) -> Record {
   made
 }
 
+pub fn sent_by_third(lines: [Line]) -> Record { Record { ..transfer(lines), home_id: 3 } }
+
 // Three courses that were each taken in terms at one school, and one that a move cut in half.
 pub fn in_terms() -> Record {
   transfer([

@@ -1,20 +1,13 @@
 // Lines that call themselves repeats, whether or not another line looks like them.
-import test_tabs { BrowserTab, css, open_tab }
+import test_tabs { css, open_tab }
 import ../rules/fixtures { line, north, south, transfer }
 import ../rules/record { Record }
-import ./pages { answer, go_to, open_repeats, totals }
+import ./pages { answer, can_finish, go_to, open_repeats, totals }
 
 with test_tabs
 
 fn retaken(first: Str, again: Str) -> Record {
   transfer([north(first, "D", "1", 2023, :full_year), south(again, "85", "10", :full_year)])
-}
-
-fn can_finish(tab: BrowserTab) -> Bool {
-  go_to(tab, "Report")
-  is_ready = not tab.is_disabled("Finish report")
-  go_to(tab, "Repeats")
-  is_ready
 }
 
 test "a credit recovery blocks finishing until he picks the course that it repeats" {

@@ -34,6 +34,14 @@ pub fn questions(tab: BrowserTab) -> List<Text> { tab.texts(css(".question h3"))
 // The average and the credits at the top of the page.
 pub fn totals(tab: BrowserTab) -> List<Text> { tab.texts(css(".totals dd")) }
 
+// Looks at the Report step, and comes back to Repeats.
+pub fn can_finish(tab: BrowserTab) -> Bool {
+  go_to(tab, "Report")
+  is_ready = not tab.is_disabled("Finish report")
+  go_to(tab, "Repeats")
+  is_ready
+}
+
 // Answers the question that's at the top of the list.
 pub fn answer(tab: BrowserTab, choice: Str) {
   tab.click(css(".question:first-of-type .choice strong", text: choice))
