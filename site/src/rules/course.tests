@@ -1,6 +1,7 @@
 import ./answers { Difference, Placement }
 import ./calendar { Term }
 import ./fixtures { entries, line }
+import ./question
 import ./transcript { Line, School }
 
 fn fall() -> Line { line("Chemistry", "B", "1/2", term: :fall) }
@@ -94,6 +95,65 @@ test "titles that name no subject aren't joined, unless one code names them both
   (first, second) = each(("ENG101 A", "MTH101 B"), ("ENG101 Honors", "MTH101 Honors"), ("?", "-"))
   expect gathered([Line { ..fall(), title: first }, Line { ..spring(), title: second }], Answers {})
     == [[1], [2]]
+}
+
+// The ways to name a course's first part, and its second.
+fn part_names(part: Int) -> List<Text> {
+  (letter, numeral, word) = [("A", "I", "One"), ("B", "II", "Two")][part - 1]
+  (figure, ordinal, season) = [("1st", "First", "Fall"), ("2nd", "Second", "Spring")][part - 1]
+  var names: List<Text> = [letter, " {letter}", " {season}", " ({season})"]
+  for term in ["Semester", "Term", "Half", "Pt", "Pt.", "Part"] {
+    for name in ["{part}", numeral, word] { names.push(" {term} {name}") }
+    for name in [figure, ordinal, season] { names.push(" {name} {term}") }
+  }
+
+  names
+}
+
+type FirstOrSecond = Int where 1 <= it <= 2
+
+data Named { part: FirstOrSecond, way: u8 }
+
+fn Named.title(self, label: Str) -> Text {
+  names = part_names(@part)
+  "Algebra 1{names[Int(@way) % names.size]}{label}"
+}
+
+const labels = ["", " (P)", "(P)", " [P]", " (P/F)", " (H)", " Lab"]
+
+fn titled(first: Str, second: Str) -> List<Course> {
+  lines = [Line { ..fall(), title: first }, Line { ..spring(), title: second }]
+  gather(entries(lines), Answers {})
+}
+
+test "however two titles name their parts, they're joined if it's a first and a second, or else asked" (
+  first: Named,
+  second: Named,
+) {
+  for label in labels {
+    courses = titled(first.title(label), second.title(label))
+    is_next = first.part < second.part
+    expect courses.size == 2 - Int(is_next)
+    expect question.open_questions(courses, Answers {}).size == 1 - Int(is_next)
+  }
+}
+
+test "a part looks like its whole course, however it's named" (named: Named) {
+  for label in labels {
+    expect Title(named.title(label)).looks_like(Title("Algebra I"))
+  }
+}
+
+test "a part that's taken twice isn't joined, though its titles say in which season" (
+  named: Named,
+) {
+  for label in labels {
+    // Of two seasons in one title, the last is its part.
+    title = named.title(label)
+    if title.contains("Fall") or title.contains("Spring") { continue }
+    expect titled("{title} (Fall)", "{title} (Spring)").size == 2
+    expect titled("Fall {title}", "Spring {title}").size == 2
+  }
 }
 
 test "a join can be taken apart" {
