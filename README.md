@@ -54,7 +54,7 @@ A *line* is one entry on a transcript, and a *course* has one or more lines. An 
 - **An unresolved possible repeat blocks finishing.**
   - Proved: in a finished report, even from an edited file, any two lines that look alike, or that were once one course, have your answer or are plain halves. The report can be finished just when nothing is left to ask and it has all else that's listed under "Where the brief is silent".
 - **Only plain halves are joined without asking.**
-  - Proved: they're in one school year, in terms that don't overlap, and not in summer school. The earlier wasn't failed or withdrawn from, and the course comes to at most one credit. Neither was reopened, and you haven't called them different. Their titles are read as one subject that doesn't usually last one term. If the earlier is read as naming a part, the later names a higher one, or names none and follows the first. "Term 1", "First Half" and "Fall" aren't read as parts, so the same half can be joined to its own retake (see REVIEWS.md).
+  - Proved: they're in one school year, in terms that don't overlap, and not in summer school. The earlier wasn't failed or withdrawn from, and the course comes to at most one credit. Neither was reopened, and you haven't called them different. Their titles are read as one subject that doesn't usually last one term. If the earlier is read as naming a part, the later names a higher one, or names none and follows the first.
   - Only tested: that such halves do get joined, and when each term falls.
 - **A line that calls itself a repeat has to be explained.**
   - Proved: it's one course with another line only by your answer. In a finished report, even from an edited file, you've said that it repeats nothing, or laid it over a line that's earlier or doesn't call itself a repeat. "All with this title are different" leaves out a course that begins with such a line, unless it's one of the two that are shown.
@@ -134,7 +134,8 @@ A pasted title sets its level, whatever its case or punctuation. The word "AP" o
 - **What it repeats.** Such a line is an unresolved possible repeat until an answer lays it over another line, or you say that it repeats nothing on this record. "Different courses" doesn't settle it, and nor do two parts that lie end to end. Nor does a later line that calls itself a repeat too, so if one "Credit Recovery" repeats another, you're still asked what the first repeats. Of two in the very same term, the first is the one that was entered first. If a line repeats nothing, it counts in full, unless such a later line repeats it, and a note gives your answer. A later answer that explains it by another line takes the place of that one.
 - **A catalog code.** A title's first word, up to the first space, is a catalog code if it has three or more digits in a row. If a word that names a subject follows, the code is set aside: for asking, for joining and for a pasted row's level, the title is treated as if it weren't there, and the same goes for a second code right after it. Otherwise the code is the course's name, so "ENG101 Honors" looks like "ENG101", and "ENG101 A" and "MTH101 B" are two courses. The title is still shown and printed whole. A later number, as in "English 101", still tells courses apart.
 - **Abbreviations.** Titles are compared with common English abbreviations. Among those, the words "W" and "Am" count as "World" and "American".
-- **Numbers and parts.** "English 3", "III", "03", "Three", "11" and "Junior English" are one course. "B", "S2", "2nd Semester" and the end of "IIIB" name its second part. "IB" after a subject with no number may do so too, so two terms of "Biology IB" are asked about.
+- **Numbers and parts.** "English 3", "III", "03", "Three", "11" and "Junior English" are one course. "B", "S2", "2nd Semester", "Term 2", "Second Half", "Pt 2" and the end of "IIIB" name its second part. "IB" after a subject with no number may do so too, so two terms of "Biology IB" are asked about. "Fall" and "Spring" name the first and second, in a title that names no other. Otherwise the last part that a title names is the one that counts, so "Algebra 1A Term 1" and "Algebra 1A Term 2" are two halves.
+- **"(P)" after a part.** The A of "Algebra 1A (P)", "Biology A [P]" or "1A-P" names its part, while "A.P." and "Biology A-P" are AP. Beside a part, a "P" hides no repeat, but two halves are joined unasked only if both have it or neither does.
 
 No reading of titles catches every repeat, so look over the courses, and compare any two by hand. The rules stop here:
 

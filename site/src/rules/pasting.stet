@@ -2,7 +2,7 @@
 import unicode
 import ./grade { Level }
 import ./scale
-import ./title { without_code }
+import ./title { is_in_word, without_code }
 import ./transcript { Line, School }
 
 // Each row has a title, a grade and a credit. A tick says that the course was really failed.
@@ -113,5 +113,4 @@ fn words_of(title: Str) -> List<Text> {
   }
 }
 
-fn is_in_word(char: Char) -> Bool { char.is_digit() or unicode.is_letter(char) }
 fn is_initial(word: Str) -> Bool { word.size == 1 and not word[0].is_digit() }

@@ -60,7 +60,9 @@ const filler = [
 
 const repeat_words = ["repeat", "retake", "credit recovery"]
 
-const term_words = ["s", "sem", "semester", "t", "tri", "trimester", "q", "quarter", "part"]
+const term_words = [
+  "s", "sem", "semester", "t", "tri", "trimester", "q", "quarter", "term", "half", "pt", "part",
+]
 
 // These are usually whole in one term, so two terms of one are as likely a repeat as two halves.
 const one_term_subjects = [
@@ -104,13 +106,31 @@ fn spaced(text: Str) -> Text {
   for char in text_search.fold(text).chars {
     if char is '\'' | '’' { continue }
     if char.is_digit() != was_digit { kept.add(" ") }
-    kept.push_char(if char.is_digit() or unicode.is_letter(char) { char } else { ' ' })
+    kept.push_char(if is_in_word(char) { char } else { ' ' })
     was_digit = char.is_digit()
   }
 
   words = kept.split(' ').list().filter(word => not word.is_empty())
   " {words.join(" ")} "
 }
+
+// The A of "1A-P" or "A (P)" names a part. This puts a word of filler between the two letters, so
+// that they aren't read as "A.P."
+fn with_part_letter_apart(text: Str) -> Text {
+  var kept = "", rest = text, previous: Str = ""
+  loop {
+    (gap, tail) = unicode.split_prefix_where(rest, char => not is_in_word(char))
+    (word, after) = unicode.split_prefix_where(tail, is_in_word)
+    if word.is_empty() { return kept }
+    ends_number = previous.bytes is [.., '0'..='9', 'a' | 'A']
+    is_bracketed = previous is "a" | "A" and (gap.has('(') or gap.has('['))
+    is_apart = word is "p" | "P" and (ends_number or is_bracketed)
+    kept.add(if is_apart { " and {word}" } else { "{gap}{word}" })
+    (previous, rest) = (word, after)
+  }
+}
+
+pub fn is_in_word(char: Char) -> Bool { char.is_digit() or unicode.is_letter(char) }
 
 // A first word is a catalog code if it has three digits in a row. Returns it, and what follows it.
 fn split_code(title: Str) -> (Str, Str)? {
@@ -158,7 +178,7 @@ pub fn Title.new(text: Str) -> Title {
 }
 
 fn read_words(text: Str) -> Title {
-  var plain = spaced(text)
+  var plain = spaced(with_part_letter_apart(text))
   says_repeat = repeat_words.any(word => plain.contains(" {word} "))
   for (phrase, replacement) in phrases { replace_all(edit plain, phrase, replacement) }
   for (phrase, replacement) in numeral_phrases { replace_all(edit plain, phrase, replacement) }
@@ -185,6 +205,10 @@ fn read_words(text: Str) -> Title {
   // "Algebra IB" may be the second half of Algebra I. Reading it so can only add a question.
   may_be_half = plain.contains(" ib ") and not plain.starts_with(" ib ") and title.number is none
   if may_be_half and not title.lasts_one_term() { title.part = title.part else 2 }
+
+  // A season counts last, since in "Algebra 1A (Spring)" it only says when that part was taken.
+  seasons = plain.words().list().filter_map(word => ["fall", "spring"].find(word))
+  title.part = title.part else seasons.last().map(at => at + 1)
   title
 }
 
@@ -193,7 +217,10 @@ fn replace_all(edit text: Text, phrase: Str, replacement: Str) {
   while text.contains(phrase) { text = text.replace(phrase, replacement) }
 }
 
-fn Title.names_subject(self) -> Bool { @words.any(word => not number_words.has(word)) }
+// The P of "Algebra 1A (P)" is no subject, and hides no repeat.
+fn Title.subject(self) -> List<Text> { @words.filter(word => word != "p" or @part is none) }
+
+fn Title.names_subject(self) -> Bool { @subject().any(word => not number_words.has(word)) }
 
 fn Title.lasts_one_term(self) -> Bool { @words.any(word => one_term_subjects.has(word)) }
 
@@ -216,7 +243,9 @@ fn is_one_slip_apart(a: [u8], b: [u8]) -> Bool {
 }
 
 fn Title.is_within(self, other: Title) -> Bool {
-  not @words.is_empty() and @words.all(word => other.words.any(theirs => words_match(word, theirs)))
+  subject = @subject()
+  not subject.is_empty()
+    and subject.all(word => other.words.any(theirs => words_match(word, theirs)))
 }
 
 pub fn Title.is_same_course(self, other: Title) -> Bool {
@@ -234,7 +263,7 @@ pub fn Title.looks_like(self, other: Title) -> Bool {
 // Says whether the titles alone make it plain that this term carries on from an earlier one.
 pub fn Title.carries_on(self, earlier: Title) -> Bool {
   if @says_repeat or earlier.says_repeat { return false }
-  if @words.is_empty() or not @is_same_course(earlier) { return false }
+  if @subject().is_empty() or not @is_same_course(earlier) { return false }
 
   // A title that names no part can follow a first part, but after a later one it's likely a repeat.
   not @lasts_one_term() and (@part else 2) > (earlier.part else 1)

@@ -144,12 +144,35 @@ test "how or when a course was taught doesn't make it another course" {
     "General",
     "Intro to",
     "Introduction to",
-    "Fall",
-    "Spring",
     "Summer",
     "Online",
   )
   expect Title("{wording} Biology") == Title("Biology")
+}
+
+test "a season names a part only if nothing else does" {
+  expect Title("Rise and Fall of Rome (Spring)").carries_on(Title("Rise and Fall of Rome (Fall)"))
+  for (text, part) in [
+    ("Fall Biology", 1), ("Biology (Spring)", 2), ("Biology A Spring", 1), ("Biology IB Fall", 2),
+  ] {
+    expect Title(text) == Title { ..Title("Biology"), part }
+  }
+}
+
+test "A.P. is a level, wherever it stands and whatever follows it" {
+  for level in ["A.P.", "A. P.", "A P", "A-P", "A/P", "(A.P.)"] {
+    expect Title("{level} Biology") == Title("Biology")
+      and Title("Biology 2 {level}") == Title("Biology 2")
+    expect Title("{level} Biology A (P)") == Title("Biology A (P)")
+  }
+}
+
+test "a P after a part hides neither the part nor a repeat" {
+  expect Title(each("Algebra 1A-P", "Algebra 1A P", "Algebra IA (P)")) == Title("Algebra 1A (P)")
+  expect Title("Algebra 1A (P)").looks_like(Title("Algebra 1 CR"))
+  expect Title("ENG101 B (P)").carries_on(Title("ENG101 A (P)"))
+  expect not Title("MTH101 B (P)").looks_like(Title("ENG101 A (P)"))
+  expect not Title("B (P)").carries_on(Title("A (P)"))
 }
 
 const everyday_abbreviations = [
