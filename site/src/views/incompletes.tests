@@ -1,0 +1,82 @@
+// Lines that never got a final grade.
+import test_tabs { BrowserTab, css }
+import ../rules/fixtures { line, north, tagged }
+import ../rules/record { Record }
+import ./pages { go_to, open_with, paste }
+
+with test_tabs
+
+// Math requires 1 credit.
+fn senior() -> Record {
+  var made = tagged([
+    (north("Algebra I", "I", "1", 2023, :full_year), :math),
+    (line("Art", "A", "0.33", year: 2026, term: :trimester_1, at: 3), :arts),
+  ])
+  made.subjects.set_required(:math, 3000)
+  made
+}
+
+fn open_report(given: Record) -> BrowserTab {
+  tab = open_with(given)
+  go_to(tab, "Report")
+  tab
+}
+
+fn math(tab: BrowserTab) -> Text { tab.texts(css(".area:nth-child(2) td")).join(" | ") }
+
+test "an Incomplete from an earlier year isn't in progress, and doesn't block finishing" {
+  tab = open_report(senior())
+  tab.click("Finish report")
+  expect math(tab) == "Math | 1 | 0 | 0 | — | Short by 1"
+  expect tab.texts(css(".original")) == ["I", "A"]
+  expect tab.texts(css(".converted")) == ["Incomplete", "A"]
+  expect tab.texts(css(".figures dd")) == ["4.000", "—", "1/3"]
+    and not tab.is_visible(css(".draft"))
+  expect tab.is_visible(
+    "North: IP, I converts to Incomplete, which has no final grade, earns no credit and isn't averaged."
+  )
+}
+
+test "only the latest year's line is in progress" {
+  var given = senior()
+  given.put_line(line("Geometry", "IP", year: 2026, at: 3))
+  given.subjects.tag([6], :math)
+  converted: List<Text> = if each(true, false) {
+    ["Incomplete", "A", "In progress"]
+  } else {
+    for id in [5, 6] { given.remove_line(id) }
+    ["In progress"]
+  }
+
+  tab = open_report(given)
+  expect tab.texts(css(".converted")) == converted
+  expect math(tab) == "Math | 1 | 0 | 1 | — | On track"
+  expect tab.texts(css(".figures div:last-child > *")) == ["Credits in progress", "1"]
+}
+
+test "the Repeats step calls it Incomplete too" {
+  var given = senior()
+  given.put_line(line("Algebra I", "IP", year: 2026, at: 3))
+  tab = open_with(given)
+  go_to(tab, "Repeats")
+  expect tab.texts(css(".question .label strong")) == ["I → Incomplete", "IP → In progress"]
+}
+
+test "so does the Courses step, as a line is corrected" {
+  tab = open_with(senior())
+  go_to(tab, "Courses")
+  expect tab.texts(css(".conversion")) == ["I → Incomplete", "1 → 1"]
+  tab.click("Edit Algebra I, Full year 2023–24")
+  expect tab.texts(css("dialog .outcome")) == ["I converts to Incomplete, and 1 to 1 credit."]
+}
+
+test "and so does the preview of a paste" {
+  tab = paste("North", "Art A 1")
+  tab.type(css("dialog .when label:first-child select"), "2026–27")
+  tab.click("Add them all")
+  tab.click("Paste several")
+  tab.type(css("dialog textarea"), "Algebra I I 1")
+  expect tab.texts(css(".pasted span")) == ["Regular · I → In progress · 1 credit"]
+  tab.type(css("dialog .when label:first-child select"), "2025–26")
+  expect tab.texts(css(".pasted span")) == ["Regular · I → Incomplete · 1 credit"]
+}
