@@ -95,6 +95,16 @@ proof fn is_met_or_spare(part: [Tally], all: [Tally]) {
   }
 }
 
+// A line from before the latest school year never puts a requirement on track. One that's on track
+// is waiting for a line that has no later year after it.
+pub proof fn only_the_latest_year_is_on_track(report: Report, area: Area?) {
+  require tally_of(report, area).standing(tallies_of(report)) == :on_track
+  claim any row in report.rows {
+    row.entry.grade == :in_progress
+      and every line in report.record.lines { line.year <= row.entry.line.year }
+  }
+}
+
 // Areas and requirements never change a line's credit, the overall averages or a question about
 // repeats.
 pub proof fn subjects_change_nothing_else(record: Record, subjects: Subjects) {

@@ -119,6 +119,42 @@ test "each standing is what dealing out the credits gives" (drawn: Drawn) {
   }
 }
 
+fn spread_over_years(take given: Record, years: [Pick]) -> Record {
+  for at, year in years { given.lines[at].year = 2023 + year / 2 }
+  given
+}
+
+test "what's in progress is just what passing the latest year's lines would add" (
+  drawn: Drawn,
+  years: [Pick; 6],
+) {
+  given = spread_over_years(drawn.record(), years)
+  latest = given.lines.map(one => one.year).max()
+  lines = given.lines.map(one => if one.mark == "IP" and latest == one.year {
+    Line { ..one, mark: "P" }
+  } else {
+    one
+  })
+
+  (now, later) = (Report(given), Report(Record { ..given, lines }))
+  expect now.in_progress() == later.earned() - now.earned()
+  for one in tallies_of(now) {
+    expect one.in_progress == tally.tally_of(later, one.area).earned - one.earned
+  }
+}
+
+test "a later year ends all that was in progress, and changes no join, question or figure" (
+  drawn: Drawn,
+) {
+  var given = drawn.record()
+  before = Report(given)
+  given.put_line(line("Workshop", "W", year: 2024))
+  after = Report(given)
+  expect after.in_progress() == 0 and after.rows[..6] == before.rows
+  expect after.courses[..before.courses.size] == before.courses
+  expect after.questions == before.questions and after.average() == before.average()
+}
+
 test "areas and requirements change no row, overall average or question" (drawn: Drawn) {
   given = drawn.record()
   (made, plain) = (Report(given), Report(Record { ..given, subjects: Subjects {} }))
