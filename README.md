@@ -89,6 +89,9 @@ A *line* is one entry on a transcript, and a *course* has one or more lines. An 
 - **Each credit counts once by subject.**
   - Proved: the areas' earned credits, with those not placed, add up exactly to the total. Each area has the credit of the lines that were found to be in it, and its standing follows the rule under "Subjects". The requirements that are Met never come to more than the credit that's placed.
   - Only tested: finding each line's course, and each area's credit in progress.
+- **A line from before the latest school year never makes a requirement "On track".**
+  - Proved: no requirement is on track unless some line of the latest year is in progress.
+  - Only tested: that the credit in progress is just that year's, and that an earlier line is shown as "Incomplete".
 - **A requirement is read exactly.**
   - Proved: it's just the figure that was typed, or 0 if that's blank. Any from 0 to 1,000 is read, if it can be held exactly and has at most nine characters.
 - **Areas and requirements change nothing else.**
@@ -109,6 +112,7 @@ The academic areas are English, Math, Science, Social studies and World language
 - **The limit of suggestions.** They come from a short list of common English words, in site/src/rules/area.stet, matched whole once abbreviations are spelled out. A title with no listed word gets none, such as "Advisory" or "APUSH", and nor does one with words of two areas, such as "Art History". A listed word can mislead, as in "Food Science" or "Intro to Eng Design", so read them before you accept.
 - **Requirements.** Each is a decimal, a fraction or a mixed number, where 1 is a full-year course. Blank or 0 requires nothing. It's read as a line's credit is, up to 1,000, but 0.33 is never taken for a third. It's saved on Enter or on leaving the field. A figure that can't be read exactly, such as 1/7, is refused, and the requirement stays as it was.
 - **Standing.** A requirement is "Met" if earned credit covers it, and "On track" if passing everything in progress would. Otherwise it's "Short by" what would then still be lacking. Credit beyond another area's requirement counts toward Elective's, but stays listed in its own area. Credit that isn't placed counts toward nothing. Being short never blocks finishing. The step and the report say what other areas give Elective only if Elective requires something.
+- **In progress.** A line is in progress only in the latest school year on the record, which takes in the summer after it. An earlier one is shown as "Incomplete", and its note says that it has no final grade. It earns nothing, isn't averaged, helps no standing and doesn't block finishing. It's joined and asked about just as a line in progress is.
 - **Averages.** Each area's average, and the academic one over the five academic areas, take their lines' points and credit averaged just as the overall one does. Each is "—" if nothing is averaged.
 - **The report.** While no line is tagged and nothing is required, it prints none of this. Otherwise it has the table of areas, each line's area and the academic averages, and every course has to be placed before it can be finished.
 

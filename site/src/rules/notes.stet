@@ -95,11 +95,14 @@ fn grade_note(report: Report, row: Row) -> Text {
     some(points) if policy.averages(row.attempt) => "or {points_text(points)}"
     some(_) => "which as a transfer grade isn't averaged"
     none if row.entry.grade.is_passing => "which earns credit and isn't averaged"
+    none if report.record.is_incomplete(row.entry) =>
+      "which has no final grade, earns no credit and isn't averaged"
     none => "which earns no credit and isn't averaged"
   }
 
   school = report.record.school(line.school_id)
-  "{school.name}: {setting}{row.entry.band} converts to {row.entry.grade.label}, {effect}."
+  converted = report.record.grade_text(row.entry)
+  "{school.name}: {setting}{row.entry.band} converts to {converted}, {effect}."
 }
 
 fn bonus_notes(report: Report, row: Row) -> List<Text> {

@@ -6,7 +6,7 @@ import ./credit { one_credit }
 import ./policy { Policy }
 import ./subjects { Subjects }
 import ./title { without_code }
-import ./transcript { Line, School }
+import ./transcript { Converted, Line, School }
 
 pub data Record {
   student: Text = "",
@@ -53,6 +53,18 @@ pub fn Record.home(self) -> read School? { @schools.first_where(school => @home_
 // Until this is true, the report says nothing about subjects, and can be finished without them.
 pub fn Record.uses_subjects(self) -> Bool {
   @lines.any(line => @subjects.tags.has(line.id)) or not @subjects.required.is_empty()
+}
+
+// A line is in progress only in the latest school year. One that's being corrected isn't compared
+// with what it was.
+pub fn Record.is_incomplete(self, entry: Converted) -> Bool {
+  entry.grade == :in_progress
+    and @lines.any(other => other.id != entry.line.id and other.year > entry.line.year)
+}
+
+// What a line's converted grade is called, wherever it's shown.
+pub fn Record.grade_text(self, entry: Converted) -> Text {
+  if @is_incomplete(entry) { "Incomplete" } else { entry.grade.label }
 }
 
 // A finished report that's changed is a draft again.

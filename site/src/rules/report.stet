@@ -175,10 +175,9 @@ pub fn Report.in_progress(self) -> Int { @all_passed().total_earned() - @earned(
 // The ledger as it would be once every course that's in progress had been passed. It has an attempt
 // for each row, in their order.
 pub fn Report.all_passed(self) -> Ledger {
-  attempts = @ledger.attempts.map(one => if one.grade == :in_progress {
-    Attempt { ..one, grade: :pass }
-  } else {
-    one
+  attempts = @rows.map(row => {
+    is_in_progress = row.entry.grade == :in_progress and not @record.is_incomplete(row.entry)
+    if is_in_progress { Attempt { ..row.attempt, grade: :pass } } else { row.attempt }
   })
 
   Ledger { policy: @ledger.policy, attempts }

@@ -103,6 +103,13 @@ pub proof fn only_the_latest_year_is_on_track(report: Report, area: Area?) {
     row.entry.grade == :in_progress
       and every line in report.record.lines { line.year <= row.entry.line.year }
   }
+
+  if report.all_passed() == report.ledger {
+    spec tallies = tallies_of(report)
+    prove every one in tallies { one.in_progress == 0 }
+    prove tally.given_to_elective(tallies).0 == tally.given_to_elective(tallies).1
+    prove false
+  }
 }
 
 // Areas and requirements never change a line's credit, the overall averages or a question about

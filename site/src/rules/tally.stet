@@ -14,6 +14,7 @@ pub fn tally_of(report: Report, area: Area?) -> Tally {
     == if area is some(one) { report.record.subjects.required_in(one) } else { 0 }
   claim result.earned == earned_in(report, report.rows, area)
   claim result.earned >= 0
+  claim if report.all_passed() == report.ledger { result.in_progress == 0 }
   claim result.average == average_in(report, [area])
 
   rows = report.rows.filter(row => report.area_of(row.id()) == area)
@@ -21,6 +22,7 @@ pub fn tally_of(report: Report, area: Area?) -> Tally {
   earned = rows.sum(row => row.earned)
   passed = report.all_passed()
   attempts = passed.attempts.filter(one => rows.any(row => row.id() == one.id))
+  prove if passed == report.ledger { attempts == rows.map(row => row.attempt) }
   Tally {
     area,
     required: if area is some(one) { report.record.subjects.required_in(one) } else { 0 },

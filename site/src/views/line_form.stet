@@ -92,7 +92,7 @@ view Outcome(school: School, line: Line, shows_problem: Bool) {
 
   if entry is some(converted) {
     <p class="outcome success" role="status">
-      "{line.mark} converts to {converted.grade.label}, and {line.printed_credit} to {credit_phrase(converted.credit)}."
+      "{line.mark} converts to {desk.record.grade_text(converted)}, and {line.printed_credit} to {credit_phrase(converted.credit)}."
     </p>
   } else if shows_problem and school.problem_with(line) is some(problem) {
     <p class="outcome danger" role="alert">{problem.explain(line)}</p>

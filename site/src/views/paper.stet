@@ -196,7 +196,7 @@ view CourseRow(report: Report, row: PrintedRow, notes: [Note]) {
     <td><Items texts={row.terms()} separator=","/></td>
     <td class="original"><Items texts={row.marks()} separator=","/></td>
     <td>
-      <strong class="converted">{row.grade().label}</strong>
+      <strong class="converted">{report.record.grade_text(row.lines[0].entry)}</strong>
       if report.record.policy.points(row.grade()) is some(points) { " ({points_text(points)})" }
       <Markers notes={own_notes} topics={[:grade]}/>
     </td>

@@ -4,6 +4,7 @@ import widgets/toasts
 import ../desk
 import ../rules/credit { credit_phrase }
 import ../rules/pasting { Paste }
+import ../rules/record { Record }
 import ../rules/transcript { Line, School }
 import ./line_form { TermFields }
 
@@ -56,7 +57,7 @@ pub view PasteForm(school: School, edit heading: Line, on.close) {
 view Preview(school: School, line: Line, is_ticked: Bool, on.tick: Bool) {
   <li>
     <div>{line.title}</div>
-    <span class.danger={school.problem_with(line) is not none}>{outcome(school, line)}</span>
+    <span class.danger={school.problem_with(line) is not none}>{outcome(desk.record, school, line)}</span>
     if school.problem_with(line) is none and pasting.needs_tick(school, line) {
       <div class="doubt">
         <p class={if is_ticked { "muted" } else { "warning" }}>
@@ -72,7 +73,8 @@ view Preview(school: School, line: Line, is_ticked: Bool, on.tick: Bool) {
   </li>
 }
 
-fn outcome(school: School, line: Line) -> Text {
+fn outcome(record: Record, school: School, line: Line) -> Text {
   entry = school.convert(line) catch problem { return problem.explain(line) }
-  "{line.level.label} · {line.mark} → {entry.grade.label} · {credit_phrase(entry.credit)}"
+  converted = record.grade_text(entry)
+  "{line.level.label} · {line.mark} → {converted} · {credit_phrase(entry.credit)}"
 }

@@ -28,7 +28,7 @@ pub view PartLabel(part: Part) {
 
   <div class="label school-{color_of(desk.record, line.school_id)}">
     <span class="school-name">
-      "{line.title}: " <strong>"{line.mark} → {part.entry.grade.label}"</strong>
+      "{line.title}: " <strong>"{line.mark} → {desk.record.grade_text(part.entry)}"</strong>
     </span>
     <small>
       "{desk.record.school(line.school_id).name} · {line.when()} · {credit_phrase(part.entry.credit)}"

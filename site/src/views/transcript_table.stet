@@ -30,7 +30,7 @@ fn listing_of(report: Report, line: Line) -> Listing {
     title: line.title,
     time: line.start_time(),
     when: line.when(),
-    grade: "{line.mark} → {entry?.grade.label else "?"}",
+    grade: "{line.mark} → {entry.map(one => report.record.grade_text(one)) else "?"}",
     credit: "{line.printed_credit} → {entry.map(one => credit_text(one.credit)) else "?"}",
     level: if line.level == :regular { "" } else { line.level.label },
     problem: fault?.problem.explain(line) else "",
