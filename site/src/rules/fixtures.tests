@@ -59,6 +59,10 @@ pub fn south(title: Str, mark: Str, credit: Str, term: Term) -> Line {
   line(title, mark, credit, year: 2024, term: term, at: 2)
 }
 
+pub fn trimester(title: Str, mark: Str, year: Year, term: Term, credit: Str = "0.33") -> Line {
+  line(title, mark, credit, year: year, term: term, at: 3)
+}
+
 // The same at North, South and Third. South has 100 points, and prints 10 for a full-year course.
 pub fn transfer(lines: [Line]) -> Record {
   var made = Record { student: "Ana", counselor: "Mr. Bell", home_id: 2 }
