@@ -1,5 +1,6 @@
 // Gathers transcripts' lines into courses, and joins halves across a move.
 import ./answers { Answers }
+import ./calendar { Term }
 import ./credit { one_credit }
 import ./title { Title }
 import ./transcript { Converted, Line }
@@ -107,6 +108,31 @@ pub spec fn Course.is_plainly_joined(self, answers: Answers) -> Bool {
     }
 }
 
+// Lines that are joined unasked lie end to end, so a missing one would put the rest in the wrong
+// place. Unless they make a whole credit, no trimester or quarter lies empty between them, and
+// their titles skip no part.
+pub spec fn Course.misses_nothing(self) -> Bool {
+  @merge is not none or @parts.last()?.to() == one_credit or every later in 1..@parts.size {
+    (a, b) = (@parts[later - 1].entry.line.term, @parts[later].entry.line.term)
+    (every term in short_terms { term.from < a.to or b.from < term.to })
+      and every earlier in 0..later {
+        if @parts[earlier].title.part is some(first) and @parts[later].title.part is some(second) {
+          second - first <= later - earlier
+        }
+      }
+  }
+}
+
+const short_terms = [
+  Term.trimester_1,
+  :trimester_2,
+  :trimester_3,
+  :quarter_1,
+  :quarter_2,
+  :quarter_3,
+  :quarter_4,
+]
+
 pub spec fn Course.has_own_titles(self) -> Bool {
   every part in @parts { part.title == Title(part.entry.line.title) }
 }
@@ -140,6 +166,7 @@ pub fn gather(entries: [Converted], answers: Answers) -> List<Course> {
 
   claim every course in result { course.follows(answers) and course.has_own_titles() }
   claim every course in result { course.has_no_unasked_repeat(answers) }
+  claim every course in result { course.misses_nothing() }
 
   in_order = entries.sorted_by(one => (one.line.time_rank(), one.line.id))
   var courses = List<Course>()

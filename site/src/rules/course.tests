@@ -53,12 +53,18 @@ table twelfths(term: Term) -> Str {
   :summer         => "............"
 }
 
-fn half_in(term: Term, mark: Str, id: Int) -> Converted {
+fn school_with(term: Term) -> School {
   calendar = calendar.Calendar.all.first_where(one => one.terms().has(term))
     else panic("some calendar has it")
-  School { ..fixtures.school(1), calendar }.convert(Line { ..fall(), id, term, mark }) catch _ {
-    panic("it converts")
-  }
+  School { ..fixtures.school(1), calendar }
+}
+
+fn converted(given: Line) -> Converted {
+  school_with(given.term).convert(given) catch _ { panic("it converts") }
+}
+
+fn half_in(term: Term, mark: Str, id: Int) -> Converted {
+  converted(Line { ..fall(), id, term, mark })
 }
 
 test "halves are joined for just the terms and grades that README.md gives" {
@@ -72,6 +78,50 @@ test "halves are joined for just the terms and grades that README.md gives" {
         expect (courses.size == 1) == (is_after or (is_before and mark is "D-" | "P" | "IP"))
       }
     }
+  }
+}
+
+type Pick = Int where 0 <= it <= 5
+
+data DrawnTerm { term: Pick, credit: Pick, is_named: Bool, skips_a_part: Bool }
+
+// Says whether one of their schools has a whole term between these two.
+fn has_a_term_between(first: Term, second: Term) -> Bool {
+  (school_with(first).calendar.terms() + school_with(second).calendar.terms()).any(term => {
+    months = twelfths(term)
+    months.find('#') is some(start)
+      and (twelfths(first).find_last('#') else 0) < start
+      and (months.find_last('#') else 0) < (twelfths(second).find('#') else 0)
+  })
+}
+
+test "a year's passed terms are one course just if they make a credit or skip nothing" (
+  drawn: [DrawnTerm; 4],
+) {
+  var taken = List<Converted>(), part = 0, named = 0, skips = false
+  for one in drawn {
+    last = taken.last()?.line.term
+    terms = Term.all.filter(
+      term => term.from >= (last?.to else 0) and term.to - term.from <= 6 and term != :summer
+    )
+    if terms.is_empty() { break }
+    term = terms.sorted_by(it => it.to)[one.term % terms.size]
+    part += 1 + Int(one.skips_a_part and one.is_named)
+    skips = skips
+      or (one.skips_a_part and one.is_named and named > 0)
+      or (last is some(before) and has_a_term_between(before, term))
+
+    // After a second part, a title that names none is asked about for another reason.
+    is_named = one.is_named or named > 1
+    if is_named { named = part }
+    title = if is_named { "Art Part {part}" } else { "Art" }
+    printed_credit = ["1/4", "1/4", "1/4", "1/3", "1/2", "1/2"][one.credit]
+    taken.push(converted(Line { ..fall(), id: taken.size + 1, title, term, printed_credit }))
+
+    total = taken.sum(entry => entry.credit)
+    courses = gather(taken, Answers {})
+    expect (courses.size == 1) == (total == one_credit or (total < one_credit and not skips))
+    expect courses.map(course => course.id()) == courses.map(course => course.id()).sorted()
   }
 }
 

@@ -7,7 +7,7 @@ import unicode
 pub type Title {
   pub readonly words: List<Text> = [],
   number: Int? = none,
-  part: Int? = none,
+  pub readonly part: Int? = none,
   pub readonly says_repeat: Bool,
 }
 
