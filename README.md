@@ -54,7 +54,7 @@ A *line* is one entry on a transcript, and a *course* has one or more lines. An 
 - **An unresolved possible repeat blocks finishing.**
   - Proved: in a finished report, even from an edited file, any two lines that look alike, or that were once one course, have your answer or are plain halves. The report can be finished just when nothing is left to ask and it has all else that's listed under "Where the brief is silent".
 - **Only plain halves are joined without asking.**
-  - Proved: they're in one school year, in terms that don't overlap, and not in summer school. The earlier wasn't failed or withdrawn from, and the course comes to at most one credit. Neither was reopened, and you haven't called them different. Their titles are read as one subject that doesn't usually last one term. If the earlier is read as naming a part, the later names a higher one, or names none and follows the first.
+  - Proved: they're in one school year, in terms that don't overlap, and not in summer school. The earlier wasn't failed or withdrawn from, and the course comes to at most one credit. If it comes to less, their titles skip no part, and no whole trimester or quarter lies empty between them. Neither was reopened, and you haven't called them different. Their titles are read as one subject that doesn't usually last one term. If the earlier is read as naming a part, the later names a higher one, or names none and follows the first.
   - Only tested: that such halves do get joined, and when each term falls.
 - **A line that calls itself a repeat has to be explained.**
   - Proved: it's one course with another line only by your answer. In a finished report, even from an edited file, you've said that it repeats nothing, or laid it over a line that's earlier or doesn't call itself a repeat. "All with this title are different" leaves out a course that begins with such a line, unless it's one of the two that are shown.
@@ -164,7 +164,7 @@ The owner has settled that these stay as they are.
 
 The owner has settled these three.
 
-- **Two plainly titled halves in one school year are joined without asking.** They have to have the same course's title, be in terms that don't overlap, and come to at most one credit. The page asks instead after a failed first half, for summer school, and for subjects that usually last one term, even as "Health A" and "Health B". It also asks when a second or later part, such as "Algebra 1B", is followed by a title that names none. Otherwise an unmarked retake of a passed half in the same year is joined, and has to be reopened by hand.
+- **Two plainly titled halves in one school year are joined without asking.** They have to have the same course's title, be in terms that don't overlap, and come to at most one credit. The page asks instead after a failed first half, for summer school, and for subjects that usually last one term, even as "Health A" and "Health B". It also asks when a second or later part, such as "Algebra 1B", is followed by a title that names none. And it asks about lines that make less than a credit, if their titles skip a part or a whole trimester or quarter of either one's school lies between them with no line of that course. Otherwise an unmarked retake of a passed half in the same year is joined, and has to be reopened by hand.
 - **A Pass that repeats an F earns the credit, and the F stays in the average,** since a pass-or-fail course never moves that.
 - **The common scales are starting points,** to be checked against each transcript's key.
 

@@ -74,6 +74,26 @@ fn Course.is_continued_by(self, next: Part, answers: Answers) -> Bool {
   follows and went_well and fits and is_allowed and carries_on
 }
 
+// Says whether something is missing before the next line, by its term or by its title. Any gap
+// between two terms that's as long as a quarter holds a whole term of one of their schools.
+fn skips_to(next: Part, before: [Part]) -> Bool {
+  gap = next.entry.line.term.from - before[before.size - 1].entry.line.term.to
+  if gap >= Term.quarter_1.to - Term.quarter_1.from { return true }
+
+  named = next.title.part else return false
+  any at in 0..before.size {
+    before[at].title.part is some(first) and named - first > before.size - at
+  }
+}
+
+fn Course.has_a_hole(self) -> Bool {
+  claim result == not @misses_nothing()
+
+  @merge is none
+    and @parts[@parts.size - 1].to() != one_credit
+    and any at in 1..@parts.size { skips_to(@parts[at], @parts[..at]) }
+}
+
 // Says whether a line is in one of the courses.
 pub spec fn is_among(entry: Converted, courses: [Course]) -> Bool {
   any course in courses {
@@ -170,27 +190,60 @@ pub fn gather(entries: [Converted], answers: Answers) -> List<Course> {
 
   in_order = entries.sorted_by(one => (one.line.time_rank(), one.line.id))
   var courses = List<Course>()
-  for entry in in_order {
-    add_part(edit courses, Part { entry, title: Title(entry.line.title), from: 0 }, answers)
-  }
+  add_lines(edit courses, in_order, answers, may_skip: true)
 
-  courses
+  // Only now is it known which lines make a whole credit. Any others that skip are joined afresh.
+  courses.retain(course => not course.has_a_hole())
+  add_lines(edit courses, in_order, answers, may_skip: false)
+  courses.sorted_by(course => (course.parts[0].entry.line.time_rank(), course.id()))
 }
 
-fn add_part(edit courses: List<Course>, part: Part, answers: Answers) {
+// Adds those of the lines that are in none of the courses yet.
+fn add_lines(
+  edit courses: List<Course>,
+  entries: [Converted],
+  answers: Answers,
+  may_skip: Bool = false,
+) {
+  proved require every course in courses { course.follows(answers) and course.has_own_titles() }
+  proved require may_skip or every course in courses { course.misses_nothing() }
+  claim every course in courses { course.follows(answers) and course.has_own_titles() }
+  claim may_skip or every course in courses { course.misses_nothing() }
+  claim every entry: Converted {
+    is_among(entry, courses) == (entries.has(entry) or is_among(entry, old courses))
+  }
+
+  for entry in entries {
+    if courses.any(course => course.parts.any(part => part.entry == entry)) { continue }
+    add_part(
+      edit courses,
+      Part { entry, title: Title(entry.line.title), from: 0 },
+      answers,
+      may_skip,
+    )
+  }
+}
+
+fn add_part(edit courses: List<Course>, part: Part, answers: Answers, may_skip: Bool) {
   proved require part.title == Title(part.entry.line.title) and part.from == 0
   proved require every course in courses { course.follows(answers) and course.has_own_titles() }
+  proved require may_skip or every course in courses { course.misses_nothing() }
   claim every course in courses { course.follows(answers) and course.has_own_titles() }
   claim every entry: Converted {
     is_among(entry, courses) == (entry == part.entry or is_among(entry, old courses))
   }
+
+  claim may_skip or every course in courses { course.misses_nothing() }
 
   if answers.place_of(part.id()) is some((merge, from)) {
     match courses.find_where(course => course.merge == merge) {
       some(at) => courses[at].parts.push(Part { ..part, from })
       none => courses.push(Course { parts: [Part { ..part, from }], merge })
     }
-  } else if courses.find_last_where(course => course.is_continued_by(part, answers)) is some(at) {
+  } else if courses.find_last_where(
+    course => course.is_continued_by(part, answers)
+      and (may_skip or not skips_to(part, course.parts))
+  ) is some(at) {
     from = courses[at].end()
     proof may_join(courses[at], part, answers)
     courses[at].parts.push(Part { ..part, from })

@@ -88,6 +88,7 @@ test "a repeat of the last trimester replaces it, though the middle one was join
     line("Algebra", "F", "1/3", term: :trimester_3, at: 3),
     line("Algebra", "A", "1/3", term: :summer, at: 3),
   ]))
+  tab.click(css(".question:nth-of-type(2) strong", text: "Two parts of one course"))
   answer(tab, "Two parts of one course")
   choice = tab.texts(css(".choice strong"))
       .first_where(label => label.contains("the last third") or label.contains("Trimester 3"))
