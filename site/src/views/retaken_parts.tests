@@ -37,3 +37,23 @@ test "a trimester is still joined to a spring, since no whole term lies between 
   ]))
   expect questions(tab).is_empty() and totals(tab) == ["3.600", "5/6"]
 }
+
+test "each choice names the half that it replaces, if the second was taken before the first" {
+  (choice, average) = each(
+    ("Repeat of Geometry Semester 2 (Spring 2023–24)", "3.000"),
+    ("Repeat of Geometry Semester 1 (Fall 2024–25)", "2.500"),
+  )
+  tab = open_repeats(sent_by_third([
+    north("Geometry Semester 2", "D", "0.5", 2023, :spring),
+    north("Geometry Semester 1", "C", "0.5", 2024, :fall),
+    north("Geometry Semester 2", "A", "0.5", 2024, :summer),
+  ]))
+  answer(tab, "Two parts of one course")
+  expect tab.texts(css(".choice strong")) == [
+    "Repeat of Geometry Semester 2 (Spring 2023–24)",
+    "Repeat of Geometry Semester 1 (Fall 2024–25)",
+    "Different courses",
+  ]
+  answer(tab, choice)
+  expect totals(tab) == [average, "1"]
+}
