@@ -150,6 +150,41 @@ test "a repeat's label names the term that it replaces, in whatever order the te
   expect replaced.sorted() == [0, 1, 2, 3]
 }
 
+test "each choice names the line that it replaces, unless all lie as they were taken and titled" (
+  years: [Pick; 4],
+  picks: [(Pick, Pick); 3],
+  is_repeat_earlier: Bool,
+) {
+  // One of the titles may name no part.
+  (count, unnamed) = (each(2, 3, 4), each(0..5))
+  lines = List.filled_by(count, at => {
+    title = if at == unnamed { "Art" } else { "Art Part {at + 1}" }
+    line(title, "C", "1/{count}", year: 2020 + years[at])
+  })
+
+  whole = joined_in_order(lines, picks[..count - 1])
+  again = gather(entries(lines + [line("Art", "A", "1/{count}", year: 2024)]), Answers {})[count]
+  question = if is_repeat_earlier {
+    Question { earlier: again, later: whole }
+  } else {
+    Question { earlier: whole, later: again }
+  }
+
+  is_in_order = whole.line_ids() == whole.line_ids().sorted()
+    and whole.parts.all(part => part.from == (part.id() - 1) * one_credit / count)
+  for fit in question.repeat_fits() {
+    [under] = whole.parts.filter(part => part.from == fit.shift.abs()) else panic("it's over one")
+    at = under.id() - 1
+    names = if is_in_order {
+      names_of_stretch(12, at * 12 / count, 12 / count)
+    } else {
+      [Text("{lines[at].title} ({lines[at].when()})")]
+    }
+
+    expect names.any(name => fit.label == "Repeat of {name}")
+  }
+}
+
 // The words that may name a stretch of a course. All three lengths are in twelfths of a credit.
 fn names_of_stretch(whole: Int, start: Int, length: Int) -> List<Text> {
   var names: List<Text> = ["the part after {credit.credit_phrase(start * one_credit / 12)}"]
