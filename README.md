@@ -50,7 +50,7 @@ A *line* is one entry on a transcript, and a *course* has one or more lines. An 
 
 - **A repeated course earns credit once.**
   - Proved: under every policy, the lines that you made one course earn just as much of it as they passed, with any overlap counted once. Every other line counts in full. Two courses that you call a repeat earn no more than the longer one spans, counting any gap between its parts. Two that you call parts earn at most one credit.
-  - Only tested: which part a repeat replaces, and the words of each choice. "The first half" is the one that was taken first, even if it's titled "Semester 2" (see REVIEWS.md).
+  - Only tested: which part a repeat replaces, and the words of each choice.
 - **An unresolved possible repeat blocks finishing.**
   - Proved: in a finished report, even from an edited file, any two lines that look alike, or that were once one course, have your answer or are plain halves. The report can be finished just when nothing is left to ask and it has all else that's listed under "Where the brief is silent".
 - **Only plain halves are joined without asking.**
@@ -172,7 +172,7 @@ And the rest:
 
 - One credit is a full-year course. The average is weighted by credit, and rounded half up to three places. An A+ is 4.0, and a D− passes.
 - The latest grade is the one whose term ends last, or of two that end together, the one that began last. In the very same term, it's the one that was entered last.
-- A repeat of part of a course replaces only that part. Each choice has its own words, and names its stretch, such as a half, a third or a quarter. If the lines don't lie in the order that they were taken, it also names those that it lies over, or just those if they fill the stretch and no other line shares a name with them. Failing a repeat never takes credit away.
+- A repeat of part of a course replaces only that part. Each choice has its own words, and names its stretch, such as a half, a third or a quarter. If the lines don't lie in the order that they were taken, or in the order that their titles name, it also names those that it lies over, or just those if they fill the stretch and no other line shares a name with them. Failing a repeat never takes credit away.
 - Two parts that are joined and come to more than one credit are taken to overlap, and earn at most one. A Pass or No pass gives way first, and so does a gap that a corrected or removed line left. The Pass then lies under the part beside it, and earns only what that part didn't, under "Latest grade" too.
 - So "Two parts of one course" is offered whenever it would be without the Passes among the parts, and for a Pass beside parts that make a full course. It's never offered for a line of one credit or more.
 - When a grade becomes a Pass or No pass, by its mark, its level or its school's scale, its course is asked about again if two other graded parts of it overlap or lie out of order, even by an answer that called them a repeat. Its course includes one that it has left and is still to be asked about, but not one that you've since called different. A Pass that becomes a grade stays where it lies. Removing a line moves no other, so reopen a course whose parts still overlap after that.

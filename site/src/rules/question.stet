@@ -68,20 +68,37 @@ fn fits_within(longer: Course, length: Int) -> List<Fit> {
     .map(shift => Fit { label: "Repeat of {name_within(longer, shift, length)}", shift })
 }
 
-// Parts lie in the order that they were joined. If that isn't the order that they were taken in,
-// "the last third" would suggest the wrong one, so the lines themselves are named. Their names are
-// enough only if each fills just this stretch, and no line elsewhere has one of them.
+// Parts lie in the order that they were joined. If that isn't the order that they were taken in, or
+// that their titles name, "the last third" would suggest the wrong one, so the lines themselves are
+// named. Their names are enough only if each fills just this stretch, and no line elsewhere has one
+// of them.
 fn name_within(longer: Course, start: Int, length: Int) -> Text {
   stretch = stretch_name(longer.length(), start, length)
   from = longer.start() + start
   under = longer.parts.filter(part => part.from < from + length and from < part.to())
   starts = longer.parts.map(part => part.from)
-  if starts == starts.sorted() or under.is_empty() { return stretch }
+  is_in_order = starts == starts.sorted() and lie_as_titled(longer.parts)
+  if is_in_order or under.is_empty() { return stretch }
 
   names = under.map(line_name)
   named = longer.parts.filter(part => names.has(line_name(part)))
   is_exact = named.all(part => part.from == from and part.entry.credit == length)
   if is_exact { names.join(" and ") } else { "{stretch}, over {names.join(" and ")}" }
+}
+
+fn lie_as_titled(parts: [Part]) -> Bool {
+  parts.all(
+    a => parts.all(
+      b => b.from <= a.from
+        or a.title.part == b.title.part
+        or number_of(a, parts) < number_of(b, parts)
+    )
+  )
+}
+
+// A line whose title names no part is taken for the one where it lies.
+fn number_of(part: Part, parts: [Part]) -> Int {
+  part.title.part else Set.of(parts.map(one => one.from).filter(from => from <= part.from)).size
 }
 
 fn line_name(part: Part) -> Text { "{part.entry.line.title} ({part.entry.line.when()})" }
