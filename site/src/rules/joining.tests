@@ -1,4 +1,4 @@
-// Joins parts in any order, beside a record that never had their Passes.
+// Joins parts in any order, beside a record that never had the lines that give way.
 import ./answers { Difference, Placement }
 import ./course { Course, Part }
 import ./credit { one_credit }
@@ -77,6 +77,87 @@ test "in any order of joining, the graded parts count as they would without the 
       expect rows.sum(row => row.earned) == min(rows.sum(row => row.entry.credit), one_credit)
     }
   }
+}
+
+fn figures_without(given: Record, mark: Str) -> List<(Int, Int, Int)> {
+  rows = Report(given).rows.filter(row => row.entry.line.mark != mark)
+  rows.map(row => (row.id(), row.earned, row.weight))
+}
+
+test "in any order of joining, every other line counts as it would without the withdrawals" (
+  chosen: Policy,
+  drawn: [(Pick, Pick); 5],
+  picks: [(Pick, Pick); 4],
+) {
+  mark = each("W", "NP")
+  var whole = Record {
+    ..record_of(parts_of(drawn, ["A", "F", "P", "P", mark, mark])),
+    policy: chosen,
+  }
+
+  var others = Record { ..whole, lines: whole.lines.filter(one => one.mark != mark) }
+  for (a, b) in picks {
+    asked = pair(Report(whole).courses, a, b)
+    ids = asked.earlier.line_ids() + asked.later.line_ids()
+    is_joined = join(edit whole, asked)
+    if Report(others).courses.filter(one => ids.has(one.id())) is [earlier, later] {
+      expect join(edit others, Question { earlier, later }) == is_joined
+    } else {
+      expect is_joined
+    }
+
+    expect figures_without(whole, mark) == figures_without(others, mark)
+  }
+}
+
+// Joins all that the page lets be joined, in the order that's picked.
+fn join_all(edit given: Record, picks: [(Pick, Pick)]) {
+  for (a, b) in picks { _ = join(edit given, pair(Report(given).courses, a, b)) }
+}
+
+// Calls every open question two parts. If the lines that count fit in one credit, each must then
+// count in full.
+fn expect_full_credit(take given: Record) {
+  counts = Report(given).rows.filter(row => row.entry.grade is not :withdrawn | :no_pass)
+  if counts.sum(row => row.entry.credit) > one_credit { return }
+  while Report(given).questions.first() is some(asked) { expect join(edit given, asked) }
+  for row in Report(given).rows {
+    expect row.earned == if row.entry.grade.is_passing { row.entry.credit } else { 0 }
+    expect row.weight == if row.entry.grade.points is none { 0 } else { row.entry.credit }
+  }
+}
+
+test "whichever mark is corrected, no withdrawal keeps room that another line lacks" (
+  chosen: Policy,
+  drawn: [(Pick, Pick); 4],
+  picks: [(Pick, Pick); 3],
+  corrected: Pick,
+  is_by_scale: Bool,
+) {
+  var lines =
+    parts_of(drawn.map(((mark, credit)) => (mark, 2 + credit % 4)), ["A", "C", "P", "P", "W", "NP"])
+  (was, now) = each(("B", "W"), ("CR", "W"), ("U", "B"), ("U", "CR"))
+  lines[corrected % 4].mark = was
+  var given = Record { ..record_of(lines), policy: chosen }
+  join_all(edit given, picks)
+
+  if is_by_scale {
+    var school = copy given.schools[0]
+    grade = school.scale.band_for(now)?.grade else panic("it's on the scale")
+    school.scale.bands = [
+      Band { grade: :a, marks: "A" },
+      Band { grade: :c, marks: "C" },
+      Band { grade: :pass, marks: "P" },
+      Band { grade: :no_pass, marks: "NP" },
+      Band { grade: :withdrawn, marks: "W" },
+      Band { grade, marks: was },
+    ]
+    given.put_school(school)
+  } else {
+    given.put_line(Line { ..given.lines[corrected % 4], mark: now })
+  }
+
+  expect_full_credit(given)
 }
 
 fn overlap(a: Part, b: Part) -> Int { max(0, min(a.to(), b.to()) - max(a.from, b.from)) }

@@ -137,7 +137,8 @@ spec fn weight_in(report: Report, row: Row, areas: [Area?]) -> Int {
 }
 
 // Pass-or-fail courses move none of the new averages. Take two reports with the same policy and
-// answers, of which one lacks every Pass and No pass, and has its other lines in the same areas.
+// answers, of which one lacks every Pass, No pass and withdrawal, and has its other lines in the
+// same areas.
 pub proof fn pass_or_fail_moves_no_subject_average(whole: Report, lettered: Report, area: Area?) {
   require lettered.record
     == Record { ..whole.record, lines: lettered.record.lines, subjects: lettered.record.subjects }
