@@ -40,8 +40,11 @@ A *line* is one entry on a transcript, and a *course* has one or more lines. An 
   - Proved: it comes from each line's own grade and credit averaged, is from 0 to 4 before weighting, and is rounded half up to three places. Under "Latest grade", the order of entry decides only between lines of the very same term, apart from a Pass that gives way.
   - Only tested: its value under each policy, including how much of a repeated line is averaged.
 - **Pass-or-fail courses never move the average.** Set such a course's level to "Pass or fail" yourself, even after a paste, or a mark such as F is averaged.
-  - Proved: a line at that level never gets grade points. Striking out every Pass and No pass, and keeping the answers, changes neither the plain nor the weighted average. When two courses are laid out as parts of one, a Pass never takes a grade's room: the graded lines within each overlap only as they did, and if they all come to at most one credit, none lies over a graded line of the other.
+  - Proved: a line at that level never gets grade points. Striking out every Pass, No pass and withdrawal, and keeping the answers, changes neither the plain nor the weighted average. When two courses are laid out as parts of one, a Pass never takes a grade's room: the graded lines within each overlap only as they did, and if they all come to at most one credit, none lies over a graded line of the other.
   - Only tested: that your answer saves that layout, and that the average stays the same as you add a Pass, call it a repeat, join it in any order or remove it.
+- **A withdrawal never moves the average, or takes credit from a line that she passed.**
+  - Proved: all that's proved above of a Pass holds for a withdrawal. And if two courses that are laid out as parts come to at most one credit without their withdrawals and No passes, their other lines overlap only as they did, Passes included.
+  - Only tested: that your answer saves that layout, that every other line counts as it would without the withdrawals in any order of joining, and what happens when a mark is corrected.
 - **A pasted number is a failure only if it's ticked.**
   - Proved: a paste can't be added while a row that's read as a failing number is unticked. After retyping, a row is ticked only if one with the same text was.
   - Only tested: reading a row, that unchanged rows keep their ticks, and that a sound paste can be added.
@@ -63,8 +66,8 @@ A *line* is one entry on a transcript, and a *course* has one or more lines. An 
   - Proved: after any answer, reopening, correction or removal, two such lines are still one course, or are marked to be asked about again. Reopening, correcting or removing never adds an answer.
   - This doesn't cover "Different courses". That answer is dropped whole if you later make two of its courses one, and its look-alikes are asked about again.
 - **A correction reopens only its own course.**
-  - Proved: correcting just a line's mark, its level or a code that's set aside keeps its answers. Any other change to the line, or to what it's worth, drops them. The rest of its course stays as you laid it out, as it does when the line is removed. The exception is a line that's corrected to a Pass or No pass, which may reopen its own course, or one that it has left and is still to be asked about. No correction touches the answers about any other course.
-  - Only tested: just when a new Pass reopens its course, and that one which comes from a new scale leaves other courses alone.
+  - Proved: correcting just a line's mark, its level or a code that's set aside keeps its answers. Any other change to the line, or to what it's worth, drops them. The rest of its course stays as you laid it out, as it does when the line is removed. The exceptions may reopen the line's own course, or one that it has left and is still to be asked about. They're a grade that becomes a Pass, a No pass or a withdrawal, and in a course whose parts came to more than one credit, any correction to or from one of those. No correction touches the answers about any other course.
+  - Only tested: just when those exceptions reopen a course, and that a new scale leaves other courses alone.
 - **A catalog code that's set aside changes no question, join or figure.** This is only tested.
 
 ### The printed report
@@ -97,7 +100,7 @@ A *line* is one entry on a transcript, and a *course* has one or more lines. An 
 - **Areas and requirements change nothing else.**
   - Proved: they change no line's grade or credit, no overall average, and no course or question about repeats.
 - **Pass-or-fail courses move no average by subject.**
-  - Proved: each of those averages comes from its own lines' grades and credit averaged. Striking out every Pass and No pass changes none of them, if the answers are kept and the other lines stay in their areas.
+  - Proved: each of those averages comes from its own lines' grades and credit averaged. Striking out every Pass, No pass and withdrawal changes none of them, if the answers are kept and the other lines stay in their areas.
   - Only tested: that adding a Pass, alone or as a repeat, leaves them alone.
 - **No report that uses subjects is finished with a course not placed.**
   - Proved: once a line is tagged or anything is required, you can't finish until every course has an area. Being short of a requirement never blocks finishing.
@@ -158,7 +161,7 @@ The owner has settled that these stay as they are.
 - **Unknown abbreviations aren't read.** "Psych" isn't known as a one-term subject, so two terms of it in one year are joined unasked.
 - **Changing only a code that's set aside keeps a line's answers.**
 - **A pass-or-fail line's tag counts like any other.** So it can place an untagged graded half that joins it, or disagree with one and leave the course not placed. The averages by subject then change with that course's area, though never by the Pass's own grade or credit.
-- **Saved reports still open, with their answers as given,** and become drafts if there's a new question. An old wrong answer has to be reopened by hand. That includes a course whose grades were pushed together by a Pass.
+- **Saved reports still open, with their answers as given,** and become drafts if there's a new question. An old wrong answer has to be reopened by hand. That includes a course whose grades were pushed together by a Pass or a withdrawal.
 
 ## Where the brief is silent
 
@@ -173,9 +176,9 @@ And the rest:
 - One credit is a full-year course. The average is weighted by credit, and rounded half up to three places. An A+ is 4.0, and a D− passes.
 - The latest grade is the one whose term ends last, or of two that end together, the one that began last. In the very same term, it's the one that was entered last.
 - A repeat of part of a course replaces only that part. Each choice has its own words, and names its stretch, such as a half, a third or a quarter. If the lines don't lie in the order that they were taken, or in the order that their titles name, it also names those that it lies over, or just those if they fill the stretch and no other line shares a name with them. Failing a repeat never takes credit away.
-- Two parts that are joined and come to more than one credit are taken to overlap, and earn at most one. A Pass or No pass gives way first, and so does a gap that a corrected or removed line left. The Pass then lies under the part beside it, and earns only what that part didn't, under "Latest grade" too.
-- So "Two parts of one course" is offered whenever it would be without the Passes among the parts, and for a Pass beside parts that make a full course. It's never offered for a line of one credit or more.
-- When a grade becomes a Pass or No pass, by its mark, its level or its school's scale, its course is asked about again if two other graded parts of it overlap or lie out of order, even by an answer that called them a repeat. Its course includes one that it has left and is still to be asked about, but not one that you've since called different. A Pass that becomes a grade stays where it lies. Removing a line moves no other, so reopen a course whose parts still overlap after that.
+- Two parts that are joined and come to more than one credit are taken to overlap, and earn at most one. A gap that a corrected or removed line left gives way first, then a withdrawal or a No pass, and then a Pass. The Pass then lies under the part beside it, and earns only what that part didn't, under "Latest grade" too.
+- So "Two parts of one course" is offered whenever it would be without the lines that give way, and for such a line beside parts that make a full course. It's never offered for a line of one credit or more.
+- When a grade becomes a Pass, a No pass or a withdrawal, by its mark, its level or its school's scale, its course is asked about again if two other graded parts of it overlap or lie out of order, even by an answer that called them a repeat. Its course includes one that it has left and is still to be asked about, but not one that you've since called different. A course whose parts came to more than one credit is also asked about again if a correction to or from one of those leaves a withdrawal or a No pass with a stretch to itself, while other lines overlap. Otherwise such a line that becomes a grade stays where it lies. Removing a line moves no other, so reopen a course whose parts still overlap after that.
 - All courses whose lines are at one school, in one school year, and don't overlap share one short note. Any other joined course has its own.
 - At a school with trimesters, 0.33, 0.34, 0.667 and their like are read as thirds, and a note says so.
 - A mark that's between two bands, such as 89.5, is refused until the scale has a place for it. So is a credit that can't be held exactly. Three decimals, thirds, eighths and twelfths can be, and a full-year course can be any whole number up to 16, or a round figure such as 1.5, 20 or 120. A line can be worth up to ten credits.

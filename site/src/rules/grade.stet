@@ -32,6 +32,18 @@ pub Grade is Json
 
 pub fn Grade.is_pass_or_fail(self) -> Bool { self is :pass | :no_pass }
 
+// Who keeps their room when a course's parts come to more than one credit. The lowest gives way
+// first.
+pub type Priority = nothing_earned | pass | graded
+
+pub fn Grade.priority(self) -> Priority {
+  match self {
+    :no_pass | :withdrawn => :nothing_earned
+    :pass => :pass
+    else => :graded
+  }
+}
+
 // `bonus` is what a weighted average adds to a passing grade.
 pub table Level | label: Str          | bonus: Points {
   regular       | "Regular"           | 0

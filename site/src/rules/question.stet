@@ -2,6 +2,7 @@
 import ./answers { Answers, Placement }
 import ./course { Course, Part }
 import ./credit { one_credit }
+import ./grade { Priority }
 import ./joining
 
 pub data Question { earlier: Course, later: Course }
@@ -144,7 +145,7 @@ pub fn Question.joining_fit(self) -> Fit? {
 
   if not joining.can_join(@earlier, @later) { return none }
   (first, second) = (@earlier.length(), @later.length())
-  shift = if joining.is_graded_first(@later, @earlier) {
+  shift = if joining.lies_first(@later, @earlier) {
     -min(second, one_credit - first)
   } else {
     min(first, one_credit - second)
@@ -157,9 +158,9 @@ fn Question.is_crowded(self, fit: Fit) -> Bool {
   fit.is_join and @earlier.length() + @later.length() > one_credit
 }
 
-// Says whether a Pass or a gap has to give way.
+// Says whether a Pass, a No pass, a withdrawal or a gap has to give way.
 pub fn Question.is_squeezed(self, fit: Fit) -> Bool {
-  @is_crowded(fit) and [@earlier, @later].any(one => joining.graded_length(one) < one.length())
+  @is_crowded(fit) and [@earlier, @later].any(one => joining.length_of(one, :graded) < one.length())
 }
 
 // Unless they're squeezed, each of the two keeps its shape, and the later begins where the fit
@@ -184,15 +185,20 @@ pub fn Question.placements(self, fit: Fit) -> List<Placement> {
 fn Question.laid_out(self, fit: Fit) -> List<Part> {
   spec size = @earlier.parts.size
 
-  // However much room the Passes take, no answer changes how the grades within either course lie.
-  claim joining.has_same_overlaps(result[..size], @earlier.parts)
-    and joining.has_same_overlaps(result[size..], @later.parts)
+  // However much room the other lines take, no answer changes how the grades within either course lie.
+  claim joining.has_same_overlaps(result[..size], @earlier.parts, :graded)
+    and joining.has_same_overlaps(result[size..], @later.parts, :graded)
 
   // And graded parts that fit in one credit don't overlap when they're joined.
-  claim if @joining_fit() == fit
-      and joining.graded_credit(@earlier.parts) + joining.graded_credit(@later.parts)
-        <= one_credit {
-    joining.are_graded_apart(result[..size], result[size..])
+  claim if @joining_fit() == fit and @fits_in_a_credit(:graded) {
+    joining.are_apart(result[..size], result[size..], :graded)
+  }
+
+  // Nor does a withdrawal or a No pass push a Pass under another line, if there's room without it.
+  claim if @joining_fit() == fit and @fits_in_a_credit(:pass) {
+    joining.are_apart(result[..size], result[size..], :pass)
+      and joining.has_same_overlaps(result[..size], @earlier.parts, :pass)
+      and joining.has_same_overlaps(result[size..], @later.parts, :pass)
   }
 
   if not @is_squeezed(fit) {
@@ -200,13 +206,17 @@ fn Question.laid_out(self, fit: Fit) -> List<Part> {
     return moved(@earlier, first) + moved(@later, second)
   }
 
-  if joining.is_graded_first(@later, @earlier) {
+  if joining.lies_first(@later, @earlier) {
     (later, earlier) = joining.squeeze(@later, @earlier)
     earlier + later
   } else {
     (earlier, later) = joining.squeeze(@earlier, @later)
     earlier + later
   }
+}
+
+spec fn Question.fits_in_a_credit(self, least: Priority) -> Bool {
+  joining.credit_of(@earlier.parts, least) + joining.credit_of(@later.parts, least) <= one_credit
 }
 
 fn moved(course: Course, start: Int) -> List<Part> {

@@ -1,8 +1,9 @@
 // All that the counselor has entered about one student. This is what's saved.
 import json { Json }
 import time
-import ./answers { Answers, Merge, Placement, keeps_to }
+import ./answers { Answers, Merge, keeps_to }
 import ./credit { one_credit }
+import ./grade { Priority }
 import ./policy { Policy }
 import ./subjects { Subjects }
 import ./title { without_code }
@@ -116,8 +117,8 @@ pub fn Record.put_school(edit self, school: School) -> ignorable Int {
 
   @schools[at] = school
   for line in @lines.filter(one => one.school_id == school.id) {
-    if not before.reads_as_pass_or_fail(line) and school.reads_as_pass_or_fail(line) {
-      @answers.take_all_apart(@displaced_among(@answers.course_of(line.id)))
+    if before.priority_of(line) != school.priority_of(line) {
+      @answers.take_all_apart(@displaced_among(@answers.course_of(line.id), before.priority_of(line)))
     }
   }
 
@@ -143,22 +144,27 @@ pub fn Record.line_ids_at(self, school_id: Int) -> List<Int> {
 }
 
 // Adds a line or replaces it. Answers outlast a corrected grade or catalog code, but no change to
-// what was taken. A grade that becomes a Pass can reopen its course.
+// what was taken. A mark that gets another priority can reopen its course.
 // allow(slow-guard): A record has only a few dozen lines to check.
 pub fn Record.put_line(edit self, line: Line) {
   claim @answers.remembers(old @answers, []) and @answers.adds_nothing(old @answers)
-  spec is_new_pass = (old self).becomes_pass_or_fail(line)
-  claim is_new_pass or @answers.keeps_places(old @answers, [line.id])
+  spec own = (old @answers).course_of(line.id)
+  spec is_crowded = any id in own { (old @answers).crowded.has(id) }
+  spec may_displace = any was in old @lines {
+    (before, now) = ((old self).priority_of(was), (old self).priority_of(line))
+    was.id == line.id and before != now and (before == :graded or is_crowded)
+  }
+
+  claim may_displace or @answers.keeps_places(old @answers, [line.id])
 
   // Even a new Pass leaves the answers about every other course alone.
-  spec own = (old @answers).course_of(line.id)
   claim @answers.keeps_places(old @answers, own) and @answers.keeps_the_rest(old @answers, own)
   claim every other in old @lines { other.id == line.id or @lines.has(other) }
   claim every was in old @lines {
     if was.id == line.id {
       @lines.has(line)
         and if is_same_taking(was, line) {
-          is_new_pass or @answers == old @answers
+          may_displace or @answers == old @answers
         } else {
           @answers.says_nothing_of(line.id)
         }
@@ -180,7 +186,7 @@ pub fn Record.put_line(edit self, line: Line) {
     return @lines.push(Line { ..line, id })
   }
 
-  is_now_pass = @becomes_pass_or_fail(line)
+  (priority, new_priority) = (@priority_of(@lines[at]), @priority_of(line))
   course = @answers.course_of(line.id)
   is_renamed = without_code(@lines[at].title) != without_code(line.title)
   corrected = Line { ..@lines[at], title: line.title, mark: line.mark, level: line.level }
@@ -188,8 +194,8 @@ pub fn Record.put_line(edit self, line: Line) {
   if is_renamed { @subjects.tag([line.id], none) }
   @lines[at] = line
   spec between = @answers
-  if is_now_pass {
-    displaced = @displaced_among(course)
+  if priority != new_priority {
+    displaced = @displaced_among(course, priority)
     @answers.take_all_apart(displaced)
     proof keeps_to(
       old @answers,
@@ -204,34 +210,52 @@ pub fn Record.put_line(edit self, line: Line) {
   }
 }
 
-fn Record.becomes_pass_or_fail(self, line: Line) -> Bool {
-  was = @lines.first_where(other => other.id == line.id) else return false
-  not @school(was.school_id).reads_as_pass_or_fail(was)
-    and @school(line.school_id).reads_as_pass_or_fail(line)
-}
+fn Record.priority_of(self, line: Line) -> Priority { @school(line.school_id).priority_of(line) }
 
-// The answers about a line's course whose graded parts overlap or lie out of order. They may only
-// do so because it had a grade, so they're asked about again when it becomes a Pass.
-fn Record.displaced_among(self, course: [Int]) -> List<Merge> {
+// The answers about a line's course that may only lie as they do because of the priority that it
+// `was`, and so are asked about again when that changes.
+fn Record.displaced_among(self, course: [Int], was: Priority) -> List<Merge> {
   claim every id in result.flat_map(merge => merge.line_ids()) { course.has(id) }
+  claim result.is_empty() or was == :graded or any id in course { @answers.crowded.has(id) }
 
   @answers.merges.filter(merge => {
-    parts = merge.placements.filter_map(one => @graded_part(one))
-    merge.line_ids().all(id => course.has(id))
-      and parts.any(a => parts.any(b => a.rank < b.rank and b.from < a.to))
+    (ids, spans) = (merge.line_ids(), @spans_in(merge))
+    ids.all(id => course.has(id))
+      and ((was == :graded and has_displaced_grades(spans))
+        or (ids.any(id => @answers.crowded.has(id)) and has_wasted_room(spans)))
   })
 }
 
-data GradedPart { rank: (Int, Int), from: Int, to: Int }
+// Where a line lies in its course. Unlike a Part, it needn't convert for now.
+data Span { id: Int, time: Int, priority: Priority, from: Int, to: Int }
 
-// This is none for a Pass or No pass, and for a line that's too long to be a part.
-fn Record.graded_part(self, placed: Placement) -> GradedPart? {
-  line = try @lines.first_where(one => one.id == placed.line_id)
-  school = @school(line.school_id)
-  length = try credit.convert(try school.amount_of(line), school.full_year)
-  if length >= one_credit or school.reads_as_pass_or_fail(line) { return none }
-  GradedPart { rank: (line.time_rank(), line.id), from: placed.from, to: placed.from + length }
+fn Record.spans_in(self, merge: Merge) -> List<Span> {
+  merge.placements.filter_map(placed => {
+    line = try @lines.first_where(one => one.id == placed.line_id)
+    school = @school(line.school_id)
+    length = try credit.convert(try school.amount_of(line), school.full_year)
+    Span { id: line.id, time: line.time_rank(), priority: school.priority_of(line), from: placed.from, to: placed.from + length }
+  })
 }
+
+// Says whether graded parts overlap or lie out of order. A line of a whole credit is no part.
+fn has_displaced_grades(spans: [Span]) -> Bool {
+  parts = spans.filter(one => one.priority == :graded and one.to - one.from < one_credit)
+  parts.any(a => parts.any(b => (a.time, a.id) < (b.time, b.id) and b.from < a.to))
+}
+
+// Says whether a withdrawal or a No pass has a stretch to itself, while other lines overlap.
+fn has_wasted_room(spans: [Span]) -> Bool {
+  others = spans.filter(one => one.priority != :nothing_earned)
+  edges = spans.flat_map(one => [one.from, one.to])
+  has_overlap(others) and edges.any(at => is_covered(spans, at) and not is_covered(others, at))
+}
+
+fn has_overlap(spans: [Span]) -> Bool {
+  spans.any(a => spans.any(b => a.id != b.id and a.from <= b.from < a.to))
+}
+
+fn is_covered(spans: [Span], grain: Int) -> Bool { spans.any(one => one.from <= grain < one.to) }
 
 spec fn is_same_taking(a: Line, b: Line) -> Bool {
   (a.school_id, a.year, a.term) == (b.school_id, b.year, b.term)

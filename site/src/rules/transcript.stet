@@ -3,7 +3,7 @@ import json { Json }
 import ./calendar { Calendar, Term, Year, year_text }
 import ./credit { Amount, Credit, FullYear }
 import ./figure
-import ./grade { Grade, Level }
+import ./grade { Grade, Level, Priority }
 import ./scale { Scale }
 
 pub data School {
@@ -92,8 +92,9 @@ pub fn School.amount_of(self, line: Line) -> Amount? {
 }
 
 // This goes by the mark alone, so it has an answer for a line that can't be converted for now.
-pub fn School.reads_as_pass_or_fail(self, line: Line) -> Bool {
-  @scale.band_for(line.mark) is some(band) and band.grade.at_level(line.level).is_pass_or_fail()
+pub fn School.priority_of(self, line: Line) -> Priority {
+  band = @scale.band_for(line.mark) else return :graded
+  band.grade.at_level(line.level).priority()
 }
 
 pub fn School.convert(self, line: Line) -> Converted fails Problem {
