@@ -1,7 +1,7 @@
 // What becomes of two passed halves that were joined with a third line.
 import test_tabs { BrowserTab, css }
 import ../rules/fixtures { north, sent_by_third, trimester }
-import ./pages { answer, can_finish, open_repeats, totals }
+import ./pages { answer, can_finish, go_to, open_repeats, questions, totals }
 
 with test_tabs
 
@@ -31,4 +31,20 @@ test "a withdrawal or a No pass gives way before a Pass does" {
   answer(tab, "Two parts of one course")
   answer(tab, "Two parts of one course")
   expect tab.texts(css(".earns")) == ["earns 1/3", "earns 1/2", "earns 0"]
+}
+
+test "the halves are asked about again when the grade that pushed them together is removed" {
+  set_time_limit(120s)
+  tab = joined_after("B")
+  expect totals(tab) == ["3.333", "1"]
+  go_to(tab, "Courses")
+  tab.click(css(".school-name", text: "Third"))
+  tab.click("Remove Geometry, Trimester 1 2023–24")
+  tab.click("Remove")
+  expect not can_finish(tab) and questions(tab) == ["Does Geometry repeat Geometry?"]
+
+  (choice, average, credits) =
+    each(("Two parts of one course", "3.000", "1"), ("It's a repeat", "4.000", "1/2"))
+  answer(tab, choice)
+  expect totals(tab) == [average, credits] and can_finish(tab)
 }
