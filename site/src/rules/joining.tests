@@ -312,3 +312,58 @@ test "a new Pass leaves another course's answer alone, even if they were once on
   correct(edit given, copy given.lines[0], each(Correction.mark, :level, :scale))
   expect given.answers == answered and Report(given).can_finish()
 }
+
+type Leaving = removed | retitled | other_year | other_credit | other_units | school_removed
+
+// Takes the second school's lines out of their courses, and returns their ids. Only a change to the
+// school takes more than one.
+fn take_out(edit given: Record, leaving: Leaving) -> List<Int> {
+  all = given.line_ids_at(2)
+  was = copy given.lines.first_where(one => one.school_id == 2) else panic("it has a line")
+  match leaving {
+    :removed => given.remove_line(was.id)
+    :retitled => given.put_line(Line { ..was, title: "Studio" })
+    :other_year => given.put_line(Line { ..was, year: 2019 })
+    :other_credit => given.put_line(Line { ..was, printed_credit: "0.2" })
+    :other_units => given.put_school(School { ..given.schools[1], full_year: 6000 })
+    :school_removed => given.remove_school(2)
+  }
+
+  if leaving is :other_units | :school_removed { all } else { [was.id] }
+}
+
+test "however a grade leaves parts of over one credit, the rest are asked about just if they overlap" (
+  drawn: [(Pick, Pick); 4],
+  answers: [(Pick, Pick, Pick); 3],
+  elsewhere: [Pick; 2],
+  leaving: Leaving,
+) {
+  var lines =
+    parts_of(drawn.map(((mark, credit)) => (mark, 2 + credit % 4)), ["A", "C", "F", "IP", "P", "W"])
+  for at in elsewhere { lines[at % 4].school_id = 2 }
+  var given = record_of(lines), is_crowded = false
+  for (a, b, choice) in answers {
+    asked = pair(Report(given).courses, a, b)
+    if choice > 0 and join(edit given, asked) {
+      is_crowded = is_crowded or asked.earlier.length() + asked.later.length() > one_credit
+    } else {
+      asked.say_same(asked.repeat_fits()[0], edit given.answers)
+    }
+  }
+
+  [whole] = Report(given).courses else panic("they're one course")
+  gone = take_out(edit given, leaving)
+  left = whole.parts.filter(part => not gone.has(part.id()))
+  is_grade_gone =
+    whole.parts.any(part => gone.has(part.id()) and part.entry.line.mark is not "P" | "W")
+  still_overlap = left.any(a => left.any(b => a != b and overlap(a, b) > 0))
+
+  made = Report(given)
+  if is_crowded and is_grade_gone and still_overlap {
+    asked =
+      made.questions.filter(one => not gone.has(one.earlier.id()) and not gone.has(one.later.id()))
+    expect asked.size == left.size * (left.size - 1) / 2 and not made.can_finish()
+  } else if left.size > 1 {
+    expect made.courses.any(one => one.parts == left)
+  }
+}
