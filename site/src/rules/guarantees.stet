@@ -115,10 +115,12 @@ pub proof fn wins_all_alone(ledger: Ledger, attempt: Attempt, prize: Prize) {
     == if competes(ledger.policy, attempt, prize) { attempt.credit } else { 0 }
 }
 
-pub spec fn is_lettered(attempt: Attempt) -> Bool { attempt.grade is not :pass | :no_pass | :withdrawn }
+pub spec fn is_lettered(attempt: Attempt) -> Bool {
+  attempt.grade is not :pass | :no_pass | :withdrawn
+}
 
-// Pass-or-fail courses and withdrawals never move the average. Strike them all out, even those that repeat a course
-// with a letter grade, and it's exactly what it was.
+// Pass-or-fail courses and withdrawals never move the average. Strike them all out, even those that
+// repeat a course with a letter grade, and it's exactly what it was.
 pub proof fn pass_or_fail_never_moves_the_average(whole: Ledger, lettered: Ledger) {
   require lettered.policy == whole.policy
   require lettered.attempts == whole.attempts.filter(is_lettered)

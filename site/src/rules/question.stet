@@ -185,7 +185,8 @@ pub fn Question.placements(self, fit: Fit) -> List<Placement> {
 fn Question.laid_out(self, fit: Fit) -> List<Part> {
   spec size = @earlier.parts.size
 
-  // However much room the other lines take, no answer changes how the grades within either course lie.
+  // However much room the other lines take, no answer changes how the grades within either course
+  // lie.
   claim joining.has_same_overlaps(result[..size], @earlier.parts, :graded)
     and joining.has_same_overlaps(result[size..], @later.parts, :graded)
 

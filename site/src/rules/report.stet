@@ -71,7 +71,9 @@ pub type Report {
     }
   }
   claim every one in @courses { one.follows(@record.answers) and one.has_own_titles() }
-  claim every one in @courses { one.has_no_unasked_repeat(@record.answers) and one.misses_nothing() }
+  claim every one in @courses {
+    one.has_no_unasked_repeat(@record.answers) and one.misses_nothing()
+  }
   // With no faults, the rows are the transcripts' lines, each with its original mark.
   claim if @faults.is_empty() {
     every i, row in @rows { row.entry.line == @record.lines[i] }

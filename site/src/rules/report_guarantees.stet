@@ -126,10 +126,13 @@ pub proof fn the_latest_grade_is_the_one_taken_last(report: Report, a: Row, b: R
       == ((x.year, x.term.to, x.term.from) > (y.year, y.term.to, y.term.from))
 }
 
-pub spec fn has_a_letter(entry: Converted) -> Bool { entry.grade is not :pass | :no_pass | :withdrawn }
+pub spec fn has_a_letter(entry: Converted) -> Bool {
+  entry.grade is not :pass | :no_pass | :withdrawn
+}
 
-// Pass-or-fail courses and withdrawals never move the average. Take two reports with the same policy
-// and answers, of which one lacks every Pass, No pass and withdrawal. Their averages are the same.
+// Pass-or-fail courses and withdrawals never move the average. Take two reports with the same
+// policy and answers, of which one lacks every Pass, No pass and withdrawal. Their averages are the
+// same.
 pub proof fn pass_or_fail_rows_never_move_the_average(whole: Report, lettered: Report) {
   require lettered.record == Record { ..whole.record, lines: lettered.record.lines }
   require lettered.rows.map(row => row.entry)

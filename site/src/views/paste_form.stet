@@ -57,7 +57,9 @@ pub view PasteForm(school: School, edit heading: Line, on.close) {
 view Preview(school: School, line: Line, is_ticked: Bool, on.tick: Bool) {
   <li>
     <div>{line.title}</div>
-    <span class.danger={school.problem_with(line) is not none}>{outcome(desk.record, school, line)}</span>
+    <span class.danger={school.problem_with(line) is not none}>
+      {outcome(desk.record, school, line)}
+    </span>
     if school.problem_with(line) is none and pasting.needs_tick(school, line) {
       <div class="doubt">
         <p class={if is_ticked { "muted" } else { "warning" }}>
