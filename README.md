@@ -66,7 +66,7 @@ A *line* is one entry on a transcript, and a *course* has one or more lines. An 
   - Proved: after any answer, reopening, correction or removal, two such lines are still one course, or are marked to be asked about again. Reopening, correcting or removing never adds an answer.
   - This doesn't cover "Different courses". That answer is dropped whole if you later make two of its courses one, and its look-alikes are asked about again.
 - **A correction reopens only its own course.**
-  - Proved: correcting just a line's mark, its level or a code that's set aside keeps its answers. Any other change to the line, or to what it's worth, drops them. The rest of its course stays as you laid it out, as it does when the line is removed. The exceptions may reopen the line's own course, or one that it has left and is still to be asked about. They're a grade that becomes a Pass, a No pass or a withdrawal, and in a course whose parts came to more than one credit, any correction to or from one of those. No correction touches the answers about any other course.
+  - Proved: correcting just a line's mark, its level or a code that's set aside keeps its answers. Any other change to the line, or to what it's worth, drops them. The rest of its course stays as you laid it out, as it does when the line is removed. The exceptions may reopen the line's own course, or one that it has left and is still to be asked about. One is a grade that becomes a Pass, a No pass or a withdrawal. The others are in a course whose parts came to more than one credit: a mark that's corrected to or from one of those, and a graded line that's removed or corrected out of it. No correction touches the answers about any other course.
   - Only tested: just when those exceptions reopen a course, and that a new scale leaves other courses alone.
 - **A catalog code that's set aside changes no question, join or figure.** This is only tested.
 
@@ -178,7 +178,8 @@ And the rest:
 - A repeat of part of a course replaces only that part. Each choice has its own words, and names its stretch, such as a half, a third or a quarter. If the lines don't lie in the order that they were taken, or in the order that their titles name, it also names those that it lies over, or just those if they fill the stretch and no other line shares a name with them. Failing a repeat never takes credit away.
 - Two parts that are joined and come to more than one credit are taken to overlap, and earn at most one. A gap that a corrected or removed line left gives way first, then a withdrawal or a No pass, and then a Pass. The Pass then lies under the part beside it, and earns only what that part didn't, under "Latest grade" too.
 - So "Two parts of one course" is offered whenever it would be without the lines that give way, and for such a line beside parts that make a full course. It's never offered for a line of one credit or more.
-- When a grade becomes a Pass, a No pass or a withdrawal, by its mark, its level or its school's scale, its course is asked about again if two other graded parts of it overlap or lie out of order, even by an answer that called them a repeat. Its course includes one that it has left and is still to be asked about, but not one that you've since called different. A course whose parts came to more than one credit is also asked about again if a correction to or from one of those leaves a withdrawal or a No pass with a stretch to itself, while other lines overlap. Otherwise such a line that becomes a grade stays where it lies. Removing a line moves no other, so reopen a course whose parts still overlap after that.
+- When a grade becomes a Pass, a No pass or a withdrawal, by its mark, its level or its school's scale, its course is asked about again if two other graded parts of it overlap or lie out of order, even by an answer that called them a repeat. Its course includes one that it has left and is still to be asked about, but not one that you've since called different. A course whose parts came to more than one credit is also asked about again if a correction to or from one of those leaves a withdrawal or a No pass with a stretch to itself, while other lines overlap. Otherwise such a line that becomes a grade stays where it lies.
+- When a graded line is removed or corrected out of a course whose parts came to more than one credit, the lines that are left are asked about again if any still overlap. That goes for removing its school or changing its units too, and a line in progress counts as graded. Any other removal moves no line, and reopens nothing.
 - All courses whose lines are at one school, in one school year, and don't overlap share one short note. Any other joined course has its own.
 - At a school with trimesters, 0.33, 0.34, 0.667 and their like are read as thirds, and a note says so.
 - A mark that's between two bands, such as 89.5, is refused until the scale has a place for it. So is a credit that can't be held exactly. Three decimals, thirds, eighths and twelfths can be, and a full-year course can be any whole number up to 16, or a round figure such as 1.5, 20 or 120. A line can be worth up to ten credits.

@@ -69,10 +69,26 @@ pub fn Answers.were_one_course(self, a: Int, b: Int) -> Bool {
   @reopened.any(ids => ids.has(a) and ids.has(b))
 }
 
+// Says whether some of this course's parts came to more than one credit. One line alone may be left
+// over from another course.
+pub fn Answers.is_crowded(self, merge: Merge) -> Bool {
+  claim if result {
+    any id in merge.line_ids() { @crowded.has(id) }
+  }
+
+  merge.line_ids().count(id => @crowded.has(id)) > 1
+}
+
 // The lines whose answers are about this line's course. They're those that an answer made one
 // course with it, and those of a course that it has left and is still to be asked about.
 pub fn Answers.course_of(self, line_id: Int) -> List<Int> {
   claim result.has(line_id)
+  claim every merge in @merges {
+    if merge.line_ids().has(line_id) {
+      every id in merge.line_ids() { result.has(id) }
+    }
+  }
+
   claim every id in result {
     id == line_id or @are_merged(id, line_id) or any other: Int {
       @are_merged(id, other)
@@ -162,6 +178,7 @@ pub fn Answers.take_all_apart(edit self, merges: [Merge]) {
   claim @remembers(old self, []) and @adds_nothing(old self)
   spec ids = merges.flat_map(merge => merge.line_ids())
   claim @keeps_places(old self, ids) and @keeps_the_rest(old self, ids)
+  claim if merges.is_empty() { self == old self }
 
   for merge in merges { @take_apart(merge.line_ids()) }
 }
@@ -322,6 +339,7 @@ spec fn Answers.adds_no_difference(self, before: Answers) -> Bool {
 pub spec fn Answers.adds_nothing(self, before: Answers) -> Bool {
   @adds_no_difference(before)
     and (every id in @repeat_nothing { before.repeat_nothing.has(id) })
+    and (every id in @crowded { before.crowded.has(id) })
     and every a: Int {
       every b: Int { not @are_merged(a, b) or before.are_merged(a, b) }
     }

@@ -182,7 +182,9 @@ test "a Pass that's joined to a course with repeats or gaps moves no average, an
     }
   }
 
-  if given.lines.get(removed) is some(gone) { given.remove_line(gone.id) }
+  // A saved report may have a gap and an overlap that a removal would now ask about.
+  given.answers.forget(4 + removed)
+  given.lines.retain(one => one.id != 4 + removed)
   given.put_line(line("Studio", "P", credits[pass.1], year: 2019 + pass.0))
   before = Report(given)
   expect join(edit given, pair(before.courses, 0, 0))

@@ -108,17 +108,22 @@ pub fn Record.put_school(edit self, school: School) -> ignorable Int {
   // New units change the length of every course here, and a new calendar can turn 0.33 into a
   // third. What was said about such a course no longer fits.
   before = @schools[at]
-  for line in @lines {
-    if line.school_id != school.id { continue }
-    if before.full_year != school.full_year or before.amount_of(line) != school.amount_of(line) {
-      @answers.reconsider(line.id)
-    }
-  }
+  changed = @lines
+    .filter(
+      line => line.school_id == school.id
+        and (before.full_year != school.full_year
+          or before.amount_of(line) != school.amount_of(line))
+    )
+    .map(line => line.id)
+  @answers.take_all_apart(@left_overlapping(changed))
+  for id in changed { @answers.reconsider(id) }
 
   @schools[at] = school
   for line in @lines.filter(one => one.school_id == school.id) {
     if before.priority_of(line) != school.priority_of(line) {
-      @answers.take_all_apart(@displaced_among(@answers.course_of(line.id), before.priority_of(line)))
+      @answers.take_all_apart(
+        @displaced_among(@answers.course_of(line.id), before.priority_of(line))
+      )
     }
   }
 
@@ -134,7 +139,14 @@ pub fn Record.remove_school(edit self, school_id: Int) {
   claim @answers.remembers(old @answers, (old self).line_ids_at(school_id))
   claim @answers.adds_nothing(old @answers)
 
-  for id in @line_ids_at(school_id) { @remove_line(id) }
+  ids = @line_ids_at(school_id)
+  @answers.take_all_apart(@left_overlapping(ids))
+  for id in ids {
+    invariant @answers.remembers(old @answers, ids) and @answers.adds_nothing(old @answers)
+
+    @drop_line(id)
+  }
+
   @schools.retain(school => school.id != school_id)
   if @home_id == school_id { @home_id = none }
 }
@@ -155,7 +167,10 @@ pub fn Record.put_line(edit self, line: Line) {
     was.id == line.id and before != now and (before == :graded or is_crowded)
   }
 
-  claim may_displace or @answers.keeps_places(old @answers, [line.id])
+  spec may_unsettle = (old self).is_crowded_grade(line.id)
+    and any was in old @lines { was.id == line.id and not is_same_taking(was, line) }
+
+  claim may_displace or may_unsettle or @answers.keeps_places(old @answers, [line.id])
 
   // Even a new Pass leaves the answers about every other course alone.
   claim @answers.keeps_places(old @answers, own) and @answers.keeps_the_rest(old @answers, own)
@@ -187,26 +202,32 @@ pub fn Record.put_line(edit self, line: Line) {
   }
 
   (priority, new_priority) = (@priority_of(@lines[at]), @priority_of(line))
+  prove may_displace == (priority != new_priority and (priority == :graded or is_crowded))
   course = @answers.course_of(line.id)
   is_renamed = without_code(@lines[at].title) != without_code(line.title)
   corrected = Line { ..@lines[at], title: line.title, mark: line.mark, level: line.level }
-  if is_renamed or corrected != line { @answers.reconsider(line.id) }
+  if is_renamed or corrected != line {
+    @reopen_without(line.id)
+    spec reopened = @answers
+    @answers.reconsider(line.id)
+    proof keeps_to(old @answers, reopened, @answers, course, [line.id], course)
+  }
+
   if is_renamed { @subjects.tag([line.id], none) }
   @lines[at] = line
   spec between = @answers
   if priority != new_priority {
     displaced = @displaced_among(course, priority)
+    prove may_displace or displaced.is_empty()
     @answers.take_all_apart(displaced)
     proof keeps_to(
       old @answers,
       between,
       @answers,
-      [line.id],
+      course,
       displaced.flat_map(merge => merge.line_ids()),
       course,
     )
-  } else {
-    proof keeps_to(old @answers, between, between, [line.id], [], course)
   }
 }
 
@@ -219,11 +240,50 @@ fn Record.displaced_among(self, course: [Int], was: Priority) -> List<Merge> {
   claim result.is_empty() or was == :graded or any id in course { @answers.crowded.has(id) }
 
   @answers.merges.filter(merge => {
-    (ids, spans) = (merge.line_ids(), @spans_in(merge))
-    ids.all(id => course.has(id))
+    spans = @spans_in(merge)
+    merge.line_ids().all(id => course.has(id))
       and ((was == :graded and has_displaced_grades(spans))
-        or (ids.any(id => @answers.crowded.has(id)) and has_wasted_room(spans)))
+        or (@answers.is_crowded(merge) and has_wasted_room(spans)))
   })
+}
+
+// The answers that are asked about again when these lines leave their courses. A grade among parts
+// that came to more than one credit may be all that made the others overlap.
+fn Record.left_overlapping(self, leaving: [Int]) -> List<Merge> {
+  claim every merge in result {
+    @answers.merges.has(merge) and @answers.is_crowded(merge) and any line in @lines {
+      leaving.has(line.id) and merge.line_ids().has(line.id) and @priority_of(line) == :graded
+    }
+  }
+
+  grades = @lines.filter(line => leaving.has(line.id) and @priority_of(line) == :graded)
+  @answers.merges.filter(
+    merge => @answers.is_crowded(merge)
+      and grades.any(line => merge.line_ids().has(line.id))
+      and has_overlap(@spans_in(merge).filter(one => not leaving.has(one.id)))
+  )
+}
+
+// Reopens a line's course, if that's called for when it leaves.
+fn Record.reopen_without(edit self, id: Int) {
+  claim identical(self, Record { ..old self, answers: @answers })
+  claim @answers.remembers(old @answers, []) and @answers.adds_nothing(old @answers)
+  spec own = (old @answers).course_of(id)
+  claim @answers.keeps_places(old @answers, own) and @answers.keeps_the_rest(old @answers, own)
+  claim (old self).is_crowded_grade(id) or @answers == old @answers
+
+  left = @left_overlapping([id])
+  spec ids = left.flat_map(merge => merge.line_ids())
+  prove every merge in left { merge.line_ids().has(id) }
+  prove every one in ids { own.has(one) }
+  prove left.is_empty() or left.has(left[0])
+  @answers.take_all_apart(left)
+  proof keeps_to(old @answers, @answers, @answers, ids, [], own)
+}
+
+spec fn Record.is_crowded_grade(self, id: Int) -> Bool {
+  (any merge in @answers.merges { merge.line_ids().has(id) and @answers.is_crowded(merge) })
+    and any line in @lines { line.id == id and @priority_of(line) == :graded }
 }
 
 // Where a line lies in its course. Unlike a Part, it needn't convert for now.
@@ -234,7 +294,13 @@ fn Record.spans_in(self, merge: Merge) -> List<Span> {
     line = try @lines.first_where(one => one.id == placed.line_id)
     school = @school(line.school_id)
     length = try credit.convert(try school.amount_of(line), school.full_year)
-    Span { id: line.id, time: line.time_rank(), priority: school.priority_of(line), from: placed.from, to: placed.from + length }
+    Span {
+      id: line.id,
+      time: line.time_rank(),
+      priority: school.priority_of(line),
+      from: placed.from,
+      to: placed.from + length,
+    }
   })
 }
 
@@ -263,7 +329,6 @@ spec fn is_same_taking(a: Line, b: Line) -> Bool {
     and without_code(a.title) == without_code(b.title)
 }
 
-// allow(slow-guard): A record has only a few dozen lines to check.
 pub fn Record.remove_line(edit self, id: Int) {
   claim self == Record {
     ..old self,
@@ -277,9 +342,20 @@ pub fn Record.remove_line(edit self, id: Int) {
     @subjects.tags.get(other) == if other == id { none } else { (old @subjects).tags.get(other) }
   }
 
-  claim @answers.says_nothing_of(id) and @answers.keeps_places(old @answers, [id])
   claim @answers.remembers(old @answers, [id]) and @answers.adds_nothing(old @answers)
 
+  // No other course is touched, and nor is the rest of its own, unless it's a grade among parts
+  // that came to more than one credit.
+  spec own = (old @answers).course_of(id)
+  claim @answers.says_nothing_of(id) and @answers.keeps_places(old @answers, own)
+  claim (old self).is_crowded_grade(id) or @answers.keeps_places(old @answers, [id])
+
+  @reopen_without(id)
+  @drop_line(id)
+}
+
+// allow(slow-guard): A record has only a few dozen lines to check.
+fn Record.drop_line(edit self, id: Int) {
   @answers.forget(id)
   @subjects.tag([id], none)
   @lines.retain(line => line.id != id)
