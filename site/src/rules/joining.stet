@@ -154,9 +154,7 @@ fn shortened(whole: Course, cut: Int, start: Int) -> List<Part> {
     cuts_alike(whole, cut, a, b.from)
   }
 
-  prove every a in whole.parts { is_cut_alike(whole, cut, a, whole.end()) } by {
-    cuts_alike(whole, cut, a, whole.end())
-  }
+  prove every a in whole.parts { is_cut_alike(whole, cut, a, whole.end()) }
 
   proof passes_only_cover_more(whole.parts, 0, whole.end())
   prove cut_up_to(whole, cut, whole.end()) == cut

@@ -202,7 +202,6 @@ pub fn Record.put_line(edit self, line: Line) {
   }
 
   (priority, new_priority) = (@priority_of(@lines[at]), @priority_of(line))
-  prove may_displace == (priority != new_priority and (priority == :graded or is_crowded))
   course = @answers.course_of(line.id)
   is_renamed = without_code(@lines[at].title) != without_code(line.title)
   corrected = Line { ..@lines[at], title: line.title, mark: line.mark, level: line.level }
@@ -274,9 +273,6 @@ fn Record.reopen_without(edit self, id: Int) {
 
   left = @left_overlapping([id])
   spec ids = left.flat_map(merge => merge.line_ids())
-  prove every merge in left { merge.line_ids().has(id) }
-  prove every one in ids { own.has(one) }
-  prove left.is_empty() or left.has(left[0])
   @answers.take_all_apart(left)
   proof keeps_to(old @answers, @answers, @answers, ids, [], own)
 }

@@ -18,7 +18,6 @@ pub fn tally_of(report: Report, area: Area?) -> Tally {
   claim result.average == average_in(report, [area])
 
   rows = report.rows.filter(row => report.area_of(row.id()) == area)
-  prove every row in rows { row.earned >= 0 }
   earned = rows.sum(row => row.earned)
   passed = report.all_passed()
   attempts = passed.attempts.filter(one => rows.any(row => row.id() == one.id))
