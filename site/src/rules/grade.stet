@@ -37,6 +37,9 @@ pub fn Grade.is_pass_or_fail(self) -> Bool { self is :pass | :no_pass }
 pub type Priority = nothing_earned | pass | graded
 
 pub fn Grade.priority(self) -> Priority {
+  claim (result == :graded) == (@points is not none or self == :in_progress)
+  claim (result == :pass) == (@points is none and @is_passing)
+
   match self {
     :no_pass | :withdrawn => :nothing_earned
     :pass => :pass

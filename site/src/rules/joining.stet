@@ -95,6 +95,9 @@ pub fn squeeze(first: Course, second: Course) -> (List<Part>, List<Part>) {
 
   (a, b) = (without_gaps(first), without_gaps(second))
   excess = max(0, a.length() + b.length() - one_credit)
+
+  // A stretch is idle if it has only withdrawals and No passes. The first course gives up its
+  // Passes only for what the second's idle stretches can't spare.
   (a_idle, b_idle) = (a.length() - length_of(a, :pass), b.length() - length_of(b, :pass))
   proof passes_only_cover_more(a.parts, 0, a.end())
   proof passes_only_cover_more(b.parts, 0, b.end())

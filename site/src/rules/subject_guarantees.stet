@@ -104,6 +104,7 @@ pub proof fn only_the_latest_year_is_on_track(report: Report, area: Area?) {
       and every line in report.record.lines { line.year <= row.entry.line.year }
   }
 
+  // With no such line, passing what's in progress would change nothing, so nothing is on track.
   if report.all_passed() == report.ledger {
     spec tallies = tallies_of(report)
     prove every one in tallies { one.in_progress == 0 }
