@@ -24,7 +24,7 @@ The browser keeps one report at a time, which every tab shows. Use **Save file**
 
 A *line* is one entry on a transcript, and a *course* has one or more lines. An *answer* is what you say on the Repeats step. Under each rule is what's proved for every record, and what's only tested. Three limits apply to them all:
 
-- **Reading titles is only tested.** That's how the page finds look-alikes, parts, catalog codes, one-term subjects and lines that call themselves repeats. A repeat that it misses earns credit twice, and doesn't block finishing. "Reading titles" below and REVIEWS.md list the known misses.
+- **Reading titles is only tested.** That's how the page finds look-alikes, parts, catalog codes, one-term subjects and lines that call themselves repeats. A repeat that it misses earns credit twice, and doesn't block finishing. "Reading titles" below lists the known misses.
 - **The page itself is only tested.** That covers all that's drawn or printed, whether each button and field does what it says, saving and Undo.
 - **The proofs don't rule out a crash or a hang.** They also rely on each line having its school, and on no two schools or lines sharing an id, which is checked whenever a record is read or changed.
 
@@ -43,7 +43,7 @@ A *line* is one entry on a transcript, and a *course* has one or more lines. An 
   - Proved: a line at that level never gets grade points. Striking out every Pass, No pass and withdrawal, and keeping the answers, changes neither the plain nor the weighted average. When two courses are laid out as parts of one, a Pass never takes a grade's room: the graded lines within each overlap only as they did, and if they all come to at most one credit, none lies over a graded line of the other.
   - Only tested: that your answer saves that layout, and that the average stays the same as you add a Pass, call it a repeat, join it in any order or remove it.
 - **A withdrawal never moves the average, or takes credit from a line that she passed.**
-  - Proved: all that's proved above of a Pass holds for a withdrawal. And if two courses that are laid out as parts come to at most one credit without their withdrawals and No passes, their other lines overlap only as they did, Passes included.
+  - Proved: as above, striking withdrawals out changes no average, and one never takes a grade's room when two courses are laid out as parts. And if two courses that are laid out as parts come to at most one credit without their withdrawals and No passes, their other lines overlap only as they did, Passes included.
   - Only tested: that your answer saves that layout, that every other line counts as it would without the withdrawals in any order of joining, and what happens when a mark is corrected.
 - **A pasted number is a failure only if it's ticked.**
   - Proved: a paste can't be added while a row that's read as a failing number is unticked. After retyping, a row is ticked only if one with the same text was.
@@ -115,7 +115,7 @@ The academic areas are English, Math, Science, Social studies and World language
 - **The limit of suggestions.** They come from a short list of common English words, in site/src/rules/area.stet, matched whole once abbreviations are spelled out. A title with no listed word gets none, such as "Advisory" or "APUSH", and nor does one with words of two areas, such as "Art History". A listed word can mislead, as in "Food Science" or "Intro to Eng Design", so read them before you accept.
 - **Requirements.** Each is a decimal, a fraction or a mixed number, where 1 is a full-year course. Blank or 0 requires nothing. It's read as a line's credit is, up to 1,000, but 0.33 is never taken for a third. It's saved on Enter or on leaving the field. A figure that can't be read exactly, such as 1/7, is refused, and the requirement stays as it was.
 - **Standing.** A requirement is "Met" if earned credit covers it, and "On track" if passing everything in progress would. Otherwise it's "Short by" what would then still be lacking. Credit beyond another area's requirement counts toward Elective's, but stays listed in its own area. Credit that isn't placed counts toward nothing. Being short never blocks finishing. The step and the report say what other areas give Elective only if Elective requires something.
-- **In progress.** A line is in progress only in the latest school year on the record, which takes in the summer after it. An earlier one is shown as "Incomplete", and its note says that it has no final grade. It earns nothing, isn't averaged, helps no standing and doesn't block finishing. It's joined and asked about just as a line in progress is.
+- **In progress.** A line is in progress only in the latest school year on the record, which takes in the summer after it. An earlier one is shown as "Incomplete", and its note says that it has no final grade. It earns nothing, isn't averaged, helps no standing and doesn't block finishing. It's joined and asked about just as a line in progress is, so unlike a withdrawal, it keeps its room among parts that come to more than one credit.
 - **Averages.** Each area's average, and the academic one over the five academic areas, take their lines' points and credit averaged just as the overall one does. Each is "—" if nothing is averaged.
 - **The report.** While no line is tagged and nothing is required, it prints none of this. Otherwise it has the table of areas, each line's area and the academic averages, and every course has to be placed before it can be finished.
 
@@ -147,7 +147,10 @@ A pasted title sets its level, whatever its case or punctuation. The word "AP" o
 No reading of titles catches every repeat, so look over the courses, and compare any two by hand. The rules stop here:
 
 - An unrelated title isn't asked about, and nor is an unknown abbreviation, such as "WH" or "APUSH". "W" is always "World", even in "W Civ" or "w/ Lab".
-- Other marks of a repeat, such as "CR" or "Repeated", are ordinary words.
+- Other marks of a repeat, such as "CR", "Repeated" or "Re-take", are ordinary words.
+- A label on each title hides a repeat, as with "Biology (P)" and "Biology Summer School", or "Geometry Regents" and "Geometry Accelerated".
+- Other ways to name a part aren't read, such as "English 9-1" or "Winter", so such a half can be joined to its own retake. "PT" is always "Part", and never a subject.
+- A number in a label is taken for the course's own, which hides "Biology Summer School 2024", "Geometry (2nd Attempt)", "Geometry Take 2" and "United States History Since 1877". "English Ten" and "Physical Ed" aren't read either.
 - A grade level is taken for the course's own number, so "Biology 10" doesn't look like "Biology I", nor "10th Grade Biology" like "Biology".
 - "MA 201", "M21" and a code at the end of a title aren't catalog codes, and can still hide a repeat.
 - Nothing is read in a code that's set aside. So halves of "ENG101 Composition" and "ENG102 Composition" are joined, and "ENG101" doesn't look like "ENG101 Composition". Any word that isn't known counts as a subject, as in "ENG101 Lab". Where only one transcript names a course by its code, type the subject after it.
@@ -158,10 +161,22 @@ No reading of titles catches every repeat, so look over the courses, and compare
 The owner has settled that these stay as they are.
 
 - **Only the student's name tells two reports apart.** If another tab opens a report with the same name, or both have none, an open form stays open and is saved into it.
-- **Unknown abbreviations aren't read.** "Psych" isn't known as a one-term subject, so two terms of it in one year are joined unasked.
+- **Unknown abbreviations aren't read.** "Psych" isn't known as a one-term subject, and nor is "Macroeconomics", so two terms of either in one year are joined unasked.
 - **Changing only a code that's set aside keeps a line's answers.**
 - **A pass-or-fail line's tag counts like any other.** So it can place an untagged graded half that joins it, or disagree with one and leave the course not placed. The averages by subject then change with that course's area, though never by the Pass's own grade or credit.
 - **Saved reports still open, with their answers as given,** and become drafts if there's a new question. An old wrong answer has to be reopened by hand. That includes a course whose grades were pushed together by a Pass or a withdrawal.
+- **A shared row of the shorter table lists each original grade where they differ.**
+
+So do these, which the reviews in REVIEWS.md found, along with the misses under "Reading titles".
+
+- An Incomplete from the latest school year counts as in progress.
+- A pasted row that lacks its grade can take one from its title, as "Geometry A 0.5" does. A paste can't set "Pass or fail", so an F in such a course is averaged until its level is corrected.
+- At a trimester school whose full-year course is 0.99, a line of 0.33 isn't a third of it. Enter 1 for that school.
+- Under "Credit only", an F at the sending school stays in the average after a retake elsewhere.
+- The note on parts that come to more than one credit says that something "was taken again".
+- Calling two courses a repeat erases an "All with this title are different" that covered both, and its questions come back.
+- A form that's left open undoes another tab's correction of the same line.
+- The shorter table prints a title twice if its lines differ in their spaces.
 
 ## Where the brief is silent
 
@@ -175,7 +190,7 @@ And the rest:
 
 - One credit is a full-year course. The average is weighted by credit, and rounded half up to three places. An A+ is 4.0, and a D− passes.
 - The latest grade is the one whose term ends last, or of two that end together, the one that began last. In the very same term, it's the one that was entered last.
-- A repeat of part of a course replaces only that part. Each choice has its own words, and names its stretch, such as a half, a third or a quarter. If the lines don't lie in the order that they were taken, or in the order that their titles name, it also names those that it lies over, or just those if they fill the stretch and no other line shares a name with them. Failing a repeat never takes credit away.
+- A repeat of part of a course replaces only that part. Each choice has its own words, and names its stretch, such as a half, a third or a quarter. If the lines don't lie in the order that they were taken, or in the order that their titles name, it also names those that it lies over, or just those if they fill the stretch and no other line shares a name with them. Failing a repeat never takes credit away. Two courses of the same length have just one choice, which lays them over each other as they lie. So if their halves lie in different orders, reopen one and answer for each half.
 - Two parts that are joined and come to more than one credit are taken to overlap, and earn at most one. A gap that a corrected or removed line left gives way first, then a withdrawal or a No pass, and then a Pass. The Pass then lies under the part beside it, and earns only what that part didn't, under "Latest grade" too.
 - So "Two parts of one course" is offered whenever it would be without the lines that give way, and for such a line beside parts that make a full course. It's never offered for a line of one credit or more.
 - When a grade becomes a Pass, a No pass or a withdrawal, by its mark, its level or its school's scale, its course is asked about again if two other graded parts of it overlap or lie out of order, even by an answer that called them a repeat. Its course includes one that it has left and is still to be asked about, but not one that you've since called different. A course whose parts came to more than one credit is also asked about again if a correction to or from one of those leaves a withdrawal or a No pass with a stretch to itself, while other lines overlap. Otherwise such a line that becomes a grade stays where it lies.

@@ -1,5 +1,7 @@
 # Reviews
 
+These describe the page as it was. README.md says what holds today, and gives what wasn't mended as limits.
+
 ## 2027-01-08, of 66c4f66
 
 I read the rules and the views, and drove the built page in Chromium. I opened 210 drawn records of up to 80 lines, gave about 4,200 random answers and reopenings, and compared the averages and credits with a separate model in exact fractions, under drawn policies and with "Shorter table" off and on. They all agreed, and nothing panicked. I also tried some 40 pairs of titles, pasting, double clicks, two tabs, replacing a report and undoing that, files that were cut short or edited, the print layout at A4's width, and a record of 256 lines, which opens in under a second. I didn't look at page breaks.
