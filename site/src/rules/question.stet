@@ -203,6 +203,8 @@ fn Question.laid_out(self, fit: Fit) -> List<Part> {
   }
 
   if not @is_squeezed(fit) {
+    // This saves a long search.
+    prove @fits_in_a_credit(:graded) or not @fits_in_a_credit(:pass)
     (first, second) = fit.starts()
     return moved(@earlier, first) + moved(@later, second)
   }
