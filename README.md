@@ -167,7 +167,7 @@ The owner has settled that these stay as they are.
 - **Saved reports still open, with their answers as given,** and become drafts if there's a new question. An old wrong answer has to be reopened by hand. That includes a course whose grades were pushed together by a Pass or a withdrawal.
 - **A shared row of the shorter table lists each original grade where they differ.**
 
-So do these, which the reviews in REVIEWS.md found, along with the misses under "Reading titles".
+The rest of what the reviews in REVIEWS.md found stays too. That is the misses under "Reading titles", and these:
 
 - An Incomplete from the latest school year counts as in progress.
 - A pasted row that lacks its grade can take one from its title, as "Geometry A 0.5" does. A paste can't set "Pass or fail", so an F in such a course is averaged until its level is corrected.
