@@ -3,8 +3,10 @@ import unicode
 import ./answers { Placement }
 import ./area { Area }
 import ./calendar { Term, Year }
+import ./course { Course }
 import ./grade { Level }
 import ./policy { Policy }
+import ./question { Question }
 import ./record { Record }
 import ./scale { Preset }
 import ./transcript { Converted, Line, School }
@@ -51,19 +53,27 @@ pub fn record_of(lines: [Line]) -> Record {
   made
 }
 
+// These are lines at the three schools of `transfer`.
 pub fn north(title: Str, mark: Str, credit: Str, year: Year, term: Term) -> Line {
   line(title, mark, credit, year: year, term: term, at: 1)
 }
 
-pub fn south(title: Str, mark: Str, credit: Str, term: Term) -> Line {
-  line(title, mark, credit, year: 2024, term: term, at: 2)
+pub fn south(title: Str, mark: Str, credit: Str, year: Year, term: Term) -> Line {
+  line(title, mark, credit, year: year, term: term, at: 2)
 }
 
-pub fn trimester(title: Str, mark: Str, year: Year, term: Term, credit: Str = "0.33") -> Line {
+pub fn third(title: Str, mark: Str, credit: Str, year: Year, term: Term) -> Line {
   line(title, mark, credit, year: year, term: term, at: 3)
 }
 
-// The same at North, South and Third. South has 100 points, and prints 10 for a full-year course.
+// A course at Third in 2026–27, with a mark for each trimester.
+pub fn in_trimesters(title: Str, marks: [Str]) -> List<Line> {
+  terms = [Term.trimester_1, :trimester_2, :trimester_3]
+  List.filled_by(3, at => third(title, marks[at], "0.33", 2026, terms[at]))
+}
+
+// A record at North, South and Third, which South sends. South has 100 points, and prints 10 for a
+// full-year course. Third has trimesters.
 pub fn transfer(lines: [Line]) -> Record {
   var made = Record { student: "Ana", counselor: "Mr. Bell", home_id: 2 }
   made.put_school(School { ..school(1), name: "North" })
@@ -81,6 +91,24 @@ pub fn transfer(lines: [Line]) -> Record {
 
 pub fn sent_by_third(lines: [Line]) -> Record { Record { ..transfer(lines), home_id: 3 } }
 
+pub fn ticked(given: Record) -> Record { Record { ..given, has_shorter_table: true } }
+
+// A D at North in the fall, and a B in the spring, which is at South if she `has_moved`.
+pub fn halves(fall: Str, spring: Str, has_moved: Bool = false) -> Record {
+  second = if has_moved {
+    south(spring, "85", "5", 2023, :spring)
+  } else {
+    north(spring, "B", "0.5", 2023, :spring)
+  }
+
+  sent_by_third([north(fall, "D", "0.5", 2023, :fall), second])
+}
+
+// A D for a full year at North, and a B for the next at South.
+pub fn two_years(first: Str, second: Str) -> Record {
+  transfer([north(first, "D", "1", 2023, :full_year), south(second, "85", "10", 2024, :full_year)])
+}
+
 // Three courses that were each taken in terms at one school, and one that a move cut in half.
 pub fn in_terms() -> Record {
   transfer([
@@ -88,23 +116,22 @@ pub fn in_terms() -> Record {
     north("English 9", "B", "0.5", 2023, :spring),
     north("Algebra I", "B", "0.5", 2023, :fall),
     north("Algebra I", "C", "0.5", 2023, :spring),
-    line("Chemistry", "B", "0.33", year: 2026, term: :trimester_1, at: 3),
-    line("Chemistry", "B", "0.33", year: 2026, term: :trimester_2, at: 3),
-    line("Chemistry", "B", "0.33", year: 2026, term: :trimester_3, at: 3),
+    third("Chemistry", "B", "0.33", 2026, :trimester_1),
+    third("Chemistry", "B", "0.33", 2026, :trimester_2),
+    third("Chemistry", "B", "0.33", 2026, :trimester_3),
     north("Geometry", "B", "0.5", 2024, :fall),
-    south("Geometry", "85", "5", :spring),
+    south("Geometry", "85", "5", 2024, :spring),
   ])
 }
 
 // Two courses in halves, sent by Third. Only English 9 has the same grade in both.
 pub fn two_in_halves() -> Record {
-  lines = [
+  sent_by_third([
     north("English 9", "A", "0.5", 2023, :fall),
     north("Algebra I", "B", "0.5", 2023, :fall),
     north("English 9", "A", "0.5", 2023, :spring),
     north("Algebra I", "B+", "0.5", 2023, :spring),
-  ]
-  Record { ..transfer(lines), home_id: 3 }
+  ])
 }
 
 // Three courses that each have a suggestion. Two get extra points, and one of those is academic.
@@ -117,9 +144,9 @@ pub fn with_honors() -> Record {
   Record { ..transfer(lines), policy: Policy { weighting: :everywhere } }
 }
 
-// The same as `transfer`, with each line tagged, and sent by Third.
+// The same as `sent_by_third`, with each line tagged.
 pub fn tagged(lines: [(Line, Area)]) -> Record {
-  var made = Record { ..transfer(lines.map(one => one.0)), home_id: 3 }
+  var made = sent_by_third(lines.map(one => one.0))
   for at, (_, area) in lines { made.subjects.tag([4 + at], area) }
   made
 }
@@ -134,9 +161,9 @@ pub fn five_courses() -> Record {
     (line("English 9", "A"), :english),
     (line("Algebra I", "D"), :math),
     (line("Band", "A"), :arts),
-    (south("Algebra I", "85", "10", :full_year), :math),
-    (south("Biology", "P", "10", :full_year), :science),
-    (south("PE", "95", "5", :fall), :pe_and_health),
+    (south("Algebra I", "85", "10", 2024, :full_year), :math),
+    (south("Biology", "P", "10", 2024, :full_year), :science),
+    (south("PE", "95", "5", 2024, :fall), :pe_and_health),
   ])
   call_a_repeat(edit made, [5, 7])
   made
@@ -146,10 +173,19 @@ pub fn five_courses() -> Record {
 pub fn disputed() -> Record {
   var made = tagged([
     (line("Statistics", "C"), :math),
-    (south("Data Science", "85", "10", :full_year), :science),
+    (south("Data Science", "85", "10", 2024, :full_year), :science),
   ])
   call_a_repeat(edit made, [4, 5])
   made
+}
+
+// Any two numbers pick two different courses to ask about.
+pub fn pair(courses: [Course], a: Int, b: Int) -> Question {
+  require courses.size >= 2
+
+  first = a % courses.size
+  second = (first + 1 + b % (courses.size - 1)) % courses.size
+  Question { earlier: courses[min(first, second)], later: courses[max(first, second)] }
 }
 
 // Any word that has three digits in a row.

@@ -2,7 +2,7 @@
 import ./answers { Difference, Placement }
 import ./course { Course, Part }
 import ./credit { one_credit }
-import ./fixtures { line, record_of }
+import ./fixtures { line, pair, record_of }
 import ./ledger { gpa_text }
 import ./policy { Policy }
 import ./question { Question }
@@ -25,12 +25,6 @@ fn parts_of(drawn: [(Pick, Pick)], marks: [Str]) -> List<Line> {
 }
 
 fn is_graded(row: Row) -> Bool { row.entry.grade is not :pass | :no_pass }
-
-fn pair(courses: [Course], a: Int, b: Int) -> Question {
-  first = a % courses.size
-  second = (first + 1 + b % (courses.size - 1)) % courses.size
-  Question { earlier: courses[min(first, second)], later: courses[max(first, second)] }
-}
 
 // Returns false if the page doesn't offer that.
 fn join(edit given: Record, asked: Question) -> Bool {

@@ -1,7 +1,7 @@
 import ./answers { Difference }
 import ./calendar { Term }
 import ./course { gather }
-import ./fixtures { entries, line }
+import ./fixtures { entries, line, pair, third }
 import ./transcript { Line }
 
 fn asked(lines: [Line], given: Answers) -> List<Question> {
@@ -77,14 +77,8 @@ test "each answer settles only the courses that it's about" {
 type Pick = Int where 0 <= it <= 3
 type SeveralPicks = List<Pick> where it.size <= 5
 
-fn third(title: Str, term: Pick) -> Line {
-  line(
-    title,
-    "B",
-    "1/3",
-    term: [Term.trimester_1, :trimester_2, :trimester_3, :summer][term],
-    at: 3,
-  )
+fn in_term(title: Str, term: Pick) -> Line {
+  third(title, "B", "1/3", 2023, [Term.trimester_1, :trimester_2, :trimester_3, :summer][term])
 }
 
 test "a line that calls itself a repeat is asked about, and leaves the others joined as they were" (
@@ -92,12 +86,12 @@ test "a line that calls itself a repeat is asked about, and leaves the others jo
   wording: Pick,
   term: Pick,
 ) {
-  plain = terms.map(one => third("Geometry", one))
+  plain = terms.map(one => in_term("Geometry", one))
   title =
     ["Geometry (Repeat)", "RETAKE: GEOM", "Geometry Credit Recovery", "Geometry C/retake"][wording]
 
   for entered_at in 0..=plain.size {
-    lines = plain[..entered_at] + [third(title, term)] + plain[entered_at..]
+    lines = plain[..entered_at] + [in_term(title, term)] + plain[entered_at..]
     (all, id) = (entries(lines), entered_at + 1)
     others = gather(all.filter(entry => entry.line.id != id), Answers {})
     expect gather(all, Answers {}).filter(course => course.line_ids() != [id]) == others
@@ -110,11 +104,8 @@ test "a line that calls itself a repeat is asked about, and leaves the others jo
 fn joined_in_order(lines: [Line], picks: [(Pick, Pick)]) -> Course {
   var given = Answers {}
   for (a, b) in picks {
-    courses = gather(entries(lines), given)
-    first = a % courses.size
-    second = (first + 1 + b % (courses.size - 1)) % courses.size
-    pair = Question { earlier: courses[min(first, second)], later: courses[max(first, second)] }
-    given.merge(pair.placements(pair.joining_fit() else panic("they're parts")))
+    parts = pair(gather(entries(lines), given), a, b)
+    given.merge(parts.placements(parts.joining_fit() else panic("they're parts")))
   }
 
   [whole] = gather(entries(lines), given) else panic("they're all joined")

@@ -4,7 +4,7 @@ import ./answers { Difference }
 import ./calendar { Term }
 import ./course { Course }
 import ./credit { one_credit }
-import ./fixtures { line, record_of }
+import ./fixtures { line, pair, record_of }
 import ./notes { notes_for }
 import ./policy { Policy }
 import ./question { Question }
@@ -81,13 +81,6 @@ fn Session.say_different(edit self, asked: Question) {
   @same.retain(((a, b)) => not (first.has(a) and second.has(b) or first.has(b) and second.has(a)))
 }
 
-fn pair(courses: [Course], a: Int, b: Int) -> Question? {
-  if courses.size < 2 { return none }
-  first = a % courses.size
-  second = (first + 1 + b % (courses.size - 1)) % courses.size
-  Question { earlier: courses[min(first, second)], later: courses[max(first, second)] }
-}
-
 fn Session.do(edit self, deed: Deed) {
   (courses, ids) = (Report(@record).courses, @record.lines.map(one => one.id))
   match deed {
@@ -98,8 +91,8 @@ fn Session.do(edit self, deed: Deed) {
       @record.remove_line(id)
       @same.retain(((a, b)) => a != id and b != id)
     }
-    :say_same(a, b, choice) => @say_same(pair(courses, a, b) else return, choice)
-    :say_different(a, b) => @say_different(pair(courses, a, b) else return)
+    :say_same(a, b, choice) => if courses.size > 1 { @say_same(pair(courses, a, b), choice) }
+    :say_different(a, b) => if courses.size > 1 { @say_different(pair(courses, a, b)) }
     :say_repeats_nothing(at) => {
       asked = Report(@record).unexplained()
       if asked.size > 0 {

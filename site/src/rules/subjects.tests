@@ -15,7 +15,7 @@ fn areas(given: Record) -> List<Text> {
 fn geometry() -> Record {
   var given = transfer([north("Geometry", "B", "0.5", 2024, :fall)])
   given.subjects.tag([4], :math)
-  given.put_line(south("Geometry", "85", "5", :spring))
+  given.put_line(south("Geometry", "85", "5", 2024, :spring))
   given
 }
 
@@ -50,7 +50,7 @@ test "a tag goes with its line, or its school" {
 test "a course whose tags disagree isn't placed, until it's reopened or an area is chosen" {
   var given = transfer([
     north("Statistics", "C", "1", 2023, :full_year),
-    south("Data Science", "85", "10", :full_year),
+    south("Data Science", "85", "10", 2024, :full_year),
   ])
   given.subjects.tag([4], :math)
   given.subjects.tag([5], :science)

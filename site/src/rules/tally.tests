@@ -1,7 +1,8 @@
 import ./area { area_text }
-import ./calendar { Term }
 import ./credit { credit_text, one_credit }
-import ./fixtures { call_a_repeat, disputed, five_courses, line, north, south, tagged, with_honors }
+import ./fixtures {
+  call_a_repeat, disputed, five_courses, in_trimesters, line, north, south, tagged, with_honors,
+}
 import ./ledger { gpa_text }
 import ./policy { Policy }
 import ./record { Record }
@@ -53,7 +54,7 @@ test "a course whose tags disagree earns its credit in no area" {
 
 test "an untagged half counts in its course's area" {
   var given = tagged([(north("Geometry", "B", "0.5", 2024, :fall), :math)])
-  given.put_line(south("Geometry", "85", "5", :spring))
+  given.put_line(south("Geometry", "85", "5", 2024, :spring))
   expect earning(given) == ["Math 1 3.000"]
   given.put_line(Line { ..given.lines[0], mark: "A" })
   expect earning(given) == ["Math 1 3.500"]
@@ -94,18 +95,7 @@ test "credit beyond a requirement counts toward Elective's, and stays in its own
   expect given_to_elective(tallies_of(Report(given))).0 == one_credit and Report(given).can_finish()
 }
 
-fn chemistry(marks: [Str]) -> Record {
-  terms = [Term.trimester_1, :trimester_2, :trimester_3]
-  tagged(
-    List.filled_by(
-      3,
-      at => (
-        line("Chemistry", marks[at], "0.33", year: 2026, term: terms[at], at: 3),
-        Area.science,
-      ),
-    )
-  )
-}
+fn in_science(lines: [Line]) -> Record { tagged(lines.map(one => (one, Area.science))) }
 
 test "a requirement is on track if passing what's in progress would meet it" {
   (marks, expected) = each(
@@ -113,7 +103,7 @@ test "a requirement is on track if passing what's in progress would meet it" {
     (["B", "B", "B"], ("1", "0", "Met")),
     (["B", "IP", "W"], ("1/3", "1/3", "Short by 1/3")),
   )
-  expect standings(requiring(chemistry(marks), [(:science, "1")]))
+  expect standings(requiring(in_science(in_trimesters("Chemistry", marks)), [(:science, "1")]))
     == [(Text(expected.0), Text(expected.1), Text(expected.2))]
 }
 
@@ -126,7 +116,9 @@ test "a repeat that's in progress brings a requirement no nearer" (chosen: Polic
 }
 
 test "Elective is on track by what another area will have to spare" {
-  given = requiring(chemistry(["B", "IP", "IP"]), [(:science, "2/3"), (:elective, "1/3")])
+  given = requiring(in_science(in_trimesters("Chemistry", ["B", "IP", "IP"])), [
+    (:science, "2/3"), (:elective, "1/3"),
+  ])
   expect standings(given).map(one => one.2) == ["On track", "On track"]
   expect standings(requiring(given, [(:elective, "1/2")]))[1].2 == "Short by 1/6"
 }

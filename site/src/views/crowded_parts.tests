@@ -1,13 +1,13 @@
 // What becomes of two passed halves that were joined with a third line.
 import test_tabs { BrowserTab, css }
-import ../rules/fixtures { north, sent_by_third, trimester }
+import ../rules/fixtures { north, sent_by_third, third }
 import ./pages { answer, can_finish, go_to, open_repeats, questions, totals }
 
 with test_tabs
 
 fn joined_after(first_mark: Str) -> BrowserTab {
   tab = open_repeats(sent_by_third([
-    trimester("Geometry", first_mark, 2023, :trimester_1),
+    third("Geometry", first_mark, "0.33", 2023, :trimester_1),
     north("Geometry", "A", "0.5", 2024, :fall),
     north("Geometry", "C", "0.5", 2025, :spring),
   ]))
@@ -24,7 +24,7 @@ test "a withdrawal gives way to the two halves" {
 
 test "a withdrawal or a No pass gives way before a Pass does" {
   tab = open_repeats(sent_by_third([
-    trimester("Art", "P", 2023, :trimester_1),
+    third("Art", "P", "0.33", 2023, :trimester_1),
     north("Art", "A", "0.5", 2024, :fall),
     north("Art", each("W", "NP"), "0.5", 2025, :spring),
   ]))

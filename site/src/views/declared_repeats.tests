@@ -1,17 +1,13 @@
 // Lines that call themselves repeats, whether or not another line looks like them.
 import test_tabs { css, open_tab }
-import ../rules/fixtures { line, north, south, transfer }
+import ../rules/fixtures { line, north, south, transfer, two_years }
 import ../rules/record { Record }
 import ./pages { answer, can_finish, go_to, open_repeats, totals }
 
 with test_tabs
 
-fn retaken(first: Str, again: Str) -> Record {
-  transfer([north(first, "D", "1", 2023, :full_year), south(again, "85", "10", :full_year)])
-}
-
 test "a credit recovery blocks finishing until he picks the course that it repeats" {
-  tab = open_repeats(retaken("Algebra I", "Credit Recovery"))
+  tab = open_repeats(two_years("Algebra I", "Credit Recovery"))
   expect not can_finish(tab)
   expect tab.texts(css(".waiting")) == ["1"]
   expect not tab.is_visible("No possible repeat is waiting for an answer.")
@@ -25,7 +21,7 @@ test "a credit recovery blocks finishing until he picks the course that it repea
 
 test "a line that repeats nothing counts in full, with a note, until that's undone or reopened" {
   set_time_limit(120s)
-  tab = open_repeats(retaken("Algebra I", "Credit Recovery"))
+  tab = open_repeats(two_years("Algebra I", "Credit Recovery"))
   tab.click("It repeats nothing on this record")
   tab.click("Undo")
   expect not can_finish(tab)
@@ -54,7 +50,7 @@ test "a look-alike that's called different, or a part, has still to be explained
     each(("Different courses", "1", "10", "2"), ("Two parts of one course", "0.5", "5", "1"))
   tab = open_repeats(transfer([
     north("Band", "D", at_north, 2023, :full_year),
-    south("Band (Repeat)", "85", at_south, :full_year),
+    south("Band (Repeat)", "85", at_south, 2024, :full_year),
   ]))
   answer(tab, choice)
   expect not can_finish(tab)
@@ -63,7 +59,7 @@ test "a look-alike that's called different, or a part, has still to be explained
 }
 
 test "a look-alike that's called a repeat is settled in one click" {
-  tab = open_repeats(retaken("Band", "Band (Repeat)"))
+  tab = open_repeats(two_years("Band", "Band (Repeat)"))
   answer(tab, "It's a repeat")
   expect can_finish(tab) and totals(tab) == ["3.000", "1"]
 }

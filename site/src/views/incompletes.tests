@@ -2,7 +2,7 @@
 import test_tabs { BrowserTab, css }
 import ../rules/fixtures { line, north, tagged }
 import ../rules/record { Record }
-import ./pages { go_to, open_with, paste }
+import ./pages { go_to, open_report, open_with, paste }
 
 with test_tabs
 
@@ -14,12 +14,6 @@ fn senior() -> Record {
   ])
   made.subjects.set_required(:math, 3000)
   made
-}
-
-fn open_report(given: Record) -> BrowserTab {
-  tab = open_with(given)
-  go_to(tab, "Report")
-  tab
 }
 
 fn math(tab: BrowserTab) -> Text { tab.texts(css(".area:nth-child(2) td")).join(" | ") }

@@ -1,15 +1,11 @@
 // Titles that say which part of a course they are.
 import test_tabs { css }
 import time
-import ../rules/fixtures { north, sent_by_third }
+import ../rules/fixtures { halves, north, sent_by_third }
 import ../rules/record { Record }
 import ./pages { answer, can_finish, go_to, open_repeats, paste, questions, totals }
 
 with test_tabs
-
-fn two_terms(fall: Str, spring: Str) -> Record {
-  sent_by_third([north(fall, "D", "0.5", 2023, :fall), north(spring, "B", "0.5", 2023, :spring)])
-}
 
 test "the same half, taken twice, is asked about and earns credit once" {
   set_time_limit(120s)
@@ -24,14 +20,14 @@ test "the same half, taken twice, is asked about and earns credit once" {
     ("Biology A (P)", "Biology A (P)"),
     ("Geometry", "Geometry Fall"),
   )
-  tab = open_repeats(two_terms(fall, spring))
+  tab = open_repeats(halves(fall, spring))
   expect questions(tab) == ["Does {spring} repeat {fall}?"] and not can_finish(tab)
   answer(tab, "It's a repeat")
   expect totals(tab) == ["3.000", "1/2"]
 }
 
 test "a report that was finished with the same half joined twice opens as a draft" {
-  saved = two_terms("Algebra I Term 1", "Algebra I Term 1")
+  saved = halves("Algebra I Term 1", "Algebra I Term 1")
   tab = open_repeats(Record { ..saved, finished_on: time.Date.of(2027, 1, 7) })
   expect questions(tab) == ["Does Algebra I Term 1 repeat Algebra I Term 1?"]
   go_to(tab, "Report")
@@ -45,7 +41,7 @@ test "a first half and a second are joined unasked" {
     ("Algebra 1A (P)", "Algebra 1B (P)"),
     ("Biology (P)", "Biology (P)"),
   )
-  tab = open_repeats(two_terms(fall, spring))
+  tab = open_repeats(halves(fall, spring))
   expect questions(tab).is_empty() and tab.is_visible("Joined") and totals(tab) == ["2.000", "1"]
 }
 

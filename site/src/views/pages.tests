@@ -13,11 +13,15 @@ pub fn open_with(record: Record) -> BrowserTab {
 
 pub fn go_to(tab: BrowserTab, step: Str) { tab.click(css(".step-name", text: step)) }
 
-pub fn open_repeats(record: Record) -> BrowserTab {
+fn open_at(step: Str, record: Record) -> BrowserTab {
   tab = open_with(record)
-  go_to(tab, "Repeats")
+  go_to(tab, step)
   tab
 }
+
+pub fn open_repeats(record: Record) -> BrowserTab { open_at("Repeats", record) }
+pub fn open_subjects(record: Record) -> BrowserTab { open_at("Subjects", record) }
+pub fn open_report(record: Record) -> BrowserTab { open_at("Report", record) }
 
 // Pastes rows at North or South, and leaves the preview open.
 pub fn paste(school: Str, rows: Str) -> BrowserTab {
@@ -45,10 +49,4 @@ pub fn can_finish(tab: BrowserTab) -> Bool {
 // Answers the question that's at the top of the list.
 pub fn answer(tab: BrowserTab, choice: Str) {
   tab.click(css(".question:first-of-type .choice strong", text: choice))
-}
-
-pub fn open_subjects(record: Record) -> BrowserTab {
-  tab = open_with(record)
-  go_to(tab, "Subjects")
-  tab
 }

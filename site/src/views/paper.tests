@@ -2,15 +2,9 @@ import test_tabs { BrowserTab, css }
 import ../rules/area { Area }
 import ../rules/example
 import ../rules/fixtures { disputed, five_courses, in_terms, with_honors }
-import ./pages { go_to, open_with }
+import ./pages { open_report }
 
 with test_tabs
-
-fn open_report(record: Record) -> BrowserTab {
-  tab = open_with(record)
-  go_to(tab, "Report")
-  tab
-}
 
 // The cells of one row of the table of courses, counting from 0.
 fn cells(tab: BrowserTab, row: Int) -> List<Text> {

@@ -125,7 +125,7 @@ test "each choice for a course that's already repeated reads differently, and na
   )
   tab = open_repeats(transfer([
     north("Geometry", "B", "0.5", 2023, :spring),
-    south("Geometry", "55", "10", :full_year),
+    south("Geometry", "55", "10", 2024, :full_year),
     line("Geometry", "C", "0.33", year: 2025, term: :trimester_1, at: 3),
   ]))
   answer(tab, "Repeat of the second half")

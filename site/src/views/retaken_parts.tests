@@ -1,6 +1,6 @@
 // Retakes of some of a course's parts.
 import test_tabs { css }
-import ../rules/fixtures { north, sent_by_third, trimester }
+import ../rules/fixtures { north, sent_by_third, third }
 import ./pages { answer, can_finish, open_repeats, questions, totals }
 
 with test_tabs
@@ -9,11 +9,11 @@ test "retakes of the first and last trimesters each replace their own F" {
   (a, b, c) =
     each(("Chemistry A", "Chemistry B", "Chemistry C"), ("Chemistry", "Chemistry", "Chemistry"))
   tab = open_repeats(sent_by_third([
-    trimester(a, "F", 2023, :trimester_1),
-    trimester(b, "B", 2023, :trimester_2),
-    trimester(c, "F", 2023, :trimester_3),
-    trimester(a, "A", 2024, :trimester_1),
-    trimester(c, "A", 2024, :trimester_3),
+    third(a, "F", "0.33", 2023, :trimester_1),
+    third(b, "B", "0.33", 2023, :trimester_2),
+    third(c, "F", "0.33", 2023, :trimester_3),
+    third(a, "A", "0.33", 2024, :trimester_1),
+    third(c, "A", "0.33", 2024, :trimester_3),
   ]))
   answer(tab, "Two parts of one course")
   answer(tab, "Repeat of the first third")
@@ -24,15 +24,15 @@ test "retakes of the first and last trimesters each replace their own F" {
 
 test "two halves are still joined across an empty trimester" {
   tab = open_repeats(sent_by_third([
-    trimester("Geometry A", "B", 2023, :trimester_1, credit: "0.5"),
-    trimester("Geometry B", "A", 2023, :trimester_3, credit: "0.5"),
+    third("Geometry A", "B", "0.5", 2023, :trimester_1),
+    third("Geometry B", "A", "0.5", 2023, :trimester_3),
   ]))
   expect questions(tab).is_empty() and totals(tab) == ["3.500", "1"]
 }
 
 test "a trimester is still joined to a spring, since no whole term lies between them" {
   tab = open_repeats(sent_by_third([
-    trimester("Geometry", "B", 2023, :trimester_1),
+    third("Geometry", "B", "0.33", 2023, :trimester_1),
     north("Geometry", "A", "0.5", 2023, :spring),
   ]))
   expect questions(tab).is_empty() and totals(tab) == ["3.600", "5/6"]

@@ -2,19 +2,17 @@ import json
 import test_tabs { BrowserTab, css, open_tab }
 import time
 import ../rules/calendar { Term }
-import ../rules/fixtures { line, north, south, transfer, two_in_halves }
+import ../rules/fixtures {
+  in_trimesters, north, sent_by_third, south, ticked, transfer, two_in_halves,
+}
 import ../rules/record { Record }
 import ../rules/report { Report }
 import ../rules/transcript { Line }
-import ./pages { answer, go_to, open_with }
+import ./pages { answer, go_to, open_report, open_with }
 
 with test_tabs
 
-fn open_ticked(given: Record) -> BrowserTab {
-  tab = open_with(Record { ..given, home_id: 3, has_shorter_table: true })
-  go_to(tab, "Report")
-  tab
-}
+fn open_ticked(given: Record) -> BrowserTab { open_report(ticked(given)) }
 
 fn rows(tab: BrowserTab) -> List<Text> {
   tab.texts(css(".line td")).chunks(7).map(cells => cells.join(" | "))
@@ -46,14 +44,9 @@ test "the Courses step still lists every line" {
   expect tab.texts(css(".step td.wrap")) == ["English 9", "Algebra I", "English 9", "Algebra I"]
 }
 
-fn in_trimesters(title: Str, marks: [Str]) -> List<Line> {
-  terms = [Term.trimester_1, :trimester_2, :trimester_3]
-  List.filled_by(3, at => line(title, marks[at], "0.33", year: 2026, term: terms[at], at: 3))
-}
-
 test "a shared row that isn't averaged has a dash" {
   lines = in_trimesters("Chemistry", ["B", "IP", "IP"]) + in_trimesters("Band", ["P", "P", "P"])
-  expect rows(open_ticked(transfer(lines))) == [
+  expect rows(open_ticked(sent_by_third(lines))) == [
     "Chemistry [1] | Trimester 1 | B | B (3.0) [2] | 0.33 [5] | 1/3 | 1/3",
     "Band [1] | Trimester 1, Trimester 2, Trimester 3 | P | Pass [3] | 0.33 + 0.33 + 0.33 [5] | 1 | —",
     "Chemistry [1] | Trimester 2, Trimester 3 | IP | In progress [4] | 0.33 + 0.33 [5] | 0 | —",
@@ -62,14 +55,17 @@ test "a shared row that isn't averaged has a dash" {
 
 test "a shared row has both titles, and both original grades if they differ" {
   (mark, shown) = each(("85", "85"), ("86", "85, 86"))
-  lines = [south("Geometry A", "85", "5", :fall), south("Geometry B", mark, "5", :spring)]
-  expect rows(open_ticked(transfer(lines)))
+  lines = [
+    south("Geometry A", "85", "5", 2024, :fall),
+    south("Geometry B", mark, "5", 2024, :spring),
+  ]
+  expect rows(open_ticked(sent_by_third(lines)))
     == ["Geometry A / Geometry B [1] | Fall, Spring | {shown} | B (3.0) [2] | 5 + 5 [3] | 1 | 1"]
 }
 
 test "a shared row has the markers that only one of its lines has" {
-  lines = [south("Choir", "95", "5", :fall), south("Choir", "75", "2.5", :spring)]
-  tab = open_ticked(transfer(lines.map(one => Line { ..one, level: :pass_fail })))
+  lines = [south("Choir", "95", "5", 2024, :fall), south("Choir", "75", "2.5", 2024, :spring)]
+  tab = open_ticked(sent_by_third(lines.map(one => Line { ..one, level: :pass_fail })))
   expect rows(tab) == ["Choir [1] | Fall, Spring | 95, 75 | Pass [2, 3] | 5 + 2.5 [4, 5] | 3/4 | —"]
 }
 
@@ -80,7 +76,7 @@ test "an answer about a repeat decides whether its lines share a row" {
     ("Two parts of one course", 1, "1"),
   )
   lines = [north("Health", "B", "0.5", 2023, :fall), north("Health", "B", "0.5", 2023, :spring)]
-  tab = open_ticked(transfer(lines))
+  tab = open_ticked(sent_by_third(lines))
   expect rows(tab).size == 2 and tab.is_disabled("Finish report")
 
   go_to(tab, "Repeats")
