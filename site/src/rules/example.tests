@@ -6,9 +6,9 @@ import ./report { Report }
 pub fn settled() -> Record {
   var example = record()
   [algebra_1, algebra_2, choir] = Report(example).questions else panic("there are three questions")
-  example.answers.merge(algebra_1.placements(algebra_1.repeat_fits()[1]))
-  example.answers.merge(algebra_2.placements(algebra_2.joining_fit() else panic("they're parts")))
-  example.answers.differences.push(Difference {
+  algebra_1.say_same(algebra_1.repeat_fits()[1], edit example.answers)
+  algebra_2.say_same(algebra_2.joining_fit() else panic("they're parts"), edit example.answers)
+  example.answers.tell_apart(Difference {
     sides: [choir.earlier.line_ids(), choir.later.line_ids()],
   })
 

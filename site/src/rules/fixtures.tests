@@ -1,6 +1,5 @@
 // Schools and lines for the other tests to use.
 import unicode
-import ./answers { Placement }
 import ./area { Area }
 import ./calendar { Term, Year }
 import ./course { Course }
@@ -8,6 +7,7 @@ import ./grade { Level }
 import ./policy { Policy }
 import ./question { Question }
 import ./record { Record }
+import ./report { Report }
 import ./scale { Preset }
 import ./transcript { Converted, Line, School }
 
@@ -151,8 +151,12 @@ pub fn tagged(lines: [(Line, Area)]) -> Record {
   made
 }
 
+// Gives the first of the page's choices of a repeat, for the courses that have these two lines.
 pub fn call_a_repeat(edit made: Record, line_ids: [Int]) {
-  made.answers.merge(line_ids.map(line_id => Placement { line_id, from: 0 }))
+  courses = Report(made).courses.filter(one => one.line_ids().any(id => line_ids.has(id)))
+  [earlier, later] = courses else panic("they're in two courses")
+  asked = Question { earlier, later }
+  asked.say_same(asked.repeat_fits()[0], edit made.answers)
 }
 
 // Five courses in five areas, among them a repeat, a Pass and a half.

@@ -70,7 +70,7 @@ test "each answer settles only the courses that it's about" {
   given.differences.push(Difference { sides: [[1], [3]] })
   expect asked(lines, given).map(one => (one.earlier.id(), one.later.id())) == [(1, 2), (2, 3)]
 
-  given.merge(questions[0].placements(questions[0].repeat_fits()[0]))
+  questions[0].say_same(questions[0].repeat_fits()[0], edit given)
   expect asked(lines, given).map(one => (one.earlier.line_ids(), one.later.id())) == [([1, 2], 3)]
 }
 
@@ -105,7 +105,7 @@ fn joined_in_order(lines: [Line], picks: [(Pick, Pick)]) -> Course {
   var given = Answers {}
   for (a, b) in picks {
     parts = pair(gather(entries(lines), given), a, b)
-    given.merge(parts.placements(parts.joining_fit() else panic("they're parts")))
+    parts.say_same(parts.joining_fit() else panic("they're parts"), edit given)
   }
 
   [whole] = gather(entries(lines), given) else panic("they're all joined")

@@ -1,6 +1,6 @@
 import json
 import ./calendar { Term }
-import ./fixtures { CatalogCode, line, record_of }
+import ./fixtures { CatalogCode, call_a_repeat, line, record_of }
 import ./policy { Policy }
 import ./transcript { School }
 import ./credit
@@ -15,7 +15,7 @@ fn retaken() -> Record {
 // Calls every open question a repeat.
 fn answered(take given: Record) -> Record {
   while Report(given).questions.first() is some(asked) {
-    given.answers.merge(asked.placements(asked.repeat_fits()[0]))
+    asked.say_same(asked.repeat_fits()[0], edit given.answers)
   }
 
   given
@@ -101,7 +101,7 @@ test "a new calendar reopens an answer only if it changes what a line is worth" 
   (printed, reopened) = each(("0.33", 1), ("0.5", 0))
   var given = record_of([line("Art", "D"), line("Art", "A", printed, term: :summer, at: 2)])
   asked = Report(given).questions[0]
-  given.answers.merge(asked.placements(asked.repeat_fits()[1]))
+  asked.say_same(asked.repeat_fits()[1], edit given.answers)
   given.put_school(School { ..given.schools[1], calendar: :trimesters })
   expect Report(given).questions.size == reopened
   expect Report(answered(given)).earned() == credit.one_credit
@@ -192,12 +192,6 @@ test "catalog codes change no question, join or figure, whenever they're put in"
   expect_same_but_for_titles(Report(corrected), settled)
 }
 
-fn say_repeat(edit given: Record, earlier: Int, later: Int) {
-  courses = Report(given).courses
-  asked = Question { earlier: courses[earlier], later: courses[later] }
-  given.answers.merge(asked.placements(asked.repeat_fits()[0]))
-}
-
 test "an answer isn't lost while one of its lines can't be converted" {
   var given = record_of([
     line("Algebra I", "D"),
@@ -205,7 +199,7 @@ test "an answer isn't lost while one of its lines can't be converted" {
     line("Integrated Math", "B", year: 2025, at: 2),
   ])
   given = answered(given)
-  say_repeat(edit given, 0, 1)
+  call_a_repeat(edit given, [4, 6])
   given.put_school(School { ..given.schools[1], scale: scale.Preset.percent.scale() })
 
   if each(true, false) {
@@ -261,7 +255,7 @@ test "a line that's laid over another no longer repeats nothing, but one that's 
 
 test "a repeat isn't asked about again while the line under it can't be converted" {
   var given = record_of([line("Algebra I", "D", at: 2), line("Credit Recovery", "B", year: 2024)])
-  say_repeat(edit given, 0, 1)
+  call_a_repeat(edit given, [4, 5])
   given.put_school(School { ..given.schools[1], scale: scale.Preset.percent.scale() })
   expect Report(given).unexplained().is_empty() and not Report(given).can_finish()
 }

@@ -1,8 +1,6 @@
 import json
-import ./answers { Placement }
 import ./area { area_text }
-import ./fixtures { line, north, south, transfer }
-import ./question { Question }
+import ./fixtures { call_a_repeat, line, north, south, transfer }
 import ./record { Record }
 import ./report { Report }
 import ./transcript { Line, School }
@@ -54,9 +52,7 @@ test "a course whose tags disagree isn't placed, until it's reopened or an area 
   ])
   given.subjects.tag([4], :math)
   given.subjects.tag([5], :science)
-  [earlier, later] = Report(given).courses else panic("they're two courses")
-  asked = Question { earlier, later }
-  asked.say_same(asked.repeat_fits()[0], edit given.answers)
+  call_a_repeat(edit given, [4, 5])
   expect areas(given) == ["Not placed"]
 
   var reopened = copy given
@@ -99,7 +95,7 @@ test "a title's words suggest an area if they point to just one" {
 test "every title of a course has a say in its suggestion" {
   (title, area) = each(("Credit Recovery", some(Area.math)), ("Data Science", none))
   var given = transfer([line(title, "C"), line("Statistics", "B", year: 2024)])
-  given.answers.merge([4, 5].map(line_id => Placement { line_id, from: 0 }))
+  call_a_repeat(edit given, [4, 5])
   expect suggestions(given) == [area]
 }
 
