@@ -2,7 +2,7 @@
 import test_tabs { css, open_tab }
 import ../rules/fixtures { line, north, south, transfer, two_years }
 import ../rules/record { Record }
-import ./pages { answer, can_finish, go_to, open_repeats, totals }
+import ./pages { answer, can_finish, go_to, open_repeats, questions, totals }
 
 with test_tabs
 
@@ -43,6 +43,28 @@ test "a line that repeats nothing counts in full, with a note, until that's undo
   go_to(other, "Repeats")
   other.click("Reopen Credit Recovery")
   expect not can_finish(other)
+}
+
+test "a half that calls itself a repeat is asked about, and blocks finishing" {
+  (title, choice, credits, average) = each(
+    ("Geometry (Repeat)", "It's a repeat", "1/2", "3.000"),
+    ("Geometry (Repeat)", "Two parts of one course", "1", "2.000"),
+    ("GEOMETRY RETAKE", "It's a repeat", "1/2", "3.000"),
+    ("GEOMETRY RETAKE", "Two parts of one course", "1", "2.000"),
+  )
+  tab = open_repeats(transfer([
+    north("Geometry", "D", "0.5", 2024, :fall),
+    south(title, "85", "5", 2024, :spring),
+  ]))
+  expect questions(tab) == ["Does {title} repeat Geometry?"]
+  go_to(tab, "Report")
+  expect tab.is_disabled("Finish report")
+  tab.click("Settle the possible repeats")
+  answer(tab, choice)
+  if choice == "Two parts of one course" { tab.click("It repeats nothing on this record") }
+  go_to(tab, "Report")
+  tab.click("Finish report")
+  expect tab.texts(css(".figures dd")) == [average, credits]
 }
 
 test "a look-alike that's called different, or a part, has still to be explained" {

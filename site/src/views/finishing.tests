@@ -1,6 +1,10 @@
 import test_tabs { css, open_tab }
+import time
+import ../rules/answers { Difference }
 import ../rules/example
-import ./pages { answer, go_to, open_with }
+import ../rules/fixtures { halves, north, south, transfer }
+import ../rules/record { Record }
+import ./pages { answer, go_to, open_repeats, open_with, questions, totals }
 
 with test_tabs
 
@@ -37,4 +41,33 @@ test "an empty report lists what's missing" {
   expect tab.texts(css(".checklist button"))
     == ["Name the student", "Name the counselor", "Say which school is yours", "Enter the courses"]
   expect tab.is_disabled("Finish report")
+}
+
+test "a report that was saved as finished keeps its answers, but a new question makes it a draft" {
+  var saved = transfer([
+    north("Band", "A", "1", 2023, :full_year),
+    south("Band", "95", "10", 2024, :full_year),
+    north("Geometry", "D", "0.5", 2024, :fall),
+    south("Geometry (Repeat)", "85", "5", 2024, :spring),
+  ])
+  saved.answers.differences.push(Difference { sides: [[4], [5]] })
+  saved.finished_on = time.Date.of(2027, 1, 7)
+  tab = open_repeats(saved)
+  expect questions(tab) == ["Does Geometry (Repeat) repeat Geometry?"]
+  expect tab.is_visible("Reopen Band and Band")
+  go_to(tab, "Report")
+  expect tab.is_visible(css(".draft")) and tab.is_disabled("Finish report")
+  tab.click("Settle the possible repeats")
+  answer(tab, "It's a repeat")
+  go_to(tab, "Report")
+  tab.click("Finish report")
+  expect not tab.is_visible(css(".draft")) and totals(tab) == ["3.800", "2 1/2"]
+}
+
+test "a report that was finished with the same half joined twice opens as a draft" {
+  saved = halves("Algebra I Term 1", "Algebra I Term 1")
+  tab = open_repeats(Record { ..saved, finished_on: time.Date.of(2027, 1, 7) })
+  expect questions(tab) == ["Does Algebra I Term 1 repeat Algebra I Term 1?"]
+  go_to(tab, "Report")
+  expect tab.is_visible(css(".draft")) and tab.is_disabled("Finish report")
 }

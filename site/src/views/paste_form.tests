@@ -1,5 +1,5 @@
 import test_tabs { css }
-import ./pages { paste, totals }
+import ./pages { go_to, paste, questions, totals }
 
 with test_tabs
 
@@ -50,4 +50,20 @@ test "a pasted course's level is read from anywhere in its title" {
     tab.type(css("dialog textarea"), rows.join("\n"))
     expect tab.texts(css(".pasted span")) == rows.map(_ => "{level} · A → A · 1 credit")
   }
+}
+
+test "a pasted row's level is read from after its catalog code" {
+  tab = paste("South", "SC340 AP Biology 95 5")
+  expect tab.texts(css(".pasted span")) == ["AP, IB or college · 95 → A · 1/2 credit"]
+  tab.click("Add them all")
+  expect tab.texts(css(".course-title")) == ["SC340 AP Biology"]
+  expect totals(tab) == ["4.000", "1/2"]
+}
+
+test "a pasted A.P. Biology is advanced, and looks like Biology" {
+  tab = paste("North", "A.P. Biology A 1\nBiology D 1")
+  expect tab.texts(css(".pasted span"))[0] == "AP, IB or college · A → A · 1 credit"
+  tab.click("Add them all")
+  go_to(tab, "Repeats")
+  expect questions(tab) == ["Does Biology repeat A.P. Biology?"]
 }
