@@ -71,3 +71,17 @@ test "a report that was finished with the same half joined twice opens as a draf
   go_to(tab, "Report")
   expect tab.is_visible(css(".draft")) and tab.is_disabled("Finish report")
 }
+
+// An earlier version of the page saved this, under "Latest grade". It has a D, an A and a Pass in
+// Art, which were joined as parts that come to 1 1/3 credits.
+const finished_report: Str = embed "golden/finished_report.json"
+
+test "a finished report that was saved earlier opens finished, and its Pass still gives way" {
+  tab = open_tab("/")
+  tab.add_file("report.json", "application/json", finished_report.bytes)
+  tab.type(css("input[type=file]"), "report.json")
+  go_to(tab, "Report")
+  expect tab.is_visible("Print report") and not tab.is_visible(css(".draft"))
+  expect tab.texts(css(".figures dd")) == ["2.200", "1"]
+  expect tab.texts(css(".line .earned")) == ["1/2", "1/3", "1/6"]
+}

@@ -1,8 +1,9 @@
 // Lines that never got a final grade.
 import test_tabs { BrowserTab, css }
-import ../rules/fixtures { line, north, tagged }
+import ../rules/fixtures { line, north, sent_by_third, tagged, third, ticked }
+import ../rules/policy { Policy, RepeatRule }
 import ../rules/record { Record }
-import ./pages { go_to, open_report, open_with, paste }
+import ./pages { answer, go_to, open_repeats, open_report, open_with, paste, rows }
 
 with test_tabs
 
@@ -46,6 +47,48 @@ test "only the latest year's line is in progress" {
   expect tab.texts(css(".converted")) == converted
   expect math(tab) == "Math | 1 | 0 | 1 | — | On track"
   expect tab.texts(css(".figures div:last-child > *")) == ["Credits in progress", "1"]
+}
+
+test "a line is in progress through the summer after its year, and no longer" {
+  tab = open_report(sent_by_third([
+    third("Physics", "IP", "1", 2026, :full_year),
+    north("Art", "A", "0.5", 2026, :summer),
+  ]))
+  expect tab.texts(css(".converted")) == ["In progress", "A"]
+  expect tab.texts(css(".figures dd")) == ["4.000", "1/2", "1"]
+
+  next_fall = open_report(sent_by_third([
+    third("Physics", "IP", "1", 2026, :full_year),
+    north("Art", "A", "0.5", 2027, :fall),
+  ]))
+  expect next_fall.texts(css(".converted")) == ["Incomplete", "A"]
+  expect next_fall.texts(css(".figures dd")) == ["4.000", "1/2"]
+}
+
+test "an Incomplete that's repeated earns nothing and isn't averaged, under each rule" {
+  given = sent_by_third([
+    north("Algebra I", "I", "1", 2023, :full_year),
+    third("Algebra I", "B", "1", 2024, :full_year),
+  ])
+  repeats = each(RepeatRule.highest, :latest, :all_grades)
+  tab = open_repeats(Record { ..given, policy: Policy { repeats } })
+  answer(tab, "It's a repeat")
+  go_to(tab, "Report")
+  expect tab.texts(css(".figures dd")) == ["3.000", "1"]
+  expect rows(tab)[0] == "Algebra I [1] | Full year | I | Incomplete [2] | 1 [4] | 0 | —"
+}
+
+test "two Incompletes of one course share a row of the shorter table" {
+  tab = open_report(ticked(sent_by_third([
+    north("Chemistry", "I", "0.5", 2025, :fall),
+    north("Chemistry", "IP", "0.5", 2025, :spring),
+    third("Art", "A", "1", 2026, :full_year),
+  ])))
+  expect rows(tab) == [
+    "Chemistry [1] | Fall, Spring | I, IP | Incomplete [2] | 0.5 + 0.5 [4] | 0 | —",
+    "Art | Full year | A | A (4.0) [3] | 1 [5] | 1 | 1",
+  ]
+  expect tab.texts(css(".figures dd")) == ["4.000", "1"]
 }
 
 test "the Repeats step calls it Incomplete too" {

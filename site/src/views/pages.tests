@@ -50,3 +50,8 @@ pub fn can_finish(tab: BrowserTab) -> Bool {
 pub fn answer(tab: BrowserTab, choice: Str) {
   tab.click(css(".question:first-of-type .choice strong", text: choice))
 }
+
+// The printed table of courses, if it has no column of areas.
+pub fn rows(tab: BrowserTab) -> List<Text> {
+  tab.texts(css(".line td")).chunks(7).map(cells => cells.join(" | "))
+}

@@ -2,9 +2,11 @@
 // unasked, then those that are asked about, then retakes of a part, and last the parts that come to
 // more than one credit.
 import test_tabs { BrowserTab, css }
-import ../rules/fixtures { halves, north, sent_by_third, south, third, transfer }
+import ../rules/calendar { Term }
+import ../rules/fixtures { halves, line, north, school, sent_by_third, south, third, transfer }
 import ../rules/policy { Policy, RepeatRule }
-import ../rules/record { Record }
+import ../rules/record { Record, unsaved }
+import ../rules/transcript { Line, School }
 import ./pages { answer, can_finish, go_to, open_repeats, questions, totals }
 
 with test_tabs
@@ -22,6 +24,7 @@ test "plain halves are joined unasked" {
 test "a first half and a second are joined unasked" {
   (fall, spring) = each(
     ("Algebra I Term 1", "Algebra I Term 2"),
+    ("Algebra 1A Term 1", "Algebra 1A Term 2"),
     ("Algebra I (Fall)", "Algebra I (Spring)"),
     ("Algebra 1A (P)", "Algebra 1B (P)"),
     ("Biology (P)", "Biology (P)"),
@@ -117,6 +120,38 @@ test "a likely repeat is asked about, though its titles name parts" {
   expect questions(tab) == ["Does {spring} repeat {fall}?"]
   answer(tab, "It's a repeat")
   expect totals(tab) == ["3.000", "1/2"]
+}
+
+test "halves are asked about if only one has a P after its part" {
+  tab = open_repeats(halves("Algebra 1A (P)", "Algebra 1B"))
+  expect questions(tab) == ["Does Algebra 1B repeat Algebra 1A (P)?"]
+  answer(tab, "Two parts of one course")
+  expect totals(tab) == ["2.000", "1"]
+}
+
+// Fourth has quarters, and she has no line for the third of them.
+fn three_quarters() -> Record {
+  var given = sent_by_third([])
+  id = given.put_school(School { ..school(unsaved), name: "Fourth", calendar: :quarters })
+  for (mark, term) in [("A", Term.quarter_1), ("B", :quarter_2), ("C", :quarter_4)] {
+    given.put_line(line("Biology", mark, "0.25", term: term, at: id))
+  }
+
+  given
+}
+
+test "quarters that skip one are asked about, and can be joined" {
+  tab = open_repeats(three_quarters())
+  expect questions(tab) == ["Does Biology repeat Biology?"]
+  answer(tab, "Two parts of one course")
+  expect can_finish(tab) and totals(tab) == ["3.000", "3/4"]
+}
+
+test "the question goes once the missing quarter is entered" {
+  var given = three_quarters()
+  given.put_line(Line { ..given.lines[1], id: unsaved, term: :quarter_3 })
+  tab = open_repeats(given)
+  expect questions(tab).is_empty() and totals(tab) == ["3.000", "1"]
 }
 
 // A retake of one part replaces only that part.
@@ -255,18 +290,34 @@ test "a grade that's later corrected to a Pass gives way too" {
   expect totals(tab) == ["2.500", "1"]
 }
 
-test "the halves are asked about again when the grade that pushed them together is removed" {
-  set_time_limit(120s)
-  tab = joined_after("B")
-  expect totals(tab) == ["3.333", "1"]
+fn remove_trimester(tab: BrowserTab) {
   go_to(tab, "Courses")
   tab.click(css(".school-name", text: "Third"))
   tab.click("Remove Geometry, Trimester 1 2023–24")
   tab.click("Remove")
+}
+
+test "the halves are asked about again when the grade that pushed them together is removed" {
+  set_time_limit(120s)
+  tab = joined_after("B")
+  expect totals(tab) == ["3.333", "1"]
+  remove_trimester(tab)
   expect not can_finish(tab) and questions(tab) == ["Does Geometry repeat Geometry?"]
 
   (choice, average, credits) =
     each(("Two parts of one course", "3.000", "1"), ("It's a repeat", "4.000", "1/2"))
   answer(tab, choice)
   expect totals(tab) == [average, credits] and can_finish(tab)
+}
+
+test "one Undo brings back that grade and the answers, and Redo the question" {
+  set_time_limit(120s)
+  tab = joined_after("B")
+  remove_trimester(tab)
+  go_to(tab, "Repeats")
+  tab.click("Undo")
+  expect questions(tab).is_empty() and totals(tab) == ["3.333", "1"]
+  expect tab.count(css(".settled .part")) == 3
+  tab.click("Redo")
+  expect questions(tab) == ["Does Geometry repeat Geometry?"]
 }

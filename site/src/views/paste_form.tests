@@ -67,3 +67,12 @@ test "a pasted A.P. Biology is advanced, and looks like Biology" {
   go_to(tab, "Repeats")
   expect questions(tab) == ["Does Biology repeat A.P. Biology?"]
 }
+
+test "a P after a part sets no level, though A-P does" {
+  tab = paste("North", "Algebra 1A (P) B 0.5\nBiology A-P A 1\nHonors Chemistry Pt 2 B 0.5")
+  expect tab.texts(css(".pasted span")) == [
+    "Regular · B → B · 1/2 credit",
+    "AP, IB or college · A → A · 1 credit",
+    "Honors · B → B · 1/2 credit",
+  ]
+}

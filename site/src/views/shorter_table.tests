@@ -8,15 +8,11 @@ import ../rules/fixtures {
 import ../rules/record { Record }
 import ../rules/report { Report }
 import ../rules/transcript { Line }
-import ./pages { answer, go_to, open_report, open_with }
+import ./pages { answer, go_to, open_report, open_with, rows }
 
 with test_tabs
 
 fn open_ticked(given: Record) -> BrowserTab { open_report(ticked(given)) }
-
-fn rows(tab: BrowserTab) -> List<Text> {
-  tab.texts(css(".line td")).chunks(7).map(cells => cells.join(" | "))
-}
 
 test "the tick prints halves with one grade as one row, and changes no figure or note" {
   tab = open_with(two_in_halves())
