@@ -1,7 +1,7 @@
 // What the counselor has said about lines that look alike. Lines are named by their ids.
 import json { Json }
 
-// Where a line begins on its course's ruler, which policy.stet describes. That's stored and not
+// Where a line begins on its course's ruler, which ruler.stet describes. That's stored and not
 // worked out, so adding or removing one line can never shift another.
 pub data Placement { line_id: Int, from: Size }
 

@@ -2,18 +2,22 @@
 import ./answers { Answers }
 import ./calendar { Term }
 import ./credit { one_credit }
+import ./grade { Priority }
+import ./ruler { Laid }
 import ./title { Title }
 import ./transcript { Converted, Line }
 
 // One line of a course, and where it begins on the course's ruler.
 pub data Part { entry: Converted, title: Title, from: Size }
 
-pub fn Part.id(self) -> Int { @entry.line.id }
-pub fn Part.to(self) -> Int { @from + @entry.credit }
-
-pub fn Part.overlaps(self, other: Part) -> Bool {
-  @id() != other.id() and @from < other.to() and other.from < @to()
+pub Part is Laid {
+  fn id(self) -> Int { @entry.line.id }
+  fn from(self) -> Int { @from }
+  fn to(self) -> Int { @from + @entry.credit }
+  fn priority(self) -> Priority { @entry.grade.priority() }
 }
+
+pub fn Part.overlaps(self, other: Part) -> Bool { ruler.overlap(self, other) }
 
 // A line that calls itself a repeat is explained by one that it overlaps. But a later one that says
 // so too can't tell what the first repeated.
@@ -45,7 +49,7 @@ pub fn Course.end(self) -> Int {
 
 pub fn Course.length(self) -> Int { @end() - @start() }
 
-pub fn Course.is_repeated(self) -> Bool { @parts.any(a => @parts.any(b => a.overlaps(b))) }
+pub fn Course.is_repeated(self) -> Bool { ruler.has_overlap(@parts) }
 
 // The parts that call themselves repeats, and that no answer has explained.
 pub fn Course.unexplained(self, answers: Answers) -> List<Part> {

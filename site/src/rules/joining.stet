@@ -3,20 +3,9 @@
 import ./course { Course, Part }
 import ./credit { one_credit }
 import ./grade { Priority }
-
-fn has_priority(part: Part, least: Priority) -> Bool {
-  Int(part.entry.grade.priority()) >= Int(least)
-}
-
-fn at_least(parts: [Part], least: Priority) -> List<Part> {
-  parts.filter(part => has_priority(part, least))
-}
+import ./ruler { at_least, edges, has_priority, is_covered }
 
 fn graded(parts: [Part]) -> List<Part> { at_least(parts, :graded) }
-
-fn is_covered(parts: [Part], grain: Int) -> Bool {
-  parts.any(part => part.from <= grain < part.to())
-}
 
 // How much of the ruler before `end` has none of these parts on it.
 fn bare_before(parts: [Part], end: Int) -> Int {
@@ -39,7 +28,7 @@ fn next_edge(parts: [Part], at: Int, limit: Int) -> Int {
   claim at < result <= limit
   claim every part in parts { not at < part.from < result and not at < part.to() < result }
 
-  parts.flat_map(part => [part.from, part.to()]).filter(edge => at < edge < limit).min() else limit
+  edges(parts).filter(edge => at < edge < limit).min() else limit
 }
 
 // How long a course would be without its gaps, and the lines that are below this priority.

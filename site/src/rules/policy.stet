@@ -34,10 +34,9 @@ pub data Policy {
 
 pub Policy is Json
 
-// A transcript's line, as the policy sees it. Think of a course's material as laid along a ruler
-// that's marked in grains of credit. An attempt covers the stretch that begins at `from`. So two
-// halves lie end to end, and a repeat lies over what it repeats. A Pass or No pass `gives_way` if
-// it's a part of a course that came to more than one credit.
+// A transcript's line, as the policy sees it. It covers the stretch of its course's ruler that
+// begins at `from`. A Pass or No pass `gives_way` if it's a part of a course that came to more than
+// one credit.
 pub data Attempt {
   id: Int,
   course: Int,

@@ -5,6 +5,7 @@ import ./answers { Answers, Merge, keeps_to }
 import ./credit { one_credit }
 import ./grade { Priority }
 import ./policy { Policy }
+import ./ruler { Laid, at_least, edges, has_overlap, is_covered }
 import ./subjects { Subjects }
 import ./title { without_code }
 import ./transcript { Converted, Line, School }
@@ -285,6 +286,13 @@ spec fn Record.is_crowded_grade(self, id: Int) -> Bool {
 // Where a line lies in its course. Unlike a Part, it needn't convert for now.
 data Span { id: Int, time: Int, priority: Priority, from: Int, to: Int }
 
+Span is Laid {
+  fn id(self) -> Int { @id }
+  fn from(self) -> Int { @from }
+  fn to(self) -> Int { @to }
+  fn priority(self) -> Priority { @priority }
+}
+
 fn Record.spans_in(self, merge: Merge) -> List<Span> {
   merge.placements.filter_map(placed => {
     line = try @lines.first_where(one => one.id == placed.line_id)
@@ -302,22 +310,16 @@ fn Record.spans_in(self, merge: Merge) -> List<Span> {
 
 // Says whether graded parts overlap or lie out of order. A line of a whole credit is no part.
 fn has_displaced_grades(spans: [Span]) -> Bool {
-  parts = spans.filter(one => one.priority == :graded and one.to - one.from < one_credit)
+  parts = at_least(spans, :graded).filter(one => one.to - one.from < one_credit)
   parts.any(a => parts.any(b => (a.time, a.id) < (b.time, b.id) and b.from < a.to))
 }
 
 // Says whether a withdrawal or a No pass has a stretch to itself, while other lines overlap.
 fn has_wasted_room(spans: [Span]) -> Bool {
-  others = spans.filter(one => one.priority != :nothing_earned)
-  edges = spans.flat_map(one => [one.from, one.to])
-  has_overlap(others) and edges.any(at => is_covered(spans, at) and not is_covered(others, at))
+  others = at_least(spans, :pass)
+  has_overlap(others)
+    and edges(spans).any(at => is_covered(spans, at) and not is_covered(others, at))
 }
-
-fn has_overlap(spans: [Span]) -> Bool {
-  spans.any(a => spans.any(b => a.id != b.id and a.from <= b.from < a.to))
-}
-
-fn is_covered(spans: [Span], grain: Int) -> Bool { spans.any(one => one.from <= grain < one.to) }
 
 spec fn is_same_taking(a: Line, b: Line) -> Bool {
   (a.school_id, a.year, a.term) == (b.school_id, b.year, b.term)
