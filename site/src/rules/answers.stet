@@ -176,21 +176,26 @@ pub fn Answers.take_apart(edit self, line_ids: [Int]) {
 
 pub fn Answers.take_all_apart(edit self, merges: [Merge]) {
   claim @remembers(old self, []) and @adds_nothing(old self)
-  spec ids = merges.flat_map(merge => merge.line_ids())
-  claim @keeps_places(old self, ids) and @keeps_the_rest(old self, ids)
+  claim @keeps_answers(old self, lines_in(merges))
   claim if merges.is_empty() { self == old self }
 
   for merge in merges { @take_apart(merge.line_ids()) }
 }
 
-// Asks again about a line that has changed. The rest of its course stays as it was.
-pub fn Answers.reconsider(edit self, line_id: Int) {
-  claim @says_nothing_of(line_id)
-  claim @remembers(old self, []) and @keeps_places(old self, [line_id]) and @adds_nothing(old self)
-  claim @keeps_the_rest(old self, [line_id])
+// Asks again about lines that have changed. The rest of their courses stay as they were.
+pub fn Answers.reconsider(edit self, line_ids: [Int]) {
+  claim every id in line_ids { @says_nothing_of(id) }
+  claim @remembers(old self, []) and @keeps_answers(old self, line_ids) and @adds_nothing(old self)
 
-  @reopen_what_is_split([line_id])
-  @withdraw(line_id)
+  for at, id in line_ids {
+    invariant @remembers(old self, [])
+      and @keeps_answers(old self, line_ids)
+      and @adds_nothing(old self)
+    invariant every done in line_ids[..at] { @says_nothing_of(done) }
+
+    @reopen_what_is_split([id])
+    @withdraw(id)
+  }
 }
 
 // These lines are about to leave their merges, so any that they leave behind have to be asked about
@@ -276,6 +281,8 @@ fn Difference.without(self, line_id: Int) -> Difference {
 
 // The rest are the words that the claims above are written in, and never run.
 
+pub spec fn lines_in(merges: [Merge]) -> [Int] { merges.flat_map(merge => merge.line_ids()) }
+
 // Where two lines begin, if they're laid along the ruler of one course.
 pub spec fn Answers.starts_of(self, a: Int, b: Int) -> (Size, Size)? {
   (first, second) = (try @place_of(a), try @place_of(b))
@@ -323,6 +330,11 @@ pub spec fn Answers.keeps_the_rest(self, before: Answers, except: [Int]) -> Bool
   }
 }
 
+// Apart from these lines, every answer is as it was.
+pub spec fn Answers.keeps_answers(self, before: Answers, except: [Int]) -> Bool {
+  @keeps_places(before, except) and @keeps_the_rest(before, except)
+}
+
 pub spec fn Answers.says_nothing_of(self, line_id: Int) -> Bool {
   @place_of(line_id) is none and not @repeat_nothing.has(line_id) and every other: Int {
     not @are_different(line_id, other) and not @are_different(other, line_id)
@@ -358,8 +370,8 @@ pub proof fn keeps_to(
   b: [Int],
   all: [Int],
 ) {
-  require second.keeps_places(first, a) and second.keeps_the_rest(first, a)
-  require third.keeps_places(second, b) and third.keeps_the_rest(second, b)
+  require second.keeps_answers(first, a)
+  require third.keeps_answers(second, b)
   require (every id in a { all.has(id) }) and every id in b { all.has(id) }
-  claim third.keeps_places(first, all) and third.keeps_the_rest(first, all)
+  claim third.keeps_answers(first, all)
 }

@@ -1,11 +1,11 @@
-// All that the counselor has entered about one student. This is what's saved.
+// All that the counselor has entered about one student. This is what's saved. What a change does
+// to the answers about a course is left to reopening.stet.
 import json { Json }
 import time
-import ./answers { Answers, Merge, keeps_to }
-import ./credit { one_credit }
+import ./answers { Answers, keeps_to, lines_in }
 import ./grade { Priority }
 import ./policy { Policy }
-import ./ruler { Laid, at_least, edges, has_overlap, is_covered }
+import ./reopening { is_crowded_grade, is_same_taking, may_reopen_its_course }
 import ./subjects { Subjects }
 import ./title { without_code }
 import ./transcript { Converted, Line, School }
@@ -52,6 +52,10 @@ pub fn Record.school(self, id: Int) -> read School {
 
 pub fn Record.home(self) -> read School? { @schools.first_where(school => @home_id == school.id) }
 
+pub fn Record.priority_of(self, line: Line) -> Priority {
+  @school(line.school_id).priority_of(line)
+}
+
 // Until this is true, the report says nothing about subjects, and can be finished without them.
 pub fn Record.uses_subjects(self) -> Bool {
   @lines.any(line => @subjects.tags.has(line.id)) or not @subjects.required.is_empty()
@@ -83,8 +87,7 @@ fn Record.new_id(edit self) -> Int {
   @last_id
 }
 
-// Adds a school or replaces it, and returns its id.
-// allow(slow-guard): A record has only a few dozen lines to check.
+// Adds a school or corrects it, and returns its id.
 pub fn Record.put_school(edit self, school: School) -> ignorable Int {
   claim @lines == old @lines and @subjects == old @subjects
   claim @answers.remembers(old @answers, []) and @answers.adds_nothing(old @answers)
@@ -100,35 +103,37 @@ pub fn Record.put_school(edit self, school: School) -> ignorable Int {
     }
   }
 
-  at = @schools.find_where(other => other.id == school.id) else {
-    id = @new_id()
-    @schools.push(School { ..school, id })
-    return id
-  }
+  at = @schools.find_where(other => other.id == school.id) else return @add_school(school)
+  @correct_school(at, school)
+  school.id
+}
+
+// allow(slow-guard): A record has only a few dozen lines to check.
+fn Record.add_school(edit self, school: School) -> Int {
+  id = @new_id()
+  @schools.push(School { ..school, id })
+  id
+}
+
+// allow(slow-guard): A record has only a few dozen lines to check.
+fn Record.correct_school(edit self, at: Int, school: School) {
+  was = @schools[at]
+  lines = @lines.filter(line => line.school_id == school.id)
 
   // New units change the length of every course here, and a new calendar can turn 0.33 into a
-  // third. What was said about such a course no longer fits.
-  before = @schools[at]
-  changed = @lines
-    .filter(
-      line => line.school_id == school.id
-        and (before.full_year != school.full_year
-          or before.amount_of(line) != school.amount_of(line))
-    )
-    .map(line => line.id)
-  @answers.take_all_apart(@left_overlapping(changed))
-  for id in changed { @answers.reconsider(id) }
+  // third.
+  changed = lines.filter(
+    line => was.full_year != school.full_year or was.amount_of(line) != school.amount_of(line)
+  )
+  @take_out(changed.map(line => line.id))
 
   @schools[at] = school
-  for line in @lines.filter(one => one.school_id == school.id) {
-    if before.priority_of(line) != school.priority_of(line) {
-      @answers.take_all_apart(
-        @displaced_among(@answers.course_of(line.id), before.priority_of(line))
-      )
+  for line in lines {
+    priority = was.priority_of(line)
+    if priority != school.priority_of(line) {
+      @follow_priority(@answers.course_of(line.id), priority)
     }
   }
-
-  school.id
 }
 
 spec fn is_worth_the_same(line: Line, was: School, now: School) -> Bool {
@@ -141,7 +146,7 @@ pub fn Record.remove_school(edit self, school_id: Int) {
   claim @answers.adds_nothing(old @answers)
 
   ids = @line_ids_at(school_id)
-  @answers.take_all_apart(@left_overlapping(ids))
+  @reopen_without(ids)
   for id in ids {
     invariant @answers.remembers(old @answers, ids) and @answers.adds_nothing(old @answers)
 
@@ -156,175 +161,69 @@ pub fn Record.line_ids_at(self, school_id: Int) -> List<Int> {
   @lines.filter(line => line.school_id == school_id).map(line => line.id)
 }
 
-// Adds a line or replaces it. Answers outlast a corrected grade or catalog code, but no change to
-// what was taken. A mark that gets another priority can reopen its course.
-// allow(slow-guard): A record has only a few dozen lines to check.
+// Adds a line, or corrects the one that has its id.
 pub fn Record.put_line(edit self, line: Line) {
-  claim @answers.remembers(old @answers, []) and @answers.adds_nothing(old @answers)
-  spec own = (old @answers).course_of(line.id)
-  spec is_crowded = any id in own { (old @answers).crowded.has(id) }
-  spec may_displace = any was in old @lines {
-    (before, now) = ((old self).priority_of(was), (old self).priority_of(line))
-    was.id == line.id and before != now and (before == :graded or is_crowded)
+  claim every was in old @lines {
+    @lines.has(if was.id == line.id { line } else { was })
   }
 
-  spec may_unsettle = (old self).is_crowded_grade(line.id)
-    and any was in old @lines { was.id == line.id and not is_same_taking(was, line) }
+  claim @answers.remembers(old @answers, []) and @answers.adds_nothing(old @answers)
 
-  claim may_displace or may_unsettle or @answers.keeps_places(old @answers, [line.id])
+  // No other course is touched, and nor is the rest of its own, unless that may be reopened.
+  spec own = (old @answers).course_of(line.id)
+  spec may_reopen = may_reopen_its_course(old self, line)
+  claim @answers.keeps_answers(old @answers, own)
+  claim may_reopen or @answers.keeps_places(old @answers, [line.id])
 
-  // Even a new Pass leaves the answers about every other course alone.
-  claim @answers.keeps_places(old @answers, own) and @answers.keeps_the_rest(old @answers, own)
-  claim every other in old @lines { other.id == line.id or @lines.has(other) }
-  claim every was in old @lines {
-    if was.id == line.id {
-      @lines.has(line)
-        and if is_same_taking(was, line) {
-          may_displace or @answers == old @answers
-        } else {
-          @answers.says_nothing_of(line.id)
-        }
+  // Its answers outlast a corrected grade or catalog code, but no change to what was taken.
+  spec earlier = (old @lines).filter(was => was.id == line.id)
+  claim every was in earlier {
+    if is_same_taking(was, line) {
+      may_reopen or @answers == old @answers
+    } else {
+      @answers.says_nothing_of(line.id)
     }
   }
 
   // Only a new title clears a tag, and only this line's.
-  spec is_retitled = any was in old @lines {
-    was.id == line.id and without_code(was.title) != without_code(line.title)
-  }
-
+  spec is_retitled = any was in earlier { without_code(was.title) != without_code(line.title) }
   claim every id: Int {
     @subjects.tags.get(id)
       == if id == line.id and is_retitled { none } else { (old @subjects).tags.get(id) }
   }
 
-  at = @lines.find_where(other => other.id == line.id) else {
-    id = @new_id()
-    return @lines.push(Line { ..line, id })
+  match @lines.find_where(other => other.id == line.id) {
+    some(at) => @correct_line(at, line)
+    none => @add_line(line)
   }
+}
 
-  (priority, new_priority) = (@priority_of(@lines[at]), @priority_of(line))
+// allow(slow-guard): A record has only a few dozen lines to check.
+fn Record.add_line(edit self, line: Line) {
+  id = @new_id()
+  @lines.push(Line { ..line, id })
+}
+
+// allow(slow-guard): A record has only a few dozen lines to check.
+fn Record.correct_line(edit self, at: Int, line: Line) {
+  proved require 0 <= at < @lines.size and @lines[at].id == line.id
+  claim @answers.keeps_answers(old @answers, (old @answers).course_of(line.id))
+  claim is_same_taking(old @lines[at], line) or @answers.says_nothing_of(line.id)
+
+  was = @lines[at]
+  is_renamed = without_code(was.title) != without_code(line.title)
+  is_moved = line != Line { ..was, title: line.title, mark: line.mark, level: line.level }
+  priority = @priority_of(was)
   course = @answers.course_of(line.id)
-  is_renamed = without_code(@lines[at].title) != without_code(line.title)
-  corrected = Line { ..@lines[at], title: line.title, mark: line.mark, level: line.level }
-  if is_renamed or corrected != line {
-    @reopen_without(line.id)
-    spec reopened = @answers
-    @answers.reconsider(line.id)
-    proof keeps_to(old @answers, reopened, @answers, course, [line.id], course)
-  }
 
   if is_renamed { @subjects.tag([line.id], none) }
-  @lines[at] = line
+  if is_renamed or is_moved { @take_out([line.id]) }
   spec between = @answers
-  if priority != new_priority {
-    displaced = @displaced_among(course, priority)
-    prove may_displace or displaced.is_empty()
-    @answers.take_all_apart(displaced)
-    proof keeps_to(
-      old @answers,
-      between,
-      @answers,
-      course,
-      displaced.flat_map(merge => merge.line_ids()),
-      course,
-    )
-  }
-}
+  prove is_same_taking(old @lines[at], line) or between.says_nothing_of(line.id)
 
-fn Record.priority_of(self, line: Line) -> Priority { @school(line.school_id).priority_of(line) }
-
-// The answers about a line's course that may only lie as they do because of the priority that it
-// `was`, and so are asked about again when that changes.
-fn Record.displaced_among(self, course: [Int], was: Priority) -> List<Merge> {
-  claim every id in result.flat_map(merge => merge.line_ids()) { course.has(id) }
-  claim result.is_empty() or was == :graded or any id in course { @answers.crowded.has(id) }
-
-  @answers.merges.filter(merge => {
-    spans = @spans_in(merge)
-    merge.line_ids().all(id => course.has(id))
-      and ((was == :graded and has_displaced_grades(spans))
-        or (@answers.is_crowded(merge) and has_wasted_room(spans)))
-  })
-}
-
-// The answers that are asked about again when these lines leave their courses. A grade among parts
-// that came to more than one credit may be all that made the others overlap.
-fn Record.left_overlapping(self, leaving: [Int]) -> List<Merge> {
-  claim every merge in result {
-    @answers.merges.has(merge) and @answers.is_crowded(merge) and any line in @lines {
-      leaving.has(line.id) and merge.line_ids().has(line.id) and @priority_of(line) == :graded
-    }
-  }
-
-  grades = @lines.filter(line => leaving.has(line.id) and @priority_of(line) == :graded)
-  @answers.merges.filter(
-    merge => @answers.is_crowded(merge)
-      and grades.any(line => merge.line_ids().has(line.id))
-      and has_overlap(@spans_in(merge).filter(one => not leaving.has(one.id)))
-  )
-}
-
-// Reopens a line's course, if that's called for when it leaves.
-fn Record.reopen_without(edit self, id: Int) {
-  claim identical(self, Record { ..old self, answers: @answers })
-  claim @answers.remembers(old @answers, []) and @answers.adds_nothing(old @answers)
-  spec own = (old @answers).course_of(id)
-  claim @answers.keeps_places(old @answers, own) and @answers.keeps_the_rest(old @answers, own)
-  claim (old self).is_crowded_grade(id) or @answers == old @answers
-
-  left = @left_overlapping([id])
-  spec ids = left.flat_map(merge => merge.line_ids())
-  @answers.take_all_apart(left)
-  proof keeps_to(old @answers, @answers, @answers, ids, [], own)
-}
-
-spec fn Record.is_crowded_grade(self, id: Int) -> Bool {
-  (any merge in @answers.merges { merge.line_ids().has(id) and @answers.is_crowded(merge) })
-    and any line in @lines { line.id == id and @priority_of(line) == :graded }
-}
-
-// Where a line lies in its course. Unlike a Part, it needn't convert for now.
-data Span { id: Int, time: Int, priority: Priority, from: Int, to: Int }
-
-Span is Laid {
-  fn id(self) -> Int { @id }
-  fn from(self) -> Int { @from }
-  fn to(self) -> Int { @to }
-  fn priority(self) -> Priority { @priority }
-}
-
-fn Record.spans_in(self, merge: Merge) -> List<Span> {
-  merge.placements.filter_map(placed => {
-    line = try @lines.first_where(one => one.id == placed.line_id)
-    school = @school(line.school_id)
-    length = try credit.convert(try school.amount_of(line), school.full_year)
-    Span {
-      id: line.id,
-      time: line.time_rank(),
-      priority: school.priority_of(line),
-      from: placed.from,
-      to: placed.from + length,
-    }
-  })
-}
-
-// Says whether graded parts overlap or lie out of order. A line of a whole credit is no part.
-fn has_displaced_grades(spans: [Span]) -> Bool {
-  parts = at_least(spans, :graded).filter(one => one.to - one.from < one_credit)
-  parts.any(a => parts.any(b => (a.time, a.id) < (b.time, b.id) and b.from < a.to))
-}
-
-// Says whether a withdrawal or a No pass has a stretch to itself, while other lines overlap.
-fn has_wasted_room(spans: [Span]) -> Bool {
-  others = at_least(spans, :pass)
-  has_overlap(others)
-    and edges(spans).any(at => is_covered(spans, at) and not is_covered(others, at))
-}
-
-spec fn is_same_taking(a: Line, b: Line) -> Bool {
-  (a.school_id, a.year, a.term) == (b.school_id, b.year, b.term)
-    and a.printed_credit == b.printed_credit
-    and without_code(a.title) == without_code(b.title)
+  @lines[at] = line
+  if priority != @priority_of(line) { @follow_priority(course, priority) }
+  proof keeps_to(old @answers, between, @answers, course, course, course)
 }
 
 pub fn Record.remove_line(edit self, id: Int) {
@@ -346,9 +245,9 @@ pub fn Record.remove_line(edit self, id: Int) {
   // that came to more than one credit.
   spec own = (old @answers).course_of(id)
   claim @answers.says_nothing_of(id) and @answers.keeps_places(old @answers, own)
-  claim (old self).is_crowded_grade(id) or @answers.keeps_places(old @answers, [id])
+  claim is_crowded_grade(old self, id) or @answers.keeps_places(old @answers, [id])
 
-  @reopen_without(id)
+  @reopen_without([id])
   @drop_line(id)
 }
 
@@ -357,4 +256,50 @@ fn Record.drop_line(edit self, id: Int) {
   @answers.forget(id)
   @subjects.tag([id], none)
   @lines.retain(line => line.id != id)
+}
+
+// Reopens what's called for as these lines leave their courses.
+fn Record.reopen_without(edit self, ids: [Int]) {
+  claim identical(self, Record { ..old self, answers: @answers })
+  claim @answers.remembers(old @answers, []) and @answers.adds_nothing(old @answers)
+  claim if ids is [id] { is_crowded_grade(old self, id) or @answers == old @answers }
+  claim if ids is [id] {
+    @answers.keeps_answers(old @answers, (old @answers).course_of(id))
+  }
+
+  reopened = reopening.when_lines_leave(self, ids)
+  @answers.take_all_apart(reopened)
+  proof if ids is [id] {
+    keeps_to(old @answers, @answers, @answers, lines_in(reopened), [], (old @answers).course_of(id))
+  }
+}
+
+// These lines stay on the record, but what was said about them no longer fits.
+fn Record.take_out(edit self, ids: [Int]) {
+  claim every id in ids { @answers.says_nothing_of(id) }
+  claim if ids is [id] {
+    @answers.keeps_answers(old @answers, (old @answers).course_of(id))
+  }
+
+  @reopen_without(ids)
+  spec between = @answers
+  @answers.reconsider(ids)
+  proof if ids is [id] {
+    own = (old @answers).course_of(id)
+    keeps_to(old @answers, between, @answers, own, ids, own)
+  }
+}
+
+// Reopens what's called for, now that a line of this course has another priority than it `was`.
+fn Record.follow_priority(edit self, course: [Int], was: Priority) {
+  claim identical(self, Record { ..old self, answers: @answers })
+  claim @answers.remembers(old @answers, []) and @answers.adds_nothing(old @answers)
+  claim @answers.keeps_answers(old @answers, course)
+  claim @answers == old @answers
+    or was == :graded
+    or any id in course { (old @answers).crowded.has(id) }
+
+  reopened = reopening.when_priority_changes(self, course, was)
+  @answers.take_all_apart(reopened)
+  proof keeps_to(old @answers, @answers, @answers, lines_in(reopened), [], course)
 }
