@@ -319,7 +319,7 @@ pub spec fn Answers.keeps_places(self, before: Answers, except: [Int]) -> Bool {
     }
 }
 
-// Apart from these lines, every two that were different still are, and any Pass still gives way.
+// Apart from these lines, every two that were different still are, and any crowded line still is.
 pub spec fn Answers.keeps_the_rest(self, before: Answers, except: [Int]) -> Bool {
   (every id in before.crowded { except.has(id) or @crowded.has(id) }) and every a: Int {
     every b: Int {

@@ -30,11 +30,14 @@ pub table Grade | label: Str    | points: Points? | whole_points: Points? | is_p
 
 pub Grade is Json
 
-pub fn Grade.is_pass_or_fail(self) -> Bool { self is :pass | :no_pass }
-
-// Who keeps their room when a course's parts come to more than one credit. The lowest gives way
-// first.
+// Who keeps their room among crowded parts, which are those that come to more than one credit. The
+// lowest gives way first. A line in progress keeps its room as a grade does.
+//
+// Giving way has two halves. joining.stet lays such a line under another part, and then
+// `Attempt.gives_way` keeps it from winning that stretch back in the ledger.
 pub type Priority = nothing_earned | pass | graded
+
+pub fn Priority.gives_way(self) -> Bool { self != :graded }
 
 pub fn Grade.priority(self) -> Priority {
   claim (result == :graded) == (@points is not none or self == :in_progress)
@@ -45,6 +48,11 @@ pub fn Grade.priority(self) -> Priority {
     :pass => :pass
     else => :graded
   }
+}
+
+// The grades that are left when every Pass, No pass and withdrawal is struck out.
+pub spec fn Grade.is_letter_or_in_progress(self) -> Bool {
+  self is not :pass | :no_pass | :withdrawn
 }
 
 // `bonus` is what a weighted average adds to a passing grade.

@@ -115,41 +115,37 @@ pub proof fn wins_all_alone(ledger: Ledger, attempt: Attempt, prize: Prize) {
     == if competes(ledger.policy, attempt, prize) { attempt.credit } else { 0 }
 }
 
-pub spec fn is_lettered(attempt: Attempt) -> Bool {
-  attempt.grade is not :pass | :no_pass | :withdrawn
-}
-
 // Pass-or-fail courses and withdrawals never move the average. Strike them all out, even those that
 // repeat a course with a letter grade, and it's exactly what it was.
-pub proof fn pass_or_fail_never_moves_the_average(whole: Ledger, lettered: Ledger) {
-  require lettered.policy == whole.policy
-  require lettered.attempts == whole.attempts.filter(is_lettered)
-  claim whole.average() == lettered.average()
+pub proof fn pass_fail_and_withdrawals_move_no_average(whole: Ledger, trimmed: Ledger) {
+  require trimmed.policy == whole.policy
+  require trimmed.attempts == whole.attempts.filter(one => one.grade.is_letter_or_in_progress())
+  claim whole.average() == trimmed.average()
 
-  prove every one in whole.attempts { whole.weight(one) == lettered.weight(one) } by {
-    weighs_the_same(whole, lettered, one)
+  prove every one in whole.attempts { whole.weight(one) == trimmed.weight(one) } by {
+    weighs_the_same(whole, trimmed, one)
   }
 
-  sums_are_the_same(whole, lettered, whole.attempts)
+  sums_are_the_same(whole, trimmed, whole.attempts)
 }
 
-pub proof fn weighs_the_same(whole: Ledger, lettered: Ledger, attempt: Attempt) {
-  require lettered.policy == whole.policy
-  require lettered.attempts == whole.attempts.filter(is_lettered)
-  claim whole.weight(attempt) == lettered.weight(attempt)
+pub proof fn weighs_the_same(whole: Ledger, trimmed: Ledger, attempt: Attempt) {
+  require trimmed.policy == whole.policy
+  require trimmed.attempts == whole.attempts.filter(one => one.grade.is_letter_or_in_progress())
+  claim whole.weight(attempt) == trimmed.weight(attempt)
 }
 
-proof fn sums_are_the_same(whole: Ledger, lettered: Ledger, attempts: [Attempt]) {
-  require lettered.policy == whole.policy
-  require every one in attempts { whole.weight(one) == lettered.weight(one) }
+proof fn sums_are_the_same(whole: Ledger, trimmed: Ledger, attempts: [Attempt]) {
+  require trimmed.policy == whole.policy
+  require every one in attempts { whole.weight(one) == trimmed.weight(one) }
 
-  spec kept = attempts.filter(is_lettered)
-  claim attempts.sum(one => whole.weight(one)) == kept.sum(one => lettered.weight(one))
-  claim attempts.sum(one => whole.grade_points(one)) == kept.sum(one => lettered.grade_points(one))
-  claim attempts.sum(one => whole.bonus_points(one)) == kept.sum(one => lettered.bonus_points(one))
+  spec kept = attempts.filter(one => one.grade.is_letter_or_in_progress())
+  claim attempts.sum(one => whole.weight(one)) == kept.sum(one => trimmed.weight(one))
+  claim attempts.sum(one => whole.grade_points(one)) == kept.sum(one => trimmed.grade_points(one))
+  claim attempts.sum(one => whole.bonus_points(one)) == kept.sum(one => trimmed.bonus_points(one))
 
   if attempts.size > 0 {
-    sums_are_the_same(whole, lettered, attempts[..attempts.size - 1])
+    sums_are_the_same(whole, trimmed, attempts[..attempts.size - 1])
   }
 }
 

@@ -24,7 +24,7 @@ fn parts_of(drawn: [(Pick, Pick)], marks: [Str]) -> List<Line> {
   })
 }
 
-fn is_graded(row: Row) -> Bool { row.entry.grade is not :pass | :no_pass }
+fn is_graded(row: Row) -> Bool { row.entry.grade.points is not none }
 
 // Returns false if the page doesn't offer that.
 fn join(edit given: Record, asked: Question) -> Bool {

@@ -8,6 +8,9 @@ pub type Prize = credit | average
 pub data Ledger { policy: Policy, attempts: List<Attempt> }
 
 pub fn competes(policy: Policy, attempt: Attempt, prize: Prize) -> Bool {
+  // So of the lines that give way, only a Pass has anything to lose by it.
+  claim if attempt.grade.priority() == :nothing_earned { not result }
+
   match prize {
     :credit => attempt.grade.is_passing
     :average => policy.averages(attempt)

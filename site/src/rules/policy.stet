@@ -35,8 +35,8 @@ pub data Policy {
 pub Policy is Json
 
 // A transcript's line, as the policy sees it. It covers the stretch of its course's ruler that
-// begins at `from`. A Pass or No pass `gives_way` if it's a part of a course that came to more than
-// one credit.
+// begins at `from`. It `gives_way` if it's among crowded parts, and its Priority is below a
+// grade's.
 pub data Attempt {
   id: Int,
   course: Int,

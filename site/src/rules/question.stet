@@ -154,23 +154,24 @@ pub fn Question.joining_fit(self) -> Fit? {
   Fit { label: "Two parts of one course", shift, is_join: true }
 }
 
-fn Question.is_crowded(self, fit: Fit) -> Bool {
+fn Question.is_over_one_credit(self, fit: Fit) -> Bool {
   fit.is_join and @earlier.length() + @later.length() > one_credit
 }
 
-// Says whether a Pass, a No pass, a withdrawal or a gap has to give way.
-pub fn Question.is_squeezed(self, fit: Fit) -> Bool {
-  @is_crowded(fit) and [@earlier, @later].any(one => joining.length_of(one, :graded) < one.length())
+// Says whether the two have a Pass, a No pass, a withdrawal or a gap that has to give way.
+pub fn Question.has_to_give_way(self, fit: Fit) -> Bool {
+  @is_over_one_credit(fit)
+    and [@earlier, @later].any(one => joining.length_of(one, :graded) < one.length())
 }
 
-// Unless they're squeezed, each of the two keeps its shape, and the later begins where the fit
-// says.
+// Unless something has to give way, each of the two keeps its shape, and the later begins where the
+// fit says.
 pub fn Question.placements(self, fit: Fit) -> List<Placement> {
   spec origin = max(0, -fit.shift)
   claim result.size == @earlier.parts.size + @later.parts.size
   claim every at, part in @earlier.parts + @later.parts {
     result[at].line_id == part.id()
-      and if @is_squeezed(fit) {
+      and if @has_to_give_way(fit) {
         result[at].from + part.entry.credit <= one_credit
       } else if at < @earlier.parts.size {
         result[at].from == origin + part.from - @earlier.start()
@@ -202,7 +203,7 @@ fn Question.laid_out(self, fit: Fit) -> List<Part> {
       and joining.has_same_overlaps(result[size..], @later.parts, :pass)
   }
 
-  if not @is_squeezed(fit) {
+  if not @has_to_give_way(fit) {
     // This saves a long search.
     prove @fits_in_a_credit(:graded) or not @fits_in_a_credit(:pass)
     (first, second) = fit.starts()
@@ -233,7 +234,7 @@ pub fn Question.say_same(self, fit: Fit, edit answers: Answers) {
   answers.repeat_nothing.retain(
     id => not laid.any(a => a.id() == id and laid.any(b => a.is_explained_by(b)))
   )
-  if @is_crowded(fit) {
+  if @is_over_one_credit(fit) {
     answers.crowded.extend(laid.map(part => part.id()).filter(id => not answers.crowded.has(id)))
   }
 

@@ -36,7 +36,7 @@ pub spec fn Row.is_true_to(self, record: Record) -> Bool {
     and @attempt.time == line.time_rank()
     and @attempt.is_transfer == (record.home_id != line.school_id)
     and @attempt.gives_way
-      == (record.answers.crowded.has(line.id) and @entry.grade is :pass | :no_pass)
+      == (record.answers.crowded.has(line.id) and @entry.grade is :pass | :no_pass | :withdrawn)
     and match record.answers.place_of(line.id) {
       some((merge, from)) => @attempt.course == -1 - merge and @attempt.from == from
       none => @attempt.course == line.id and line.id > 0 and @attempt.from == 0
@@ -154,7 +154,7 @@ fn attempt_at(entry: Converted, record: Record) -> Attempt {
     grade: entry.grade,
     level: line.level,
     is_transfer: record.home_id != line.school_id,
-    gives_way: entry.grade.is_pass_or_fail() and record.answers.crowded.has(line.id),
+    gives_way: entry.grade.priority().gives_way() and record.answers.crowded.has(line.id),
   }
 }
 

@@ -114,46 +114,47 @@ proof fn is_explained(whole: Course, part: Part, answers: Answers) {
 
 // Under "Latest grade", the order of entry only decides between two lines of the very same term. Of
 // any others, the later is the one that ends later, or if they end together, that begins later.
-// A Pass or No pass that gives way is never preferred to a grade, whenever it was taken.
+// But a line that gives way is never preferred to one that doesn't, whenever it was taken.
 pub proof fn the_latest_grade_is_the_one_taken_last(report: Report, a: Row, b: Row) {
   require report.rows.has(a) and report.rows.has(b) and report.record.policy.repeats == :latest
 
   spec x = a.entry.line
   spec y = b.entry.line
-  claim (x.year == y.year and x.term == y.term)
-    or a.attempt.gives_way != b.attempt.gives_way
-    or report.ledger.policy.prefers(a.attempt, b.attempt)
-      == ((x.year, x.term.to, x.term.from) > (y.year, y.term.to, y.term.from))
-}
-
-pub spec fn has_a_letter(entry: Converted) -> Bool {
-  entry.grade is not :pass | :no_pass | :withdrawn
+  spec is_preferred = report.ledger.policy.prefers(a.attempt, b.attempt)
+  claim if a.attempt.gives_way != b.attempt.gives_way {
+    is_preferred == b.attempt.gives_way
+  } else {
+    (x.year == y.year and x.term == y.term)
+      or is_preferred == ((x.year, x.term.to, x.term.from) > (y.year, y.term.to, y.term.from))
+  }
 }
 
 // Pass-or-fail courses and withdrawals never move the average. Take two reports with the same
 // policy and answers, of which one lacks every Pass, No pass and withdrawal. Their averages are the
 // same.
-pub proof fn pass_or_fail_rows_never_move_the_average(whole: Report, lettered: Report) {
-  require lettered.record == Record { ..whole.record, lines: lettered.record.lines }
-  require lettered.rows.map(row => row.entry)
-    == whole.rows.map(row => row.entry).filter(has_a_letter)
-  claim whole.average() == lettered.average()
+pub proof fn pass_fail_and_withdrawals_move_no_report_average(whole: Report, trimmed: Report) {
+  require trimmed.record == Record { ..whole.record, lines: trimmed.record.lines }
+  require trimmed.rows.map(row => row.entry)
+    == whole.rows.map(row => row.entry).filter(entry => entry.grade.is_letter_or_in_progress())
+  claim whole.average() == trimmed.average()
 
-  same_attempts(whole.record, whole.rows, lettered.rows)
-  guarantees.pass_or_fail_never_moves_the_average(whole.ledger, lettered.ledger)
+  same_attempts(whole.record, whole.rows, trimmed.rows)
+  guarantees.pass_fail_and_withdrawals_move_no_average(whole.ledger, trimmed.ledger)
 }
 
 pub proof fn same_attempts(record: Record, all: [Row], kept: [Row]) {
   require every row in all { row.is_true_to(record) }
   require every row in kept { row.is_true_to(record) }
-  require kept.map(row => row.entry) == all.map(row => row.entry).filter(has_a_letter)
-  claim kept.map(row => row.attempt) == all.map(row => row.attempt).filter(guarantees.is_lettered)
+  require kept.map(row => row.entry)
+    == all.map(row => row.entry).filter(entry => entry.grade.is_letter_or_in_progress())
+  claim kept.map(row => row.attempt)
+    == all.map(row => row.attempt).filter(one => one.grade.is_letter_or_in_progress())
 
   if all.last() is some(last) {
     same_attempts(
       record,
       all[..all.size - 1],
-      if has_a_letter(last.entry) { kept[..kept.size - 1] } else { kept },
+      if last.entry.grade.is_letter_or_in_progress() { kept[..kept.size - 1] } else { kept },
     )
   }
 }

@@ -67,7 +67,7 @@ fn Session.say_same(edit self, asked: Question, choice: Int) {
   }
 
   // The sketch doesn't show where a Pass gives way, so joining.tests checks those places.
-  if asked.is_squeezed(fit) {
+  if asked.has_to_give_way(fit) {
     for placed in asked.placements(fit) { @places[placed.line_id].from = placed.from }
   }
 

@@ -137,27 +137,31 @@ spec fn weight_in(report: Report, row: Row, areas: [Area?]) -> Int {
   if areas.has(report.area_of(row.id())) { row.weight } else { 0 }
 }
 
-// Pass-or-fail courses move none of the new averages. Take two reports with the same policy and
-// answers, of which one lacks every Pass, No pass and withdrawal, and has its other lines in the
-// same areas.
-pub proof fn pass_or_fail_moves_no_subject_average(whole: Report, lettered: Report, area: Area?) {
-  require lettered.record
-    == Record { ..whole.record, lines: lettered.record.lines, subjects: lettered.record.subjects }
-  require lettered.rows.map(row => row.entry)
-    == whole.rows.map(row => row.entry).filter(report_guarantees.has_a_letter)
-  require every row in lettered.rows { lettered.area_of(row.id()) == whole.area_of(row.id()) }
-  claim tally_of(whole, area).average == tally_of(lettered, area).average
-  claim academic_average(whole) == academic_average(lettered)
+// Pass-or-fail courses and withdrawals move no average by subject. Take two reports with the same
+// policy and answers, of which one lacks every Pass, No pass and withdrawal, and has its other
+// lines in the same areas.
+pub proof fn pass_fail_and_withdrawals_move_no_subject_average(
+  whole: Report,
+  trimmed: Report,
+  area: Area?,
+) {
+  require trimmed.record
+    == Record { ..whole.record, lines: trimmed.record.lines, subjects: trimmed.record.subjects }
+  require trimmed.rows.map(row => row.entry)
+    == whole.rows.map(row => row.entry).filter(entry => entry.grade.is_letter_or_in_progress())
+  require every row in trimmed.rows { trimmed.area_of(row.id()) == whole.area_of(row.id()) }
+  claim tally_of(whole, area).average == tally_of(trimmed, area).average
+  claim academic_average(whole) == academic_average(trimmed)
 
-  report_guarantees.same_attempts(whole.record, whole.rows, lettered.rows)
+  report_guarantees.same_attempts(whole.record, whole.rows, trimmed.rows)
   prove every one in whole.ledger.attempts {
-    whole.ledger.weight(one) == lettered.ledger.weight(one)
+    whole.ledger.weight(one) == trimmed.ledger.weight(one)
   } by {
-    guarantees.weighs_the_same(whole.ledger, lettered.ledger, one)
+    guarantees.weighs_the_same(whole.ledger, trimmed.ledger, one)
   }
 
-  same_sums(whole, lettered, whole.rows, lettered.rows, [area])
-  same_sums(whole, lettered, whole.rows, lettered.rows, [
+  same_sums(whole, trimmed, whole.rows, trimmed.rows, [area])
+  same_sums(whole, trimmed, whole.rows, trimmed.rows, [
     Area.english,
     :math,
     :science,
@@ -166,28 +170,31 @@ pub proof fn pass_or_fail_moves_no_subject_average(whole: Report, lettered: Repo
   ])
 }
 
-proof fn same_sums(whole: Report, lettered: Report, all: [Row], kept: [Row], areas: [Area?]) {
-  require whole.record.policy == lettered.record.policy
+proof fn same_sums(whole: Report, trimmed: Report, all: [Row], kept: [Row], areas: [Area?]) {
+  require whole.record.policy == trimmed.record.policy
   require kept.map(row => row.entry)
-    == all.map(row => row.entry).filter(report_guarantees.has_a_letter)
-  require every row in all { report_guarantees.has_a_letter(row.entry) or row.weight == 0 }
+    == all.map(row => row.entry).filter(entry => entry.grade.is_letter_or_in_progress())
+  require every row in all {
+    row.entry.grade.is_letter_or_in_progress() or row.weight == 0
+  }
+
   require every a in all {
     every b in kept {
       a.entry != b.entry
-        or (a.attempt == b.attempt and weight_in(whole, a, areas) == weight_in(lettered, b, areas))
+        or (a.attempt == b.attempt and weight_in(whole, a, areas) == weight_in(trimmed, b, areas))
     }
   }
 
-  claim sums_in(whole, all, areas) == sums_in(lettered, kept, areas)
+  claim sums_in(whole, all, areas) == sums_in(trimmed, kept, areas)
 
   if all.last() is some(last) {
     before = all[..all.size - 1]
     sums_of_last(whole, all, areas)
-    if report_guarantees.has_a_letter(last.entry) {
+    if last.entry.grade.is_letter_or_in_progress() {
       prove kept.size > 0 and kept[kept.size - 1].entry == last.entry
-      same_sums(whole, lettered, before, kept[..kept.size - 1], areas)
+      same_sums(whole, trimmed, before, kept[..kept.size - 1], areas)
     } else {
-      same_sums(whole, lettered, before, kept, areas)
+      same_sums(whole, trimmed, before, kept, areas)
     }
   }
 }

@@ -62,7 +62,7 @@ view FitChoice(question: Question, fit: Fit, on.choose) {
   (first_start, second_start) = fit.starts()
   whole = max(first_start + first, second_start + second)
   overlap = first + second - whole
-  effect = if question.is_squeezed(fit) {
+  effect = if question.has_to_give_way(fit) {
     "They earn at most 1 credit, and any Pass, No pass or withdrawal gives way."
   } else if overlap > 0 {
     "The {credit_phrase(overlap)} that they share is earned once."
