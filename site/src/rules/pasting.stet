@@ -2,7 +2,8 @@
 import unicode
 import ./grade { Level }
 import ./scale
-import ./title { is_in_word, without_code }
+import ./title { without_code }
+import ./title_words
 import ./transcript { Line, School }
 
 // Each row has a title, a grade and a credit. A tick says that the course was really failed.
@@ -87,7 +88,7 @@ fn read_line(row: Str, heading: Line) -> Line {
 
 // IB only counts at the start, since "Algebra IB" is the second half of Algebra I.
 fn level_of(title: Str) -> Level {
-  words = words_of(without_code(title))
+  words = title_words.for_level(without_code(title))
   for at, word in words {
     is_ap = word == "ap" or (word == "advanced" and words.get(at + 1) == "placement")
     if is_ap and (at == 0 or words[at - 1] != "pre") { return :advanced }
@@ -96,21 +97,3 @@ fn level_of(title: Str) -> Level {
   if words.first() == "ib" { return :advanced }
   if words.any(word => word is "honors" | "hon" | "h") { :honors } else { :regular }
 }
-
-// Any punctuation parts two words, except between initials. So "A.P." is "ap" and "H.S." is "hs",
-// but "A&P" and "Algebra A (P)" have no "ap".
-fn words_of(title: Str) -> List<Text> {
-  lowered = unicode.lower(title)
-  var words = List<Text>(), rest = lowered[..], previous: Str = ""
-  loop {
-    (gap, tail) = unicode.split_prefix_where(rest, char => not is_in_word(char))
-    (word, after) = unicode.split_prefix_where(tail, is_in_word)
-    if word.is_empty() { return words }
-    are_initials = is_initial(previous) and gap == "." and is_initial(word)
-    is_ap = previous == "a" and gap is ". " | "-" | "/" and word == "p"
-    if are_initials or is_ap { words[words.size - 1].add(word) } else { words.push(word) }
-    (previous, rest) = (word, after)
-  }
-}
-
-fn is_initial(word: Str) -> Bool { word.size == 1 and not word[0].is_digit() }

@@ -1,7 +1,7 @@
 // Compares the titles that different schools give a course. It leans toward finding a likeness,
 // since a needless question costs one click, and a missed repeat is a false record.
-import text_search
 import unicode
+import ./title_words
 
 // "Honors Alg. II B" has the word "algebra", the number 2 and the part 2.
 pub type Title {
@@ -36,7 +36,7 @@ fn list_numeral_phrases() -> List<(Text, Text)> {
   var found = List<(Text, Text)>()
   for numeral in ["i", "ii", "iii", "iv"] {
     for letter in ["a", "b", "c", "h"] {
-      // "IB" is also a level, so `Title.new` decides what it means.
+      // "IB" is also a level, so `part_in` decides what it means.
       if numeral + letter != "ib" { found.push((" {numeral}{letter} ", " {numeral} {letter} ")) }
     }
   }
@@ -54,8 +54,8 @@ fn list_numeral_phrases() -> List<(Text, Text)> {
 
 // These say how a course was taught, and not what it was about.
 const filler = [
-  "honors", "hon", "h", "ap", "ib", "cp", "adv", "advanced", "intro", "introduction", "general",
-  "fall", "spring", "summer", "online", "repeat", "retake", "and", "of", "the", "to", "in", "with",
+  "honors", "hon", "h", "ap", "cp", "adv", "advanced", "intro", "introduction", "general", "summer",
+  "online", "repeat", "retake", "and", "of", "the", "to", "in", "with",
 ]
 
 const repeat_words = ["repeat", "retake", "credit recovery"]
@@ -100,38 +100,6 @@ fn read_number(word: Str) -> Int? {
   }
 }
 
-// Keeps only letters and digits, with one space round each run of either.
-fn spaced(text: Str) -> Text {
-  var kept = "", was_digit = false
-  for char in text_search.fold(text).chars {
-    if char is '\'' | '’' { continue }
-    if char.is_digit() != was_digit { kept.add(" ") }
-    kept.push_char(if is_in_word(char) { char } else { ' ' })
-    was_digit = char.is_digit()
-  }
-
-  words = kept.split(' ').list().filter(word => not word.is_empty())
-  " {words.join(" ")} "
-}
-
-// The A of "1A-P" or "A (P)" names a part. This puts a word of filler between the two letters, so
-// that they aren't read as "A.P."
-fn with_part_letter_apart(text: Str) -> Text {
-  var kept = "", rest = text, previous: Str = ""
-  loop {
-    (gap, tail) = unicode.split_prefix_where(rest, char => not is_in_word(char))
-    (word, after) = unicode.split_prefix_where(tail, is_in_word)
-    if word.is_empty() { return kept }
-    ends_number = previous.bytes is [.., '0'..='9', 'a' | 'A']
-    is_bracketed = previous is "a" | "A" and (gap.has('(') or gap.has('['))
-    is_apart = word is "p" | "P" and (ends_number or is_bracketed)
-    kept.add(if is_apart { " and {word}" } else { "{gap}{word}" })
-    (previous, rest) = (word, after)
-  }
-}
-
-pub fn is_in_word(char: Char) -> Bool { char.is_digit() or unicode.is_letter(char) }
-
 // A first word is a catalog code if it has three digits in a row. Returns it, and what follows it.
 fn split_code(title: Str) -> (Str, Str)? {
   (first, others) = unicode.split_prefix_where(title, char => not char.is_space())
@@ -170,46 +138,80 @@ pub fn Title.new(text: Str) -> Title {
 
   // A code that isn't set aside is the course's name, even one such as "1200310" that has no word.
   if not title.names_subject() and split_code(name) is some((code, _)) {
-    title.words.push(spaced(code).trim())
+    title.words.push(title_words.plain(code).trim())
   }
 
   title.words.sort()
   title
 }
 
-fn read_words(text: Str) -> Title {
-  var plain = spaced(with_part_letter_apart(text))
-  says_repeat = repeat_words.any(word => plain.contains(" {word} "))
-  for (phrase, replacement) in phrases { replace_all(edit plain, phrase, replacement) }
-  for (phrase, replacement) in numeral_phrases { replace_all(edit plain, phrase, replacement) }
+// What one word says about a course.
+type Meaning = subject(Text) | number(Int) | part(Int) | season(Int) | ib | nothing
 
-  var title = Title { says_repeat }, follows_term_word = false
-  for word in plain.words() {
-    if read_number(word) is some(number) {
-      if follows_term_word { title.part = number } else { title.number = title.number else number }
-    } else if ["a", "b", "c"].find(word) is some(letter) {
-      title.part = letter + 1
-    } else if not (filler.has(word) or term_words.has(word)) {
-      title.words.push(spell_out(word))
+fn meaning_of(word: Str, previous: Str) -> Meaning {
+  if read_number(word) is some(number) {
+    return if term_words.has(previous) { :part(number) } else { :number(number) }
+  }
+
+  match word {
+    "a" => :part(1)
+    "b" => :part(2)
+    "c" => :part(3)
+    "fall" => :season(1)
+    "spring" => :season(2)
+    "ib" => :ib
+    else => if filler.has(word) or term_words.has(word) {
+      :nothing
+    } else {
+      :subject(spell_out(word))
     }
+  }
+}
 
-    follows_term_word = term_words.has(word)
+fn read_words(text: Str) -> Title {
+  clauses = title_words.for_look_alikes(text)
+  standard = clauses.map(clause => with_phrases_rewritten(clause)).join("")
+  all = standard.words().list()
+  meanings =
+    List.filled_by(all.size, at => meaning_of(all[at], if at == 0 { "" } else { all[at - 1] }))
+  (words, number) = subject_and_number_in(meanings)
+  Title {
+    part: part_in(meanings, ib_may_be_a_half: number is none and not lasts_one_term(words)),
+    words,
+    number,
+    says_repeat: clauses.any(clause => repeat_words.any(word => clause.contains(" {word} "))),
+  }
+}
+
+// The first number counts. Failing that, a spelled one does, but only at the end of a subject, and
+// so not in "Four-Week Geometry".
+fn subject_and_number_in(meanings: [Meaning]) -> (List<Text>, Int?) {
+  words = meanings.filter_map(one => if one is :subject(word) { copy word } else { none })
+  if meanings.first_where(one => one is :number(_)) is some(:number(number)) {
+    return (words, number)
   }
 
-  // A spelled number only counts at the end of a subject, and not in "Four-Week Geometry".
-  if title.words is [_, .., last] and title.number is none and number_words.find(last) is some(at) {
-    title.number = at + 1
-    _ = title.words.pop()
+  if words is [_, .., last] and number_words.find(last) is some(at) {
+    return (words[..words.size - 1], at + 1)
   }
 
-  // "Algebra IB" may be the second half of Algebra I. Reading it so can only add a question.
-  may_be_half = plain.contains(" ib ") and not plain.starts_with(" ib ") and title.number is none
-  if may_be_half and not title.lasts_one_term() { title.part = title.part else 2 }
+  (words, none)
+}
 
-  // A season counts last, since in "Algebra 1A (Spring)" it only says when that part was taken.
-  seasons = plain.words().list().filter_map(word => ["fall", "spring"].find(word))
-  title.part = title.part else seasons.last().map(at => at + 1)
-  title
+// The last part that's named counts. Failing that, "Algebra IB" may be the second half of Algebra
+// I, and reading it so can only add a question. A season is the last resort, since in
+// "Algebra 1A (Spring)" it only says when that part was taken.
+fn part_in(meanings: [Meaning], ib_may_be_a_half: Bool = false) -> Int? {
+  if meanings.last_where(one => one is :part(_)) is some(:part(part)) { return part }
+  if ib_may_be_a_half and meanings.has(:ib) and meanings[0] != :ib { return 2 }
+  if meanings.last_where(one => one is :season(_)) is some(:season(part)) { part } else { none }
+}
+
+fn with_phrases_rewritten(clause: Str) -> Text {
+  var text = Text(clause)
+  for (phrase, replacement) in phrases { replace_all(edit text, phrase, replacement) }
+  for (phrase, replacement) in numeral_phrases { replace_all(edit text, phrase, replacement) }
+  text
 }
 
 // Two phrases in a row share a space, so one pass would miss the second.
@@ -217,12 +219,14 @@ fn replace_all(edit text: Text, phrase: Str, replacement: Str) {
   while text.contains(phrase) { text = text.replace(phrase, replacement) }
 }
 
-// The P of "Algebra 1A (P)" is no subject, and hides no repeat.
+// The words that a look-alike has to have. Beside a part, a P is a label, as in "Algebra 1A (P)",
+// so it hides no repeat. It's still one of the `words`, so only halves that agree on it join
+// unasked.
 fn Title.subject(self) -> List<Text> { @words.filter(word => word != "p" or @part is none) }
 
 fn Title.names_subject(self) -> Bool { @subject().any(word => not number_words.has(word)) }
 
-fn Title.lasts_one_term(self) -> Bool { @words.any(word => one_term_subjects.has(word)) }
+fn lasts_one_term(words: [Text]) -> Bool { words.any(word => one_term_subjects.has(word)) }
 
 // Two words match if one is short for the other, or if they're long and one slip apart.
 fn words_match(a: [u8], b: [u8]) -> Bool {
@@ -266,7 +270,7 @@ pub fn Title.carries_on(self, earlier: Title) -> Bool {
   if @subject().is_empty() or not @is_same_course(earlier) { return false }
 
   // A title that names no part can follow a first part, but after a later one it's likely a repeat.
-  not @lasts_one_term() and (@part else 2) > (earlier.part else 1)
+  not lasts_one_term(@words) and (@part else 2) > (earlier.part else 1)
 }
 
 // What two lines' titles have to be, if they're joined without asking. They name one subject, which
