@@ -2,7 +2,6 @@
 import ./calendar { Term }
 import ./fixtures { line, record_of }
 import ./policy { Policy }
-import ./question { Question }
 import ./record { Record }
 import ./report { Report, Row }
 import ./stay { stays_of }

@@ -9,7 +9,6 @@ import ./policy { Attempt }
 import ./question { Question }
 import ./record { Record }
 import ./report_guarantees
-import ./title { Title }
 import ./transcript { Converted, Line, Problem }
 
 // `earned` and `weight` are in grains.
@@ -245,87 +244,4 @@ pub fn Report.finished_on(self) -> time.Date? {
   claim result is none or result == @record.finished_on
 
   if @can_finish() { @record.finished_on } else { none }
-}
-
-// The same rule, as a college would put it. Take any two lines of the original transcripts that
-// look alike. In a finished report, they're one course, or the counselor has said that they aren't.
-pub proof fn no_possible_repeat_is_left_open(report: Report, a: Line, b: Line) {
-  require report.finished_on() is not none
-  require report.record.lines.has(a) and report.record.lines.has(b)
-  require Title(a.title).looks_like(Title(b.title))
-
-  spec answers = report.record.answers
-  claim answers.are_different(a.id, b.id)
-    or answers.are_different(b.id, a.id)
-    or any one in report.courses {
-      one.parts.any(part => part.id() == a.id) and one.parts.any(part => part.id() == b.id)
-    }
-
-  // These steps save a long search.
-  is_a_part(report, a)
-  is_a_part(report, b)
-  are_one_or_different(report.courses, answers, a, b)
-}
-
-spec fn has_part(courses: [Course], line: Line) -> Bool {
-  any one in courses {
-    any part in one.parts { part.id() == line.id and part.title == Title(line.title) }
-  }
-}
-
-proof fn is_a_part(report: Report, line: Line) {
-  require report.faults.is_empty() and report.record.lines.has(line)
-  claim has_part(report.courses, line)
-}
-
-proof fn are_one_or_different(courses: [Course], answers: Answers, a: Line, b: Line) {
-  require question.has_no_doubts(courses, answers) and has_part(courses, a) and has_part(courses, b)
-  require Title(a.title).looks_like(Title(b.title))
-  claim answers.are_different(a.id, b.id)
-    or answers.are_different(b.id, a.id)
-    or any one in courses {
-      one.parts.any(part => part.id() == a.id) and one.parts.any(part => part.id() == b.id)
-    }
-}
-
-// And "one course" hides no question. Two lines that look alike, or that were once one course, have
-// been answered about in a finished report, unless they're plain halves.
-pub proof fn only_plain_halves_go_unasked(report: Report, a: Row, b: Row) {
-  require report.finished_on() is not none
-  require report.rows.has(a) and report.rows.has(b) and a.id() != b.id()
-
-  spec answers = report.record.answers
-
-  require Title(a.entry.line.title).looks_like(Title(b.entry.line.title))
-    or answers.were_one_course(a.id(), b.id())
-
-  claim answers.are_different(a.id(), b.id())
-    or answers.are_different(b.id(), a.id())
-    or answers.are_merged(a.id(), b.id())
-    or course.are_plain_halves(a.as_part(), b.as_part(), answers)
-    or course.are_plain_halves(b.as_part(), a.as_part(), answers)
-
-  if not (answers.are_different(a.id(), b.id()) or answers.are_different(b.id(), a.id())) {
-    are_answered_or_plain(report.courses, answers, a.as_part(), b.as_part())
-  }
-}
-
-spec fn Row.as_part(self) -> Part {
-  Part { entry: @entry, title: Title(@entry.line.title), from: 0 }
-}
-
-proof fn are_answered_or_plain(courses: [Course], answers: Answers, a: Part, b: Part) {
-  require question.has_no_doubts(courses, answers) and a.id() != b.id()
-  require every one in courses { one.follows(answers) }
-  require has_line_of(courses, a) and has_line_of(courses, b)
-  require question.are_in_doubt(a, b, answers) and question.are_in_doubt(b, a, answers)
-  claim answers.are_merged(a.id(), b.id())
-    or course.are_plain_halves(a, b, answers)
-    or course.are_plain_halves(b, a, answers)
-}
-
-spec fn has_line_of(courses: [Course], wanted: Part) -> Bool {
-  any one in courses {
-    any part in one.parts { part.entry == wanted.entry and part.title == wanted.title }
-  }
 }

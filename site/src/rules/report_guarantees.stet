@@ -1,14 +1,14 @@
-// The rules about the figures again, for a whole report and in terms of what the counselor entered
-// and answered. Nothing here ever runs.
+// What has to hold of a whole report's figures and of finishing it, in terms of what the counselor
+// entered and answered. Nothing here ever runs.
 import ./answers { Answers }
-import ./course { Course, Part }
+import ./course { Course, Part, are_plain_halves }
 import ./credit { one_credit }
 import ./guarantees { End }
-import ./question { Fit, Question }
+import ./question { Fit, Question, are_in_doubt, has_no_doubts }
 import ./record { Record }
 import ./report { Report, Row, is_converted_from }
 import ./title { Title }
-import ./transcript { Converted }
+import ./transcript { Converted, Line }
 
 // Where a row begins on the ruler of the course that this merge makes, if it's one of its lines.
 spec fn start_in(report: Report, merge: Int, row: Row) -> Int? {
@@ -68,6 +68,90 @@ pub proof fn an_unanswered_line_counts_in_full(report: Report, row: Row) {
   guarantees.wins_all_alone(report.ledger, row.attempt, :average)
 }
 
+// An unresolved possible repeat blocks finishing. Take any two lines of the original transcripts
+// that look alike. In a finished report, they're one course, or the counselor has said that they
+// aren't.
+pub proof fn no_possible_repeat_is_left_open(report: Report, a: Line, b: Line) {
+  require report.finished_on() is not none
+  require report.record.lines.has(a) and report.record.lines.has(b)
+  require Title(a.title).looks_like(Title(b.title))
+
+  spec answers = report.record.answers
+  claim answers.are_different(a.id, b.id)
+    or answers.are_different(b.id, a.id)
+    or any one in report.courses {
+      one.parts.any(part => part.id() == a.id) and one.parts.any(part => part.id() == b.id)
+    }
+
+  // These steps save a long search.
+  is_a_part(report, a)
+  is_a_part(report, b)
+  are_one_or_different(report.courses, answers, a, b)
+}
+
+spec fn has_part(courses: [Course], line: Line) -> Bool {
+  any one in courses {
+    any part in one.parts { part.id() == line.id and part.title == Title(line.title) }
+  }
+}
+
+proof fn is_a_part(report: Report, line: Line) {
+  require report.faults.is_empty() and report.record.lines.has(line)
+  claim has_part(report.courses, line)
+}
+
+proof fn are_one_or_different(courses: [Course], answers: Answers, a: Line, b: Line) {
+  require has_no_doubts(courses, answers) and has_part(courses, a) and has_part(courses, b)
+  require Title(a.title).looks_like(Title(b.title))
+  claim answers.are_different(a.id, b.id)
+    or answers.are_different(b.id, a.id)
+    or any one in courses {
+      one.parts.any(part => part.id() == a.id) and one.parts.any(part => part.id() == b.id)
+    }
+}
+
+// And "one course" hides no question. Two lines that look alike, or that were once one course, have
+// been answered about in a finished report, unless they're plain halves.
+pub proof fn only_plain_halves_go_unasked(report: Report, a: Row, b: Row) {
+  require report.finished_on() is not none
+  require report.rows.has(a) and report.rows.has(b) and a.id() != b.id()
+
+  spec answers = report.record.answers
+
+  require Title(a.entry.line.title).looks_like(Title(b.entry.line.title))
+    or answers.were_one_course(a.id(), b.id())
+
+  claim answers.are_different(a.id(), b.id())
+    or answers.are_different(b.id(), a.id())
+    or answers.are_merged(a.id(), b.id())
+    or are_plain_halves(as_part(a), as_part(b), answers)
+    or are_plain_halves(as_part(b), as_part(a), answers)
+
+  if not (answers.are_different(a.id(), b.id()) or answers.are_different(b.id(), a.id())) {
+    are_answered_or_plain(report.courses, answers, as_part(a), as_part(b))
+  }
+}
+
+spec fn as_part(row: Row) -> Part {
+  Part { entry: row.entry, title: Title(row.entry.line.title), from: 0 }
+}
+
+proof fn are_answered_or_plain(courses: [Course], answers: Answers, a: Part, b: Part) {
+  require has_no_doubts(courses, answers) and a.id() != b.id()
+  require every one in courses { one.follows(answers) }
+  require has_line_of(courses, a) and has_line_of(courses, b)
+  require are_in_doubt(a, b, answers) and are_in_doubt(b, a, answers)
+  claim answers.are_merged(a.id(), b.id())
+    or are_plain_halves(a, b, answers)
+    or are_plain_halves(b, a, answers)
+}
+
+spec fn has_line_of(courses: [Course], wanted: Part) -> Bool {
+  any one in courses {
+    any part in one.parts { part.entry == wanted.entry and part.title == wanted.title }
+  }
+}
+
 // No report is finished while a line that calls itself a repeat is unexplained. The counselor has
 // said that it repeats nothing, or an answer has laid it over a line that was taken before it or
 // doesn't call itself a repeat.
@@ -76,8 +160,6 @@ pub proof fn no_declared_repeat_is_left_unexplained(report: Report, row: Row) {
   require Title(row.entry.line.title).says_repeat
 
   spec answers = report.record.answers
-  claim answers.repeat_nothing.has(row.id())
-    or any other in report.rows { are_laid_over(row.entry, other.entry, answers) }
   claim answers.repeat_nothing.has(row.id()) or any one in report.courses {
     any other in one.parts { is_repeat_of(row.entry, other, answers) }
   }

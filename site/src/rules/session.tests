@@ -2,8 +2,6 @@
 import json
 import ./answers { Difference }
 import ./calendar { Term }
-import ./course { Course }
-import ./credit { one_credit }
 import ./fixtures { line, pair, record_of }
 import ./notes { notes_for }
 import ./policy { Policy }

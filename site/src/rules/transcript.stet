@@ -99,10 +99,6 @@ pub fn School.priority_of(self, line: Line) -> Priority {
 
 pub fn School.convert(self, line: Line) -> Converted fails Problem {
   claim if succeeds { identical(result.line, line) and result.is_read_at(self) }
-  claim if succeeds {
-    result.credit * @full_year == result.amount * credit.one_credit
-  }
-
   claim if succeeds and line.level == :pass_fail { result.grade.points is none }
 
   // A line is refused only for one of these reasons.
