@@ -125,8 +125,8 @@ const plain_course_note =
   "This course's terms are one course, taken at one school in one year, with no overlap."
 
 fn merge_notes(report: Report, row: Row) -> List<Text> {
-  whole = report.courses.first_where(one => one.parts.size > 1 and one.line_ids().has(row.id()))
-    else return []
+  whole = report.courses[report.find_course(row.id()) else return []]
+  if whole.parts.size == 1 { return [] }
   lines = whole.parts.map(part => part.entry.line)
   is_in_one_year = lines.all(line => line.year == row.entry.line.year)
   if is_in_one_year and not whole.spans_schools() and not whole.is_repeated() {

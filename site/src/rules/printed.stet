@@ -4,6 +4,7 @@ import ./grade { Grade, Level }
 import ./notes { Note }
 import ./printed_guarantees { are_alike, may_share_a_row, must_share_a_row }
 import ./report { Report, Row }
+import ./texts { each_once }
 
 pub data PrintedRow { lines: List<Row> } where lines.size > 0
 
@@ -26,7 +27,7 @@ fn slot_of(report: Report, row: Row) -> Slot {
 
 fn owner_of(report: Report, line_id: Int) -> Owner {
   if report.record.has_shorter_table
-      and report.courses.find_where(one => one.parts.any(part => part.id() == line_id)) is some(at)
+      and report.find_course(line_id) is some(at)
       and not report.courses[at].is_repeated() {
     return :course(at)
   }
@@ -144,12 +145,4 @@ pub fn PrintedRow.notes_among(self, notes: [Note]) -> List<Note> {
   }
 
   notes.filter(note => @lines.any(row => note.line_ids.has(row.id())))
-}
-
-fn each_once(texts: [Text]) -> List<Text> {
-  claim every text: Text { result.count_of(text) == Int(texts.has(text)) }
-
-  var kept = List<Text>()
-  for text in texts { kept.push_unique(text) }
-  kept
 }

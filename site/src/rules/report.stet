@@ -196,11 +196,14 @@ pub fn Report.unexplained(self) -> List<Part> {
 
 pub fn Report.count_possible_repeats(self) -> Int { @questions.size + @unexplained().size }
 
-// A line is in its course's area, whether or not it has a tag of its own. One that can't be
-// converted is in no course.
+// The position of the course that has this line. One that can't be converted is in no course.
+pub fn Report.find_course(self, line_id: Int) -> Size? {
+  @courses.find_where(one => one.parts.any(part => part.id() == line_id))
+}
+
+// A line is in its course's area, whether or not it has a tag of its own.
 pub fn Report.area_of(self, line_id: Int) -> Area? {
-  whole = try @courses.first_where(one => one.parts.any(part => part.id() == line_id))
-  @record.subjects.area_of(whole)
+  @record.subjects.area_of(@courses[try @find_course(line_id)])
 }
 
 // How many courses have to be put in an area before the report can be finished.

@@ -5,6 +5,7 @@ import ../desk
 import ../rules/area { Area, area_text }
 import ../rules/course { Course }
 import ../rules/report { Report }
+import ../rules/texts { each_once }
 
 // `position` is the course's place among the report's, which are in the order they were taken.
 data Listing { id: Int, position: Int, title: Text, area: Text }
@@ -18,15 +19,6 @@ fn listing_of(position: Int, course: Course) -> Listing {
     title: each_once(course.parts.map(part => part.entry.line.title)).join(" / "),
     area: area_text(desk.record.subjects.area_of(course)),
   }
-}
-
-fn each_once(texts: [Text]) -> List<Text> {
-  var kept = List<Text>()
-  for text in texts {
-    if not kept.has(text) { kept.push(text) }
-  }
-
-  kept
 }
 
 fn choose(course: Course, area: Area?) {

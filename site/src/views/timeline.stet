@@ -1,7 +1,7 @@
 // Draws which school the student was at in each part of each year.
 import ../rules/calendar { year_text }
 import ../rules/record { Record }
-import ../rules/stay { timeline_of }
+import ../rules/timeline { timeline_of }
 
 // A school has the same one of six colors wherever it's shown, as the class "school-N".
 pub fn color_of(record: Record, school_id: Int) -> Int {
