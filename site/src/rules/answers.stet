@@ -157,14 +157,14 @@ pub fn Answers.say_repeats_nothing(edit self, line_id: Int) {
 pub fn Answers.take_apart(edit self, line_ids: [Int]) {
   claim every id in line_ids { @place_of(id) is none and @has_reopened(id) }
   claim @remembers(old self, []) and @keeps_places(old self, line_ids) and @adds_nothing(old self)
-  claim @keeps_the_rest(old self, line_ids)
+  claim @keeps_differences_and_crowding(old self, line_ids)
 
   @reopen_what_is_split(line_ids)
   spec split = self
   for at, id in line_ids {
     invariant @reopened == split.reopened
       and @keeps_places(split, line_ids)
-      and @keeps_the_rest(split, line_ids)
+      and @keeps_differences_and_crowding(split, line_ids)
       and @adds_nothing(split)
     invariant every done in line_ids[..at] { @place_of(done) is none }
 
@@ -230,7 +230,7 @@ pub fn Answers.forget(edit self, line_id: Int) {
 fn Answers.withdraw(edit self, line_id: Int) {
   claim @reopened == old @reopened and @says_nothing_of(line_id)
   claim @keeps_places(old self, [line_id]) and @adds_nothing(old self)
-  claim @keeps_the_rest(old self, [line_id])
+  claim @keeps_differences_and_crowding(old self, [line_id])
 
   @unplace(line_id)
   @drop_lone_lines()
@@ -320,7 +320,7 @@ pub spec fn Answers.keeps_places(self, before: Answers, except: [Int]) -> Bool {
 }
 
 // Apart from these lines, every two that were different still are, and any crowded line still is.
-pub spec fn Answers.keeps_the_rest(self, before: Answers, except: [Int]) -> Bool {
+pub spec fn Answers.keeps_differences_and_crowding(self, before: Answers, except: [Int]) -> Bool {
   (every id in before.crowded { except.has(id) or @crowded.has(id) }) and every a: Int {
     every b: Int {
       if not except.has(a) and not except.has(b) and before.are_different(a, b) {
@@ -332,7 +332,7 @@ pub spec fn Answers.keeps_the_rest(self, before: Answers, except: [Int]) -> Bool
 
 // Apart from these lines, every answer is as it was.
 pub spec fn Answers.keeps_answers(self, before: Answers, except: [Int]) -> Bool {
-  @keeps_places(before, except) and @keeps_the_rest(before, except)
+  @keeps_places(before, except) and @keeps_differences_and_crowding(before, except)
 }
 
 pub spec fn Answers.says_nothing_of(self, line_id: Int) -> Bool {
@@ -361,8 +361,9 @@ pub spec fn Answers.has_reopened(self, line_id: Int) -> Bool {
   any ids in @reopened { ids.has(line_id) }
 }
 
-// Two changes that each keep to some of these lines keep to them together.
-pub proof fn keeps_to(
+// If each of two changes keeps the answers about all but some lines, then together they keep the
+// answers about all but those.
+pub proof fn both_keep_answers(
   first: Answers,
   second: Answers,
   third: Answers,

@@ -7,15 +7,15 @@ import ./title_words
 import ./transcript { Line, School }
 
 // Each row has a title, a grade and a credit. A tick says that the course was really failed.
-pub data Row { text: Text, is_ticked: Bool }
+pub data PastedRow { text: Text, is_ticked: Bool }
 
-pub type Paste { pub readonly text: Text, pub readonly rows: List<Row> }
+pub type Paste { pub readonly text: Text, pub readonly rows: List<PastedRow> }
 
 pub fn Paste.new(text: Str) -> Paste {
   claim every row in result.rows { not row.is_ticked }
 
   rows = text.lines().filter(row => not row.is_blank())
-  Paste { text, rows: rows.map(row => Row { text: row, is_ticked: false }) }
+  Paste { text, rows: rows.map(row => PastedRow { text: row, is_ticked: false }) }
 }
 
 // Only the rows above and below what has changed keep their ticks.

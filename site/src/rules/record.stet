@@ -2,7 +2,7 @@
 // to the answers about a course is left to reopening.stet.
 import json { Json }
 import time
-import ./answers { Answers, keeps_to, lines_in }
+import ./answers { Answers, both_keep_answers, lines_in }
 import ./grade { Priority }
 import ./policy { Policy }
 import ./reopening { is_crowded_grade, is_same_taking, may_reopen_its_course }
@@ -223,7 +223,7 @@ fn Record.correct_line(edit self, at: Int, line: Line) {
 
   @lines[at] = line
   if priority != @priority_of(line) { @follow_priority(course, priority) }
-  proof keeps_to(old @answers, between, @answers, course, course, course)
+  proof both_keep_answers(old @answers, between, @answers, course, course, course)
 }
 
 pub fn Record.remove_line(edit self, id: Int) {
@@ -270,7 +270,7 @@ fn Record.reopen_without(edit self, ids: [Int]) {
   reopened = reopening.when_lines_leave(self, ids)
   @answers.take_all_apart(reopened)
   proof if ids is [id] {
-    keeps_to(old @answers, @answers, @answers, lines_in(reopened), [], (old @answers).course_of(id))
+    both_keep_answers(old @answers, @answers, @answers, lines_in(reopened), [], (old @answers).course_of(id))
   }
 }
 
@@ -286,7 +286,7 @@ fn Record.take_out(edit self, ids: [Int]) {
   @answers.reconsider(ids)
   proof if ids is [id] {
     own = (old @answers).course_of(id)
-    keeps_to(old @answers, between, @answers, own, ids, own)
+    both_keep_answers(old @answers, between, @answers, own, ids, own)
   }
 }
 
@@ -301,5 +301,5 @@ fn Record.follow_priority(edit self, course: [Int], was: Priority) {
 
   reopened = reopening.when_priority_changes(self, course, was)
   @answers.take_all_apart(reopened)
-  proof keeps_to(old @answers, @answers, @answers, lines_in(reopened), [], course)
+  proof both_keep_answers(old @answers, @answers, @answers, lines_in(reopened), [], course)
 }

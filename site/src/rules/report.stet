@@ -50,7 +50,7 @@ spec fn Fault.is_real(self, record: Record) -> Bool {
 }
 
 // What has to be true before a report can be finished.
-pub type Requirement = student | counselor | home_school | courses | conversions | repeats | areas
+pub type Condition = student | counselor | home_school | courses | conversions | repeats | areas
 
 pub type Report {
   pub readonly record: Record,
@@ -212,8 +212,8 @@ pub fn Report.count_to_place(self) -> Int {
   @courses.count(one => @record.subjects.area_of(one) is none)
 }
 
-pub fn Report.meets(self, requirement: Requirement) -> Bool {
-  match requirement {
+pub fn Report.meets(self, condition: Condition) -> Bool {
+  match condition {
     :student => not @record.student.is_blank()
     :counselor => not @record.counselor.is_blank()
     :home_school => @record.home() is not none
@@ -236,7 +236,7 @@ pub fn Report.can_finish(self) -> Bool {
       and (not @record.uses_subjects()
         or every one in @courses { @record.subjects.area_of(one) is not none }))
 
-  Requirement.all.all(requirement => @meets(requirement))
+  Condition.all.all(condition => @meets(condition))
 }
 
 // An unresolved possible repeat blocks finishing, whatever a saved file says.

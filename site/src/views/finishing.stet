@@ -1,9 +1,9 @@
 // The last step, which stands beside the report and says what's left to do.
 import icons { Icon }
 import ../desk { Step }
-import ../rules/report { Requirement }
+import ../rules/report { Condition }
 
-table wording(requirement: Requirement) -> (Str, Str, Step) {
+table wording(condition: Condition) -> (Str, Str, Step) {
   :student     => ("Student named", "Name the student", :schools)
   :counselor   => ("Counselor named", "Name the counselor", :schools)
   :home_school => ("Your school chosen", "Say which school is yours", :schools)
@@ -27,9 +27,9 @@ pub view Finishing() {
       }
     </h2>
     <ul class="checklist">
-      for requirement in Requirement.all {
-        if requirement != :areas or desk.record.uses_subjects() {
-          <Check requirement={requirement}/>
+      for condition in Condition.all {
+        if condition != :areas or desk.record.uses_subjects() {
+          <Check condition={condition}/>
         }
       }
     </ul>
@@ -74,10 +74,10 @@ pub view Finishing() {
   </section>
 }
 
-view Check(requirement: Requirement) {
-  (done, to_do, step) = wording(requirement)
+view Check(condition: Condition) {
+  (done, to_do, step) = wording(condition)
 
-  if desk.report.meets(requirement) {
+  if desk.report.meets(condition) {
     <li><span class="success"><Icon name={icons.circle_check}/></span>{done}</li>
   } else {
     <li>
