@@ -7,7 +7,7 @@ import ./ledger { gpa_text }
 import ./policy { Policy }
 import ./question { Question }
 import ./record { Record }
-import ./report { Report, Row }
+import ./report { CountedLine, Report }
 import ./scale { Band, Scale }
 import ./transcript { Line, School }
 
@@ -24,7 +24,7 @@ fn parts_of(drawn: [(Pick, Pick)], marks: [Str]) -> List<Line> {
   })
 }
 
-fn is_graded(row: Row) -> Bool { row.entry.grade.points is not none }
+fn is_graded(counted: CountedLine) -> Bool { counted.entry.grade.points is not none }
 
 // Returns false if the page doesn't offer that.
 fn join(edit given: Record, asked: Question) -> Bool {
@@ -34,7 +34,7 @@ fn join(edit given: Record, asked: Question) -> Bool {
 }
 
 fn graded_figures(given: Record) -> List<(Int, Int, Int)> {
-  Report(given).rows.filter(is_graded).map(row => (row.id(), row.earned, row.weight))
+  Report(given).counted_lines.filter(is_graded).map(one => (one.id(), one.earned, one.weight))
 }
 
 test "in any order of joining, the graded parts count as they would without the Passes" (
@@ -48,8 +48,8 @@ test "in any order of joining, the graded parts count as they would without the 
   }
 
   var graded = copy whole
-  for row in Report(whole).rows {
-    if not is_graded(row) { graded.remove_line(row.id()) }
+  for counted in Report(whole).counted_lines {
+    if not is_graded(counted) { graded.remove_line(counted.id()) }
   }
 
   for (a, b) in picks {
@@ -66,16 +66,16 @@ test "in any order of joining, the graded parts count as they would without the 
     expect made.average() == Report(graded).average()
     expect graded_figures(whole) == graded_figures(graded)
 
-    rows = made.rows.filter(row => ids.has(row.id()))
-    if is_joined and rows.all(row => row.entry.grade.is_passing) {
-      expect rows.sum(row => row.earned) == min(rows.sum(row => row.entry.credit), one_credit)
+    lines = made.counted_lines.filter(one => ids.has(one.id()))
+    if is_joined and lines.all(one => one.entry.grade.is_passing) {
+      expect lines.sum(one => one.earned) == min(lines.sum(one => one.entry.credit), one_credit)
     }
   }
 }
 
 fn figures_without(given: Record, mark: Str) -> List<(Int, Int, Int)> {
-  rows = Report(given).rows.filter(row => row.entry.line.mark != mark)
-  rows.map(row => (row.id(), row.earned, row.weight))
+  lines = Report(given).counted_lines.filter(one => one.entry.line.mark != mark)
+  lines.map(one => (one.id(), one.earned, one.weight))
 }
 
 test "in any order of joining, every other line counts as it would without the withdrawals" (
@@ -112,12 +112,13 @@ fn join_all(edit given: Record, picks: [(Pick, Pick)]) {
 // Calls every open question two parts. If the lines that count fit in one credit, each must then
 // count in full.
 fn expect_full_credit(take given: Record) {
-  counts = Report(given).rows.filter(row => row.entry.grade is not :withdrawn | :no_pass)
-  if counts.sum(row => row.entry.credit) > one_credit { return }
+  counts = Report(given).counted_lines.filter(one => one.entry.grade is not :withdrawn | :no_pass)
+  if counts.sum(one => one.entry.credit) > one_credit { return }
   while Report(given).questions.first() is some(asked) { expect join(edit given, asked) }
-  for row in Report(given).rows {
-    expect row.earned == if row.entry.grade.is_passing { row.entry.credit } else { 0 }
-    expect row.weight == if row.entry.grade.points is none { 0 } else { row.entry.credit }
+  for counted in Report(given).counted_lines {
+    expect counted.earned == if counted.entry.grade.is_passing { counted.entry.credit } else { 0 }
+    expect counted.weight
+      == if counted.entry.grade.points is none { 0 } else { counted.entry.credit }
   }
 }
 
@@ -218,7 +219,7 @@ test "a part that's corrected to a Pass leaves the other its credit, though it's
   var given = Record { ..record_of(lines), policy: Policy { repeats: :latest } }
   expect join(edit given, Report(given).questions[0])
   given.put_line(Line { ..given.lines[1], mark: "P" })
-  expect Report(given).rows.map(row => row.earned) == [one_credit / 2, one_credit / 2]
+  expect Report(given).counted_lines.map(one => one.earned) == [one_credit / 2, one_credit / 2]
 }
 
 test "two parts are offered for no full course, unless the other has only Passes" {
@@ -281,12 +282,12 @@ test "however a part becomes a Pass, graded parts that fit in one credit count i
   for (a, b) in picks { _ = join(edit given, pair(Report(given).courses, a, b)) }
 
   correct(edit given, copy given.lines[corrected % 3], correction)
-  rows = Report(given).rows.filter(is_graded)
-  if rows.sum(row => row.entry.credit) > one_credit { return }
+  graded = Report(given).counted_lines.filter(is_graded)
+  if graded.sum(one => one.entry.credit) > one_credit { return }
   while Report(given).questions.first() is some(asked) { expect join(edit given, asked) }
-  for row in Report(given).rows.filter(is_graded) {
-    expect row.weight == row.entry.credit
-    expect row.earned == row.entry.credit or row.entry.grade == :f
+  for counted in Report(given).counted_lines.filter(is_graded) {
+    expect counted.weight == counted.entry.credit
+    expect counted.earned == counted.entry.credit or counted.entry.grade == :f
   }
 }
 

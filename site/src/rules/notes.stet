@@ -1,9 +1,9 @@
-// The report's footnotes, which explain every conversion. Rows that need the same words share a
+// The report's footnotes, which explain every conversion. Lines that need the same words share a
 // note.
 import ./course { Course }
 import ./credit { amount_text, credit_phrase, credit_text }
 import ./grade { points_text }
-import ./report { Report, Row }
+import ./report { CountedLine, Report }
 import ./transcript { Line }
 
 pub table Topic | heading: Str {
@@ -16,7 +16,7 @@ pub table Topic | heading: Str {
 pub data Note { key number: Int, topic: Topic, text: Text, line_ids: List<Int> }
 
 pub fn notes_for(report: Report) -> List<Note> {
-  // Every row has a note for each thing that there is to say of it.
+  // Every line has a note for each thing that there is to say of it.
   claim every topic in Topic.all { covers(result, report, topic) }
 
   var notes = List<Note>()
@@ -29,13 +29,13 @@ fn add_topic(edit notes: List<Note>, report: Report, topic: Topic) {
   claim keeps_all(notes, old notes)
   claim covers(notes, report, topic)
 
-  in_order = report.rows.sorted_by(one => order_within(topic, one))
-  for at, row in in_order {
+  in_order = report.counted_lines.sorted_by(one => order_within(topic, one))
+  for at, counted in in_order {
     invariant every done in in_order[..at] {
       every text in sentences(report, done, topic) { has_note(notes, done.id(), text) }
     }
 
-    add_sentences(edit notes, topic, row.id(), sentences(report, row, topic))
+    add_sentences(edit notes, topic, counted.id(), sentences(report, counted, topic))
   }
 }
 
@@ -52,8 +52,8 @@ fn add_sentences(edit notes: List<Note>, topic: Topic, line_id: Int, texts: [Tex
 }
 
 spec fn covers(notes: [Note], report: Report, topic: Topic) -> Bool {
-  every row in report.rows {
-    every text in sentences(report, row, topic) { has_note(notes, row.id(), text) }
+  every counted in report.counted_lines {
+    every text in sentences(report, counted, topic) { has_note(notes, counted.id(), text) }
   }
 }
 
@@ -68,67 +68,68 @@ spec fn has_note(notes: [Note], line_id: Int, text: Str) -> Bool {
 }
 
 // Each school's notes come together, and its grades run from best to worst, like a key.
-fn order_within(topic: Topic, row: Row) -> (Int, Int) {
+fn order_within(topic: Topic, counted: CountedLine) -> (Int, Int) {
   match topic {
-    :course | :bonus => (row.attempt.time, 0)
-    :grade => (row.entry.line.school_id, Int(row.entry.grade))
-    :credit => (row.entry.line.school_id, -row.entry.credit)
+    :course | :bonus => (counted.attempt.time, 0)
+    :grade => (counted.entry.line.school_id, Int(counted.entry.grade))
+    :credit => (counted.entry.line.school_id, -counted.entry.credit)
   }
 }
 
-fn sentences(report: Report, row: Row, topic: Topic) -> List<Text> {
+fn sentences(report: Report, counted: CountedLine, topic: Topic) -> List<Text> {
   claim if topic is :grade | :credit { result.size == 1 }
 
   match topic {
-    :course =>
-      merge_notes(report, row) + difference_notes(report, row) + no_repeat_notes(report, row)
-    :grade => [grade_note(report, row)]
-    :bonus => bonus_notes(report, row)
-    :credit => [credit_note(report, row)]
+    :course => merge_notes(report, counted)
+      + difference_notes(report, counted)
+      + no_repeat_notes(report, counted)
+    :grade => [grade_note(report, counted)]
+    :bonus => bonus_notes(report, counted)
+    :credit => [credit_note(report, counted)]
   }
 }
 
-fn grade_note(report: Report, row: Row) -> Text {
-  (line, policy) = (row.entry.line, report.record.policy)
+fn grade_note(report: Report, counted: CountedLine) -> Text {
+  (line, policy) = (counted.entry.line, report.record.policy)
   setting = if line.level == :pass_fail { "in a pass-or-fail course, " } else { "" }
-  effect = match policy.points(row.entry.grade) {
-    some(points) if policy.averages(row.attempt) => "or {points_text(points)}"
+  effect = match policy.points(counted.entry.grade) {
+    some(points) if policy.averages(counted.attempt) => "or {points_text(points)}"
     some(_) => "which as a transfer grade isn't averaged"
-    none if row.entry.grade.is_passing => "which earns credit and isn't averaged"
-    none if report.record.is_incomplete(row.entry) =>
+    none if counted.entry.grade.is_passing => "which earns credit and isn't averaged"
+    none if report.record.is_incomplete(counted.entry) =>
       "which has no final grade, earns no credit and isn't averaged"
     none => "which earns no credit and isn't averaged"
   }
 
   school = report.record.school(line.school_id)
-  converted = report.record.grade_text(row.entry)
-  "{school.name}: {setting}{row.entry.band} converts to {converted}, {effect}."
+  converted = report.record.grade_text(counted.entry)
+  "{school.name}: {setting}{counted.entry.band} converts to {converted}, {effect}."
 }
 
-fn bonus_notes(report: Report, row: Row) -> List<Text> {
-  bonus = report.record.policy.bonus(row.attempt)
-  if bonus == 0 or row.weight == 0 { return [] }
-  ["{row.attempt.level.label} level adds {points_text(bonus)}, in the weighted average only."]
+fn bonus_notes(report: Report, counted: CountedLine) -> List<Text> {
+  bonus = report.record.policy.bonus(counted.attempt)
+  if bonus == 0 or counted.weight == 0 { return [] }
+  ["{counted.attempt.level.label} level adds {points_text(bonus)}, in the weighted average only."]
 }
 
-fn credit_note(report: Report, row: Row) -> Text {
-  school = report.record.school(row.entry.line.school_id)
-  printed = row.entry.line.printed_credit
-  is_rounded = credit.read_amount(printed) != row.entry.amount
-  reading = if is_rounded { ", a rounded {amount_text(row.entry.amount)}," } else { "" }
+fn credit_note(report: Report, counted: CountedLine) -> Text {
+  school = report.record.school(counted.entry.line.school_id)
+  printed = counted.entry.line.printed_credit
+  is_rounded = credit.read_amount(printed) != counted.entry.amount
+  reading = if is_rounded { ", a rounded {amount_text(counted.entry.amount)}," } else { "" }
   "{school.name}: a full-year course is {amount_text(school.full_year)}, "
-    + "so {printed}{reading} converts to {credit_phrase(row.entry.credit)}."
+    + "so {printed}{reading} converts to {credit_phrase(counted.entry.credit)}."
 }
 
 // This names no course, so that all those it's true of share it.
 const plain_course_note =
   "This course's terms are one course, taken at one school in one year, with no overlap."
 
-fn merge_notes(report: Report, row: Row) -> List<Text> {
-  whole = report.courses[report.find_course(row.id()) else return []]
+fn merge_notes(report: Report, counted: CountedLine) -> List<Text> {
+  whole = report.courses[report.find_course(counted.id()) else return []]
   if whole.parts.size == 1 { return [] }
   lines = whole.parts.map(part => part.entry.line)
-  is_in_one_year = lines.all(line => line.year == row.entry.line.year)
+  is_in_one_year = lines.all(line => line.year == counted.entry.line.year)
   if is_in_one_year and not whole.spans_schools() and not whole.is_repeated() {
     return [plain_course_note]
   }
@@ -138,34 +139,41 @@ fn merge_notes(report: Report, row: Row) -> List<Text> {
 
 // Says what became of a course that has several lines.
 pub fn outcome(report: Report, whole: Course) -> Text {
-  rows = report.rows.filter(row => whole.line_ids().has(row.id()))
-  earned = credit_phrase(rows.sum(row => row.earned))
+  lines = report.counted_lines.filter(one => whole.line_ids().has(one.id()))
+  earned = credit_phrase(lines.sum(one => one.earned))
   if not whole.is_repeated() {
     return "Each part keeps its own grade, and together they earn {earned}."
   }
 
   var text = "What was taken again earns credit only once, for {earned} in all."
-  for row in rows {
-    if not report.record.policy.averages(row.attempt) or row.weight == row.entry.credit { continue }
-    share = "averaged for only {credit_text(row.weight)} of its {credit_phrase(row.entry.credit)}"
-    fate = if row.weight == 0 { "left out of the average" } else { share }
-    text.add(" The {row.entry.grade.label} of {row.entry.line.when()} is {fate}.")
+  for counted in lines {
+    if not report.record.policy.averages(counted.attempt)
+        or counted.weight == counted.entry.credit {
+      continue
+    }
+
+    share =
+      "averaged for only {credit_text(counted.weight)} of its {credit_phrase(counted.entry.credit)}"
+    fate = if counted.weight == 0 { "left out of the average" } else { share }
+    text.add(" The {counted.entry.grade.label} of {counted.entry.line.when()} is {fate}.")
   }
 
   text
 }
 
-fn difference_notes(report: Report, row: Row) -> List<Text> {
-  mine = report.record.answers.differences.filter(one => one.line_ids().has(row.id()))
+fn difference_notes(report: Report, counted: CountedLine) -> List<Text> {
+  mine = report.record.answers.differences.filter(one => one.line_ids().has(counted.id()))
   mine.map(difference => {
     lines = report.record.lines.filter(line => difference.line_ids().has(line.id))
     "The counselor compared {listed(report, lines)}, and found {difference.sides.size} different courses."
   })
 }
 
-fn no_repeat_notes(report: Report, row: Row) -> List<Text> {
-  if not report.record.answers.repeat_nothing.has(row.id()) { return [] }
-  ["The counselor answered that {named(report, row.entry.line)} repeats nothing on this record."]
+fn no_repeat_notes(report: Report, counted: CountedLine) -> List<Text> {
+  if not report.record.answers.repeat_nothing.has(counted.id()) { return [] }
+  [
+    "The counselor answered that {named(report, counted.entry.line)} repeats nothing on this record.",
+  ]
 }
 
 fn named(report: Report, line: Line) -> Text {

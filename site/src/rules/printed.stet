@@ -3,10 +3,10 @@ import ./calendar { Year }
 import ./grade { Grade, Level }
 import ./notes { Note }
 import ./printed_guarantees { are_alike, may_share_a_row, must_share_a_row }
-import ./report { Report, Row }
+import ./report { CountedLine, Report }
 import ./texts { each_once }
 
-pub data PrintedRow { lines: List<Row> } where lines.size > 0
+pub data PrintedRow { lines: List<CountedLine> } where lines.size > 0
 
 // Lines are printed as one row if they have the same slot.
 data Slot { owner: Owner, school_id: Int, year: Year, level: Level, grade: Grade }
@@ -14,14 +14,14 @@ data Slot { owner: Owner, school_id: Int, year: Year, level: Level, grade: Grade
 // `at` is a position in the report's courses.
 type Owner = line(id: Int) | course(at: Int)
 
-fn slot_of(report: Report, row: Row) -> Slot {
-  line = row.entry.line
+fn slot_of(report: Report, counted: CountedLine) -> Slot {
+  line = counted.entry.line
   Slot {
     owner: owner_of(report, line.id),
     school_id: line.school_id,
     year: line.year,
     level: line.level,
-    grade: row.entry.grade,
+    grade: counted.entry.grade,
   }
 }
 
@@ -35,39 +35,39 @@ fn owner_of(report: Report, line_id: Int) -> Owner {
   :line(line_id)
 }
 
-// Takes the report's rows in the order of the table. Each printed row stands where its first line
+// Takes the report's lines in the order of the table. Each printed row stands where its first line
 // stood.
-pub fn printed_rows(report: Report, rows: [Row]) -> List<PrintedRow> {
-  claim every row: Row {
-    result.sum(one => one.lines.count_of(row)) == rows.count_of(row)
+pub fn printed_rows(report: Report, lines: [CountedLine]) -> List<PrintedRow> {
+  claim every counted: CountedLine {
+    result.sum(one => one.lines.count_of(counted)) == lines.count_of(counted)
   }
 
-  claim every one in result { one.follows_the_rule(report, rows) }
+  claim every one in result { one.follows_the_rule(report, lines) }
 
-  groups = rows.group_by(row => slot_of(report, row))
-  printed = groups.values().map(lines => PrintedRow { lines })
-  prove every row: Row {
-    printed.sum(one => one.lines.count_of(row)) == rows.count_of(row)
+  groups = lines.group_by(one => slot_of(report, one))
+  printed = groups.values().map(group => PrintedRow { lines: group })
+  prove every counted: CountedLine {
+    printed.sum(one => one.lines.count_of(counted)) == lines.count_of(counted)
   } by {
-    sum_by_groups(rows, one => slot_of(report, one), groups, one => Int(one == row))
-    counts_as_a_sum(rows, row)
+    sum_by_groups(lines, one => slot_of(report, one), groups, one => Int(one == counted))
+    counts_as_a_sum(lines, counted)
     prove every entry in groups.entry_list() {
-      entry.value.count_of(row) == entry.value.sum(one => Int(one == row))
+      entry.value.count_of(counted) == entry.value.sum(one => Int(one == counted))
     } by {
-      counts_as_a_sum(entry.value, row)
+      counts_as_a_sum(entry.value, counted)
     }
 
     sum_same(
       groups.entry_list(),
-      entry => entry.value.count_of(row),
-      entry => entry.value.sum(one => Int(one == row)),
+      entry => entry.value.count_of(counted),
+      entry => entry.value.sum(one => Int(one == counted)),
     )
-    prove printed.sum(one => one.lines.count_of(row))
-      == groups.entry_list().sum(entry => entry.value.count_of(row))
+    prove printed.sum(one => one.lines.count_of(counted))
+      == groups.entry_list().sum(entry => entry.value.count_of(counted))
   }
 
-  prove every a in rows {
-    every b in rows {
+  prove every a in lines {
+    every b in lines {
       if slot_of(report, a) == slot_of(report, b) {
         are_alike(a, b) and (a.id() == b.id() or may_share_a_row(report, a, b))
       } else {
@@ -81,11 +81,11 @@ pub fn printed_rows(report: Report, rows: [Row]) -> List<PrintedRow> {
   printed
 }
 
-proof fn counts_as_a_sum(rows: [Row], row: Row) {
-  claim rows.count_of(row) == rows.sum(one => Int(one == row))
+proof fn counts_as_a_sum(lines: [CountedLine], counted: CountedLine) {
+  claim lines.count_of(counted) == lines.sum(one => Int(one == counted))
 }
 
-proof fn slots_follow_the_rule(report: Report, a: Row, b: Row) {
+proof fn slots_follow_the_rule(report: Report, a: CountedLine, b: CountedLine) {
   claim if slot_of(report, a) == slot_of(report, b) {
     are_alike(a, b) and (a.id() == b.id() or may_share_a_row(report, a, b))
   } else {
@@ -93,12 +93,12 @@ proof fn slots_follow_the_rule(report: Report, a: Row, b: Row) {
   }
 }
 
-// Its lines all belong on one row, and none of the other rows belongs with them.
-pub spec fn PrintedRow.follows_the_rule(self, report: Report, rows: [Row]) -> Bool {
+// Its lines all belong on one row, and none of the other lines belongs with them.
+pub spec fn PrintedRow.follows_the_rule(self, report: Report, lines: [CountedLine]) -> Bool {
   every a in @lines {
     (every b in @lines {
       are_alike(a, b) and (a.id() == b.id() or may_share_a_row(report, a, b))
-    }) and every b in rows { @lines.has(b) or not must_share_a_row(report, a, b) }
+    }) and every b in lines { @lines.has(b) or not must_share_a_row(report, a, b) }
   }
 }
 
@@ -107,42 +107,42 @@ pub fn PrintedRow.grade(self) -> Grade { @lines[0].entry.grade }
 
 // The claims on these two tie what's printed to the sums in `the_table_adds_up`.
 pub fn PrintedRow.earned(self) -> Int {
-  claim result == @lines.sum(row => row.earned)
+  claim result == @lines.sum(one => one.earned)
 
-  @lines.sum(row => row.earned)
+  @lines.sum(one => one.earned)
 }
 
 pub fn PrintedRow.weight(self) -> Int {
-  claim result == @lines.sum(row => row.weight)
+  claim result == @lines.sum(one => one.weight)
 
-  @lines.sum(row => row.weight)
+  @lines.sum(one => one.weight)
 }
 
-pub fn PrintedRow.titles(self) -> List<Text> { each_once(@lines.map(row => row.entry.line.title)) }
+pub fn PrintedRow.titles(self) -> List<Text> { each_once(@lines.map(one => one.entry.line.title)) }
 
 pub fn PrintedRow.terms(self) -> List<Text> {
-  each_once(@lines.map(row => Text(row.entry.line.term.label)))
+  each_once(@lines.map(one => Text(one.entry.line.term.label)))
 }
 
 // An 85 and an 86 can both be a B. Neither may be lost, nor which line had which.
 pub fn PrintedRow.marks(self) -> List<Text> {
   claim result.size == 1 or result.size == @lines.size
-  claim every at, row in @lines {
-    result[if result.size == 1 { 0 } else { at }] == row.entry.line.mark
+  claim every at, counted in @lines {
+    result[if result.size == 1 { 0 } else { at }] == counted.entry.line.mark
   }
 
-  marks = @lines.map(row => row.entry.line.mark)
+  marks = @lines.map(one => one.entry.line.mark)
   if marks.all(mark => mark == marks[0]) { [marks[0]] } else { marks }
 }
 
-pub fn PrintedRow.credits(self) -> List<Text> { @lines.map(row => row.entry.line.printed_credit) }
+pub fn PrintedRow.credits(self) -> List<Text> { @lines.map(one => one.entry.line.printed_credit) }
 
 pub fn PrintedRow.notes_among(self, notes: [Note]) -> List<Note> {
   // No line loses a note, and no note is repeated or belongs to another row.
   claim every note: Note {
-    is_own = any row in @lines { note.line_ids.has(row.id()) }
+    is_own = any counted in @lines { note.line_ids.has(counted.id()) }
     result.count_of(note) == if is_own { notes.count_of(note) } else { 0 }
   }
 
-  notes.filter(note => @lines.any(row => note.line_ids.has(row.id())))
+  notes.filter(note => @lines.any(one => note.line_ids.has(one.id())))
 }

@@ -3,7 +3,7 @@ import ./calendar { Term }
 import ./fixtures { line, record_of }
 import ./policy { Policy }
 import ./record { Record }
-import ./report { Report, Row }
+import ./report { CountedLine, Report }
 import ./stay { stays_of }
 
 type Pick = Int where 0 <= it <= 5
@@ -40,7 +40,7 @@ fn Drawn.record(self) -> Record {
   made
 }
 
-fn belong_together(made: Report, a: Row, b: Row) -> Bool {
+fn belong_together(made: Report, a: CountedLine, b: CountedLine) -> Bool {
   if a == b { return true }
   (x, y) = (a.entry.line, b.entry.line)
   if (x.school_id, x.year, x.level) != (y.school_id, y.year, y.level) { return false }
@@ -66,12 +66,12 @@ test "each line moves up to the first in the long table that it belongs with" (d
   given = drawn.record()
   (made, long) = (Report(given), Report(Record { ..given, has_shorter_table: false }))
   in_order = stays_of(long).flat_map(stay => stay.rows.map(row => row.lines[0]))
-  expect in_order.size == long.rows.size
+  expect in_order.size == long.counted_lines.size
 
   var expected = List<List<Int>>()
-  for row in in_order {
-    mates = in_order.filter(other => belong_together(long, row, other))
-    if mates[0] == row { expected.push(mates.map(one => one.id())) }
+  for counted in in_order {
+    mates = in_order.filter(other => belong_together(long, counted, other))
+    if mates[0] == counted { expected.push(mates.map(one => one.id())) }
   }
 
   expect ids_by_row(made) == expected

@@ -270,7 +270,8 @@ fn Record.reopen_without(edit self, ids: [Int]) {
   reopened = reopening.when_lines_leave(self, ids)
   @answers.take_all_apart(reopened)
   proof if ids is [id] {
-    both_keep_answers(old @answers, @answers, @answers, lines_in(reopened), [], (old @answers).course_of(id))
+    own = (old @answers).course_of(id)
+    both_keep_answers(old @answers, @answers, @answers, lines_in(reopened), [], own)
   }
 }
 

@@ -11,10 +11,10 @@ import ./record { Record }
 import ./report_guarantees
 import ./transcript { Converted, Line, Problem }
 
-// `earned` and `weight` are in grains.
-pub data Row { entry: Converted, attempt: Attempt, earned: Int, weight: Int }
+// A converted line, with the credit that it `earned` and its `weight` in the average, in grains.
+pub data CountedLine { entry: Converted, attempt: Attempt, earned: Int, weight: Int }
 
-pub fn Row.id(self) -> Int { @entry.line.id }
+pub fn CountedLine.id(self) -> Int { @entry.line.id }
 
 // This is one of the record's lines, as its own school converts it.
 pub spec fn is_converted_from(record: Record, entry: Converted) -> Bool {
@@ -25,8 +25,8 @@ pub spec fn is_converted_from(record: Record, entry: Converted) -> Bool {
   }
 }
 
-// The ledger sees a row's own line, in the course and at the place that the answers give it.
-pub spec fn Row.is_true_to(self, record: Record) -> Bool {
+// The ledger sees this very line, in the course and at the place that the answers give it.
+pub spec fn CountedLine.is_true_to(self, record: Record) -> Bool {
   line = @entry.line
   @attempt.id == line.id
     and @attempt.grade == @entry.grade
@@ -55,37 +55,39 @@ pub type Condition = student | counselor | home_school | courses | conversions |
 pub type Report {
   pub readonly record: Record,
   pub readonly ledger: Ledger,
-  pub readonly rows: List<Row>,
+  pub readonly counted_lines: List<CountedLine>,
   pub readonly faults: List<Fault>,
   pub readonly courses: List<Course>,
   pub readonly questions: List<Question>,
 }
   claim @questions.is_empty() == question.has_no_doubts(@courses, @record.answers)
-  claim @rows.size + @faults.size == @record.lines.size
+  claim @counted_lines.size + @faults.size == @record.lines.size
   claim every fault in @faults { fault.is_real(@record) }
-  claim every row in @rows { course.is_among(row.entry, @courses) }
+  claim every counted in @counted_lines { course.is_among(counted.entry, @courses) }
   claim every one in @courses {
     every part in one.parts {
-      any row in @rows { row.entry == part.entry }
+      any counted in @counted_lines { counted.entry == part.entry }
     }
   }
   claim every one in @courses { one.follows(@record.answers) and one.has_own_titles() }
   claim every one in @courses {
     one.has_no_unasked_repeat(@record.answers) and one.misses_nothing()
   }
-  // With no faults, the rows are the transcripts' lines, each with its original mark.
+  // With no faults, the counted lines are the transcripts', each with its original mark.
   claim if @faults.is_empty() {
-    every i, row in @rows { row.entry.line == @record.lines[i] }
+    every i, counted in @counted_lines { counted.entry.line == @record.lines[i] }
   }
-  claim every row in @rows { is_converted_from(@record, row.entry) }
-  // These let the guarantees about a ledger speak for a report's rows.
+  claim every counted in @counted_lines { is_converted_from(@record, counted.entry) }
+  // These let the guarantees about a ledger speak for a report's lines.
   claim guarantees.has_distinct_ids(@ledger.attempts)
-  claim @ledger.policy == @record.policy and @ledger.attempts == @rows.map(row => row.attempt)
-  claim every row in @rows {
-    @record.lines.has(row.entry.line) and row.is_true_to(@record)
+  claim @ledger.policy == @record.policy
+    and @ledger.attempts == @counted_lines.map(one => one.attempt)
+  claim every counted in @counted_lines {
+    @record.lines.has(counted.entry.line) and counted.is_true_to(@record)
   }
-  claim every row in @rows {
-    row.earned == @ledger.earned(row.attempt) and row.weight == @ledger.weight(row.attempt)
+  claim every counted in @counted_lines {
+    counted.earned == @ledger.earned(counted.attempt)
+      and counted.weight == @ledger.weight(counted.attempt)
   }
 
 pub fn Report.new(record: Record) -> Report {
@@ -95,14 +97,14 @@ pub fn Report.new(record: Record) -> Report {
     attempts: entries.map(entry => attempt_at(entry, record)),
   }
 
-  rows = entries.map(entry => {
+  counted_lines = entries.map(entry => {
     attempt = attempt_at(entry, record)
-    Row { entry, attempt, earned: ledger.earned(attempt), weight: ledger.weight(attempt) }
+    CountedLine { entry, attempt, earned: ledger.earned(attempt), weight: ledger.weight(attempt) }
   })
 
   courses = course.gather(entries, record.answers)
   questions = question.open_questions(courses, record.answers)
-  Report { record, ledger, rows, faults, courses, questions }
+  Report { record, ledger, counted_lines, faults, courses, questions }
 }
 
 fn convert_lines(record: Record) -> (List<Converted>, List<Fault>) {
@@ -157,14 +159,15 @@ fn attempt_at(entry: Converted, record: Record) -> Attempt {
   }
 }
 
-pub fn Report.earned(self) -> Int { @rows.sum(row => row.earned) }
+pub fn Report.earned(self) -> Int { @counted_lines.sum(one => one.earned) }
 
-// The average is of the rows' own grades, each with the weight that's printed beside it.
+// The average is of the lines' own grades, each with the weight that's printed beside it.
 pub fn Report.average(self) -> Average {
   spec policy = @record.policy
-  claim result.weight == @rows.sum(row => row.weight)
-  claim result.points == @rows.sum(row => row.weight * (policy.points(row.entry.grade) else 0))
-  claim result.bonus == @rows.sum(row => row.weight * policy.bonus(row.attempt))
+  claim result.weight == @counted_lines.sum(one => one.weight)
+  claim result.points
+    == @counted_lines.sum(one => one.weight * (policy.points(one.entry.grade) else 0))
+  claim result.bonus == @counted_lines.sum(one => one.weight * policy.bonus(one.attempt))
 
   @ledger.average()
 }
@@ -174,11 +177,12 @@ pub fn Report.average(self) -> Average {
 pub fn Report.in_progress(self) -> Int { @all_passed().total_earned() - @earned() }
 
 // The ledger as it would be once every course that's in progress had been passed. It has an attempt
-// for each row, in their order.
+// for each counted line, in their order.
 pub fn Report.all_passed(self) -> Ledger {
-  attempts = @rows.map(row => {
-    is_in_progress = row.entry.grade == :in_progress and not @record.is_incomplete(row.entry)
-    if is_in_progress { Attempt { ..row.attempt, grade: :pass } } else { row.attempt }
+  attempts = @counted_lines.map(counted => {
+    is_in_progress =
+      counted.entry.grade == :in_progress and not @record.is_incomplete(counted.entry)
+    if is_in_progress { Attempt { ..counted.attempt, grade: :pass } } else { counted.attempt }
   })
 
   Ledger { policy: @ledger.policy, attempts }
@@ -229,8 +233,8 @@ pub fn Report.can_finish(self) -> Bool {
     == (not @record.student.is_blank()
       and not @record.counselor.is_blank()
       and (any school in @record.schools { @record.home_id == school.id })
-      and @rows.size == @record.lines.size
-      and @rows.size > 0
+      and @counted_lines.size == @record.lines.size
+      and @counted_lines.size > 0
       and question.has_no_doubts(@courses, @record.answers)
       and (every one in @courses { one.unexplained(@record.answers).is_empty() })
       and (not @record.uses_subjects()
@@ -242,7 +246,7 @@ pub fn Report.can_finish(self) -> Bool {
 // An unresolved possible repeat blocks finishing, whatever a saved file says.
 pub fn Report.finished_on(self) -> time.Date? {
   claim if result is not none { question.has_no_doubts(@courses, @record.answers) }
-  claim if result is not none { @rows.size == @record.lines.size }
+  claim if result is not none { @counted_lines.size == @record.lines.size }
   claim if @can_finish() { result == @record.finished_on }
   claim result is none or result == @record.finished_on
 

@@ -6,33 +6,33 @@ import ./credit { one_credit }
 import ./guarantees { End }
 import ./question { Fit, Question, are_in_doubt, has_no_doubts }
 import ./record { Record }
-import ./report { Report, Row, is_converted_from }
+import ./report { CountedLine, Report, is_converted_from }
 import ./title { Title }
 import ./transcript { Converted, Line }
 
-// Where a row begins on the ruler of the course that this merge makes, if it's one of its lines.
-spec fn start_in(report: Report, merge: Int, row: Row) -> Int? {
-  (at, from) = try report.record.answers.place_of(row.id())
+// Where a line begins on the ruler of the course that this merge makes, if it's one of its lines.
+spec fn start_in(report: Report, merge: Int, counted: CountedLine) -> Int? {
+  (at, from) = try report.record.answers.place_of(counted.id())
   if at == merge { from } else { none }
 }
 
 spec fn earned_in(report: Report, merge: Int) -> Int {
-  report.rows.sum(row => if start_in(report, merge, row) is none { 0 } else { row.earned })
+  report.counted_lines.sum(one => if start_in(report, merge, one) is none { 0 } else { one.earned })
 }
 
 spec fn has_passed(report: Report, merge: Int, grain: Int) -> Bool {
-  any row in report.rows {
-    row.entry.grade.is_passing
-      and start_in(report, merge, row) is some(from)
-      and from <= grain < from + row.entry.credit
+  any counted in report.counted_lines {
+    counted.entry.grade.is_passing
+      and start_in(report, merge, counted) is some(from)
+      and from <= grain < from + counted.entry.credit
   }
 }
 
 // A repeated course earns credit once. The lines that an answer makes one course earn just as much
 // of it as they passed, where that answer placed them.
 pub proof fn an_answered_course_earns_credit_once(report: Report, merge: Size, end: End) {
-  require every row in report.rows {
-    if start_in(report, merge, row) is some(from) { from + row.entry.credit <= end }
+  require every counted in report.counted_lines {
+    if start_in(report, merge, counted) is some(from) { from + counted.entry.credit <= end }
   }
 
   claim earned_in(report, merge)
@@ -40,9 +40,9 @@ pub proof fn an_answered_course_earns_credit_once(report: Report, merge: Size, e
 
   spec ledger = report.ledger
   spec course = -1 - merge
-  prove every row in report.rows {
-    start_in(report, merge, row)
-      == if row.attempt.course == course { some(row.attempt.from) } else { none }
+  prove every counted in report.counted_lines {
+    start_in(report, merge, counted)
+      == if counted.attempt.course == course { some(counted.attempt.from) } else { none }
   }
 
   guarantees.credit_is_earned_once(ledger, course, end)
@@ -55,17 +55,17 @@ pub proof fn an_answered_course_earns_credit_once(report: Report, merge: Size, e
 }
 
 // And nothing but an answer takes credit away from a line, or leaves its grade out as a repeat.
-pub proof fn an_unanswered_line_counts_in_full(report: Report, row: Row) {
-  require report.rows.has(row) and report.record.answers.place_of(row.id()) is none
-  claim row.earned == if row.entry.grade.is_passing { row.entry.credit } else { 0 }
+pub proof fn an_unanswered_line_counts_in_full(report: Report, counted: CountedLine) {
+  require report.counted_lines.has(counted) and report.record.answers.place_of(counted.id()) is none
+  claim counted.earned == if counted.entry.grade.is_passing { counted.entry.credit } else { 0 }
 
   spec is_left_out = report.record.policy.transfers == :credit_only
-    and report.record.home_id != row.entry.line.school_id
-  claim row.weight
-    == if row.entry.grade.points is none or is_left_out { 0 } else { row.entry.credit }
+    and report.record.home_id != counted.entry.line.school_id
+  claim counted.weight
+    == if counted.entry.grade.points is none or is_left_out { 0 } else { counted.entry.credit }
 
-  guarantees.wins_all_alone(report.ledger, row.attempt, :credit)
-  guarantees.wins_all_alone(report.ledger, row.attempt, :average)
+  guarantees.wins_all_alone(report.ledger, counted.attempt, :credit)
+  guarantees.wins_all_alone(report.ledger, counted.attempt, :average)
 }
 
 // An unresolved possible repeat blocks finishing. Take any two lines of the original transcripts
@@ -112,9 +112,9 @@ proof fn are_one_or_different(courses: [Course], answers: Answers, a: Line, b: L
 
 // And "one course" hides no question. Two lines that look alike, or that were once one course, have
 // been answered about in a finished report, unless they're plain halves.
-pub proof fn only_plain_halves_go_unasked(report: Report, a: Row, b: Row) {
+pub proof fn only_plain_halves_go_unasked(report: Report, a: CountedLine, b: CountedLine) {
   require report.finished_on() is not none
-  require report.rows.has(a) and report.rows.has(b) and a.id() != b.id()
+  require report.counted_lines.has(a) and report.counted_lines.has(b) and a.id() != b.id()
 
   spec answers = report.record.answers
 
@@ -132,8 +132,8 @@ pub proof fn only_plain_halves_go_unasked(report: Report, a: Row, b: Row) {
   }
 }
 
-spec fn as_part(row: Row) -> Part {
-  Part { entry: row.entry, title: Title(row.entry.line.title), from: 0 }
+spec fn as_part(counted: CountedLine) -> Part {
+  Part { entry: counted.entry, title: Title(counted.entry.line.title), from: 0 }
 }
 
 proof fn are_answered_or_plain(courses: [Course], answers: Answers, a: Part, b: Part) {
@@ -155,20 +155,20 @@ spec fn has_line_of(courses: [Course], wanted: Part) -> Bool {
 // No report is finished while a line that calls itself a repeat is unexplained. The counselor has
 // said that it repeats nothing, or an answer has laid it over a line that was taken before it or
 // doesn't call itself a repeat.
-pub proof fn no_declared_repeat_is_left_unexplained(report: Report, row: Row) {
-  require report.finished_on() is not none and report.rows.has(row)
-  require Title(row.entry.line.title).says_repeat
+pub proof fn no_declared_repeat_is_left_unexplained(report: Report, counted: CountedLine) {
+  require report.finished_on() is not none and report.counted_lines.has(counted)
+  require Title(counted.entry.line.title).says_repeat
 
   spec answers = report.record.answers
-  claim answers.repeat_nothing.has(row.id()) or any one in report.courses {
-    any other in one.parts { is_repeat_of(row.entry, other, answers) }
+  claim answers.repeat_nothing.has(counted.id()) or any one in report.courses {
+    any other in one.parts { is_repeat_of(counted.entry, other, answers) }
   }
 
   prove every one in report.courses {
     every part in one.parts {
-      part.entry != row.entry
-        or answers.repeat_nothing.has(row.id())
-        or any other in one.parts { is_repeat_of(row.entry, other, answers) }
+      part.entry != counted.entry
+        or answers.repeat_nothing.has(counted.id())
+        or any other in one.parts { is_repeat_of(counted.entry, other, answers) }
     }
   } by {
     is_explained(one, part, answers)
@@ -197,8 +197,14 @@ proof fn is_explained(whole: Course, part: Part, answers: Answers) {
 // Under "Latest grade", the order of entry only decides between two lines of the very same term. Of
 // any others, the later is the one that ends later, or if they end together, that begins later.
 // But a line that gives way is never preferred to one that doesn't, whenever it was taken.
-pub proof fn the_latest_grade_is_the_one_taken_last(report: Report, a: Row, b: Row) {
-  require report.rows.has(a) and report.rows.has(b) and report.record.policy.repeats == :latest
+pub proof fn the_latest_grade_is_the_one_taken_last(
+  report: Report,
+  a: CountedLine,
+  b: CountedLine,
+) {
+  require report.counted_lines.has(a)
+    and report.counted_lines.has(b)
+    and report.record.policy.repeats == :latest
 
   spec x = a.entry.line
   spec y = b.entry.line
@@ -216,21 +222,23 @@ pub proof fn the_latest_grade_is_the_one_taken_last(report: Report, a: Row, b: R
 // same.
 pub proof fn pass_fail_and_withdrawals_move_no_report_average(whole: Report, trimmed: Report) {
   require trimmed.record == Record { ..whole.record, lines: trimmed.record.lines }
-  require trimmed.rows.map(row => row.entry)
-    == whole.rows.map(row => row.entry).filter(entry => entry.grade.is_letter_or_in_progress())
+  require trimmed.counted_lines.map(one => one.entry)
+    == whole.counted_lines
+      .map(one => one.entry)
+      .filter(entry => entry.grade.is_letter_or_in_progress())
   claim whole.average() == trimmed.average()
 
-  same_attempts(whole.record, whole.rows, trimmed.rows)
+  same_attempts(whole.record, whole.counted_lines, trimmed.counted_lines)
   guarantees.pass_fail_and_withdrawals_move_no_average(whole.ledger, trimmed.ledger)
 }
 
-pub proof fn same_attempts(record: Record, all: [Row], kept: [Row]) {
-  require every row in all { row.is_true_to(record) }
-  require every row in kept { row.is_true_to(record) }
-  require kept.map(row => row.entry)
-    == all.map(row => row.entry).filter(entry => entry.grade.is_letter_or_in_progress())
-  claim kept.map(row => row.attempt)
-    == all.map(row => row.attempt).filter(one => one.grade.is_letter_or_in_progress())
+pub proof fn same_attempts(record: Record, all: [CountedLine], kept: [CountedLine]) {
+  require every counted in all { counted.is_true_to(record) }
+  require every counted in kept { counted.is_true_to(record) }
+  require kept.map(one => one.entry)
+    == all.map(one => one.entry).filter(entry => entry.grade.is_letter_or_in_progress())
+  claim kept.map(one => one.attempt)
+    == all.map(counted => counted.attempt).filter(one => one.grade.is_letter_or_in_progress())
 
   if all.last() is some(last) {
     same_attempts(
@@ -247,8 +255,8 @@ fn answered(take record: Record, question: Question, fit: Fit) -> Record {
   record
 }
 
-spec fn is_about(question: Question, row: Row) -> Bool {
-  (question.earlier.parts + question.later.parts).any(part => part.id() == row.id())
+spec fn is_about(question: Question, counted: CountedLine) -> Bool {
+  (question.earlier.parts + question.later.parts).any(part => part.id() == counted.id())
 }
 
 // From the click to the figures. Take any two of a report's courses, and any choice that the page
@@ -264,7 +272,7 @@ pub proof fn an_answer_limits_the_credit(
   require question.repeat_fits().has(fit) or question.joining_fit() == fit
   require after.record == answered(before.record, question, fit)
 
-  spec earned = after.rows.sum(row => if is_about(question, row) { row.earned } else { 0 })
+  spec earned = after.counted_lines.sum(one => if is_about(question, one) { one.earned } else { 0 })
   claim if question.repeat_fits().has(fit) {
     earned <= max(question.earlier.length(), question.later.length())
   }
@@ -274,14 +282,14 @@ pub proof fn an_answer_limits_the_credit(
   spec merge = after.record.answers.merges.size - 1
   spec end = question.length_with(fit)
   prove after.record.answers.merges[merge].placements == question.placements(fit)
-  prove every row in after.rows {
-    is_about(question, row) == (start_in(after, merge, row) is not none)
+  prove every counted in after.counted_lines {
+    is_about(question, counted) == (start_in(after, merge, counted) is not none)
   }
 
   spec parts = question.earlier.parts + question.later.parts
   prove every part in parts {
-    every row in after.rows {
-      row.id() != part.id() or row.entry.credit == part.entry.credit
+    every counted in after.counted_lines {
+      counted.id() != part.id() or counted.entry.credit == part.entry.credit
     }
   } by {
     is_worth_the_same(before, after, part.entry)
@@ -293,8 +301,8 @@ pub proof fn an_answer_limits_the_credit(
     }
   }
 
-  prove every row in after.rows {
-    if start_in(after, merge, row) is some(from) { from + row.entry.credit <= end }
+  prove every counted in after.counted_lines {
+    if start_in(after, merge, counted) is some(from) { from + counted.entry.credit <= end }
   }
 
   an_answered_course_earns_credit_once(after, merge, end)
@@ -303,15 +311,15 @@ pub proof fn an_answer_limits_the_credit(
 proof fn is_worth_the_same(before: Report, after: Report, entry: Converted) {
   require before.record.lines == after.record.lines
     and before.record.schools == after.record.schools
-  require any row in before.rows { row.entry == entry }
-  claim every row in after.rows {
-    row.id() != entry.line.id or row.entry.credit == entry.credit
+  require any counted in before.counted_lines { counted.entry == entry }
+  claim every counted in after.counted_lines {
+    counted.id() != entry.line.id or counted.entry.credit == entry.credit
   }
 
-  prove every row in after.rows {
-    if row.id() == entry.line.id { row.entry.credit == entry.credit }
+  prove every counted in after.counted_lines {
+    if counted.id() == entry.line.id { counted.entry.credit == entry.credit }
   } by {
-    converts_one_way(after.record, row.entry, entry)
+    converts_one_way(after.record, counted.entry, entry)
   }
 }
 

@@ -133,14 +133,14 @@ fn covered(stretches: [(Int, Int)]) -> Int {
 fn Session.check(self) {
   made = Report(@record)
   for whole in made.courses {
-    rows = made.rows.filter(row => whole.line_ids().has(row.id()))
-    passed = rows.filter(row => row.entry.grade.is_passing)
-    earned = rows.sum(row => row.earned)
+    lines = made.counted_lines.filter(one => whole.line_ids().has(one.id()))
+    passed = lines.filter(one => one.entry.grade.is_passing)
+    earned = lines.sum(one => one.earned)
     if whole.merge is none {
-      expect earned == passed.sum(row => row.entry.credit)
+      expect earned == passed.sum(one => one.entry.credit)
     } else {
-      expect rows.all(row => @places[row.id()].answer == @places[whole.id()].answer)
-      places = passed.map(row => @places[row.id()])
+      expect lines.all(one => @places[one.id()].answer == @places[whole.id()].answer)
+      places = passed.map(one => @places[one.id()])
       expect earned == covered(places.map(place => (place.from, place.from + place.credit)))
     }
 
@@ -151,15 +151,15 @@ fn Session.check(self) {
         later => later.entry.line.title == "Art (Repeat)" and later.overlaps(part)
       )
 
-      row = passed.first_where(one => one.id() == part.id()) else continue
-      expect is_taken_again or row.earned == row.entry.credit
+      counted = passed.first_where(one => one.id() == part.id()) else continue
+      expect is_taken_again or counted.earned == counted.entry.credit
     }
 
-    expect rows.all(a => rows.all(b => not @record.answers.are_different(a.id(), b.id())))
+    expect lines.all(a => lines.all(b => not @record.answers.are_different(a.id(), b.id())))
   }
 
   // Two lines that he called one course are never two courses with nothing asked.
-  shown = made.rows.map(row => row.id())
+  shown = made.counted_lines.map(one => one.id())
   for (a, b) in @same {
     if not (shown.has(a) and shown.has(b)) { continue }
     groups = made.courses.map(whole => whole.line_ids())

@@ -1,7 +1,7 @@
 // Groups the printed rows by school year and school.
 import ./calendar { Year }
 import ./printed { PrintedRow, printed_rows }
-import ./report { Report, Row }
+import ./report { CountedLine, Report }
 
 // One school's part of one school year. A year with a move in it has two.
 pub data Stay { year: Year, school_id: Int, rows: List<PrintedRow> }
@@ -9,25 +9,27 @@ pub data Stay { year: Year, school_id: Int, rows: List<PrintedRow> }
 pub fn Stay.earned(self) -> Int { @rows.sum(row => row.earned()) }
 
 pub fn stays_of(report: Report) -> List<Stay> {
-  // The printed table has each of the report's rows once, under its own year and school.
-  claim every row: Row {
-    result.sum(stay => stay.rows.sum(one => one.lines.count_of(row))) == report.rows.count_of(row)
+  // The printed table has each of the report's lines once, under its own year and school.
+  claim every counted: CountedLine {
+    result.sum(stay => stay.rows.sum(one => one.lines.count_of(counted)))
+      == report.counted_lines.count_of(counted)
   }
 
   claim every stay in result {
     every one in stay.rows {
-      one.follows_the_rule(report, report.rows) and every row in one.lines {
-        row.entry.line.year == stay.year and row.entry.line.school_id == stay.school_id
+      one.follows_the_rule(report, report.counted_lines) and every counted in one.lines {
+        counted.entry.line.year == stay.year and counted.entry.line.school_id == stay.school_id
       }
     }
   }
 
   var stays = List<Stay>()
-  in_order = printed_rows(report, report.rows.sorted_by(one => one.entry.line.start_time()))
+  in_order =
+    printed_rows(report, report.counted_lines.sorted_by(one => one.entry.line.start_time()))
   for done, printed in in_order {
-    invariant every row: Row {
-      stays.sum(stay => stay.rows.sum(one => one.lines.count_of(row)))
-        == in_order[..done].sum(one => one.lines.count_of(row))
+    invariant every counted: CountedLine {
+      stays.sum(stay => stay.rows.sum(one => one.lines.count_of(counted)))
+        == in_order[..done].sum(one => one.lines.count_of(counted))
     }
 
     first = printed.lines[0].entry.line

@@ -2,43 +2,44 @@
 import ./area { Area }
 import ./guarantees
 import ./record { Record }
-import ./report { Report, Row }
+import ./report { CountedLine, Report }
 import ./report_guarantees
 import ./subjects { Subjects }
 import ./tally { Tally, academic_average, tallies_of, tally_of }
 
-pub spec fn earned_in(report: Report, rows: [Row], area: Area?) -> Int {
-  rows.sum(row => if report.area_of(row.id()) == area { row.earned } else { 0 })
+pub spec fn earned_in(report: Report, lines: [CountedLine], area: Area?) -> Int {
+  lines.sum(one => if report.area_of(one.id()) == area { one.earned } else { 0 })
 }
 
-pub proof fn areas_share_out_the_credit(report: Report, rows: [Row], areas: [Area?]) {
-  require every row in rows { areas.count_of(report.area_of(row.id())) == 1 }
-  claim areas.sum(area => earned_in(report, rows, area)) == rows.sum(row => row.earned)
+pub proof fn areas_share_out_the_credit(report: Report, lines: [CountedLine], areas: [Area?]) {
+  require every counted in lines { areas.count_of(report.area_of(counted.id())) == 1 }
+  claim areas.sum(area => earned_in(report, lines, area)) == lines.sum(one => one.earned)
 
-  if rows.size > 0 {
-    areas_share_out_the_credit(report, rows[..rows.size - 1], areas)
-    add_last_row(report, rows, areas)
+  if lines.size > 0 {
+    areas_share_out_the_credit(report, lines[..lines.size - 1], areas)
+    add_last_line(report, lines, areas)
   }
 }
 
-proof fn add_last_row(report: Report, rows: [Row], areas: [Area?]) {
-  require rows.size > 0
+proof fn add_last_line(report: Report, lines: [CountedLine], areas: [Area?]) {
+  require lines.size > 0
 
-  spec last = rows[rows.size - 1]
-  claim areas.sum(area => earned_in(report, rows, area))
-    == areas.sum(area => earned_in(report, rows[..rows.size - 1], area))
+  spec last = lines[lines.size - 1]
+  claim areas.sum(area => earned_in(report, lines, area))
+    == areas.sum(area => earned_in(report, lines[..lines.size - 1], area))
       + areas.count_of(report.area_of(last.id())) * last.earned
 
-  if areas.size > 0 { add_last_row(report, rows, areas[..areas.size - 1]) }
+  if areas.size > 0 { add_last_line(report, lines, areas[..areas.size - 1]) }
 }
 
 pub proof fn one_tally_for_each(report: Report, tallies: [Tally], areas: [Area?]) {
   require tallies.size == areas.size
   require every at, one in tallies {
-    one.area == areas[at] and one.earned == earned_in(report, report.rows, one.area)
+    one.area == areas[at] and one.earned == earned_in(report, report.counted_lines, one.area)
   }
 
-  claim tallies.sum(one => one.earned) == areas.sum(area => earned_in(report, report.rows, area))
+  claim tallies.sum(one => one.earned)
+    == areas.sum(area => earned_in(report, report.counted_lines, area))
   claim every area: Area {
     tallies.count(one => one.area == area) == areas.count_of(area)
   }
@@ -99,9 +100,9 @@ proof fn is_met_or_spare(part: [Tally], all: [Tally]) {
 // is waiting for a line that has no later year after it.
 pub proof fn only_the_latest_year_is_on_track(report: Report, area: Area?) {
   require tally_of(report, area).standing(tallies_of(report)) == :on_track
-  claim any row in report.rows {
-    row.entry.grade == :in_progress
-      and every line in report.record.lines { line.year <= row.entry.line.year }
+  claim any counted in report.counted_lines {
+    counted.entry.grade == :in_progress
+      and every line in report.record.lines { line.year <= counted.entry.line.year }
   }
 
   // With no such line, passing what's in progress would change nothing, so nothing is on track.
@@ -118,23 +119,23 @@ pub proof fn only_the_latest_year_is_on_track(report: Report, area: Area?) {
 pub proof fn subjects_change_nothing_else(record: Record, subjects: Subjects) {
   spec before = Report(record)
   spec after = Report(Record { ..record, subjects })
-  claim after.rows == before.rows and after.average() == before.average()
+  claim after.counted_lines == before.counted_lines and after.average() == before.average()
   claim after.courses == before.courses and after.questions == before.questions
   claim after.unexplained() == before.unexplained()
 }
 
-// The credit averaged, the points and the extra points of the rows that are in these areas.
-pub spec fn sums_in(report: Report, rows: [Row], areas: [Area?]) -> (Int, Int, Int) {
+// The credit averaged, the points and the extra points of the lines that are in these areas.
+pub spec fn sums_in(report: Report, lines: [CountedLine], areas: [Area?]) -> (Int, Int, Int) {
   policy = report.record.policy
   (
-    rows.sum(row => weight_in(report, row, areas)),
-    rows.sum(row => weight_in(report, row, areas) * (policy.points(row.entry.grade) else 0)),
-    rows.sum(row => weight_in(report, row, areas) * policy.bonus(row.attempt)),
+    lines.sum(one => weight_in(report, one, areas)),
+    lines.sum(one => weight_in(report, one, areas) * (policy.points(one.entry.grade) else 0)),
+    lines.sum(one => weight_in(report, one, areas) * policy.bonus(one.attempt)),
   )
 }
 
-spec fn weight_in(report: Report, row: Row, areas: [Area?]) -> Int {
-  if areas.has(report.area_of(row.id())) { row.weight } else { 0 }
+spec fn weight_in(report: Report, counted: CountedLine, areas: [Area?]) -> Int {
+  if areas.has(report.area_of(counted.id())) { counted.weight } else { 0 }
 }
 
 // Pass-or-fail courses and withdrawals move no average by subject. Take two reports with the same
@@ -147,21 +148,26 @@ pub proof fn pass_fail_and_withdrawals_move_no_subject_average(
 ) {
   require trimmed.record
     == Record { ..whole.record, lines: trimmed.record.lines, subjects: trimmed.record.subjects }
-  require trimmed.rows.map(row => row.entry)
-    == whole.rows.map(row => row.entry).filter(entry => entry.grade.is_letter_or_in_progress())
-  require every row in trimmed.rows { trimmed.area_of(row.id()) == whole.area_of(row.id()) }
+  require trimmed.counted_lines.map(one => one.entry)
+    == whole.counted_lines
+      .map(one => one.entry)
+      .filter(entry => entry.grade.is_letter_or_in_progress())
+  require every counted in trimmed.counted_lines {
+    trimmed.area_of(counted.id()) == whole.area_of(counted.id())
+  }
+
   claim tally_of(whole, area).average == tally_of(trimmed, area).average
   claim academic_average(whole) == academic_average(trimmed)
 
-  report_guarantees.same_attempts(whole.record, whole.rows, trimmed.rows)
+  report_guarantees.same_attempts(whole.record, whole.counted_lines, trimmed.counted_lines)
   prove every one in whole.ledger.attempts {
     whole.ledger.weight(one) == trimmed.ledger.weight(one)
   } by {
     guarantees.weighs_the_same(whole.ledger, trimmed.ledger, one)
   }
 
-  same_sums(whole, trimmed, whole.rows, trimmed.rows, [area])
-  same_sums(whole, trimmed, whole.rows, trimmed.rows, [
+  same_sums(whole, trimmed, whole.counted_lines, trimmed.counted_lines, [area])
+  same_sums(whole, trimmed, whole.counted_lines, trimmed.counted_lines, [
     Area.english,
     :math,
     :science,
@@ -170,12 +176,18 @@ pub proof fn pass_fail_and_withdrawals_move_no_subject_average(
   ])
 }
 
-proof fn same_sums(whole: Report, trimmed: Report, all: [Row], kept: [Row], areas: [Area?]) {
+proof fn same_sums(
+  whole: Report,
+  trimmed: Report,
+  all: [CountedLine],
+  kept: [CountedLine],
+  areas: [Area?],
+) {
   require whole.record.policy == trimmed.record.policy
-  require kept.map(row => row.entry)
-    == all.map(row => row.entry).filter(entry => entry.grade.is_letter_or_in_progress())
-  require every row in all {
-    row.entry.grade.is_letter_or_in_progress() or row.weight == 0
+  require kept.map(one => one.entry)
+    == all.map(one => one.entry).filter(entry => entry.grade.is_letter_or_in_progress())
+  require every counted in all {
+    counted.entry.grade.is_letter_or_in_progress() or counted.weight == 0
   }
 
   require every a in all {
@@ -199,14 +211,14 @@ proof fn same_sums(whole: Report, trimmed: Report, all: [Row], kept: [Row], area
   }
 }
 
-proof fn sums_of_last(report: Report, rows: [Row], areas: [Area?]) {
-  require rows.size > 0
+proof fn sums_of_last(report: Report, lines: [CountedLine], areas: [Area?]) {
+  require lines.size > 0
 
-  spec last = rows[rows.size - 1]
-  spec before = sums_in(report, rows[..rows.size - 1], areas)
+  spec last = lines[lines.size - 1]
+  spec before = sums_in(report, lines[..lines.size - 1], areas)
   spec weight = weight_in(report, last, areas)
   spec policy = report.record.policy
-  claim sums_in(report, rows, areas)
+  claim sums_in(report, lines, areas)
     == (
       before.0 + weight,
       before.1 + weight * (policy.points(last.entry.grade) else 0),

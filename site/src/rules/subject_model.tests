@@ -150,15 +150,15 @@ test "a later year ends all that was in progress, and changes no join, question 
   before = Report(given)
   given.put_line(line("Workshop", "W", year: 2024))
   after = Report(given)
-  expect after.in_progress() == 0 and after.rows[..6] == before.rows
+  expect after.in_progress() == 0 and after.counted_lines[..6] == before.counted_lines
   expect after.courses[..before.courses.size] == before.courses
   expect after.questions == before.questions and after.average() == before.average()
 }
 
-test "areas and requirements change no row, overall average or question" (drawn: Drawn) {
+test "areas and requirements change no counted line, overall average or question" (drawn: Drawn) {
   given = drawn.record()
   (made, plain) = (Report(given), Report(Record { ..given, subjects: Subjects {} }))
-  expect made.rows == plain.rows and made.average() == plain.average()
+  expect made.counted_lines == plain.counted_lines and made.average() == plain.average()
   expect made.questions == plain.questions and made.unexplained() == plain.unexplained()
 }
 

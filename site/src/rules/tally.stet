@@ -12,16 +12,16 @@ pub fn tally_of(report: Report, area: Area?) -> Tally {
   claim result.area == area
   claim result.required
     == if area is some(one) { report.record.subjects.required_in(one) } else { 0 }
-  claim result.earned == earned_in(report, report.rows, area)
+  claim result.earned == earned_in(report, report.counted_lines, area)
   claim result.earned >= 0
   claim if report.all_passed() == report.ledger { result.in_progress == 0 }
   claim result.average == average_in(report, [area])
 
-  rows = report.rows.filter(row => report.area_of(row.id()) == area)
-  earned = rows.sum(row => row.earned)
+  lines = report.counted_lines.filter(one => report.area_of(one.id()) == area)
+  earned = lines.sum(one => one.earned)
   passed = report.all_passed()
-  attempts = passed.attempts.filter(one => rows.any(row => row.id() == one.id))
-  prove if passed == report.ledger { attempts == rows.map(row => row.attempt) }
+  attempts = passed.attempts.filter(one => lines.any(counted => counted.id() == one.id))
+  prove if passed == report.ledger { attempts == lines.map(one => one.attempt) }
   Tally {
     area,
     required: if area is some(one) { report.record.subjects.required_in(one) } else { 0 },
@@ -39,8 +39,8 @@ pub fn tallies_of(report: Report) -> List<Tally> {
   // Each credit counts once.
   claim result.sum(tally => tally.earned) == report.earned()
 
-  areas = areas_to_show(report.rows.any(row => report.area_of(row.id()) is none))
-  proof subject_guarantees.areas_share_out_the_credit(report, report.rows, areas)
+  areas = areas_to_show(report.counted_lines.any(one => report.area_of(one.id()) is none))
+  proof subject_guarantees.areas_share_out_the_credit(report, report.counted_lines, areas)
   tallies = areas.map(area => tally_of(report, area))
   proof subject_guarantees.one_tally_for_each(report, tallies, areas)
   tallies
@@ -62,17 +62,17 @@ pub fn academic_average(report: Report) -> Average {
   average_in(report, Area.all.filter(area => area.is_academic).map(area => some(area)))
 }
 
-// Each row of these areas has the weight and the points that it has in the overall average.
+// Each line of these areas has the weight and the points that it has in the overall average.
 pub fn average_in(report: Report, areas: [Area?]) -> Average {
   claim (result.weight, result.points, result.bonus)
-    == subject_guarantees.sums_in(report, report.rows, areas)
+    == subject_guarantees.sums_in(report, report.counted_lines, areas)
 
   policy = report.record.policy
-  rows = report.rows.filter(row => areas.has(report.area_of(row.id())))
+  lines = report.counted_lines.filter(one => areas.has(report.area_of(one.id())))
   Average {
-    weight: rows.sum(row => row.weight),
-    points: rows.sum(row => row.weight * (policy.points(row.entry.grade) else 0)),
-    bonus: rows.sum(row => row.weight * policy.bonus(row.attempt)),
+    weight: lines.sum(one => one.weight),
+    points: lines.sum(one => one.weight * (policy.points(one.entry.grade) else 0)),
+    bonus: lines.sum(one => one.weight * policy.bonus(one.attempt)),
   }
 }
 

@@ -8,17 +8,17 @@ pub fn percent(part: Int, whole: Int) -> F64 { 100.0 * F64(part) / F64(whole) }
 
 pub view Ruler(course: Course) {
   for part in course.parts key part.id() {
-    row = desk.report.rows.first_where(one => one.id() == part.id()) else continue
+    counted = desk.report.counted_lines.first_where(one => one.id() == part.id()) else continue
     <div class="part school-{color_of(desk.record, part.entry.line.school_id)}">
       <PartLabel part={part}/>
       <div class="ruler">
         <i
-          class.unearned={row.earned == 0}
+          class.unearned={counted.earned == 0}
           style.margin-left="{percent(part.from - course.start(), course.length())}%"
           style.width="{percent(part.entry.credit, course.length())}%"
         ></i>
       </div>
-      <small class="earns">"earns {credit_text(row.earned)}"</small>
+      <small class="earns">"earns {credit_text(counted.earned)}"</small>
     </div>
   }
 }

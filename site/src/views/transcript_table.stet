@@ -23,7 +23,7 @@ data Listing {
 pub Listing is fields.Fields
 
 fn listing_of(report: Report, line: Line) -> Listing {
-  entry = report.rows.first_where(row => row.id() == line.id)?.entry
+  entry = report.counted_lines.first_where(one => one.id() == line.id)?.entry
   fault = report.faults.first_where(one => one.line.id == line.id)
   Listing {
     id: line.id,

@@ -37,15 +37,15 @@ view Glimpse() {
     <h2>{@shown.record.student}</h2>
     <Attendance record={@shown.record}/>
     <ul>
-      for row in @shown.rows key row.id() {
-        line = row.entry.line
+      for counted in @shown.counted_lines key counted.id() {
+        line = counted.entry.line
         if line.title is not "Chemistry" | "Chem Honors" | "Government" { continue }
         <li class="school-{color_of(@shown.record, line.school_id)}">
           <span>{line.title} <small>{@shown.record.school(line.school_id).name}</small></span>
           <span class="before"><b>{line.mark}</b><small>{line.printed_credit}</small></span>
           <Icon name={icons.arrow_right}/>
           <span>
-            <b>{row.entry.grade.label}</b><small>{credit_phrase(row.entry.credit)}</small>
+            <b>{counted.entry.grade.label}</b><small>{credit_phrase(counted.entry.credit)}</small>
           </span>
         </li>
       }
