@@ -187,11 +187,10 @@ pub fn Answers.reconsider(edit self, line_ids: [Int]) {
   claim every id in line_ids { @says_nothing_of(id) }
   claim @remembers(old self, []) and @keeps_answers(old self, line_ids) and @adds_nothing(old self)
 
-  for at, id in line_ids {
+  for id in line_ids {
     invariant @remembers(old self, [])
       and @keeps_answers(old self, line_ids)
       and @adds_nothing(old self)
-    invariant every done in line_ids[..at] { @says_nothing_of(done) }
 
     @reopen_what_is_split([id])
     @withdraw(id)

@@ -93,6 +93,13 @@ pub fn squeeze(first: Course, second: Course) -> (List<Part>, List<Part>) {
   a_cut = min(max(excess - b_idle, min(excess, a_idle)), a.length() - length_of(a, :graded))
   b_cut = min(excess - a_cut, b.length() - length_of(b, :graded))
   b_start = min(a.length() - a_cut, one_credit - (b.length() - b_cut))
+
+  // This saves a long search.
+  prove if credit_of(first.parts, :pass) + credit_of(second.parts, :pass) <= one_credit {
+    a_cut <= bare_up_to(at_least(a.parts, :pass), a.end())
+      and b_cut <= bare_up_to(at_least(b.parts, :pass), b.end())
+  }
+
   (shortened(a, a_cut, 0), shortened(b, b_cut, b_start))
 }
 

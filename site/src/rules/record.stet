@@ -277,7 +277,13 @@ fn Record.reopen_without(edit self, ids: [Int]) {
 
 // These lines stay on the record, but what was said about them no longer fits.
 fn Record.take_out(edit self, ids: [Int]) {
+  claim identical(self, Record { ..old self, answers: @answers })
+  claim @answers.remembers(old @answers, []) and @answers.adds_nothing(old @answers)
   claim every id in ids { @answers.says_nothing_of(id) }
+  claim if ids is [id] {
+    is_crowded_grade(old self, id) or @answers.keeps_places(old @answers, ids)
+  }
+
   claim if ids is [id] {
     @answers.keeps_answers(old @answers, (old @answers).course_of(id))
   }

@@ -55,10 +55,6 @@ pub proof fn no_credit_meets_two_requirements(report: Report) {
   spec tallies = tallies_of(report)
   claim required_and_met(tallies, tallies) <= earned_and_placed(tallies)
 
-  prove every one in tallies {
-    one.earned >= 0 and one.required >= 0 and (one.area is not none or one.required == 0)
-  }
-
   is_met_or_spare(tallies, tallies)
 }
 
