@@ -115,8 +115,9 @@ fn Record.add_school(edit self, school: School) -> Int {
   id
 }
 
-// allow(slow-guard): A record has only a few dozen lines to check.
 fn Record.correct_school(edit self, at: Int, school: School) {
+  require 0 <= at < @schools.size and @schools[at].id == school.id
+
   was = @schools[at]
   lines = @lines.filter(line => line.school_id == school.id)
 
@@ -206,7 +207,7 @@ fn Record.add_line(edit self, line: Line) {
 
 // allow(slow-guard): A record has only a few dozen lines to check.
 fn Record.correct_line(edit self, at: Int, line: Line) {
-  proved require 0 <= at < @lines.size and @lines[at].id == line.id
+  require 0 <= at < @lines.size and @lines[at].id == line.id
   claim @answers.keeps_answers(old @answers, (old @answers).course_of(line.id))
   claim is_same_taking(old @lines[at], line) or @answers.says_nothing_of(line.id)
 

@@ -29,7 +29,7 @@ const phrases = [
 const number_words = ["one", "two", "three", "four"]
 const ordinals = [("1 st", "first"), ("2 nd", "second"), ("3 rd", "third"), ("4 th", "fourth")]
 
-// These part a numeral from its letter, as in "IIIA", and read "2nd Semester" as "Semester 2".
+// These part a numeral from its letter, as in "IIIA".
 const numeral_phrases = list_numeral_phrases()
 
 fn list_numeral_phrases() -> List<(Text, Text)> {
@@ -41,6 +41,14 @@ fn list_numeral_phrases() -> List<(Text, Text)> {
     }
   }
 
+  found
+}
+
+// These read "2nd Semester" and "Semester Two" as "Semester 2".
+const term_phrases = list_term_phrases()
+
+fn list_term_phrases() -> List<(Text, Text)> {
+  var found = List<(Text, Text)>()
   for at, (figure, word) in ordinals {
     for term in term_words {
       for phrase in [" {figure} {term} ", " {word} {term} ", " {term} {number_words[at]} "] {
@@ -211,6 +219,12 @@ fn with_phrases_rewritten(clause: Str) -> Text {
   var text = Text(clause)
   for (phrase, replacement) in phrases { replace_all(edit text, phrase, replacement) }
   for (phrase, replacement) in numeral_phrases { replace_all(edit text, phrase, replacement) }
+
+  // There are many of these, and few titles name a term.
+  if text.words().list().any(word => term_words.has(word)) {
+    for (phrase, replacement) in term_phrases { replace_all(edit text, phrase, replacement) }
+  }
+
   text
 }
 
