@@ -1,216 +1,253 @@
 # One Record
 
-A web page on which a counselor joins a transfer student's high school transcripts into one report for colleges. It has no server, and the record stays in the browser. It's written in Stet, whose pages are experimental, and it has been tried only in Chromium.
+One Record is a web page for a school counselor whose student has been to several high schools. You copy in each transcript as it's printed. The page converts the grades and credits, joins the courses that a move cut in half, asks you about possible repeats, and prints one report for colleges. It has no server, and the record stays in your browser.
 
-    stet run --watch    # serves it at http://127.0.0.1:8080, with Node 22.15 or later
+To run it, you need Stet and Node 22.15 or later. Run the first of these commands in this folder, and open http://127.0.0.1:8080.
+
+    stet run --watch    # serves the page
     stet test           # runs the tests, some of which need Chromium
     stet prove          # proves the claims
     stet release        # writes the site to site/dist
 
-## Using it
+## Try it with an example
 
-Choose **Try it with an example**, or start a report and go through its six steps.
+1. Click **Try it with an example**. If the browser already has a report, click **New**, **The example** and **Replace** instead. You now have Marisol Vega's three transcripts. The top of the page shows a provisional average of 3.331, and 14 1/3 credits.
+2. Click the **Repeats** tab, where three questions are waiting.
+3. The first is "Does Algebra 1B repeat Algebra I?" She failed the spring half and made it up in summer school, so click **Repeat of the second half**. The F leaves the average, which becomes 3.459, and she still has 14 1/3 credits.
+4. The next is "Does Algebra II repeat Algebra 2?" She moved in the middle of that course, so click **Two parts of one course**. The parts overlap by 1/6 credit, which is earned once. The page shows 3.461 and 14 1/6 credits.
+5. The last is "Does Choir repeat Concert Choir?" Click **Different courses**. The figures stay the same, and they're no longer provisional.
+6. Click the **Report** tab. The report gives a grade average of 3.461, a weighted average of 3.571, 14 1/6 credits earned and 1 1/3 credits in progress.
+7. Click **Finish report**. The draft warning goes, and the report is dated. Click **Print report** to print it.
 
-1. **Schools.** Give each one's calendar, its credit for a full-year course and its grading scale. The common scales are only starting points, so check them against the transcript's key.
-2. **Courses.** Type each line as it's printed, or paste a whole term.
-3. **Repeats.** Say whether look-alike courses are repeats, parts of one course or different. For a line that calls itself a repeat, pick the course that it repeats, or say that it repeats nothing on this record. You can reopen anything that was joined, and compare any two courses yourself.
-4. **Policy.** Choose how repeats, transfer grades, plus and minus, and honors count.
-5. **Subjects.** Put each course in an area, and give the credit that graduation requires in each. This step can be left alone.
-6. **Report.** Finish it and print it. It has a note for every conversion, and until it's finished it prints as a draft. Tick **Shorter table** to print a course's terms on one row where the grade is the same.
+## What's proved, in brief
 
-The browser keeps one report at a time, which every tab shows. Use **Save file** and **Open file** for several students. When the student's name changes, as it does when any tab opens another student, a half-typed line is cleared and open forms close. Neither copy is encrypted.
+These rules are proved for every record:
 
-## The rules that it keeps
+- Each grade is converted by its own school's scale, and credits are added exactly.
+- Lines that you call one course earn its credit once.
+- A Pass, a No pass or a withdrawal is never averaged, and striking it out changes no average.
+- A report can't be finished while a possible repeat that the page found is unanswered.
+- A finished report has every line, with its original grade and its notes.
 
-A *line* is one entry on a transcript, and a *course* has one or more lines. An *answer* is what you say on the Repeats step. Under each rule is what's proved for every record, and what's only tested. Three limits apply to them all:
+Reading titles is only tested, so the page can miss a repeat, which then earns credit twice and doesn't block finishing. The page itself is only tested too, which covers what's drawn or printed, each button and field, saving and Undo. [The proofs in detail](#the-proofs-in-detail) come after [the rules](#the-rules) and [their limits](#limits).
 
-- **Reading titles is only tested.** That's how the page finds look-alikes, parts, catalog codes, one-term subjects and lines that call themselves repeats. A repeat that it misses earns credit twice, and doesn't block finishing. "Reading titles" below lists the known misses.
-- **The page itself is only tested.** That covers all that's drawn or printed, whether each button and field does what it says, saving and Undo.
-- **The proofs don't rule out a crash or a hang.** They also rely on each line having its school, and on no two schools or lines sharing an id, which is checked whenever a record is read or changed.
+## Making your own report
+
+Click **Start a report**, and go through its six steps.
+
+1. In **Schools**, give each school's calendar, its credit for a full-year course and its grading scale. The common scales are only starting points, so check them against the transcript's key.
+2. In **Courses**, type each line as it's printed, or paste a whole term.
+3. In **Repeats**, say whether courses that look alike are repeats, parts of one course or different. You can also reopen anything that was joined, and compare any two courses yourself.
+4. In **Policy**, choose how repeats, transfer grades, plus and minus, and honors count.
+5. In **Subjects**, put each course in an area, and give the credit that graduation requires in each. You can leave this step alone.
+6. In **Report**, finish the report and print it.
+
+The browser keeps one report at a time, which every tab shows, so use **Save file** and **Open file** for several students. When the student's name changes, as it does when any tab opens another student, a half-typed line is cleared and open forms close.
+
+## The rules
+
+A *line* is one entry on a transcript, and a *course* has one or more lines. An *answer* is what you say on the Repeats step. To *reopen* a course is to take it apart, so that its lines are asked about again.
 
 ### Grades and credits
 
-- **A grade is converted by its own school's scale.**
-  - Proved: a line gets the grade of the one band that holds its mark, except that in a pass-or-fail course it only passes or fails. A mark that's in just one band is never refused.
-  - Only tested: reading the text of a mark or a band, the common scales, and each letter's points.
-- **Credits are added as exact fractions.**
-  - Proved: a line's credit is just the decimal, fraction or mixed number that was typed. At a school with trimesters, it may instead be a third that's less than 0.01 away. Converting and adding credits loses nothing. Any figure above 0 and up to 1,000 is read, if it can be held exactly and has at most nine characters.
-  - Only tested: which figures are taken for thirds, and writing out a fraction.
-- **The average follows the school's policy.**
-  - Proved: it comes from each line's own grade and credit averaged, is from 0 to 4 before weighting, and is rounded half up to three places. Under "Latest grade", the order of entry decides only between lines of the very same term, apart from a Pass that gives way.
-  - Only tested: its value under each policy, including how much of a repeated line is averaged.
-- **Pass-or-fail courses never move the average.** Set such a course's level to "Pass or fail" yourself, even after a paste, or a mark such as F is averaged.
-  - Proved: a line at that level never gets grade points. Striking out every Pass, No pass and withdrawal, and keeping the answers, changes neither the plain nor the weighted average. When two courses are laid out as parts of one, a Pass never takes a grade's room: the graded lines within each overlap only as they did, and if they all come to at most one credit, none lies over a graded line of the other.
-  - Only tested: that your answer saves that layout, and that the average stays the same as you add a Pass, call it a repeat, join it in any order or remove it.
-- **A withdrawal never moves the average, or takes credit from a line that she passed.**
-  - Proved: as above, striking withdrawals out changes no average, and one never takes a grade's room when two courses are laid out as parts. And if two courses that are laid out as parts come to at most one credit without their withdrawals and No passes, their other lines overlap only as they did, Passes included.
-  - Only tested: that your answer saves that layout, that every other line counts as it would without the withdrawals in any order of joining, and what happens when a mark is corrected.
-- **A pasted number is a failure only if it's ticked.**
-  - Proved: a paste can't be added while a row that's read as a failing number is unticked. After retyping, a row is ticked only if one with the same text was.
-  - Only tested: reading a row, that unchanged rows keep their ticks, and that a sound paste can be added.
+A line gets the grade of the one band of its school's scale that holds its mark. A mark between two bands, such as 89.5, is refused until the scale has a place for it. An A+ is 4.0, and a D− passes. At the level "Pass or fail", a line only passes or fails. Set that level yourself, or a mark such as F is averaged.
 
-### Repeats
+One credit is a full-year course, and a line can be worth up to ten. A school's figure for a full year can be any whole number up to 16, or a round one such as 1.5, 20 or 120. A line's figure is a decimal, a fraction or a mixed number, up to 1,000, and is refused if it can't be held exactly. Three decimals, thirds, eighths and twelfths can be. At a school with trimesters, 0.33, 0.34, 0.667 and their like are read as thirds, and a note says so.
 
-- **A repeated course earns credit once.**
-  - Proved: under every policy, the lines that you made one course earn just as much of it as they passed, with any overlap counted once. Every other line counts in full. Two courses that you call a repeat earn no more than the longer one spans, counting any gap between its parts. Two that you call parts earn at most one credit.
-  - Only tested: which part a repeat replaces, and the words of each choice.
-- **An unresolved possible repeat blocks finishing.**
-  - Proved: in a finished report, even from an edited file, any two lines that look alike, or that were once one course, have your answer or are plain halves. The report can be finished just when nothing is left to ask and it has all else that's listed under "Where the brief is silent".
-- **Only plain halves are joined without asking.**
-  - Proved: they're in one school year, in terms that don't overlap, and not in summer school. The earlier wasn't failed or withdrawn from, and the course comes to at most one credit. If it comes to less, their titles skip no part, and no whole trimester or quarter lies empty between them. Neither was reopened, and you haven't called them different. Their titles are read as one subject that doesn't usually last one term. If the earlier is read as naming a part, the later names a higher one, or names none and follows the first.
-  - Only tested: that such halves do get joined, and when each term falls.
-- **A line that calls itself a repeat has to be explained.**
-  - Proved: it's one course with another line only by your answer. In a finished report, even from an edited file, you've said that it repeats nothing, or laid it over a line that's earlier or doesn't call itself a repeat. "All with this title are different" leaves out a course that begins with such a line, unless it's one of the two that are shown.
-  - Only tested: that it's asked about while the plain halves of its course still join, and what "It repeats nothing" does to its credit.
-- **Lines that you made one course never come apart unnoticed, and no answer is made up.**
-  - Proved: after any answer, reopening, correction or removal, two such lines are still one course, or are marked to be asked about again. Reopening, correcting or removing never adds an answer.
-  - This doesn't cover "Different courses". That answer is dropped whole if you later make two of its courses one, and its look-alikes are asked about again.
-- **A correction reopens only its own course.**
-  - Proved: correcting just a line's mark, its level or a code that's set aside keeps its answers. Any other change to the line, or to what it's worth, drops them. The rest of its course stays as you laid it out, as it does when the line is removed. The exceptions may reopen the line's own course, or one that it has left and is still to be asked about. One is a grade that becomes a Pass, a No pass or a withdrawal. The others are in a course whose parts came to more than one credit: a mark that's corrected to or from one of those, and a graded line that's removed or corrected out of it. No correction touches the answers about any other course.
-  - Only tested: just when those exceptions reopen a course, and that a new scale leaves other courses alone.
-- **A catalog code that's set aside changes no question, join or figure.** This is only tested.
+A line is in progress only in the latest school year on the record, which takes in the summer after it. An earlier one is shown as "Incomplete", with a note that it has no final grade. It earns nothing, isn't averaged, helps no requirement and doesn't block finishing. It's joined and asked about just as a line in progress is.
+
+### The average
+
+The average follows the school's policy, is weighted by credit, and is rounded half up to three places. Pass-or-fail courses and withdrawals never move it. So a Pass that repeats an F earns the credit, and the F stays in the average.
+
+Under "Latest grade", the latest is the one whose term ends last, or of two that end together, the one that began last. In the very same term, it's the one that was entered last.
+
+### Halves that are joined without asking
+
+Lines are *plain halves*, and are joined without asking, if all of this is true:
+
+- They're in one school year, in terms that don't overlap, and not in summer school.
+- The earlier wasn't failed or withdrawn from, and together they come to at most one credit.
+- If they come to less, their titles skip no part, and no whole trimester or quarter of either one's school lies empty between them.
+- Their titles name one course, and neither calls itself a repeat. Its subject doesn't usually last one term, so even "Health A" and "Health B" are asked about.
+- If the earlier names a part, the later names a higher one. A title that names none can follow only a first part, so "Algebra 1" after "Algebra 1B" is asked about.
+- Neither was reopened, or is already one course with another line by your answer, and you haven't called them different.
+
+### Repeats and parts
+
+The page asks about any other two courses that look alike, or that were once one course. An answer covers every line of both.
+
+- **A repeat** earns credit once, and failing it never takes credit away. A repeat of part of a course replaces only that part, so each choice has its own words, and names its stretch, such as a half, a third or a quarter. If the lines don't lie in the order that they were taken, or that their titles name, the choice also names those that it lies over. It names only those if they fill the stretch, and no other line shares a name with them.
+- **Two parts of one course** earn at most one credit.
+- **Different courses** each count in full. That answer is dropped whole if you later make two of its courses one, and its look-alikes are asked about again. So a repeat can erase an "All with this title are different".
+
+A line *calls itself a repeat* if its title has "repeat", "retake" or "credit recovery", in capitals or not. It's asked about like any look-alike, while the plain halves of its course still join each other. "All with this title are different" leaves out a course that begins with such a line, unless it's one of the two that are shown.
+
+Such a line stays unresolved until an answer lays it over another line, or you say that it repeats nothing on this record. "Different courses" doesn't settle it, and nor do two parts that lie end to end. Nor does a later line that calls itself a repeat too, and of two in the very same term, the later is the one entered last. If a line repeats nothing, a note says so, and it counts in full unless such a later line repeats it. A newer answer that explains it by another line takes the place of that one.
+
+### Giving way
+
+Parts are *crowded* if they come to more than one credit. They're then taken to overlap, and some give way to the others. A gap that a corrected or removed line left gives way first, then a withdrawal or a No pass, and then a Pass. Grades overlap only if that isn't enough.
+
+A Pass that gives way lies under the part beside it, and earns only what that part didn't, even under "Latest grade". A line in progress keeps its room as a grade does, and so does an old Incomplete.
+
+"Two parts of one course" is offered whenever it would be without the lines that give way, and for such a line beside parts that make a full course. It's never offered for a line of one credit or more.
+
+### Reopening
+
+A change to a line can drop that line's own answers:
+
+- Correcting its title, year, term or credit does, and so do new units at its school. So does a new calendar that changes what it's worth, as when 0.33 becomes a third.
+- Correcting only its mark, its level or a catalog code that's set aside doesn't.
+- A line that can't be converted for now, as after a change of scale, keeps its answers. If the rest of its course is reopened or answered about meanwhile, it's asked about again once it converts.
+
+When a line is corrected or removed, the rest of its course stays as you laid it out. There are three exceptions, which reopen the course:
+
+1. A grade becomes a Pass, a No pass or a withdrawal, and two other graded parts overlap or lie out of order, even by an answer that called them a repeat.
+2. Among crowded parts, a line becomes or stops being one of those three. That leaves a withdrawal or a No pass with a stretch to itself, while other lines overlap. Otherwise a line that becomes a grade stays where it lies.
+3. A graded line is removed or corrected out of crowded parts, and any that are left still overlap. That goes for removing its school or changing its units too.
+
+In these, a line in progress counts as graded, and a grade can change by its mark, its level or its school's scale. For the first two, a line's course includes one that it has left and is still to be asked about, but not one that you've since called different. No other course is touched.
+
+### Finishing
+
+A report prints as a draft until it's finished, and any change makes it a draft again. To finish it, you need the student's and the counselor's names, the sending school and at least one course. Every line has to convert, and no possible repeat may be unresolved. Once a line is tagged or anything is required, every course also needs an area.
+
+A saved report opens with its answers as they were given. If it has an open question, it's a draft, even if it was saved as finished.
 
 ### The printed report
 
-- **The original grade appears beside the converted one.**
-  - Proved: a finished report has every line that was entered, under its own year and school. Each printed row has all its lines' original grades, and gives the converted grade that they all have.
-- **There's a note for every conversion.**
-  - Proved: each line has a note on its grade and one on its credit. A printed row has all its own lines' notes, and no others.
-  - Only tested: what the notes say, their numbers, and that none is given twice.
-- **Each line is in exactly one printed row.**
-  - Proved: that holds for every line that converts, with "Shorter table" on or off, and the rows' credits earned and averaged add up exactly to the totals. Lines share a row only as "The shorter table" below says. Those that may share one do, given that no line is in two courses.
-  - Only tested: that no line is in two courses, the order of the rows, and their titles, terms and original credits.
-- **The shorter table changes nothing else.**
-  - Proved: the tick changes no credit, average, standing, course or question about repeats, nor whether the report can be finished.
-  - Only tested: that the notes stay the same.
+Each line's original grade appears beside the converted one, and there's a note for every conversion. Joined courses whose lines are at one school, in one school year, and don't overlap all share one short note. Any other joined course has its own.
 
-### Credits by subject
+**Shorter table** changes only the printed table of courses. It's off in new and older reports, and is saved and undone like any other change. With it on, lines share a row if they're in one course, at one school, in one school year and at one level, and have the same converted grade. B and B+ differ, even where plus and minus are ignored. A course in which any lines overlap keeps a row for each.
 
-- **A course is in the area that its tags agree on.**
-  - Proved: it's placed just when a line is tagged and no tag disagrees. Tagging some lines changes no other line's tag, and accepting suggestions changes no tag that was there. A correction clears only that line's tag, and only if its title changes beyond a code.
-  - Only tested: which area is suggested, and that answers leave tags alone.
-- **Each credit counts once by subject.**
-  - Proved: the areas' earned credits, with those not placed, add up exactly to the total. Each area has the credit of the lines that were found to be in it, and its standing follows the rule under "Subjects". The requirements that are Met never come to more than the credit that's placed.
-  - Only tested: finding each line's course, and each area's credit in progress.
-- **A line from before the latest school year never makes a requirement "On track".**
-  - Proved: no requirement is on track unless some line of the latest year is in progress.
-  - Only tested: that the credit in progress is just that year's, and that an earlier line is shown as "Incomplete".
-- **A requirement is read exactly.**
-  - Proved: it's just the figure that was typed, or 0 if that's blank. Any from 0 to 1,000 is read, if it can be held exactly and has at most nine characters.
-- **Areas and requirements change nothing else.**
-  - Proved: they change no line's grade or credit, no overall average, and no course or question about repeats.
-- **Pass-or-fail courses move no average by subject.**
-  - Proved: each of those averages comes from its own lines' grades and credit averaged. Striking out every Pass, No pass and withdrawal changes none of them, if the answers are kept and the other lines stay in their areas.
-  - Only tested: that adding a Pass, alone or as a repeat, leaves them alone.
-- **No report that uses subjects is finished with a course not placed.**
-  - Proved: once a line is tagged or anything is required, you can't finish until every course has an area. Being short of a requirement never blocks finishing.
-  - Only tried by hand: that a file which was edited to say it's finished opens as a draft, if a course isn't placed.
+A shared row stands where its first line stood. It gives the converted grade once, and each term, title and note's marker once, with the terms and titles in its lines' order. It lists each line's original credit, and adds up their credit earned and averaged. It lists each line's original grade too, as in "85, 86", unless they're all the very same.
 
-## Subjects
+### Subjects
 
-The academic areas are English, Math, Science, Social studies and World language. The others are Arts, PE and health, and Elective.
+The academic areas are English, Math, Science, Social studies and World language. The others are Arts, PE and health, and Elective. Once a line is tagged or anything is required, the report has the table of areas, each line's area and the academic averages. Until then it has none of them.
 
-- **Tags.** Choosing a course's area tags every line that's then in it, and clearing it clears them all. A course is in the area that its tagged lines agree on. If none is tagged, or they disagree, it's "Not placed". Joining and reopening leave tags alone. Changing a title, beyond a code that's set aside, clears that line's tag, and other corrections keep it. A line that can't be converted for now is in no course, and keeps its tag.
-- **Suggestions.** A course with no tags gets one if the words of all its titles point to just one area. It counts only once it's accepted, and one click accepts them all.
-- **The limit of suggestions.** They come from a short list of common English words, in site/src/rules/area.stet, matched whole once abbreviations are spelled out. A title with no listed word gets none, such as "Advisory" or "APUSH", and nor does one with words of two areas, such as "Art History". A listed word can mislead, as in "Food Science" or "Intro to Eng Design", so read them before you accept.
-- **Requirements.** Each is a decimal, a fraction or a mixed number, where 1 is a full-year course. Blank or 0 requires nothing. It's read as a line's credit is, up to 1,000, but 0.33 is never taken for a third. It's saved on Enter or on leaving the field. A figure that can't be read exactly, such as 1/7, is refused, and the requirement stays as it was.
-- **Standing.** A requirement is "Met" if earned credit covers it, and "On track" if passing everything in progress would. Otherwise it's "Short by" what would then still be lacking. Credit beyond another area's requirement counts toward Elective's, but stays listed in its own area. Credit that isn't placed counts toward nothing. Being short never blocks finishing. The step and the report say what other areas give Elective only if Elective requires something.
-- **In progress.** A line is in progress only in the latest school year on the record, which takes in the summer after it. An earlier one is shown as "Incomplete", and its note says that it has no final grade. It earns nothing, isn't averaged, helps no standing and doesn't block finishing. It's joined and asked about just as a line in progress is, so unlike a withdrawal, it keeps its room among parts that come to more than one credit.
-- **Averages.** Each area's average, and the academic one over the five academic areas, take their lines' points and credit averaged just as the overall one does. Each is "—" if nothing is averaged.
-- **The report.** While no line is tagged and nothing is required, it prints none of this. Otherwise it has the table of areas, each line's area and the academic averages, and every course has to be placed before it can be finished.
+Choosing a course's area *tags* every line that's then in it, and clearing it clears them all. A course is in the area that its tagged lines agree on, and is "Not placed" if none is tagged or they disagree. Joining, reopening and correcting leave tags alone, except that a new title, beyond a code that's set aside, clears that line's tag. A line that can't be converted for now is in no course, and keeps its tag.
 
-## The shorter table
+A course with no tags gets a suggestion if the words of all its titles point to just one area. A suggestion counts only once it's accepted, and one click accepts them all.
 
-The tick is off in new and older reports, and is saved and undone like any other change. It changes only the printed table of courses, so the Courses step still lists every line.
+A *requirement* is the credit that graduation needs in an area, where 1 is a full-year course, and blank or 0 requires nothing. It's read as a line's figure is, but 0.33 is never taken for a third. It's saved on Enter or on leaving the field. A figure such as 1/7 is refused, and the requirement stays as it was.
 
-- **Which lines share a row.** Those that are in one course, at one school, in one school year and at one level, and have the same converted grade. B and B+ are different grades, even where plus and minus are ignored. A course in which any lines overlap, as a repeat does, keeps a row for each line.
-- **What the row says.** It stands where its first line stood, and gives the converted grade once. It names each of its terms and titles once, in the order that its lines stood in. "Original credit" lists each line's figure, and credit earned and credit averaged are its lines' added up. It has the marker of each of its lines' notes, once.
-- **Original grades that differ.** An 85 and an 86 may both be a B, and then they share a row. The original grade always has to appear beside the converted one, so that row lists each line's, as in "85, 86". It's given once only if all its lines have the very same one.
+A requirement is "Met" if earned credit covers it, and "On track" if passing everything in progress would. Otherwise it's "Short by" what would then still be lacking, which never blocks finishing. Credit beyond another area's requirement counts toward Elective's, but stays listed in its own area. The page says how much only if Elective requires something. Credit that isn't placed counts toward nothing.
 
-## Pasting
+Each area's average, and the academic one over the five academic areas, are worked out just as the overall one is. Each is "—" if nothing is averaged.
 
-A row's last two words or cells are taken as its grade and its credit, and a row can't show that a cell is missing or to spare. On a 100-point scale, "Biology 88 10 10" and "English 10 5" are both read as a mark of 10. So a row whose mark is a number that fails has to be ticked in the preview as really failed, before the term can be added. Changing the row clears its tick, and so does changing rows above and below it at one stroke.
+### Pasting
 
-That's the limit: a misread number that passes needs no tick. On a scale of 1 to 4, "Spanish 3 0.5" comes in as a B, and only the preview shows it.
+A pasted row's last two words or cells are taken as its grade and its credit, and a row can't show that a cell is missing or to spare. On a 100-point scale, "Biology 88 10 10" and "English 10 5" are both read as a mark of 10. So a number that fails has to be ticked in the preview as really failed, before the term can be added. Changing the row clears its tick, and so does changing rows above and below it at one stroke.
 
-A pasted title sets its level, whatever its case or punctuation. The word "AP" or the words "Advanced Placement" set the advanced level anywhere, except right after "Pre", and so does "IB" at the start. Failing that, the word "Honors", "Hon" or "H" sets honors. "A.P." is "AP", but "A&P", "H.S." and "English 10H" set nothing, and "4-H" and "H/PE" set honors. The preview shows each row's level.
+A pasted title sets its level, whatever its case or punctuation, and the preview shows it. "AP" or "Advanced Placement" sets the advanced level anywhere but right after "Pre", and so does "IB" at the start. Failing that, the word "Honors", "Hon" or "H" sets honors. This reading is stricter than the one for look-alikes: "A.P." is "AP", but "A&P", "H.S." and "English 10H" set nothing. "4-H" and "H/PE" set honors.
 
-## Reading titles
+### Reading titles
 
-- **A title that says it's a repeat.** A line whose title has the word "repeat" or "retake", or the words "credit recovery", in capitals or not, is never joined to an earlier or a later line without asking. It's asked about like any other look-alike, and the plain halves of its course still join each other. "All with this title are different" leaves it out, unless it's one of the two that are shown. Once you've answered that it's one course with a half, a half that you enter afterward is asked about too.
-- **What it repeats.** Such a line is an unresolved possible repeat until an answer lays it over another line, or you say that it repeats nothing on this record. "Different courses" doesn't settle it, and nor do two parts that lie end to end. Nor does a later line that calls itself a repeat too, so if one "Credit Recovery" repeats another, you're still asked what the first repeats. Of two in the very same term, the first is the one that was entered first. If a line repeats nothing, it counts in full, unless such a later line repeats it, and a note gives your answer. A later answer that explains it by another line takes the place of that one.
-- **A catalog code.** A title's first word, up to the first space, is a catalog code if it has three or more digits in a row. If a word that names a subject follows, the code is set aside: for asking, for joining and for a pasted row's level, the title is treated as if it weren't there, and the same goes for a second code right after it. Otherwise the code is the course's name, so "ENG101 Honors" looks like "ENG101", and "ENG101 A" and "MTH101 B" are two courses. The title is still shown and printed whole. A later number, as in "English 101", still tells courses apart.
-- **Abbreviations.** Titles are compared with common English abbreviations. Among those, the words "W" and "Am" count as "World" and "American".
-- **Numbers and parts.** "English 3", "III", "03", "Three", "11" and "Junior English" are one course. "B", "S2", "2nd Semester", "Term 2", "Second Half", "Pt 2" and the end of "IIIB" name its second part. "IB" after a subject with no number may do so too, so two terms of "Biology IB" are asked about. "Fall" and "Spring" name the first and second, in a title that names no other. Otherwise the last part that a title names is the one that counts, so "Algebra 1A Term 1" and "Algebra 1A Term 2" are two halves.
-- **"(P)" after a part.** The A of "Algebra 1A (P)", "Biology A [P]" or "1A-P" names its part, while "A.P." and "Biology A-P" are AP. Beside a part, a "P" hides no repeat, but two halves are joined unasked only if both have it or neither does.
+- Common English abbreviations are spelled out. Among those, "W" and "Am" count as "World" and "American".
+- "English 3", "III", "03", "Three", "11" and "Junior English" are one course.
+- "B", "S2", "2nd Semester", "Term 2", "Second Half", "Pt 2" and the end of "IIIB" name a second part. "IB" after a subject with no number may do so too, so two terms of "Biology IB" are asked about.
+- The last part that a title names is the one that counts, so "Algebra 1A Term 1" and "Algebra 1A Term 2" are two halves. "Fall" and "Spring" name the first and second only in a title that names no other.
+- The A of "Algebra 1A (P)", "Biology A [P]" or "1A-P" names a part, while "A.P." and "Biology A-P" are AP. Beside a part, a "P" hides no repeat, but two halves are joined without asking only if both have it or neither does.
 
-No reading of titles catches every repeat, so look over the courses, and compare any two by hand. The rules stop here:
+A title's first word, up to the first space, is a *catalog code* if it has three or more digits in a row. If a word that names a subject follows, the code is *set aside*, and so is a second code right after it. The title is then read without it, for asking, joining and a pasted row's level, but is still shown and printed whole. Otherwise the code is the course's name, so "ENG101 Honors" looks like "ENG101", and "ENG101 A" and "MTH101 B" are two courses. A later number, as in "English 101", still tells courses apart.
 
-- An unrelated title isn't asked about, and nor is an unknown abbreviation, such as "WH" or "APUSH". "W" is always "World", even in "W Civ" or "w/ Lab".
+## Limits
+
+### Repeats that titles hide
+
+No reading of titles catches every repeat, so look over the courses, and compare any two by hand.
+
+- An unmarked retake of a passed half in the same year is joined as its other half, and has to be reopened by hand.
+- An unrelated title isn't asked about, and nor is an unknown abbreviation, such as "WH" or "APUSH". "W" is always "World", even in "W Civ" or "w/ Lab". "PT" is always "Part", and never a subject.
+- "Psych" and "Macroeconomics" aren't known as one-term subjects, so two terms of either in one year are joined without asking.
 - Other marks of a repeat, such as "CR", "Repeated" or "Re-take", are ordinary words.
 - A label on each title hides a repeat, as with "Biology (P)" and "Biology Summer School", or "Geometry Regents" and "Geometry Accelerated".
-- Other ways to name a part aren't read, such as "English 9-1" or "Winter", so such a half can be joined to its own retake. "PT" is always "Part", and never a subject.
+- Other ways to name a part aren't read, such as "English 9-1" or "Winter", so such a half can be joined to its own retake.
 - A number in a label is taken for the course's own, which hides "Biology Summer School 2024", "Geometry (2nd Attempt)", "Geometry Take 2" and "United States History Since 1877". "English Ten" and "Physical Ed" aren't read either.
-- A grade level is taken for the course's own number, so "Biology 10" doesn't look like "Biology I", nor "10th Grade Biology" like "Biology".
-- "MA 201", "M21" and a code at the end of a title aren't catalog codes, and can still hide a repeat.
-- Nothing is read in a code that's set aside. So halves of "ENG101 Composition" and "ENG102 Composition" are joined, and "ENG101" doesn't look like "ENG101 Composition". Any word that isn't known counts as a subject, as in "ENG101 Lab". Where only one transcript names a course by its code, type the subject after it.
-- An answer covers every line of the two courses that it's about, and a saved report keeps its answers. If one of those courses had been joined wrongly, reopen it.
+- So is a grade level, so "Biology 10" doesn't look like "Biology I", nor "10th Grade Biology" like "Biology".
+- "MA 201", "M21" and a code at the end of a title aren't catalog codes, and can hide a repeat.
+- Nothing is read in a code that's set aside. So halves of "ENG101 Composition" and "ENG102 Composition" are joined, and "ENG101" doesn't look like "ENG101 Composition". Any unknown word counts as a subject, as in "ENG101 Lab". Where only one transcript names a course by its code, type the subject after it.
 
-## Settled limits
+### Answers and figures
 
-The owner has settled that these stay as they are.
-
-- **Only the student's name tells two reports apart.** If another tab opens a report with the same name, or both have none, an open form stays open and is saved into it.
-- **Unknown abbreviations aren't read.** "Psych" isn't known as a one-term subject, and nor is "Macroeconomics", so two terms of either in one year are joined unasked.
-- **Changing only a code that's set aside keeps a line's answers.**
-- **A pass-or-fail line's tag counts like any other.** So it can place an untagged graded half that joins it, or disagree with one and leave the course not placed. The averages by subject then change with that course's area, though never by the Pass's own grade or credit.
-- **Saved reports still open, with their answers as given,** and become drafts if there's a new question. An old wrong answer has to be reopened by hand. That includes a course whose grades were pushed together by a Pass or a withdrawal.
-- **A shared row of the shorter table lists each original grade where they differ.**
-
-The rest of what the reviews in REVIEWS.md found stays too. That is the misses under "Reading titles", and these:
-
+- A wrong answer in a saved report has to be reopened by hand, as does a wrongly joined course that an answer covers. That includes one whose grades were pushed together by a Pass or a withdrawal.
+- Two courses of the same length have just one choice of repeat, which lays them over each other as they lie. If their halves lie in different orders, reopen one and answer for each half.
+- If a corrected line was in the middle of its course, the choice that puts it back is worded as a repeat, such as "Repeat of the second third". It overlaps nothing, and counts in full.
 - An Incomplete from the latest school year counts as in progress.
-- A pasted row that lacks its grade can take one from its title, as "Geometry A 0.5" does. A paste can't set "Pass or fail", so an F in such a course is averaged until its level is corrected.
 - At a trimester school whose full-year course is 0.99, a line of 0.33 isn't a third of it. Enter 1 for that school.
 - Under "Credit only", an F at the sending school stays in the average after a retake elsewhere.
-- The note on parts that come to more than one credit says that something "was taken again".
-- Calling two courses a repeat erases an "All with this title are different" that covered both, and its questions come back.
-- A form that's left open undoes another tab's correction of the same line.
+- The note on crowded parts says that something "was taken again".
 - The shorter table prints a title twice if its lines differ in their spaces.
 
-## Where the brief is silent
+### Pasted rows and areas
 
-The owner has settled these three.
+- A misread number that passes needs no tick. On a scale of 1 to 4, "Spanish 3 0.5" comes in as a B, and only the preview shows it. A row that lacks its grade can take a letter from its title too, as "Geometry A 0.5" does.
+- A paste can't set "Pass or fail", so an F in such a course is averaged until you correct its level.
+- Suggestions come from a short list of common English words, in site/src/rules/area.stet, matched whole once abbreviations are spelled out. "Advisory" and "APUSH" have no listed word, and "Art History" has words of two areas, so they get none. A word can mislead, as in "Food Science" or "Intro to Eng Design", so read the suggestions before you accept them.
+- A pass-or-fail line's tag counts like any other. It can place an untagged graded half that joins it, or disagree with one and leave the course not placed. The averages by subject then change with that course's area, though never by the Pass's own grade or credit.
 
-- **Two plainly titled halves in one school year are joined without asking.** They have to have the same course's title, be in terms that don't overlap, and come to at most one credit. The page asks instead after a failed first half, for summer school, and for subjects that usually last one term, even as "Health A" and "Health B". It also asks when a second or later part, such as "Algebra 1B", is followed by a title that names none. And it asks about lines that make less than a credit, if their titles skip a part or a whole trimester or quarter of either one's school lies between them with no line of that course. Otherwise an unmarked retake of a passed half in the same year is joined, and has to be reopened by hand.
-- **A Pass that repeats an F earns the credit, and the F stays in the average,** since a pass-or-fail course never moves that.
-- **The common scales are starting points,** to be checked against each transcript's key.
+### The browser
 
-And the rest:
+- Stet's pages are experimental, and this one has been tried only in Chromium.
+- Neither the browser's copy of a report nor a saved file is encrypted.
+- Only the student's name tells two reports apart. If another tab opens a report with the same name, or both have none, an open form stays open and is saved into it.
+- A form that's left open undoes another tab's correction of the same line.
 
-- One credit is a full-year course. The average is weighted by credit, and rounded half up to three places. An A+ is 4.0, and a D− passes.
-- The latest grade is the one whose term ends last, or of two that end together, the one that began last. In the very same term, it's the one that was entered last.
-- A repeat of part of a course replaces only that part. Each choice has its own words, and names its stretch, such as a half, a third or a quarter. If the lines don't lie in the order that they were taken, or in the order that their titles name, it also names those that it lies over, or just those if they fill the stretch and no other line shares a name with them. Failing a repeat never takes credit away. Two courses of the same length have just one choice, which lays them over each other as they lie. So if their halves lie in different orders, reopen one and answer for each half.
-- Two parts that are joined and come to more than one credit are taken to overlap, and earn at most one. A gap that a corrected or removed line left gives way first, then a withdrawal or a No pass, and then a Pass. The Pass then lies under the part beside it, and earns only what that part didn't, under "Latest grade" too.
-- So "Two parts of one course" is offered whenever it would be without the lines that give way, and for such a line beside parts that make a full course. It's never offered for a line of one credit or more.
-- When a grade becomes a Pass, a No pass or a withdrawal, by its mark, its level or its school's scale, its course is asked about again if two other graded parts of it overlap or lie out of order, even by an answer that called them a repeat. Its course includes one that it has left and is still to be asked about, but not one that you've since called different. A course whose parts came to more than one credit is also asked about again if a correction to or from one of those leaves a withdrawal or a No pass with a stretch to itself, while other lines overlap. Otherwise such a line that becomes a grade stays where it lies.
-- When a graded line is removed or corrected out of a course whose parts came to more than one credit, the lines that are left are asked about again if any still overlap. That goes for removing its school or changing its units too, and a line in progress counts as graded. Any other removal moves no line, and reopens nothing.
-- All courses whose lines are at one school, in one school year, and don't overlap share one short note. Any other joined course has its own.
-- At a school with trimesters, 0.33, 0.34, 0.667 and their like are read as thirds, and a note says so.
-- A mark that's between two bands, such as 89.5, is refused until the scale has a place for it. So is a credit that can't be held exactly. Three decimals, thirds, eighths and twelfths can be, and a full-year course can be any whole number up to 16, or a round figure such as 1.5, 20 or 120. A line can be worth up to ten credits.
-- Correcting a line's title, year, term or credit, or its school's units, reopens what was answered about it. So does a new calendar that changes what the line is worth, as when 0.33 becomes a third. Adding, correcting or removing only a catalog code that's set aside doesn't. Any change makes a finished report a draft again.
-- If the corrected line was in the middle of its course, the choice that puts it back is worded as a repeat, such as "Repeat of the second third". It overlaps nothing, and counts in full.
-- A line that can't be converted for now, as after a change of scale, keeps its answers. If the rest of its course is reopened or answered about meanwhile, it's asked about again once it converts.
-- A saved report that opens with an open question is a draft, even if it was saved as finished. Answer the question, and finish it again.
-- Finishing also needs the two names, the sending school, at least one course, and every course to convert. Once a line is tagged or anything is required, it needs every course placed.
+## The proofs in detail
+
+The proofs take each title as it was read, and don't rule out a crash or a hang. They rely on each line having its school, and on no two schools or lines sharing an id, which is checked whenever a record is read or changed.
+
+**Grades.** It's proved that a line gets its band's grade, that one at the level "Pass or fail" gets no points, and that a mark in just one band is never refused. Reading the text of a mark or a band, the common scales and each letter's points are only tested.
+
+**Credits.** It's proved that a line's credit or a requirement is just the figure that was typed, and that converting and adding lose nothing. At a school with trimesters, a line's may instead be a third that's less than 0.01 away. Any figure in range is read, if it can be held exactly and has at most nine characters. Which figures are taken for thirds, and writing out a fraction, are only tested.
+
+**The average.** It's proved that it comes from each line's own grade and credit averaged, is from 0 to 4 before weighting, and is rounded as stated. So is which of two lines counts under "Latest grade", unless they're of the very same term. Its value under each policy is only tested, including how much of a repeated line is averaged.
+
+**Passes and withdrawals.** It's proved that striking out every Pass, No pass and withdrawal, and keeping the answers, changes no plain or weighted average. That holds by subject too, if the other lines stay in their areas. It's only tested that the averages stay the same as you add a Pass, call it a repeat, join it in any order or remove it.
+
+**Giving way.** When two courses are laid out as parts, it's proved that the graded lines within each overlap only as they did. If those come to at most one credit, none lies over a graded line of the other. The same goes for grades and Passes together, if they come to at most one credit. It's only tested that your answer saves that layout, and that every other line counts as it would without the withdrawals, in any order of joining.
+
+**Repeats.** Under every policy, it's proved that the lines which you made one course earn just as much of it as they passed, and that every other line counts in full. A repeat earns no more than the longer course spans, counting any gap between its parts, and two parts earn at most one credit. Which part a repeat replaces, and the words of each choice, are only tested.
+
+**Joining.** It's proved that only plain halves are joined without asking, and which courses "All with this title are different" covers. It's only tested that plain halves do get joined, even beside a line that calls itself a repeat. So is when each term falls, and that a code which is set aside changes no question, join or figure.
+
+**Finishing.** It's proved that a report can be finished just when the rule above says. In a finished report, even from an edited file, any two lines that look alike or were once one course have your answer, or are plain halves. Each line that calls itself a repeat is resolved. What "It repeats nothing" does to its credit is only tested. That an edited file with a course not placed opens as a draft has only been tried by hand.
+
+**Reopening.** After any answer, reopening, correction or removal, it's proved that two lines which you made one course still are, or are marked to be asked about again. Reopening, correcting or removing never adds an answer, and correcting a line touches no other course's. It's proved which corrections of a line drop its own answers, and that a change to what it's worth does. The rest of its course is proved to stay, except after the kinds of change that begin the three exceptions. Just when those reopen it is only tested, and so is that a new scale leaves other courses alone.
+
+**The printed report.** It's proved that each line that converts is in exactly one row, under its own year and school, and that the rows add up exactly to the totals. A row has all its lines' original grades, the converted grade that they share, and just their notes, with one on each line's grade and one on its credit. The rows' order, titles, terms and original credits are only tested. So are the notes' words and numbers, and that none is given twice.
+
+**The shorter table.** It's proved that lines share a row just as the rule says, given that no line is in two courses. The tick changes no credit, average, standing, course or question, nor whether the report can be finished. It's only tested that no line is in two courses, and that the notes stay the same.
+
+**Tags.** It's proved that a course is in the area that its tags agree on. Tagging some lines changes no other line's tag, and accepting suggestions changes none that was there. A correction clears only that line's tag, and only for a new title. The suggestions, and that answers leave tags alone, are only tested.
+
+**Credits by subject.** It's proved that areas and requirements change no grade, credit, overall average, course or question. Each area's credit and average come from the lines that were found to be in it, and the credits add up exactly to the total. Each standing follows its rule, the requirements that are Met never come to more than the credit that's placed, and none is on track unless a line of the latest year is in progress. Finding each line's course, the credit in progress and the word "Incomplete" are only tested.
+
+**Pasting.** It's proved that a paste can't be added while a row that's read as a failing number is unticked, and that after retyping, a row is ticked only if one with the same text was. Reading a row, that unchanged rows keep their ticks, and that a sound paste can be added are only tested.
 
 ## The code
 
-site/src/rules has the rules, with no vars or views. Start at report.stet, which works everything out from a record. ledger.stet settles credit and the average, and guarantees.stet has the proofs about those. report_guarantees.stet carries them over to a whole report and its answers, joining.stet lays out parts that come to more than one credit, and figure.stet says what a typed credit means. subjects.stet has the tags and requirements, tally.stet adds a report up by area, and subject_guarantees.stet has the proofs about that. printed.stet decides which lines share a printed row, stay.stet groups those by year and school, and printed_guarantees.stet has the proofs about the table. site/src/desk.stet has the page's state, and site/src/views has what's drawn.
+site/src/desk.stet has the page's state, and site/src/views has what's drawn. site/src/rules has the rules, with no vars or views. Start there at report.stet, which works everything out from a record.
 
-The page uses Stet's look, data_table, undo, uploads, icons, dialog, menus, tabs, toasts and tooltips. It leaves these:
+| For | Read |
+|-|-|
+| What's saved | record.stet, answers.stet, subjects.stet |
+| Converting a line | transcript.stet, scale.stet, credit.stet, figure.stet |
+| Reading titles | title.stet, title_words.stet |
+| Courses, and the questions about them | ruler.stet, course.stet, question.stet |
+| Giving way | `Priority` in grade.stet, joining.stet |
+| Reopening | reopening.stet |
+| Credit and the averages | ledger.stet, policy.stet, tally.stet |
+| What's printed | printed.stet, stay.stet, notes.stet, timeline.stet |
+| The longer proofs | guarantees.stet, and the files that end in _guarantees.stet |
 
-- **data_table, for the printed report's tables,** which are a fixed document with a running head and a total, and mustn't be sorted or folded. Its **grid** isn't used for entry, since a line is checked as a whole against its school.
-- **combobox,** since a plain select is enough for a few dozen courses or eight areas.
-- **sortable,** since courses go in the order that they were taken.
-- **shortcuts,** since most of the time is spent in fields, which keep their own Undo.
+Tests stand beside what they test, and share the helpers in rules/fixtures.tests and views/pages.tests. To see how parts join, read views/parts.tests. The example above is a test in site/src/app.tests.
+
+The page uses Stet's look, data_table, undo, uploads, icons, dialog, menus, tabs, toasts and tooltips. It leaves some parts out:
+
+- The printed report's tables don't use data_table, since they're a fixed document with a running head and a total, and mustn't be sorted or folded. Its grid isn't used for entry, since a line is checked as a whole against its school.
+- There's no combobox, since a plain select is enough for a few dozen courses or eight areas.
+- There's no sortable, since courses go in the order that they were taken.
+- There are no shortcuts, since most of the time is spent in fields, which keep their own Undo.

@@ -1,5 +1,5 @@
 import test_tabs { BrowserTab, css, open_tab }
-import ./views/pages { answer, go_to, totals }
+import ./views/pages { answer, go_to, questions, totals }
 
 with test_tabs
 
@@ -71,6 +71,39 @@ test "the example's totals are provisional" {
 
   // The F and the overlap in Algebra 2 still count, for 44.9667 points over 13 1/2 credits.
   expect totals(tab) == ["3.331", "14 1/3"]
+}
+
+test "the example runs as README.md shows it" {
+  set_time_limit(120s)
+  tab = open_tab("/")
+  if each(true, false) {
+    tab.click("Try it with an example")
+  } else {
+    tab.click("Start a report")
+    tab.type("Student's name", "Ana Ruiz")
+    for button in ["New", "The example", "Replace"] { tab.click(button) }
+  }
+
+  expect tab.texts(css(".summary h1")) == ["Marisol Vega"] and totals(tab) == ["3.331", "14 1/3"]
+  go_to(tab, "Repeats")
+  expect tab.texts(css(".waiting")) == ["3"]
+  for (question, choice, average, credits) in [
+    ("Does Algebra 1B repeat Algebra I?", "Repeat of the second half", "3.459", "14 1/3"),
+    ("Does Algebra II repeat Algebra 2?", "Two parts of one course", "3.461", "14 1/6"),
+    ("Does Choir repeat Concert Choir?", "Different courses", "3.461", "14 1/6"),
+  ] {
+    expect questions(tab)[0] == question and tab.is_visible("Average, provisional")
+    answer(tab, choice)
+    expect totals(tab) == [average, credits]
+  }
+
+  expect tab.texts(css(".totals dt")) == ["Average", "Credits"]
+  go_to(tab, "Report")
+  expect tab.texts(css(".figures dd")) == ["3.461", "3.571", "14 1/6", "1 1/3"]
+  expect tab.is_visible(css(".draft"))
+  tab.click("Finish report")
+  expect not tab.is_visible(css(".draft")) and tab.has_text(css(".signature .date"), "Finished on")
+  expect tab.is_visible("Print report")
 }
 
 test "the page says so if what was saved can't be read" {
